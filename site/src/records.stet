@@ -1,0 +1,204 @@
+// Cuts pasted text into one record for each message. It reads the output of `git log`, with or
+// without --oneline, --graph, --stat or --patch, of `git shortlog`, and plain or bulleted lists.
+import unicode
+
+import ./hashes
+
+pub data Record {
+  // Where it starts in the pasted text, counting from 1.
+  line: Int,
+  hash: Text = "",
+  parents: List<Text> = [],
+  author: Text = "",
+  subject: Text = "",
+  body: List<Text> = [],
+}
+
+// The part of the text that the reader is in. A `flat_message` has lost git's indentation.
+type Place = list | headers | message | flat_message | patch
+
+type Reader {
+  records: List<Record> = [],
+  place: Place = :list,
+  // The number of columns that --graph has drawn beside the current commit.
+  graph_width: Size = 0,
+  // The name above this part of a shortlog.
+  author: Text = "",
+  follows_blank: Bool = false,
+}
+
+const graph_marks = ascii_set("*|/\\_ \t")
+const rule_marks = ascii_set("-=")
+const bullets: List<Text> = ["- ", "+ ", "• ", "– "]
+const footers: List<Text> = ["this reverts commit", "co-authored-by:", "signed-off-by:"]
+
+// The line "commit HASH", which may go on to the commit's parents and the names of its branches.
+fn commit_header(line: Str, number: Int) -> Record? {
+  if line.starts_with("    ") { return none }
+  (ids, _) = (try line.trim_start_chars(graph_marks).strip_prefix("commit ")).cut('(')
+  words = ids.words().list()
+  if not words.all(word => hashes.is_hex(word)) { return none }
+  Record { line: number, hash: try words.first(), parents: words[1..].map(word => Text(word)) }
+}
+
+// A line of --stat, such as " src/tags.ts | 4 ++--" or " 1 file changed, 2 insertions(+)".
+fn is_stat(line: Str) -> Bool {
+  match line.words().list() {
+    [_, "|", size, ..] => size == "Bin" or size.to_int() is not none
+    [_, "file" | "files", "changed,", ..] => true
+    else => false
+  }
+}
+
+// What --stat, --name-status and --name-only print below a message.
+fn lists_files(line: Str) -> Bool {
+  is_path = not line.has(' ') and (line.has('/') or line.has('.'))
+  line.starts_with(" ")
+    or (line.has('\t') and line.cut('\t').0.size <= 4)
+    or is_path
+    or line is "---" | "Notes:"
+}
+
+fn without_bullet(line: Str) -> Str {
+  text = line.trim_start_chars(graph_marks)
+  if text.cut_text(". ") is (number, some(rest)) and number.to_int() is not none { return rest }
+  for bullet in bullets {
+    if text.strip_prefix(bullet) is some(rest) { return rest.trim() }
+  }
+
+  text
+}
+
+// --oneline puts the names of a commit's branches and tags after its hash.
+fn without_branch_names(text: Str) -> Str {
+  (names, some(rest)) = (text.strip_prefix("(") else return text).cut_text(") ") else return text
+  is_decoration = names.starts_with("HEAD")
+    or names.contains("tag: ")
+    or names is "main" | "master"
+    or (names.has('/') and not names.has('#'))
+  if is_decoration { rest } else { text }
+}
+
+// GitHub's lists end a line with "by @name in ADDRESS", and others with "(@name)".
+fn split_credit(text: Str) -> (Text, Text?) {
+  if text.cut_last_text(" by @") is (subject, some(credit)) {
+    match credit.words().list() {
+      [name] => return (Text(subject), "@{name}")
+      [name, "in", address] => return ("{subject} ({address})", "@{name}")
+      else => {}
+    }
+  }
+
+  if text.strip_suffix(")") is some(open) and open.cut_last_text(" (@") is (subject, some(name)) {
+    if not name.has(' ') and not name.has('/') { return (Text(subject), "@{name}") }
+  }
+
+  (Text(text), none)
+}
+
+// The name in a line such as "Ada Okafor (12):".
+fn shortlog_author(line: Str) -> Str? {
+  (name, count) = (try line.strip_suffix("):")).cut_last_text(" (")
+  if (try count).to_int() is none { none } else { name }
+}
+
+fn Reader.add_list_item(edit self, text: Str, number: Int) {
+  [first_word, after] = text.words_n(2) else return @add_item(text, "", number)
+  hash = first_word.trim_suffix(":")
+  if hashes.looks_like_one(hash) {
+    @add_item(without_branch_names(after.trim_prefix("- ")), hash, number)
+  } else {
+    @add_item(text, "", number)
+  }
+}
+
+fn Reader.add_item(edit self, text: Str, hash: Str, number: Int) {
+  (subject, credit) = split_credit(text)
+  @records.push(Record { line: number, hash, author: credit else @author, subject })
+}
+
+// In a list, only a footer belongs to the line above it. Any other line is a message, since
+// guessing that it's part of a body could lose a change.
+fn Reader.is_footer(self, line: Str) -> Bool {
+  above = @records.last() else return false
+  text = line.trim()
+  if text.starts_with("BREAKING CHANGE:") or text.starts_with("BREAKING-CHANGE:") {
+    return @follows_blank or line.starts_with(" ") or above.subject.contains(": ")
+  }
+
+  footers.any(footer => text.lower_ascii().starts_with(footer))
+}
+
+fn Reader.read_list_line(edit self, line: Str, number: Int) {
+  @place = :list
+  if shortlog_author(line) is some(name) {
+    @author = name
+  } else if @is_footer(line) {
+    @add_to_message(line)
+  } else if not is_stat(line) and not without_bullet(line).trim_chars(rule_marks).is_blank() {
+    @add_list_item(without_bullet(line), number)
+  }
+}
+
+fn Reader.read_header(edit self, line: Str) {
+  edit record = @records[@records.size - 1]
+  match line.cut(':') {
+    ("Author", some(name)) => record.author = name.trim()
+    ("Merge", some(ids)) => record.parents = ids.words().list().map(id => Text(id))
+    else => {}
+  }
+}
+
+fn Reader.add_to_message(edit self, line: Str) {
+  edit record = @records[@records.size - 1]
+  if record.subject.is_empty() {
+    record.subject = line.trim()
+  } else {
+    record.body.push(line.trim())
+  }
+}
+
+fn is_header(line: Str) -> Bool {
+  line.cut(':').0 is "Author" | "AuthorDate" | "Commit" | "CommitDate" | "Date" | "Merge" | "gpg"
+}
+
+fn Reader.read_line(edit self, line: Str, number: Int) {
+  is_indented = line.starts_with("  ") or line.starts_with("\t")
+  if line.starts_with("diff --git ") { @place = :patch }
+  match @place {
+    :patch => if hashes.looks_like_one(line.cut(' ').0) { @read_list_line(line, number) }
+    :list => @read_list_line(line, number)
+    :headers if is_header(line) => @read_header(line)
+    :headers => {
+      @place = if is_indented { :message } else { :flat_message }
+      @add_to_message(line)
+    }
+    :flat_message => @add_to_message(line)
+    :message if is_indented => @add_to_message(line)
+    :message => if not lists_files(line) { @read_list_line(line, number) }
+  }
+}
+
+pub fn read(text: Str) -> List<Record> {
+  var reader = Reader {}
+  for index, raw_line in text.trim_prefix("\u{feff}").replace("\u{a0}", " ").lines() {
+    margin = raw_line.bytes.skip(0, graph_marks)
+    if commit_header(raw_line, index + 1) is some(record) {
+      reader.records.push(record)
+      (reader.place, reader.graph_width) = (:headers, margin)
+      continue
+    }
+
+    line = raw_line[min(margin, reader.graph_width)..].trim_end()
+    is_blank = unicode.trim(line).is_empty()
+    if not is_blank {
+      reader.read_line(line, index + 1)
+    } else if reader.place is :message | :flat_message {
+      reader.add_to_message("")
+    }
+
+    reader.follows_blank = is_blank
+  }
+
+  reader.records
+}

@@ -1,0 +1,93 @@
+fn subjects(text: Str) -> List<Text> { read(text).map(record => record.subject) }
+
+const full_log = """
+  commit 1111111aaaa (HEAD -> main)
+  Merge: 2222222 3333333
+  Author: Ada Okafor <ada@example.com>
+  Date:   Thu Jan 7 10:00:00 2027 +0000
+
+      feat: add tags
+
+      commit 4444444
+      Closes #12
+
+   src/tags.ts | 4 ++--
+   1 file changed, 2 insertions(+), 2 deletions(-)
+
+  commit 2222222bbbb 5555555
+  Author: Bo Lind <bo@example.com>
+  Date:   Wed Jan 6 10:00:00 2027 +0000
+
+      fix: stop a crash
+
+  diff --git a/a.ts b/a.ts
+  -old line
+  +new line
+  """
+
+test "git log gives a record for each commit, whatever is printed below it" {
+  for text in [Text(full_log), full_log.replace("\n", "\r\n")] {
+    [first, second] = read(text) else panic("expected two records")
+    expect (first.line, first.hash, first.subject) == (1, "1111111aaaa", "feat: add tags")
+    expect first.author == "Ada Okafor <ada@example.com>"
+      and first.parents == ["2222222", "3333333"]
+    expect first.body.filter(line => line != "") == ["commit 4444444", "Closes #12"]
+    expect (second.line, second.subject, second.parents) == (14, "fix: stop a crash", ["5555555"])
+    expect second.body.all(line => line == "")
+  }
+}
+
+test "a log that has lost its indentation is still read" {
+  [record] = read("commit 1111111\nAuthor: Bo\n\nAdd tags\n\nCloses #12") else panic("expected one")
+  expect (record.subject, record.body) == ("Add tags", ["", "Closes #12"])
+}
+
+test "a graph's lines are ignored" {
+  expect subjects(
+    "*   commit 1111111\n|\\  Author: Bo\n| | \n| |     Add tags\n| | \n| * commit 2222222\n|/  Author: Bo\n|   \n|       Fix it"
+  ) == ["Add tags", "Fix it"]
+  expect subjects("*   1111111 Add tags\n|\\\n| * 2222222 Fix it\n|/") == ["Add tags", "Fix it"]
+}
+
+test "a line typed above or below a full log is a message too" {
+  expect subjects("Add themes\ncommit 1111111\n\n    Add tags\n\nAdd export")
+    == ["Add themes", "Add tags", "Add export"]
+}
+
+test "--oneline gives hashes, and its branch names are dropped" {
+  records =
+    read("1111111 (HEAD -> main, tag: v2) Add tags\nabcdefa (experimental) Fix it\nadded more")
+  expect records.map(record => (record.hash, record.subject))
+    == [("1111111", "Add tags"), ("abcdefa", "(experimental) Fix it"), ("", "added more")]
+}
+
+test "a list's bullets, rules and blank lines are dropped" {
+  records = read("- Add tags\n\n  * Fix it\n-----\n12. Speed up\n• 3D view")
+  expect records.map(record => (record.line, record.subject))
+    == [(1, "Add tags"), (3, "Fix it"), (5, "Speed up"), (6, "3D view")]
+}
+
+test "a list can say who made each change" {
+  records = read(
+    "* Add tags by @ada in https://example.com/a/b/pull/4\nFix it (@bo)\nCy Tan (1):\n      Speed up"
+  )
+  expect records.map(record => (record.subject, record.author)) == [
+    ("Add tags (https://example.com/a/b/pull/4)", "@ada"),
+    ("Fix it", "@bo"),
+    ("Speed up", "Cy Tan"),
+  ]
+}
+
+test "in a list, a footer belongs to the message above it" {
+  expect subjects(
+    "feat: add tags\nBREAKING CHANGE: labels are gone\nBack out\nThis reverts commit 1111111."
+  ) == ["feat: add tags", "Back out"]
+  expect subjects("Add tags\nBREAKING CHANGE: drop Node 18").size == 2
+}
+
+test "any text can be read" (text: Text) { expect read(text).size <= text.lines().size }
+
+test "--oneline can have --stat and --patch too" {
+  text = "1111111 Add tags\n a.ts | 1 +\n 1 file changed, 1 insertion(+)\ndiff --git a b\n+x\n2222222 Fix it"
+  expect subjects(text) == ["Add tags", "Fix it"]
+}
