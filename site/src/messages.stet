@@ -1,0 +1,158 @@
+// A change message, with all that its subject and body say about it.
+import ./hashes
+import ./issues
+import ./kinds { Kind }
+import ./records { Record }
+import ./subject { Subject }
+
+pub data Person { name: Text, email: Text = "" }
+
+pub data Message {
+  // Where it starts in the pasted text, counting from 1.
+  line: Int,
+  // This is empty if the log has no hashes.
+  hash: Text,
+  parents: List<Text>,
+  // The subject line, as it was written.
+  text: Text,
+  subject: Subject,
+  // The author, and then any co-authors.
+  people: List<Person>,
+  issues: List<Text>,
+  is_breaking: Bool,
+  // What its BREAKING CHANGE footers tell users.
+  advice: Text,
+  // The commits that it says it reverts, and those that it says it mends.
+  reverted_hashes: List<Text>,
+  mended_hashes: List<Text>,
+}
+
+// A revert's own kind is a removal, unless what it takes away was a chore.
+pub fn Message.kind(self) -> Kind {
+  if @subject.takes_away() and not @subject.kind.is_chore() { :removal } else { @subject.kind }
+}
+
+pub fn Message.title(self) -> Text {
+  if @subject.takes_away() { "Reverted: {@subject.title}" } else { @subject.title }
+}
+
+pub fn Message.author(self) -> Text { @people.first()?.name else "" }
+
+// Two messages have the same signature if their subjects differ only in case, punctuation and
+// references.
+pub fn Message.signature(self) -> Text {
+  marks = "{@subject.depth}{if @subject.is_fixup { "!" } else { "" }}"
+  "{marks} {@subject.label}: {@subject.words.join(" ")}"
+}
+
+fn read_person(text: Str) -> Person? {
+  (name, address) = text.cut('<')
+  email = (address else "").trim().trim_suffix(">")
+  shown = if name.is_blank() { email.cut('@').0 } else { name.trim() }
+  if shown.is_empty() { none } else { Person { name: shown, email: email.lower_ascii() } }
+}
+
+fn footer_value(line: Str, names: [Str]) -> Str? {
+  (name, value) = line.trim_prefix("* ").cut(':')
+  if names.any(wanted => name.equals_no_case_ascii(wanted)) { (try value).trim() } else { none }
+}
+
+fn breaking_footer(line: Str) -> Str? {
+  footer_value(line, ["breaking change", "breaking-change", "breaking changes", "breaking"])
+}
+
+fn is_other_footer(line: Str) -> Bool {
+  line.cut(':').0.lower_ascii().ends_with("-by") or not issues.find_in_body_line(line).is_empty()
+}
+
+// The text of each BREAKING CHANGE footer, which runs to the end of its paragraph.
+fn breaking_notes(body: [Text]) -> List<Text> {
+  var notes = List<Text>()
+  for index, line in body {
+    var note: Text = breaking_footer(line) else continue
+    for next in body[index + 1..] {
+      if breaking_footer(next) is not none or is_other_footer(next) { break }
+      if next.is_empty() and not note.is_empty() { break }
+      note = "{note} {next}".trim()
+    }
+
+    // A template's footer is often filled in to say that there's nothing to report.
+    if note.lower_ascii().trim_suffix(".") is not ("none" | "no" | "n/a") { notes.push(note) }
+  }
+
+  notes
+}
+
+// The hashes listed after "This reverts commit". The one after ", reversing changes made to" is
+// the branch that a merge went into, and stays.
+fn reverted_hashes(body: [Text]) -> List<Text> {
+  var found = List<Text>()
+  for sentence in body.join(" ").lower_ascii().split_text("this reverts commit")[1..] {
+    for word in sentence.trim_prefix("s").words() {
+      hash = word.trim_chars(ascii_set(".,;:"))
+      if hashes.is_hex(hash) { found.push(hash) } else if hash is not ("and" | "" | "-") { break }
+      if word.ends_with(".") { break }
+    }
+  }
+
+  found
+}
+
+fn mended_hashes(body: [Text]) -> List<Text> {
+  body.filter(line => issues.is_linking_word(line.cut(' ').0)).flat_map(line => hashes.find(line))
+}
+
+fn from_record(record: Record) -> Message {
+  subject = subject.read(record.subject)
+  notes = breaking_notes(record.body)
+  co_authors =
+    record.body.filter_map(line => read_person(try footer_value(line, ["co-authored-by"])))
+  body_issues = record.body.flat_map(line => issues.find_in_body_line(line))
+  named_hashes = subject.words.filter(word => subject.depth == 1 and hashes.looks_like_one(word))
+
+  Message {
+    line: record.line,
+    hash: record.hash,
+    parents: record.parents,
+    text: record.subject,
+    people: [record.author].filter_map(author => read_person(author)) + co_authors,
+    issues: issues.find((subject.issues + body_issues).join(" ")),
+    is_breaking: subject.is_breaking or not notes.is_empty(),
+    advice: notes.join(" "),
+    reverted_hashes: reverted_hashes(record.body) + named_hashes,
+    mended_hashes: mended_hashes(record.body),
+    subject,
+  }
+}
+
+// In a log made with --first-parent, a pull request's merge is all there is of its work. So it
+// takes the request's title, which is the first line of its body.
+fn with_pull_title(record: Record, all: [Record]) -> Record {
+  rest = record.subject.strip_prefix("Merge pull request ") else return record
+  title = record.body.first_where(line => not line.is_empty()) else return record
+  branch_tip = record.parents.get(1) else ""
+  if all.any(other => hashes.are_same(other.hash, branch_tip)) { return record }
+  Record { ..record, subject: "{title} ({rest.cut(' ').0})" }
+}
+
+// Two pastes may give one commit in two formats. Each copy is read from the fullest, so that a
+// footer isn't missed.
+fn with_fullest_copies(all: [Record]) -> List<Record> {
+  var fullest = Map<Text, Record>()
+  for record in all {
+    if record.hash.size < 7 { continue }
+    edit best = fullest.get_or_insert(record.hash.first_bytes(7), record)
+    if record.body.size > best.body.size { best = record }
+  }
+
+  all.map(record => match fullest.get(record.hash.first_bytes(7)) {
+    some(best) if hashes.are_same(best.hash, record.hash) => Record { ..best, line: record.line }
+    else => record
+  })
+}
+
+// The messages of a pasted log, in the order that they were pasted.
+pub fn read(log: Str) -> List<Message> {
+  all = with_fullest_copies(records.read(log))
+  all.map(record => from_record(with_pull_title(record, all)))
+}

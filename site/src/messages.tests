@@ -1,0 +1,52 @@
+import ./helpers { commit }
+
+fn only(message: Str) -> Message { read(commit("1111111", message))[0] }
+
+test "a body gives issues, co-authors and advice" {
+  message = only(
+    "feat: add tags (#14)\n\nUnlike #3, it's fast.\n\nBREAKING CHANGE: labels are\ngone.\nCloses #12\nCo-authored-by: Bo <BO@example.com>"
+  )
+  expect message.issues == ["#14", "#12"]
+  expect message.is_breaking and message.advice == "labels are gone."
+  expect message.people == [
+    Person { name: "Ada", email: "ada@example.com" },
+    Person { name: "Bo", email: "bo@example.com" },
+  ]
+}
+
+expect only("chore: tidy\n\nBREAKING CHANGE:\n\nRename it.\n\nMore prose.").advice == "Rename it."
+expect only("chore: tidy\n\nBREAKING-CHANGE:").is_breaking
+expect not only("chore: tidy\n\nBreaking changes: none").is_breaking
+
+test "a revert names just the commits that it reverts" {
+  expect only(
+    "Back out\n\nThis reverts commit 2222222, reversing\nchanges made to 3333333."
+  ).reverted_hashes == ["2222222"]
+  expect only(
+    "Back out\n\nThis reverts commits 2222222 and\n3333333.\n\n4444444 stays."
+  ).reverted_hashes == ["2222222", "3333333"]
+  expect only("Revert 2222222").reverted_hashes == ["2222222"]
+  expect only("Back out\n\nThis partly reverts commit 2222222.").reverted_hashes.is_empty()
+}
+
+expect only(`Stop a crash` + "\n\nFixes: 2222222 (\"Add tags\")").mended_hashes == ["2222222"]
+
+test "a revert is a removal, unless it reverts a chore" {
+  expect (only(`Revert "feat: add tags"`).kind(), only(`Revert "feat: add tags"`).title())
+    == (:removal, "Reverted: Add tags")
+  expect only(`Revert "ci: cache"`).kind() == :build
+  expect only(`Reapply "feat: add tags"`).kind() == :feature
+}
+
+test "a pull request's merge takes its title only if its commits aren't in the log" {
+  merge = commit("1111111 2222222 3333333", "Merge pull request #9 from bo/tags\n\nfeat: add tags")
+  expect read(merge)[0].text == "feat: add tags (#9)"
+  expect read(merge + commit("3333333", "Add tags"))[0].kind() == :merges
+}
+
+test "a commit that was pasted twice is read from its fuller copy" {
+  log = "1111111 chore: tidy\n" + commit("1111111aaa", "chore: tidy\n\nBREAKING CHANGE: it moved")
+  expect read(log).map(message => (message.line, message.is_breaking)) == [(1, true), (2, true)]
+}
+
+test "any body can be read" (body: Text) { expect only("Add tags\n\n{body}").title() == "Add tags" }
