@@ -13,6 +13,7 @@ pub data Message {
   // This is empty if the log has no hashes.
   hash: Text,
   parents: List<Text>,
+  date: Text,
   // The subject line, as it was written.
   text: Text,
   subject: Subject,
@@ -114,6 +115,7 @@ fn from_record(record: Record) -> Message {
     line: record.line,
     hash: record.hash,
     parents: record.parents,
+    date: record.date,
     text: record.subject,
     people: [record.author].filter_map(author => read_person(author)) + co_authors,
     issues: issues.find((subject.issues + body_issues).join(" ")),

@@ -10,6 +10,7 @@ pub data Record {
   hash: Text = "",
   parents: List<Text> = [],
   author: Text = "",
+  date: Text = "",
   subject: Text = "",
   body: List<Text> = [],
 }
@@ -144,6 +145,7 @@ fn Reader.read_header(edit self, line: Str) {
   edit record = @records[@records.size - 1]
   match line.cut(':') {
     ("Author", some(name)) => record.author = name.trim()
+    ("Date" | "CommitDate", some(date)) => record.date = date.trim()
     ("Merge", some(ids)) => record.parents = ids.words().list().map(id => Text(id))
     else => {}
   }

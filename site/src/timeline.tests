@@ -1,0 +1,41 @@
+import ./helpers { commit }
+
+fn ordered(log: Str) -> List<Text> {
+  oldest_first(messages.read(log)).map(message => message.text)
+}
+
+expect ordered("").is_empty()
+expect ordered("Third\nSecond\nFirst") == ["First", "Second", "Third"]
+
+test "dates tell which way a log runs" {
+  (early, late) = (commit("1111111", "First", day: 9), commit("2222222", "Second", day: 10))
+  expect ordered(early + late) == ["First", "Second"]
+    and ordered(late + early) == ["First", "Second"]
+  expect sortable_date("2027-01-07 10:00:00 +0000") is not none
+    and sortable_date("2 days ago") is none
+}
+
+test "so do reverts" {
+  expect ordered("Add tags\nFix it\nRevert \"Add tags\"")
+    == ["Add tags", "Fix it", `Revert "Add tags"`]
+}
+
+test "a revert in a piece that was pasted out of order still follows its change" {
+  log = "Revert \"A\"\nA\nB\nReapply \"B\"\nRevert \"B\""
+  found = ordered(log)
+  for (before, after) in [("A", `Revert "A"`), ("B", `Revert "B"`), (`Revert "B"`, `Reapply "B"`)] {
+    expect (found.find(before) else 9) < (found.find(after) else 0)
+  }
+}
+
+test "a second try stays after the revert of a change from an earlier release" {
+  log = commit("2222222", "Add tags", day: 9)
+    + commit("1111111", "Revert \"Add tags\"\n\nThis reverts commit 9999999.", day: 8)
+  expect ordered(log) == [`Revert "Add tags"`, "Add tags"]
+}
+
+test "reverts that name each other in a ring are still put in an order" {
+  log = commit("1111111", "A\n\nThis reverts commit 2222222.")
+    + commit("2222222", "B\n\nThis reverts commit 1111111.")
+  expect ordered(log).size == 2
+}
