@@ -1,0 +1,95 @@
+// The first stage, which cancels changes against their reversals.
+import ./links
+import ./messages { Message }
+import ./timeline
+
+// A message is known by its position in these lists, where the oldest is first.
+pub type History {
+  pub readonly messages: List<Message>,
+  // The earlier message that this one is a second copy of.
+  pub readonly copy_of: List<Int?>,
+  // The messages that this one reverts.
+  pub readonly reverts: List<List<Int>>,
+  // A revert of this message that hasn't itself been reverted.
+  pub readonly reverted_by: List<Int?>,
+}
+  claim @copy_of.size == @messages.size and @reverts.size == @messages.size
+  // A change is reverted if, and only if, it has a revert that isn't reverted. Reverts only point
+  // backward, so that settles every message, however long the chain.
+  claim point_backward(@reverts)
+  claim has_standing_reverts(@reverts, @reverted_by, 0) and obeys_reverts(@reverts, @reverted_by, 0)
+  // Dropping a copy never loses a breaking change.
+  claim every at in 0..@messages.size {
+    if @copy_of[at] is some(first) {
+      0 <= first < at and @messages[first].is_breaking == @messages[at].is_breaking
+    }
+  }
+
+spec fn point_backward(reverts: [List<Int>]) -> Bool {
+  every at in 0..reverts.size {
+    every target in reverts[at] { 0 <= target < at }
+  }
+}
+
+// Each message that's marked as reverted has a revert, at `from` or later, that isn't reverted.
+spec fn has_standing_reverts(reverts: [List<Int>], reverted_by: [Int?], from: Int) -> Bool {
+  reverted_by.size == reverts.size and every at in 0..reverts.size {
+    if reverted_by[at] is some(revert) {
+      from <= revert < reverts.size and reverts[revert].has(at) and reverted_by[revert] is none
+    }
+  }
+}
+
+// Each revert at `from` or later is itself reverted, or else all that it reverts is.
+spec fn obeys_reverts(reverts: [List<Int>], reverted_by: [Int?], from: Int) -> Bool {
+  reverted_by.size == reverts.size and every revert in max(from, 0)..reverts.size {
+    every at in reverts[revert] {
+      reverted_by[revert] is not none or (0 <= at < reverts.size and reverted_by[at] is not none)
+    }
+  }
+}
+
+// The newest message can't have been reverted, so going back from there settles each in turn.
+fn settle(reverts: [List<Int>]) -> List<Int?> {
+  proved require point_backward(reverts)
+  claim has_standing_reverts(reverts, result, 0) and obeys_reverts(reverts, result, 0)
+
+  var reverted_by = List<Int?>.filled(reverts.size, none)
+  for revert in reverse 0..reverts.size {
+    invariant has_standing_reverts(reverts, reverted_by, revert)
+    invariant obeys_reverts(reverts, reverted_by, revert)
+
+    if reverted_by[revert] is not none { continue }
+    for done, target in reverts[revert] {
+      invariant reverted_by[revert] is none and has_standing_reverts(reverts, reverted_by, revert)
+      invariant obeys_reverts(reverts, reverted_by, revert + 1)
+      invariant every at in reverts[revert][..done] { reverted_by[at] is not none }
+
+      reverted_by[target] = revert
+    }
+  }
+
+  reverted_by
+}
+
+pub fn History.new(pasted: [Message]) -> History {
+  claim is_permutation(result.messages, pasted)
+
+  messages = timeline.oldest_first(pasted)
+  copy_of = links.copies(messages)
+  reverts = links.reverts(messages, copy_of)
+  History { reverted_by: settle(reverts), messages, copy_of, reverts }
+}
+
+// A revert of something in the log has no news of its own, since users never had that change. But
+// a feature or a breaking change is still one if it happens to revert something on its way.
+pub fn History.is_reversal(self, at: Int) -> Bool {
+  message = @messages[at]
+  is_own_work = message.subject.depth == 0 and (message.is_breaking or message.kind() == :feature)
+  not @reverts[at].is_empty() and not is_own_work
+}
+
+// Whether the message is a change that the release will have in it.
+pub fn History.survives(self, at: Int) -> Bool {
+  @copy_of[at] is none and @reverted_by[at] is none and not @is_reversal(at)
+}

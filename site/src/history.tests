@@ -1,0 +1,99 @@
+import ./helpers { commit }
+import ./merges
+
+fn survivors(log: Str) -> List<Text> {
+  history = History(messages.read(log))
+  var found = List<Text>()
+  for at, message in history.messages {
+    if history.survives(at) { found.push("{message.hash} {message.title()}".trim()) }
+  }
+
+  found
+}
+
+expect survivors("").is_empty()
+expect survivors("Revert \"Add tags\"\nFix it\nAdd tags") == ["Fix it"]
+expect survivors("Revert \"Revert \"Add tags\"\"\nRevert \"Add tags\"\nAdd tags") == ["Add tags"]
+expect survivors("Revert \"Add tags\"") == ["Reverted: Add tags"]
+expect survivors("Reapply \"Add tags\"\nRevert \"Add tags\"").is_empty()
+
+test "a change that's made again after its revert survives" {
+  expect survivors("3333333 Add tags\n2222222 Revert \"Add tags\"\n1111111 Add tags")
+    == ["3333333 Add tags"]
+  expect survivors("Add tags\nRevert \"Add tags\"\nAdd tags") == ["Add tags"]
+}
+
+test "two changes with one subject take a revert each" {
+  changes = "2222222 Tune it\n1111111 Tune it"
+  expect survivors("3333333 Revert \"Tune it\"\n{changes}") == ["1111111 Tune it"]
+  expect survivors("4444444 Revert \"Tune it\"\n3333333 Revert \"Tune it\"\n{changes}").is_empty()
+}
+
+test "a change that was reverted twice needs both reverts undone" {
+  log = commit("4444444", "Bring it back\n\nThis reverts commit 2222222.")
+    + commit("3333333", "Back out again\n\nThis reverts commit 1111111.")
+    + commit("2222222", "Back out\n\nThis reverts commit 1111111.")
+    + commit("1111111", "Add tags")
+  expect survivors(log).is_empty()
+  expect survivors(commit("5555555", "Revert 3333333") + log) == ["1111111 Add tags"]
+}
+
+test "a second copy of a reverted change doesn't bring it back" {
+  (old_log, revert) = ("1111111 Add tags\n", "2222222 Revert \"Add tags\"\n")
+  expect survivors(old_log + revert + old_log).is_empty()
+  expect survivors(revert + old_log + revert + old_log).is_empty()
+  expect survivors("Revert \"Add tags\"\nAdd tags\nAdd tags").is_empty()
+}
+
+test "a breaking change that reverts something on its way still survives" {
+  log = commit("2222222", "refactor!: new cache\n\nThis reverts commit 1111111.")
+    + commit("1111111", "Add a cache")
+  expect survivors(log) == ["2222222 New cache"]
+}
+
+test "reverting a merge reverts its whole branch, and nothing else" {
+  log = commit("6666666 5555555", "Revert \"Merge branch 'tags'\"\n\nThis reverts commit 5555555.")
+    + commit("5555555 4444444 3333333", "Merge branch 'tags'")
+    + commit("4444444 1111111", "Fix the trunk")
+    + commit("3333333 2222222", "Color tags")
+    + commit("2222222 1111111", "Add tags")
+    + commit("1111111 0000000", "Add notes")
+  expect survivors(log) == ["1111111 Add notes", "4444444 Fix the trunk"]
+  all = messages.read(log)
+  expect not merges.may_have_brought_more(all, all[1])
+}
+
+type Feature = tags | themes | sync
+type Wording = nested | reapply | plain
+
+// Each step turns a feature on or off, in any of the ways that git or a person would word it.
+test "a feature survives just if it's on at the end" (
+  steps: List<(Feature, Wording)>,
+  has_hashes: Bool,
+  is_newest_first: Bool,
+) {
+  var lines = List<Text>(), last = Map<Feature, Text>(), is_on = Map<Feature, Bool>()
+  for at, (feature, wording) in steps {
+    (change, was_on) = ("Add {feature.name}", is_on.get(feature) else false)
+    subject = match (last.get(feature), wording) {
+      (none, _) => change
+      (some(previous), :nested) => "Revert \"{previous}\""
+      _ if was_on => "Revert \"{change}\""
+      (_, :reapply) => "Reapply \"{change}\""
+      else => change
+    }
+
+    lines.push(if has_hashes { "{1_000_000 + at} {subject}" } else { subject })
+    last[feature] = subject
+    is_on[feature] = not was_on
+  }
+
+  if is_newest_first { lines.reverse() }
+  found = survivors(lines.join("\n"))
+  for feature in Feature.all {
+    expected = if is_on.get(feature) == true { 1 } else { 0 }
+    expect found.count(title => title.ends_with(feature.name)) == expected
+  }
+
+  expect not found.any(title => title.contains("Reverted"))
+}

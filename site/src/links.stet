@@ -1,0 +1,75 @@
+// Ties each message to the earlier ones that it repeats or reverts. The messages are oldest first.
+import ./hashes
+import ./merges
+import ./messages { Message }
+import ./naming
+
+// With no hashes, a line is a copy if it's the same as the last one about that change. So a change
+// that's made again after a revert isn't a copy.
+fn copied_line(messages: [Message], same_words: [Int], message: Message) -> Int? {
+  last = try same_words.last()
+  is_copy = messages[last].hash.is_empty() and messages[last].text == message.text
+  if is_copy { last } else { none }
+}
+
+// For each message, an earlier one that is the same commit.
+pub fn copies(messages: [Message]) -> List<Int?> {
+  claim result.size == messages.size
+  claim every at in 0..result.size {
+    if result[at] is some(first) {
+      0 <= first < at and messages[first].is_breaking == messages[at].is_breaking
+    }
+  }
+
+  var found = List<Int?>(), seen = Map<Text, List<Int>>()
+  for at, message in messages {
+    key: Text = if message.hash.is_empty() {
+      message.subject.words.join(" ")
+    } else {
+      message.hash.first_bytes(hashes.shortest)
+    }
+
+    edit alike = seen.get_or_insert(key, [])
+    earlier = if message.hash.is_empty() {
+      copied_line(messages, alike, message)
+    } else {
+      alike.first_where(other => hashes.are_same(messages[other].hash, message.hash))
+    }
+
+    first = earlier.map(other => found[other] else other)
+    is_safe = first is some(other) and messages[other].is_breaking == message.is_breaking
+    found.push(if is_safe { first } else { none })
+    alike.push(at)
+  }
+
+  found
+}
+
+// For each message, the messages that it reverts.
+pub fn reverts(messages: [Message], copy_of: [Int?]) -> List<List<Int>> {
+  claim result.size == messages.size
+  claim every at in 0..result.size {
+    every target in result[at] { 0 <= target < at }
+  }
+
+  var found = List.filled(messages.size, List<Int>()), taken = Set<Int>()
+  for at in 0..messages.size {
+    if copy_of[at] is not none { continue }
+    named = naming.named_by(messages, at) else continue
+    var targets =
+      named.positions.filter(other => other < at).map(other => copy_of[other] else other)
+
+    // Of several changes with one subject, each revert takes the latest that's still free.
+    if named.clue == :subject {
+      targets = [
+        targets.last_where(other => not taken.has(other)) else targets.last() else continue,
+      ]
+    }
+
+    for target in targets { taken.add(target) }
+    merged = targets.flat_map(target => merges.brought_in(messages, messages[target]))
+    found[at] = (targets + merged).filter(other => 0 <= other < at)
+  }
+
+  found
+}
