@@ -28,10 +28,14 @@ pub data Message {
   mended_hashes: List<Text>,
 }
 
-// A revert's own kind is a removal, unless what it takes away was a chore.
+// A fixup or a revert quotes another subject, so the kind that's written there isn't its own.
 pub fn Message.kind(self) -> Kind {
+  if @subject.is_fixup { return :housekeeping }
   if @subject.takes_away() and not @subject.kind.is_chore() { :removal } else { @subject.kind }
 }
+
+// A breaking change is never routine, whatever its kind.
+pub fn Message.is_routine(self) -> Bool { @kind().is_chore() and not @is_breaking }
 
 pub fn Message.title(self) -> Text {
   if @subject.takes_away() { "Reverted: {@subject.title}" } else { @subject.title }

@@ -109,12 +109,15 @@ fn says_breaking(line: Str) -> Bool {
     or split_prefix(line).has_bang
 }
 
+// The last word is never an article, as in "Add plan A".
 fn words_of(title: Str) -> List<Text> {
-  title.words()
+  words = title.words()
     .list()
     .filter(word => issues.read(word) is none)
     .map(word => unicode.lower(word.trim_chars(punctuation)))
-    .filter(word => word is not ("" | "a" | "an" | "the"))
+    .filter(word => not word.is_empty())
+  last = words.last() else return []
+  words[..words.size - 1].filter(word => word is not ("a" | "an" | "the")) + [last]
 }
 
 // A first word such as "iOS" or "max_size" is a name, and keeps its spelling.
@@ -162,5 +165,6 @@ pub fn read(line: Str) -> Subject {
   }
 
   change = read_change(rest)
-  Subject { ..change, depth, is_breaking: change.is_breaking or says_breaking(line) }
+  is_breaking = not change.is_fixup and (change.is_breaking or says_breaking(line))
+  Subject { ..change, depth, is_breaking }
 }

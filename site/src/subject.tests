@@ -98,3 +98,4 @@ test "a fixup keeps the words of what it mends" {
 }
 
 test "any line has a title" (line: Text) { expect not read(line).title.is_blank() }
+expect read("Add the plan A").words == ["add", "plan", "a"]

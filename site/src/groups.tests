@@ -1,0 +1,84 @@
+import ./helpers { commit }
+import ./messages
+
+fn grouped(log: Str) -> Groups { Groups(History(messages.read(log))) }
+
+// Each group as its lead's title and its size. The lines are given oldest first.
+fn summary(lines: [Str]) -> List<Text> {
+  groups = grouped(lines.reversed().join("\n"))
+  var found = List<Text>()
+  for lead, members in groups.members() {
+    if members.is_empty() or not groups.history.survives(lead) { continue }
+    note = if groups.stranded.has(lead) { "stranded" } else { "{members.size}" }
+    found.push("{groups.history.messages[lead].title()}: {note}")
+  }
+
+  found
+}
+
+test "a feature leads its group, even if a fix came first" {
+  expect summary(["fix: prepare (#1)", "feat: tags (#1)", "fix: other (#2)", "docs: tags (#1)"])
+    == ["Tags: 3", "Other: 1"]
+}
+
+expect summary(["feat: a (#1)", "fix: b (#1) (#2)", "fix: c (#2)"]) == ["A: 3"]
+expect summary(["feat: a (#1)", "feat: b (#2)", "docs: both (#1, #2)"]) == ["A: 2", "B: 1"]
+expect summary(["feat: a", "fixup! feat: a", "fix: b"]) == ["A: 2", "B: 1"]
+expect summary(["1111111 Fix sync", "2222222 fix sync."]) == ["Fix sync: 2"]
+expect summary(["Fix sync (#1)", "Fix sync (#2)"]) == ["Fix sync: 1", "Fix sync: 1"]
+
+test "a fix can name its feature by hash" {
+  expect grouped(
+    commit("2222222", "Fix it\n\nFixes: 1111111") + commit("1111111", "Add tags")
+  ).lead_of == [0, 0]
+}
+
+test "follow-ups to a reverted feature are stranded, unless they're breaking" {
+  expect summary([
+    "feat: a (#1)",
+    "fix: b (#1)",
+    "fix!: c (#1)",
+    `Revert "feat: a (#1)"`,
+    "fix: d (#1)",
+  ]) == ["B: stranded", "C: 2"]
+  expect summary(["feat!: a", "fixup! feat!: a", `Revert "feat!: a"`]) == ["A: stranded"]
+  expect summary([
+    "feat: a (#1)",
+    `Revert "a"`,
+    `Reapply "a"`,
+    "fix: b (#1)",
+    `Revert "Reapply "a""`,
+  ]) == ["B: stranded"]
+}
+
+test "they fold in again if the feature comes back" {
+  start: List<Str> = ["feat: a (#1)", "fix: b (#1)", `Revert "feat: a (#1)"`]
+  expect summary(start + [`Reapply "feat: a (#1)"`]) == ["A: 2"]
+  expect summary(start + ["feat: a, done better (#1)"]) == ["A, done better: 2"]
+}
+
+expect summary(["fix: a (#1)", "fix: b (#1)", `Revert "fix: a (#1)"`]) == ["B: 1"]
+
+type Issue = Int where 1 <= it <= 6
+
+test "two changes share a group just if a chain of issues joins them" (
+  changes: List<(Issue, Issue)>,
+) {
+  var lines = List<Text>()
+  for at, (a, b) in changes { lines.insert(0, "fix: change {at} (#{a}, #{b})") }
+  lead_of = grouped(lines.join("\n")).lead_of
+
+  for at, (start, _) in changes {
+    var reached = Set<Int>.of([start])
+    for _ in 0..6 {
+      for (a, b) in changes {
+        if reached.has(a) or reached.has(b) {
+          reached.add(a)
+          reached.add(b)
+        }
+      }
+    }
+
+    expect lead_of[at] == changes.find_where(((a, _)) => reached.has(a))
+  }
+}
