@@ -51,8 +51,7 @@ fn reverted_main_change(history: History, members: [Int]) -> Int? {
   if history.reverted_by[main] is none or kind == :fix or kind.is_chore() { return none }
   has_new_try = members.any(
     at => history.survives(at)
-      and (messages[at].kind() == :feature
-        or messages[at].signature() == messages[main].signature())
+      and (messages[at].kind() == :feature or messages[at].signature == messages[main].signature)
   )
   if has_new_try { none } else { main }
 }

@@ -24,7 +24,7 @@ pub spec fn are_leads(history: History, lead_of: [Int]) -> Bool {
 // What a message may share with others in its group. With no issue, that's its very wording.
 fn topics(history: History, at: Int) -> List<Text> {
   message = history.messages[at]
-  if message.issues.is_empty() { [message.signature()] } else { message.issues }
+  if message.issues.is_empty() { [message.signature] } else { message.issues }
 }
 
 // The pairs of messages that belong together. A chore is tied to just one other message, or else

@@ -17,6 +17,8 @@ pub data Message {
   // The subject line, as it was written.
   text: Text,
   subject: Subject,
+  // This is the same for subjects that differ only in case, punctuation and references.
+  signature: Text,
   // The author, and then any co-authors.
   people: List<Person>,
   issues: List<Text>,
@@ -43,11 +45,9 @@ pub fn Message.title(self) -> Text {
 
 pub fn Message.author(self) -> Text { @people.first()?.name else "" }
 
-// Two messages have the same signature if their subjects differ only in case, punctuation and
-// references.
-pub fn Message.signature(self) -> Text {
-  marks = "{@subject.depth}{if @subject.is_fixup { "!" } else { "" }}"
-  "{marks} {@subject.label}: {@subject.words.join(" ")}"
+fn signature_of(subject: Subject) -> Text {
+  marks = "{subject.depth}{if subject.is_fixup { "!" } else { "" }}"
+  "{marks} {subject.label}: {subject.words.join(" ")}"
 }
 
 fn read_person(text: Str) -> Person? {
@@ -121,6 +121,7 @@ fn from_record(record: Record) -> Message {
     parents: record.parents,
     date: record.date,
     text: record.subject,
+    signature: signature_of(subject),
     people: [record.author].filter_map(author => read_person(author)) + co_authors,
     issues: issues.find((subject.issues + body_issues).join(" ")),
     is_breaking: subject.is_breaking or not notes.is_empty(),

@@ -1,0 +1,90 @@
+// What the maintainer has decided. None of it refers to a place in the log, so it all carries over
+// to a longer one.
+import json { Json }
+import unicode
+
+import ./hashes
+import ./kinds { Heading, Kind }
+import ./messages { Message }
+
+// What a message is recognized by in a later paste.
+pub data Anchor { hash: Text, signature: Text, issues: List<Text> }
+
+pub fn Anchor.of(message: Message) -> Anchor {
+  Anchor { hash: message.hash, signature: message.signature, issues: message.issues }
+}
+
+// A hash outlasts a change of format, and the wording outlasts a rebase. A plain list has neither
+// hashes nor bodies, so it may lack some of the issues that a full log gives.
+pub fn Anchor.fits(self, message: Message) -> Bool {
+  if hashes.are_same(@hash, message.hash) { return true }
+  if @signature != message.signature { return false }
+  if @hash.is_empty() == message.hash.is_empty() { return @issues == message.issues }
+  @issues.all(issue => message.issues.has(issue)) or message.issues.all(issue => @issues.has(issue))
+}
+
+pub type Visibility = automatic | shown | hidden
+
+// An empty wording or advice leaves the message's own.
+pub data Edit {
+  wording: Text = "",
+  advice: Text = "",
+  heading: Heading? = none,
+  visibility: Visibility = :automatic,
+}
+
+pub data AnchoredEdit { anchor: Anchor, change: Edit }
+
+pub data Choices {
+  // The newest is last.
+  edits: List<AnchoredEdit> = [],
+  shown_chores: List<Kind> = [],
+  // Words and phrases, with commas between them.
+  muted: Text = "",
+  // The version that was last released.
+  version: Text = "",
+}
+
+pub Choices is Json
+
+pub fn Choices.edit_for(self, message: Message) -> Edit {
+  @edits.last_where(saved => saved.anchor.fits(message))?.change else Edit {}
+}
+
+pub fn Choices.set_edit(edit self, message: Message, change: Edit) {
+  claim @edit_for(message) == change
+
+  anchor = Anchor.of(message)
+  @edits.retain(saved => saved.anchor != anchor)
+  @edits.push(AnchoredEdit { anchor, change })
+}
+
+// What was typed, on one line. It's empty if it's blank, or no different from the original.
+pub fn typed_over(original: Str, typed: Str) -> Text {
+  wording = unicode.words(typed).join(" ")
+  is_invisible = wording.char_list().all(c => c == ' ' or unicode.is_default_ignorable(c))
+  if is_invisible or wording == original { "" } else { wording }
+}
+
+pub fn Choices.show_chores(edit self, kind: Kind, is_shown: Bool) {
+  @shown_chores.retain(other => other != kind)
+  if is_shown { @shown_chores.push(kind) }
+}
+
+fn spaced_words(text: Str) -> Text {
+  words = unicode.split_where(unicode.lower(text), c => not unicode.is_word_char(c))
+  " {words.filter(word => not word.is_empty()).join(" ")} "
+}
+
+// The first muted phrase that's in the message's subject line. Only whole words match.
+pub fn Choices.muted_in(self, message: Message) -> Text? {
+  for phrase in @muted.split(',') {
+    if phrase.is_blank() { continue }
+    wanted = spaced_words(phrase)
+    if not wanted.is_blank() and spaced_words(message.text).contains(wanted) {
+      return phrase.trim()
+    }
+  }
+
+  none
+}
