@@ -33,6 +33,8 @@ pub data Edit {
   visibility: Visibility = :automatic,
 }
 
+pub fn Edit.keeps_wording(self) -> Bool { @wording != "" and @visibility != :hidden }
+
 pub data AnchoredEdit { anchor: Anchor, change: Edit }
 
 pub data Choices {

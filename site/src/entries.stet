@@ -1,0 +1,119 @@
+// Turns one group of changes into an entry of the notes.
+import ./choices { Edit }
+import ./kinds { Heading }
+import ./messages { Message }
+
+// One sentence of the notes, which speaks for the message at the position `at`.
+pub data Line {
+  key at: Int,
+  text: Text,
+  scope: Text,
+  advice: Text,
+  is_breaking: Bool,
+  is_reworded: Bool,
+}
+
+pub data Entry {
+  key lead: Int,
+  heading: Heading,
+  // The positions of all the messages that it stands for.
+  members: List<Int>,
+  // The first is the lead's. The others are for members that need saying too.
+  lines: List<Line>,
+  issues: List<Text>,
+}
+
+// The maintainer can mark a change as breaking, but can't unmark one whose message says so.
+pub fn is_breaking(message: Message, change: Edit) -> Bool {
+  message.is_breaking or change.heading == :breaking
+}
+
+fn line_for(at: Int, message: Message, change: Edit) -> Line {
+  claim result.at == at and result.is_breaking == is_breaking(message, change)
+  claim if change.wording != "" { result.text == change.wording }
+
+  Line {
+    at,
+    text: if change.wording == "" { message.title() } else { change.wording },
+    scope: if change.wording == "" { message.subject.scope } else { "" },
+    advice: if change.advice == "" { message.advice } else { change.advice },
+    is_breaking: is_breaking(message, change),
+    is_reworded: change.wording != "" or change.advice != "",
+  }
+}
+
+// A follow-up folds away, unless it's news of its own or the maintainer wants it said.
+fn wants_line(message: Message, change: Edit) -> Bool {
+  match change.visibility {
+    :shown => true
+    :hidden => false
+    :automatic => change.wording != "" or message.kind().is_news()
+  }
+}
+
+// These lines speak only for the members, and leave out no breaking change and none of her wording.
+pub spec fn say_enough(lines: [Line], messages: [Message], edits: [Edit], members: [Int]) -> Bool {
+  (every line in lines { members.has(line.at) }) and every at in members {
+    0 <= at < messages.size
+      and at < edits.size
+      and (if messages[at].is_breaking {
+        any line in lines { line.at == at }
+      })
+      and (if edits[at].keeps_wording() {
+        any line in lines { line.text == edits[at].wording }
+      })
+  }
+}
+
+fn lines_of(messages: [Message], edits: [Edit], lead: Int, members: [Int]) -> List<Line> {
+  proved require members.has(lead)
+  claim say_enough(result, messages, edits, members)
+
+  var lines: List<Line> = [line_for(lead, messages[lead], edits[lead])]
+  for done, at in members {
+    invariant say_enough(lines, messages, edits, [lead] + members[..done])
+
+    if at == lead { continue }
+    line = line_for(at, messages[at], edits[at])
+    is_new = not lines.any(other => other.text == line.text)
+    if line.is_breaking or (is_new and wants_line(messages[at], edits[at])) { lines.push(line) }
+  }
+
+  lines
+}
+
+pub fn heading_of(messages: [Message], edits: [Edit], lead: Int, members: [Int]) -> Heading {
+  if members.any(at => is_breaking(messages[at], edits[at])) { return :breaking }
+  edits[lead].heading else messages[lead].kind().heading
+}
+
+fn issues_of(messages: [Message], lead: Int, members: [Int]) -> List<Text> {
+  var found: List<Text> = messages[lead].issues
+  for at in members {
+    // A chore may mention other features' issues too.
+    if messages[at].is_routine() { continue }
+    for issue in messages[at].issues {
+      if not found.has(issue) { found.push(issue) }
+    }
+  }
+
+  found
+}
+
+// `edits` has the maintainer's edit for each of the messages.
+pub fn Entry.new(messages: [Message], edits: [Edit], lead: Int, members: [Int]) -> Entry {
+  proved require members.has(lead)
+  claim result.lead == lead and result.members == members
+  claim say_enough(result.lines, messages, edits, members)
+  claim every at in members {
+    if messages[at].is_breaking { result.heading == :breaking }
+  }
+
+  Entry {
+    lead,
+    members,
+    heading: heading_of(messages, edits, lead, members),
+    lines: lines_of(messages, edits, lead, members),
+    issues: issues_of(messages, lead, members),
+  }
+}

@@ -1,0 +1,173 @@
+// The last stages, which hide what's routine and decide every message's fate. The page's three
+// rules are claimed here, of `distill`.
+import ./choices { Choices, Edit }
+import ./entries { Entry }
+import ./groups { Groups }
+import ./kinds { Heading, Kind }
+
+// Why a message is left out. A number is another message's position.
+pub type Omission =
+  | repeats(Int)
+  | reverted(by: Int)
+  | reversal
+  | stranded(after: Int)
+  | chore(Kind)
+  | muted(phrase: Text)
+  | hidden
+
+pub type Fate = announced(lead: Int) | omitted(Omission)
+
+pub data Release {
+  // One for each message.
+  fates: List<Fate>,
+  // Oldest first.
+  entries: List<Entry>,
+}
+
+pub fn Release.under(self, heading: Heading) -> List<Entry> {
+  @entries.filter(entry => entry.heading == heading)
+}
+
+// The maintainer has shown that she wants this change in the notes.
+fn is_wanted(change: Edit) -> Bool {
+  change.visibility == :shown
+    or (change.visibility == :automatic and (change.wording != "" or change.heading is not none))
+}
+
+// Why the group that this message leads is left out, if it is.
+fn omission(
+  groups: Groups,
+  choices: Choices,
+  edits: [Edit],
+  lead: Int,
+  members: [Int],
+) -> Omission? {
+  claim if result is none { groups.history.survives(lead) }
+  claim if groups.history.survives(lead) and result is not none {
+    every at in members {
+      0 <= at < groups.history.messages.size
+        and at < edits.size
+        and not groups.history.messages[at].is_breaking
+        and not edits[at].keeps_wording()
+    }
+  }
+
+  (history, messages) = (groups.history, groups.history.messages)
+  if history.copy_of[lead] is some(first) { return :repeats(first) }
+  if history.reverted_by[lead] is some(revert) { return :reverted(revert) }
+  if history.is_reversal(lead) { return :reversal }
+
+  // Every filter is below this line.
+  if members.any(at => entries.is_breaking(messages[at], edits[at])) { return none }
+  if members.any(at => is_wanted(edits[at])) { return none }
+  if edits[lead].visibility == :hidden { return :hidden }
+  if groups.stranded.get(lead) is some(change) { return :stranded(change) }
+
+  kind = messages[lead].kind()
+  if kind.is_chore() and not choices.shown_chores.has(kind) { return :chore(kind) }
+  :muted(try choices.muted_in(messages[lead]))
+}
+
+fn announced_leads(lead_of: [Int], omissions: [Omission?]) -> List<Int> {
+  proved require omissions.size == lead_of.size
+  claim every at in result {
+    0 <= at < lead_of.size and lead_of[at] == at and omissions[at] is none
+  }
+
+  claim every at in 0..lead_of.size {
+    if lead_of[at] == at and omissions[at] is none { result.has(at) }
+  }
+
+  claim every later in 0..result.size {
+    every earlier in 0..later { result[earlier] < result[later] }
+  }
+
+  var leads = List<Int>()
+  for at, lead in lead_of {
+    if lead == at and omissions[at] is none { leads.push(at) }
+  }
+
+  leads
+}
+
+pub fn distill(groups: Groups, choices: Choices) -> Release {
+  spec history = groups.history
+  spec messages = groups.history.messages
+
+  // A reverted change is never announced: no entry stands for it, and no line speaks for it.
+  claim every entry in result.entries {
+    every at in entry.members { history.reverted_by[at] is none }
+  }
+
+  claim every entry in result.entries {
+    every line in entry.lines { entry.members.has(line.at) }
+  }
+
+  // A surviving breaking change has a line under "Breaking changes", whatever the choices are.
+  claim every at in 0..messages.size {
+    if history.survives(at) and messages[at].is_breaking {
+      any entry in result.entries {
+        entry.heading == :breaking and entry.lines.any(line => line.at == at)
+      }
+    }
+  }
+
+  // Every message has one fate. It's in the entry that its fate names, once, and in no other.
+  claim result.fates.size == messages.size
+  claim every at in 0..messages.size {
+    if result.fates[at] is :announced(lead) {
+      any entry in result.entries {
+        entry.lead == lead and entry.members.count(member => member == at) == 1
+      }
+    }
+  }
+
+  claim every entry in result.entries {
+    every at in entry.members { result.fates[at] == :announced(entry.lead) }
+  }
+
+  claim every later in 0..result.entries.size {
+    every earlier in 0..later { result.entries[earlier].lead < result.entries[later].lead }
+  }
+
+  // Whatever else the log holds, a surviving change has her wording, unless she hid it herself.
+  claim every at in 0..messages.size {
+    change = choices.edit_for(messages[at])
+    if history.survives(at) and change.wording != "" and change.visibility != :hidden {
+      any entry in result.entries { entry.lines.any(line => line.text == change.wording) }
+    }
+  }
+
+  edits = groups.history.messages.map(message => choices.edit_for(message))
+  members = groups.members()
+  omissions =
+    List.filled_by(members.size, lead => omission(groups, choices, edits, lead, members[lead]))
+
+  leads = announced_leads(groups.lead_of, omissions)
+  found = leads.map(lead => Entry(groups.history.messages, edits, lead, members[lead]))
+  fates = groups.lead_of.map(lead => match omissions[lead] {
+    some(reason) => Fate.omitted(reason)
+    none => Fate.announced(lead)
+  })
+
+  // Each message is a member of its lead's group, and that has an entry unless it's omitted.
+  prove every at in 0..messages.size { members[groups.lead_of[at]].has(at) }
+  prove every lead in groups.lead_of {
+    if omissions[lead] is none { leads.has(lead) }
+  }
+
+  prove every at in 0..messages.size {
+    lead = groups.lead_of[at]
+    if omissions[lead] is none {
+      any entry in found { entry.lead == lead and entry.members == members[lead] }
+    }
+  }
+
+  prove every at in 0..messages.size {
+    if history.survives(at) and (messages[at].is_breaking or edits[at].keeps_wording()) {
+      omissions[groups.lead_of[at]] is none
+    }
+  }
+
+  Release { fates, entries: found }
+}
