@@ -1,0 +1,82 @@
+// Suggests the size of the version bump, and works out the next version.
+import ./choices { Choices }
+import ./entries
+import ./groups { Groups }
+import ./kinds { Heading }
+
+pub table Bump | label: Str {
+  nothing      | "No bump"
+  patch        | "Patch"
+  minor        | "Minor"
+  major        | "Major"
+}
+
+// The bump, and how many groups of changes call for it.
+pub data Suggestion { bump: Bump, count: Int }
+
+table bump_for(heading: Heading) -> Bump {
+  :breaking             => :major
+  :features or :removed => :minor
+  :maintenance          => :nothing
+  else                  => :patch
+}
+
+// A filter changes the notes and not the software, so the changes that it hides still count.
+pub fn suggest(groups: Groups, choices: Choices) -> Suggestion {
+  claim every at, message in groups.history.messages {
+    if groups.history.survives(at) and message.is_breaking { result.bump == :major }
+  }
+
+  history = groups.history
+  edits = history.messages.map(message => choices.edit_for(message))
+  var found = Suggestion { bump: :nothing, count: 0 }
+  for lead, members in groups.members() {
+    invariant every at, message in history.messages {
+      if groups.lead_of[at] < lead and history.survives(at) and message.is_breaking {
+        found.bump == :major
+      }
+    }
+
+    if members.is_empty() or not history.survives(lead) { continue }
+    bump = bump_for(entries.heading_of(history.messages, edits, lead, members))
+    if groups.stranded.has(lead) and bump != :major { continue }
+    if Int(bump) > Int(found.bump) { found = Suggestion { bump, count: 0 } }
+    if bump == found.bump { found.count += 1 }
+  }
+
+  found
+}
+
+pub data Version { prefix: Text, major: u32, minor: u32, patch: u32, is_prerelease: Bool }
+
+// Reads a version such as "1.4.2", "v1.4" or "2.0.0-rc.1".
+pub fn read(typed: Str) -> Version? {
+  text = typed.trim().lower_ascii()
+  (numbers, prerelease) = text.trim_prefix("v").cut('+').0.cut('-')
+  var parts = List<u32>()
+  for part in numbers.split('.') { parts.push(try u32.of(try part.to_int())) }
+  if parts.size > 3 { return none }
+  Version {
+    prefix: if text.starts_with("v") { "v" } else { "" },
+    major: try parts.first(),
+    minor: parts.get(1) else 0,
+    patch: parts.get(2) else 0,
+    is_prerelease: prerelease is not none,
+  }
+}
+
+// Before 1.0, a breaking change moves the minor number. A prerelease becomes its own release, if
+// that's a large enough step.
+pub fn Version.after(self, bump: Bump) -> Text? {
+  (major, minor, patch) = (Int(@major), Int(@minor), Int(@patch))
+  size = if major == 0 and bump == :major { Bump.minor } else { bump }
+  numbers = match size {
+    :nothing => return none
+    :major if not @is_prerelease or minor > 0 or patch > 0 => "{major + 1}.0.0"
+    :minor if not @is_prerelease or patch > 0 => "{major}.{minor + 1}.0"
+    :patch if not @is_prerelease => "{major}.{minor}.{patch + 1}"
+    else => "{major}.{minor}.{patch}"
+  }
+
+  "{@prefix}{numbers}"
+}
