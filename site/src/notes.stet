@@ -1,0 +1,68 @@
+// Writes out the release notes.
+import ./entries { Entry, Line }
+import ./issues
+import ./kinds { Heading }
+import ./prose
+import ./release { Release }
+
+pub table Format | label: Str   | file_name: Str {
+  markdown       | "Markdown"   | "release-notes.md"
+  plain          | "Plain text" | "release-notes.txt"
+}
+
+fn Format.words(self, text: Str) -> Text {
+  if self == :markdown { prose.markdown(text) } else { text }
+}
+
+fn Format.tag(self, name: Str) -> Text {
+  if self == :markdown { "**{prose.markdown(name)}:** " } else { "{name}: " }
+}
+
+fn Format.heading(self, title: Str, level: Int) -> Text {
+  if self == :markdown { return "{"#".repeat(level)} {prose.markdown(title)}" }
+  "{title}\n{(if level == 1 { "=" } else { "-" }).repeat(title.char_count())}"
+}
+
+// The entry's issues, less those that its title already mentions.
+pub fn references(entry: Entry) -> List<Text> {
+  mentioned = issues.find(entry.lines[0].text)
+  entry.issues.filter(issue => not mentioned.has(issue))
+}
+
+fn entry_text(entry: Entry, format: Format) -> Text {
+  var rows = List<Text>()
+  for index, line in entry.lines {
+    is_first = index == 0
+    indent = if is_first { "" } else { "  " }
+    tag = if line.is_breaking and not is_first { "Breaking" } else { line.scope }
+    cited = if is_first { references(entry).join(", ") } else { "" }
+
+    var row = "{indent}- "
+    if not tag.is_empty() { row.add(format.tag(tag)) }
+    row.add(format.words(line.text))
+    if not cited.is_empty() { row.add(" ({cited})") }
+    rows.push(row)
+    if line.is_breaking and not line.advice.is_empty() {
+      rows.push("{indent}  - {format.tag("To upgrade")}{format.words(line.advice)}")
+    }
+  }
+
+  rows.join("\n")
+}
+
+pub fn write(release: Release, title: Str, thanks: Str, format: Format) -> Text {
+  var blocks: List<Text> = [format.heading(title, 1)]
+  for heading in Heading.all {
+    entries = release.under(heading)
+    if entries.is_empty() { continue }
+    blocks.push(format.heading(heading.title, 2))
+    blocks.push(entries.map(entry => entry_text(entry, format)).join("\n"))
+  }
+
+  if release.entries.is_empty() { blocks.push("There are no changes to announce.") }
+  if not thanks.is_empty() {
+    blocks.extend([format.heading("Thanks", 2), format.words(thanks)])
+  }
+
+  blocks.join("\n\n") + "\n"
+}
