@@ -1,0 +1,68 @@
+// Says in a reader's words what became of each message.
+import ./groups { Groups }
+import ./release { Fate, Omission, Release }
+
+// The cases are in the order of the stages.
+pub table Outcome | label: Str  | explanation: Str {
+  canceled        | "Canceled"  | "reverted work and repeats"
+  folded          | "Folded"    | "into related entries"
+  hidden          | "Hidden"    | "chores and filters"
+  announced       | "Announced" | "sorted under headings"
+}
+
+pub fn of(fate: Fate, at: Int) -> Outcome {
+  match fate {
+    :announced(lead) => if lead == at { :announced } else { :folded }
+    :omitted(:repeats(_) | :reverted(_) | :reversal | :stranded(_)) => :canceled
+    :omitted(:chore(_) | :muted(_) | :hidden) => :hidden
+  }
+}
+
+pub fn count(release: Release, outcome: Outcome) -> Int {
+  var found = 0
+  for at, fate in release.fates {
+    if of(fate, at) == outcome { found += 1 }
+  }
+
+  found
+}
+
+// A message is cited by its hash, or else by its line in the pasted text.
+pub fn citation(groups: Groups, at: Int) -> Text {
+  message = groups.history.messages[at]
+  if message.hash.is_empty() { "line {message.line}" } else { message.hash.first_bytes(7) }
+}
+
+fn omission_text(groups: Groups, at: Int, reason: Omission) -> Text {
+  history = groups.history
+  undone = history.reverts[at].map(other => citation(groups, other)).join(", ")
+  match reason {
+    :repeats(first) => "Repeats line {history.messages[first].line}"
+    :reverted(revert) => "Reverted by {citation(groups, revert)}"
+    :reversal => "Reverts {undone}"
+    :stranded(change) => "Follows up {citation(groups, change)}, which was reverted"
+    :chore(kind) => "Routine: {kind.label}"
+    :muted(phrase) => "Muted by “{phrase}”"
+    :hidden => "You hid it"
+  }
+}
+
+// The entry that a message is in, or else the reason that it's left out.
+pub fn explain(groups: Groups, release: Release, at: Int) -> Text {
+  match release.fates[at] {
+    :announced(lead) => {
+      place = release.entries.partition_point(entry => entry.lead < lead)
+      "{release.entries[place].heading.title}: {release.entries[place].lines[0].text}"
+    }
+    :omitted(reason) => {
+      lead = groups.lead_of[at]
+      along = if lead == at { "" } else { ", along with {citation(groups, lead)}" }
+      omission_text(groups, at, reason) + along
+    }
+  }
+}
+
+// Only a filter's work can be overruled. What has been reverted stays out.
+pub fn can_bring_back(fate: Fate) -> Bool {
+  fate is :omitted(:stranded(_) | :chore(_) | :muted(_) | :hidden)
+}

@@ -1,0 +1,35 @@
+import ./choices { Choices }
+import ./helpers { groups_of }
+import ./history { History }
+import ./messages
+import ./sample
+
+test "each message has its entry or its reason" {
+  groups = groups_of([
+    "feat: tags (#1)", "fix: colors (#1)", "1111111 feat: themes (#2)", "fix: theme (#2)",
+    `Revert "feat: themes (#2)"`, "ci: cache", "ci: cache", "feat: beta (#3)", "fix: it (#3)",
+  ])
+  distilled = release.distill(groups, Choices { muted: "beta" })
+  expect List.filled_by(
+    9,
+    at => "{of(distilled.fates[at], at).label}. {explain(groups, distilled, at)}",
+  )
+    == [
+      "Announced. New features: Tags",
+      "Folded. New features: Tags",
+      "Canceled. Reverted by line 5",
+      "Canceled. Follows up 1111111, which was reverted",
+      "Canceled. Reverts 1111111",
+      "Hidden. Routine: Build and CI",
+      "Canceled. Repeats line 4",
+      "Hidden. Muted by “beta”",
+      "Hidden. Muted by “beta”, along with line 2",
+    ]
+}
+
+test "the sample's messages are all counted" {
+  for (log, counts) in [(Text(sample.log), [5, 6, 8, 9]), (sample.longer_log, [7, 8, 9, 10])] {
+    distilled = release.distill(Groups(History(messages.read(log))), Choices {})
+    expect Outcome.all.map(outcome => count(distilled, outcome)) == counts
+  }
+}
