@@ -23,22 +23,26 @@ fn Format.heading(self, title: Str, level: Int) -> Text {
   "{title}\n{(if level == 1 { "=" } else { "-" }).repeat(title.char_count())}"
 }
 
-// The entry's issues, less those that its title already mentions.
-pub fn references(entry: Entry) -> List<Text> {
-  mentioned = issues.find(entry.lines[0].text)
+// What goes before a line. If it's under another, the heading alone can't say that it's breaking.
+pub fn tag(entry: Entry, line: Line) -> Text {
+  if line.is_breaking and line.at != entry.lead { "Breaking" } else { line.scope }
+}
+
+// What goes after an entry's first line, which is the issues that it doesn't already mention.
+pub fn references(entry: Entry, line: Line) -> List<Text> {
+  if line.at != entry.lead { return [] }
+  mentioned = issues.find(line.text)
   entry.issues.filter(issue => not mentioned.has(issue))
 }
 
 fn entry_text(entry: Entry, format: Format) -> Text {
   var rows = List<Text>()
-  for index, line in entry.lines {
-    is_first = index == 0
-    indent = if is_first { "" } else { "  " }
-    tag = if line.is_breaking and not is_first { "Breaking" } else { line.scope }
-    cited = if is_first { references(entry).join(", ") } else { "" }
+  for line in entry.lines {
+    indent = if line.at == entry.lead { "" } else { "  " }
+    (name, cited) = (tag(entry, line), references(entry, line).join(", "))
 
     var row = "{indent}- "
-    if not tag.is_empty() { row.add(format.tag(tag)) }
+    if not name.is_empty() { row.add(format.tag(name)) }
     row.add(format.words(line.text))
     if not cited.is_empty() { row.add(" ({cited})") }
     rows.push(row)
