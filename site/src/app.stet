@@ -1,22 +1,75 @@
 import icons { Icon }
+import widgets/dialog
 import widgets/toasts
+import widgets/tooltips
 
 import ./draft
 import ./log_view { LogCard }
 import ./notes_view { Notes }
 import ./welcome { Welcome }
 
+// Her wording is only ever erased after she has agreed to it.
+claim before draft.start_over() { dialog.confirm returned true }
+
+action ask_to_start_over() {
+  skip if running
+
+  detail = "This erases the log, your wording and the version. Your filters are kept."
+  if await dialog.confirm(
+    "Start a new release?",
+    detail: detail,
+    accept: "Erase",
+    is_destructive: true,
+  ) {
+    draft.start_over()
+  }
+}
+
+view TopBar() {
+  <header class="top">
+    <h1><span class="logo"><Icon name={icons.flask_conical}/></span>"Change Log Distiller"</h1>
+    <button
+      class="ghost icon"
+      aria-label="Undo"
+      data-tip="Undo"
+      disabled={not draft.steps.can_undo()}
+      on.click={draft.step_back()}
+    >
+      <Icon name={icons.undo_2}/>
+    </button>
+    <button
+      class="ghost icon"
+      aria-label="Redo"
+      data-tip="Redo"
+      disabled={not draft.steps.can_redo()}
+      on.click={draft.step_forward()}
+    >
+      <Icon name={icons.redo_2}/>
+    </button>
+    <button class="ghost" aria-label="New release" on.click={ask_to_start_over()}>
+      <Icon name={icons.file_plus}/>
+      <span class="wide-only">"New release"</span>
+    </button>
+  </header>
+}
+
+fn press(key: KeyEvent) {
+  if key.in_text_field or not (key.ctrl or key.meta) or key.key.lower_ascii() != "z" { return }
+  key.prevent_default()
+  if key.shift { draft.step_forward() } else { draft.step_back() }
+}
+
 view Page() {
-  <div class="app">
-    <header class="top">
-      <h1><span class="logo"><Icon name={icons.flask_conical}/></span>"Change Log Distiller"</h1>
-    </header>
+  <div class="app" on.keydown={press(event)}>
+    <TopBar/>
     <main class="bench">
       <div class="inputs"><LogCard/></div>
       <div class="results">
         if draft.is_empty { <Welcome/> } else { <Notes/> }
       </div>
     </main>
+    <dialog.ConfirmDialog/>
     <toasts.ToastList/>
+    <tooltips.Tooltips/>
   </div>
 }

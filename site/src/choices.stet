@@ -56,16 +56,25 @@ pub fn Choices.edit_for(self, message: Message) -> Edit {
 pub fn Choices.set_edit(edit self, message: Message, change: Edit) {
   claim @edit_for(message) == change
 
+  if @edit_for(message) == change { return }
   anchor = Anchor.of(message)
   @edits.retain(saved => saved.anchor != anchor)
   @edits.push(AnchoredEdit { anchor, change })
 }
 
 // What was typed, on one line. It's empty if it's blank, or no different from the original.
-pub fn typed_over(original: Str, typed: Str) -> Text {
+fn typed_over(original: Str, typed: Str) -> Text {
   wording = unicode.words(typed).join(" ")
   is_invisible = wording.char_list().all(c => c == ' ' or unicode.is_default_ignorable(c))
   if is_invisible or wording == original { "" } else { wording }
+}
+
+pub fn Choices.reword(edit self, message: Message, typed: Str) {
+  @set_edit(message, Edit { ..@edit_for(message), wording: typed_over(message.sentence(), typed) })
+}
+
+pub fn Choices.advise(edit self, message: Message, typed: Str) {
+  @set_edit(message, Edit { ..@edit_for(message), advice: typed_over(message.advice, typed) })
 }
 
 pub fn Choices.show_chores(edit self, kind: Kind, is_shown: Bool) {

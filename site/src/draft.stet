@@ -1,7 +1,8 @@
 // The page's state. Only the log and the choices are kept, and each stage is worked out from them.
 import storage
+import extra/undo
 
-import ./choices { Choices }
+import ./choices { AnchoredEdit, Choices }
 import ./groups { Groups }
 import ./history { History }
 import ./messages
@@ -10,8 +11,11 @@ import ./sample
 import ./thanks
 import ./version
 
+// Undo covers the edits to entries. The log's field has the browser's own.
+pub var steps = undo.History<List<AnchoredEdit>>.new()
+
 live saved_log = storage.slot("log", "")
-live saved_choices = storage.slot("choices", Choices {})
+live saved_choices = storage.slot("choices", Choices {}, on.outside_change: @steps.clear())
 
 pub live log: Text = @saved_log.value
 pub live choices: Choices = @saved_choices.value
@@ -39,3 +43,30 @@ pub live title: Text = if @next_version is some(next) { "Version {next}" } else 
 pub fn set_log(text: Str) { @saved_log.set(text) }
 
 pub fn set_version(text: Str) { @saved_choices.change(it => it.version = text) }
+
+fn save_edits(edits: List<AnchoredEdit>) { @saved_choices.change(it => it.edits = copy edits) }
+
+// Makes a change to the edits, as one step that can be undone.
+pub fn revise(make_change: fn(edit Choices)) {
+  var revised = copy @choices
+  make_change(edit revised)
+  if revised.edits == @choices.edits { return }
+  @steps.record(@choices.edits)
+  save_edits(revised.edits)
+}
+
+pub fn step_back() {
+  var edits = copy @choices.edits
+  if @steps.undo(edit edits) { save_edits(edits) }
+}
+
+pub fn step_forward() {
+  var edits = copy @choices.edits
+  if @steps.redo(edit edits) { save_edits(edits) }
+}
+
+pub fn start_over() {
+  @saved_log.set("")
+  @saved_choices.change(it => it = Choices { shown_chores: it.shown_chores, muted: it.muted })
+  @steps.clear()
+}

@@ -7,6 +7,7 @@ import ./messages { Message }
 pub data Line {
   key at: Int,
   text: Text,
+  // The area of the project. The text starts with this and a colon, unless she has taken it out.
   scope: Text,
   advice: Text,
   is_breaking: Bool,
@@ -34,8 +35,8 @@ fn line_for(at: Int, message: Message, change: Edit) -> Line {
 
   Line {
     at,
-    text: if change.wording == "" { message.title() } else { change.wording },
-    scope: if change.wording == "" { message.subject.scope } else { "" },
+    text: if change.wording == "" { message.sentence() } else { change.wording },
+    scope: message.subject.scope,
     advice: if change.advice == "" { message.advice } else { change.advice },
     is_breaking: is_breaking(message, change),
     is_reworded: change.wording != "" or change.advice != "",

@@ -1,7 +1,11 @@
 // One entry of the notes.
+import icons { Icon }
+
+import ./draft
 import ./entries { Entry, Line }
 import ./notes
 import ./prose
+import ./rewritable { Rewritable }
 
 view Prose(text: Str) {
   for index, span in prose.spans(text) key index {
@@ -9,27 +13,53 @@ view Prose(text: Str) {
   }
 }
 
-view LineText(line: Line, tag: Str, references: [Text]) {
-  <p class="sentence">
+view Sentence(entry: Entry, line: Line) {
+  (tag, words) = notes.tag_and_words(entry, line)
+  references = notes.references(entry, line)
+
+  <span class="sentence">
     if not tag.is_empty() { <b>"{tag}: "</b> }
-    <Prose text={line.text}/>
+    <Prose text={words}/>
     if not references.is_empty() { <small>" {references.join(", ")}"</small> }
-  </p>
-  if line.is_breaking and not line.advice.is_empty() {
-    <p class="advice"><b>"To upgrade: "</b><Prose text={line.advice}/></p>
+  </span>
+  if line.is_reworded {
+    <span class="pen" role="img" aria-label="In your words"><Icon name={icons.pen_line}/></span>
   }
+}
+
+view LineRow(entry: Entry, line: Line) {
+  message = draft.groups.history.messages.get(line.at) else return
+
+  <div key={message.signature} class="line" class.further={line.at != entry.lead}>
+    <Rewritable
+      text={line.text}
+      label="Wording"
+      on.save={draft.revise(it => it.reword(message, value))}
+    >
+      <Sentence entry={entry} line={line}/>
+    </Rewritable>
+    if line.is_breaking {
+      <div class="upgrade">
+        <Rewritable
+          text={line.advice}
+          label="How to upgrade"
+          on.save={draft.revise(it => it.advise(message, value))}
+        >
+          if line.advice.is_empty() {
+            <i>"Say how to upgrade…"</i>
+          } else {
+            <span class="advice"><b>"To upgrade: "</b><Prose text={line.advice}/></span>
+          }
+        </Rewritable>
+      </div>
+    }
+  </div>
 }
 
 pub view EntryRow(entry: Entry) {
   <li class="entry">
-    for index, line in entry.lines {
-      <div class="line" class.further={index > 0}>
-        <LineText
-          line={line}
-          tag={notes.tag(entry, line)}
-          references={notes.references(entry, line)}
-        />
-      </div>
-    }
+    <div>
+      for line in entry.lines { <LineRow entry={entry} line={line}/> }
+    </div>
   </li>
 }

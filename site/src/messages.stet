@@ -43,6 +43,11 @@ pub fn Message.title(self) -> Text {
   if @subject.takes_away() { "Reverted: {@subject.title}" } else { @subject.title }
 }
 
+// What the notes say of it, unless it's reworded.
+pub fn Message.sentence(self) -> Text {
+  if @subject.scope.is_empty() { @title() } else { "{@subject.scope}: {@title()}" }
+}
+
 pub fn Message.author(self) -> Text { @people.first()?.name else "" }
 
 fn signature_of(subject: Subject) -> Text {

@@ -23,9 +23,12 @@ fn Format.heading(self, title: Str, level: Int) -> Text {
   "{title}\n{(if level == 1 { "=" } else { "-" }).repeat(title.char_count())}"
 }
 
-// What goes before a line. If it's under another, the heading alone can't say that it's breaking.
-pub fn tag(entry: Entry, line: Line) -> Text {
-  if line.is_breaking and line.at != entry.lead { "Breaking" } else { line.scope }
+// A line's tag, which is bold and may be empty, and then its words. If it's under another line, the
+// heading alone can't say that it's the one that's breaking.
+pub fn tag_and_words(entry: Entry, line: Line) -> (Text, Text) {
+  if line.is_breaking and line.at != entry.lead { return ("Breaking", line.text) }
+  words = line.text.strip_prefix("{line.scope}: ") else return ("", line.text)
+  (line.scope, Text(words))
 }
 
 // What goes after an entry's first line, which is the issues that it doesn't already mention.
@@ -39,11 +42,12 @@ fn entry_text(entry: Entry, format: Format) -> Text {
   var rows = List<Text>()
   for line in entry.lines {
     indent = if line.at == entry.lead { "" } else { "  " }
-    (name, cited) = (tag(entry, line), references(entry, line).join(", "))
+    (tag, words) = tag_and_words(entry, line)
+    cited = references(entry, line).join(", ")
 
     var row = "{indent}- "
-    if not name.is_empty() { row.add(format.tag(name)) }
-    row.add(format.words(line.text))
+    if not tag.is_empty() { row.add(format.tag(tag)) }
+    row.add(format.words(words))
     if not cited.is_empty() { row.add(" ({cited})") }
     rows.push(row)
     if line.is_breaking and not line.advice.is_empty() {

@@ -1,0 +1,13 @@
+import test_tabs { BrowserTab, css, open_tab }
+
+pub fn open_with(log: Str) -> BrowserTab {
+  tab = open_tab("/")
+  tab.type("Change messages", log)
+  tab
+}
+
+pub fn rewrite(tab: BrowserTab, sentence: Str, wording: Str) {
+  tab.click(css(".sentence", text: sentence))
+  tab.type("Wording", wording)
+  tab.press("enter")
+}
