@@ -4,6 +4,7 @@ import widgets/toasts
 import widgets/tooltips
 
 import ./draft
+import ./filters_view { Filters }
 import ./log_view { LogCard }
 import ./notes_view { Notes }
 import ./welcome { Welcome }
@@ -63,7 +64,10 @@ view Page() {
   <div class="app" on.keydown={press(event)}>
     <TopBar/>
     <main class="bench">
-      <div class="inputs"><LogCard/></div>
+      <div class="inputs">
+        <LogCard/>
+        if not draft.is_empty { <Filters/> }
+      </div>
       <div class="results">
         if draft.is_empty { <Welcome/> } else { <Notes/> }
       </div>

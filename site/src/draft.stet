@@ -5,7 +5,8 @@ import extra/undo
 import ./choices { AnchoredEdit, Choices }
 import ./groups { Groups }
 import ./history { History }
-import ./messages
+import ./kinds { Kind }
+import ./messages { Message }
 import ./release
 import ./sample
 import ./thanks
@@ -22,6 +23,7 @@ pub live choices: Choices = @saved_choices.value
 
 live pasted = messages.read(@log)
 pub live groups = Groups(History(@pasted))
+pub live timeline: List<Message> = @groups.history.messages
 pub live distilled = release.distill(@groups, @choices)
 pub live is_empty = @pasted.is_empty()
 
@@ -43,6 +45,12 @@ pub live title: Text = if @next_version is some(next) { "Version {next}" } else 
 pub fn set_log(text: Str) { @saved_log.set(text) }
 
 pub fn set_version(text: Str) { @saved_choices.change(it => it.version = text) }
+
+pub fn set_muted(text: Str) { @saved_choices.change(it => it.muted = text) }
+
+pub fn show_chores(kind: Kind, is_shown: Bool) {
+  @saved_choices.change(it => it.show_chores(kind, is_shown))
+}
 
 fn save_edits(edits: List<AnchoredEdit>) { @saved_choices.change(it => it.edits = copy edits) }
 

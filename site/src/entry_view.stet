@@ -3,6 +3,7 @@ import icons { Icon }
 
 import ./draft
 import ./entries { Entry, Line }
+import ./entry_tools { EntryMenu, Sources }
 import ./notes
 import ./prose
 import ./rewritable { Rewritable }
@@ -28,7 +29,7 @@ view Sentence(entry: Entry, line: Line) {
 }
 
 view LineRow(entry: Entry, line: Line) {
-  message = draft.groups.history.messages.get(line.at) else return
+  message = draft.timeline.get(line.at) else return
 
   <div key={message.signature} class="line" class.further={line.at != entry.lead}>
     <Rewritable
@@ -57,9 +58,24 @@ view LineRow(entry: Entry, line: Line) {
 }
 
 pub view EntryRow(entry: Entry) {
-  <li class="entry">
+  var shows_sources = false
+
+  <li class="entry" id="entry-{entry.lead}" tabindex="-1">
     <div>
       for line in entry.lines { <LineRow entry={entry} line={line}/> }
     </div>
+    <button
+      class="ghost small count"
+      class.several={entry.members.size > 1}
+      aria-label="{entry.members.size.with_noun("message", "messages")} behind {entry.lines[0].text}"
+      aria-expanded={@shows_sources}
+      data-tip="The messages behind this entry"
+      on.click={@shows_sources = not @shows_sources}
+    >
+      <Icon name={icons.git_commit_horizontal}/>
+      {entry.members.size}
+    </button>
+    <EntryMenu entry={entry}/>
+    if @shows_sources { <Sources entry={entry}/> }
   </li>
 }

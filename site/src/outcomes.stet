@@ -1,5 +1,6 @@
 // Says in a reader's words what became of each message.
 import ./groups { Groups }
+import ./kinds { Kind }
 import ./release { Fate, Omission, Release }
 
 // The cases are in the order of the stages.
@@ -65,4 +66,16 @@ pub fn explain(groups: Groups, release: Release, at: Int) -> Text {
 // Only a filter's work can be overruled. What has been reverted stays out.
 pub fn can_bring_back(fate: Fate) -> Bool {
   fate is :omitted(:stranded(_) | :chore(_) | :muted(_) | :hidden)
+}
+
+// The number of messages that this kind of chore's filter covers.
+pub fn count_chores(groups: Groups, kind: Kind) -> Int {
+  var found = 0
+  for at, lead in groups.lead_of {
+    message = groups.history.messages[lead]
+    is_left = groups.history.survives(at) and not groups.stranded.has(at)
+    if is_left and message.is_routine() and message.kind() == kind { found += 1 }
+  }
+
+  found
 }

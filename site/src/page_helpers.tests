@@ -11,3 +11,5 @@ pub fn rewrite(tab: BrowserTab, sentence: Str, wording: Str) {
   tab.type("Wording", wording)
   tab.press("enter")
 }
+
+pub fn sentences(tab: BrowserTab) -> List<Text> { tab.texts(css(".sentence")) }

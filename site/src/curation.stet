@@ -1,0 +1,41 @@
+// What the maintainer can do to a whole entry. Each is kept as edits to the entry's messages.
+import ./choices { Choices, Edit, Visibility }
+import ./entries { Entry }
+import ./kinds { Heading }
+import ./messages { Message }
+
+pub fn set_visibility(edit choices: Choices, message: Message, visibility: Visibility) {
+  choices.set_edit(message, Edit { ..choices.edit_for(message), visibility })
+}
+
+// Every member is hidden, since any one that she has worked on would keep the entry in the notes.
+pub fn hide(edit choices: Choices, messages: [Message], entry: Entry) {
+  for at in entry.members { set_visibility(edit choices, messages[at], :hidden) }
+}
+
+pub fn bring_back(edit choices: Choices, messages: [Message], lead: Int, members: [Int]) {
+  for at in members {
+    if choices.edit_for(messages[at]).visibility == :hidden {
+      set_visibility(edit choices, messages[at], :automatic)
+    }
+  }
+
+  set_visibility(edit choices, messages[lead], :shown)
+}
+
+// Only the lead keeps a heading. One that's left on another member could hold the entry in place.
+pub fn move(edit choices: Choices, messages: [Message], entry: Entry, heading: Heading) {
+  for at in entry.members {
+    choices.set_edit(messages[at], Edit { ..choices.edit_for(messages[at]), heading: none })
+  }
+
+  lead = messages[entry.lead]
+  choices.set_edit(lead, Edit { ..choices.edit_for(lead), heading })
+}
+
+pub fn restore_wording(edit choices: Choices, messages: [Message], entry: Entry) {
+  for line in entry.lines {
+    choices.reword(messages[line.at], "")
+    choices.advise(messages[line.at], "")
+  }
+}

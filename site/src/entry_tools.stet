@@ -1,0 +1,86 @@
+// An entry's menu, and the list of the messages that it stands for.
+import icons { Icon }
+import widgets/menus
+import widgets/toasts
+
+import ./choices { Visibility }
+import ./curation
+import ./draft
+import ./entries { Entry }
+import ./kinds { Heading }
+import ./outcomes
+
+fn hide(entry: Entry) {
+  draft.revise(it => curation.hide(edit it, draft.timeline, entry))
+  toasts.show("Hidden. You can bring it back from the trace.")
+}
+
+fn move(entry: Entry, heading: Heading) {
+  if heading == entry.heading { return }
+  draft.revise(it => curation.move(edit it, draft.timeline, entry, heading))
+  Window.focus("menu-{entry.lead}")
+}
+
+pub view EntryMenu(entry: Entry) {
+  is_locked = entry.members.any(at => draft.timeline.get(at)?.is_breaking == true)
+
+  <menus.Menu
+    id="menu-{entry.lead}"
+    class="ghost icon small"
+    aria-label="Options for {entry.lines[0].text}"
+  >
+    view label() { <Icon name={icons.ellipsis}/> }
+    if not is_locked {
+      <menus.Submenu>
+        view label() { "Move to" }
+        for heading in Heading.all key heading {
+          <menus.RadioItem checked={heading == entry.heading} on.click={move(entry, heading)}>
+            {heading.title}
+          </menus.RadioItem>
+        }
+      </menus.Submenu>
+    }
+    <menus.MenuItem
+      disabled={not entry.lines.any(line => line.is_reworded)}
+      on.click={draft.revise(it => curation.restore_wording(edit it, draft.timeline, entry))}
+    >
+      "Restore the original wording"
+    </menus.MenuItem>
+    if entry.heading == :breaking {
+      <menus.MenuItem disabled>
+        <Icon name={icons.lock}/>"A breaking change can't be hidden"
+      </menus.MenuItem>
+    } else {
+      <menus.MenuItem on.click={hide(entry)}>"Hide from the notes"</menus.MenuItem>
+    }
+  </menus.Menu>
+}
+
+view Source(entry: Entry, at: Int) {
+  message = draft.timeline.get(at) else return
+  line = entry.lines.first_where(line => line.at == at)
+  is_said = entry.lines.any(other => other.text == message.sentence())
+  is_twin = message.signature == draft.timeline[entry.lead].signature
+  visibility = if line is none { Visibility.shown } else { Visibility.hidden }
+  is_optional = if line is some(own) { not own.is_breaking } else { not is_said }
+
+  <li>
+    <code>{outcomes.citation(draft.groups, at)}</code>
+    <span class="source">{message.text}</span>
+    <small>{message.author()}</small>
+    if is_optional and not is_twin {
+      <button
+        class="link"
+        on.click={draft.revise(it => curation.set_visibility(edit it, message, visibility))}
+      >
+        if line is none { "Give it a line" } else { "Fold it away" }
+      </button>
+    }
+  </li>
+}
+
+pub view Sources(entry: Entry) {
+  <ul class="sources">
+    for at in entry.members { <Source entry={entry} at={at}/> }
+  </ul>
+}
