@@ -48,6 +48,9 @@ code { font-family: var(--mono); }
 }
 .panel > header { display: flex; align-items: center; }
 .panel h2 { margin-right: auto; font-size: 0.9375rem; }
+.toolbar { display: flex; align-items: center; gap: 0.5rem; }
+.toolbar [role="tablist"] { flex: 1; }
+.results [role="tabpanel"] { margin: 0; padding: 0; }
 .hint { color: var(--muted-foreground); font-size: 0.8125rem; }
 
 @media (max-width: 60rem) {

@@ -1,5 +1,6 @@
 import icons { Icon }
 import widgets/dialog
+import widgets/tabs
 import widgets/toasts
 import widgets/tooltips
 
@@ -7,6 +8,9 @@ import ./draft
 import ./filters_view { Filters }
 import ./log_view { LogCard }
 import ./notes_view { Notes }
+import ./pipeline_view { Pipeline }
+import ./screens { Screen }
+import ./trace_view { Trace }
 import ./welcome { Welcome }
 
 // Her wording is only ever erased after she has agreed to it.
@@ -54,6 +58,27 @@ view TopBar() {
   </header>
 }
 
+view Results() {
+  <Pipeline/>
+  <div class="toolbar">
+    <tabs.Tabs
+      id="results"
+      aria-label="Results"
+      items={Screen.all}
+      selected={screens.current}
+      on.select={screens.show(value)}
+    >
+      view label(screen) { {screen.label} }
+    </tabs.Tabs>
+  </div>
+  <tabs.Panel id="results">
+    match screens.current {
+      :notes => <Notes/>
+      :trace => <Trace/>
+    }
+  </tabs.Panel>
+}
+
 fn press(key: KeyEvent) {
   if key.in_text_field or not (key.ctrl or key.meta) or key.key.lower_ascii() != "z" { return }
   key.prevent_default()
@@ -69,7 +94,7 @@ view Page() {
         if not draft.is_empty { <Filters/> }
       </div>
       <div class="results">
-        if draft.is_empty { <Welcome/> } else { <Notes/> }
+        if draft.is_empty { <Welcome/> } else { <Results/> }
       </div>
     </main>
     <dialog.ConfirmDialog/>

@@ -19,6 +19,8 @@ h2 { font: 600 2.1rem/1.15 var(--serif); letter-spacing: -0.02em; }
 .bump .size-major { background: var(--destructive-soft); color: var(--destructive); }
 .bump .size-minor { background: var(--selected); color: var(--primary-text); }
 
+.how { margin: -0.75rem 0 0; }
+
 h3 {
   margin-bottom: 0.4rem;
   padding-bottom: 0.4rem;

@@ -1,5 +1,6 @@
 // The release notes, as a sheet of paper.
 import avatar { Avatar }
+import icons { Icon }
 
 import ./draft
 import ./entry_view { EntryRow }
@@ -80,6 +81,9 @@ view Thanks() {
 pub view Notes() {
   <article class="paper" aria-label="Release notes" tabindex="-1">
     <Masthead/>
+    <p class="hint how">
+      <Icon name={icons.pen_line}/>" Click any entry to put it in your own words."
+    </p>
     for heading in Heading.all key heading { <Section heading={heading}/> }
     if draft.distilled.entries.is_empty() {
       <p class="empty">"There are no changes to announce. Every message was canceled or hidden."</p>

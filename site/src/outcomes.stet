@@ -40,6 +40,8 @@ fn omission_text(groups: Groups, at: Int, reason: Omission) -> Text {
   match reason {
     :repeats(first) => "Repeats line {history.messages[first].line}"
     :reverted(revert) => "Reverted by {citation(groups, revert)}"
+    :reversal if history.reverts[at].all(other => history.is_reversal(other)) =>
+      "Undoes the revert in {undone}"
     :reversal => "Reverts {undone}"
     :stranded(change) => "Follows up {citation(groups, change)}, which was reverted"
     :chore(kind) => "Routine: {kind.label}"
@@ -53,7 +55,7 @@ pub fn explain(groups: Groups, release: Release, at: Int) -> Text {
   match release.fates[at] {
     :announced(lead) => {
       place = release.entries.partition_point(entry => entry.lead < lead)
-      "{release.entries[place].heading.title}: {release.entries[place].lines[0].text}"
+      "{release.entries[place].heading.title} › {release.entries[place].lines[0].text}"
     }
     :omitted(reason) => {
       lead = groups.lead_of[at]

@@ -15,8 +15,8 @@ test "each message has its entry or its reason" {
     at => "{of(distilled.fates[at], at).label}. {explain(groups, distilled, at)}",
   )
     == [
-      "Announced. New features: Tags",
-      "Folded. New features: Tags",
+      "Announced. New features › Tags",
+      "Folded. New features › Tags",
       "Canceled. Reverted by line 5",
       "Canceled. Follows up 1111111, which was reverted",
       "Canceled. Reverts 1111111",
@@ -32,4 +32,11 @@ test "the sample's messages are all counted" {
     distilled = release.distill(Groups(History(messages.read(log))), Choices {})
     expect Outcome.all.map(outcome => count(distilled, outcome)) == counts
   }
+}
+
+test "a revert that was undone says so" {
+  groups = groups_of(["Tags", `Revert "Tags"`, `Reapply "Tags"`])
+  distilled = release.distill(groups, Choices {})
+  expect [1, 2].map(at => explain(groups, distilled, at))
+    == ["Reverted by line 1", "Undoes the revert in line 2"]
 }

@@ -2,7 +2,7 @@ import test_tabs { BrowserTab, css, open_tab }
 
 pub fn open_with(log: Str) -> BrowserTab {
   tab = open_tab("/")
-  tab.type("Change messages", log)
+  tab.paste("Change messages", log)
   tab
 }
 
