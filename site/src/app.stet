@@ -5,6 +5,7 @@ import widgets/toasts
 import widgets/tooltips
 
 import ./draft
+import ./export_view { CopyButton, Export }
 import ./filters_view { Filters }
 import ./log_view { LogCard }
 import ./notes_view { Notes }
@@ -70,11 +71,13 @@ view Results() {
     >
       view label(screen) { {screen.label} }
     </tabs.Tabs>
+    <CopyButton/>
   </div>
   <tabs.Panel id="results">
     match screens.current {
       :notes => <Notes/>
       :trace => <Trace/>
+      :export => <Export/>
     }
   </tabs.Panel>
 }

@@ -6,6 +6,7 @@ import ./outcomes { Outcome }
 pub table Screen | label: Str {
   notes          | "Notes"
   trace          | "Trace"
+  export         | "Export"
 }
 
 const page_size = 50
