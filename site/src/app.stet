@@ -4,6 +4,7 @@ import widgets/tabs
 import widgets/toasts
 import widgets/tooltips
 
+import ./doubts_view { Doubts }
 import ./draft
 import ./export_view { CopyButton, Export }
 import ./filters_view { Filters }
@@ -61,6 +62,7 @@ view TopBar() {
 
 view Results() {
   <Pipeline/>
+  <Doubts/>
   <div class="toolbar">
     <tabs.Tabs
       id="results"

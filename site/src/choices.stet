@@ -31,6 +31,9 @@ pub data Edit {
   advice: Text = "",
   heading: Heading? = none,
   visibility: Visibility = :automatic,
+  // These are her answers about a revert that the log alone couldn't settle.
+  reverts: Anchor? = none,
+  is_checked: Bool = false,
 }
 
 pub fn Edit.keeps_wording(self) -> Bool { @wording != "" and @visibility != :hidden }

@@ -3,6 +3,7 @@ import storage
 import extra/undo
 
 import ./choices { AnchoredEdit, Choices }
+import ./doubts
 import ./groups { Groups }
 import ./history { History }
 import ./kinds { Kind }
@@ -22,7 +23,8 @@ pub live log: Text = @saved_log.value
 pub live choices: Choices = @saved_choices.value
 
 live pasted = messages.read(@log)
-pub live groups = Groups(History(@pasted))
+pub live pairs = doubts.paired_lines(@pasted, @choices)
+pub live groups = Groups(History(doubts.with_pairs(@pasted, @pairs)))
 pub live timeline: List<Message> = @groups.history.messages
 pub live distilled = release.distill(@groups, @choices)
 pub live is_empty = @pasted.is_empty()

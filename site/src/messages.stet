@@ -28,6 +28,8 @@ pub data Message {
   // The commits that it says it reverts, and those that it says it mends.
   reverted_hashes: List<Text>,
   mended_hashes: List<Text>,
+  // The lines of the change that the maintainer says it reverts.
+  paired_lines: List<Int> = [],
 }
 
 // A fixup or a revert quotes another subject, so the kind that's written there isn't its own.

@@ -4,7 +4,7 @@ import ./messages { Message }
 import ./subject { Subject }
 
 // The ways that a revert can name a change, from the surest to the least sure.
-pub type Clue = hash | subject | topic | number
+pub type Clue = paired | hash | subject | topic | number
 
 // The positions of the messages that fit a revert's surest clue.
 pub data Named { clue: Clue, positions: List<Int> }
@@ -33,6 +33,7 @@ fn fits(clue: Clue, revert: Message, change: Message) -> Bool {
   (said, other) = (revert.subject, change.subject)
   is_loose = said.depth == 1 and other.depth == 0 and revert.reverted_hashes.is_empty()
   match clue {
+    :paired => revert.paired_lines.has(change.line)
     :hash => revert.reverted_hashes.any(hash => hashes.are_same(hash, change.hash))
     :subject => said.depth > 0
       and said.takes_away() != other.takes_away()

@@ -3,6 +3,7 @@ import fields
 import extra/data_table { DataTable, FilterOption }
 
 import ./curation
+import ./doubts
 import ./draft
 import ./outcomes { Outcome }
 import ./screens
@@ -41,11 +42,17 @@ fn bring_back(at: Int) {
 
 view Why(row: Row) {
   fate = draft.distilled.fates.get(row.at) else return
+  message = draft.timeline.get(row.at) else return
 
   if fate is :announced(lead) {
     <button class="link why" on.click={screens.show_entry(lead)}>{row.why}</button>
   } else {
     <span class="why">{row.why}</span>
+    if not message.paired_lines.is_empty() {
+      <button class="link" on.click={draft.revise(it => doubts.pair(edit it, message, none))}>
+        "Unpair"
+      </button>
+    }
     if outcomes.can_bring_back(fate) {
       <button
         class="link back"

@@ -1,0 +1,79 @@
+// The reverts that the log alone can't settle, and the maintainer's answers about them.
+import ./choices { Anchor, Choices, Edit }
+import ./hashes
+import ./history { History }
+import ./merges
+import ./messages { Message }
+
+// `unmatched` names nothing in the log. `partial_merge` reverts a merge whose commits aren't known.
+pub type Problem = unmatched | partial_merge
+
+pub data Doubt { key at: Int, problem: Problem }
+
+// A squashed feature's body may list reverts from its own branch, which don't make it one.
+fn says_it_reverts(message: Message) -> Bool {
+  message.subject.takes_away()
+    or (message.kind() == :other and not message.reverted_hashes.is_empty())
+}
+
+fn problem_with(history: History, at: Int) -> Problem? {
+  if history.copy_of[at] is not none or history.reverted_by[at] is not none { return none }
+  (messages, targets) = (history.messages, history.reverts[at])
+  if targets.is_empty() and says_it_reverts(messages[at]) { return :unmatched }
+  is_partial = targets.any(target => merges.may_have_brought_more(messages, messages[target]))
+  if is_partial { :partial_merge } else { none }
+}
+
+pub fn find(history: History, choices: Choices) -> List<Doubt> {
+  var found = List<Doubt>()
+  for at, message in history.messages {
+    problem = problem_with(history, at) else continue
+    if not choices.edit_for(message).is_checked { found.push(Doubt { at, problem }) }
+  }
+
+  found
+}
+
+pub fn mark_checked(edit choices: Choices, revert: Message) {
+  choices.set_edit(revert, Edit { ..choices.edit_for(revert), is_checked: true })
+}
+
+pub fn pair(edit choices: Choices, revert: Message, change: Anchor?) {
+  choices.set_edit(revert, Edit { ..choices.edit_for(revert), reverts: change })
+}
+
+// For the line of each revert that she has paired, the lines of the change that she chose.
+pub fn paired_lines(pasted: [Message], choices: Choices) -> Map<Int, List<Int>> {
+  var found = Map<Int, List<Int>>()
+  for revert in pasted {
+    if not says_it_reverts(revert) { continue }
+    anchor = choices.edit_for(revert).reverts else continue
+    by_hash = pasted.filter(change => hashes.are_same(change.hash, anchor.hash))
+    changes = if by_hash.is_empty() {
+      pasted.filter(change => anchor.fits(change))
+    } else {
+      by_hash
+    }
+
+    found[revert.line] = changes.map(change => change.line)
+  }
+
+  found
+}
+
+pub fn with_pairs(pasted: [Message], pairs: Map<Int, List<Int>>) -> List<Message> {
+  pasted.map(message => Message { ..message, paired_lines: pairs.get(message.line) else [] })
+}
+
+// The surviving changes that a revert could be paired with, and that have each of the words.
+pub fn candidates(history: History, revert: Int, search: Str) -> List<Int> {
+  wanted = search.lower_ascii()
+  var found = List<Int>()
+  for at, message in reverse history.messages {
+    text = "{message.hash} {message.text}".lower_ascii()
+    is_match = wanted.words().list().all(word => text.contains(word))
+    if at != revert and history.survives(at) and is_match { found.push(at) }
+  }
+
+  found
+}
