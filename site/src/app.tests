@@ -60,3 +60,26 @@ test "a log can be dropped as a file, and one that isn't text changes nothing" {
   expect tab.is_visible("That file isn't UTF-8 text, so the log is as it was.")
   expect tab.texts(css(".sentence")) == ["Tags"]
 }
+
+test "the notes are still made if the browser can't save the log" {
+  tab = open_tab("/")
+  tab.set_storage_full(true)
+  tab.paste("Change messages", "feat: tags")
+  expect tab.texts(css(".sentence")) == ["Tags"]
+}
+
+test "each screen fits a phone" {
+  tab = open_tab("/")
+  tab.resize(360, 740)
+  for label in ["Change messages", "Try a sample log", "Trace", "Export"] {
+    tab.click(label)
+    expect not tab.overflows_horizontally(css("html"))
+  }
+}
+
+test "clicking about at random breaks nothing" {
+  set_time_limit(120s)
+  tab = open_tab("/")
+  tab.click("Try a sample log")
+  tab.run_random_steps(80)
+}

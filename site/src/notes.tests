@@ -1,5 +1,8 @@
-import ./choices { Choices }
-import ./helpers { groups_of }
+import ./choices { Choices, Edit, Visibility }
+import ./groups { Groups }
+import ./helpers { commit, groups_of }
+import ./history { History }
+import ./messages
 
 fn written(format: Format) -> Text {
   groups = groups_of([
@@ -48,4 +51,66 @@ test "plain text has no markup" {
 test "notes with no entries say so" {
   nothing = release.distill(groups_of(["ci: cache"]), Choices {})
   expect write(nothing, "Notes", "", :markdown) == "# Notes\n\nThere are no changes to announce.\n"
+}
+
+type Small = Int where 0 <= it <= 3
+type Prefix = feat | fix | docs | chore
+type Step = change(prefix: Prefix, issue: Small, is_breaking: Bool, is_hidden: Bool) | revert(u8)
+
+// A slow and plain account of the first rule. `targets` has what each commit reverts.
+fn is_in_effect(targets: [Int?], at: Int) -> Bool {
+  for later in at + 1..targets.size {
+    if targets[later] == at and is_in_effect(targets, later) { return false }
+  }
+
+  true
+}
+
+// This goes from the pasted text to the copied text, so it covers what the proofs leave out.
+test "the rules hold of the finished notes, for any history" (
+  steps: List<Step>,
+  is_reversed: Bool,
+) {
+  var commits = List<Text>(), subjects = List<Text>(), targets = List<Int?>()
+  var choices = Choices { muted: "feat, fix, docs, chore" }
+  for at, step in steps[..min(steps.size, 25)] {
+    var subject = "Start", body = "", target: Int? = none
+    match step {
+      :change(prefix, issue, is_breaking, _) => {
+        subject = "{prefix.name}: work-{at}-done{if issue > 0 { " (#{issue})" } else { "" }}"
+        if is_breaking { body = "BREAKING CHANGE: advice-{at}-given" }
+      }
+      :revert(choice) => if at > 0 {
+        reverted = Int(choice) % at
+        (subject, target) = ("Revert \"{subjects[reverted]}\"", some(reverted))
+        body = "This reverts commit {1_000_000 + reverted}."
+      }
+    }
+
+    text = commit("{1_000_000 + at}", "{subject}\n\n{body}", day: at + 1)
+    if step is :change(_, _, _, is_hidden) {
+      visibility = if is_hidden { Visibility.hidden } else { Visibility.automatic }
+      wording = if at % 2 == 0 { "My work-{at}-done" } else { "" }
+      choices.set_edit(messages.read(text)[0], Edit { wording, visibility })
+    }
+
+    commits.push(text)
+    subjects.push(subject)
+    targets.push(target)
+  }
+
+  if not is_reversed { commits.reverse() }
+  distilled = release.distill(Groups(History(messages.read(commits.join("")))), choices)
+  written = write(distilled, "Notes", "", :markdown).lower_ascii()
+  expect distilled.fates.size == commits.size
+  for at in 0..commits.size {
+    :change(_, _, is_breaking, is_hidden) = steps[at] else continue
+    if not is_in_effect(targets, at) {
+      expect not written.contains("-{at}-")
+    } else if is_breaking {
+      expect written.contains("work-{at}-done") and written.contains("advice-{at}-given")
+    } else if at % 2 == 0 and not is_hidden {
+      expect written.contains("my work-{at}-done")
+    }
+  }
 }
