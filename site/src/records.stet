@@ -26,12 +26,19 @@ type Reader {
   // The name above this part of a shortlog.
   author: Text = "",
   follows_blank: Bool = false,
+  has_branch_names: Bool = false,
 }
 
 const graph_marks = ascii_set("*|/\\_ \t")
 const rule_marks = ascii_set("-=")
 const bullets: List<Text> = ["- ", "+ ", "• ", "– "]
-const footers: List<Text> = ["this reverts commit", "co-authored-by:", "signed-off-by:"]
+
+const footers: List<Text> = [
+  "this reverts commit",
+  "changes made to ",
+  "co-authored-by:",
+  "signed-off-by:",
+]
 
 // The line "commit HASH", which may go on to the commit's parents and the names of its branches.
 fn commit_header(line: Str, number: Int) -> Record? {
@@ -70,14 +77,24 @@ fn without_bullet(line: Str) -> Str {
   text
 }
 
-// --oneline puts the names of a commit's branches and tags after its hash.
-fn without_branch_names(text: Str) -> Str {
+// --oneline can put the names of a commit's branches and tags after its hash. A lone word might be
+// part of the subject, unless the log has shown that it has such names.
+fn without_branch_names(text: Str, has_branch_names: Bool) -> Str {
   (names, some(rest)) = (text.strip_prefix("(") else return text).cut_text(") ") else return text
-  is_decoration = names.starts_with("HEAD")
-    or names.contains("tag: ")
-    or names is "main" | "master"
-    or (names.has('/') and not names.has('#'))
-  if is_decoration { rest } else { text }
+  if names.has('#') or names.lower_ascii().starts_with("breaking") { return text }
+  is_plain = names.contains("tag: ") or names.has('/') or names is "main" | "master"
+  if is_plain or has_branch_names { rest } else { text }
+}
+
+// The hashes that open a line, which are a commit's and then its parents', and the rest of it.
+fn split_hashes(text: Str) -> (List<Text>, Str) {
+  var found = List<Text>(), rest = text
+  while rest.words_n(2) is [word, after] and hashes.looks_like_one(word.trim_suffix(":")) {
+    found.push(word.trim_suffix(":"))
+    rest = after.trim_prefix("- ")
+  }
+
+  (found, rest)
 }
 
 // GitHub's lists end a line with "by @name in ADDRESS", and others with "(@name)".
@@ -104,18 +121,17 @@ fn shortlog_author(line: Str) -> Str? {
 }
 
 fn Reader.add_list_item(edit self, text: Str, number: Int) {
-  [first_word, after] = text.words_n(2) else return @add_item(text, "", number)
-  hash = first_word.trim_suffix(":")
-  if hashes.looks_like_one(hash) {
-    @add_item(without_branch_names(after.trim_prefix("- ")), hash, number)
-  } else {
-    @add_item(text, "", number)
-  }
-}
-
-fn Reader.add_item(edit self, text: Str, hash: Str, number: Int) {
-  (subject, credit) = split_credit(text)
-  @records.push(Record { line: number, hash, author: credit else @author, subject })
+  (ids, rest) = split_hashes(text)
+  if rest.starts_with("(HEAD") { @has_branch_names = true }
+  (subject, credit) =
+    split_credit(if ids.is_empty() { rest } else { without_branch_names(rest, @has_branch_names) })
+  @records.push(Record {
+    line: number,
+    hash: ids.first() else "",
+    parents: ids[min(1, ids.size)..],
+    author: credit else @author,
+    subject,
+  })
 }
 
 // In a list, only a footer belongs to the line above it. Any other line is a message, since

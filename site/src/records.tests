@@ -55,10 +55,9 @@ test "a line typed above or below a full log is a message too" {
 }
 
 test "--oneline gives hashes, and its branch names are dropped" {
-  records =
-    read("1111111 (HEAD -> main, tag: v2) Add tags\nabcdefa (experimental) Fix it\nadded more")
+  records = read("1111111 (HEAD -> main, tag: v2) Add tags\nabcdefa (side) Fix it\nadded more")
   expect records.map(record => (record.hash, record.subject))
-    == [("1111111", "Add tags"), ("abcdefa", "(experimental) Fix it"), ("", "added more")]
+    == [("1111111", "Add tags"), ("abcdefa", "Fix it"), ("", "added more")]
 }
 
 test "a list's bullets, rules and blank lines are dropped" {
@@ -90,4 +89,18 @@ test "any text can be read" (text: Text) { expect read(text).size <= text.lines(
 test "--oneline can have --stat and --patch too" {
   text = "1111111 Add tags\n a.ts | 1 +\n 1 file changed, 1 insertion(+)\ndiff --git a b\n+x\n2222222 Fix it"
   expect subjects(text) == ["Add tags", "Fix it"]
+}
+
+expect subjects("1111111 (experimental) Fix it") == ["(experimental) Fix it"]
+
+expect subjects("2222222 (HEAD) Fix it\n1111111 (BREAKING) Drop it")
+  == ["Fix it", "(BREAKING) Drop it"]
+
+expect subjects("Back out\n\nThis reverts commit 2222222, reversing\nchanges made to 1111111.")
+  == ["Back out"]
+
+test "--oneline can have --parents" {
+  [record] = read("3333333 1111111 2222222 (main) Merge it") else panic("expected one")
+  expect (record.hash, record.parents, record.subject)
+    == ("3333333", ["1111111", "2222222"], "Merge it")
 }
