@@ -22,7 +22,13 @@ code { font-family: var(--mono); }
 .app { max-width: 84rem; margin: 0 auto; padding: 0 clamp(0.75rem, 2.5vw, 2rem) 3rem; }
 
 .top { display: flex; align-items: center; gap: 0.25rem; min-height: 4.25rem; }
-.top h1 { display: flex; align-items: center; gap: 0.65rem; margin-right: auto; font: 600 1.25rem/1.1 var(--serif); }
+.top h1 {
+  display: flex;
+  align-items: center;
+  gap: 0.65rem;
+  margin-right: auto;
+  font: 600 1.25rem/1.1 var(--serif);
+}
 .logo {
   display: grid;
   flex: none;
@@ -34,7 +40,12 @@ code { font-family: var(--mono); }
   color: var(--primary-foreground);
 }
 
-.bench { display: grid; grid-template-columns: 23rem minmax(0, 1fr); gap: 1.75rem; align-items: start; }
+.bench {
+  display: grid;
+  grid-template-columns: 23rem minmax(0, 1fr);
+  gap: 1.75rem;
+  align-items: start;
+}
 .inputs, .results { display: grid; grid-template-columns: minmax(0, 1fr); gap: 1rem; }
 
 .panel {
@@ -55,4 +66,8 @@ code { font-family: var(--mono); }
 
 @media (max-width: 60rem) {
   .bench { grid-template-columns: minmax(0, 1fr); gap: 1rem; }
+
+  /* In one column, the notes come before the filters. */
+  .inputs { display: contents; }
+  .inputs > .filters { order: 1; }
 }

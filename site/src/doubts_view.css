@@ -16,3 +16,4 @@
 .doubted { font: 600 0.8125rem/1.6 var(--mono); overflow-wrap: anywhere; }
 .row { margin-top: 0.5rem; }
 h2 + p { margin: 0.5rem 0 0.75rem; }
+.search { width: 100%; }

@@ -32,6 +32,7 @@ view Picker(revert: Message, at: Int, on.close) {
     <combobox.Combobox
       aria-label="Search the changes"
       placeholder="Search the changes"
+      class="search"
       autofocus
       mode={:always_open}
       no_options="No surviving change matches."

@@ -25,7 +25,7 @@ view ChoreToggle(kind: Kind) {
 pub view Filters() {
   live chores = Kind.all.filter(kind => kind.is_chore())
 
-  <section class="panel" aria-labelledby="filters-title">
+  <section class="panel filters" aria-labelledby="filters-title">
     <h2 id="filters-title">"Hide from the notes"</h2>
     <div class="chores">
       for kind in @chores key kind { <ChoreToggle kind={kind}/> }

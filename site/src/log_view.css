@@ -21,3 +21,7 @@ textarea:placeholder-shown { height: clamp(11rem, 44vh, 24rem); white-space: pre
 }
 
 .hint code { white-space: nowrap; }
+
+@media (max-width: 60rem) {
+  textarea, textarea:placeholder-shown { height: 10rem; }
+}

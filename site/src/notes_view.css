@@ -10,12 +10,23 @@
   box-shadow: var(--paper-shadow);
 }
 
-.masthead { display: flex; flex-wrap: wrap; gap: 1rem; justify-content: space-between; align-items: start; }
+.masthead {
+  display: flex;
+  flex-wrap: wrap;
+  gap: 1rem;
+  justify-content: space-between;
+  align-items: start;
+}
 .masthead label { width: 8rem; color: var(--muted-foreground); font-size: 0.75rem; }
 h2 { font: 600 2.1rem/1.15 var(--serif); letter-spacing: -0.02em; }
 
 .bump { margin-top: 0.5rem; color: var(--muted-foreground); }
-.bump strong { padding: 0.15rem 0.6rem; border-radius: 1rem; background: var(--secondary); color: var(--foreground); }
+.bump strong {
+  padding: 0.15rem 0.6rem;
+  border-radius: 1rem;
+  background: var(--secondary);
+  color: var(--foreground);
+}
 .bump .size-major { background: var(--destructive-soft); color: var(--destructive); }
 .bump .size-minor { background: var(--selected); color: var(--primary-text); }
 
@@ -33,8 +44,20 @@ h3 {
 .under-breaking h3 { color: var(--destructive); }
 
 ul { margin: 0; padding: 0; list-style: none; }
-.people { display: flex; flex-wrap: wrap; gap: 0.75rem 1.5rem; padding-top: 0.5rem; }
-.people li { display: grid; grid-template-columns: auto 1fr; column-gap: 0.5rem; align-items: center; margin: 0; line-height: 1.25; }
+.people {
+  display: grid;
+  grid-template-columns: repeat(auto-fill, minmax(9.5rem, 1fr));
+  gap: 0.75rem;
+  padding-top: 0.5rem;
+}
+.people li {
+  display: grid;
+  grid-template-columns: auto 1fr;
+  column-gap: 0.5rem;
+  align-items: center;
+  margin: 0;
+  line-height: 1.25;
+}
 .people li > :global(:first-child) { grid-row: span 2; }
 .people small { color: var(--muted-foreground); }
 .person { overflow-wrap: anywhere; }

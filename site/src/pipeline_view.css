@@ -1,4 +1,9 @@
-svg { display: block; width: 100%; height: 4.75rem; mask-image: linear-gradient(to right, transparent, black 12%); }
+svg {
+  display: block;
+  width: 100%;
+  height: 4.75rem;
+  mask-image: linear-gradient(to right, transparent, black 12%);
+}
 path { fill: var(--tone); opacity: 0.85; }
 
 @media (prefers-reduced-motion: no-preference) {

@@ -29,8 +29,17 @@ ul { margin: 0; padding: 0; list-style: none; }
 .after b { margin-top: 0.9rem; color: var(--primary-text); font: 600 0.75rem/2 var(--font-sans); }
 .after small { color: var(--muted-foreground); font-family: var(--font-sans); }
 
-.promises { display: grid; grid-template-columns: repeat(auto-fit, minmax(11rem, 1fr)); gap: 1.25rem; }
-.promises li { margin: 0; padding-top: 0.75rem; border-top: 1px solid var(--border); color: var(--muted-foreground); }
+.promises {
+  display: grid;
+  grid-template-columns: repeat(auto-fit, minmax(11rem, 1fr));
+  gap: 1.25rem;
+}
+.promises li {
+  margin: 0;
+  padding-top: 0.75rem;
+  border-top: 1px solid var(--border);
+  color: var(--muted-foreground);
+}
 .promises b { display: block; color: var(--foreground); }
 
 @media (max-width: 36rem) {
