@@ -81,12 +81,21 @@ pub fn History.new(pasted: [Message]) -> History {
   History { reverted_by: settle(reverts), messages, copy_of, reverts }
 }
 
-// A revert of something in the log has no news of its own, since users never had that change. But
-// a feature or a breaking change is still one if it happens to revert something on its way.
-pub fn History.is_reversal(self, at: Int) -> Bool {
+// Whether a message that reverts something is also news. A feature or a breaking change is, and so
+// is a message that brings a change back and is the first to say that it's breaking.
+fn History.is_own_work(self, at: Int) -> Bool {
   message = @messages[at]
-  is_own_work = message.subject.depth == 0 and (message.is_breaking or message.kind() == :feature)
-  not @reverts[at].is_empty() and not is_own_work
+  if message.subject.depth == 0 { return message.is_breaking or message.kind() == :feature }
+  restored = @reverts[at].flat_map(revert => @reverts[revert])
+  message.is_breaking
+    and not message.subject.takes_away()
+    and not restored.is_empty()
+    and restored.all(change => @reverted_by[change] is none and not @messages[change].is_breaking)
+}
+
+// A plain revert of something in the log isn't news, since users never had that change.
+pub fn History.is_reversal(self, at: Int) -> Bool {
+  not @reverts[at].is_empty() and not @is_own_work(at)
 }
 
 // Whether the message is a change that the release will have in it.

@@ -51,6 +51,13 @@ test "a breaking change that reverts something on its way still survives" {
   expect survivors(log) == ["2222222 New cache"]
 }
 
+test "a change that comes back with a warning keeps the warning" {
+  log = commit("3333333", "Reapply \"Add tags\"\n\nBREAKING CHANGE: no labels")
+    + commit("2222222", "Revert \"Add tags\"")
+  expect survivors(log + commit("1111111", "Add tags")) == ["1111111 Add tags", "3333333 Add tags"]
+  expect survivors(log + commit("1111111", "feat!: add tags")) == ["1111111 Add tags"]
+}
+
 test "reverting a merge reverts its whole branch, and nothing else" {
   log = commit("6666666 5555555", "Revert \"Merge branch 'tags'\"\n\nThis reverts commit 5555555.")
     + commit("5555555 4444444 3333333", "Merge branch 'tags'")

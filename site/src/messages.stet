@@ -69,7 +69,13 @@ fn footer_value(line: Str, names: [Str]) -> Str? {
   if names.any(wanted => name.equals_no_case_ascii(wanted)) { (try value).trim() } else { none }
 }
 
+// A squashed commit lists its parts' subjects, so "* feat!: …" counts as a footer too.
 fn breaking_footer(line: Str) -> Str? {
+  if line.trim_chars(ascii_set("#* ")) is "BREAKING CHANGE" | "BREAKING CHANGES" { return "" }
+  if line.strip_prefix("* ") is some(part) and part.cut_text("!: ") is (prefix, some(rest)) {
+    if not prefix.has(' ') { return rest }
+  }
+
   footer_value(line, ["breaking change", "breaking-change", "breaking changes", "breaking"])
 }
 

@@ -16,6 +16,8 @@ test "a body gives issues, co-authors and advice" {
 
 expect only("chore: tidy\n\nBREAKING CHANGE:\n\nRename it.\n\nMore prose.").advice == "Rename it."
 expect only("chore: tidy\n\nBREAKING-CHANGE:").is_breaking
+expect only("chore: tidy\n\n## BREAKING CHANGES\n\nRename it.").advice == "Rename it."
+expect only("Tidy (#4)\n\n* ci: cache\n\n* fix(api)!: drop v1\n\n* docs: guide").advice == "drop v1"
 expect not only("chore: tidy\n\nBreaking changes: none").is_breaking
 
 test "a revert names just the commits that it reverts" {

@@ -4,6 +4,7 @@ import ./choices { Choices, Edit }
 import ./entries { Entry }
 import ./groups { Groups }
 import ./kinds { Heading, Kind }
+import ./messages { Message }
 
 // Why a message is left out. A number is another message's position.
 pub type Omission =
@@ -66,6 +67,14 @@ fn omission(
   kind = messages[lead].kind()
   if kind.is_chore() and not choices.shown_chores.has(kind) { return :chore(kind) }
   :muted(try choices.muted_in(messages[lead]))
+}
+
+// A muted message gets no line under another's entry, unless she has asked for it.
+fn with_muting(choices: Choices, message: Message, change: Edit) -> Edit {
+  claim result.wording == change.wording and result.keeps_wording() == change.keeps_wording()
+
+  if is_wanted(change) or choices.muted_in(message) is none { return change }
+  Edit { ..change, visibility: :hidden }
 }
 
 fn announced_leads(lead_of: [Int], omissions: [Omission?]) -> List<Int> {
@@ -144,7 +153,9 @@ pub fn distill(groups: Groups, choices: Choices) -> Release {
     List.filled_by(members.size, lead => omission(groups, choices, edits, lead, members[lead]))
 
   leads = announced_leads(groups.lead_of, omissions)
-  found = leads.map(lead => Entry(groups.history.messages, edits, lead, members[lead]))
+  line_edits =
+    List.filled_by(edits.size, at => with_muting(choices, groups.history.messages[at], edits[at]))
+  found = leads.map(lead => Entry(groups.history.messages, line_edits, lead, members[lead]))
   fates = groups.lead_of.map(lead => match omissions[lead] {
     some(reason) => Fate.omitted(reason)
     none => Fate.announced(lead)

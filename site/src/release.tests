@@ -49,3 +49,8 @@ test "her wording stays when its entry gets a new lead, and waits while it's rev
   expect notes(reverted, choices).is_empty()
   expect notes(reverted + [`Reapply "fix: colors (#1)"`], choices) == ["fixes: True colors"]
 }
+
+test "a muted word takes a line out of an entry, unless it's breaking" {
+  lines: List<Str> = ["feat: tags (#1)", "feat: beta icons (#1)", "fix!: beta format (#1)"]
+  expect notes(lines, Choices { muted: "beta" }) == ["breaking: Tags / Beta format"]
+}

@@ -11,7 +11,7 @@ pub table Bump | label: Str {
   major        | "Major"
 }
 
-// The bump, and how many groups of changes call for it.
+// The bump, and how many changes call for it. Only breaking ones are counted within a group.
 pub data Suggestion { bump: Bump, count: Int }
 
 table bump_for(heading: Heading) -> Bump {
@@ -41,7 +41,8 @@ pub fn suggest(groups: Groups, choices: Choices) -> Suggestion {
     bump = bump_for(entries.heading_of(history.messages, edits, lead, members))
     if groups.stranded.has(lead) and bump != :major { continue }
     if Int(bump) > Int(found.bump) { found = Suggestion { bump, count: 0 } }
-    if bump == found.bump { found.count += 1 }
+    breaking = members.count(at => entries.is_breaking(history.messages[at], edits[at]))
+    if bump == found.bump { found.count += max(breaking, 1) }
   }
 
   found

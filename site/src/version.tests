@@ -12,6 +12,7 @@ expect suggested(["fix: b", "docs: guide", "perf: c"]) == (:patch, 2)
 expect suggested(["fix: b", "feat: c (#1)", "fix: d (#1)"]) == (:minor, 1)
 expect suggested(["feat: b", "chore!: c", "feat: d"]) == (:major, 1)
 expect suggested(["feat!: b (#1)", "fix: c (#1)", `Revert "feat!: b (#1)"`]) == (:nothing, 0)
+expect suggested(["feat!: b (#1)", "fix!: c (#1)", "fix: d (#1)"]) == (:major, 2)
 expect suggested([`Revert "feat: shipped before"`]) == (:minor, 1)
 
 test "a filter doesn't change the bump, but a new heading does" {
