@@ -100,5 +100,10 @@ pub fn History.is_reversal(self, at: Int) -> Bool {
 
 // Whether the message is a change that the release will have in it.
 pub fn History.survives(self, at: Int) -> Bool {
+  // The claims about survivors would mean little if this could turn one away.
+  spec stands = @copy_of[at] is none and @reverted_by[at] is none
+  claim if stands and @reverts[at].is_empty() { result }
+  claim if stands and @messages[at].is_breaking and @messages[at].subject.depth == 0 { result }
+
   @copy_of[at] is none and @reverted_by[at] is none and not @is_reversal(at)
 }
