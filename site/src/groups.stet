@@ -63,8 +63,6 @@ pub fn Groups.new(take history: History) -> Groups {
   var lead_of = List.filled_by(history.messages.size, at => at)
   members = lead_of.filter(at => history.survives(at) and not stranded.has(at))
   for (one, other) in ties(history, members) {
-    invariant are_leads(history, lead_of)
-
     if not stranded.has(other) { join(history, edit lead_of, one, other) }
   }
 

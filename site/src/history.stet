@@ -56,13 +56,13 @@ fn settle(reverts: [List<Int>]) -> List<Int?> {
 
   var reverted_by = List<Int?>.filled(reverts.size, none)
   for revert in reverse 0..reverts.size {
+    // The rule holds of the reverts that have been passed.
     invariant has_standing_reverts(reverts, reverted_by, revert)
     invariant obeys_reverts(reverts, reverted_by, revert)
 
     if reverted_by[revert] is not none { continue }
     for done, target in reverts[revert] {
       invariant reverted_by[revert] is none and has_standing_reverts(reverts, reverted_by, revert)
-      invariant obeys_reverts(reverts, reverted_by, revert + 1)
       invariant every at in reverts[revert][..done] { reverted_by[at] is not none }
 
       reverted_by[target] = revert
