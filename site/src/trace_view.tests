@@ -1,4 +1,4 @@
-import test_tabs { css }
+import test_tabs { css, wait }
 
 import ./page_helpers { open_with, sentences }
 import ./sample
@@ -54,4 +54,13 @@ test "what was hidden can be brought back, with its follow-ups" {
   tab.click("Bring back line 2")
   tab.click("Notes")
   expect sentences(tab) == ["Tags #1", "Cache"]
+}
+
+test "a message has its hash, author and line, and can be found by its author" {
+  tab = open_with(sample.log)
+  tab.click("Trace the 5 canceled")
+  tab.type(css(".trace input[type=search]"), "mira")
+  wait(1s)
+  expect tab.texts(css(".message")) == [`Revert "feat: suggest a title for untitled notes (#220)"`]
+  expect tab.texts(css(".message + small")) == ["bf076bd · Mira Okafor · line 94"]
 }
