@@ -2,7 +2,6 @@
 import ./choices { Anchor, Choices, Edit }
 import ./hashes
 import ./history { History }
-import ./merges
 import ./messages { Message }
 
 // `unmatched` names nothing in the log. `partial_merge` reverts a merge whose commits aren't known.
@@ -20,7 +19,7 @@ fn problem_with(history: History, at: Int) -> Problem? {
   if history.copy_of[at] is not none or history.reverted_by[at] is not none { return none }
   (messages, targets) = (history.messages, history.reverts[at])
   if targets.is_empty() and says_it_reverts(messages[at]) { return :unmatched }
-  is_partial = targets.any(target => merges.may_have_brought_more(messages, messages[target]))
+  is_partial = targets.any(target => history.graph.may_have_brought_more(messages, target))
   if is_partial { :partial_merge } else { none }
 }
 

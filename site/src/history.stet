@@ -1,11 +1,13 @@
 // The first stage, which cancels changes against their reversals.
 import ./links
+import ./merges { Graph }
 import ./messages { Message }
 import ./timeline
 
 // A message is known by its position in these lists, where the oldest is first.
 pub type History {
   pub readonly messages: List<Message>,
+  pub readonly graph: Graph,
   // The earlier message that this one is a second copy of.
   pub readonly copy_of: List<Int?>,
   // The messages that this one reverts.
@@ -77,8 +79,9 @@ pub fn History.new(pasted: [Message]) -> History {
 
   messages = timeline.oldest_first(pasted)
   copy_of = links.copies(messages)
-  reverts = links.reverts(messages, copy_of)
-  History { reverted_by: settle(reverts), messages, copy_of, reverts }
+  graph = Graph(messages)
+  reverts = links.reverts(messages, graph, copy_of)
+  History { reverted_by: settle(reverts), messages, graph, copy_of, reverts }
 }
 
 // Whether a message that reverts something is also news. A feature or a breaking change is, and so

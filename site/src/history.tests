@@ -1,5 +1,4 @@
 import ./helpers { commit }
-import ./merges
 
 fn survivors(log: Str) -> List<Text> {
   history = History(messages.read(log))
@@ -67,7 +66,7 @@ test "reverting a merge reverts its whole branch, and nothing else" {
     + commit("1111111 0000000", "Add notes")
   expect survivors(log) == ["1111111 Add notes", "4444444 Fix the trunk"]
   all = messages.read(log)
-  expect not merges.may_have_brought_more(all, all[1])
+  expect not Graph(all).may_have_brought_more(all, 1)
 }
 
 type Feature = tags | themes | sync

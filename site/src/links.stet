@@ -1,6 +1,6 @@
 // Ties each message to the earlier ones that it repeats or reverts. The messages are oldest first.
 import ./hashes
-import ./merges
+import ./merges { Graph }
 import ./messages { Message }
 import ./naming
 
@@ -46,7 +46,7 @@ pub fn copies(messages: [Message]) -> List<Int?> {
 }
 
 // For each message, the messages that it reverts.
-pub fn reverts(messages: [Message], copy_of: [Int?]) -> List<List<Int>> {
+pub fn reverts(messages: [Message], graph: Graph, copy_of: [Int?]) -> List<List<Int>> {
   claim result.size == messages.size
   claim every at in 0..result.size {
     every target in result[at] { 0 <= target < at }
@@ -67,7 +67,7 @@ pub fn reverts(messages: [Message], copy_of: [Int?]) -> List<List<Int>> {
     }
 
     for target in targets { taken.add(target) }
-    merged = targets.flat_map(target => merges.brought_in(messages, messages[target]))
+    merged = targets.flat_map(target => graph.brought_in(target))
     found[at] = (targets + merged).filter(other => 0 <= other < at)
   }
 

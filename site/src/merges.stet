@@ -2,44 +2,55 @@
 import ./hashes
 import ./messages { Message }
 
-fn positions_by_prefix(messages: [Message]) -> Map<Text, List<Int>> {
-  var found = Map<Text, List<Int>>()
-  for at, message in messages {
-    found.get_or_insert(message.hash.first_bytes(hashes.shortest), []).push(at)
-  }
-
-  found
+// How the commits descend from each other, as far as the log gives their parents. Each list has
+// positions, and a commit that was pasted twice is at both of its own.
+pub type Graph {
+  parents: List<List<Int>>,
+  // A merge's first parent and its second. These are empty for any other message.
+  trunk_tip: List<List<Int>>,
+  branch_tip: List<List<Int>>,
 }
 
-// The commit with this hash and its ancestors, as far as the log gives their parents.
-fn ancestry(messages: [Message], start: Str) -> Set<Int> {
-  by_prefix = positions_by_prefix(messages)
-  var found = Set<Int>(), waiting: List<Text> = [start]
-  while waiting.pop() is some(hash) {
-    for at in by_prefix.get(hash.first_bytes(hashes.shortest)) else continue {
-      if found.has(at) or not hashes.are_same(messages[at].hash, hash) { continue }
-      found.add(at)
-      waiting.extend(messages[at].parents)
-    }
+pub fn Graph.new(messages: [Message]) -> Graph {
+  var by_prefix = Map<Text, List<Int>>()
+  for at, message in messages {
+    by_prefix.get_or_insert(message.hash.first_bytes(hashes.shortest), []).push(at)
+  }
+
+  found = messages.map(message => message.parents.map(hash => {
+    alike = by_prefix.get(hash.first_bytes(hashes.shortest)) else return List<Int>()
+    alike.filter(at => hashes.are_same(messages[at].hash, hash))
+  }))
+  Graph {
+    parents: found.map(parents => parents.flat_map(parent => parent)),
+    trunk_tip: found.map(parents => if parents is [trunk, _] { trunk } else { [] }),
+    branch_tip: found.map(parents => if parents is [_, branch] { branch } else { [] }),
+  }
+}
+
+// The positions that the links lead to from `start`, without passing any that's been seen.
+fn walk(links: [List<Int>], start: [Int], edit is_seen: List<Bool>) -> List<Int> {
+  var found = List<Int>(), waiting: List<Int> = start
+  while waiting.pop() is some(at) {
+    if is_seen[at] { continue }
+    is_seen[at] = true
+    found.push(at)
+    waiting.extend(links[at])
   }
 
   found
 }
 
 // The positions of the commits on a merge's branch. It's empty for any other message.
-pub fn brought_in(messages: [Message], merge: Message) -> List<Int> {
-  [trunk, branch] = merge.parents else return []
-  already_there = ancestry(messages, trunk)
-  var found = List<Int>()
-  for at in ancestry(messages, branch) {
-    if not already_there.has(at) { found.push(at) }
-  }
-
-  found
+pub fn Graph.brought_in(self, merge: Int) -> List<Int> {
+  if @branch_tip[merge].is_empty() { return [] }
+  var is_seen = List.filled(@parents.size, false)
+  _ = walk(@parents, @trunk_tip[merge], edit is_seen)
+  walk(@parents, @branch_tip[merge], edit is_seen)
 }
 
 // Without --parents, a log gives the last commit of a branch, and no way to find the others.
-pub fn may_have_brought_more(messages: [Message], merge: Message) -> Bool {
-  if merge.parents.is_empty() { return merge.kind() == :merges }
-  brought_in(messages, merge).any(at => messages[at].parents.is_empty())
+pub fn Graph.may_have_brought_more(self, messages: [Message], merge: Int) -> Bool {
+  if messages[merge].parents.is_empty() { return messages[merge].kind() == :merges }
+  @brought_in(merge).any(at => messages[at].parents.is_empty())
 }
