@@ -23,3 +23,19 @@ pub fn with_edit(take choices: Choices, line: Str, change: Edit) -> Choices {
   choices.set_edit(messages.read(line)[0], change)
   choices
 }
+
+// A commit as `git log --parents` prints it, less the date. `ids` is its hash and its parents'.
+pub fn undated(ids: Str, message: Str) -> Text {
+  merge = if ids.words().list() is [_, trunk, branch] { "Merge: {trunk} {branch}\n" } else { "" }
+  indented = message.lines().map(line => "    {line}").join("\n")
+  "commit {ids}\n{merge}Author: Ada <ada@example.com>\n\n{indented}\n\n"
+}
+
+pub fn request(ids: Str, number: Int, body: Str) -> Text {
+  undated(ids, "Merge pull request #{number} from ada/branch\n\n{body}")
+}
+
+// The same log as plain `git log` prints it, where only a merge has its parents.
+pub fn without_parents(log: Str) -> Text {
+  log.lines().map(line => if line.starts_with("commit ") { line[..14] } else { line }).join("\n")
+}
