@@ -45,6 +45,16 @@ pub fn copies(messages: [Message]) -> List<Int?> {
   found
 }
 
+// Without --parents, the log may not show whose commit it is that has a request's title as its
+// subject. It's taken to be the request's own if it's the last one before the merge, and isn't
+// known to be on the trunk.
+fn namesake(messages: [Message], graph: Graph, merge: Int, alike: [Int]) -> Int? {
+  if not graph.may_have_brought_more(messages, merge) { return none }
+  commit = try alike.last_where(other => other < merge)
+  is_apart = messages[commit].request_title is not none or graph.trunk_of(merge).has(commit)
+  if is_apart or graph.brought_in(merge).has(commit) { none } else { commit }
+}
+
 // For each message, the messages that it reverts.
 pub fn reverts(messages: [Message], graph: Graph, copy_of: [Int?]) -> List<List<Int>> {
   claim result.size == messages.size
@@ -55,20 +65,26 @@ pub fn reverts(messages: [Message], graph: Graph, copy_of: [Int?]) -> List<List<
   var found = List.filled(messages.size, List<Int>()), taken = Set<Int>()
   for at in 0..messages.size {
     if copy_of[at] is not none { continue }
-    named = naming.named_by(messages, at) else continue
+    named = naming.named_by(messages, graph, at) else continue
     var targets =
       named.positions.filter(other => other < at).map(other => copy_of[other] else other)
 
-    // Of several changes with one subject, each revert takes the latest that's still free.
+    // Of several changes with one subject, each revert takes the latest that's still free. A merge
+    // is later than its own commits, so a title that one of them shares means the whole request.
     if named.clue == :subject {
-      targets = [
-        targets.last_where(other => not taken.has(other)) else targets.last() else continue,
-      ]
+      latest = targets.last_where(other => not taken.has(other)) else targets.last() else continue
+      own = if naming.quotes_title(messages[at], messages[latest]) {
+        namesake(messages, graph, latest, targets)
+      } else {
+        none
+      }
+
+      targets = if own is some(commit) { [latest, commit] } else { [latest] }
     }
 
-    for target in targets { taken.add(target) }
     merged = targets.flat_map(target => graph.brought_in(target))
     found[at] = (targets + merged).filter(other => 0 <= other < at)
+    for target in found[at] { taken.add(target) }
   }
 
   found

@@ -6,9 +6,10 @@ import ./messages { Message }
 // positions, and a commit that was pasted twice is at both of its own.
 pub type Graph {
   parents: List<List<Int>>,
+  children: List<List<Int>>,
   // A merge's first parent and its second. These are empty for any other message.
-  trunk_tip: List<List<Int>>,
-  branch_tip: List<List<Int>>,
+  pub readonly trunk_tip: List<List<Int>>,
+  pub readonly branch_tip: List<List<Int>>,
 }
 
 pub fn Graph.new(messages: [Message]) -> Graph {
@@ -21,8 +22,15 @@ pub fn Graph.new(messages: [Message]) -> Graph {
     alike = by_prefix.get(hash.first_bytes(hashes.shortest)) else return List<Int>()
     alike.filter(at => hashes.are_same(messages[at].hash, hash))
   }))
+  var children = List.filled(messages.size, List<Int>())
+  all_parents = found.map(parents => parents.flat_map(parent => parent))
+  for at, parents in all_parents {
+    for parent in parents { children[parent].push(at) }
+  }
+
   Graph {
-    parents: found.map(parents => parents.flat_map(parent => parent)),
+    children,
+    parents: all_parents,
     trunk_tip: found.map(parents => if parents is [trunk, _] { trunk } else { [] }),
     branch_tip: found.map(parents => if parents is [_, branch] { branch } else { [] }),
   }
@@ -39,6 +47,17 @@ fn walk(links: [List<Int>], start: [Int], edit is_seen: List<Bool>) -> List<Int>
   }
 
   found
+}
+
+pub fn Graph.descendants(self, at: Int) -> List<Int> {
+  var is_seen = List.filled(@children.size, false)
+  walk(@children, @children[at], edit is_seen)
+}
+
+// The positions of the commits that were already there when a merge was made.
+pub fn Graph.trunk_of(self, merge: Int) -> List<Int> {
+  var is_seen = List.filled(@parents.size, false)
+  walk(@parents, @trunk_tip[merge], edit is_seen)
 }
 
 // The positions of the commits on a merge's branch. It's empty for any other message.

@@ -28,6 +28,8 @@ pub data Message {
   // The commits that it says it reverts, and those that it says it mends.
   reverted_hashes: List<Text>,
   mended_hashes: List<Text>,
+  // For the merge of a pull request whose commits are in the log, the request's title.
+  request_title: Subject? = none,
   // The lines of the change that the maintainer says it reverts.
   paired_lines: List<Int> = [],
 }
@@ -145,14 +147,18 @@ fn from_record(record: Record) -> Message {
   }
 }
 
-// In a log made with --first-parent, a pull request's merge is all there is of its work. So it
-// takes the request's title, which is the first line of its body.
-fn with_pull_title(record: Record, all: [Record]) -> Record {
-  rest = record.subject.strip_prefix("Merge pull request ") else return record
-  title = record.body.first_where(line => not line.is_empty()) else return record
+// A pull request's title is the first line of its merge's body. In a log made with --first-parent,
+// the merge is all there is of its work, so there the title is its subject.
+fn read_message(record: Record, all: [Record]) -> Message {
+  rest = record.subject.strip_prefix("Merge pull request ") else return from_record(record)
+  title_at = record.body.find_where(line => not line.is_empty()) else return from_record(record)
+  title = "{record.body[title_at]} ({rest.cut(' ').0})"
   branch_tip = record.parents.get(1) else ""
-  if all.any(other => hashes.are_same(other.hash, branch_tip)) { return record }
-  Record { ..record, subject: "{title} ({rest.cut(' ').0})" }
+  if not all.any(other => hashes.are_same(other.hash, branch_tip)) {
+    return from_record(Record { ..record, subject: title })
+  }
+
+  Message { ..from_record(record), request_title: subject.read(title) }
 }
 
 // Two pastes may give one commit in two formats. Each copy is read from the fullest, so that a
@@ -174,5 +180,5 @@ fn with_fullest_copies(all: [Record]) -> List<Record> {
 // The messages of a pasted log, in the order that they were pasted.
 pub fn read(log: Str) -> List<Message> {
   all = with_fullest_copies(records.read(log))
-  all.map(record => from_record(with_pull_title(record, all)))
+  all.map(record => read_message(record, all))
 }

@@ -1,5 +1,6 @@
 // Works out which messages a revert is talking about.
 import ./hashes
+import ./merges { Graph }
 import ./messages { Message }
 import ./subject { Subject }
 
@@ -29,17 +30,28 @@ fn is_topic_of(revert: Subject, change: Subject, is_quoted: Bool) -> Bool {
     and are_compatible(revert.label, change.label)
 }
 
+fn reverses(said: Subject, other: Subject) -> Bool {
+  said.depth > 0
+    and said.takes_away() != other.takes_away()
+    and said.is_fixup == other.is_fixup
+    and not said.words.is_empty()
+    and read_alike(said, other)
+}
+
+// A quote with a prefix that the title lacks is of some commit, and not of the request.
+pub fn quotes_title(revert: Message, merge: Message) -> Bool {
+  merge.request_title is some(title)
+    and reverses(revert.subject, title)
+    and (revert.subject.label.is_empty() or revert.subject.label == title.label)
+}
+
 fn fits(clue: Clue, revert: Message, change: Message) -> Bool {
   (said, other) = (revert.subject, change.subject)
   is_loose = said.depth == 1 and other.depth == 0 and revert.reverted_hashes.is_empty()
   match clue {
     :paired => revert.paired_lines.has(change.line)
     :hash => revert.reverted_hashes.any(hash => hashes.are_same(hash, change.hash))
-    :subject => said.depth > 0
-      and said.takes_away() != other.takes_away()
-      and said.is_fixup == other.is_fixup
-      and not said.words.is_empty()
-      and read_alike(said, other)
+    :subject => reverses(said, other) or quotes_title(revert, change)
     :topic => is_loose and is_topic_of(said, other, revert.text.has('"'))
     :number => is_loose
       and said.words.all(word => filler.has(word))
@@ -48,13 +60,19 @@ fn fits(clue: Clue, revert: Message, change: Message) -> Bool {
 }
 
 // This is none if the message at that position isn't a revert, or names nothing in the log.
-pub fn named_by(messages: [Message], at: Int) -> Named? {
+pub fn named_by(messages: [Message], graph: Graph, at: Int) -> Named? {
   revert = messages[at]
   if revert.subject.depth == 0 and revert.reverted_hashes.is_empty() { return none }
+
+  // A request that was made after the revert is a new try, even if it has the same title.
+  is_about_request = messages.any(merge => quotes_title(revert, merge))
+  later = Set.of(if is_about_request { graph.descendants(at) } else { [] })
   for clue in Clue.all {
     var positions = List<Int>()
     for position, change in messages {
-      if position != at and fits(clue, revert, change) { positions.push(position) }
+      if position != at and fits(clue, revert, change) and not later.has(position) {
+        positions.push(position)
+      }
     }
 
     if not positions.is_empty() { return Named { clue, positions } }

@@ -2,7 +2,8 @@ import ./helpers { commit }
 
 // What the log's first message names.
 fn named(log: Str) -> (Clue, List<Int>)? {
-  found = try named_by(messages.read(log), 0)
+  all = messages.read(log)
+  found = try named_by(all, Graph(all), 0)
   (found.clue, found.positions)
 }
 

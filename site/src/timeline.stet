@@ -1,4 +1,5 @@
 // Puts messages in order of time. A log may be pasted newest first, oldest first, or in pieces.
+import ./merges { Graph }
 import ./messages { Message }
 import ./naming
 
@@ -30,14 +31,21 @@ fn rising_dates(messages: [Message]) -> Int {
 // A revert, with the messages that it has to come after: any one of them, or else all.
 data Need { revert: Int, after: List<Int>, needs_all: Bool, is_sure: Bool }
 
-fn need_of(messages: [Message], at: Int) -> Need? {
-  named = try naming.named_by(messages, at)
+fn quoted_depth(revert: Message, change: Message) -> Int {
+  match change.request_title {
+    some(title) if naming.quotes_title(revert, change) => title.depth
+    else => change.subject.depth
+  }
+}
+
+fn need_of(messages: [Message], graph: Graph, at: Int) -> Need? {
+  named = try naming.named_by(messages, graph, at)
   revert = messages[at]
   is_by_subject = named.clue == :subject
 
   // A revert and its reversal name each other by subject, but the one in more quotes is later.
   after = named.positions.filter(
-    other => not is_by_subject or messages[other].subject.depth < revert.subject.depth
+    other => not is_by_subject or quoted_depth(revert, messages[other]) < revert.subject.depth
   )
   first = try after.first()
 
@@ -46,10 +54,10 @@ fn need_of(messages: [Message], at: Int) -> Need? {
   Need { revert: at, after, needs_all: not is_by_subject, is_sure }
 }
 
-fn needs_of(messages: [Message]) -> List<Need> {
+fn needs_of(messages: [Message], graph: Graph) -> List<Need> {
   var needs = List<Need>()
   for at in 0..messages.size {
-    if need_of(messages, at) is some(need) { needs.push(need) }
+    if need_of(messages, graph, at) is some(need) { needs.push(need) }
   }
 
   needs
@@ -68,7 +76,7 @@ fn runs_oldest_first(messages: [Message], needs: [Need]) -> Bool {
 fn places(messages: [Message]) -> List<(Int, Int)> {
   claim result.size == messages.size
 
-  needs = needs_of(messages)
+  needs = needs_of(messages, Graph(messages))
   direction = if runs_oldest_first(messages, needs) { 1 } else { -1 }
   var found = List.filled_by(messages.size, at => (at * direction, 0))
 
