@@ -1,4 +1,4 @@
-import ./helpers { commit }
+import ./helpers { commit, request, undated, without_parents }
 
 fn survivors(log: Str) -> List<Text> {
   history = History(messages.read(log))
@@ -67,6 +67,87 @@ test "reverting a merge reverts its whole branch, and nothing else" {
   expect survivors(log) == ["1111111 Add notes", "4444444 Fix the trunk"]
   all = messages.read(log)
   expect not Graph(all).may_have_brought_more(all, 1)
+}
+
+// Each commit is given oldest first, as its hash and its parents', and its message or title.
+fn log_of(commits: [(Str, Str)]) -> Text {
+  commits.reversed()
+    .map(((ids, text)) => if ids.count(" ") == 2 {
+      request(ids, 9, text)
+    } else {
+      undated(ids, text)
+    })
+    .join("")
+}
+
+fn work(log: Str) -> List<Text> { survivors(log).filter(title => not title.contains("Merge")) }
+
+test "a title that several changes have means the latest that's still free" {
+  log = log_of([
+    ("1111111 0000000", "Tune it"),
+    ("2222222 1111111", "Add a cache"),
+    ("3333333 1111111 2222222", "Tune it"),
+    ("4444444 3333333", "Tune it"),
+    ("5555555 4444444", "Add an index"),
+    ("6666666 3333333 5555555", "Tune it"),
+    ("7777777 6666666", `Revert "Tune it"`),
+  ])
+  expect work(log) == ["1111111 Tune it", "2222222 Add a cache"]
+  expect work(undated("8888888 7777777", `Revert "Tune it"`) + log) == ["1111111 Tune it"]
+}
+
+test "a revert on a request's own branch, or from before it, leaves the request alone" {
+  expect work(log_of([
+    ("1111111 0000000", "Tags"),
+    ("2222222 1111111", `Revert "Tags"`),
+    ("3333333 2222222", "Add labels"),
+    ("4444444 0000000 3333333", "Tags"),
+  ])) == ["3333333 Add labels"]
+  expect work(log_of([
+    ("1111111 0000000", `Revert "Tags"`),
+    ("2222222 1111111", "Tags"),
+    ("3333333 1111111 2222222", "Tags"),
+  ])) == ["1111111 Reverted: Tags", "2222222 Tags"]
+}
+
+test "a quote with a prefix that the title lacks is of the commit" {
+  expect work(log_of([
+    ("1111111 0000000", "feat: add tags"),
+    ("2222222 1111111", "Add labels"),
+    ("3333333 0000000 2222222", "Add tags"),
+    ("4444444 3333333", `Revert "feat: add tags"`),
+  ])) == ["2222222 Add labels"]
+}
+
+test "a reverted merge takes a commit that's in another piece of the log" {
+  older = log_of([("1111111 0000000", "Add tags"), ("2222222 1111111", "Color tags")])
+  body = each("", "This reverts commit 3333333.")
+  newer =
+    log_of([("3333333 0000000 2222222", "Tags"), ("4444444 3333333", "Revert \"Tags\"\n\n{body}")])
+  expect work(older + newer).is_empty()
+}
+
+test "a merged revert can be reverted in a log that's in pieces and has no parents" {
+  older = log_of([("1111111 0000000", "Tags")])
+  newer = log_of([
+    ("2222222 1111111", `Revert "Tags"`),
+    ("3333333 1111111 2222222", `Revert "Tags"`),
+    ("4444444 3333333", `Revert "Revert "Tags""`),
+  ])
+  expect work(without_parents(older + newer)) == ["1111111 Tags"]
+}
+
+test "without parents, a reverted request doesn't take an earlier reapply with it" {
+  log = log_of([
+    ("1111111 0000000", "Tags"),
+    ("2222222 1111111", `Revert "Tags"`),
+    ("3333333 2222222", `Reapply "Tags"`),
+    ("4444444 3333333", "Fix it"),
+    ("5555555 4444444", "Add labels"),
+    ("6666666 4444444 5555555", "Tags"),
+    ("7777777 6666666", `Revert "Tags"`),
+  ])
+  expect work(without_parents(log)) == ["1111111 Tags", "4444444 Fix it"]
 }
 
 type Feature = tags | themes | sync

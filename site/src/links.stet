@@ -49,10 +49,15 @@ pub fn copies(messages: [Message]) -> List<Int?> {
 // subject. It's taken to be the request's own if it's the last one before the merge, and isn't
 // known to be on the trunk.
 fn namesake(messages: [Message], graph: Graph, merge: Int, alike: [Int]) -> Int? {
+  title = try messages[merge].request_title
   if not graph.may_have_brought_more(messages, merge) { return none }
   commit = try alike.last_where(other => other < merge)
-  is_apart = messages[commit].request_title is not none or graph.trunk_of(merge).has(commit)
-  if is_apart or graph.brought_in(merge).has(commit) { none } else { commit }
+  subject = messages[commit].subject
+  if (subject.words, subject.label, subject.depth) != (title.words, title.label, title.depth) {
+    return none
+  }
+
+  if graph.trunk_of(merge).has(commit) or graph.brought_in(merge).has(commit) { none } else { commit }
 }
 
 // For each message, the messages that it reverts.
@@ -73,12 +78,7 @@ pub fn reverts(messages: [Message], graph: Graph, copy_of: [Int?]) -> List<List<
     // is later than its own commits, so a title that one of them shares means the whole request.
     if named.clue == :subject {
       latest = targets.last_where(other => not taken.has(other)) else targets.last() else continue
-      own = if naming.quotes_title(messages[at], messages[latest]) {
-        namesake(messages, graph, latest, targets)
-      } else {
-        none
-      }
-
+      own = namesake(messages, graph, latest, targets)
       targets = if own is some(commit) { [latest, commit] } else { [latest] }
     }
 

@@ -5,8 +5,10 @@ import ./messages { Message }
 // How the commits descend from each other, as far as the log gives their parents. Each list has
 // positions, and a commit that was pasted twice is at both of its own.
 pub type Graph {
-  parents: List<List<Int>>,
+  pub readonly parents: List<List<Int>>,
   children: List<List<Int>>,
+  // Without --parents, git gives just the parents of merges.
+  pub readonly lists_parents: Bool,
   // A merge's first parent and its second. These are empty for any other message.
   pub readonly trunk_tip: List<List<Int>>,
   pub readonly branch_tip: List<List<Int>>,
@@ -31,6 +33,7 @@ pub fn Graph.new(messages: [Message]) -> Graph {
   Graph {
     children,
     parents: all_parents,
+    lists_parents: messages.any(message => message.parents.size == 1),
     trunk_tip: found.map(parents => if parents is [trunk, _] { trunk } else { [] }),
     branch_tip: found.map(parents => if parents is [_, branch] { branch } else { [] }),
   }
@@ -66,6 +69,22 @@ pub fn Graph.brought_in(self, merge: Int) -> List<Int> {
   var is_seen = List.filled(@parents.size, false)
   _ = walk(@parents, @trunk_tip[merge], edit is_seen)
   walk(@parents, @branch_tip[merge], edit is_seen)
+}
+
+// The positions, with each commit after its parents. A ring of forged hashes is left out.
+pub fn Graph.parents_first(self) -> List<Int> {
+  var waits_for = @parents.map(parents => parents.size)
+  var ready = List.filled_by(@parents.size, at => at).filter(at => @parents[at].is_empty())
+  var found = List<Int>()
+  while ready.pop() is some(at) {
+    found.push(at)
+    for child in @children[at] {
+      waits_for[child] -= 1
+      if waits_for[child] == 0 { ready.push(child) }
+    }
+  }
+
+  found
 }
 
 // Without --parents, a log gives the last commit of a branch, and no way to find the others.

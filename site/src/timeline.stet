@@ -28,8 +28,8 @@ fn rising_dates(messages: [Message]) -> Int {
   balance
 }
 
-// A revert, with the messages that it has to come after: any one of them, or else all.
-data Need { revert: Int, after: List<Int>, needs_all: Bool, is_sure: Bool }
+// A revert or a reverted merge, with the messages that it has to come after: any one, or else all.
+data Need { at: Int, after: List<Int>, needs_all: Bool, is_sure: Bool }
 
 fn quoted_depth(revert: Message, change: Message) -> Int {
   match change.request_title {
@@ -44,20 +44,34 @@ fn need_of(messages: [Message], graph: Graph, at: Int) -> Need? {
   is_by_subject = named.clue == :subject
 
   // A revert and its reversal name each other by subject, but the one in more quotes is later.
-  after = named.positions.filter(
+  earlier = named.positions.filter(
     other => not is_by_subject or quoted_depth(revert, messages[other]) < revert.subject.depth
   )
+
+  // If it names both a merge and that merge's last commit, it's the merge that it has to follow.
+  tips = Set.of(earlier.flat_map(other => graph.branch_tip[other]))
+  after = earlier.filter(other => not tips.has(other))
   first = try after.first()
 
   // If the hashes differ, this may be a new try at a change from an earlier release.
   is_sure = not is_by_subject or revert.reverted_hashes.is_empty() or messages[first].hash == ""
-  Need { revert: at, after, needs_all: not is_by_subject, is_sure }
+  Need { at, after, needs_all: not is_by_subject, is_sure }
 }
 
 fn needs_of(messages: [Message], graph: Graph) -> List<Need> {
   var needs = List<Need>()
   for at in 0..messages.size {
-    if need_of(messages, graph, at) is some(need) { needs.push(need) }
+    need = need_of(messages, graph, at) else continue
+    for merge in need.after.filter(other => not graph.branch_tip[other].is_empty()) {
+      needs.push(Need {
+        at: merge,
+        after: graph.branch_tip[merge],
+        needs_all: false,
+        is_sure: true,
+      })
+    }
+
+    needs.push(need)
   }
 
   needs
@@ -67,8 +81,8 @@ fn needs_of(messages: [Message], graph: Graph) -> List<Need> {
 fn runs_oldest_first(messages: [Message], needs: [Need]) -> Bool {
   rising = rising_dates(messages)
   if rising != 0 { return rising > 0 }
-  below = needs.count(need => need.after.all(other => other < need.revert))
-  above = needs.count(need => need.after.all(other => other > need.revert))
+  below = needs.count(need => need.after.all(other => other < need.at))
+  above = needs.count(need => need.after.all(other => other > need.at))
   below > above
 }
 
@@ -76,9 +90,18 @@ fn runs_oldest_first(messages: [Message], needs: [Need]) -> Bool {
 fn places(messages: [Message]) -> List<(Int, Int)> {
   claim result.size == messages.size
 
-  needs = needs_of(messages, Graph(messages))
+  graph = Graph(messages)
+  needs = needs_of(messages, graph)
   direction = if runs_oldest_first(messages, needs) { 1 } else { -1 }
   var found = List.filled_by(messages.size, at => (at * direction, 0))
+
+  // A merge's revert has to follow the whole branch, whichever piece of the log each commit is in.
+  if graph.lists_parents and needs.any(need => not graph.branch_tip[need.at].is_empty()) {
+    for at in graph.parents_first() {
+      (place, step) = graph.parents[at].map(parent => found[parent]).max() else continue
+      if found[at] <= (place, step) { found[at] = (place, step + 1) }
+    }
+  }
 
   // Forged hashes can make reverts name each other in a ring, so the rounds are counted.
   for _ in 0..needs.size {
@@ -86,8 +109,8 @@ fn places(messages: [Message]) -> List<(Int, Int)> {
     for need in needs {
       others = need.after.map(other => found[other])
       (place, step) = (if need.needs_all { others.max() } else { others.min() }) else continue
-      if need.is_sure and found[need.revert] <= (place, step) {
-        found[need.revert] = (place, step + 1)
+      if need.is_sure and found[need.at] <= (place, step) {
+        found[need.at] = (place, step + 1)
         has_moved = true
       }
     }
