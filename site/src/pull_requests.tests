@@ -75,3 +75,66 @@ test "without --parents, it cancels what it can of a request, and warns" {
   expect sentences(tab) == ["Crash on save"]
   expect tab.has_text(css(".doubts"), "Paste git log --parents to cancel the rest.")
 }
+
+const settings_title = "feat!: read settings from app.toml"
+const with_footer = "New settings file\n\nBREAKING CHANGE: Rename app.ini to app.toml."
+
+fn settings(body: Str = settings_title, subject: Str = "Rename the config file") -> Text {
+  request("2222222 0000000 1111111", 20, body) + undated("1111111 0000000", subject)
+}
+
+fn commit_reverted() -> Text {
+  undated("3333333 2222222", "Revert \"Rename the config file\"\n\nThis reverts commit 1111111.")
+}
+
+fn request_reverted(title: Str) -> Text {
+  request("4444444 2222222 3333333", 21, "Revert \"{title}\"")
+    + undated("3333333 2222222", "Revert \"{title}\"")
+}
+
+test "a breaking title gets an entry, whatever the filters" {
+  tab = open_with(settings())
+  for muted in ["", "settings, merge"] {
+    tab.type("Messages that mention", muted)
+    expect under(tab, "breaking") == ["Read settings from app.toml #20"]
+    expect under(tab, "other") == ["Rename the config file"] and sentences(tab).size == 2
+    expect bump(tab) == "Major for 1 breaking change"
+  }
+
+  expect reasons(tab)
+    == ["Breaking changes › Read settings from app.toml", "Other changes › Rename the config file"]
+}
+
+test "a breaking commit speaks for its request" {
+  tab = open_with(settings(subject: "feat!: rename the config file"))
+  expect sentences(tab) == ["Rename the config file"] and under(tab, "breaking").size == 1
+  expect bump(tab) == "Major for 1 breaking change"
+  expect reasons(tab)[0] == "Routine: Merges"
+}
+
+test "a merge with a breaking footer reads as its title" {
+  tab = open_with(settings(with_footer))
+  expect under(tab, "breaking") == ["New settings file #20"]
+  expect tab.texts(css(".advice")) == ["To upgrade: Rename app.ini to app.toml."]
+  expect under(tab, "other") == ["Rename the config file"]
+  expect bump(tab) == "Major for 1 breaking change"
+}
+
+test "a breaking request isn't announced once it or all its commits are reverted" {
+  body = each(settings_title, with_footer)
+  top = each(request_reverted(body.lines()[0]), commit_reverted())
+  tab = open_with(top + settings(body))
+  expect sentences(tab).is_empty() and questions(tab).is_empty()
+  expect bump(tab) == "No bump since nothing changes for users"
+}
+
+test "her wording of a title waits while the request's work is reverted" {
+  tab = open_with(settings())
+  rewrite(tab, "Read settings from app.toml #20", "Settings have moved")
+  tab.type("Change messages", commit_reverted() + settings())
+  expect sentences(tab).is_empty()
+
+  restored = undated("4444444 3333333", "Revert 3333333")
+  tab.type("Change messages", restored + commit_reverted() + settings())
+  expect under(tab, "breaking") == ["Settings have moved #20"]
+}
