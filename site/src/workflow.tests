@@ -1,19 +1,29 @@
 // Plays out a team's work with pull requests, and checks the notes against what really happened.
-import ./choices { Choices }
+import ./choices { Choices, Edit }
 import ./doubts
 import ./groups { Groups }
 import ./helpers { undated, without_parents }
 import ./history { History }
 import ./messages
 import ./release
+import ./version
 
 // There are few topics, so that titles are often used twice.
 type Topic = tags | themes | sync
 type Few = Int where 1 <= it <= 3
 
+// Where a request says that it's breaking, apart from in its commits.
+table Mark | prefix: Str {
+  unmarked | "feat:"
+  bang     | "feat!:"
+  tag      | "[breaking] feat:"
+  word     | "BREAKING: feat:"
+  footer   | "feat:"
+}
+
 type Step =
   | push
-  | merge(topic: Topic, commits: Few, repeats_title: Bool)
+  | merge(topic: Topic, commits: Few, repeats_title: Bool, mark: Mark, marks_commit: Bool)
   // GitHub's Revert button, on the last thing that was done about a topic. That may be a revert.
   | revert_topic(topic: Topic, is_merged: Bool)
   | revert_commit(choice: u8)
@@ -25,6 +35,7 @@ data Commit {
   message: Text,
   // This is false for merges and reverts.
   is_work: Bool = false,
+  mark: Mark = :unmarked,
   undoes: List<Int> = [],
   brought_in: List<Int> = [],
 }
@@ -44,10 +55,12 @@ fn Repository.add(edit self, commit: Commit) -> Int {
   @commits.size - 1
 }
 
-fn Repository.merge(edit self, title: Str, branch: [Int]) {
+fn Repository.merge(edit self, title: Str, branch: [Int], mark: Mark = :unmarked) {
+  footer = if mark == :footer { "\n\nBREAKING CHANGE: Read the guide." } else { "" }
   @head = @add(Commit {
     parents: [@head, branch[branch.size - 1]],
-    message: "Merge pull request #{@commits.size} from ada/branch\n\n{title}",
+    message: "Merge pull request #{@commits.size} from ada/branch\n\n{title}{footer}",
+    mark,
     brought_in: branch,
   })
 }
@@ -57,15 +70,27 @@ fn Repository.play(edit self, step: Step) {
     :push => {
       @head = @add(Commit { parents: [@head], message: "fix: bug {@commits.size}", is_work: true })
     }
-    :merge(topic, size, repeats_title) => {
-      title = "feat: add {topic.name}"
+    :merge(topic, size, repeats_title, mark, marks_commit) => {
+      title = "{mark.prefix} add {topic.name}"
       var branch = List<Int>()
       for index in 0..size {
-        message = if repeats_title and index == 0 { title } else { "feat: part {@commits.size}" }
-        branch.push(@add(Commit { parents: [branch.last() else @head], message, is_work: true }))
+        own = if marks_commit and index == size - 1 { Mark.bang } else { Mark.unmarked }
+        var commit = Commit {
+          parents: [branch.last() else @head],
+          message: "{own.prefix} part {@commits.size}",
+          is_work: true,
+          mark: own,
+        }
+
+        if repeats_title and index == 0 {
+          commit.message = title
+          commit.mark = if mark == :footer { :unmarked } else { mark }
+        }
+
+        branch.push(@add(commit))
       }
 
-      @merge(title, branch)
+      @merge(title, branch, mark: mark)
       @last[topic] = (@head, title)
     }
     :revert_topic(topic, is_merged) => {
@@ -107,12 +132,22 @@ fn Repository.is_in_effect(self, at: Int) -> Bool {
   true
 }
 
-// The hashes of the commits that users will get.
-fn Repository.shipped(self) -> List<Text> {
-  List
-    .filled_by(@commits.size, at => at)
-    .filter(at => @commits[at].is_work and @is_in_effect(at))
-    .map(at => hash(at))
+// Whether users have to be told that this commit or request is breaking.
+fn Repository.breaks(self, at: Int) -> Bool {
+  commit = @commits[at]
+  if commit.mark == :unmarked or not @is_in_effect(at) { return false }
+  if commit.is_work { return true }
+  left = commit.brought_in.filter(own => @is_in_effect(own))
+  not left.is_empty() and (commit.mark == :footer or not left.any(own => @breaks(own)))
+}
+
+fn Repository.hashes(self, is_wanted: fn(Int) -> Bool) -> List<Text> {
+  List.filled_by(@commits.size, at => at).filter(at => is_wanted(at)).map(at => hash(at))
+}
+
+// The commits that users will get, and the requests that they have to be warned of.
+fn Repository.news(self) -> List<Text> {
+  @hashes(at => (@commits[at].is_work and @is_in_effect(at)) or @breaks(at))
 }
 
 // She may paste an older log first, and below it the rest or the whole.
@@ -148,15 +183,41 @@ fn announced(groups: Groups, choices: Choices) -> List<Text> {
 test "the notes have just the work that ships" (steps: Steps, paste: Paste) {
   repository = played(steps)
   groups = Groups(History(messages.read(repository.log(paste))))
-  expect announced(groups, Choices {}) == repository.shipped()
+  expect announced(groups, Choices {}) == repository.news()
   expect doubts.find(groups.history, Choices {}).is_empty()
+}
+
+test "each breaking change that ships is said once, whatever the filters" (
+  steps: Steps,
+  paste: Paste,
+) {
+  repository = played(steps)
+  groups = Groups(History(messages.read(repository.log(paste))))
+  var choices = Choices { muted: "feat, fix, merge, add" }
+  for message in groups.history.messages { choices.set_edit(message, Edit { visibility: :hidden }) }
+
+  lines = release.distill(groups, choices)
+    .under(:breaking)
+    .flat_map(entry => entry.lines)
+    .filter(line => line.is_breaking)
+  expect lines.map(line => groups.history.messages[line.at].hash).sorted()
+    == repository.hashes(at => repository.breaks(at))
+  expect lines.all(line => line.text.starts_with("Add ") or line.text.starts_with("Part "))
+
+  suggestion = version.suggest(groups, choices)
+  expect (if suggestion.bump == :major { suggestion.count } else { 0 }) == lines.size
 }
 
 test "without --parents, no work is lost, and reverted work comes with a warning" (steps: Steps) {
   repository = played(steps)
   groups = Groups(History(messages.read(without_parents(repository.log(:newest_first)))))
-  (found, shipped) = (announced(groups, Choices {}), repository.shipped())
-  expect shipped.all(id => found.has(id))
-  expect found == shipped
+  (found, news) = (announced(groups, Choices {}), repository.news())
+  expect news.all(id => found.has(id))
+
+  // Such a log may not show that a commit speaks for its request, or that none is left.
+  marked = repository.hashes(
+    at => repository.commits[at].mark != :unmarked and repository.is_in_effect(at)
+  )
+  expect found.all(id => news.has(id) or marked.has(id))
     or doubts.find(groups.history, Choices {}).any(doubt => doubt.problem == :partial_merge)
 }
