@@ -36,7 +36,7 @@ fn line_for(at: Int, message: Message, change: Edit) -> Line {
   Line {
     at,
     text: if change.wording == "" { message.sentence() } else { change.wording },
-    scope: message.subject.scope,
+    scope: message.shown().scope,
     advice: if change.advice == "" { message.advice } else { change.advice },
     is_breaking: is_breaking(message, change),
     is_reworded: change.wording != "" or change.advice != "",
@@ -89,11 +89,11 @@ pub fn heading_of(messages: [Message], edits: [Edit], lead: Int, members: [Int])
 }
 
 fn issues_of(messages: [Message], lead: Int, members: [Int]) -> List<Text> {
-  var found: List<Text> = messages[lead].issues
+  var found: List<Text> = messages[lead].cited_issues()
   for at in members {
     // A chore may mention other features' issues too.
     if messages[at].is_routine() { continue }
-    for issue in messages[at].issues {
+    for issue in messages[at].cited_issues() {
       if not found.has(issue) { found.push(issue) }
     }
   }

@@ -24,7 +24,16 @@ pub spec fn are_leads(history: History, lead_of: [Int]) -> Bool {
 // What a message may share with others in its group. With no issue, that's its very wording.
 fn topics(history: History, at: Int) -> List<Text> {
   message = history.messages[at]
-  if message.issues.is_empty() { [message.signature] } else { message.issues }
+  if message.issues.is_empty() { return [message.signature] }
+
+  // A breaking request's commits keep their own entries, even if they give its number.
+  if message.is_breaking and history.branches.get(at) is some(branch) {
+    return message.issues.filter(
+      issue => not branch.any(own => history.messages[own].issues.has(issue))
+    )
+  }
+
+  message.issues
 }
 
 // The pairs of messages that belong together. A chore is tied to just one other message, or else

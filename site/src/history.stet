@@ -2,6 +2,7 @@
 import ./links
 import ./merges { Graph }
 import ./messages { Message }
+import ./requests
 import ./timeline
 
 // A message is known by its position in these lists, where the oldest is first.
@@ -14,6 +15,12 @@ pub type History {
   pub readonly reverts: List<List<Int>>,
   // A revert of this message that hasn't itself been reverted.
   pub readonly reverted_by: List<Int?>,
+  // A plain revert of something in the log isn't news, since users never had that change.
+  reversals: Set<Int>,
+  // For the merge of each pull request that's marked as breaking, the commits that it brought in.
+  pub readonly branches: Map<Int, List<Int>>,
+  // Those of these merges whose work has all been reverted.
+  pub readonly emptied: Set<Int> = Set(),
 }
   claim @copy_of.size == @messages.size and @reverts.size == @messages.size
   // A change is reverted if, and only if, it has a revert that isn't reverted. Reverts only point
@@ -23,8 +30,21 @@ pub type History {
   // Dropping a copy never loses a breaking change.
   claim every at in 0..@messages.size {
     if @copy_of[at] is some(first) {
-      0 <= first < at and @messages[first].is_breaking == @messages[at].is_breaking
+      0 <= first < at
+        and @messages[first].is_marked() == @messages[at].is_marked()
+        and (if @messages[at].is_breaking { @messages[first].is_breaking })
     }
+  }
+  claim every at in @reversals {
+    0 <= at < @messages.size
+      and not @reverts[at].is_empty()
+      and not (@messages[at].is_marked() and @messages[at].subject.depth == 0)
+  }
+  claim every at, message in @messages {
+    @branches.has(at) == (message.request_title is not none and message.is_marked())
+  }
+  claim every at, branch in @branches {
+    0 <= at < @messages.size and every commit in branch { 0 <= commit < @messages.size }
   }
 
 spec fn point_backward(reverts: [List<Int>]) -> Bool {
@@ -74,39 +94,82 @@ fn settle(reverts: [List<Int>]) -> List<Int?> {
   reverted_by
 }
 
-pub fn History.new(pasted: [Message]) -> History {
+// Whether a message that reverts something is also news. A feature or a breaking change is, and so
+// is a message that brings a change back and is the first to say that it's breaking.
+fn is_own_work(messages: [Message], reverts: [List<Int>], reverted_by: [Int?], at: Int) -> Bool {
+  message = messages[at]
+  if message.subject.depth == 0 { return message.is_marked() or message.kind() == :feature }
+  restored = reverts[at].flat_map(revert => reverts[revert])
+  message.is_marked()
+    and not message.subject.takes_away()
+    and not restored.is_empty()
+    and restored.all(change => reverted_by[change] is none and not messages[change].is_marked())
+}
+
+fn with_reverts_settled(pasted: [Message]) -> History {
   claim is_permutation(result.messages, pasted)
 
   messages = timeline.oldest_first(pasted)
   copy_of = links.copies(messages)
   graph = Graph(messages)
   reverts = links.reverts(messages, graph, copy_of)
-  History { reverted_by: settle(reverts), messages, graph, copy_of, reverts }
+  reverted_by = settle(reverts)
+  var reversals = Set<Int>()
+  for at, targets in reverts {
+    if not targets.is_empty() and not is_own_work(messages, reverts, reverted_by, at) {
+      reversals.add(at)
+    }
+  }
+
+  branches = requests.marked_branches(messages, graph, copy_of)
+  History { messages, graph, copy_of, reverts, reverted_by, reversals, branches }
 }
 
-// Whether a message that reverts something is also news. A feature or a breaking change is, and so
-// is a message that brings a change back and is the first to say that it's breaking.
-fn History.is_own_work(self, at: Int) -> Bool {
-  message = @messages[at]
-  if message.subject.depth == 0 { return message.is_breaking or message.kind() == :feature }
-  restored = @reverts[at].flat_map(revert => @reverts[revert])
-  message.is_breaking
-    and not message.subject.takes_away()
-    and not restored.is_empty()
-    and restored.all(change => @reverted_by[change] is none and not @messages[change].is_breaking)
+// Whether a request's title has to be announced depends on what's left of its commits.
+fn History.with_breaking_titles(self) -> History {
+  // Nothing changes in the messages, but that a marked title may make its merge breaking.
+  claim result.messages.size == @messages.size
+  claim every at, message in @messages {
+    identical(result.messages[at], message)
+      or (message.title_mark != :unmarked
+        and identical(result.messages[at], Message { ..message, is_breaking: true }))
+  }
+
+  claim every at, _ in result.branches { result.says_breaking_for(at) }
+
+  is_breaking = requests.breaking(self)
+  messages =
+    List.filled_by(@messages.size, at => Message { ..@messages[at], is_breaking: is_breaking[at] })
+  History { ..self, messages }
 }
 
-// A plain revert of something in the log isn't news, since users never had that change.
-pub fn History.is_reversal(self, at: Int) -> Bool {
-  not @reverts[at].is_empty() and not @is_own_work(at)
+pub fn History.new(pasted: [Message]) -> History {
+  claim is_permutation(result.messages.map(it => it.line), pasted.map(it => it.line))
+  claim every at, _ in result.branches { result.says_breaking_for(at) }
+
+  settled = with_reverts_settled(pasted)
+  History { ..settled, emptied: requests.emptied(settled) }.with_breaking_titles()
 }
+
+// If this marked request survives, then it's breaking, or it has a surviving commit that is.
+pub spec fn History.says_breaking_for(self, at: Int) -> Bool {
+  if @survives(at) and not requests.is_routine_revert(self, at) {
+    @messages[at].is_breaking
+      or @branches[at].any(commit => @survives(commit) and @messages[commit].is_breaking)
+  }
+}
+
+pub fn History.is_reversal(self, at: Int) -> Bool { @reversals.has(at) }
 
 // Whether the message is a change that the release will have in it.
 pub fn History.survives(self, at: Int) -> Bool {
   // The claims about survivors would mean little if this could turn one away.
-  spec stands = @copy_of[at] is none and @reverted_by[at] is none
+  spec stands = @copy_of[at] is none and @reverted_by[at] is none and not @emptied.has(at)
   claim if stands and @reverts[at].is_empty() { result }
-  claim if stands and @messages[at].is_breaking and @messages[at].subject.depth == 0 { result }
+  claim if stands and @messages[at].is_marked() and @messages[at].subject.depth == 0 { result }
 
-  @copy_of[at] is none and @reverted_by[at] is none and not @is_reversal(at)
+  @copy_of[at] is none
+    and @reverted_by[at] is none
+    and not @emptied.has(at)
+    and not @is_reversal(at)
 }

@@ -12,12 +12,16 @@ fn copied_line(messages: [Message], same_words: [Int], message: Message) -> Int?
   if is_copy { last } else { none }
 }
 
+fn have_same_marks(a: Message, b: Message) -> Bool {
+  a.is_breaking == b.is_breaking and a.title_mark == b.title_mark
+}
+
 // For each message, an earlier one that is the same commit.
 pub fn copies(messages: [Message]) -> List<Int?> {
   claim result.size == messages.size
   claim every at in 0..result.size {
     if result[at] is some(first) {
-      0 <= first < at and messages[first].is_breaking == messages[at].is_breaking
+      0 <= first < at and have_same_marks(messages[first], messages[at])
     }
   }
 
@@ -37,7 +41,7 @@ pub fn copies(messages: [Message]) -> List<Int?> {
     }
 
     first = earlier.map(other => found[other] else other)
-    is_safe = first is some(other) and messages[other].is_breaking == message.is_breaking
+    is_safe = first is some(other) and have_same_marks(messages[other], message)
     found.push(if is_safe { first } else { none })
     alike.push(at)
   }
@@ -57,7 +61,11 @@ fn namesake(messages: [Message], graph: Graph, merge: Int, alike: [Int]) -> Int?
     return none
   }
 
-  if graph.trunk_of(merge).has(commit) or graph.brought_in(merge).has(commit) { none } else { commit }
+  if graph.trunk_of(merge).has(commit) or graph.brought_in(merge).has(commit) {
+    none
+  } else {
+    commit
+  }
 }
 
 // For each message, the messages that it reverts.

@@ -24,6 +24,7 @@ pub fn Graph.new(messages: [Message]) -> Graph {
     alike = by_prefix.get(hash.first_bytes(hashes.shortest)) else return List<Int>()
     alike.filter(at => hashes.are_same(messages[at].hash, hash))
   }))
+
   var children = List.filled(messages.size, List<Int>())
   all_parents = found.map(parents => parents.flat_map(parent => parent))
   for at, parents in all_parents {

@@ -7,6 +7,10 @@ import ./subject { Subject }
 
 pub data Person { name: Text, email: Text = "" }
 
+// The breaking mark in a pull request's title. It's `quoted` if the title puts back a change that
+// had it, as in `Reapply "feat!: drop v1"`.
+pub type TitleMark = unmarked | own | quoted
+
 pub data Message {
   // Where it starts in the pasted text, counting from 1.
   line: Int,
@@ -22,6 +26,7 @@ pub data Message {
   // The author, and then any co-authors.
   people: List<Person>,
   issues: List<Text>,
+  // A mark in a request's title only sets this once the History has found that the title is needed.
   is_breaking: Bool,
   // What its BREAKING CHANGE footers tell users.
   advice: Text,
@@ -30,6 +35,7 @@ pub data Message {
   mended_hashes: List<Text>,
   // For the merge of a pull request whose commits are in the log, the request's title.
   request_title: Subject? = none,
+  title_mark: TitleMark = :unmarked,
   // The lines of the change that the maintainer says it reverts.
   paired_lines: List<Int> = [],
 }
@@ -43,13 +49,25 @@ pub fn Message.kind(self) -> Kind {
 // A breaking change is never routine, whatever its kind.
 pub fn Message.is_routine(self) -> Bool { @kind().is_chore() and not @is_breaking }
 
+pub fn Message.is_marked(self) -> Bool { @is_breaking or @title_mark != :unmarked }
+
+// The subject that readers are given. A breaking merge reads as its request's title.
+pub fn Message.shown(self) -> read Subject {
+  if @is_breaking and @request_title is some(title) { title } else { @subject }
+}
+
 pub fn Message.title(self) -> Text {
-  if @subject.takes_away() { "Reverted: {@subject.title}" } else { @subject.title }
+  shown = @shown()
+  if shown.takes_away() { "Reverted: {shown.title}" } else { shown.title }
 }
 
 // What the notes say of it, unless it's reworded.
 pub fn Message.sentence(self) -> Text {
-  if @subject.scope.is_empty() { @title() } else { "{@subject.scope}: {@title()}" }
+  if @shown().scope.is_empty() { @title() } else { "{@shown().scope}: {@title()}" }
+}
+
+pub fn Message.cited_issues(self) -> List<Text> {
+  @shown().issues + @issues.filter(issue => not @shown().issues.has(issue))
 }
 
 pub fn Message.author(self) -> Text { @people.first()?.name else "" }
@@ -147,18 +165,34 @@ fn from_record(record: Record) -> Message {
   }
 }
 
+// A revert isn't breaking for quoting a breaking title.
+fn mark_of(title: Subject, text: Str) -> TitleMark {
+  if not title.is_breaking { return :unmarked }
+  if title.depth == 0 or not subject.has_no_mark_outside_quotes(text) { return :own }
+  if title.takes_away() { :unmarked } else { :quoted }
+}
+
 // A pull request's title is the first line of its merge's body. In a log made with --first-parent,
 // the merge is all there is of its work, so there the title is its subject.
 fn read_message(record: Record, all: [Record]) -> Message {
   rest = record.subject.strip_prefix("Merge pull request ") else return from_record(record)
   title_at = record.body.find_where(line => not line.is_empty()) else return from_record(record)
-  title = "{record.body[title_at]} ({rest.cut(' ').0})"
+  text = "{record.body[title_at]} ({rest.cut(' ').0})"
   branch_tip = record.parents.get(1) else ""
   if not all.any(other => hashes.are_same(other.hash, branch_tip)) {
-    return from_record(Record { ..record, subject: title })
+    return from_record(Record { ..record, subject: text })
   }
 
-  Message { ..from_record(record), request_title: subject.read(title) }
+  // A title such as "BREAKING CHANGE: drop v1" has a mark, and isn't a footer as well.
+  title = subject.read(text)
+  footers = record.body[if title.is_breaking { title_at + 1 } else { title_at }..]
+  merge = from_record(record)
+  Message {
+    ..merge,
+    is_breaking: merge.subject.is_breaking or not breaking_notes(footers).is_empty(),
+    title_mark: mark_of(title, text),
+    request_title: title,
+  }
 }
 
 // Two pastes may give one commit in two formats. Each copy is read from the fullest, so that a

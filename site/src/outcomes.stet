@@ -14,7 +14,7 @@ pub table Outcome | label: Str  | explanation: Str {
 pub fn of(fate: Fate, at: Int) -> Outcome {
   match fate {
     :announced(lead) => if lead == at { :announced } else { :folded }
-    :omitted(:repeats(_) | :reverted(_) | :reversal | :stranded(_)) => :canceled
+    :omitted(:repeats(_) | :reverted(_) | :emptied | :reversal | :stranded(_)) => :canceled
     :omitted(:chore(_) | :muted(_) | :hidden) => :hidden
   }
 }
@@ -40,6 +40,7 @@ fn omission_text(groups: Groups, at: Int, reason: Omission) -> Text {
   match reason {
     :repeats(first) => "Repeats line {history.messages[first].line}"
     :reverted(revert) => "Reverted by {citation(groups, revert)}"
+    :emptied => "All that it brought in was reverted"
     :reversal if history.reverts[at].all(other => history.is_reversal(other)) =>
       "Undoes the revert in {undone}"
     :reversal => "Reverts {undone}"

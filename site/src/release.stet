@@ -3,13 +3,17 @@
 import ./choices { Choices, Edit }
 import ./entries { Entry }
 import ./groups { Groups }
+import ./history { History }
 import ./kinds { Heading, Kind }
 import ./messages { Message }
+import ./requests
+import ./version
 
 // Why a message is left out. A number is another message's position.
 pub type Omission =
   | repeats(Int)
   | reverted(by: Int)
+  | emptied
   | reversal
   | stranded(after: Int)
   | chore(Kind)
@@ -56,6 +60,7 @@ fn omission(
   (history, messages) = (groups.history, groups.history.messages)
   if history.copy_of[lead] is some(first) { return :repeats(first) }
   if history.reverted_by[lead] is some(revert) { return :reverted(revert) }
+  if history.emptied.has(lead) { return :emptied }
   if history.is_reversal(lead) { return :reversal }
 
   // Every filter is below this line.
@@ -105,7 +110,9 @@ pub fn distill(groups: Groups, choices: Choices) -> Release {
 
   // A reverted change is never announced: no entry stands for it, and no line speaks for it.
   claim every entry in result.entries {
-    every at in entry.members { history.reverted_by[at] is none }
+    every at in entry.members {
+      history.reverted_by[at] is none and not history.emptied.has(at)
+    }
   }
 
   claim every entry in result.entries {
@@ -181,4 +188,34 @@ pub fn distill(groups: Groups, choices: Choices) -> Release {
   }
 
   Release { fates, entries: found }
+}
+
+// A surviving pull request that's marked as breaking has a line under "Breaking changes", its own
+// or one of its commits', and makes the bump major, whatever the choices are.
+pub proof fn announces_marked_request(
+  pasted: [Message],
+  groups: Groups,
+  choices: Choices,
+  at: Int,
+) {
+  spec history = groups.history
+
+  require identical(history, History(pasted))
+  require 0 <= at < history.messages.size and history.survives(at)
+  require history.messages[at].request_title is not none and history.messages[at].is_marked()
+  require not requests.is_routine_revert(history, at)
+
+  claim version.suggest(groups, choices).bump == :major
+  claim any entry in distill(groups, choices).entries {
+    entry.heading == :breaking
+      and entry.lines.any(line => line.at == at or history.branches[at].has(line.at))
+  }
+
+  prove history.branches.has(at)
+  prove history.says_breaking_for(at)
+  prove any speaker in 0..history.messages.size {
+    (speaker == at or history.branches[at].has(speaker))
+      and history.survives(speaker)
+      and history.messages[speaker].is_breaking
+  }
 }

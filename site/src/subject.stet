@@ -157,6 +157,17 @@ fn read_change(line: Str) -> Subject {
   }
 }
 
+// Whether a line has no breaking mark outside its quotes, as in `Revert "feat!: drop v1"`.
+pub fn has_no_mark_outside_quotes(line: Str) -> Bool {
+  for (opener, closer) in quotes {
+    (before, some(opened)) = line.cut_text(opener) else continue
+    (_, some(after)) = opened.cut_last_text(closer) else continue
+    return not says_breaking("{before}{opener}…{closer}{after}")
+  }
+
+  false
+}
+
 pub fn read(line: Str) -> Subject {
   var rest: Text = unicode.trim(line), depth = 0
   while unwrap_revert(rest) is some((named, reversals)) {

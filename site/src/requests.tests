@@ -1,0 +1,123 @@
+import ./choices { Choices }
+import ./groups { Groups }
+import ./helpers { request, undated, without_parents }
+import ./notes
+import ./outcomes
+import ./release
+
+// The headings and rows of the notes.
+fn rows(log: Str) -> List<Text> {
+  distilled = release.distill(Groups(History(messages.read(log))), Choices {})
+  notes.write(distilled, "", "", :markdown)
+    .lines()[1..]
+    .filter(line => not line.is_empty())
+    .map(line => Text(line.trim_prefix("## ")))
+}
+
+fn breaking_rows(log: Str) -> List<Text> {
+  ["Breaking changes", ..] = rows(log) else return []
+  rest = rows(log)[1..]
+  rest[..rest.find_where(row => not row.trim().starts_with("- ")) else rest.size]
+}
+
+fn one_commit(title: Str, subject: Str = "Rename it") -> Text {
+  request("2222222 0000000 1111111", 20, title) + undated("1111111 0000000", subject)
+}
+
+fn two_commits(title: Str, first: Str, second: Str) -> Text {
+  request("3333333 0000000 2222222", 20, title)
+    + undated("2222222 1111111", second)
+    + undated("1111111 0000000", first)
+}
+
+fn revert_of(ids: Str, hash: Str) -> Text {
+  undated(ids, "Revert it\n\nThis reverts commit {hash}.")
+}
+
+test "a breaking title reads just as it does with --first-parent" {
+  title = each(
+    "feat!: drop v1",
+    "fix(api)!: drop v1 (#7)",
+    "SHOP-7 chore!: drop v1",
+    "[breaking] Drop v1",
+    "Drop v1 (breaking)",
+    "BREAKING: drop v1",
+    "BREAKING CHANGE: drop v1",
+    "💥 Drop v1",
+    ":boom: Drop v1",
+    "Drop v1\n\nCloses #7\nBREAKING CHANGE: Use v2.",
+    "revert!: add v1",
+  )
+  expected = breaking_rows(request("2222222 0000000 1111111", 20, title))
+  expect expected[0].contains("#20)") or expected[0].contains("#20, ")
+  expect breaking_rows(one_commit(title)) == expected
+}
+
+test "a title in quotes is breaking if the mark is its own, or it brings a breaking change back" {
+  expect breaking_rows(one_commit(`Revert "Add v1" [breaking]`)) == ["- Reverted: Add v1 (#20)"]
+  expect breaking_rows(one_commit(`Reland "feat!: drop v1"`)) == ["- Drop v1 (#20)"]
+}
+
+test "a title that looks like a footer is still only a title" {
+  expect breaking_rows(one_commit("BREAKING CHANGE: drop v1", subject: "feat!: use v2"))
+    == ["- Use v2"]
+}
+
+test "a footer keeps its line beside a breaking commit" {
+  expect breaking_rows(one_commit("Drop v1\n\nBREAKING CHANGE: Move.", subject: "feat!: use v2"))
+    == ["- Use v2", "- Drop v1 (#20)", "  - **To upgrade:** Move."]
+}
+
+test "a commit that's reverted can't speak for its request" {
+  log = revert_of("4444444 3333333", "1111111")
+    + two_commits("feat!: drop v1", "feat!: use v2", "Rename it")
+  expect rows(log) == ["Breaking changes", "- Drop v1 (#20)", "Other changes", "- Rename it"]
+}
+
+test "a request inside another speaks for both" {
+  log = request("3333333 0000000 2222222", 21, "feat!: version two") + one_commit("feat!: drop v1")
+  expect breaking_rows(log) == ["- Drop v1 (#20)"]
+}
+
+test "a request's commits keep their entries, and a later fix folds into the request's" {
+  expect rows(one_commit("feat!: drop v1", subject: "feat: add v2 (#20)"))
+    == ["Breaking changes", "- Drop v1 (#20)", "New features", "- Add v2 (#20)"]
+  expect rows(undated("3333333 2222222", "fix: a slip (#20)") + one_commit("feat!: drop v1"))
+    == ["Breaking changes", "- Drop v1 (#20)", "Other changes", "- Rename it"]
+}
+
+test "a request whose branch reverts its own work has nothing to announce" {
+  log = two_commits("feat!: drop v1", "Use v2", `Revert "Use v2"`)
+  groups = Groups(History(messages.read(log)))
+  expect rows(log) == ["There are no changes to announce."]
+  expect outcomes.explain(groups, release.distill(groups, Choices {}), 2)
+    == "All that it brought in was reverted"
+}
+
+test "without --parents, a title stays unless the log shows that no work is left" {
+  log = revert_of("4444444 3333333", "2222222") + two_commits("feat!: drop v1", "Use v2", "Tidy")
+  expect breaking_rows(without_parents(log)) == ["- Drop v1 (#20)"]
+}
+
+test "the merge of a revert is routine, whatever its title quotes" {
+  expect breaking_rows(one_commit(`Revert "feat!: drop v1"`, subject: "Revert 9999999")).is_empty()
+  log = request("4444444 2222222 3333333", 21, "revert!: add v1")
+    + undated("3333333 2222222", `Revert "Add v1"`)
+    + one_commit("Add v1")
+  expect rows(log) == ["There are no changes to announce."]
+}
+
+test "a breaking request that comes back is announced once" {
+  (off, on) = (`Revert "feat!: drop v1"`, `Revert "Revert "feat!: drop v1""`)
+  log = request("6666666 4444444 5555555", 22, on)
+    + undated("5555555 4444444", on)
+    + request("4444444 2222222 3333333", 21, off)
+    + undated("3333333 2222222", off)
+    + one_commit("feat!: drop v1")
+  expect rows(log) == ["Breaking changes", "- Drop v1 (#20)", "Other changes", "- Rename it"]
+}
+
+test "a log with no bodies has no titles" {
+  log = "2222222 0000000 1111111 Merge pull request #20 from ada/v2\n1111111 0000000 Rename it"
+  expect rows(log) == ["Other changes", "- Rename it"]
+}
