@@ -150,6 +150,29 @@ test "without parents, a reverted request doesn't take an earlier reapply with i
   expect work(without_parents(log)) == ["1111111 Tags", "4444444 Fix it"]
 }
 
+test "a reverted request doesn't take the trunk's work that it had caught up with" {
+  log = undated("7777777 6666666", `Revert "Tags"`)
+    + request("6666666 5555555 4444444", 9, "Tags")
+    + undated("5555555 2222222", "Fix it")
+    + undated("4444444 3333333 2222222", "Merge branch 'main' into tags")
+    + undated("3333333 1111111", "Add tags")
+    + undated("2222222 1111111", "feat!: drop v1")
+    + undated("1111111 0000000", "Add notes")
+  expect work(each(log, without_parents(log)))
+    == ["1111111 Add notes", "2222222 Drop v1", "5555555 Fix it"]
+}
+
+test "parents count, even if the log was first pasted without them" {
+  log = log_of([
+    ("1111111 0000000", "Add tags"),
+    ("2222222 1111111", "Color tags"),
+    ("3333333 0000000 2222222", "Tags"),
+    ("4444444 3333333", `Revert "Tags"`),
+  ])
+  expect work("{without_parents(log)}\n{log}").is_empty()
+  expect work(log + without_parents(log)).is_empty()
+}
+
 type Feature = tags | themes | sync
 type Wording = nested | reapply | plain
 
