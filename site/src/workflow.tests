@@ -23,7 +23,14 @@ table Mark | prefix: Str {
 
 type Step =
   | push
-  | merge(topic: Topic, commits: Few, repeats_title: Bool, mark: Mark, marks_commit: Bool)
+  | merge(
+    topic: Topic,
+    commits: Few,
+    repeats_title: Bool,
+    mark: Mark,
+    marks_commit: Bool,
+    is_behind: Bool,
+  )
   // GitHub's Revert button, on the last thing that was done about a topic. That may be a revert.
   | revert_topic(topic: Topic, is_merged: Bool)
   | revert_commit(choice: u8)
@@ -70,7 +77,7 @@ fn Repository.play(edit self, step: Step) {
     :push => {
       @head = @add(Commit { parents: [@head], message: "fix: bug {@commits.size}", is_work: true })
     }
-    :merge(topic, size, repeats_title, mark, marks_commit) => {
+    :merge(topic, size, repeats_title, mark, marks_commit, is_behind) => {
       title = "{mark.prefix} add {topic.name}"
       var branch = List<Int>()
       for index in 0..size {
@@ -88,6 +95,14 @@ fn Repository.play(edit self, step: Step) {
         }
 
         branch.push(@add(commit))
+      }
+
+      // The trunk moves on, both before the branch catches up with it and after.
+      if is_behind {
+        @play(:push)
+        parents: List<Int> = [branch[branch.size - 1], @head]
+        branch.push(@add(Commit { parents, message: "Merge branch 'main' into branch" }))
+        @play(:push)
       }
 
       @merge(title, branch, mark: mark)
@@ -137,7 +152,7 @@ fn Repository.breaks(self, at: Int) -> Bool {
   commit = @commits[at]
   if commit.mark == :unmarked or not @is_in_effect(at) { return false }
   if commit.is_work { return true }
-  left = commit.brought_in.filter(own => @is_in_effect(own))
+  left = commit.brought_in.filter(own => @commits[own].is_work and @is_in_effect(own))
   not left.is_empty() and (commit.mark == :footer or not left.any(own => @breaks(own)))
 }
 
@@ -150,8 +165,13 @@ fn Repository.news(self) -> List<Text> {
   @hashes(at => (@commits[at].is_work and @is_in_effect(at)) or @breaks(at))
 }
 
-// She may paste an older log first, and below it the rest or the whole.
-type Paste = newest_first | oldest_first | then_the_rest(cut: u8) | then_the_whole(cut: u8)
+// She may paste a log, and then more below it.
+type Paste =
+  | newest_first
+  | oldest_first
+  | then_the_rest(cut: u8)
+  | then_the_whole(cut: u8)
+  | then_with_parents
 
 fn Repository.log(self, paste: Paste) -> Text {
   all = List.filled_by(@commits.size, at => {
@@ -162,6 +182,7 @@ fn Repository.log(self, paste: Paste) -> Text {
   pieces = match paste {
     :newest_first => all.reversed()
     :oldest_first => all
+    :then_with_parents => all.reversed().map(text => "{without_parents(text)}\n") + all.reversed()
     :then_the_rest(cut) => {
       older = Int(cut) % (all.size + 1)
       all[..older].reversed() + all[older..].reversed()
