@@ -7,6 +7,8 @@ import ./messages { Message }
 pub type Graph {
   pub readonly parents: List<List<Int>>,
   children: List<List<Int>>,
+  // The parents to follow in looking for a branch's commits.
+  branch_parents: List<List<Int>>,
   // Without --parents, git gives just the parents of merges.
   pub readonly lists_parents: Bool,
   // A merge's first parent and its second. These are empty for any other message.
@@ -31,10 +33,18 @@ pub fn Graph.new(messages: [Message]) -> Graph {
     for parent in parents { children[parent].push(at) }
   }
 
+  // A merge on a branch often brings in the trunk, and only --parents tells which commits that has.
+  lists_parents = messages.any(message => message.parents.size == 1)
+  branch_parents = List.filled_by(messages.size, at => match found[at] {
+    [first, _] if not lists_parents and messages[at].request_title is none => first
+    else => all_parents[at]
+  })
+
   Graph {
     children,
+    branch_parents,
+    lists_parents,
     parents: all_parents,
-    lists_parents: messages.any(message => message.parents.size == 1),
     trunk_tip: found.map(parents => if parents is [trunk, _] { trunk } else { [] }),
     branch_tip: found.map(parents => if parents is [_, branch] { branch } else { [] }),
   }
@@ -69,7 +79,7 @@ pub fn Graph.brought_in(self, merge: Int) -> List<Int> {
   if @branch_tip[merge].is_empty() { return [] }
   var is_seen = List.filled(@parents.size, false)
   _ = walk(@parents, @trunk_tip[merge], edit is_seen)
-  walk(@parents, @branch_tip[merge], edit is_seen)
+  walk(@branch_parents, @branch_tip[merge], edit is_seen)
 }
 
 // The positions, with each commit after its parents. A ring of forged hashes is left out.
@@ -91,5 +101,5 @@ pub fn Graph.parents_first(self) -> List<Int> {
 // Without --parents, a log gives the last commit of a branch, and no way to find the others.
 pub fn Graph.may_have_brought_more(self, messages: [Message], merge: Int) -> Bool {
   if messages[merge].parents.is_empty() { return messages[merge].kind() == :merges }
-  @brought_in(merge).any(at => messages[at].parents.is_empty())
+  @brought_in(merge).any(at => not @lists_parents or messages[at].parents.is_empty())
 }

@@ -196,13 +196,15 @@ fn read_message(record: Record, all: [Record]) -> Message {
 }
 
 // Two pastes may give one commit in two formats. Each copy is read from the fullest, so that a
-// footer isn't missed.
+// footer or a parent isn't missed.
 fn with_fullest_copies(all: [Record]) -> List<Record> {
   var fullest = Map<Text, Record>()
   for record in all {
     if record.hash.size < 7 { continue }
     edit best = fullest.get_or_insert(record.hash.first_bytes(7), record)
+    parents = copy (if record.parents.size > best.parents.size { record } else { best }).parents
     if record.body.size > best.body.size { best = record }
+    best.parents = parents
   }
 
   all.map(record => match fullest.get(record.hash.first_bytes(7)) {
