@@ -19,8 +19,9 @@ pub type History {
   reversals: Set<Int>,
   // For the merge of each pull request that's marked as breaking, the commits that it brought in.
   pub readonly branches: Map<Int, List<Int>>,
-  // Those of these merges whose work has all been reverted.
+  // Those of these merges whose work has all been reverted, and those that bring a revert in.
   pub readonly emptied: Set<Int> = Set(),
+  pub readonly revert_merges: Set<Int> = Set(),
 }
   claim @copy_of.size == @messages.size and @reverts.size == @messages.size
   // A change is reverted if, and only if, it has a revert that isn't reverted. Reverts only point
@@ -148,12 +149,13 @@ pub fn History.new(pasted: [Message]) -> History {
   claim every at, _ in result.branches { result.says_breaking_for(at) }
 
   settled = with_reverts_settled(pasted)
-  History { ..settled, emptied: requests.emptied(settled) }.with_breaking_titles()
+  (emptied, revert_merges) = (requests.emptied(settled), requests.revert_merges(settled))
+  History { ..settled, emptied, revert_merges }.with_breaking_titles()
 }
 
 // If this marked request survives, then it's breaking, or it has a surviving commit that is.
 pub spec fn History.says_breaking_for(self, at: Int) -> Bool {
-  if @survives(at) and not requests.is_routine_revert(self, at) {
+  if @survives(at) and not @revert_merges.has(at) {
     @messages[at].is_breaking
       or @branches[at].any(commit => @survives(commit) and @messages[commit].is_breaking)
   }

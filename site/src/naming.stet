@@ -64,15 +64,14 @@ pub fn named_by(messages: [Message], graph: Graph, at: Int) -> Named? {
   revert = messages[at]
   if revert.subject.depth == 0 and revert.reverted_hashes.is_empty() { return none }
 
-  // A request that was made after the revert is a new try, even if it has the same title.
+  // A request that was made after the revert is a new try, unless she pairs them herself.
   is_about_request = messages.any(merge => quotes_title(revert, merge))
   later = Set.of(if is_about_request { graph.descendants(at) } else { [] })
   for clue in Clue.all {
     var positions = List<Int>()
     for position, change in messages {
-      if position != at and fits(clue, revert, change) and not later.has(position) {
-        positions.push(position)
-      }
+      if position == at or not fits(clue, revert, change) { continue }
+      if clue == :paired or not later.has(position) { positions.push(position) }
     }
 
     if not positions.is_empty() { return Named { clue, positions } }

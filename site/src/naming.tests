@@ -1,4 +1,4 @@
-import ./helpers { commit }
+import ./helpers { commit, request, undated }
 
 // What the log's first message names.
 fn named(log: Str) -> (Clue, List<Int>)? {
@@ -38,3 +38,14 @@ expect named("Revert \"Fix #1\"\nFix #2") is none
 expect named("Revert \"fixup! Add tags\"\nAdd tags\nfixup! Add tags") == some((:subject, [2]))
 expect named("Add tags\nAdd tags") is none
 expect named("Revert dark mode (#13)\nDark mode (#12)") == some((:topic, [1]))
+
+test "a later request is only named if she has paired it with the revert" {
+  log = undated("1111111 0000000", `Revert "Tags"`)
+    + undated("2222222 1111111", "Add labels")
+    + request("3333333 1111111 2222222", 9, "Tags")
+  expect named(log) is none
+
+  var all = messages.read(log)
+  all[0].paired_lines = [all[2].line]
+  expect named_by(all, Graph(all), 0) == Named { clue: :paired, positions: [2] }
+}

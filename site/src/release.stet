@@ -6,7 +6,6 @@ import ./groups { Groups }
 import ./history { History }
 import ./kinds { Heading, Kind }
 import ./messages { Message }
-import ./requests
 import ./version
 
 // Why a message is left out. A number is another message's position.
@@ -203,7 +202,7 @@ pub proof fn announces_marked_request(
   require identical(history, History(pasted))
   require 0 <= at < history.messages.size and history.survives(at)
   require history.messages[at].request_title is not none and history.messages[at].is_marked()
-  require not requests.is_routine_revert(history, at)
+  require not history.revert_merges.has(at)
 
   claim version.suggest(groups, choices).bump == :major
   claim any entry in distill(groups, choices).entries {

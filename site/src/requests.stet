@@ -56,12 +56,36 @@ pub fn emptied(history: History) -> Set<Int> {
   found
 }
 
+// A marked commit that brings a marked change back says so through that change's line.
+fn restores_mark(history: History, at: Int) -> Bool {
+  history.messages[at].is_marked()
+    and history.reverted_by[at] is none
+    and history.reverts[at].any(
+      revert => history.reverts[revert].any(
+        change => history.survives(change) and history.messages[change].is_marked()
+      )
+    )
+}
+
 // The merge that brings a revert in is routine. Only one that puts a change back with a new
 // warning has something to say.
-pub fn is_routine_revert(history: History, at: Int) -> Bool {
-  merge = history.messages[at]
-  (merge.title_mark == :quoted or merge.request_title?.takes_away() == true)
-    and history.branches[at].any(commit => history.is_reversal(commit))
+pub fn revert_merges(history: History) -> Set<Int> {
+  claim every at in result {
+    history.branches.has(at) and history.branches[at].any(commit => history.is_reversal(commit))
+  }
+
+  var found = Set<Int>()
+  for at, branch in history.branches {
+    merge = history.messages[at]
+    says_it_reverts = merge.title_mark == :quoted or merge.request_title?.takes_away() == true
+    for commit in branch {
+      if history.is_reversal(commit) and (says_it_reverts or restores_mark(history, commit)) {
+        found.add(at)
+      }
+    }
+  }
+
+  found
 }
 
 // For each message, whether it's breaking, by its own marks or as the title of a request.
@@ -76,7 +100,7 @@ pub fn breaking(history: History) -> List<Bool> {
   }
 
   claim every at, branch in history.branches {
-    if history.survives(at) and not is_routine_revert(history, at) {
+    if history.survives(at) and not history.revert_merges.has(at) {
       result[at] or branch.any(commit => history.survives(commit) and result[commit])
     }
   }
@@ -87,14 +111,14 @@ pub fn breaking(history: History) -> List<Bool> {
   inner_first = history.branches.keys().sorted_by(at => history.branches[at].size)
   for done, at in inner_first {
     invariant every merge in inner_first[..done] {
-      if history.survives(merge) and not is_routine_revert(history, merge) {
+      if history.survives(merge) and not history.revert_merges.has(merge) {
         found[merge]
           or history.branches[merge].any(commit => history.survives(commit) and found[commit])
       }
     }
 
     is_spoken_for = history.branches[at].any(commit => history.survives(commit) and found[commit])
-    if history.survives(at) and not is_routine_revert(history, at) and not is_spoken_for {
+    if history.survives(at) and not history.revert_merges.has(at) and not is_spoken_for {
       found[at] = true
     }
   }

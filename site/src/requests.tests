@@ -117,6 +117,14 @@ test "a breaking request that comes back is announced once" {
   expect rows(log) == ["Breaking changes", "- Drop v1 (#20)", "Other changes", "- Rename it"]
 }
 
+test "a commit that brings a breaking change back speaks for its request" {
+  log = request("5555555 3333333 4444444", 22, "feat!: drop v1 after all")
+    + undated("4444444 3333333", `Reapply "feat!: drop v1"`)
+    + undated("3333333 2222222", `Revert "feat!: drop v1"`)
+    + one_commit("feat!: drop v1")
+  expect breaking_rows(log) == ["- Drop v1 (#20)"]
+}
+
 test "a log with no bodies has no titles" {
   log = "2222222 0000000 1111111 Merge pull request #20 from ada/v2\n1111111 0000000 Rename it"
   expect rows(log) == ["Other changes", "- Rename it"]
