@@ -61,6 +61,13 @@ pub fn paired_lines(pasted: [Message], choices: Choices) -> Map<Int, List<Int>> 
 }
 
 pub fn with_pairs(pasted: [Message], pairs: Map<Int, List<Int>>) -> List<Message> {
+  // Pairing loses no message, and changes nothing else in one.
+  claim result.size == pasted.size
+  claim every at, message in pasted {
+    identical(result[at], Message { ..message, paired_lines: result[at].paired_lines })
+      and result[at].paired_lines == (pairs.get(message.line) else [])
+  }
+
   pasted.map(message => Message { ..message, paired_lines: pairs.get(message.line) else [] })
 }
 

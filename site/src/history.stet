@@ -108,7 +108,7 @@ fn is_own_work(messages: [Message], reverts: [List<Int>], reverted_by: [Int?], a
 }
 
 fn with_reverts_settled(pasted: [Message]) -> History {
-  claim is_permutation(result.messages, pasted)
+  claim identical(result.messages, timeline.oldest_first(pasted))
 
   messages = timeline.oldest_first(pasted)
   copy_of = links.copies(messages)
@@ -126,16 +126,16 @@ fn with_reverts_settled(pasted: [Message]) -> History {
   History { messages, graph, copy_of, reverts, reverted_by, reversals, branches }
 }
 
+// Nothing changes in a message, but that a marked title may make its merge breaking.
+pub spec fn is_kept_as(pasted: Message, kept: Message) -> Bool {
+  identical(kept, pasted)
+    or (pasted.title_mark != :unmarked and identical(kept, Message { ..pasted, is_breaking: true }))
+}
+
 // Whether a request's title has to be announced depends on what's left of its commits.
 fn History.with_breaking_titles(self) -> History {
-  // Nothing changes in the messages, but that a marked title may make its merge breaking.
   claim result.messages.size == @messages.size
-  claim every at, message in @messages {
-    identical(result.messages[at], message)
-      or (message.title_mark != :unmarked
-        and identical(result.messages[at], Message { ..message, is_breaking: true }))
-  }
-
+  claim every at, message in @messages { is_kept_as(message, result.messages[at]) }
   claim every at, _ in result.branches { result.says_breaking_for(at) }
 
   is_breaking = requests.breaking(self)
@@ -145,7 +145,20 @@ fn History.with_breaking_titles(self) -> History {
 }
 
 pub fn History.new(pasted: [Message]) -> History {
+  spec ordered = timeline.oldest_first(pasted)
+
+  // The messages are the pasted ones, each of them once.
+  claim is_permutation(ordered, pasted) and result.messages.size == pasted.size
+  claim every at, message in ordered { is_kept_as(message, result.messages[at]) }
   claim is_permutation(result.messages.map(it => it.line), pasted.map(it => it.line))
+
+  // A message that was pasted as breaking is still breaking.
+  claim every message in pasted {
+    if message.is_breaking {
+      any kept in result.messages { identical(kept, message) }
+    }
+  }
+
   claim every at, _ in result.branches { result.says_breaking_for(at) }
 
   settled = with_reverts_settled(pasted)
