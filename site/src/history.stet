@@ -47,6 +47,27 @@ pub type History {
   claim every at, branch in @branches {
     0 <= at < @messages.size and every commit in branch { 0 <= commit < @messages.size }
   }
+  // A request is only dropped as empty if all that it brought in has been reverted.
+  claim every at in @emptied {
+    @branches.has(at)
+      and is_all_reverted(@messages, @reverts, @reverted_by, @reversals, @branches[at])
+  }
+
+// Some of these commits are reverted, and the rest are merges or plain reverts of those.
+spec fn is_all_reverted(
+  messages: [Message],
+  reverts: [List<Int>],
+  reverted_by: [Int?],
+  reversals: Set<Int>,
+  branch: [Int],
+) -> Bool {
+  (every commit in branch {
+    0 <= commit < min(messages.size, min(reverts.size, reverted_by.size))
+      and (reverted_by[commit] is not none
+        or messages[commit].is_merge()
+        or (reversals.has(commit) and every target in reverts[commit] { branch.has(target) }))
+  }) and any commit in branch { reverted_by[commit] is not none }
+}
 
 spec fn point_backward(reverts: [List<Int>]) -> Bool {
   every at in 0..reverts.size {
@@ -109,6 +130,7 @@ fn is_own_work(messages: [Message], reverts: [List<Int>], reverted_by: [Int?], a
 
 fn with_reverts_settled(pasted: [Message]) -> History {
   claim identical(result.messages, timeline.oldest_first(pasted))
+  claim if has_parents(result.messages) { result.graph.lists_parents }
 
   messages = timeline.oldest_first(pasted)
   copy_of = links.copies(messages)
@@ -136,6 +158,7 @@ pub spec fn is_kept_as(pasted: Message, kept: Message) -> Bool {
 fn History.with_breaking_titles(self) -> History {
   claim result.messages.size == @messages.size
   claim every at, message in @messages { is_kept_as(message, result.messages[at]) }
+  claim every at, _ in @branches { result.has_no_work_left(at) == @has_no_work_left(at) }
   claim every at, _ in result.branches { result.says_breaking_for(at) }
 
   is_breaking = requests.breaking(self)
@@ -159,11 +182,33 @@ pub fn History.new(pasted: [Message]) -> History {
     }
   }
 
+  // If the log has --parents, a marked request is dropped whenever all its work is reverted.
+  claim if has_parents(ordered) {
+    every at, _ in result.branches {
+      if result.has_no_work_left(at) { result.emptied.has(at) }
+    }
+  }
+
   claim every at, _ in result.branches { result.says_breaking_for(at) }
 
   settled = with_reverts_settled(pasted)
   (emptied, revert_merges) = (requests.emptied(settled), requests.revert_merges(settled))
-  History { ..settled, emptied, revert_merges }.with_breaking_titles()
+  history = History { ..settled, emptied, revert_merges }.with_breaking_titles()
+
+  prove every at in 0..pasted.size { history.messages[at].line == ordered[at].line }
+  prove history.messages.map(it => it.line) == ordered.map(it => it.line)
+  proof permutation_map(ordered, pasted, it => it.line)
+
+  history
+}
+
+// Git only gives the parents of a commit that isn't a merge if it's asked to.
+spec fn has_parents(messages: [Message]) -> Bool {
+  messages.all(it => it.parents.size > 0) and messages.any(it => it.parents.size == 1)
+}
+
+pub spec fn History.has_no_work_left(self, at: Int) -> Bool {
+  is_all_reverted(@messages, @reverts, @reverted_by, @reversals, @branches[at])
 }
 
 // If this marked request survives, then it's breaking, or it has a surviving commit that is.

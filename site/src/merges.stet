@@ -17,6 +17,8 @@ pub type Graph {
 }
 
 pub fn Graph.new(messages: [Message]) -> Graph {
+  claim result.lists_parents == messages.any(message => message.parents.size == 1)
+
   var by_prefix = Map<Text, List<Int>>()
   for at, message in messages {
     by_prefix.get_or_insert(message.hash.first_bytes(hashes.shortest), []).push(at)

@@ -49,6 +49,9 @@ pub fn Message.kind(self) -> Kind {
 // A breaking change is never routine, whatever its kind.
 pub fn Message.is_routine(self) -> Bool { @kind().is_chore() and not @is_breaking }
 
+// A merge has no work of its own. The subject alone can't show that, as in "Merge tag clouds".
+pub fn Message.is_merge(self) -> Bool { @parents.size > 1 and @kind() == :merges }
+
 pub fn Message.is_marked(self) -> Bool { @is_breaking or @title_mark != :unmarked }
 
 // The subject that readers are given. A breaking merge reads as its request's title.

@@ -32,15 +32,16 @@ pub fn marked_branches(messages: [Message], graph: Graph, copy_of: [Int?]) -> Ma
 // A merge adds no work of its own, and nor does a revert of something on the same branch.
 fn adds_nothing(history: History, branch: [Int], at: Int) -> Bool {
   history.reverted_by[at] is not none
-    or history.messages[at].kind() == :merges
+    or history.messages[at].is_merge()
     or (history.is_reversal(at) and history.reverts[at].all(target => branch.has(target)))
 }
 
 // The marked requests of which the log shows all the work to have been reverted.
 pub fn emptied(history: History) -> Set<Int> {
-  claim every at in result {
-    history.branches.has(at) and every commit in history.branches[at] {
-      not history.survives(commit) or history.messages[commit].kind() == :merges
+  claim every at in result { history.branches.has(at) and history.has_no_work_left(at) }
+  claim if history.graph.lists_parents and history.messages.all(it => it.parents.size > 0) {
+    every at, _ in history.branches {
+      if history.has_no_work_left(at) { result.has(at) }
     }
   }
 

@@ -94,6 +94,12 @@ test "a request whose branch reverts its own work has nothing to announce" {
     == "All that it brought in was reverted"
 }
 
+test "a commit that only reads like a merge is work that's left" {
+  subject = each("Merge tag clouds into the sidebar", `Revert "Merge pull request #3 from bo/v1"`)
+  log = revert_of("4444444 3333333", "2222222") + two_commits("feat!: drop v1", subject, "Tidy")
+  expect breaking_rows(log) == ["- Drop v1 (#20)"]
+}
+
 test "without --parents, a title stays unless the log shows that no work is left" {
   log = revert_of("4444444 3333333", "2222222") + two_commits("feat!: drop v1", "Use v2", "Tidy")
   expect breaking_rows(without_parents(log)) == ["- Drop v1 (#20)"]
