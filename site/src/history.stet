@@ -19,9 +19,8 @@ pub type History {
   reversals: Set<Int>,
   // For the merge of each pull request that's marked as breaking, the commits that it brought in.
   pub readonly branches: Map<Int, List<Int>>,
-  // Those of these merges whose work has all been reverted, and those that bring a revert in.
+  // Those of these merges whose work has all been reverted.
   pub readonly emptied: Set<Int> = Set(),
-  pub readonly revert_merges: Set<Int> = Set(),
 }
   claim @copy_of.size == @messages.size and @reverts.size == @messages.size
   // A change is reverted if, and only if, it has a revert that isn't reverted. Reverts only point
@@ -192,8 +191,8 @@ pub fn History.new(pasted: [Message]) -> History {
   claim every at, _ in result.branches { result.says_breaking_for(at) }
 
   settled = with_reverts_settled(pasted)
-  (emptied, revert_merges) = (requests.emptied(settled), requests.revert_merges(settled))
-  history = History { ..settled, emptied, revert_merges }.with_breaking_titles()
+  emptied = requests.emptied(settled)
+  history = History { ..settled, emptied }.with_breaking_titles()
 
   prove every at in 0..pasted.size { history.messages[at].line == ordered[at].line }
   prove history.messages.map(it => it.line) == ordered.map(it => it.line)
@@ -211,11 +210,29 @@ pub spec fn History.has_no_work_left(self, at: Int) -> Bool {
   is_all_reverted(@messages, @reverts, @reverted_by, @reversals, @branches[at])
 }
 
-// If this marked request survives, then it's breaking, or it has a surviving commit that is.
+// This marked request brings in a plain revert of something in the log. Either that's all that it
+// does, or its title has no mark but one in quotes, and the revert has a mark too.
+pub spec fn History.has_no_news_of_its_own(self, at: Int) -> Bool {
+  reverts = @branches[at].filter(commit => @is_reversal(commit))
+  (not reverts.is_empty()
+      and every commit in @branches[at] { not @survives(commit) or @messages[commit].is_merge() })
+    or (@messages[at].title_mark == :quoted
+      and any commit in reverts { @messages[commit].is_marked() })
+}
+
+// The change is one of this marked request's commits, or one of those undoes a revert of it.
+pub spec fn History.brings(self, at: Int, change: Int) -> Bool {
+  any commit in @branches[at] {
+    commit == change or any revert in @reverts[commit] { @reverts[revert].has(change) }
+  }
+}
+
+// If this marked request survives, then it's breaking, or it brings a surviving change that is.
 pub spec fn History.says_breaking_for(self, at: Int) -> Bool {
-  if @survives(at) and not @revert_merges.has(at) {
-    @messages[at].is_breaking
-      or @branches[at].any(commit => @survives(commit) and @messages[commit].is_breaking)
+  if @survives(at) and not @has_no_news_of_its_own(at) {
+    any change in 0..@messages.size {
+      @messages[change].is_breaking and @survives(change) and (change == at or @brings(at, change))
+    }
   }
 }
 

@@ -190,7 +190,7 @@ pub fn distill(groups: Groups, choices: Choices) -> Release {
 }
 
 // A surviving pull request that's marked as breaking has a line under "Breaking changes", its own
-// or one of its commits', and makes the bump major, whatever the choices are.
+// or that of a change that it brings, and makes the bump major, whatever the choices are.
 pub proof fn announces_marked_request(
   pasted: [Message],
   groups: Groups,
@@ -202,14 +202,14 @@ pub proof fn announces_marked_request(
   require identical(history, History(pasted))
   require 0 <= at < history.messages.size and history.survives(at)
   require history.messages[at].request_title is not none and history.messages[at].is_marked()
-  require not history.revert_merges.has(at)
+  require not history.has_no_news_of_its_own(at)
 
   claim version.suggest(groups, choices).bump == :major
   claim any entry in distill(groups, choices).entries {
     entry.heading == :breaking
-      and entry.lines.any(line => line.at == at or history.branches[at].has(line.at))
+      and entry.lines.any(line => line.at == at or history.brings(at, line.at))
   }
 
-  // The merge or one of its commits is a surviving breaking change, which no filter can hide.
+  // The merge or a change that it brings is a surviving breaking change, which no filter can hide.
   prove history.says_breaking_for(at)
 }

@@ -57,36 +57,52 @@ pub fn emptied(history: History) -> Set<Int> {
   found
 }
 
-// A marked commit that brings a marked change back says so through that change's line.
-fn restores_mark(history: History, at: Int) -> Bool {
-  history.messages[at].is_marked()
-    and history.reverted_by[at] is none
-    and history.reverts[at].any(
-      revert => history.reverts[revert].any(
-        change => history.survives(change) and history.messages[change].is_marked()
-      )
-    )
-}
+// The merge that brings a revert in is routine, if that's all that it does, or if its title only
+// quotes the revert's mark.
+fn is_routine_revert(history: History, at: Int) -> Bool {
+  proved require history.branches.has(at)
+  claim if result { history.has_no_news_of_its_own(at) }
 
-// The merge that brings a revert in is routine. Only one that puts a change back with a new
-// warning has something to say.
-pub fn revert_merges(history: History) -> Set<Int> {
-  claim every at in result {
-    history.branches.has(at) and history.branches[at].any(commit => history.is_reversal(commit))
+  (messages, merge, branch) = (history.messages, history.messages[at], history.branches[at])
+  reverts = branch.filter(commit => history.is_reversal(commit))
+  if merge.title_mark == :quoted and reverts.any(commit => messages[commit].is_marked()) {
+    return true
   }
 
-  var found = Set<Int>()
-  for at, branch in history.branches {
-    merge = history.messages[at]
-    says_it_reverts = merge.title_mark == :quoted or merge.request_title?.takes_away() == true
-    for commit in branch {
-      if history.is_reversal(commit) and (says_it_reverts or restores_mark(history, commit)) {
-        found.add(at)
-      }
-    }
+  says_it_reverts = merge.title_mark == :quoted or merge.request_title?.takes_away() == true
+  says_it_reverts
+    and not reverts.is_empty()
+    and branch.all(commit => not history.survives(commit) or messages[commit].is_merge())
+}
+
+// What can say for a request that it's breaking. That's its commits, and the changes that are
+// brought back by a marked commit or under a title that quotes a mark.
+fn speakers(history: History, at: Int) -> List<Int> {
+  require history.branches.has(at)
+  claim every change in result {
+    0 <= change < history.messages.size and history.brings(at, change)
+  }
+
+  var found: List<Int> = history.branches[at]
+  for commit in history.branches[at] {
+    has_mark = history.messages[commit].is_marked() or history.messages[at].title_mark == :quoted
+    if not has_mark or not history.is_reversal(commit) { continue }
+    if history.reverted_by[commit] is not none { continue }
+    for revert in history.reverts[commit] { found.extend(history.reverts[revert]) }
   }
 
   found
+}
+
+// What `History.says_breaking_for` will say, once the messages have these marks.
+spec fn is_said(history: History, is_breaking: [Bool], at: Int) -> Bool {
+  if history.survives(at) and not history.has_no_news_of_its_own(at) {
+    any change in 0..is_breaking.size {
+      is_breaking[change]
+        and history.survives(change)
+        and (change == at or history.brings(at, change))
+    }
+  }
 }
 
 // For each message, whether it's breaking, by its own marks or as the title of a request.
@@ -100,28 +116,19 @@ pub fn breaking(history: History) -> List<Bool> {
     if result[at] and not message.is_breaking { history.branches.has(at) and history.survives(at) }
   }
 
-  claim every at, branch in history.branches {
-    if history.survives(at) and not history.revert_merges.has(at) {
-      result[at] or branch.any(commit => history.survives(commit) and result[commit])
-    }
-  }
+  claim every at, _ in history.branches { is_said(history, result, at) }
 
   var found = history.messages.map(message => message.is_breaking)
 
-  // A request that was merged into another's branch is settled first, since it can speak for both.
-  inner_first = history.branches.keys().sorted_by(at => history.branches[at].size)
+  // A request that another one brings in or brings back is settled first, to speak for both.
+  sizes = Map.of(history.branches.keys(), at => (at, speakers(history, at).size))
+  inner_first = history.branches.keys().sorted_by(at => sizes[at])
   for done, at in inner_first {
-    invariant every merge in inner_first[..done] {
-      if history.survives(merge) and not history.revert_merges.has(merge) {
-        found[merge]
-          or history.branches[merge].any(commit => history.survives(commit) and found[commit])
-      }
-    }
+    invariant every merge in inner_first[..done] { is_said(history, found, merge) }
 
-    is_spoken_for = history.branches[at].any(commit => history.survives(commit) and found[commit])
-    if history.survives(at) and not history.revert_merges.has(at) and not is_spoken_for {
-      found[at] = true
-    }
+    if not history.survives(at) or is_routine_revert(history, at) { continue }
+    is_spoken_for = speakers(history, at).any(change => history.survives(change) and found[change])
+    if not is_spoken_for { found[at] = true }
   }
 
   found

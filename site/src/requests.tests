@@ -113,6 +113,37 @@ test "the merge of a revert is routine, whatever its title quotes" {
   expect rows(log) == ["There are no changes to announce."]
 }
 
+// "Add v1" is on the trunk, and the request reverts it and does something else too.
+fn revert_and_more(title: Str, change: Str = "Add v1") -> Text {
+  request("4444444 1111111 3333333", 21, title)
+    + undated("3333333 2222222", "Rename it")
+    + undated("2222222 1111111", "Revert \"{change}\"")
+    + undated("1111111 0000000", change)
+}
+
+test "a request's own mark is announced if it does more than revert" {
+  expect rows(revert_and_more(each("revert!: add v1", `Revert "Add v1" [breaking]`)))
+    == ["Breaking changes", "- Reverted: Add v1 (#21)", "Other changes", "- Rename it"]
+}
+
+test "a request that reverts a breaking change isn't breaking, even if it does more" {
+  title = each(`Revert "feat!: add v1"`, "revert: feat!: add v1", "Revert feat(api)!: add v1")
+  expect rows(revert_and_more(title, change: "feat!: add v1")) == ["Other changes", "- Rename it"]
+}
+
+test "a quoted mark isn't lost to a revert of something else" {
+  expect breaking_rows(revert_and_more(`Reland "feat!: drop v0"`)) == ["- Drop v0 (#21)"]
+}
+
+test "a change that's brought back by hash speaks for the title that quotes it" {
+  log = request("5555555 2222222 4444444", 22, `Reland "feat!: drop v1"`)
+    + undated("4444444 3333333", "Rename it")
+    + revert_of("3333333 2222222", "2222222")
+    + revert_of("2222222 1111111", "1111111")
+    + undated("1111111 0000000", "feat!: drop v1")
+  expect breaking_rows(log) == ["- Drop v1"]
+}
+
 test "a breaking request that comes back is announced once" {
   (off, on) = (`Revert "feat!: drop v1"`, `Revert "Revert "feat!: drop v1""`)
   log = request("6666666 4444444 5555555", 22, on)

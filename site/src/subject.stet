@@ -165,7 +165,9 @@ pub fn has_no_mark_outside_quotes(line: Str) -> Bool {
     return not says_breaking("{before}{opener}…{closer}{after}")
   }
 
-  false
+  // With no quotes, only a prefix is sure to be the other change's, as in "revert: feat!: drop v1".
+  (named, _) = unwrap_revert(line) else return false
+  split_prefix(named).has_bang and not says_breaking(line.replace(named, "…"))
 }
 
 pub fn read(line: Str) -> Subject {

@@ -32,7 +32,7 @@ type Step =
     is_behind: Bool,
   )
   // GitHub's Revert button, on the last thing that was done about a topic. That may be a revert.
-  | revert_topic(topic: Topic, is_merged: Bool)
+  | revert_topic(topic: Topic, is_merged: Bool, does_more: Bool)
   | revert_commit(choice: u8)
 
 type Steps = List<Step> where it.size <= 12
@@ -43,6 +43,8 @@ data Commit {
   // This is false for merges and reverts.
   is_work: Bool = false,
   mark: Mark = :unmarked,
+  // Its title quotes another's mark, and the revert that it brings in isn't its last commit.
+  buries_quote: Bool = false,
   undoes: List<Int> = [],
   brought_in: List<Int> = [],
 }
@@ -108,12 +110,24 @@ fn Repository.play(edit self, step: Step) {
       @merge(title, branch, mark: mark)
       @last[topic] = (@head, title)
     }
-    :revert_topic(topic, is_merged) => {
+    :revert_topic(topic, is_merged, does_more) => {
       (target, quoted) = @last.get(topic) else return
       title = "Revert \"{quoted}\""
       undoes = [target] + @commits[target].brought_in
       revert = @add(Commit { parents: [@head], message: title, undoes })
-      if is_merged { @merge(title, [revert]) } else { @head = revert }
+      if is_merged and does_more {
+        message = "fix: bug {@commits.size}"
+        more = @add(Commit { parents: [revert], message, is_work: true })
+        @merge(title, [revert, more])
+        is_on = title.count("Revert") % 2 == 0
+        @commits[@head].buries_quote =
+          is_on and (title.has('!') or title.lower_ascii().contains("breaking"))
+      } else if is_merged {
+        @merge(title, [revert])
+      } else {
+        @head = revert
+      }
+
       @last[topic] = (@head, title)
     }
     :revert_commit(choice) => {
@@ -236,9 +250,11 @@ test "without --parents, no work is lost, and reverted work comes with a warning
   expect news.all(id => found.has(id))
 
   // Such a log may not show that a commit speaks for its request, or that none is left.
-  marked = repository.hashes(
-    at => repository.commits[at].mark != :unmarked and repository.is_in_effect(at)
-  )
+  marked = repository.hashes(at => {
+    commit = repository.commits[at]
+    (commit.mark != :unmarked or commit.buries_quote) and repository.is_in_effect(at)
+  })
+
   expect found.all(id => news.has(id) or marked.has(id))
     or doubts.find(groups.history, Choices {}).any(doubt => doubt.problem == :partial_merge)
 }
