@@ -56,6 +56,11 @@ pub fn Choices.edit_for(self, message: Message) -> Edit {
   @edits.last_where(saved => saved.anchor.fits(message))?.change else Edit {}
 }
 
+// The claims' word for a change that's breaking, by its own message or by her mark.
+pub spec fn Choices.counts_as_breaking(self, message: Message) -> Bool {
+  message.is_breaking or @edit_for(message).heading == :breaking
+}
+
 pub fn Choices.set_edit(edit self, message: Message, change: Edit) {
   claim @edit_for(message) == change
 

@@ -57,8 +57,8 @@ pub spec fn say_enough(lines: [Line], messages: [Message], edits: [Edit], member
   (every line in lines { members.has(line.at) }) and every at in members {
     0 <= at < messages.size
       and at < edits.size
-      and (if messages[at].is_breaking {
-        any line in lines { line.at == at }
+      and (if is_breaking(messages[at], edits[at]) {
+        any line in lines { line.at == at and line.is_breaking }
       })
       and (if edits[at].keeps_wording() {
         any line in lines { line.text == edits[at].wording }
@@ -106,9 +106,7 @@ pub fn Entry.new(messages: [Message], edits: [Edit], lead: Int, members: [Int]) 
   proved require members.has(lead)
   claim result.lead == lead and result.members == members
   claim say_enough(result.lines, messages, edits, members)
-  claim every at in members {
-    if messages[at].is_breaking { result.heading == :breaking }
-  }
+  claim (result.heading == :breaking) == members.any(at => is_breaking(messages[at], edits[at]))
 
   Entry {
     lead,

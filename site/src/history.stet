@@ -41,6 +41,9 @@ pub type History {
       and not (@messages[at].is_marked() and @messages[at].subject.depth == 0)
   }
   claim every at, message in @messages {
+    if message.subject.takes_away() and not @reverts[at].is_empty() { @reversals.has(at) }
+  }
+  claim every at, message in @messages {
     @branches.has(at) == (message.request_title is not none and message.is_marked())
   }
   claim every at, branch in @branches {
@@ -244,6 +247,11 @@ pub fn History.survives(self, at: Int) -> Bool {
   spec stands = @copy_of[at] is none and @reverted_by[at] is none and not @emptied.has(at)
   claim if stands and @reverts[at].is_empty() { result }
   claim if stands and @messages[at].is_marked() and @messages[at].subject.depth == 0 { result }
+
+  // Nor may it let through a reverted change, or a revert that quotes one along with its mark.
+  claim if result {
+    stands and (@reverts[at].is_empty() or not @messages[at].subject.takes_away())
+  }
 
   @copy_of[at] is none
     and @reverted_by[at] is none

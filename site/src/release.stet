@@ -29,6 +29,8 @@ pub data Release {
 }
 
 pub fn Release.under(self, heading: Heading) -> List<Entry> {
+  claim every entry in @entries { result.has(entry) == (entry.heading == heading) }
+
   @entries.filter(entry => entry.heading == heading)
 }
 
@@ -51,7 +53,7 @@ fn omission(
     every at in members {
       0 <= at < groups.history.messages.size
         and at < edits.size
-        and not groups.history.messages[at].is_breaking
+        and not entries.is_breaking(groups.history.messages[at], edits[at])
         and not edits[at].keeps_wording()
     }
   }
@@ -76,6 +78,7 @@ fn omission(
 // A muted message gets no line under another's entry, unless she has asked for it.
 fn with_muting(choices: Choices, message: Message, change: Edit) -> Edit {
   claim result.wording == change.wording and result.keeps_wording() == change.keeps_wording()
+  claim result.heading == change.heading
 
   if is_wanted(change) or choices.muted_in(message) is none { return change }
   Edit { ..change, visibility: :hidden }
@@ -110,7 +113,7 @@ pub fn distill(groups: Groups, choices: Choices) -> Release {
   // A reverted change is never announced: no entry stands for it, and no line speaks for it.
   claim every entry in result.entries {
     every at in entry.members {
-      history.reverted_by[at] is none and not history.emptied.has(at)
+      history.reverted_by[at] is none and not history.emptied.has(at) and history.survives(at)
     }
   }
 
@@ -118,12 +121,20 @@ pub fn distill(groups: Groups, choices: Choices) -> Release {
     every line in entry.lines { entry.members.has(line.at) }
   }
 
-  // A surviving breaking change has a line under "Breaking changes", whatever the choices are.
+  // A surviving breaking change has a line under "Breaking changes", whatever the filters are.
+  // That goes for one that she has marked herself, too.
   claim every at in 0..messages.size {
-    if history.survives(at) and messages[at].is_breaking {
+    if history.survives(at) and choices.counts_as_breaking(messages[at]) {
       any entry in result.entries {
-        entry.heading == :breaking and entry.lines.any(line => line.at == at)
+        entry.heading == :breaking and entry.lines.any(line => line.at == at and line.is_breaking)
       }
+    }
+  }
+
+  // No entry is under that heading without such a change.
+  claim every entry in result.entries {
+    if entry.heading == :breaking {
+      any at in entry.members { choices.counts_as_breaking(messages[at]) }
     }
   }
 
@@ -181,7 +192,8 @@ pub fn distill(groups: Groups, choices: Choices) -> Release {
   }
 
   prove every at in 0..messages.size {
-    if history.survives(at) and (messages[at].is_breaking or edits[at].keeps_wording()) {
+    if history.survives(at)
+        and (choices.counts_as_breaking(messages[at]) or edits[at].keeps_wording()) {
       omissions[groups.lead_of[at]] is none
     }
   }

@@ -23,8 +23,19 @@ table bump_for(heading: Heading) -> Bump {
 
 // A filter changes the notes and not the software, so the changes that it hides still count.
 pub fn suggest(groups: Groups, choices: Choices) -> Suggestion {
+  // It's major if a breaking change survives, and for no other cause.
   claim every at, message in groups.history.messages {
-    if groups.history.survives(at) and message.is_breaking { result.bump == :major }
+    if groups.history.survives(at) and choices.counts_as_breaking(message) { result.bump == :major }
+  }
+
+  claim if result.bump == :major {
+    any at, message in groups.history.messages {
+      groups.history.survives(at) and choices.counts_as_breaking(message)
+    }
+  }
+
+  claim if result.bump != :nothing {
+    any at in 0..groups.history.messages.size { groups.history.survives(at) }
   }
 
   history = groups.history
@@ -32,7 +43,9 @@ pub fn suggest(groups: Groups, choices: Choices) -> Suggestion {
   var found = Suggestion { bump: :nothing, count: 0 }
   for lead, members in groups.members() {
     invariant every at, message in history.messages {
-      if groups.lead_of[at] < lead and history.survives(at) and message.is_breaking {
+      if groups.lead_of[at] < lead
+          and history.survives(at)
+          and choices.counts_as_breaking(message) {
         found.bump == :major
       }
     }
