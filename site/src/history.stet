@@ -27,10 +27,11 @@ pub type History {
   // backward, so that settles every message, however long the chain.
   claim point_backward(@reverts)
   claim has_standing_reverts(@reverts, @reverted_by, 0) and obeys_reverts(@reverts, @reverted_by, 0)
-  // Dropping a copy never loses a breaking change.
+  // Only a true copy is dropped as one, and that never loses a breaking change.
   claim every at in 0..@messages.size {
     if @copy_of[at] is some(first) {
       0 <= first < at
+        and links.are_copies(@messages[first], @messages[at])
         and @messages[first].is_marked() == @messages[at].is_marked()
         and (if @messages[at].is_breaking { @messages[first].is_breaking })
     }

@@ -44,6 +44,12 @@ test "a second copy of a reverted change doesn't bring it back" {
   expect survivors("Revert \"Add tags\"\nAdd tags\nAdd tags").is_empty()
 }
 
+test "lines that read alike aren't copies if their footers differ" {
+  reverts = "Back out\nThis reverts commit 2222222.\nBack out\nThis reverts commit 1111111.\n"
+  expect survivors(reverts + "2222222 Add themes\n1111111 Add tags").is_empty()
+  expect survivors("fix: api\nBREAKING CHANGE: No v1.\nfix: api\nBREAKING CHANGE: No v2.").size == 2
+}
+
 test "a breaking change that reverts something on its way still survives" {
   log = commit("2222222", "refactor!: new cache\n\nThis reverts commit 1111111.")
     + commit("1111111", "Add a cache")

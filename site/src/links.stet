@@ -8,12 +8,26 @@ import ./naming
 // that's made again after a revert isn't a copy.
 fn copied_line(messages: [Message], same_words: [Int], message: Message) -> Int? {
   last = try same_words.last()
-  is_copy = messages[last].hash.is_empty() and messages[last].text == message.text
-  if is_copy { last } else { none }
+  if is_same_commit(messages[last], message) { last } else { none }
 }
 
 fn have_same_marks(a: Message, b: Message) -> Bool {
   a.is_breaking == b.is_breaking and a.title_mark == b.title_mark
+}
+
+// Two copies have one hash. If they have none, they read the same, and so do their footers.
+pub spec fn are_copies(a: Message, b: Message) -> Bool {
+  hashes.are_same(a.hash, b.hash)
+    or (a.hash == ""
+      and b.hash == ""
+      and a.text == b.text
+      and a.advice == b.advice
+      and a.reverted_hashes == b.reverted_hashes)
+}
+
+fn is_same_commit(a: Message, b: Message) -> Bool {
+  if not a.hash.is_empty() or not b.hash.is_empty() { return hashes.are_same(a.hash, b.hash) }
+  a.text == b.text and a.advice == b.advice and a.reverted_hashes == b.reverted_hashes
 }
 
 // For each message, an earlier one that is the same commit.
@@ -21,7 +35,9 @@ pub fn copies(messages: [Message]) -> List<Int?> {
   claim result.size == messages.size
   claim every at in 0..result.size {
     if result[at] is some(first) {
-      0 <= first < at and have_same_marks(messages[first], messages[at])
+      0 <= first < at
+        and are_copies(messages[first], messages[at])
+        and have_same_marks(messages[first], messages[at])
     }
   }
 
@@ -41,7 +57,9 @@ pub fn copies(messages: [Message]) -> List<Int?> {
     }
 
     first = earlier.map(other => found[other] else other)
-    is_safe = first is some(other) and have_same_marks(messages[other], message)
+    is_safe = first is some(other)
+      and is_same_commit(messages[other], message)
+      and have_same_marks(messages[other], message)
     found.push(if is_safe { first } else { none })
     alike.push(at)
   }
