@@ -97,6 +97,13 @@ fn spaced_words(text: Str) -> Text {
 
 // The first muted phrase that's in the message's subject line. Only whole words match.
 pub fn Choices.muted_in(self, message: Message) -> Text? {
+  claim if @muted == "" { result is none }
+  claim if result is some(phrase) {
+    any typed in @muted.split(',') {
+      typed.trim() == phrase and spaced_words(message.text).contains(spaced_words(typed))
+    }
+  }
+
   for phrase in @muted.split(',') {
     if phrase.is_blank() { continue }
     wanted = spaced_words(phrase)

@@ -10,7 +10,7 @@ pub fn precedence(messages: [Message], at: Int) -> (Int, Int) {
   (if messages[at].is_breaking { min(rank, 1) } else { rank }, at)
 }
 
-fn mends(follow_up: Message, change: Message) -> Bool {
+pub fn mends(follow_up: Message, change: Message) -> Bool {
   if follow_up.mended_hashes.any(hash => hashes.are_same(hash, change.hash)) { return true }
   follow_up.subject.is_fixup
     and not change.subject.is_fixup
@@ -20,6 +20,13 @@ fn mends(follow_up: Message, change: Message) -> Bool {
 
 // The change that a message names by "fixup!" or by "Fixes: HASH". One that survives is preferred.
 pub fn named_parent(history: History, at: Int) -> Int? {
+  claim if result is some(parent) {
+    0 <= at < history.messages.size
+      and 0 <= parent < history.messages.size
+      and parent != at
+      and mends(history.messages[at], history.messages[parent])
+  }
+
   message = history.messages[at]
   if not message.subject.is_fixup and message.mended_hashes.is_empty() { return none }
   var found = List<Int>()
@@ -45,6 +52,12 @@ fn last_revert(history: History, change: Int) -> Int {
 // The reverted change that an issue was mainly about, unless a new try at it has survived. A
 // reverted fix doesn't count, since the next fix for that issue is news.
 fn reverted_main_change(history: History, members: [Int]) -> Int? {
+  claim if result is some(main) {
+    members.has(main)
+      and 0 <= main < history.messages.size
+      and history.reverted_by[main] is not none
+  }
+
   messages = history.messages
   main = try members.min_by(at => precedence(messages, at))
   kind = messages[main].kind()
@@ -57,6 +70,12 @@ fn reverted_main_change(history: History, members: [Int]) -> Int? {
 }
 
 fn changes_by_issue(history: History) -> Map<Text, List<Int>> {
+  claim every issue, members in result {
+    every at in members {
+      0 <= at < history.messages.size and history.messages[at].issues.has(issue)
+    }
+  }
+
   var found = Map<Text, List<Int>>()
   for at, message in history.messages {
     if history.copy_of[at] is not none or history.is_reversal(at) { continue }
@@ -66,9 +85,24 @@ fn changes_by_issue(history: History) -> Map<Text, List<Int>> {
   found
 }
 
+// The change is reverted. The message names it, or comes later with one of its issues and isn't
+// news.
+pub spec fn is_left_behind(history: History, at: Int, change: Int) -> Bool {
+  messages = history.messages
+  0 <= at < messages.size
+    and 0 <= change < messages.size
+    and history.reverted_by[change] is not none
+    and (mends(messages[at], messages[change])
+      or (change < at
+        and not messages[at].kind().is_news()
+        and any issue in messages[at].issues { messages[change].issues.has(issue) }))
+}
+
 // For each follow-up to reverted work, the change that it followed. To announce "Fix a crash in
 // dark mode" would be to announce dark mode.
 pub fn stranded(history: History) -> Map<Int, Int> {
+  claim every at, change in result { is_left_behind(history, at, change) }
+
   var found = Map<Int, Int>()
   for _, members in changes_by_issue(history) {
     main = reverted_main_change(history, members) else continue

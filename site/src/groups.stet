@@ -11,6 +11,11 @@ pub type Groups {
   pub readonly stranded: Map<Int, Int>,
 }
   claim are_leads(@history, @lead_of)
+  claim have_chores_last(@history, @lead_of)
+  claim are_tied(@history, @lead_of)
+  claim every at, change in @stranded {
+    follow_ups.is_left_behind(@history, at, change) and is_alone(@lead_of, at)
+  }
 
 // Each lead leads itself, and only survivors share a group.
 pub spec fn are_leads(history: History, lead_of: [Int]) -> Bool {
@@ -21,8 +26,47 @@ pub spec fn are_leads(history: History, lead_of: [Int]) -> Bool {
   }
 }
 
+// A routine chore leads nothing but other such chores, so hiding it hides no news.
+spec fn have_chores_last(history: History, lead_of: [Int]) -> Bool {
+  lead_of.size == history.messages.size and every at, lead in lead_of {
+    0 <= lead < lead_of.size
+      and (if history.messages[lead].is_routine() { history.messages[at].is_routine() })
+  }
+}
+
+spec fn is_alone(lead_of: [Int], at: Int) -> Bool {
+  every other, lead in lead_of { (lead == at) == (other == at) }
+}
+
+spec fn is_about(history: History, at: Int, topic: Str) -> Bool {
+  0 <= at < history.messages.size
+    and (history.messages[at].issues.has(topic) or history.messages[at].signature == topic)
+}
+
+// One mends the other, or they share an issue or their very wording.
+spec fn are_related(history: History, one: Int, other: Int) -> Bool {
+  messages = history.messages
+  0 <= one < messages.size
+    and 0 <= other < messages.size
+    and (follow_ups.mends(messages[one], messages[other])
+      or follow_ups.mends(messages[other], messages[one])
+      or is_about(history, other, messages[one].signature)
+      or any issue in messages[one].issues { is_about(history, other, issue) })
+}
+
+// A message that shares a group is related to another message in it.
+spec fn are_tied(history: History, lead_of: [Int]) -> Bool {
+  lead_of.size == history.messages.size and every at in 0..lead_of.size {
+    is_alone(lead_of, at) or any other in 0..lead_of.size {
+      other != at and lead_of[other] == lead_of[at] and are_related(history, at, other)
+    }
+  }
+}
+
 // What a message may share with others in its group. With no issue, that's its very wording.
 fn topics(history: History, at: Int) -> List<Text> {
+  claim every topic in result { is_about(history, at, topic) }
+
   message = history.messages[at]
   if message.issues.is_empty() { return [message.signature] }
 
@@ -39,10 +83,18 @@ fn topics(history: History, at: Int) -> List<Text> {
 // The pairs of messages that belong together. A chore is tied to just one other message, or else
 // "Update the docs for #1 and #2" would fold one feature into another.
 fn ties(history: History, members: [Int]) -> List<(Int, Int)> {
+  claim every tie in result { members.has(tie.0) and are_related(history, tie.0, tie.1) }
+
   var found = List<(Int, Int)>(), first_with = Map<Text, Int>()
   for at in members.sorted_by(at => history.messages[at].is_routine()) {
+    invariant every tie in found { members.has(tie.0) and are_related(history, tie.0, tie.1) }
+    invariant every topic, first in first_with { is_about(history, first, topic) }
+
     var others = [follow_ups.named_parent(history, at)].filter_map(parent => parent)
     for topic in topics(history, at) {
+      invariant every other in others { are_related(history, at, other) }
+      invariant every known, first in first_with { is_about(history, first, known) }
+
       if first_with.get(topic) is some(first) { others.push(first) } else { first_with[topic] = at }
     }
 
@@ -55,7 +107,15 @@ fn ties(history: History, members: [Int]) -> List<(Int, Int)> {
 
 fn join(history: History, edit lead_of: List<Int>, one: Int, other: Int) {
   proved require are_leads(history, lead_of)
+    and have_chores_last(history, lead_of)
+    and are_tied(history, lead_of)
+  proved require are_related(history, one, other)
   claim are_leads(history, lead_of)
+    and have_chores_last(history, lead_of)
+    and are_tied(history, lead_of)
+  claim every at in 0..lead_of.size {
+    if at != one and at != other and is_alone(old lead_of, at) { is_alone(lead_of, at) }
+  }
 
   if not history.survives(one) or not history.survives(other) { return }
   (a, b) = (lead_of[one], lead_of[other])

@@ -37,9 +37,7 @@ pub type History {
     }
   }
   claim every at in @reversals {
-    0 <= at < @messages.size
-      and not @reverts[at].is_empty()
-      and not (@messages[at].is_marked() and @messages[at].subject.depth == 0)
+    0 <= at < @messages.size and not @reverts[at].is_empty() and not is_news_anyway(@messages[at])
   }
   claim every at, message in @messages {
     if message.subject.takes_away() and not @reverts[at].is_empty() { @reversals.has(at) }
@@ -55,6 +53,11 @@ pub type History {
     @branches.has(at)
       and is_all_reverted(@messages, @reverts, @reverted_by, @reversals, @branches[at])
   }
+
+// A feature or a breaking change may revert something on its way, and isn't a plain revert for it.
+pub spec fn is_news_anyway(message: Message) -> Bool {
+  message.subject.depth == 0 and (message.is_marked() or message.kind() == :feature)
+}
 
 // Some of these commits are reverted, and the rest are merges or plain reverts of those.
 spec fn is_all_reverted(
@@ -247,7 +250,7 @@ pub fn History.survives(self, at: Int) -> Bool {
   // The claims about survivors would mean little if this could turn one away.
   spec stands = @copy_of[at] is none and @reverted_by[at] is none and not @emptied.has(at)
   claim if stands and @reverts[at].is_empty() { result }
-  claim if stands and @messages[at].is_marked() and @messages[at].subject.depth == 0 { result }
+  claim if stands and is_news_anyway(@messages[at]) { result }
 
   // Nor may it let through a reverted change, or a revert that quotes one along with its mark.
   claim if result {

@@ -47,7 +47,15 @@ pub fn Message.kind(self) -> Kind {
 }
 
 // A breaking change is never routine, whatever its kind.
-pub fn Message.is_routine(self) -> Bool { @kind().is_chore() and not @is_breaking }
+pub fn Message.is_routine(self) -> Bool {
+  // The claims let a routine message be hidden, so this mustn't take in any news.
+  claim if result { not @is_breaking }
+  claim if result and not @subject.is_fixup {
+    @subject.kind is not (:feature | :removal | :security | :improvement | :fix | :other)
+  }
+
+  @kind().is_chore() and not @is_breaking
+}
 
 // A merge has no work of its own. The subject alone can't show that, as in "Merge tag clouds".
 pub fn Message.is_merge(self) -> Bool { @parents.size > 1 and @kind() == :merges }

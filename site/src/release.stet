@@ -2,9 +2,11 @@
 // rules are claimed here, of `distill`.
 import ./choices { Choices, Edit }
 import ./entries { Entry }
+import ./follow_ups
 import ./groups { Groups }
-import ./history { History }
+import ./history { History, is_news_anyway }
 import ./kinds { Heading, Kind }
+import ./links
 import ./messages { Message }
 import ./version
 
@@ -32,6 +34,27 @@ pub fn Release.under(self, heading: Heading) -> List<Entry> {
   claim every entry in @entries { result.has(entry) == (entry.heading == heading) }
 
   @entries.filter(entry => entry.heading == heading)
+}
+
+// What each reason means. The last three are filters, which go by the lead of the message's group.
+pub spec fn is_true_reason(groups: Groups, choices: Choices, at: Int, reason: Omission) -> Bool {
+  (history, messages) = (groups.history, groups.history.messages)
+  (message, lead) = (messages[at], messages[groups.lead_of[at]])
+  match reason {
+    :repeats(first) => 0 <= first < at and links.are_copies(messages[first], message)
+    :reverted(revert) => at < revert < messages.size
+      and history.reverts[revert].has(at)
+      and history.reverted_by[revert] is none
+    :emptied => history.branches.has(at) and history.has_no_work_left(at)
+    :reversal => not is_news_anyway(message)
+      and not history.reverts[at].is_empty()
+      and history.reverts[at].all(target => history.reverted_by[target] is not none)
+    :stranded(change) => follow_ups.is_left_behind(history, at, change)
+    :chore(kind) =>
+      message.is_routine() and lead.kind() == kind and not choices.shown_chores.has(kind)
+    :muted(phrase) => choices.muted_in(lead) == phrase
+    :hidden => choices.edit_for(lead).visibility == :hidden
+  }
 }
 
 // The maintainer has shown that she wants this change in the notes.
@@ -154,6 +177,20 @@ pub fn distill(groups: Groups, choices: Choices) -> Release {
 
   claim every later in 0..result.entries.size {
     every earlier in 0..later { result.entries[earlier].lead < result.entries[later].lead }
+  }
+
+  // A reason for leaving a message out is a true one.
+  claim every at in 0..messages.size {
+    if result.fates[at] is :omitted(reason) { is_true_reason(groups, choices, at, reason) }
+  }
+
+  // Unless she hides or mutes something, only chores and what's been canceled are left out.
+  claim if choices.muted == "" and choices.edits.all(saved => saved.change.visibility != :hidden) {
+    every at, message in messages {
+      if history.survives(at) and not message.is_routine() and not groups.stranded.has(at) {
+        result.fates[at] is :announced(_)
+      }
+    }
   }
 
   // Whatever else the log holds, a surviving change has her wording, unless she hid it herself.
