@@ -31,7 +31,7 @@ pub fn is_breaking(message: Message, change: Edit) -> Bool {
 
 fn line_for(at: Int, message: Message, change: Edit) -> Line {
   claim result.at == at and result.is_breaking == is_breaking(message, change)
-  claim if change.wording != "" { result.text == change.wording }
+  claim result.text == words_for(message, change)
 
   Line {
     at,
@@ -52,18 +52,27 @@ fn wants_line(message: Message, change: Edit) -> Bool {
   }
 }
 
-// These lines speak only for the members, and leave out no breaking change and none of her wording.
+// What the notes say for a message, if it has a line.
+pub spec fn words_for(message: Message, change: Edit) -> Text {
+  if change.wording != "" { change.wording } else { message.sentence() }
+}
+
+// A breaking message has a line. So has one that she has reworded or that's news, unless she hid it
+// or another line already reads just the same.
+pub spec fn speak_for(lines: [Line], at: Int, message: Message, change: Edit) -> Bool {
+  needs_saying = change.visibility != :hidden and (change.wording != "" or message.kind().is_news())
+  (if is_breaking(message, change) { lines.any(line => line.at == at and line.is_breaking) })
+    and (if needs_saying { lines.any(line => line.text == words_for(message, change)) })
+}
+
+// Each line is a member's, in that member's words, and no member lacks a line that it needs.
 pub spec fn say_enough(lines: [Line], messages: [Message], edits: [Edit], members: [Int]) -> Bool {
-  (every line in lines { members.has(line.at) }) and every at in members {
-    0 <= at < messages.size
-      and at < edits.size
-      and (if is_breaking(messages[at], edits[at]) {
-        any line in lines { line.at == at and line.is_breaking }
-      })
-      and (if edits[at].keeps_wording() {
-        any line in lines { line.text == edits[at].wording }
-      })
-  }
+  (every at in members {
+    0 <= at < messages.size and at < edits.size and speak_for(lines, at, messages[at], edits[at])
+  })
+    and every line in lines {
+      members.has(line.at) and line.text == words_for(messages[line.at], edits[line.at])
+    }
 }
 
 fn lines_of(messages: [Message], edits: [Edit], lead: Int, members: [Int]) -> List<Line> {

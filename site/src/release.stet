@@ -102,6 +102,7 @@ fn omission(
 fn with_muting(choices: Choices, message: Message, change: Edit) -> Edit {
   claim result.wording == change.wording and result.keeps_wording() == change.keeps_wording()
   claim result.heading == change.heading
+  claim if choices.muted_in(message) is none { result == change }
 
   if is_wanted(change) or choices.muted_in(message) is none { return change }
   Edit { ..change, visibility: :hidden }
@@ -193,11 +194,33 @@ pub fn distill(groups: Groups, choices: Choices) -> Release {
     }
   }
 
-  // Whatever else the log holds, a surviving change has her wording, unless she hid it herself.
+  // Each line has the wording that she gave to its own message, or else that message's words.
+  claim every entry in result.entries {
+    every line in entry.lines {
+      line.text == entries.words_for(messages[line.at], choices.edit_for(messages[line.at]))
+    }
+  }
+
+  // Whatever else the log holds, a surviving change has her wording in its own entry, unless she
+  // hid it herself. Members that read just the same share a line.
   claim every at in 0..messages.size {
     change = choices.edit_for(messages[at])
     if history.survives(at) and change.wording != "" and change.visibility != :hidden {
-      any entry in result.entries { entry.lines.any(line => line.text == change.wording) }
+      any entry in result.entries {
+        entry.members.has(at) and entry.lines.any(line => line.text == change.wording)
+      }
+    }
+  }
+
+  // News is never folded away into another's line, unless she hid or muted it.
+  claim every entry in result.entries {
+    every at in entry.members {
+      (message, change) = (messages[at], choices.edit_for(messages[at]))
+      if message.kind().is_news()
+          and change.visibility != :hidden
+          and choices.muted_in(message) is none {
+        entry.lines.any(line => line.text == entries.words_for(message, change))
+      }
     }
   }
 
@@ -225,6 +248,16 @@ pub fn distill(groups: Groups, choices: Choices) -> Release {
     lead = groups.lead_of[at]
     if omissions[lead] is none {
       any entry in found { entry.lead == lead and entry.members == members[lead] }
+    }
+  }
+
+  prove every at in 0..messages.size {
+    if omissions[groups.lead_of[at]] is none {
+      any entry in found {
+        entry.members.has(at)
+          and entries.speak_for(entry.lines, at, messages[at], line_edits[at])
+          and (if choices.counts_as_breaking(messages[at]) { entry.heading == :breaking })
+      }
     }
   }
 
