@@ -6,6 +6,7 @@ import unicode
 import ./hashes
 import ./kinds { Heading, Kind }
 import ./messages { Message }
+import ./records { Record }
 
 // What a message is recognized by in a later paste.
 pub data Anchor { hash: Text, signature: Text, issues: List<Text> }
@@ -17,6 +18,12 @@ pub fn Anchor.of(message: Message) -> Anchor {
 // A hash outlasts a change of format, and the wording outlasts a rebase. A plain list has neither
 // hashes nor bodies, so it may lack some of the issues that a full log gives.
 pub fn Anchor.fits(self, message: Message) -> Bool {
+  claim if hashes.are_same(@hash, message.hash) { result }
+  claim if @signature == message.signature and @issues == message.issues { result }
+  claim if result {
+    hashes.are_same(@hash, message.hash) or @signature == message.signature
+  }
+
   if hashes.are_same(@hash, message.hash) { return true }
   if @signature != message.signature { return false }
   if @hash.is_empty() == message.hash.is_empty() { return @issues == message.issues }
@@ -64,6 +71,15 @@ pub spec fn Choices.counts_as_breaking(self, message: Message) -> Bool {
 pub fn Choices.set_edit(edit self, message: Message, change: Edit) {
   claim @edit_for(message) == change
 
+  // The change goes to whatever is recognized as that message, in any log, and to nothing else.
+  claim every other: Message {
+    if Anchor.of(message).fits(other) and old @edit_for(message) != change {
+      @edit_for(other) == change
+    } else {
+      @edit_for(other) == old @edit_for(other)
+    }
+  }
+
   if @edit_for(message) == change { return }
   anchor = Anchor.of(message)
   @edits.retain(saved => saved.anchor != anchor)
@@ -78,6 +94,18 @@ fn typed_over(original: Str, typed: Str) -> Text {
 }
 
 pub fn Choices.reword(edit self, message: Message, typed: Str) {
+  spec wording = typed_over(message.sentence(), typed)
+
+  // Her new wording goes to whatever is recognized as that message, and to nothing else.
+  claim @edit_for(message).wording == wording
+  claim every other: Message {
+    if Anchor.of(message).fits(other) and old @edit_for(message).wording != wording {
+      @edit_for(other).wording == wording
+    } else {
+      @edit_for(other) == old @edit_for(other)
+    }
+  }
+
   @set_edit(message, Edit { ..@edit_for(message), wording: typed_over(message.sentence(), typed) })
 }
 
@@ -113,4 +141,25 @@ pub fn Choices.muted_in(self, message: Message) -> Text? {
   }
 
   none
+}
+
+// Two records are of one change if they have one hash, or are the same line of a plain list.
+spec fn are_one_change(a: Record, b: Record) -> Bool {
+  hashes.are_same(a.hash, b.hash)
+    or (a.hash == ""
+      and b.hash == ""
+      and a.parents.is_empty()
+      and b.parents.is_empty()
+      and a.subject == b.subject
+      and a.body == b.body)
+}
+
+// A message of one log is recognized in any other log that has that change.
+pub proof fn is_recognized(log: Str, at: Int, longer: Str, again: Int) {
+  require 0 <= at < records.read(log).size and 0 <= again < records.read(longer).size
+  require are_one_change(records.read(log)[at], records.read(longer)[again])
+
+  claim if messages.read(log) returns first {
+    if messages.read(longer) returns second { Anchor.of(first[at]).fits(second[again]) }
+  }
 }

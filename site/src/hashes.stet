@@ -28,6 +28,7 @@ pub fn find(text: Str) -> List<Text> {
 // A missing hash is empty, and is the same as no other.
 pub fn are_same(a: Str, b: Str) -> Bool {
   claim if a == b { result == (a != "") }
+  claim if a == "" or b == "" { not result }
 
   not a.is_empty() and not b.is_empty() and (a.starts_with(b) or b.starts_with(a))
 }

@@ -186,6 +186,8 @@ fn mark_of(title: Subject, text: Str) -> TitleMark {
 // A pull request's title is the first line of its merge's body. In a log made with --first-parent,
 // the merge is all there is of its work, so there the title is its subject.
 fn read_message(record: Record, all: [Record]) -> Message {
+  claim result.line == record.line and result.hash == record.hash
+
   rest = record.subject.strip_prefix("Merge pull request ") else return from_record(record)
   title_at = record.body.find_where(line => not line.is_empty()) else return from_record(record)
   text = "{record.body[title_at]} ({rest.cut(' ').0})"
@@ -209,6 +211,13 @@ fn read_message(record: Record, all: [Record]) -> Message {
 // Two pastes may give one commit in two formats. Each copy is read from the fullest, so that a
 // footer or a parent isn't missed.
 fn with_fullest_copies(all: [Record]) -> List<Record> {
+  claim result.size == all.size
+  claim every at, record in all {
+    result[at].line == record.line
+      and result[at].hash == record.hash
+      and (if record.hash == "" { result[at] == record })
+  }
+
   var fullest = Map<Text, Record>()
   for record in all {
     if record.hash.size < 7 { continue }
@@ -219,13 +228,33 @@ fn with_fullest_copies(all: [Record]) -> List<Record> {
   }
 
   all.map(record => match fullest.get(record.hash.first_bytes(7)) {
-    some(best) if hashes.are_same(best.hash, record.hash) => Record { ..best, line: record.line }
+    some(best) if hashes.are_same(best.hash, record.hash) => Record {
+      ..best,
+      line: record.line,
+      hash: record.hash,
+    }
     else => record
   })
 }
 
 // The messages of a pasted log, in the order that they were pasted.
 pub fn read(log: Str) -> List<Message> {
+  spec found = records.read(log)
+
+  // Each record becomes one message.
+  claim result.size == found.size
+  claim every at, record in found {
+    result[at].line == record.line and result[at].hash == record.hash
+  }
+
+  // A line of a plain list reads the same, wherever it is and whatever else is in the log.
+  claim every at, record in found {
+    if record.hash == "" and record.parents.is_empty() {
+      alone = read_message(Record { line: 0, subject: record.subject, body: record.body }, [])
+      result[at].signature == alone.signature and result[at].issues == alone.issues
+    }
+  }
+
   all = with_fullest_copies(records.read(log))
   all.map(record => read_message(record, all))
 }
