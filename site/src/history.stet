@@ -27,6 +27,7 @@ pub type History {
   // backward, so that settles every message, however long the chain.
   claim point_backward(@reverts)
   claim has_standing_reverts(@reverts, @reverted_by, 0) and obeys_reverts(@reverts, @reverted_by, 0)
+  claim every at, targets in @reverts { links.follows_names(@messages, @copy_of, at, targets) }
   // Only a true copy is dropped as one, and that never loses a breaking change.
   claim every at in 0..@messages.size {
     if @copy_of[at] is some(first) {

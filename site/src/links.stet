@@ -86,15 +86,37 @@ fn namesake(messages: [Message], graph: Graph, merge: Int, alike: [Int]) -> Int?
   }
 }
 
+// Only a revert reverts anything. It takes each earlier change that it names for sure, or the first
+// copy of that.
+pub spec fn follows_names(messages: [Message], copy_of: [Int?], at: Int, targets: [Int]) -> Bool {
+  0 <= at < min(messages.size, copy_of.size)
+    and (targets.is_empty() or naming.is_revert(messages[at]))
+    and every change in 0..at {
+      if copy_of[at] is none and naming.surely_names(messages[at], messages[change]) {
+        targets.has(copy_of[change] else change)
+      }
+    }
+}
+
 // For each message, the messages that it reverts.
 pub fn reverts(messages: [Message], graph: Graph, copy_of: [Int?]) -> List<List<Int>> {
+  proved require copy_of.size == messages.size
+  proved require every at in 0..copy_of.size {
+    if copy_of[at] is some(first) { 0 <= first < at }
+  }
+
   claim result.size == messages.size
+  claim every at in 0..result.size { follows_names(messages, copy_of, at, result[at]) }
   claim every at in 0..result.size {
     every target in result[at] { 0 <= target < at }
   }
 
   var found = List.filled(messages.size, List<Int>()), taken = Set<Int>()
   for at in 0..messages.size {
+    invariant found.size == messages.size
+    invariant every done in 0..at { follows_names(messages, copy_of, done, found[done]) }
+    invariant every left in at..messages.size { found[left].is_empty() }
+
     if copy_of[at] is not none { continue }
     named = naming.named_by(messages, graph, at) else continue
     var targets =

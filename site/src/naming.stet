@@ -59,19 +59,53 @@ fn fits(clue: Clue, revert: Message, change: Message) -> Bool {
   }
 }
 
+pub spec fn is_revert(message: Message) -> Bool {
+  message.subject.depth != 0 or not message.reverted_hashes.is_empty()
+}
+
+// She has paired the revert with this change, or with none, and then it gives the change's hash.
+pub spec fn surely_names(revert: Message, change: Message) -> Bool {
+  if revert.paired_lines.is_empty() {
+    any hash in revert.reverted_hashes { hashes.are_same(hash, change.hash) }
+  } else {
+    is_revert(revert) and revert.paired_lines.has(change.line)
+  }
+}
+
 // This is none if the message at that position isn't a revert, or names nothing in the log.
 pub fn named_by(messages: [Message], graph: Graph, at: Int) -> Named? {
+  claim if result is not none { is_revert(messages[at]) }
+  claim every position, change in messages {
+    if position != at and surely_names(messages[at], change) {
+      result is some(named) and named.clue != :subject and named.positions.has(position)
+    }
+  }
+
   revert = messages[at]
   if revert.subject.depth == 0 and revert.reverted_hashes.is_empty() { return none }
 
-  // A request that was made after the revert is a new try, unless she pairs them herself.
+  // A request that was made after the revert is a new try, unless it's named for sure.
   is_about_request = messages.any(merge => quotes_title(revert, merge))
   later = Set.of(if is_about_request { graph.descendants(at) } else { [] })
-  for clue in Clue.all {
+  spec sure_clue = if revert.paired_lines.is_empty() { Clue.hash } else { Clue.paired }
+  for tried, clue in Clue.all {
+    // A change that's named for sure would have ended the search at its clue.
+    invariant every position, change in messages {
+      if position != at and surely_names(revert, change) { tried <= Int(sure_clue) }
+    }
+
     var positions = List<Int>()
     for position, change in messages {
+      invariant every other in 0..position {
+        if clue == sure_clue and other != at and surely_names(revert, messages[other]) {
+          positions.has(other)
+        }
+      }
+
+      invariant if clue == :paired and sure_clue == :hash { positions.is_empty() }
+
       if position == at or not fits(clue, revert, change) { continue }
-      if clue == :paired or not later.has(position) { positions.push(position) }
+      if clue is :paired | :hash or not later.has(position) { positions.push(position) }
     }
 
     if not positions.is_empty() { return Named { clue, positions } }
