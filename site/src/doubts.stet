@@ -41,6 +41,19 @@ pub fn pair(edit choices: Choices, revert: Message, change: Anchor?) {
   choices.set_edit(revert, Edit { ..choices.edit_for(revert), reverts: change })
 }
 
+// What to remember of the change that she picks. If it was tried twice, a log with no dates may not
+// show which try was reverted already. Then she means the one that's left, whichever its hash is.
+pub fn anchor_for(history: History, change: Int) -> Anchor {
+  message = history.messages[change]
+  by_subject = Anchor { ..Anchor.of(message), hash: "" }
+  if not message.date.is_empty() { return Anchor.of(message) }
+  for at, other in history.messages {
+    if history.reverted_by[at] is not none and by_subject.fits(other) { return by_subject }
+  }
+
+  Anchor.of(message)
+}
+
 // For the line of each revert that she has paired, the lines of the change that she chose.
 pub fn paired_lines(pasted: [Message], choices: Choices) -> Map<Int, List<Int>> {
   var found = Map<Int, List<Int>>()

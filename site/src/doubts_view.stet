@@ -4,7 +4,6 @@ import icons { Icon }
 import widgets/combobox
 import widgets/dialog
 
-import ./choices { Anchor }
 import ./doubts { Doubt, Problem }
 import ./draft
 import ./messages { Message }
@@ -22,7 +21,9 @@ view Picker(revert: Message, at: Int, on.close) {
   live found = doubts.candidates(draft.groups.history, at, @search)
 
   fn pick(change: Int) {
-    draft.revise(it => doubts.pair(edit it, revert, Anchor.of(draft.timeline[change])))
+    draft.revise(
+      it => doubts.pair(edit it, revert, doubts.anchor_for(draft.groups.history, change))
+    )
     on.close()
   }
 

@@ -22,6 +22,43 @@ test "a revert that names nothing can be paired by hand, for good or until it's 
   expect tab.texts(css(".doubted")) == ["Revert that color thing"]
 }
 
+test "a change that's made again after a revert that she paired is announced" {
+  tab = open_with("Revert that color thing\nfeat!: add themes")
+  tab.click("Choose what it reverts")
+  tab.type("Search the changes", "theme")
+  tab.press("enter")
+  expect sentences(tab).is_empty()
+
+  tab.type(
+    "Change messages",
+    each(
+      "feat!: add themes\nRevert that color thing\nfeat!: add themes",
+      "3333333 feat!: add themes\n2222222 Revert that color thing\n1111111 feat!: add themes",
+    ),
+  )
+  expect tab.texts(css(".under-breaking .sentence")) == ["Add themes"]
+}
+
+test "her pairing takes the try that's left, though a log with no dates was read backward" {
+  tab = open_with(
+    "1111111 Add themes\n2222222 Revert \"Add themes\"\n3333333 Add themes\n4444444 Revert that"
+  )
+  tab.click("Choose what it reverts")
+  tab.type("Search the changes", "theme")
+  tab.press("enter")
+  expect sentences(tab).is_empty()
+}
+
+test "of two changes with one subject, her pairing takes the one that she picks" {
+  tab = open_with("3333333 Revert that\n2222222 Tune it\n1111111 Tune it")
+  tab.click("Choose what it reverts")
+  tab.type("Search the changes", "1111111")
+  tab.press("enter")
+  tab.click("Trace")
+  expect tab.texts(css(".why"))
+    == ["Reverts 1111111", "Other changes › Tune it", "Reverted by 3333333"]
+}
+
 test "the question can be left open, or put to rest" {
   tab = open_with(log)
   tab.click("Choose what it reverts")

@@ -76,7 +76,7 @@ spec fn is_all_reverted(
   }) and any commit in branch { reverted_by[commit] is not none }
 }
 
-spec fn point_backward(reverts: [List<Int>]) -> Bool {
+pub spec fn point_backward(reverts: [List<Int>]) -> Bool {
   every at in 0..reverts.size {
     every target in reverts[at] { 0 <= target < at }
   }
@@ -101,7 +101,7 @@ spec fn obeys_reverts(reverts: [List<Int>], reverted_by: [Int?], from: Int) -> B
 }
 
 // The newest message can't have been reverted, so going back from there settles each in turn.
-fn settle(reverts: [List<Int>]) -> List<Int?> {
+pub fn settle(reverts: [List<Int>]) -> List<Int?> {
   proved require point_backward(reverts)
   claim has_standing_reverts(reverts, result, 0) and obeys_reverts(reverts, result, 0)
 

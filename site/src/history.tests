@@ -28,6 +28,14 @@ test "two changes with one subject take a revert each" {
   expect survivors("4444444 Revert \"Tune it\"\n3333333 Revert \"Tune it\"\n{changes}").is_empty()
 }
 
+test "a subject names a change that has come back, and not an earlier reapply" {
+  lines: List<Str> = [
+    "1111111 Tags", `2222222 Revert "Tags"`, `3333333 Reapply "Tags"`, "4444444 Revert 1111111",
+    "5555555 Tags", "6666666 Revert 5555555", "7777777 Revert 6666666", `8888888 Revert "Tags"`,
+  ]
+  expect survivors(lines.reversed().join("\n")).is_empty()
+}
+
 test "a change that was reverted twice needs both reverts undone" {
   log = commit("4444444", "Bring it back\n\nThis reverts commit 2222222.")
     + commit("3333333", "Back out again\n\nThis reverts commit 1111111.")

@@ -1,14 +1,24 @@
 // Ties each message to the earlier ones that it repeats or reverts. The messages are oldest first.
 import ./hashes
+import ./history
 import ./merges { Graph }
 import ./messages { Message }
 import ./naming
 
-// With no hashes, a line is a copy if it's the same as the last one about that change. So a change
-// that's made again after a revert isn't a copy.
-fn copied_line(messages: [Message], same_words: [Int], message: Message) -> Int? {
-  last = try same_words.last()
-  if is_same_commit(messages[last], message) { last } else { none }
+// The keys to look for a message's copies under. A revert that she has paired is also about the
+// change that she chose, whatever its own words are.
+fn keys_of(messages: [Message], message: Message) -> List<Text> {
+  if not message.hash.is_empty() { return [Text(message.hash.first_bytes(hashes.shortest))] }
+  own = message.subject.words.join(" ")
+  line = message.paired_lines.first() else return [own]
+  change = messages.first_where(other => other.line == line) else return [own]
+  [own, change.subject.words.join(" ")]
+}
+
+// With no hashes, a line can only be a copy of the last one about that change. So a change that's
+// made again after a revert isn't a copy.
+fn last_about(seen: Map<Text, List<Int>>, keys: [Text]) -> Int? {
+  keys.filter_map(key => (try seen.get(key)).last().map(at => at)).max()
 }
 
 fn have_same_marks(a: Message, b: Message) -> Bool {
@@ -43,17 +53,11 @@ pub fn copies(messages: [Message]) -> List<Int?> {
 
   var found = List<Int?>(), seen = Map<Text, List<Int>>()
   for at, message in messages {
-    key: Text = if message.hash.is_empty() {
-      message.subject.words.join(" ")
-    } else {
-      message.hash.first_bytes(hashes.shortest)
-    }
-
-    edit alike = seen.get_or_insert(key, [])
+    keys = keys_of(messages, message)
     earlier = if message.hash.is_empty() {
-      copied_line(messages, alike, message)
+      last_about(seen, keys)
     } else {
-      alike.first_where(other => hashes.are_same(messages[other].hash, message.hash))
+      seen.get(keys[0])?.first_where(other => hashes.are_same(messages[other].hash, message.hash))
     }
 
     first = earlier.map(other => found[other] else other)
@@ -61,7 +65,7 @@ pub fn copies(messages: [Message]) -> List<Int?> {
       and is_same_commit(messages[other], message)
       and have_same_marks(messages[other], message)
     found.push(if is_safe { first } else { none })
-    alike.push(at)
+    for key in keys { seen.get_or_insert(key, []).push(at) }
   }
 
   found
@@ -86,54 +90,77 @@ fn namesake(messages: [Message], graph: Graph, merge: Int, alike: [Int]) -> Int?
   }
 }
 
-// Only a revert reverts anything. It takes each earlier change that it names for sure, or the first
-// copy of that.
+// The last of these changes that the reverts so far have left in effect, or else just the last.
+fn latest_in_effect(reverts: [List<Int>], changes: [Int]) -> Int? {
+  proved require history.point_backward(reverts)
+  claim if result is some(latest) { changes.has(latest) } else { changes.is_empty() }
+
+  if changes.size <= 1 { return try changes.last() }
+  reverted_by = history.settle(reverts)
+  changes.last_where(change => reverted_by[change] is none) else try changes.last()
+}
+
+// Only a revert reverts anything. It takes each earlier change whose hash it gives, or the first
+// copy of that. If she has paired it, it takes one of the earlier changes that her choice fits.
 pub spec fn follows_names(messages: [Message], copy_of: [Int?], at: Int, targets: [Int]) -> Bool {
   0 <= at < min(messages.size, copy_of.size)
     and (targets.is_empty() or naming.is_revert(messages[at]))
     and every change in 0..at {
       if copy_of[at] is none and naming.surely_names(messages[at], messages[change]) {
-        targets.has(copy_of[change] else change)
+        targets.has(copy_of[change] else change) or any twin in 0..at {
+          messages[at].paired_lines.has(messages[twin].line)
+            and targets.has(copy_of[twin] else twin)
+        }
       }
     }
 }
 
-// For each message, the messages that it reverts.
-pub fn reverts(messages: [Message], graph: Graph, copy_of: [Int?]) -> List<List<Int>> {
-  proved require copy_of.size == messages.size
-  proved require every at in 0..copy_of.size {
+spec fn are_earlier(copy_of: [Int?]) -> Bool {
+  every at in 0..copy_of.size {
     if copy_of[at] is some(first) { 0 <= first < at }
   }
+}
 
+// The messages that the one at this position reverts, given what the earlier ones do.
+fn targets_of(
+  messages: [Message],
+  graph: Graph,
+  copy_of: [Int?],
+  earlier: [List<Int>],
+  at: Int,
+) -> List<Int> {
+  proved require 0 <= at < messages.size and copy_of.size == messages.size and are_earlier(copy_of)
+  proved require history.point_backward(earlier)
+  claim follows_names(messages, copy_of, at, result)
+  claim every target in result { 0 <= target < at }
+
+  if copy_of[at] is not none { return [] }
+  named = naming.named_by(messages, graph, at) else return []
+  var targets = named.positions.filter(other => other < at).map(other => copy_of[other] else other)
+
+  // Of several changes with one subject, each revert takes the latest that's in effect. A merge
+  // is later than its own commits, so a title that one of them shares means the whole request.
+  if named.means_just_one() {
+    latest = latest_in_effect(earlier, targets) else return []
+    own = if named.clue == :subject { namesake(messages, graph, latest, targets) } else { none }
+    targets = if own is some(commit) { [latest, commit] } else { [latest] }
+  }
+
+  prove follows_names(messages, copy_of, at, targets)
+  merged = targets.flat_map(target => graph.brought_in(target))
+  (targets + merged).filter(other => 0 <= other < at)
+}
+
+// For each message, the messages that it reverts.
+pub fn reverts(messages: [Message], graph: Graph, copy_of: [Int?]) -> List<List<Int>> {
+  proved require copy_of.size == messages.size and are_earlier(copy_of)
   claim result.size == messages.size
   claim every at in 0..result.size { follows_names(messages, copy_of, at, result[at]) }
   claim every at in 0..result.size {
     every target in result[at] { 0 <= target < at }
   }
 
-  var found = List.filled(messages.size, List<Int>()), taken = Set<Int>()
-  for at in 0..messages.size {
-    invariant found.size == messages.size
-    invariant every done in 0..at { follows_names(messages, copy_of, done, found[done]) }
-    invariant every left in at..messages.size { found[left].is_empty() }
-
-    if copy_of[at] is not none { continue }
-    named = naming.named_by(messages, graph, at) else continue
-    var targets =
-      named.positions.filter(other => other < at).map(other => copy_of[other] else other)
-
-    // Of several changes with one subject, each revert takes the latest that's still free. A merge
-    // is later than its own commits, so a title that one of them shares means the whole request.
-    if named.clue == :subject {
-      latest = targets.last_where(other => not taken.has(other)) else targets.last() else continue
-      own = namesake(messages, graph, latest, targets)
-      targets = if own is some(commit) { [latest, commit] } else { [latest] }
-    }
-
-    merged = targets.flat_map(target => graph.brought_in(target))
-    found[at] = (targets + merged).filter(other => 0 <= other < at)
-    for target in found[at] { taken.add(target) }
-  }
-
+  var found = List<List<Int>>()
+  for at in 0..messages.size { found.push(targets_of(messages, graph, copy_of, found, at)) }
   found
 }

@@ -10,6 +10,9 @@ pub type Clue = paired | hash | subject | topic | number
 // The positions of the messages that fit a revert's surest clue.
 pub data Named { clue: Clue, positions: List<Int> }
 
+// With no hash to go by, her pairing fits every change that has the subject which she chose.
+pub fn Named.means_just_one(self) -> Bool { @clue is :subject | :paired }
+
 const filler: List<Text> = ["pr", "pull", "request", "changes", "for", "from", "in", "and", "issue"]
 
 fn are_compatible(a: Str, b: Str) -> Bool { a.is_empty() or b.is_empty() or a == b }
@@ -74,10 +77,22 @@ pub spec fn surely_names(revert: Message, change: Message) -> Bool {
 
 // This is none if the message at that position isn't a revert, or names nothing in the log.
 pub fn named_by(messages: [Message], graph: Graph, at: Int) -> Named? {
+  spec sure_clue = if messages.get(at)?.paired_lines.is_empty() == true {
+    Clue.hash
+  } else {
+    Clue.paired
+  }
+
   claim if result is not none { is_revert(messages[at]) }
   claim every position, change in messages {
     if position != at and surely_names(messages[at], change) {
-      result is some(named) and named.clue != :subject and named.positions.has(position)
+      result is some(named) and named.clue == sure_clue and named.positions.has(position)
+    }
+  }
+
+  claim if result is some(named) and named.clue == :paired {
+    every position in named.positions {
+      0 <= position < messages.size and messages[at].paired_lines.has(messages[position].line)
     }
   }
 
@@ -87,7 +102,6 @@ pub fn named_by(messages: [Message], graph: Graph, at: Int) -> Named? {
   // A request that was made after the revert is a new try, unless it's named for sure.
   is_about_request = messages.any(merge => quotes_title(revert, merge))
   later = Set.of(if is_about_request { graph.descendants(at) } else { [] })
-  spec sure_clue = if revert.paired_lines.is_empty() { Clue.hash } else { Clue.paired }
   for tried, clue in Clue.all {
     // A change that's named for sure would have ended the search at its clue.
     invariant every position, change in messages {

@@ -55,7 +55,7 @@ fn need_of(messages: [Message], graph: Graph, at: Int) -> Need? {
 
   // If the hashes differ, this may be a new try at a change from an earlier release.
   is_sure = not is_by_subject or revert.reverted_hashes.is_empty() or messages[first].hash == ""
-  Need { at, after, needs_all: not is_by_subject, is_sure }
+  Need { at, after, needs_all: not named.means_just_one(), is_sure }
 }
 
 fn needs_of(messages: [Message], graph: Graph) -> List<Need> {

@@ -1,0 +1,203 @@
+// Plays out a release. The maintainer works on each commit as it comes, in one format of log, and
+// at the end pastes the whole log in another. The Markdown is checked against what really ships.
+import ./choices { Choices, Edit }
+import ./curation
+import ./doubts
+import ./groups { Groups }
+import ./helpers { commit }
+import ./history { History }
+import ./messages
+import ./notes
+import ./release
+import ./version { Bump }
+
+type Prefix = feat | fix | docs
+type Issue = Int where 0 <= it <= 2
+type Mark = unmarked | bang | footer
+type Work = leave | reword | hide | mark_breaking
+
+// How a change is taken away or brought back. A vague revert has to be paired by hand, and what's
+// done afresh is a plain commit again.
+type Style = nested | quotes_change | vague | afresh
+
+type Step =
+  | change(prefix: Prefix, issue: Issue, mark: Mark, work: Work)
+  | toggle(choice: u8, style: Style)
+
+type Steps = List<Step> where it.size <= 14
+type Format = full | one_line | plain_list | shortlog
+data Paste { format: Format, is_oldest_first: Bool }
+
+data Commit { subject: Text, body: Text = "" }
+
+data Change {
+  prefix: Prefix,
+  issue: Issue,
+  mark: Mark,
+  work: Work,
+  // The commit that last made it, and the last one that was about it.
+  made: Int,
+  last: Int,
+  is_on: Bool = true,
+}
+
+data Project {
+  commits: List<Commit> = [],
+  changes: List<Change> = [],
+  choices: Choices = Choices {},
+}
+
+fn short_hash(at: Int) -> Text { "{1_000_000 + at}" }
+
+fn Project.log(self, paste: Paste) -> Text {
+  var parts = List.filled_by(@commits.size, at => {
+    Commit { subject, body } = @commits[at]
+    match paste.format {
+      :full => commit("{short_hash(at)}abcdef", "{subject}\n\n{body}", day: at + 1)
+      :one_line => "{short_hash(at)} {subject}\n"
+      :plain_list => "- {subject}\n"
+      :shortlog => "      {subject}\n"
+    }
+  })
+
+  if not paste.is_oldest_first { parts.reverse() }
+  (if paste.format == :shortlog { "Ada ({parts.size}):\n" } else { "" }) + parts.join("")
+}
+
+// These are the stages as draft.stet chains them.
+fn Project.groups(self, paste: Paste) -> Groups {
+  pasted = messages.read(@log(paste))
+  Groups(History(doubts.with_pairs(pasted, doubts.paired_lines(pasted, @choices))))
+}
+
+fn name(number: Int) -> Text { "work-{number}-done" }
+
+fn Project.add_change(edit self, change: Change, paste: Paste) {
+  number = @changes.size
+  bang = if change.mark == :bang { "!" } else { "" }
+  issue = if change.issue > 0 { " (#{change.issue})" } else { "" }
+  subject = "{change.prefix.name}{bang}: {name(number)}{issue}"
+  body = if change.mark == :footer { "BREAKING CHANGE: advice-{number}-given" } else { "" }
+  @commits.push(Commit { subject, body })
+  @changes.push(change)
+
+  message = @groups(paste).history.messages.first_where(it => it.text == subject)
+    else panic("the log has the new commit")
+  match change.work {
+    :leave => {}
+    :reword => @choices.reword(message, "My {name(number)}")
+    :hide => curation.set_visibility(edit @choices, message, :hidden)
+    :mark_breaking => @choices.set_edit(message, Edit { heading: :breaking })
+  }
+}
+
+// She answers the page's question, as she would in its dialog.
+fn Project.pair(edit self, number: Int, paste: Paste) {
+  history = @groups(paste).history
+  [doubt] = doubts.find(history, @choices) else panic("the page asks about just this revert")
+  [change] = doubts.candidates(history, doubt.at, name(number)) else panic("it offers the change")
+  doubts.pair(edit @choices, history.messages[doubt.at], doubts.anchor_for(history, change))
+}
+
+fn Project.toggle(edit self, number: Int, style: Style, paste: Paste) {
+  change = copy @changes[number]
+  (at, made, last) = (@commits.size, copy @commits[change.made], copy @commits[change.last])
+  is_vague = change.is_on and style == :vague
+  is_afresh = not change.is_on and style == :afresh
+  (says_last, says_made) = (
+    "This reverts commit {short_hash(change.last)}abcdef.",
+    "This reverts commit {short_hash(change.made)}abcdef.",
+  )
+
+  @commits.push(match style {
+    _ if is_vague => Commit { subject: "Revert that thing from day {at}" }
+    _ if is_afresh => made
+    :quotes_change if change.is_on => Commit {
+      subject: "Revert \"{made.subject}\"",
+      body: says_made,
+    }
+    :quotes_change if last.subject.contains(name(number)) => Commit {
+      subject: "Reapply \"{made.subject}\"",
+      body: says_last,
+    }
+    else => Commit { subject: "Revert \"{last.subject}\"", body: says_last }
+  })
+
+  @changes[number] = Change {
+    ..change,
+    made: if is_afresh { at } else { change.made },
+    last: at,
+    is_on: not change.is_on,
+  }
+
+  if is_vague { @pair(number, paste) }
+}
+
+fn played(steps: [Step], paste: Paste) -> Project {
+  var project = Project {}
+  for step in steps {
+    at = project.commits.size
+    match step {
+      :change(prefix, issue, mark, work) =>
+        project.add_change(Change { prefix, issue, mark, work, made: at, last: at }, paste)
+      :toggle(choice, style) => if at > 0 {
+        project.toggle(Int(choice) % project.changes.size, style, paste)
+      }
+    }
+  }
+
+  project
+}
+
+// Only a full log has footers.
+fn Change.is_breaking(self, paste: Paste) -> Bool {
+  @mark == :bang or (@mark == :footer and paste.format == :full) or @work == :mark_breaking
+}
+
+fn section(markdown: Str, title: Str) -> Text {
+  (markdown.cut_text("## {title}\n").1 else "").cut_text("\n## ").0
+}
+
+test "the Markdown has what ships, in any format of log" (
+  steps: Steps,
+  early: Paste,
+  paste: Paste,
+  mutes_all: Bool,
+) {
+  project = played(steps, early)
+  choices = Choices { ..project.choices, muted: if mutes_all { "feat, fix, docs" } else { "" } }
+  groups = project.groups(paste)
+  distilled = release.distill(groups, choices)
+  written = notes.write(distilled, "Notes", "", :markdown).lower_ascii()
+
+  expect distilled.fates.size == project.commits.size
+  expect doubts.find(groups.history, choices).is_empty() and not written.contains("revert")
+  for number, change in project.changes {
+    words = if change.work == :reword { "my {name(number)}" } else { name(number) }
+    is_filtered = mutes_all or change.work == :hide or change.prefix == :docs
+    if not change.is_on {
+      expect not written.contains("-{number}-")
+    } else if change.is_breaking(paste) {
+      expect section(written, "breaking changes").count(words) == 1
+      expect written.contains("advice-{number}-")
+        == (change.mark == :footer and paste.format == :full)
+    } else if change.work == :reword {
+      expect written.count(words) == 1
+    } else if change.issue == 0 {
+      expect written.count(words) == if is_filtered { 0 } else { 1 }
+    }
+  }
+
+  shipped = project.changes.filter(change => change.is_on)
+  bump = version.suggest(groups, choices).bump
+  if shipped.any(change => change.is_breaking(paste)) {
+    expect bump == :major
+  } else if shipped.any(change => change.prefix == :feat) {
+    expect bump == :minor
+  } else if shipped.any(change => change.prefix == :fix and change.issue == 0) {
+    expect bump == :patch
+  } else {
+    // A fix for an issue doesn't count if it only followed up a reverted feature.
+    expect bump == :nothing or (bump == :patch and shipped.any(change => change.prefix == :fix))
+  }
+}
