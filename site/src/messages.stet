@@ -43,7 +43,10 @@ pub data Message {
 // A fixup or a revert quotes another subject, so the kind that's written there isn't its own.
 pub fn Message.kind(self) -> Kind {
   if @subject.is_fixup { return :housekeeping }
-  if @subject.takes_away() and not @subject.kind.is_chore() { :removal } else { @subject.kind }
+
+  // A merge is routine, but to revert one takes away all that it brought in.
+  is_routine_work = @subject.kind.is_chore() and @subject.kind != :merges
+  if @subject.takes_away() and not is_routine_work { :removal } else { @subject.kind }
 }
 
 // A breaking change is never routine, whatever its kind.

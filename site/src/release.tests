@@ -33,6 +33,11 @@ test "a chore shows if its kind is shown, or if she has worked on it" {
     == ["fixes: Cache"]
 }
 
+test "the revert of an earlier release's merge is a removal, and not a routine merge" {
+  expect notes([`Revert "Merge branch 'themes'"`]) == ["removed: Reverted: Merge branch 'themes'"]
+  expect notes(["Merge branch 'themes'", `Revert "Merge branch 'themes'"`]).is_empty()
+}
+
 test "no filter hides a breaking change, and it can't be moved" {
   line = "chore!: drop Node 18"
   choices =
