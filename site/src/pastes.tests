@@ -65,8 +65,8 @@ fn Project.log(self, paste: Paste) -> Text {
 }
 
 // These are the stages as draft.stet chains them.
-fn Project.groups(self, paste: Paste) -> Groups {
-  pasted = messages.read(@log(paste))
+fn Project.groups(self, log: Str) -> Groups {
+  pasted = messages.read(log)
   Groups(History(doubts.with_pairs(pasted, doubts.paired_lines(pasted, @choices))))
 }
 
@@ -81,7 +81,7 @@ fn Project.add_change(edit self, change: Change, paste: Paste) {
   @commits.push(Commit { subject, body })
   @changes.push(change)
 
-  message = @groups(paste).history.messages.first_where(it => it.text == subject)
+  message = @groups(@log(paste)).history.messages.first_where(it => it.text == subject)
     else panic("the log has the new commit")
   match change.work {
     :leave => {}
@@ -93,7 +93,7 @@ fn Project.add_change(edit self, change: Change, paste: Paste) {
 
 // She answers the page's question, as she would in its dialog.
 fn Project.pair(edit self, number: Int, paste: Paste) {
-  history = @groups(paste).history
+  history = @groups(@log(paste)).history
   [doubt] = doubts.find(history, @choices) else panic("the page asks about just this revert")
   [change] = doubts.candidates(history, doubt.at, name(number)) else panic("it offers the change")
   doubts.pair(edit @choices, history.messages[doubt.at], doubts.anchor_for(history, change))
@@ -158,19 +158,15 @@ fn section(markdown: Str, title: Str) -> Text {
   (markdown.cut_text("## {title}\n").1 else "").cut_text("\n## ").0
 }
 
-test "the Markdown has what ships, in any format of log" (
-  steps: Steps,
-  early: Paste,
-  paste: Paste,
-  mutes_all: Bool,
-) {
-  project = played(steps, early)
+// `repeats` is the number of commits that the log has twice.
+fn expect_what_ships(project: Project, log: Str, paste: Paste, mutes_all: Bool, repeats: Int = 0) {
   choices = Choices { ..project.choices, muted: if mutes_all { "feat, fix, docs" } else { "" } }
-  groups = project.groups(paste)
+  groups = project.groups(log)
   distilled = release.distill(groups, choices)
   written = notes.write(distilled, "Notes", "", :markdown).lower_ascii()
 
-  expect distilled.fates.size == project.commits.size
+  expect distilled.fates.size == project.commits.size + repeats
+  expect distilled.fates.count(fate => fate is :omitted(:repeats(_))) == repeats
   expect doubts.find(groups.history, choices).is_empty() and not written.contains("revert")
   for number, change in project.changes {
     words = if change.work == :reword { "my {name(number)}" } else { name(number) }
@@ -200,4 +196,28 @@ test "the Markdown has what ships, in any format of log" (
     // A fix for an issue doesn't count if it only followed up a reverted feature.
     expect bump == :nothing or (bump == :patch and shipped.any(change => change.prefix == :fix))
   }
+}
+
+test "the Markdown has what ships, in any format of log" (
+  steps: Steps,
+  early: Paste,
+  paste: Paste,
+  mutes_all: Bool,
+) {
+  project = played(steps, early)
+  expect_what_ships(project, project.log(paste), paste, mutes_all)
+}
+
+// With no hashes, a second copy of a reverted change would read just like a new try at it.
+test "so it does if she pastes a full log below a shorter one that has hashes" (
+  steps: Steps,
+  cut: u8,
+  was_full: Bool,
+  is_oldest_first: Bool,
+) {
+  early = Paste { format: if was_full { :full } else { :one_line }, is_oldest_first }
+  (project, paste) = (played(steps, early), Paste { format: :full, is_oldest_first })
+  shorter = Project { commits: project.commits[..Int(cut) % (project.commits.size + 1)] }
+  log = shorter.log(early) + project.log(paste)
+  expect_what_ships(project, log, paste, false, repeats: shorter.commits.size)
 }

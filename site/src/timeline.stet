@@ -1,4 +1,5 @@
 // Puts messages in order of time. A log may be pasted newest first, oldest first, or in pieces.
+import ./hashes
 import ./merges { Graph }
 import ./messages { Message }
 import ./naming
@@ -55,7 +56,10 @@ fn need_of(messages: [Message], graph: Graph, at: Int) -> Need? {
 
   // If the hashes differ, this may be a new try at a change from an earlier release.
   is_sure = not is_by_subject or revert.reverted_hashes.is_empty() or messages[first].hash == ""
-  Need { at, after, needs_all: not named.means_just_one(), is_sure }
+
+  // One copy of a commit is enough. To follow them all would put the revert after later work.
+  are_copies = after.all(other => hashes.are_same(messages[other].hash, messages[first].hash))
+  Need { at, after, needs_all: not named.means_just_one() and not are_copies, is_sure }
 }
 
 fn needs_of(messages: [Message], graph: Graph) -> List<Need> {

@@ -28,6 +28,11 @@ test "a revert in a piece that was pasted out of order still follows its change"
   }
 }
 
+test "a revert isn't moved past later work by a second copy of its change" {
+  log = "1111111 Add tags\n3333333 Fix it\n2222222 Revert 1111111\n1111111 Add tags"
+  expect ordered(log) == ["Add tags", "Revert 1111111", "Fix it", "Add tags"]
+}
+
 test "a second try stays after the revert of a change from an earlier release" {
   log = commit("2222222", "Add tags", day: 9)
     + commit("1111111", "Revert \"Add tags\"\n\nThis reverts commit 9999999.", day: 8)
