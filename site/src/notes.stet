@@ -26,6 +26,9 @@ fn Format.heading(self, title: Str, level: Int) -> Text {
 // A line's tag, which is bold and may be empty, and then its words. If it's under another line, the
 // heading alone can't say that it's the one that's breaking.
 pub fn tag_and_words(entry: Entry, line: Line) -> (Text, Text) {
+  claim result.1 == line.text
+    or (result.0 == line.scope and line.text == "{line.scope}: {result.1}")
+
   if line.is_breaking and line.at != entry.lead { return ("Breaking", line.text) }
   words = line.text.strip_prefix("{line.scope}: ") else return ("", line.text)
   (line.scope, Text(words))
@@ -38,33 +41,76 @@ pub fn references(entry: Entry, line: Line) -> List<Text> {
   entry.issues.filter(issue => not mentioned.has(issue))
 }
 
-fn entry_text(entry: Entry, format: Format) -> Text {
-  var rows = List<Text>()
-  for line in entry.lines {
-    indent = if line.at == entry.lead { "" } else { "  " }
-    (tag, words) = tag_and_words(entry, line)
-    cited = references(entry, line).join(", ")
+fn row_text(entry: Entry, line: Line, format: Format) -> Text {
+  claim result.contains(written_words(entry, line, format))
 
-    var row = "{indent}- "
-    if not tag.is_empty() { row.add(format.tag(tag)) }
-    row.add(format.words(words))
-    if not cited.is_empty() { row.add(" ({cited})") }
-    rows.push(row)
-    if line.is_breaking and not line.advice.is_empty() {
-      rows.push("{indent}  - {format.tag("To upgrade")}{format.words(line.advice)}")
+  indent = if line.at == entry.lead { "" } else { "  " }
+  (tag, words) = tag_and_words(entry, line)
+  cited = references(entry, line).join(", ")
+
+  before = "{indent}- " + if tag.is_empty() { "" } else { format.tag(tag) }
+  middle = format.words(words)
+  var after = if cited.is_empty() { "" } else { " ({cited})" }
+  if line.is_breaking and not line.advice.is_empty() {
+    after.add("\n{indent}  - {format.tag("To upgrade")}{format.words(line.advice)}")
+  }
+
+  proof stays_inside(before, middle, after, middle)
+  before + middle + after
+}
+
+// The rows of all the entries under one heading.
+fn section_text(entries: [Entry], format: Format) -> Text {
+  claim every entry in entries {
+    every line in entry.lines { result.contains(written_words(entry, line, format)) }
+  }
+
+  var rows = List<Text>()
+  for done, entry in entries {
+    invariant every past in entries[..done] {
+      every line in past.lines { is_in_one(rows, written_words(past, line, format)) }
     }
+
+    for count, line in entry.lines {
+      invariant every past in entries[..done] {
+        every own in past.lines { is_in_one(rows, written_words(past, own, format)) }
+      }
+
+      invariant every own in entry.lines[..count] {
+        is_in_one(rows, written_words(entry, own, format))
+      }
+
+      rows.push(row_text(entry, line, format))
+    }
+  }
+
+  prove every entry in entries {
+    every line in entry.lines { rows.join("\n").contains(written_words(entry, line, format)) }
+  } by {
+    stays_in_join(rows, "\n", written_words(entry, line, format))
   }
 
   rows.join("\n")
 }
 
 pub fn write(release: Release, title: Str, thanks: Str, format: Format) -> Text {
+  // The text leaves out no line of any entry.
+  claim every entry in release.entries {
+    every line in entry.lines { result.contains(written_words(entry, line, format)) }
+  }
+
   var blocks: List<Text> = [format.heading(title, 1)]
-  for heading in Heading.all {
+  for done, heading in Heading.all {
+    invariant every entry in release.entries {
+      every line in entry.lines {
+        if Int(entry.heading) < done { is_in_one(blocks, written_words(entry, line, format)) }
+      }
+    }
+
     entries = release.under(heading)
     if entries.is_empty() { continue }
     blocks.push(format.heading(heading.title, 2))
-    blocks.push(entries.map(entry => entry_text(entry, format)).join("\n"))
+    blocks.push(section_text(entries, format))
   }
 
   if release.entries.is_empty() { blocks.push("There are no changes to announce.") }
@@ -72,5 +118,41 @@ pub fn write(release: Release, title: Str, thanks: Str, format: Format) -> Text 
     blocks.extend([format.heading("Thanks", 2), format.words(thanks)])
   }
 
+  prove every entry in release.entries {
+    every line in entry.lines {
+      (blocks.join("\n\n") + "\n").contains(written_words(entry, line, format))
+    }
+  } by {
+    stays_in_join(blocks, "\n\n", written_words(entry, line, format))
+    stays_inside([], blocks.join("\n\n"), "\n", written_words(entry, line, format))
+  }
+
   blocks.join("\n\n") + "\n"
+}
+
+// A line's words after its tag, with any markup escaped.
+pub spec fn written_words(entry: Entry, line: Line, format: Format) -> Text {
+  format.words(tag_and_words(entry, line).1)
+}
+
+spec fn is_in_one(parts: [Text], words: [u8]) -> Bool {
+  parts.any(part => part.bytes.contains(words))
+}
+
+proof fn stays_inside(before: [u8], text: [u8], after: [u8], words: [u8]) {
+  require text.contains(words)
+  claim (before + text + after).contains(words)
+}
+
+proof fn stays_in_join(parts: [Text], separator: Str, words: [u8]) {
+  require is_in_one(parts, words)
+  claim parts.join(separator).contains(words)
+
+  (rest, last) = (parts[..parts.size - 1], parts[parts.size - 1])
+  if is_in_one(rest, words) {
+    stays_in_join(rest, separator, words)
+    stays_inside([], rest.join(separator), separator.bytes + last.bytes, words)
+  } else if parts.size > 1 {
+    stays_inside(rest.join(separator) + separator.bytes, last, [], words)
+  }
 }
