@@ -148,6 +148,17 @@ pub fn Groups.members(self) -> List<List<Int>> {
   claim every at in 0..result.size { result[@lead_of[at]].count(member => member == at) == 1 }
 
   var found = List.filled(@lead_of.size, List<Int>())
-  for at, lead in @lead_of { found[lead].push(at) }
+  for at, lead in @lead_of {
+    // A list has only messages that have been passed, and that its owner leads.
+    invariant found.size == @lead_of.size and every own in 0..found.size {
+      every member in found[own] { 0 <= member < at and @lead_of[member] == own }
+    }
+
+    // Each of those is there once.
+    invariant every done in 0..at { found[@lead_of[done]].count(member => member == done) == 1 }
+
+    found[lead].push(at)
+  }
+
   found
 }

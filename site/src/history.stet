@@ -164,6 +164,7 @@ pub spec fn is_kept_as(pasted: Message, kept: Message) -> Bool {
 // Whether a request's title has to be announced depends on what's left of its commits.
 fn History.with_breaking_titles(self) -> History {
   claim result.messages.size == @messages.size
+  claim identical(result.branches, @branches) and identical(result.emptied, @emptied)
   claim every at, message in @messages { is_kept_as(message, result.messages[at]) }
   claim every at, _ in @branches { result.has_no_work_left(at) == @has_no_work_left(at) }
   claim every at, _ in result.branches { result.says_breaking_for(at) }
@@ -200,6 +201,14 @@ pub fn History.new(pasted: [Message]) -> History {
 
   settled = with_reverts_settled(pasted)
   emptied = requests.emptied(settled)
+
+  // This is settled before the titles are, and they don't change it.
+  prove if has_parents(ordered) {
+    every at, _ in settled.branches {
+      if settled.has_no_work_left(at) { emptied.has(at) }
+    }
+  }
+
   history = History { ..settled, emptied }.with_breaking_titles()
 
   prove every at in 0..pasted.size { history.messages[at].line == ordered[at].line }

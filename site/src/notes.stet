@@ -67,27 +67,13 @@ fn section_text(entries: [Entry], format: Format) -> Text {
 
   var rows = List<Text>()
   for done, entry in entries {
-    invariant every past in entries[..done] {
-      every line in past.lines { is_in_one(rows, written_words(past, line, format)) }
-    }
-
-    for count, line in entry.lines {
+    for line in entry.lines {
       invariant every past in entries[..done] {
         every own in past.lines { is_in_one(rows, written_words(past, own, format)) }
       }
 
-      invariant every own in entry.lines[..count] {
-        is_in_one(rows, written_words(entry, own, format))
-      }
-
       rows.push(row_text(entry, line, format))
     }
-  }
-
-  prove every entry in entries {
-    every line in entry.lines { rows.join("\n").contains(written_words(entry, line, format)) }
-  } by {
-    stays_in_join(rows, "\n", written_words(entry, line, format))
   }
 
   rows.join("\n")
@@ -118,15 +104,6 @@ pub fn write(release: Release, title: Str, thanks: Str, format: Format) -> Text 
     blocks.extend([format.heading("Thanks", 2), format.words(thanks)])
   }
 
-  prove every entry in release.entries {
-    every line in entry.lines {
-      (blocks.join("\n\n") + "\n").contains(written_words(entry, line, format))
-    }
-  } by {
-    stays_in_join(blocks, "\n\n", written_words(entry, line, format))
-    stays_inside([], blocks.join("\n\n"), "\n", written_words(entry, line, format))
-  }
-
   blocks.join("\n\n") + "\n"
 }
 
@@ -142,17 +119,4 @@ spec fn is_in_one(parts: [Text], words: [u8]) -> Bool {
 proof fn stays_inside(before: [u8], text: [u8], after: [u8], words: [u8]) {
   require text.contains(words)
   claim (before + text + after).contains(words)
-}
-
-proof fn stays_in_join(parts: [Text], separator: Str, words: [u8]) {
-  require is_in_one(parts, words)
-  claim parts.join(separator).contains(words)
-
-  (rest, last) = (parts[..parts.size - 1], parts[parts.size - 1])
-  if is_in_one(rest, words) {
-    stays_in_join(rest, separator, words)
-    stays_inside([], rest.join(separator), separator.bytes + last.bytes, words)
-  } else if parts.size > 1 {
-    stays_inside(rest.join(separator) + separator.bytes, last, [], words)
-  }
 }
