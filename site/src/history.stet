@@ -190,6 +190,10 @@ pub fn History.new(pasted: [Message]) -> History {
     }
   }
 
+  claim every at, targets in result.reverts {
+    links.takes_no_more(ordered, result.graph, result.copy_of, at, targets)
+  }
+
   // If the log has --parents, a marked request is dropped whenever all its work is reverted.
   claim if has_parents(ordered) {
     every at, _ in result.branches {
@@ -230,11 +234,10 @@ pub spec fn History.has_no_work_left(self, at: Int) -> Bool {
 // This marked request brings in a plain revert of something in the log. Either that's all that it
 // does, or its title has no mark but one in quotes, and the revert has a mark too.
 pub spec fn History.has_no_news_of_its_own(self, at: Int) -> Bool {
-  reverts = @branches[at].filter(commit => @is_reversal(commit))
-  (not reverts.is_empty()
+  ((any commit in @branches[at] { @is_reversal(commit) })
       and every commit in @branches[at] { not @survives(commit) or @messages[commit].is_merge() })
     or (@messages[at].title_mark == :quoted
-      and any commit in reverts { @messages[commit].is_marked() })
+      and any commit in @branches[at] { @is_reversal(commit) and @messages[commit].is_marked() })
 }
 
 // The change is one of this marked request's commits, or one of those undoes a revert of it.

@@ -75,6 +75,8 @@ pub fn copies(messages: [Message]) -> List<Int?> {
 // subject. It's taken to be the request's own if it's the last one before the merge, and isn't
 // known to be on the trunk.
 fn namesake(messages: [Message], graph: Graph, merge: Int, alike: [Int]) -> Int? {
+  claim if result is some(commit) { alike.has(commit) }
+
   title = try messages[merge].request_title
   if not graph.may_have_brought_more(messages, merge) { return none }
   commit = try alike.last_where(other => other < merge)
@@ -115,6 +117,27 @@ pub spec fn follows_names(messages: [Message], copy_of: [Int?], at: Int, targets
     }
 }
 
+// The revert at this position names the target, or a copy of it.
+spec fn is_named(messages: [Message], copy_of: [Int?], at: Int, target: Int) -> Bool {
+  0 <= at < min(messages.size, copy_of.size) and any change in 0..at {
+    naming.names(messages[at], messages[change]) and (copy_of[change] else change) == target
+  }
+}
+
+// A revert takes nothing that it doesn't name, unless it names a merge, which takes a branch along.
+pub spec fn takes_no_more(
+  messages: [Message],
+  graph: Graph,
+  copy_of: [Int?],
+  at: Int,
+  targets: [Int],
+) -> Bool {
+  (every target in targets { is_named(messages, copy_of, at, target) })
+    or any merge, tip in graph.branch_tip {
+      not tip.is_empty() and is_named(messages, copy_of, at, merge)
+    }
+}
+
 spec fn are_earlier(copy_of: [Int?]) -> Bool {
   every at in 0..copy_of.size {
     if copy_of[at] is some(first) { 0 <= first < at }
@@ -132,11 +155,13 @@ fn targets_of(
   proved require 0 <= at < messages.size and copy_of.size == messages.size and are_earlier(copy_of)
   proved require history.point_backward(earlier)
   claim follows_names(messages, copy_of, at, result)
+  claim takes_no_more(messages, graph, copy_of, at, result)
   claim every target in result { 0 <= target < at }
 
   if copy_of[at] is not none { return [] }
   named = naming.named_by(messages, graph, at) else return []
   var targets = named.positions.filter(other => other < at).map(other => copy_of[other] else other)
+  prove every target in targets { is_named(messages, copy_of, at, target) }
 
   // Of several changes with one subject, each revert takes the latest that's in effect. A merge
   // is later than its own commits, so a title that one of them shares means the whole request.
@@ -147,7 +172,12 @@ fn targets_of(
   }
 
   prove follows_names(messages, copy_of, at, targets)
+  prove every target in targets { is_named(messages, copy_of, at, target) }
   merged = targets.flat_map(target => graph.brought_in(target))
+  prove merged.is_empty() or any target in targets {
+    0 <= target < graph.branch_tip.size and not graph.branch_tip[target].is_empty()
+  }
+
   (targets + merged).filter(other => 0 <= other < at)
 }
 
@@ -156,6 +186,7 @@ pub fn reverts(messages: [Message], graph: Graph, copy_of: [Int?]) -> List<List<
   proved require copy_of.size == messages.size and are_earlier(copy_of)
   claim result.size == messages.size
   claim every at in 0..result.size { follows_names(messages, copy_of, at, result[at]) }
+  claim every at in 0..result.size { takes_no_more(messages, graph, copy_of, at, result[at]) }
   claim every at in 0..result.size {
     every target in result[at] { 0 <= target < at }
   }

@@ -78,6 +78,8 @@ pub fn Graph.trunk_of(self, merge: Int) -> List<Int> {
 
 // The positions of the commits on a merge's branch. It's empty for any other message.
 pub fn Graph.brought_in(self, merge: Int) -> List<Int> {
+  claim result.is_empty() or (0 <= merge < @branch_tip.size and not @branch_tip[merge].is_empty())
+
   if @branch_tip[merge].is_empty() { return [] }
   var is_seen = List.filled(@parents.size, false)
   _ = walk(@parents, @trunk_tip[merge], edit is_seen)

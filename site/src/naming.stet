@@ -75,6 +75,10 @@ pub spec fn surely_names(revert: Message, change: Message) -> Bool {
   }
 }
 
+pub spec fn names(revert: Message, change: Message) -> Bool {
+  any clue: Clue { fits(clue, revert, change) }
+}
+
 // This is none if the message at that position isn't a revert, or names nothing in the log.
 pub fn named_by(messages: [Message], graph: Graph, at: Int) -> Named? {
   spec sure_clue = if messages.get(at)?.paired_lines.is_empty() == true {
@@ -90,9 +94,9 @@ pub fn named_by(messages: [Message], graph: Graph, at: Int) -> Named? {
     }
   }
 
-  claim if result is some(named) and named.clue == :paired {
+  claim if result is some(named) {
     every position in named.positions {
-      0 <= position < messages.size and messages[at].paired_lines.has(messages[position].line)
+      0 <= position < messages.size and fits(named.clue, messages[at], messages[position])
     }
   }
 
