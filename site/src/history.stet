@@ -109,6 +109,8 @@ pub fn settle(reverts: [List<Int>]) -> List<Int?> {
   for revert in reverse 0..reverts.size {
     // The rule holds of the reverts that have been passed.
     invariant has_standing_reverts(reverts, reverted_by, revert)
+
+    // Each of them that stands has canceled all that it names.
     invariant obeys_reverts(reverts, reverted_by, revert)
 
     if reverted_by[revert] is not none { continue }
@@ -215,7 +217,6 @@ pub fn History.new(pasted: [Message]) -> History {
 
   history = History { ..settled, emptied }.with_breaking_titles()
 
-  prove every at in 0..pasted.size { history.messages[at].line == ordered[at].line }
   prove history.messages.map(it => it.line) == ordered.map(it => it.line)
   proof permutation_map(ordered, pasted, it => it.line)
 

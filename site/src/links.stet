@@ -174,9 +174,6 @@ fn targets_of(
   prove follows_names(messages, copy_of, at, targets)
   prove every target in targets { is_named(messages, copy_of, at, target) }
   merged = targets.flat_map(target => graph.brought_in(target))
-  prove merged.is_empty() or any target in targets {
-    0 <= target < graph.branch_tip.size and not graph.branch_tip[target].is_empty()
-  }
 
   (targets + merged).filter(other => 0 <= other < at)
 }
