@@ -104,3 +104,18 @@ test "--oneline can have --parents" {
   expect (record.hash, record.parents, record.subject)
     == ("3333333", ["1111111", "2222222"], "Merge it")
 }
+
+test "a line that only looks like part of git's output is a message" {
+  line = each("Changes made to the settings page", "SHOP-12 | 404 page is blank")
+  expect subjects("Add tags\n{line}") == ["Add tags", line]
+}
+
+test "a shortlog has no footers" {
+  expect subjects("Ada (2):\n      feat: add tags\n      BREAKING CHANGE: drop Node 18")
+    == ["feat: add tags", "BREAKING CHANGE: drop Node 18"]
+}
+
+test "a number that opens two different lines isn't one commit's hash" {
+  [first, second] = read("8301234: fix: crash\n8301234: feat!: drop v1") else panic("expected two")
+  expect not hashes.are_same(first.hash, second.hash) and second.subject == "feat!: drop v1"
+}
