@@ -52,3 +52,44 @@ test "a commit that was pasted twice is read from its fuller copy" {
 }
 
 test "any body can be read" (body: Text) { expect only("Add tags\n\n{body}").title() == "Add tags" }
+
+// A person may open a subject much as git opens a line of its own.
+table Opening | text: Str {
+  verb        | "Fix"
+  prefix      | "feat(ui): add"
+  merge_side  | "Changes made to"
+  stat        | "SHOP-12 | 404"
+  binary_stat | "Icons | Bin"
+  stat_total  | "3 files changed, and"
+  header      | "Author: show"
+  commit      | "commit the"
+  ticket      | "8301234: drop"
+  footer      | "BREAKING CHANGE: drop"
+}
+
+type Layout = plain | bullets | one_line | one_line_with_stat | shortlog
+
+const stat = " a.ts | 2 +-\n b.png | Bin 0 -> 9 bytes\n c.ts | 0\n 3 files changed, 1 insertion(+)"
+
+test "each subject in a list is one message, in its own words" (
+  openings: List<Opening>,
+  layout: Layout,
+) {
+  var log = if layout == :shortlog { "Ada ({openings.size}):\n" } else { "" }
+  var subjects = List<Text>()
+  for at, opening in openings {
+    // With nothing to set a subject off, this one can't be told from a real footer.
+    if layout == :plain and opening == :footer { continue }
+    (subject, hash) = ("{opening.text} part {at}", "a{1_000_000 + at}")
+    subjects.push(subject.trim_prefix("8301234: "))
+    log.add(match layout {
+      :plain => "{subject}\n"
+      :bullets => "- {subject}\n"
+      :one_line => "{hash} {subject}\n"
+      :one_line_with_stat => "{hash} {subject}\n{stat}\n"
+      :shortlog => "      {subject}\n"
+    })
+  }
+
+  expect read(log).map(message => message.text) == subjects
+}
