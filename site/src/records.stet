@@ -27,18 +27,16 @@ type Reader {
   author: Text = "",
   follows_blank: Bool = false,
   has_branch_names: Bool = false,
+  // The first subject that each hash of digits alone has had in a list.
+  numbered: Map<Text, Text> = Map(),
 }
 
 const graph_marks = ascii_set("*|/\\_ \t")
 const rule_marks = ascii_set("-=")
 const bullets: List<Text> = ["- ", "+ ", "• ", "– "]
 
-const footers: List<Text> = [
-  "this reverts commit",
-  "changes made to ",
-  "co-authored-by:",
-  "signed-off-by:",
-]
+const stat_bars = ascii_set("+-")
+const footers: List<Text> = ["this reverts commit", "co-authored-by:", "signed-off-by:"]
 
 // The line "commit HASH", which may go on to the commit's parents and the names of its branches.
 fn commit_header(line: Str, number: Int) -> Record? {
@@ -52,8 +50,10 @@ fn commit_header(line: Str, number: Int) -> Record? {
 // A line of --stat, such as " src/tags.ts | 4 ++--" or " 1 file changed, 2 insertions(+)".
 fn is_stat(line: Str) -> Bool {
   match line.words().list() {
-    [_, "|", size, ..] => size == "Bin" or size.to_int() is not none
-    [_, "file" | "files", "changed,", ..] => true
+    [_, "|", "0" | "Bin"] | [_, "|", "Bin", _, "->", _, "bytes"] => true
+    [_, "|", size, bars] => size.to_int() is not none and bars.trim_chars(stat_bars).is_empty()
+    [_, "file" | "files", "changed,", count, what, ..] =>
+      count.to_int() is not none and (what.contains("(+)") or what.contains("(-)"))
     else => false
   }
 }
@@ -120,14 +120,20 @@ fn shortlog_author(line: Str) -> Str? {
   if (try count).to_int() is none { none } else { name }
 }
 
+// A ticket's number or a date looks like a hash, until it opens a line with another subject.
+fn Reader.is_hash_of(edit self, id: Str, subject: Str) -> Bool {
+  not id.bytes.all(c => c.is_digit()) or @numbered.get_or_insert(id, subject) == subject
+}
+
 fn Reader.add_list_item(edit self, text: Str, number: Int) {
   (ids, rest) = split_hashes(text)
   if rest.starts_with("(HEAD") { @has_branch_names = true }
   (subject, credit) =
     split_credit(if ids.is_empty() { rest } else { without_branch_names(rest, @has_branch_names) })
+  hash = if ids.first() is some(id) and @is_hash_of(id, subject) { id } else { "" }
   @records.push(Record {
     line: number,
-    hash: ids.first() else "",
+    hash,
     parents: ids[min(1, ids.size)..],
     author: credit else @author,
     subject,
@@ -139,6 +145,13 @@ fn Reader.add_list_item(edit self, text: Str, number: Int) {
 fn Reader.is_footer(self, line: Str) -> Bool {
   above = @records.last() else return false
   text = line.trim()
+
+  // A shortlog has only subjects.
+  if not @author.is_empty() and line.starts_with(" ") { return false }
+  if text.starts_with("changes made to ") {
+    return above.body.last()?.ends_with("reversing") == true
+  }
+
   if text.starts_with("BREAKING CHANGE:") or text.starts_with("BREAKING-CHANGE:") {
     return @follows_blank or line.starts_with(" ") or above.subject.contains(": ")
   }
