@@ -20,3 +20,12 @@ test "each person is thanked once, with co-authors and without robots" {
 }
 
 expect sentence(contributors(History(messages.read("Add tags")))) == ""
+
+test "two people whose commits read the same are both thanked" {
+  log = each(
+    "Ada (1):\n      Fix typo\n\nBo (1):\n      Fix typo",
+    "Fix typo (@Ada)\nFix typo (@Bo)",
+  )
+  expect sentence(contributors(History(messages.read(log)))).replace("@", "")
+    == "Thanks to Ada and Bo."
+}
