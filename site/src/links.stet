@@ -25,14 +25,16 @@ fn have_same_marks(a: Message, b: Message) -> Bool {
   a.is_breaking == b.is_breaking and a.title_mark == b.title_mark
 }
 
-// Two copies have one hash. If they have none, they read the same, and so do their footers.
+// Two copies have one hash. If they have none, they read the same, and so do their footers, and
+// the later one credits nobody new.
 pub spec fn are_copies(a: Message, b: Message) -> Bool {
   hashes.are_same(a.hash, b.hash)
     or (a.hash == ""
       and b.hash == ""
       and a.text == b.text
       and a.advice == b.advice
-      and a.reverted_hashes == b.reverted_hashes)
+      and a.reverted_hashes == b.reverted_hashes
+      and every person in b.people { a.people.has(person) })
 }
 
 fn is_same_commit(a: Message, b: Message) -> Bool {
