@@ -39,7 +39,10 @@ pub spec fn are_copies(a: Message, b: Message) -> Bool {
 
 fn is_same_commit(a: Message, b: Message) -> Bool {
   if not a.hash.is_empty() or not b.hash.is_empty() { return hashes.are_same(a.hash, b.hash) }
-  a.text == b.text and a.advice == b.advice and a.reverted_hashes == b.reverted_hashes
+  a.text == b.text
+    and a.advice == b.advice
+    and a.reverted_hashes == b.reverted_hashes
+    and b.people.all(person => a.people.has(person))
 }
 
 // For each message, an earlier one that is the same commit.
