@@ -1,4 +1,4 @@
-import ./helpers { groups_of, with_edit }
+import ./helpers { commit, groups_of, with_edit }
 
 fn notes(lines: [Str], choices: Choices = Choices {}) -> List<Text> {
   distill(groups_of(lines), choices).entries
@@ -58,4 +58,20 @@ test "her wording stays when its entry gets a new lead, and waits while it's rev
 test "a muted word takes a line out of an entry, unless it's breaking" {
   lines: List<Str> = ["feat: tags (#1)", "feat: beta icons (#1)", "fix!: beta format (#1)"]
   expect notes(lines, Choices { muted: "beta" }) == ["breaking: Tags / Beta format"]
+}
+
+test "a breaking mark is seen behind a tag or an odd scope" {
+  line = each(
+    "chore(deps:dev)!: drop Node 18",
+    "[skip ci] chore!: drop Node 18",
+    "BREAKING-CHANGE: drop Node 18",
+  )
+  expect distill(groups_of([line]), Choices { muted: "node" }).under(:breaking).size == 1
+}
+
+test "so is a footer that's written in Markdown" {
+  footer = each("**BREAKING CHANGE:** Use v2.", "### BREAKING CHANGE: Use v2.", "- feat!: Use v2.")
+  entries =
+    distill(groups_of([commit("1111111", "chore: tidy\n\n{footer}")]), Choices {}).under(:breaking)
+  expect entries.map(entry => entry.lines[0].advice) == ["Use v2."]
 }
