@@ -93,3 +93,49 @@ test "each subject in a list is one message, in its own words" (
 
   expect read(log).map(message => message.text) == subjects
 }
+
+table Lead | text: Str {
+  bare     | ""
+  emoji    | "✨ "
+  ticket   | "SHOP-1 "
+  tag      | "[api] "
+  long_tag | "[skip ci] "
+  branch   | "(develop) "
+  area     | "api: "
+}
+
+table Scope | text: Str {
+  absent    | ""
+  word      | "(api)"
+  list      | "(api, web)"
+  nested    | "(ui:table)"
+  path      | "(@acme/site)"
+}
+
+table Markup | before: Str | after: Str {
+  plain      | ""          | ":"
+  star       | "* "        | ":"
+  dash       | "- "        | ":"
+  title      | "### "      | ":"
+  bold       | "**"        | ":**"
+  bold_name  | "**"        | "**:"
+}
+
+test "a subject is breaking just if it has a mark, whatever is around that" (
+  lead: Lead,
+  scope: Scope,
+  is_marked: Bool,
+) {
+  prefix = "{each("feat", "chore")}{scope.text}{if is_marked { "!" } else { "" }}:"
+  expect only("{lead.text}{prefix} explain fix!: and more").is_breaking == is_marked
+  expect only("Tidy\n\n{each("*", "-")} {prefix} drop v1").is_breaking == is_marked
+  if lead == :bare { expect only("{prefix} drop v1").title() == "Drop v1" }
+}
+
+test "a footer gives its advice in any markup, unless it says that there's none" (markup: Markup) {
+  name = each("BREAKING CHANGE", "BREAKING-CHANGE", "Breaking changes")
+  footer = "{markup.before}{name}{markup.after}"
+  message = only("chore: tidy\n\n{footer} Use `v2`.")
+  expect message.is_breaking and message.advice == "Use `v2`."
+  expect not only("chore: tidy\n\n{footer} None").is_breaking
+}
