@@ -5,6 +5,8 @@ import ./kinds { Kind }
 import ./records { Record }
 import ./subject { Subject }
 
+const markup = ascii_set("#*- ")
+
 pub data Person { name: Text, email: Text = "" }
 
 // The breaking mark in a pull request's title. It's `quoted` if the title puts back a change that
@@ -99,15 +101,17 @@ fn read_person(text: Str) -> Person? {
 }
 
 fn footer_value(line: Str, names: [Str]) -> Str? {
-  (name, value) = line.trim_prefix("* ").cut(':')
-  if names.any(wanted => name.equals_no_case_ascii(wanted)) { (try value).trim() } else { none }
+  (name, some(value)) = line.cut(':') else return none
+  is_wanted = names.any(wanted => name.trim_chars(markup).equals_no_case_ascii(wanted))
+  if is_wanted { value.trim_prefix("**").trim() } else { none }
 }
 
 // A squashed commit lists its parts' subjects, so "* feat!: …" counts as a footer too.
 fn breaking_footer(line: Str) -> Str? {
-  if line.trim_chars(ascii_set("#* ")) is "BREAKING CHANGE" | "BREAKING CHANGES" { return "" }
-  if line.strip_prefix("* ") is some(part) and part.cut_text("!: ") is (prefix, some(rest)) {
-    if not prefix.has(' ') { return rest }
+  if line.trim_chars(markup) is "BREAKING CHANGE" | "BREAKING CHANGES" { return "" }
+  if line.first_bytes(2) is "* " | "- " and line.cut_text("!: ") is (_, some(rest)) {
+    part = line[2..]
+    if subject.has_bang(part) and not subject.has_no_mark_outside_quotes(part) { return rest }
   }
 
   footer_value(line, ["breaking change", "breaking-change", "breaking changes", "breaking"])

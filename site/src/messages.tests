@@ -19,6 +19,7 @@ expect only("chore: tidy\n\nBREAKING-CHANGE:").is_breaking
 expect only("chore: tidy\n\n## BREAKING CHANGES\n\nRename it.").advice == "Rename it."
 expect only("Tidy (#4)\n\n* ci: cache\n\n* fix(api)!: drop v1\n\n* docs: guide").advice == "drop v1"
 expect not only("chore: tidy\n\nBreaking changes: none").is_breaking
+expect not only("Tidy (#4)\n\n* revert: feat!: drop v1").is_breaking
 
 test "a revert names just the commits that it reverts" {
   expect only(

@@ -29,6 +29,7 @@ pub fn Subject.takes_away(self) -> Bool { @depth % 2 == 1 }
 data Prefixed { word: Text = "", scope: Text = "", has_bang: Bool = false, rest: Text }
 
 const punctuation = ascii_set(".,;:!?\"'`()[]")
+const lead_ends: List<Text> = ["] ", ") ", ": "]
 const quotes: List<(Text, Text)> = [("\"", "\""), ("“", "”"), ("'", "'")]
 
 fn without_emoji(text: Str) -> Str {
@@ -36,6 +37,15 @@ fn without_emoji(text: Str) -> Str {
   is_shortcode = first.size > 2 and first.starts_with(":") and first.ends_with(":")
   is_symbol = first.char_list().all(c => Int(c) > 127 and not unicode.is_letter(c))
   if is_shortcode or is_symbol { rest.trim() } else { text }
+}
+
+// Cuts at the first colon, unless that's inside a scope, as in "fix(ui:table): keep the order".
+fn cut_prefix(text: Str) -> (Str, Str?) {
+  (head, rest) = text.cut(':')
+  if not head.has('(') or head.has(')') { return (head, rest) }
+  close = text.find(')') else return (head, rest)
+  (")" | ")!", some(after)) = text[close..].cut(':') else return (head, rest)
+  (text[..text.size - after.size - 1], after)
 }
 
 fn split_prefix(line: Str) -> Prefixed {
@@ -46,7 +56,7 @@ fn split_prefix(line: Str) -> Prefixed {
     return Prefixed { word: tag, rest: after.trim_prefix(":").trim() }
   }
 
-  (head, some(rest)) = text.cut(':') else return plain
+  (head, some(rest)) = cut_prefix(text) else return plain
   (word, scope) = head.trim_suffix("!").cut('(')
   is_known = kinds.declared_by(word.lower_ascii()) is not none
   if word.is_empty() or word.has(' ') or rest.is_blank() { return plain }
@@ -100,13 +110,21 @@ fn unwrap_revert(line: Str) -> (Text, Int)? {
   (Text(named.trim_prefix("the ")), 1)
 }
 
+// The prefix has a "!". It may come after a tag or an area, as in "[skip ci] chore!: drop v1".
+pub fn has_bang(line: Str) -> Bool {
+  split_prefix(line).has_bang or lead_ends.any(end => {
+    prefixed = split_prefix(line.cut_text(end).1 else "")
+    prefixed.has_bang and kinds.declared_by(prefixed.word.lower_ascii()) is not none
+  })
+}
+
 fn says_breaking(line: Str) -> Bool {
   lower = line.lower_ascii()
   line.words().list().any(word => word.trim_chars(punctuation) is "BREAKING" | "💥")
     or line.starts_with(":boom:")
     or ["[breaking", "(breaking"].any(mark => lower.contains(mark))
-    or after_phrase(line, ["breaking:", "breaking change:"]) is not none
-    or split_prefix(line).has_bang
+    or after_phrase(line, ["breaking:", "breaking change:", "breaking-change:"]) is not none
+    or has_bang(line)
 }
 
 // The last word is never an article, as in "Add plan A".
@@ -167,7 +185,7 @@ pub fn has_no_mark_outside_quotes(line: Str) -> Bool {
 
   // With no quotes, only a prefix is sure to be the other change's, as in "revert: feat!: drop v1".
   (named, _) = unwrap_revert(line) else return false
-  split_prefix(named).has_bang and not says_breaking(line.replace(named, "…"))
+  has_bang(named) and not says_breaking(line.replace(named, "…"))
 }
 
 pub fn read(line: Str) -> Subject {
