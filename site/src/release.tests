@@ -38,6 +38,10 @@ test "the revert of an earlier release's merge is a removal, and not a routine m
   expect notes(["Merge branch 'themes'", `Revert "Merge branch 'themes'"`]).is_empty()
 }
 
+test "a security fix isn't routine for being in a dependency" {
+  expect notes(["security(deps): update openssl"]) == ["security: deps: Update openssl"]
+}
+
 test "no filter hides a breaking change, and it can't be moved" {
   line = "chore!: drop Node 18"
   choices =
