@@ -101,6 +101,9 @@ fn guess(words: [Text]) -> Kind {
 
 // `words` are the title's, in lower case and without articles.
 pub fn classify(declared: Kind?, scope: Str, words: [Text]) -> Kind {
+  // What its author calls a feature or a security fix is news, whatever its scope and words are.
+  claim if declared is some(:feature | :security) { result.is_news() }
+
   kind = declared else guess(words)
   if (kind is :fix | :dependencies | :other or scope == "deps")
       and words.any(word => is_about_security(word)) {
