@@ -111,6 +111,6 @@ pub fn classify(declared: Kind?, scope: Str, words: [Text]) -> Kind {
   }
 
   // "fix(ci):" mends the project's own machinery, and nothing that users have.
-  if kind != :feature and declared_by(scope) is some(area) and area.is_chore() { return area }
-  kind
+  if kind is :feature | :security { return kind }
+  if declared_by(scope) is some(area) and area.is_chore() { area } else { kind }
 }
