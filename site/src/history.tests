@@ -83,6 +83,11 @@ test "reverting a merge reverts its whole branch, and nothing else" {
   expect not Graph(all).may_have_brought_more(all, 1)
 }
 
+test "reverting a merge of several branches reverts them all" {
+  log = "4444444 3333333 Revert 3333333\n3333333 0000000 1111111 2222222 Merge branches 'a' and 'b'"
+  expect survivors("{log}\n2222222 0000000 Add themes\n1111111 0000000 Add tags").is_empty()
+}
+
 // Each commit is given oldest first, as its hash and its parents', and its message or title.
 fn log_of(commits: [(Str, Str)]) -> Text {
   commits.reversed()
