@@ -71,7 +71,7 @@ fn kind_of_verb(verb: Str) -> Kind {
 // Looking any further would hide a change such as "Add export to Google Docs".
 fn chore_opened_by(words: [Text]) -> Kind? {
   match words {
-    ["merge", "branch" | "pull" | "remote-tracking" | "tag", ..] => :merges
+    ["merge", "branch" | "branches" | "pull" | "remote-tracking" | "tag", ..] => :merges
     ["readme" | "readme.md" | "changelog" | "changelog.md" | "docs" | "documentation", ..] => :docs
     ["tests" | "flaky", ..] | ["test"] | ["test", "for", ..] | ["unit", "test" | "tests", ..] =>
       :tests

@@ -11,7 +11,7 @@ pub type Graph {
   branch_parents: List<List<Int>>,
   // Without --parents, git gives just the parents of merges.
   pub readonly lists_parents: Bool,
-  // A merge's first parent and its second. These are empty for any other message.
+  // A merge's first parent, and its others. These are empty for any other message.
   pub readonly trunk_tip: List<List<Int>>,
   pub readonly branch_tip: List<List<Int>>,
 }
@@ -47,8 +47,8 @@ pub fn Graph.new(messages: [Message]) -> Graph {
     branch_parents,
     lists_parents,
     parents: all_parents,
-    trunk_tip: found.map(parents => if parents is [trunk, _] { trunk } else { [] }),
-    branch_tip: found.map(parents => if parents is [_, branch] { branch } else { [] }),
+    trunk_tip: found.map(parents => if parents is [trunk, _, ..] { trunk } else { [] }),
+    branch_tip: found.map(parents => parents[min(1, parents.size)..].flat_map(tip => tip)),
   }
 }
 
