@@ -28,6 +28,17 @@ test "two changes with one subject take a revert each" {
   expect survivors("4444444 Revert \"Tune it\"\n3333333 Revert \"Tune it\"\n{changes}").is_empty()
 }
 
+test "a revert takes the change that it quotes, and not a later one that's much the same" {
+  for (quoted, later) in [
+    ("Add tags", "docs: add tags"),
+    ("feat: add tags", "feat!: add tags"),
+    ("Add tags (#1)", "Add tags"),
+  ] {
+    expect survivors("3333333 Revert \"{quoted}\"\n2222222 {later}\n1111111 {quoted}")
+      == ["2222222 Add tags"]
+  }
+}
+
 test "a subject names a change that has come back, and not an earlier reapply" {
   lines: List<Str> = [
     "1111111 Tags", `2222222 Revert "Tags"`, `3333333 Reapply "Tags"`, "4444444 Revert 1111111",
