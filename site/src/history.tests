@@ -237,3 +237,36 @@ test "a feature survives just if it's on at the end" (
 
   expect not found.any(title => title.contains("Reverted"))
 }
+
+type Variant = Int where 0 <= it < 15
+
+// The subjects have the same words, and differ in prefix, mark or issue.
+fn variant_subject(variant: Variant) -> Text {
+  prefixes: List<Str> = ["", "feat: ", "feat!: ", "feat(ui): ", "docs: "]
+  "{prefixes[variant % 5]}add tags{if variant < 5 { "" } else { " (#{variant / 5})" }}"
+}
+
+// A variant is made the first time that it's drawn, and reverted the second.
+test "of subjects that are much the same, just those that are quoted are reverted" (
+  steps: List<Variant>,
+  has_hashes: Bool,
+  is_newest_first: Bool,
+) {
+  var lines = List<Text>(), shipped = List<Text>()
+  for at, variant in steps {
+    subject = variant_subject(variant)
+    hash = if has_hashes { "{1_000_000 + at} " } else { "" }
+    match steps[..at].count(earlier => earlier == variant) {
+      0 => lines.push("{hash}{subject}")
+      1 => lines.push("{hash}Revert \"{subject}\"")
+      else => {}
+    }
+
+    if steps.count(other => other == variant) == 1 { shipped.push(subject) }
+  }
+
+  if is_newest_first { lines.reverse() }
+  history = History(messages.read(lines.join("\n")))
+  left = List.filled_by(lines.size, at => at).filter(at => history.survives(at))
+  expect left.map(at => history.messages[at].text).sorted() == shipped.sorted()
+}
