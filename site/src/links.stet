@@ -168,10 +168,12 @@ fn targets_of(
   var targets = named.positions.filter(other => other < at).map(other => copy_of[other] else other)
   prove every target in targets { is_named(messages, copy_of, at, target) }
 
-  // Of several changes with one subject, each revert takes the latest that's in effect. A merge
+  // Of the changes in effect that are most like its quote, each revert takes the latest. A merge
   // is later than its own commits, so a title that one of them shares means the whole request.
   if named.means_just_one() {
-    latest = latest_in_effect(earlier, targets) else return []
+    likest_last = targets.sorted_by(other => naming.likeness(messages[at], messages[other]))
+    latest = latest_in_effect(earlier, if named.clue == :subject { likest_last } else { targets })
+      else return []
     own = if named.clue == :subject { namesake(messages, graph, latest, targets) } else { none }
     targets = if own is some(commit) { [latest, commit] } else { [latest] }
   }

@@ -48,6 +48,28 @@ pub fn quotes_title(revert: Message, merge: Message) -> Bool {
     and (revert.subject.label.is_empty() or revert.subject.label == title.label)
 }
 
+// The subject that a revert is taken to quote, which is a request's title or else the commit's own.
+pub fn quoted_subject(revert: Message, change: Message) -> read Subject {
+  if change.request_title is some(title) and quotes_title(revert, change) {
+    title
+  } else {
+    change.subject
+  }
+}
+
+// Of the changes that a quote fits, this is greatest for those with its prefix, mark and issues.
+// GitHub's Revert button quotes a title without its number, and a squash then adds the revert's.
+pub fn likeness(revert: Message, change: Message) -> (Bool, Bool, Bool) {
+  (said, other) = (revert.subject, quoted_subject(revert, change))
+  may_lack_number =
+    quotes_title(revert, change) or (said.issues.is_empty() and revert.text.ends_with(")"))
+  (
+    said.label == other.label,
+    said.is_breaking == other.is_breaking,
+    said.issues == other.issues or may_lack_number,
+  )
+}
+
 fn fits(clue: Clue, revert: Message, change: Message) -> Bool {
   (said, other) = (revert.subject, change.subject)
   is_loose = said.depth == 1 and other.depth == 0 and revert.reverted_hashes.is_empty()

@@ -32,22 +32,24 @@ fn rising_dates(messages: [Message]) -> Int {
 // A revert or a reverted merge, with the messages that it has to come after: any one, or else all.
 data Need { at: Int, after: List<Int>, needs_all: Bool, is_sure: Bool }
 
-fn quoted_depth(revert: Message, change: Message) -> Int {
-  match change.request_title {
-    some(title) if naming.quotes_title(revert, change) => title.depth
-    else => change.subject.depth
-  }
+// A revert and its reversal name each other by subject, but the one in more quotes is later.
+fn best_quoted(messages: [Message], revert: Message, named: [Int]) -> List<Int> {
+  earlier = named.filter(
+    other => naming.quoted_subject(revert, messages[other]).depth < revert.subject.depth
+  )
+  best = earlier.map(other => naming.likeness(revert, messages[other])).max()
+  earlier.filter(other => naming.likeness(revert, messages[other]) == best)
 }
 
 fn need_of(messages: [Message], graph: Graph, at: Int) -> Need? {
   named = try naming.named_by(messages, graph, at)
   revert = messages[at]
   is_by_subject = named.clue == :subject
-
-  // A revert and its reversal name each other by subject, but the one in more quotes is later.
-  earlier = named.positions.filter(
-    other => not is_by_subject or quoted_depth(revert, messages[other]) < revert.subject.depth
-  )
+  earlier = if is_by_subject {
+    best_quoted(messages, revert, named.positions)
+  } else {
+    named.positions
+  }
 
   // If it names both a merge and that merge's last commit, it's the merge that it has to follow.
   tips = Set.of(earlier.flat_map(other => graph.branch_tip[other]))
