@@ -79,3 +79,18 @@ test "a reverted merge is doubted if the log has no parents" {
   expect sentences(tab) == ["Add tags"]
   expect tab.has_text(css(".doubts"), "Paste git log --parents to cancel the rest.")
 }
+
+test "the page asks if a line with no hash may be a second copy or a new try" {
+  (change, revert) = ("feat!: add tags", `Revert "feat!: add tags"`)
+  tab = open_with(
+    each(
+      "{change}\n{revert}\n{change}",
+      "{change}\n2222222 {revert}\n1111111 {change}",
+      "Ada (2):\n      {change}\n      {change}\n\nBo (1):\n      {revert}",
+    )
+  )
+  expect tab.texts(css(".doubted")) == [revert]
+  expect tab.has_text(css(".doubts"), "Replace the log with the output of git log to be sure.")
+  tab.click("It's fine")
+  expect tab.count(css(".doubted")) == 0
+}
