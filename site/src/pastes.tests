@@ -221,3 +221,51 @@ test "so it does if she pastes a full log below a shorter one that has hashes" (
   log = shorter.log(early) + project.log(paste)
   expect_what_ships(project, log, paste, false, repeats: shorter.commits.size)
 }
+
+// A shortlog has each author's commits together, and doesn't show how they were interleaved.
+fn Project.shortlog(self, is_by_bo: [Bool]) -> Text {
+  var by_ada = List<Commit>(), by_bo = List<Commit>()
+  for at, made in @commits {
+    if is_by_bo.get(at) == true { by_bo.push(made) } else { by_ada.push(made) }
+  }
+
+  paste = Paste { format: :shortlog, is_oldest_first: true }
+  Project { commits: by_ada }.log(paste)
+    + Project { commits: by_bo }.log(paste).replace("Ada", "Bo")
+}
+
+fn expect_right_or_asked(project: Project, log: Str) {
+  groups = project.groups(log)
+  if not doubts.find(groups.history, project.choices).is_empty() {
+    expect project.commits.size > project.changes.size
+    return
+  }
+
+  written =
+    notes.write(release.distill(groups, project.choices), "Notes", "", :markdown).lower_ascii()
+  for number, change in project.changes {
+    if not change.is_on {
+      expect not written.contains(name(number))
+    } else if change.mark == :bang {
+      expect section(written, "breaking changes").contains(name(number))
+    }
+  }
+}
+
+test "if she adds any log to any shorter one, the notes are right or the page asks" (
+  steps: Steps,
+  cut: u8,
+  early: Paste,
+  paste: Paste,
+  is_above: Bool,
+) {
+  project = played(steps, early)
+  shorter = Project { commits: project.commits[..Int(cut) % (project.commits.size + 1)] }.log(early)
+  longer = project.log(paste)
+  expect_right_or_asked(project, if is_above { longer + shorter } else { shorter + longer })
+}
+
+test "so they are if a shortlog has several authors" (steps: Steps, is_by_bo: List<Bool>) {
+  project = played(steps, Paste { format: :plain_list, is_oldest_first: false })
+  expect_right_or_asked(project, project.shortlog(is_by_bo))
+}
