@@ -3,9 +3,11 @@ import ./choices { Anchor, Choices, Edit }
 import ./hashes
 import ./history { History }
 import ./messages { Message }
+import ./naming
 
 // `unmatched` names nothing in the log. `partial_merge` reverts a merge whose commits aren't known.
-pub type Problem = unmatched | partial_merge
+// `lookalike` reverts a change with two lines that the log can't tell apart.
+pub type Problem = unmatched | partial_merge | lookalike
 
 pub data Doubt { key at: Int, problem: Problem }
 
@@ -15,18 +17,54 @@ fn says_it_reverts(message: Message) -> Bool {
     or (message.kind() == :other and not message.reverted_hashes.is_empty())
 }
 
-fn problem_with(history: History, at: Int) -> Problem? {
-  if history.copy_of[at] is not none or history.reverted_by[at] is not none { return none }
+// With no hash, a line that reads like another may be a second copy or a new try. This gives the
+// words of such lines, which a change shares with all the reverts that quote it.
+fn doubled_words(messages: [Message]) -> Set<List<Text>> {
+  var found = Set<List<Text>>(), seen = Map<Text, List<Anchor>>()
+  for message in messages {
+    edit earlier = seen.get_or_insert(message.signature, [])
+    if earlier.any(other => (other.hash == "" or message.hash == "") and other.fits(message)) {
+      found.add(message.subject.words)
+    }
+
+    earlier.push(Anchor.of(message))
+  }
+
+  found
+}
+
+// The revert leaves a change that it names, which is only right if that came later. Pastes that
+// overlap may run either way, so they don't show that unless they give dates or parents.
+fn may_be_too_early(history: History, at: Int) -> Bool {
+  if history.graph.lists_parents or history.copy_of.all(first => first is none) { return false }
+  named = naming.named_by(history.messages, history.graph, at) else return false
+  named.positions.any(
+    change => history.survives(change)
+      and not history.reverts[at].has(change)
+      and not history.messages[change].is_later_than(history.messages[at])
+  )
+}
+
+fn problem_with(history: History, doubled: Set<List<Text>>, at: Int) -> Problem? {
+  if history.copy_of[at] is not none { return none }
+  if not history.reverts[at].is_empty() and may_be_too_early(history, at) { return :lookalike }
+  if history.reverted_by[at] is not none { return none }
   (messages, targets) = (history.messages, history.reverts[at])
-  if targets.is_empty() and says_it_reverts(messages[at]) { return :unmatched }
+  if targets.is_empty() {
+    return if says_it_reverts(messages[at]) { :unmatched } else { none }
+  }
+
   is_partial = targets.any(target => history.graph.may_have_brought_more(messages, target))
-  if is_partial { :partial_merge } else { none }
+  if is_partial { return :partial_merge }
+  is_doubled = targets.any(target => doubled.has(messages[target].subject.words))
+  if is_doubled { :lookalike } else { none }
 }
 
 pub fn find(history: History, choices: Choices) -> List<Doubt> {
+  doubled = doubled_words(history.messages)
   var found = List<Doubt>()
   for at, message in history.messages {
-    problem = problem_with(history, at) else continue
+    problem = problem_with(history, doubled, at) else continue
     if not choices.edit_for(message).is_checked { found.push(Doubt { at, problem }) }
   }
 
@@ -46,7 +84,7 @@ pub fn pair(edit choices: Choices, revert: Message, change: Anchor?) {
 pub fn anchor_for(history: History, change: Int) -> Anchor {
   message = history.messages[change]
   by_subject = Anchor { ..Anchor.of(message), hash: "" }
-  if not message.date.is_empty() { return Anchor.of(message) }
+  if message.date is not none { return Anchor.of(message) }
   for at, other in history.messages {
     if history.reverted_by[at] is not none and by_subject.fits(other) { return by_subject }
   }

@@ -14,6 +14,7 @@ const most_candidates = 50
 table explanation(problem: Problem) -> Str {
   :unmatched     => "This revert names nothing in your log. That's fine if it undoes part of an earlier release."
   :partial_merge => "This reverts a merge, and the log doesn't list all that the merge brought in. Paste git log --parents to cancel the rest."
+  :lookalike     => "Two lines about this change read alike, and the log doesn't show whether one is a new try. Replace the log with the output of git log to be sure."
 }
 
 view Picker(revert: Message, at: Int, on.close) {

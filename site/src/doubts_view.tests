@@ -94,3 +94,10 @@ test "the page asks if a line with no hash may be a second copy or a new try" {
   tab.click("It's fine")
   expect tab.count(css(".doubted")) == 0
 }
+
+test "it asks if pastes that overlap don't show which try came before which revert" {
+  (first, second) =
+    ("1111111 Tags\n2222222 Revert \"Tags\"", "3333333 Tags\n4444444 Revert \"Tags\"")
+  tab = open_with("{first.lines().reversed().join("\n")}\n{first}\n{second}")
+  expect tab.texts(css(".doubted")) == [`Revert "Tags"`, `Revert "Tags"`]
+}

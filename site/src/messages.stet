@@ -1,4 +1,5 @@
 // A change message, with all that its subject and body say about it.
+import ./dates
 import ./hashes
 import ./issues
 import ./kinds { Kind }
@@ -19,7 +20,7 @@ pub data Message {
   // This is empty if the log has no hashes.
   hash: Text,
   parents: List<Text>,
-  date: Text,
+  date: Moment?,
   // The subject line, as it was written.
   text: Text,
   subject: Subject,
@@ -84,6 +85,11 @@ pub fn Message.sentence(self) -> Text {
 
 pub fn Message.cited_issues(self) -> List<Text> {
   @shown().issues + @issues.filter(issue => not @shown().issues.has(issue))
+}
+
+// This is false unless the log dates them both.
+pub fn Message.is_later_than(self, other: Message) -> Bool {
+  @date is some(own) and other.date is some(theirs) and own > theirs
 }
 
 pub fn Message.author(self) -> Text { @people.first()?.name else "" }
@@ -170,7 +176,7 @@ fn from_record(record: Record) -> Message {
     line: record.line,
     hash: record.hash,
     parents: record.parents,
-    date: record.date,
+    date: dates.read(record.date),
     text: record.subject,
     signature: signature_of(subject),
     people: [record.author].filter_map(author => read_person(author)) + co_authors,

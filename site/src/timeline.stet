@@ -4,23 +4,9 @@ import ./merges { Graph }
 import ./messages { Message }
 import ./naming
 
-const months: List<Text> = [
-  "Jan", "Feb", "Mar", "Apr", "May", "Jun", "Jul", "Aug", "Sep", "Oct", "Nov", "Dec",
-]
-
-// Git's usual date or an ISO one, as text that sorts. The zone is too small to turn a log around.
-fn sortable_date(date: Str) -> Text? {
-  match date.words().list() {
-    [_, month, day, time, year, ..] =>
-      "{year}-{(try months.find(month) + 1).zero_pad(2)}-{day.pad_start(2, '0')} {time}"
-    [day, ..] if day.count("-") >= 2 => Text(date)
-    else => none
-  }
-}
-
 // The dates that rise down the page, less those that fall.
 fn rising_dates(messages: [Message]) -> Int {
-  dates = messages.filter_map(message => sortable_date(message.date))
+  dates = messages.filter_map(message => message.date)
   var balance = 0
   for at in 1..dates.size {
     if dates[at] > dates[at - 1] { balance += 1 } else if dates[at] < dates[at - 1] { balance -= 1 }
@@ -48,7 +34,7 @@ fn need_of(messages: [Message], graph: Graph, at: Int) -> Need? {
   earlier = if is_by_subject {
     best_quoted(messages, revert, named.positions)
   } else {
-    named.positions
+    copy named.positions
   }
 
   // If it names both a merge and that merge's last commit, it's the merge that it has to follow.

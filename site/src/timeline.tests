@@ -11,8 +11,6 @@ test "dates tell which way a log runs" {
   (early, late) = (commit("1111111", "First", day: 9), commit("2222222", "Second", day: 10))
   expect ordered(early + late) == ["First", "Second"]
     and ordered(late + early) == ["First", "Second"]
-  expect sortable_date("2027-01-07 10:00:00 +0000") is not none
-    and sortable_date("2 days ago") is none
 }
 
 test "so do reverts" {
