@@ -22,6 +22,19 @@ test "a change that's made again after its revert survives" {
   expect survivors("Add tags\nRevert \"Add tags\"\nAdd tags") == ["Add tags"]
 }
 
+test "so does one that's made after a revert by topic or number" {
+  revert = each("Revert dark mode", "Revert #12")
+  expect survivors(
+    "3333333 feat!: redo dark mode (#12)\n2222222 {revert}\n1111111 Add dark mode (#12)"
+  ) == ["3333333 Redo dark mode"]
+}
+
+test "the revert of an earlier release's change leaves a breaking change that's dated later" {
+  revert = each("Revert dark mode", `Revert "feat: add dark mode"`)
+  log = commit("2222222", "feat!: add dark mode", day: 9) + commit("1111111", revert, day: 8)
+  expect survivors(log).has("2222222 Add dark mode")
+}
+
 test "two changes with one subject take a revert each" {
   changes = "2222222 Tune it\n1111111 Tune it"
   expect survivors("3333333 Revert \"Tune it\"\n{changes}") == ["1111111 Tune it"]
