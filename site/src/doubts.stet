@@ -34,10 +34,13 @@ fn doubled_words(messages: [Message]) -> Set<List<Text>> {
 }
 
 // The revert leaves a change that it names, which is only right if that came later. Pastes that
-// overlap may run either way, so they don't show that unless they give dates or parents.
+// overlap may run either way, so they don't show that unless they give dates or parents. Nor does
+// any log that has no dates, if the revert names a topic or a number.
 fn may_be_too_early(history: History, at: Int) -> Bool {
-  if history.graph.lists_parents or history.copy_of.all(first => first is none) { return false }
   named = naming.named_by(history.messages, history.graph, at) else return false
+  may_run_either_way =
+    not history.graph.lists_parents and history.copy_of.any(first => first is not none)
+  if not may_run_either_way and not named.is_loose() { return false }
   named.positions.any(
     change => history.survives(change)
       and not history.reverts[at].has(change)

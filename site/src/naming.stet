@@ -13,6 +13,9 @@ pub data Named { clue: Clue, positions: List<Int> }
 // With no hash to go by, her pairing fits every change that has the subject which she chose.
 pub fn Named.means_just_one(self) -> Bool { @clue is :subject | :paired }
 
+// A topic or a number fits all the work on it, whenever that was done.
+pub fn Named.is_loose(self) -> Bool { @clue is :topic | :number }
+
 const filler: List<Text> = ["pr", "pull", "request", "changes", "for", "from", "in", "and", "issue"]
 
 fn are_compatible(a: Str, b: Str) -> Bool { a.is_empty() or b.is_empty() or a == b }
@@ -72,11 +75,16 @@ pub fn likeness(revert: Message, change: Message) -> (Bool, Bool, Bool) {
 
 fn fits(clue: Clue, revert: Message, change: Message) -> Bool {
   (said, other) = (revert.subject, change.subject)
-  is_loose = said.depth == 1 and other.depth == 0 and revert.reverted_hashes.is_empty()
+  is_later = change.is_later_than(revert)
+  is_loose =
+    said.depth == 1 and other.depth == 0 and revert.reverted_hashes.is_empty() and not is_later
+
+  // A later try only makes up for a revert if it leaves users as they were.
+  is_new_break = is_later and change.is_marked() and not said.is_breaking
   match clue {
     :paired => revert.paired_lines.has(change.line)
     :hash => revert.reverted_hashes.any(hash => hashes.are_same(hash, change.hash))
-    :subject => reverses(said, other) or quotes_title(revert, change)
+    :subject => not is_new_break and (reverses(said, other) or quotes_title(revert, change))
     :topic => is_loose and is_topic_of(said, other, revert.text.has('"'))
     :number => is_loose
       and said.words.all(word => filler.has(word))

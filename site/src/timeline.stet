@@ -47,7 +47,15 @@ fn need_of(messages: [Message], graph: Graph, at: Int) -> Need? {
 
   // One copy of a commit is enough. To follow them all would put the revert after later work.
   are_copies = after.all(other => hashes.are_same(messages[other].hash, messages[first].hash))
-  Need { at, after, needs_all: not named.means_just_one() and not are_copies, is_sure }
+
+  // Unless the dates say otherwise, some of what a topic or a number fits may be a new try.
+  are_all_meant = if named.is_loose() {
+    after.all(other => revert.is_later_than(messages[other]))
+  } else {
+    not named.means_just_one()
+  }
+
+  Need { at, after, needs_all: are_all_meant and not are_copies, is_sure }
 }
 
 fn needs_of(messages: [Message], graph: Graph) -> List<Need> {
