@@ -51,6 +51,21 @@ test "follow-ups to a reverted feature are stranded, unless they're breaking" {
   ]) == ["B: stranded"]
 }
 
+test "a new try isn't a follow-up for naming the change that was reverted" {
+  log = commit("3333333", "feat: dark mode, take two\n\nFixes the crash that got 1111111 reverted.")
+    + commit("2222222", "Revert 1111111")
+    + commit("1111111", "feat: dark mode")
+  expect grouped(log).stranded.is_empty()
+}
+
+test "a follow-up to a stranded follow-up is stranded too" {
+  log = commit("4444444", "Revert 1111111")
+    + commit("3333333", "fix: dark mode again\n\nFixes: 2222222")
+    + commit("2222222", "fix: a crash in dark mode\n\nFixes: 1111111")
+    + commit("1111111", "feat: dark mode")
+  expect grouped(log).stranded.get(2) == 0
+}
+
 test "they fold in again if the feature comes back" {
   start: List<Str> = ["feat: a (#1)", "fix: b (#1)", `Revert "feat: a (#1)"`]
   expect summary(start + [`Reapply "feat: a (#1)"`]) == ["A: 2"]
