@@ -97,3 +97,44 @@ test "two changes share a group just if a chain of issues joins them" (
     expect lead_of[at] == changes.find_where(((a, _)) => reached.has(a))
   }
 }
+
+type Step = feature | mend(choice: u8, is_feature: Bool) | toggle(choice: u8)
+type Steps = List<Step> where it.size <= 20
+
+// `feature` is the one that its chain of mends leads back to, and `last` the last word on it.
+data Work { at: Int, feature: Int, last: Int, is_on: Bool = true }
+
+test "what mends a feature is stranded just if the feature is reverted afterward, for good" (
+  steps: Steps,
+  is_newest_first: Bool,
+) {
+  var commits = List<Text>(), work = List<Work>()
+  for step in steps {
+    at = commits.size
+    var message = "feat: part {at}"
+    match step {
+      :mend(choice, is_feature) if at > 0 => {
+        Work { at: parent, feature, .. } = work[Int(choice) % work.size]
+        message =
+          "{if is_feature { "feat" } else { "fix" }}: part {at}\n\nFixes: {1_000_000 + parent}"
+        work.push(Work { at, feature, last: at })
+      }
+      :toggle(choice) if at > 0 => {
+        edit feature = work[work[Int(choice) % work.size].feature]
+        message = "Revert {1_000_000 + feature.last}"
+        (feature.last, feature.is_on) = (at, not feature.is_on)
+      }
+      else => work.push(Work { at, feature: work.size, last: at })
+    }
+
+    commits.push(commit("{1_000_000 + at}", message, day: at + 1))
+  }
+
+  if is_newest_first { commits.reverse() }
+  stranded = grouped(commits.join("")).stranded
+  for Work { at, feature, .. } in work {
+    root = work[feature]
+    is_stranded = not root.is_on and root.at < at < root.last
+    expect stranded.get(at) == if is_stranded { some(root.at) } else { none }
+  }
+}
