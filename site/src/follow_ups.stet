@@ -85,23 +85,39 @@ fn changes_by_issue(history: History) -> Map<Text, List<Int>> {
   found
 }
 
-// The change is reverted. The message names it, or comes later with one of its issues and isn't
-// news.
-pub spec fn is_left_behind(history: History, at: Int, change: Int) -> Bool {
+// The change is reverted. The message names it or an earlier follow-up to it, or comes later with
+// one of its issues and isn't news.
+pub spec fn is_left_behind(
+  history: History,
+  stranded: Map<Int, Int>,
+  at: Int,
+  change: Int,
+) -> Bool {
   messages = history.messages
   0 <= at < messages.size
     and 0 <= change < messages.size
     and history.reverted_by[change] is not none
     and (mends(messages[at], messages[change])
+      or (any parent in 0..at {
+        stranded.get(parent) == change and mends(messages[at], messages[parent])
+      })
       or (change < at
         and not messages[at].kind().is_news()
         and any issue in messages[at].issues { messages[change].issues.has(issue) }))
 }
 
-// For each follow-up to reverted work, the change that it followed. To announce "Fix a crash in
-// dark mode" would be to announce dark mode.
-pub fn stranded(history: History) -> Map<Int, Int> {
-  claim every at, change in result { is_left_behind(history, at, change) }
+// What's written once a change is gone can't be mending it. A fix that's dated earlier has only
+// been pasted out of order, but a new try may keep the date of the first.
+fn is_new_work(history: History, at: Int, change: Int) -> Bool {
+  (message, end) = (history.messages[at], last_revert(history, change))
+  at > end
+    and not message.subject.is_fixup
+    and (message.kind().is_news() or not history.messages[end].is_later_than(message))
+}
+
+// The messages that came between a reverted change and its last revert, and share its issue.
+fn stranded_by_issue(history: History) -> Map<Int, Int> {
+  claim every at, change in result { is_left_behind(history, Map(), at, change) }
 
   var found = Map<Int, Int>()
   for _, members in changes_by_issue(history) {
@@ -112,10 +128,32 @@ pub fn stranded(history: History) -> Map<Int, Int> {
     }
   }
 
-  for at in 0..history.messages.size {
+  found
+}
+
+// For each follow-up to reverted work, the change that it followed. To announce "Fix a crash in
+// dark mode" would be to announce dark mode.
+pub fn stranded(history: History) -> Map<Int, Int> {
+  claim every at, change in result { is_left_behind(history, result, at, change) }
+
+  by_issue = stranded_by_issue(history)
+  var found = Map<Int, Int>()
+  for at, message in history.messages {
+    invariant every done, change in found {
+      done < at and is_left_behind(history, found, done, change)
+    }
+
+    if not history.survives(at) or message.is_breaking { continue }
+    if by_issue.get(at) is some(change) { found[at] = change }
     parent = named_parent(history, at) else continue
-    if history.reverted_by[parent] is not none { found[at] = parent }
+    change = if history.reverted_by[parent] is none {
+      found.get(parent) else continue
+    } else {
+      parent
+    }
+
+    if not is_new_work(history, at, change) { found[at] = change }
   }
 
-  found.filter((at, _) => history.survives(at) and not history.messages[at].is_breaking)
+  found
 }

@@ -14,7 +14,7 @@ pub type Groups {
   claim have_chores_last(@history, @lead_of)
   claim are_tied(@history, @lead_of)
   claim every at, change in @stranded {
-    follow_ups.is_left_behind(@history, at, change) and is_alone(@lead_of, at)
+    follow_ups.is_left_behind(@history, @stranded, at, change) and is_alone(@lead_of, at)
   }
 
 // Each lead leads itself, and only survivors share a group.
