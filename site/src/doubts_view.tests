@@ -101,3 +101,17 @@ test "it asks if pastes that overlap don't show which try came before which reve
   tab = open_with("{first.lines().reversed().join("\n")}\n{first}\n{second}")
   expect tab.texts(css(".doubted")) == [`Revert "Tags"`, `Revert "Tags"`]
 }
+
+test "a revert that also undoes an earlier release is announced if it's breaking, or asked about" {
+  (fix, body) = (commit("1111111", "fix: sync stall"), "This reverts commits 1111111 and 9999999.")
+  tab = open_with(
+    commit("2222222", "Revert sync\n\n{body}\n\nBREAKING CHANGE: Export first.") + fix
+  )
+  expect sentences(tab) == ["Reverted: Sync"]
+    and tab.texts(css(".advice")) == ["To upgrade: Export first."]
+  expect tab.texts(css(".bump")) == ["Major for 1 breaking change"]
+
+  tab.type("Change messages", commit("2222222", "Revert sync\n\n{body}") + fix)
+  expect sentences(tab).is_empty()
+  expect tab.has_text(css(".doubts"), "This also reverts a commit that isn't in your log.")
+}
