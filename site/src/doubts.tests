@@ -42,3 +42,33 @@ test "a revert by topic or number takes the work before it, and none after" (
   // With no dates, a log that reads as well backward is taken to be newest first.
   expect left.sorted() == shipped.map(work => work.1) or (is_asked and not is_newest_first)
 }
+
+// A quoted mark is the reverted change's, and not the revert's own.
+table Wording | message: Str                                | is_breaking: Bool {
+  plain       | `Revert "Part 0"`                           | false
+  quoted_mark | `Revert "feat!: part 0"`                    | false
+  bang        | "revert!: part 0"                           | true
+  tag         | `Revert "Part 0" [breaking]`                | true
+  footer      | "Revert part 0\n\nBREAKING CHANGE: Export." | true
+  no_verb     | "Back out the parts"                        | false
+}
+
+type Count = Int where 0 <= it <= 3
+
+test "what a revert takes from an earlier release is never dropped in silence" (
+  wording: Wording,
+  more_in_log: Count,
+  released: Count,
+) {
+  in_log = List.filled_by(more_in_log + 1, at => "{1_000_000 + at}")
+  named = in_log + List.filled_by(released, at => "{9_000_000 + at}")
+  log = commit("2222222", "{wording.message}\n\nThis reverts commits {named.join(", ")}.")
+    + in_log.map(hash => commit(hash, "feat!: part {hash}")).join("")
+
+  history = History(messages.read(log))
+  left = List.filled_by(in_log.size + 1, at => at).filter(at => history.survives(at))
+  is_announced = released > 0 and wording.is_breaking
+  expect left == if is_announced { [in_log.size] } else { [] }
+  expect left.all(at => history.messages[at].is_breaking)
+  expect find(history, Choices {}).size == if released > 0 and not is_announced { 1 } else { 0 }
+}
