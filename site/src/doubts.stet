@@ -7,7 +7,8 @@ import ./naming
 
 // `unmatched` names nothing in the log. `partial_merge` reverts a merge whose commits aren't known.
 // `lookalike` reverts a change with two lines that the log can't tell apart.
-pub type Problem = unmatched | partial_merge | lookalike
+// `beyond_log` reverts a commit that's in the log, and one that isn't.
+pub type Problem = unmatched | partial_merge | lookalike | beyond_log
 
 pub data Doubt { key at: Int, problem: Problem }
 
@@ -59,6 +60,7 @@ fn problem_with(history: History, doubled: Set<List<Text>>, at: Int) -> Problem?
 
   is_partial = targets.any(target => history.graph.may_have_brought_more(messages, target))
   if is_partial { return :partial_merge }
+  if messages[at].reverts_beyond_log and history.is_reversal(at) { return :beyond_log }
   is_doubled = targets.any(target => doubled.has(messages[target].subject.words))
   if is_doubled { :lookalike } else { none }
 }

@@ -15,6 +15,7 @@ table explanation(problem: Problem) -> Str {
   :unmatched     => "This revert names nothing in your log. That's fine if it undoes part of an earlier release."
   :partial_merge => "This reverts a merge, and the log doesn't list all that the merge brought in. Paste git log --parents to cancel the rest."
   :lookalike     => "Two lines about this change read alike, and the log doesn't show whether one is a new try. Replace the log with the output of git log to be sure."
+  :beyond_log    => "This also reverts a commit that isn't in your log. If users have that change, add a line to the log to say that it's gone."
 }
 
 view Picker(revert: Message, at: Int, on.close) {

@@ -41,7 +41,9 @@ pub type History {
     0 <= at < @messages.size and not @reverts[at].is_empty() and not is_news_anyway(@messages[at])
   }
   claim every at, message in @messages {
-    if message.subject.takes_away() and not @reverts[at].is_empty() { @reversals.has(at) }
+    if message.subject.takes_away() and not @reverts[at].is_empty() {
+      @reversals.has(at) or message.breaks_earlier_release()
+    }
   }
   claim every at, message in @messages {
     @branches.has(at) == (message.request_title is not none and message.is_marked())
@@ -57,7 +59,8 @@ pub type History {
 
 // A feature or a breaking change may revert something on its way, and isn't a plain revert for it.
 pub spec fn is_news_anyway(message: Message) -> Bool {
-  message.subject.depth == 0 and (message.is_marked() or message.kind() == :feature)
+  message.breaks_earlier_release()
+    or (message.subject.depth == 0 and (message.is_marked() or message.kind() == :feature))
 }
 
 // Some of these commits are reverted, and the rest are merges or plain reverts of those.
@@ -129,6 +132,7 @@ pub fn settle(reverts: [List<Int>]) -> List<Int?> {
 // is a message that brings a change back and is the first to say that it's breaking.
 fn is_own_work(messages: [Message], reverts: [List<Int>], reverted_by: [Int?], at: Int) -> Bool {
   message = messages[at]
+  if message.breaks_earlier_release() { return true }
   if message.subject.depth == 0 { return message.is_marked() or message.kind() == :feature }
   restored = reverts[at].flat_map(revert => reverts[revert])
   message.is_marked()
@@ -268,7 +272,10 @@ pub fn History.survives(self, at: Int) -> Bool {
 
   // Nor may it let through a reverted change, or a revert that quotes one along with its mark.
   claim if result {
-    stands and (@reverts[at].is_empty() or not @messages[at].subject.takes_away())
+    stands
+      and (@reverts[at].is_empty()
+        or not @messages[at].subject.takes_away()
+        or @messages[at].breaks_earlier_release())
   }
 
   @copy_of[at] is none

@@ -31,11 +31,15 @@ pub data Message {
   issues: List<Text>,
   // A mark in a request's title only sets this once the History has found that the title is needed.
   is_breaking: Bool,
+  // It's breaking by a footer, or by a mark that isn't in a subject which it quotes.
+  has_own_mark: Bool,
   // What its BREAKING CHANGE footers tell users.
   advice: Text,
   // The commits that it says it reverts, and those that it says it mends.
   reverted_hashes: List<Text>,
   mended_hashes: List<Text>,
+  // Some of the commits that it reverts are in the log, and others aren't.
+  reverts_beyond_log: Bool = false,
   // For the merge of a pull request whose commits are in the log, the request's title.
   request_title: Subject? = none,
   title_mark: TitleMark = :unmarked,
@@ -67,6 +71,9 @@ pub fn Message.is_routine(self) -> Bool {
 pub fn Message.is_merge(self) -> Bool { @parents.size > 1 and @kind() == :merges }
 
 pub fn Message.is_marked(self) -> Bool { @is_breaking or @title_mark != :unmarked }
+
+// It reverts some of an earlier release along with some of this one, and says that that's breaking.
+pub fn Message.breaks_earlier_release(self) -> Bool { @reverts_beyond_log and @has_own_mark }
 
 // The subject that readers are given. A breaking merge reads as its request's title.
 pub fn Message.shown(self) -> read Subject {
@@ -182,6 +189,7 @@ fn from_record(record: Record) -> Message {
     people: [record.author].filter_map(author => read_person(author)) + co_authors,
     issues: issues.find((subject.issues + body_issues).join(" ")),
     is_breaking: subject.is_breaking or not notes.is_empty(),
+    has_own_mark: mark_of(subject, record.subject) == :own or not notes.is_empty(),
     advice: notes.join(" "),
     reverted_hashes: reverted_hashes(record.body) + named_hashes,
     mended_hashes: mended_hashes(record.body),
@@ -250,6 +258,12 @@ fn with_fullest_copies(all: [Record]) -> List<Record> {
   })
 }
 
+// If the log has none of a revert's hashes, a rebase may have changed them all.
+fn is_partly_in(all: [Record], reverted: [Text]) -> Bool {
+  missing = reverted.filter(hash => not all.any(record => hashes.are_same(record.hash, hash)))
+  missing.size < reverted.size and missing.any(hash => hashes.looks_like_one(hash))
+}
+
 // The messages of a pasted log, in the order that they were pasted.
 pub fn read(log: Str) -> List<Message> {
   spec found = records.read(log)
@@ -269,5 +283,8 @@ pub fn read(log: Str) -> List<Message> {
   }
 
   all = with_fullest_copies(records.read(log))
-  all.map(record => read_message(record, all))
+  all.map(record => read_message(record, all)).map(message => Message {
+    ..message,
+    reverts_beyond_log: is_partly_in(all, message.reverted_hashes),
+  })
 }
