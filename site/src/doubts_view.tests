@@ -115,3 +115,18 @@ test "a revert that also undoes an earlier release is announced if it's breaking
   expect sentences(tab).is_empty()
   expect tab.has_text(css(".doubts"), "This also reverts a commit that isn't in your log.")
 }
+
+test "her answer about one revert isn't taken for another with its subject" {
+  older = "2222222 Revert last commit\n1111111 Add tags"
+  tab = open_with(older)
+  tab.click("Choose what it reverts")
+  tab.type("Search the changes", "tags")
+  tab.press("enter")
+  tab.type("Change messages", "4444444 Revert last commit\n3333333 Add themes\n{older}")
+  expect tab.texts(css(".doubted")) == ["Revert last commit"]
+
+  tab.click("Choose what it reverts")
+  tab.type("Search the changes", "themes")
+  tab.press("enter")
+  expect sentences(tab).is_empty()
+}

@@ -1,5 +1,6 @@
 import test_tabs { css, open_tab }
 
+import ./helpers { commit }
 import ./page_helpers { open_with, rewrite }
 
 with test_tabs
@@ -79,4 +80,21 @@ test "a new release erases her wording only if she agrees" {
   expect tab.value("Change messages") == ""
   tab.type("Change messages", "feat: tags")
   expect tab.texts(css(".sentence")) == ["Tags"]
+}
+
+test "her words for one commit outlast those for another with its subject" {
+  first = commit("1111111", "chore!: update\n\nBREAKING CHANGE: Node 20.")
+  tab = open_with(first)
+  rewrite(tab, "Update", "Drop Node 18")
+  tab.click(css(".advice"))
+  tab.type("How to upgrade", "Install Node 20.")
+  tab.press("enter")
+
+  tab.type(
+    "Change messages",
+    commit("2222222", "chore!: update\n\nBREAKING CHANGE: Postgres 16.") + first,
+  )
+  expect tab.texts(css(".advice")) == ["To upgrade: Install Node 20.", "To upgrade: Postgres 16."]
+  rewrite(tab, "Breaking: Drop Node 18", "Drop Postgres 12")
+  expect tab.texts(css(".sentence")) == ["Drop Node 18", "Breaking: Drop Postgres 12"]
 }
