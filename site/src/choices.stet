@@ -30,6 +30,10 @@ pub fn Anchor.fits(self, message: Message) -> Bool {
   @issues.all(issue => message.issues.has(issue)) or message.issues.all(issue => @issues.has(issue))
 }
 
+fn are_two_commits(hash: Str, other: Str) -> Bool {
+  not hash.is_empty() and not other.is_empty() and not hashes.are_same(hash, other)
+}
+
 pub type Visibility = automatic | shown | hidden
 
 // An empty wording or advice leaves the message's own.
@@ -77,6 +81,17 @@ pub fn Choices.set_edit(edit self, message: Message, change: Edit) {
       @edit_for(other) == change
     } else {
       @edit_for(other) == old @edit_for(other)
+    }
+  }
+
+  // It never overwrites her work on another commit, or answers a question about one.
+  claim every other: Message {
+    if are_two_commits(message.hash, other.hash) {
+      (before, after) = (old @edit_for(other), @edit_for(other))
+      (after.reverts, after.is_checked) == (before.reverts, before.is_checked)
+        and (if (old @edits).any(saved => hashes.are_same(saved.anchor.hash, other.hash)) {
+          after == before
+        })
     }
   }
 
