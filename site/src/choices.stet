@@ -9,10 +9,15 @@ import ./messages { Message }
 import ./records { Record }
 
 // What a message is recognized by in a later paste.
-pub data Anchor { hash: Text, signature: Text, issues: List<Text> }
+pub data Anchor { hash: Text, signature: Text, issues: List<Text>, advice: Text = "" }
 
 pub fn Anchor.of(message: Message) -> Anchor {
-  Anchor { hash: message.hash, signature: message.signature, issues: message.issues }
+  Anchor {
+    hash: message.hash,
+    signature: message.signature,
+    issues: message.issues,
+    advice: message.advice,
+  }
 }
 
 // A hash outlasts a change of format, and the wording outlasts a rebase. A plain list has neither
@@ -32,6 +37,11 @@ pub fn Anchor.fits(self, message: Message) -> Bool {
 
 fn are_two_commits(hash: Str, other: Str) -> Bool {
   not hash.is_empty() and not other.is_empty() and not hashes.are_same(hash, other)
+}
+
+// It fits, and no hash shows that it's of another commit.
+pub fn Anchor.is_of(self, message: Message) -> Bool {
+  @fits(message) and not are_two_commits(@hash, message.hash)
 }
 
 pub type Visibility = automatic | shown | hidden
@@ -63,8 +73,24 @@ pub data Choices {
 
 pub Choices is Json
 
+// A commit with no edit of its own borrows from another with its subject, since it may be that one
+// after a rebase. But it may not be, so it's asked about afresh, and keeps a footer that differs.
 pub fn Choices.edit_for(self, message: Message) -> Edit {
-  @edits.last_where(saved => saved.anchor.fits(message))?.change else Edit {}
+  if @edits.last_where(saved => saved.anchor.is_of(message)) is some(own) { return own.change }
+  twin = @edits.last_where(saved => saved.anchor.fits(message)) else return Edit {}
+  keeps_footer = message.advice != "" and message.advice != twin.anchor.advice
+  Edit {
+    ..twin.change,
+    advice: if keeps_footer { "" } else { twin.change.advice },
+    reverts: none,
+    is_checked: false,
+  }
+}
+
+// An edit to the message reaches the other, unless that's another commit and has an edit already.
+spec fn Choices.reaches(self, message: Message, other: Message) -> Bool {
+  Anchor.of(message).is_of(other)
+    or (Anchor.of(message).fits(other) and not @edits.any(saved => saved.anchor.is_of(other)))
 }
 
 // The claims' word for a change that's breaking, by its own message or by her mark.
@@ -77,8 +103,11 @@ pub fn Choices.set_edit(edit self, message: Message, change: Edit) {
 
   // The change goes to whatever is recognized as that message, in any log, and to nothing else.
   claim every other: Message {
-    if Anchor.of(message).fits(other) and old @edit_for(message) != change {
-      @edit_for(other) == change
+    if old @reaches(message, other) and old @edit_for(message) != change {
+      given = @edit_for(other)
+      (given.wording, given.heading, given.visibility)
+          == (change.wording, change.heading, change.visibility)
+        and (if Anchor.of(message).is_of(other) { given == change })
     } else {
       @edit_for(other) == old @edit_for(other)
     }
@@ -114,7 +143,7 @@ pub fn Choices.reword(edit self, message: Message, typed: Str) {
   // Her new wording goes to whatever is recognized as that message, and to nothing else.
   claim @edit_for(message).wording == wording
   claim every other: Message {
-    if Anchor.of(message).fits(other) and old @edit_for(message).wording != wording {
+    if old @reaches(message, other) and old @edit_for(message).wording != wording {
       @edit_for(other).wording == wording
     } else {
       @edit_for(other) == old @edit_for(other)
@@ -175,6 +204,6 @@ pub proof fn is_recognized(log: Str, at: Int, longer: Str, again: Int) {
   require are_one_change(records.read(log)[at], records.read(longer)[again])
 
   claim if messages.read(log) returns first {
-    if messages.read(longer) returns second { Anchor.of(first[at]).fits(second[again]) }
+    if messages.read(longer) returns second { Anchor.of(first[at]).is_of(second[again]) }
   }
 }

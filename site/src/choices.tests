@@ -17,11 +17,22 @@ test "an edit finds its message after a change of format or a rebase, and finds 
   }
 }
 
-test "the newest edit wins" {
+test "a commit keeps its own edit, and after a rebase the newest wins" {
   var choices = Choices {}
   choices.set_edit(message("1111111 Add tags"), Edit { wording: "First" })
   choices.set_edit(message("2222222 Add tags"), Edit { wording: "Second" })
-  expect choices.edit_for(message("1111111 Add tags")).wording == "Second"
+  expect choices.edit_for(message("1111111 Add tags")).wording == "First"
+  expect choices.edit_for(message("3333333 Add tags")).wording == "Second"
+}
+
+test "her advice outlasts a rebase, but doesn't replace another commit's footer" {
+  var choices = Choices {}
+  choices.advise(message(commit("1111111", "Update\n\nBREAKING CHANGE: Node 20.")), "Mine")
+  for (footer, advice) in [("Node 20.", "Mine"), ("Postgres 16.", "")] {
+    expect choices.edit_for(
+      message(commit("2222222", "Update\n\nBREAKING CHANGE: {footer}"))
+    ).advice == advice
+  }
 }
 
 expect typed_over("Add tags", " Tags,\n at last ") == "Tags, at last"
