@@ -49,6 +49,11 @@ test "a graph's lines are ignored" {
   expect subjects("*   1111111 Add tags\n|\\\n| * 2222222 Fix it\n|/") == ["Add tags", "Fix it"]
 }
 
+test "so are the dashes that a graph draws for a merge of several branches" {
+  expect subjects("*-.   commit 1111111\n|\\ \\  Author: Bo\n| | | \n| | |     Merge them")
+    == ["Merge them"]
+}
+
 test "a line typed above or below a full log is a message too" {
   expect subjects("Add themes\ncommit 1111111\n\n    Add tags\n\nAdd export")
     == ["Add themes", "Add tags", "Add export"]
