@@ -124,3 +124,18 @@ test "a number that opens two different lines isn't one commit's hash" {
   [first, second] = read("8301234: fix: crash\n8301234: feat!: drop v1") else panic("expected two")
   expect not hashes.are_same(first.hash, second.hash) and second.subject == "feat!: drop v1"
 }
+
+type Columns = Int where 0 <= it <= 4
+
+test "a graph of any width reads as the log does without it" (
+  left: Columns,
+  more_branches: Columns,
+  right: Columns,
+) {
+  dashes = if more_branches == 0 { "" } else { "{"-".repeat(2 * more_branches - 1)}." }
+  node = "{"| ".repeat(left)}*{dashes}   {"| ".repeat(right)}"
+  lines =
+    each("commit 1111111\nAuthor: Bo\n\n    Add tags\n\n    Closes #1", "1111111 Add tags").lines()
+  drawn = [node + lines[0]] + lines[1..].map(line => "| ".repeat(node.size / 2) + line)
+  expect read(drawn.join("\n")) == read(lines.join("\n"))
+}
