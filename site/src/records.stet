@@ -210,9 +210,18 @@ fn Reader.read_line(edit self, line: Str, number: Int) {
   }
 }
 
+// --graph draws a merge of several branches as "*-." or "*---.". This blanks all but the star.
+fn with_plain_node(line: Str) -> Text {
+  (before, rest) = (line[..line.bytes.skip(0, graph_marks)], line.trim_start_chars(graph_marks))
+  (dashes, some(after)) = rest.cut('.') else return line
+  is_node = before.ends_with("*") and not dashes.is_empty() and dashes.bytes.all(c => c == '-')
+  if is_node { "{before}{" ".repeat(dashes.size + 1)}{after}" } else { line }
+}
+
 pub fn read(text: Str) -> List<Record> {
   var reader = Reader {}
-  for index, raw_line in text.trim_prefix("\u{feff}").replace("\u{a0}", " ").lines() {
+  for index, pasted in text.trim_prefix("\u{feff}").replace("\u{a0}", " ").lines() {
+    raw_line = with_plain_node(pasted)
     margin = raw_line.bytes.skip(0, graph_marks)
     if commit_header(raw_line, index + 1) is some(record) {
       reader.records.push(record)
