@@ -8,7 +8,7 @@ import ./kinds { Heading, Kind }
 import ./messages { Message }
 import ./records { Record }
 
-// What a message is recognized by in a later paste.
+// What a message is recognized by in a later paste. `advice` is what its own footers said.
 pub data Anchor { hash: Text, signature: Text, issues: List<Text>, advice: Text = "" }
 
 pub fn Anchor.of(message: Message) -> Anchor {

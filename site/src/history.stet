@@ -58,6 +58,7 @@ pub type History {
   }
 
 // A feature or a breaking change may revert something on its way, and isn't a plain revert for it.
+// Nor is a revert that breaks what an earlier release had.
 pub spec fn is_news_anyway(message: Message) -> Bool {
   message.breaks_earlier_release()
     or (message.subject.depth == 0 and (message.is_marked() or message.kind() == :feature))

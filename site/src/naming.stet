@@ -13,7 +13,7 @@ pub data Named { clue: Clue, positions: List<Int> }
 // With no hash to go by, her pairing fits every change that has the subject which she chose.
 pub fn Named.means_just_one(self) -> Bool { @clue is :subject | :paired }
 
-// A topic or a number fits all the work on it, whenever that was done.
+// A topic or a number fits all the work on it that isn't dated later, which may take in a new try.
 pub fn Named.is_loose(self) -> Bool { @clue is :topic | :number }
 
 const filler: List<Text> = ["pr", "pull", "request", "changes", "for", "from", "in", "and", "issue"]
