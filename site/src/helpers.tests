@@ -31,8 +31,23 @@ pub fn undated(ids: Str, message: Str) -> Text {
   "commit {ids}\n{merge}Author: Ada <ada@example.com>\n\n{indented}\n\n"
 }
 
-pub fn request(ids: Str, number: Int, body: Str) -> Text {
-  undated(ids, "Merge pull request #{number} from ada/branch\n\n{body}")
+pub table Host | sign: Str {
+  github       | "#"
+  gitlab       | "!"
+  bitbucket    | "#"
+}
+
+// The message that a host writes when it merges a request.
+pub fn Host.merge_message(self, number: Int, body: Str) -> Text {
+  match self {
+    :github => "Merge pull request #{number} from ada/branch\n\n{body}"
+    :gitlab => "Merge branch 'config' into 'main'\n\n{body}\n\nSee merge request acme/app!{number}"
+    :bitbucket => "Merged in config (pull request #{number})\n\n{body}"
+  }
+}
+
+pub fn request(ids: Str, number: Int, body: Str, host: Host = :github) -> Text {
+  undated(ids, host.merge_message(number, body))
 }
 
 // The same log as plain `git log` prints it, where only a merge has its parents.

@@ -1,7 +1,7 @@
 // What the page shows for pull requests that were merged with merge commits.
 import test_tabs { BrowserTab, css }
 
-import ./helpers { request, undated, without_parents }
+import ./helpers { Host, request, undated, without_parents }
 import ./page_helpers { open_with, rewrite, sentences }
 
 with test_tabs
@@ -137,4 +137,42 @@ test "her wording of a title waits while the request's work is reverted" {
   restored = undated("4444444 3333333", "Revert 3333333")
   tab.type("Change messages", restored + commit_reverted() + settings())
   expect under(tab, "breaking") == ["Settings have moved #20"]
+}
+
+test "GitLab's request has a title, and its number isn't an issue's" {
+  log = undated("3333333 2222222", "fix: crash on save (#20)")
+    + request("2222222 0000000 1111111", 20, settings_title, host: :gitlab)
+    + undated("1111111 0000000", "Rename the config file")
+  tab = open_with(log)
+  expect under(tab, "breaking") == ["Read settings from app.toml !20"]
+  expect under(tab, "fixes") == ["Crash on save #20"]
+  expect under(tab, "other") == ["Rename the config file"]
+  expect bump(tab) == "Major for 1 breaking change"
+
+  tab.type("Change messages", log.replace("See merge request acme/app!20", ""))
+  expect sentences(tab) == ["Crash on save #20", "Rename the config file"]
+  expect bump(tab).starts_with("Patch") and reasons(tab)[1] == "Routine: Merges"
+}
+
+test "Bitbucket's request has a title, and its merge isn't announced" {
+  tab = open_with(
+    request("2222222 0000000 1111111", 20, settings_title, host: :bitbucket)
+      + undated("1111111 0000000", "Rename the config file")
+  )
+  expect sentences(tab) == ["Read settings from app.toml #20", "Rename the config file"]
+  expect bump(tab) == "Major for 1 breaking change"
+}
+
+test "any host's request can be reverted by its title, with or without --first-parent" {
+  host = each(Host.gitlab, Host.bitbucket)
+  merge = request("3333333 0000000 2222222", 10, "feat: dark mode", host: host)
+  tab = open_with(merge)
+  expect under(tab, "features") == ["Dark mode {host.sign}10"] and bump(tab).starts_with("Minor")
+
+  branch = undated("2222222 1111111", "feat: add dark colors")
+    + undated("1111111 0000000", "feat: add a theme picker")
+  revert = undated("4444444 3333333", `Revert "feat: dark mode"`)
+  tab.type("Change messages", revert + merge + each("", branch))
+  expect sentences(tab).is_empty() and questions(tab).is_empty()
+  expect bump(tab) == "No bump since nothing changes for users"
 }
