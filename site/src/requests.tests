@@ -1,6 +1,6 @@
 import ./choices { Choices }
 import ./groups { Groups }
-import ./helpers { request, undated, without_parents }
+import ./helpers { Host, request, undated, without_parents }
 import ./notes
 import ./outcomes
 import ./release
@@ -165,4 +165,34 @@ test "a commit that brings a breaking change back speaks for its request" {
 test "a log with no bodies has no titles" {
   log = "2222222 0000000 1111111 Merge pull request #20 from ada/v2\n1111111 0000000 Rename it"
   expect rows(log) == ["Other changes", "- Rename it"]
+}
+
+type Reference = title | numbered_title | merge_subject | number | hash
+
+test "a request is announced until it's reverted, however the revert names it" (
+  host: Host,
+  reference: Reference,
+  is_first_parent: Bool,
+) {
+  (title, number) = ("feat!: drop v1", "{host.sign}20")
+  log = request("2222222 0000000 1111111", 20, title, host: host)
+    + if is_first_parent { "" } else { undated("1111111 0000000", "Rename it") }
+  mended = undated("3333333 2222222", each("fix: a slip ({number})", "fix({number}): a slip")) + log
+  expect breaking_rows(log) == ["- Drop v1 ({number})"] and rows(mended) == rows(log)
+
+  revert = match reference {
+    :title => "Revert \"{title}\""
+    :numbered_title => "Revert \"{title} ({number})\""
+    :merge_subject => "Revert \"{host.merge_message(20, title).lines()[0]}\""
+    :number => "Revert {if host == :gitlab { "MR" } else { "PR" }} {number}"
+    :hash => "Back out\n\nThis reverts commit 2222222."
+  }
+
+  expect rows(undated("3333333 2222222", revert) + log) == ["There are no changes to announce."]
+}
+
+test "any host's merge is routine if it has no title" (host: Host) {
+  branch = each("config", "SHOP-12", "fix/xss")
+  message = host.merge_message(20, "").replace("config", branch)
+  expect rows(undated("2222222 0000000 1111111", message)) == ["There are no changes to announce."]
 }

@@ -2,7 +2,7 @@
 import ./choices { Choices, Edit }
 import ./doubts
 import ./groups { Groups }
-import ./helpers { undated, without_parents }
+import ./helpers { Host, undated, without_parents }
 import ./history { History }
 import ./messages
 import ./release
@@ -51,6 +51,7 @@ data Commit {
 
 // The commit -1 is the last release, which isn't in the log.
 data Repository {
+  host: Host,
   commits: List<Commit> = [],
   head: Int = -1,
   // The last commit or merge about each topic, and its title.
@@ -68,7 +69,7 @@ fn Repository.merge(edit self, title: Str, branch: [Int], mark: Mark = :unmarked
   footer = if mark == :footer { "\n\nBREAKING CHANGE: Read the guide." } else { "" }
   @head = @add(Commit {
     parents: [@head, branch[branch.size - 1]],
-    message: "Merge pull request #{@commits.size} from ada/branch\n\n{title}{footer}",
+    message: @host.merge_message(@commits.size, "{title}{footer}"),
     mark,
     brought_in: branch,
   })
@@ -147,8 +148,8 @@ fn Repository.play(edit self, step: Step) {
   }
 }
 
-fn played(steps: [Step]) -> Repository {
-  var repository = Repository {}
+fn played(steps: [Step], host: Host) -> Repository {
+  var repository = Repository { host }
   for step in steps { repository.play(step) }
   repository
 }
@@ -215,8 +216,8 @@ fn announced(groups: Groups, choices: Choices) -> List<Text> {
     .sorted()
 }
 
-test "the notes have just the work that ships" (steps: Steps, paste: Paste) {
-  repository = played(steps)
+test "the notes have just the work that ships" (steps: Steps, paste: Paste, host: Host) {
+  repository = played(steps, host)
   groups = Groups(History(messages.read(repository.log(paste))))
   expect announced(groups, Choices {}) == repository.news()
   expect doubts.find(groups.history, Choices {}).is_empty()
@@ -225,8 +226,9 @@ test "the notes have just the work that ships" (steps: Steps, paste: Paste) {
 test "each breaking change that ships is said once, whatever the filters" (
   steps: Steps,
   paste: Paste,
+  host: Host,
 ) {
-  repository = played(steps)
+  repository = played(steps, host)
   groups = Groups(History(messages.read(repository.log(paste))))
   var choices = Choices { muted: "feat, fix, merge, add" }
   for message in groups.history.messages { choices.set_edit(message, Edit { visibility: :hidden }) }
@@ -243,8 +245,11 @@ test "each breaking change that ships is said once, whatever the filters" (
   expect (if suggestion.bump == :major { suggestion.count } else { 0 }) == lines.size
 }
 
-test "without --parents, no work is lost, and reverted work comes with a warning" (steps: Steps) {
-  repository = played(steps)
+test "without --parents, no work is lost, and reverted work comes with a warning" (
+  steps: Steps,
+  host: Host,
+) {
+  repository = played(steps, host)
   groups = Groups(History(messages.read(without_parents(repository.log(:newest_first)))))
   (found, news) = (announced(groups, Choices {}), repository.news())
   expect news.all(id => found.has(id))
