@@ -1,6 +1,7 @@
 // Finds the issue numbers in a change message, and takes them out of its title.
 
 const separators = ascii_set(" \t,;()[]")
+const opening_marks = ascii_set(".:?\"'")
 const closing_marks = ascii_set(".:!?\"'")
 
 // These look like a tracker's keys, as in UTF-8, and would tie unrelated changes together.
@@ -30,14 +31,17 @@ fn issue_in_address(address: Str) -> Text? {
   if is_issue and is_number(number) { "#{number}" } else { none }
 }
 
-// Reads one word, such as "#12", "GH-12", "acme/site#12", "SHOP-12" or an issue's address.
+// Reads one word, such as "#12", "GH-12", "acme/site#12", "SHOP-12" or an issue's address. GitLab
+// numbers its requests apart from its issues, so "!12" isn't "#12".
 pub fn read(raw_word: Str) -> Text? {
-  word = raw_word.trim_chars(separators).trim_chars(closing_marks)
+  word =
+    raw_word.trim_chars(separators).trim_start_chars(opening_marks).trim_end_chars(closing_marks)
   if word.starts_with("http") { return issue_in_address(word) }
 
-  if word.cut('#') is (project, some(number)) and is_number(number) {
+  sign: Ascii = if word.has('#') { '#' } else { '!' }
+  if word.cut(sign) is (project, some(number)) and is_number(number) {
     if project.has('/') { return word }
-    if project.is_empty() or is_linking_word(project) { return "#{number}" }
+    if project.is_empty() or is_linking_word(project) { return word[project.size..] }
   }
 
   (key, some(serial)) = word.cut('-') else return none

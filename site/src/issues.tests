@@ -21,3 +21,6 @@ test "references are dropped from the ends of a title, but not from its sentence
   expect strip("Fix #12") == "Fix #12"
   expect strip("(#12)") == "(#12)"
 }
+
+expect find("Add tags (!20, #20) as in acme/app!7. Wow!3 Fixes #9!")
+  == ["!20", "#20", "acme/app!7", "#9"]

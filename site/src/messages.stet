@@ -1,6 +1,7 @@
 // A change message, with all that its subject and body say about it.
 import ./dates
 import ./hashes
+import ./hosts
 import ./issues
 import ./kinds { Kind }
 import ./records { Record }
@@ -43,6 +44,8 @@ pub data Message {
   // For the merge of a pull request whose commits are in the log, the request's title.
   request_title: Subject? = none,
   title_mark: TitleMark = :unmarked,
+  // For a merge that has taken its request's title as its subject, the subject that it had.
+  merge_subject: Subject? = none,
   // The lines of the change that the maintainer says it reverts.
   paired_lines: List<Int> = [],
 }
@@ -204,25 +207,29 @@ fn mark_of(title: Subject, text: Str) -> TitleMark {
   if title.takes_away() { :unmarked } else { :quoted }
 }
 
-// A pull request's title is the first line of its merge's body. In a log made with --first-parent,
-// the merge is all there is of its work, so there the title is its subject.
+// In a log made with --first-parent, a pull request's merge is all there is of its work, so there
+// the title is its subject.
 fn read_message(record: Record, all: [Record]) -> Message {
   claim result.line == record.line and result.hash == record.hash
 
-  rest = record.subject.strip_prefix("Merge pull request ") else return from_record(record)
-  title_at = record.body.find_where(line => not line.is_empty()) else return from_record(record)
-  text = "{record.body[title_at]} ({rest.cut(' ').0})"
+  merge = from_record(record)
+  hosts.Request { number, title_at } =
+    hosts.request_of(record.subject, record.body) else return merge
+  text = "{record.body[title_at]} ({number})"
   branch_tip = record.parents.get(1) else ""
   if not all.any(other => hashes.are_same(other.hash, branch_tip)) {
-    return from_record(Record { ..record, subject: text })
+    return Message {
+      ..from_record(Record { ..record, subject: text }),
+      merge_subject: merge.subject,
+    }
   }
 
   // A title such as "BREAKING CHANGE: drop v1" has a mark, and isn't a footer as well.
   title = subject.read(text)
   footers = record.body[if title.is_breaking { title_at + 1 } else { title_at }..]
-  merge = from_record(record)
   Message {
     ..merge,
+    issues: if merge.issues.has(number) { merge.issues } else { [number] + merge.issues },
     is_breaking: merge.subject.is_breaking or not breaking_notes(footers).is_empty(),
     title_mark: mark_of(title, text),
     request_title: title,

@@ -16,7 +16,9 @@ pub fn Named.means_just_one(self) -> Bool { @clue is :subject | :paired }
 // A topic or a number fits all the work on it that isn't dated later, which may take in a new try.
 pub fn Named.is_loose(self) -> Bool { @clue is :topic | :number }
 
-const filler: List<Text> = ["pr", "pull", "request", "changes", "for", "from", "in", "and", "issue"]
+const filler: List<Text> = [
+  "pr", "mr", "pull", "merge", "request", "changes", "for", "from", "in", "and", "issue",
+]
 
 fn are_compatible(a: Str, b: Str) -> Bool { a.is_empty() or b.is_empty() or a == b }
 
@@ -51,10 +53,17 @@ pub fn quotes_title(revert: Message, merge: Message) -> Bool {
     and (revert.subject.label.is_empty() or revert.subject.label == title.label)
 }
 
+// Git quotes a merge's own subject, even where the notes go by its request's title.
+fn quotes_merge(revert: Message, merge: Message) -> Bool {
+  merge.merge_subject is some(own) and reverses(revert.subject, own)
+}
+
 // The subject that a revert is taken to quote, which is a request's title or else the commit's own.
 pub fn quoted_subject(revert: Message, change: Message) -> read Subject {
   if change.request_title is some(title) and quotes_title(revert, change) {
     title
+  } else if change.merge_subject is some(own) and quotes_merge(revert, change) {
+    own
   } else {
     change.subject
   }
@@ -84,7 +93,8 @@ fn fits(clue: Clue, revert: Message, change: Message) -> Bool {
   match clue {
     :paired => revert.paired_lines.has(change.line)
     :hash => revert.reverted_hashes.any(hash => hashes.are_same(hash, change.hash))
-    :subject => not is_new_break and (reverses(said, other) or quotes_title(revert, change))
+    :subject => not is_new_break
+      and (reverses(said, other) or quotes_title(revert, change) or quotes_merge(revert, change))
     :topic => is_loose and is_topic_of(said, other, revert.text.has('"'))
     :number => is_loose
       and said.words.all(word => filler.has(word))

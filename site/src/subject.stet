@@ -1,6 +1,7 @@
 // Reads the first line of a change message.
 import unicode
 
+import ./hosts
 import ./issues
 import ./kinds { Kind }
 
@@ -48,6 +49,11 @@ fn cut_prefix(text: Str) -> (Str, Str?) {
   (text[..text.size - after.size - 1], after)
 }
 
+// A "!" before a digit is part of a request's number, as in "fix(!20):".
+fn has_mark(prefix: Str) -> Bool {
+  prefix.split_text("!")[1..].any(after => after.get(0) is not some('0'..='9'))
+}
+
 fn split_prefix(line: Str) -> Prefixed {
   text = without_emoji(line)
   plain = Prefixed { rest: text }
@@ -64,7 +70,7 @@ fn split_prefix(line: Str) -> Prefixed {
   Prefixed {
     word,
     scope: (scope else "").trim_suffix(")").trim_suffix("!"),
-    has_bang: head.contains("!"),
+    has_bang: has_mark(head),
     rest: rest.trim(),
   }
 }
@@ -161,11 +167,12 @@ fn read_change(line: Str) -> Subject {
   scope = if issues.read(area) is none { area } else { "" }
   title = issues.strip(prefixed.rest).trim_suffix(".")
   words = words_of(title)
+  is_merge = hosts.number_in_subject(rest) is not none
 
   Subject {
     title: if title.is_blank() { "(no subject)" } else { capitalized(title) },
     label: if prefixed.scope.is_empty() { word } else { "{word}({prefixed.scope.lower_ascii()})" },
-    kind: kinds.classify(declared, scope.lower_ascii(), words),
+    kind: if is_merge { :merges } else { kinds.classify(declared, scope.lower_ascii(), words) },
     issues: issues.find(line),
     is_breaking: says_breaking(bare),
     depth: 0,

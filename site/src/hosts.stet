@@ -1,0 +1,29 @@
+// Tells the merge of a pull request by what GitHub, GitLab or Bitbucket writes in it.
+import ./issues
+
+// `number` is as its host writes it, and `title_at` is the title's place in the merge's body.
+pub data Request { number: Text, title_at: Int }
+
+// GitHub and Bitbucket give the request's number in the subject of its merge.
+pub fn number_in_subject(line: Str) -> Text? {
+  if line.strip_prefix("Merge pull request ") is some(rest) { return rest.cut(' ').0 }
+  ["Merged", "in", _, "(pull", "request", number, ..] = line.words().list() else return none
+  issues.read(number)
+}
+
+// GitLab gives it in a line of the body, such as "See merge request acme/app!20".
+pub fn number_in_footer(line: Str) -> Text? {
+  (_, number) = (try line.strip_prefix("See merge request ")).cut('!')
+  issues.read("!{try number}")
+}
+
+// A request's title is the first line of its merge's body. With no title, this is none.
+pub fn request_of(subject: Str, body: [Text]) -> Request? {
+  title_at = try body.find_where(line => not line.is_empty())
+  if number_in_subject(subject) is some(number) { return Request { number, title_at } }
+  if not subject.starts_with("Merge branch '") { return none }
+
+  // The request's description may send readers to another, and GitLab's own line comes after that.
+  numbers = body[title_at + 1..].filter_map(line => number_in_footer(line))
+  Request { number: try numbers.last(), title_at }
+}
