@@ -13,3 +13,11 @@ pub fn rewrite(tab: BrowserTab, sentence: Str, wording: Str) {
 }
 
 pub fn sentences(tab: BrowserTab) -> List<Text> { tab.texts(css(".sentence")) }
+
+pub fn under(tab: BrowserTab, heading: Str) -> List<Text> {
+  tab.texts(css(".under-{heading} .sentence"))
+}
+
+pub fn bump(tab: BrowserTab) -> Text { tab.texts(css(".bump")).join("") }
+
+pub fn questions(tab: BrowserTab) -> List<Text> { tab.texts(css(".doubted")) }

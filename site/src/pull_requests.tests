@@ -2,17 +2,9 @@
 import test_tabs { BrowserTab, css }
 
 import ./helpers { Host, request, undated, without_parents }
-import ./page_helpers { open_with, rewrite, sentences }
+import ./page_helpers { bump, open_with, questions, rewrite, sentences, under }
 
 with test_tabs
-
-fn under(tab: BrowserTab, heading: Str) -> List<Text> {
-  tab.texts(css(".under-{heading} .sentence"))
-}
-
-fn bump(tab: BrowserTab) -> Text { tab.texts(css(".bump")).join("") }
-
-fn questions(tab: BrowserTab) -> List<Text> { tab.texts(css(".doubted")) }
 
 fn reasons(tab: BrowserTab) -> List<Text> {
   tab.click("Trace")
