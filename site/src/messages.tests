@@ -113,13 +113,15 @@ table Scope | text: Str {
   path      | "(@acme/site)"
 }
 
-table Markup | before: Str | after: Str {
-  plain      | ""          | ":"
-  star       | "* "        | ":"
-  dash       | "- "        | ":"
-  title      | "### "      | ":"
-  bold       | "**"        | ":**"
-  bold_name  | "**"        | "**:"
+table Markup  | before: Str | after: Str {
+  plain       | ""          | ":"
+  star        | "* "        | ":"
+  dash        | "- "        | ":"
+  title       | "### "      | ":"
+  bold        | "**"        | ":**"
+  bold_name   | "**"        | "**:"
+  dashed      | ""          | " -"
+  bold_dashed | "**"        | "** -"
 }
 
 test "a subject is breaking just if it has a mark, whatever is around that" (
@@ -139,4 +141,72 @@ test "a footer gives its advice in any markup, unless it says that there's none"
   message = only("chore: tidy\n\n{footer} Use `v2`.")
   expect message.is_breaking and message.advice == "Use `v2`."
   expect not only("chore: tidy\n\n{footer} None").is_breaking
+}
+
+test "the spacing of a mark changes nothing in how a message reads" (lead: Lead, scope: Scope) {
+  word = each("feat", "chore", "revert", "core")
+  (usual, spaced) =
+    ("{word}{scope.text}!: drop v1", "{word}{scope.text.replace("(", " (")}!: drop v1")
+  expect only(spaced).subject == only(usual).subject
+  expect only("Revert \"{spaced}\"").subject == only("Revert \"{usual}\"").subject
+  expect only("{lead.text}{spaced}").is_breaking == only("{lead.text}{usual}").is_breaking
+  expect only("Tidy\n\n* {spaced}").advice == only("Tidy\n\n* {usual}").advice
+  expect not only(spaced.replace("!", "")).is_breaking
+
+  for rest in ["{lead.text}v2", "{lead.text}{word}{scope.text}: drop v1"] {
+    expect only("💥{rest}").subject == only("💥 {rest}").subject
+  }
+}
+
+// What may stand under a heading, and the words of it that count.
+table Part       | text: Str                                     | words: Str                 | is_news: Bool {
+  prose          | "Node 18\nis gone."                           | "Node 18 is gone."         | true
+  denial_first   | "No more Node 18."                            | "No more Node 18."         | true
+  issue_first    | "#12 drops v1."                               | "#12 drops v1."            | true
+  code           | "`<!-- more -->` is gone."                    | "`<!-- more -->` is gone." | true
+  annotated      | "Use v2. <!-- Why? -->\n<!-- How? -->\nSoon." | "Use v2. Soon."            | true
+  ticked         | "- [ ] No\n- [X] The API moved"               | "The API moved"            | true
+  comment        | "<!-- List them here -->"                     | ""                         | false
+  long_comment   | "<!-- Such as:\n\n## API\nBREAKING CHANGE: it moved\n-->" | ""             | false
+  unticked       | "- [ ] Yes\n* [ ] Maybe"                      | ""                         | false
+  rule           | "---------"                                   | ""                         | false
+  nothing        | "None."                                       | "None."                    | false
+  no             | "- [ ] Yes\n- [x] No"                         | "No"                       | false
+  not_applicable | "_n/a_"                                       | "_n/a_"                    | false
+  sentence       | "No breaking changes"                         | "No breaking changes"      | false
+}
+
+table Title  | text: Str {
+  loud       | "### BREAKING CHANGES"
+  single     | "# Breaking change"
+  colon      | "## breaking changes:"
+  bold       | "## **Breaking Changes** <!-- If any -->"
+  underlined | "Breaking changes\n----------------"
+}
+
+table Ending | text: Str {
+  bare       | ""
+  section    | "#### Testing\n\nRan the suite."
+  trailers   | "Closes #12\nCo-authored-by: Bo <bo@example.com>"
+  gitlab     | "See merge request acme/app!20"
+}
+
+type Parts = List<Part> where it.size <= 4
+
+test "a section is a mark just if it has news, and its first paragraph is the advice" (
+  title: Title,
+  parts: Parts,
+  ending: Ending,
+) {
+  opening = each("", "Escape <!-- in titles.", "<!--\n### BREAKING CHANGES\nList them.\n-->")
+  section = parts.map(part => "{part.text}\n\n").join("")
+  message = only("chore: tidy\n\n{opening}\n\n{title.text}\n{each("", "\n")}{section}{ending.text}")
+  expect message.is_breaking == parts.any(part => part.is_news)
+  first = parts.first_where(part => message.is_breaking and part.words != "")
+  expect message.advice == (first?.words else "")
+}
+
+test "a footer below a section gives its advice once" (title: Title, parts: Parts) {
+  section = parts.filter(part => not part.is_news).map(part => "{part.text}\n\n").join("")
+  expect only("chore: tidy\n\n{title.text}\n\n{section}BREAKING CHANGE: Move.").advice == "Move."
 }
