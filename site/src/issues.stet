@@ -77,6 +77,11 @@ fn is_only_references(text: Str) -> Bool {
     )
 }
 
+// A line such as "Closes #12", which says nothing else.
+pub fn is_only_link(line: Str) -> Bool {
+  is_linking_word(line.cut(' ').0) and is_only_references(line)
+}
+
 fn without_last_reference(title: Str) -> Str? {
   opener: Ascii = if title.ends_with(")") { '(' } else if title.ends_with("]") { '[' } else { ',' }
   (before, some(tail)) = title.cut_last(opener) else return none

@@ -154,7 +154,8 @@ test "the spacing of a mark changes nothing in how a message reads" (lead: Lead,
   expect not only(spaced.replace("!", "")).is_breaking
 
   for rest in ["{lead.text}v2", "{lead.text}{word}{scope.text}: drop v1"] {
-    expect only("💥{rest}").subject == only("💥 {rest}").subject
+    // A run of emoji is one mark, and is dropped whole.
+    expect only("💥{rest}").subject == only("💥 {rest.trim_prefix(Lead.emoji.text)}").subject
   }
 }
 

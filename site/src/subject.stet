@@ -34,10 +34,11 @@ const lead_ends: List<Text> = ["] ", ") ", ": "]
 const quotes: List<(Text, Text)> = [("\"", "\""), ("“", "”"), ("'", "'")]
 
 fn without_emoji(text: Str) -> Str {
-  (first, some(rest)) = text.cut(' ') else return text
+  unmarked = if text == "💥" { text } else { text.trim_prefix("💥").trim_prefix("\u{fe0f}") }
+  (first, some(rest)) = text.cut(' ') else return unmarked
   is_shortcode = first.size > 2 and first.starts_with(":") and first.ends_with(":")
   is_symbol = first.char_list().all(c => Int(c) > 127 and not unicode.is_letter(c))
-  if is_shortcode or is_symbol { rest.trim() } else { text }
+  if is_shortcode or is_symbol { rest.trim() } else { unmarked }
 }
 
 // Cuts at the first colon, unless that's inside a scope, as in "fix(ui:table): keep the order".
@@ -63,7 +64,10 @@ fn split_prefix(line: Str) -> Prefixed {
   }
 
   (head, some(rest)) = cut_prefix(text) else return plain
-  (word, scope) = head.trim_suffix("!").cut('(')
+  (opening, scope) = head.trim_suffix("!").cut('(')
+
+  // With a space and no mark, it may be a sentence, as in "Tags (at last): add colors".
+  word = if head.ends_with(")!") { opening.trim_end() } else { opening }
   is_known = kinds.declared_by(word.lower_ascii()) is not none
   if word.is_empty() or word.has(' ') or rest.is_blank() { return plain }
   if not is_known and not rest.starts_with(" ") { return plain }
@@ -127,6 +131,7 @@ pub fn has_bang(line: Str) -> Bool {
 fn says_breaking(line: Str) -> Bool {
   lower = line.lower_ascii()
   line.words().list().any(word => word.trim_chars(punctuation) is "BREAKING" | "💥")
+    or line.starts_with("💥")
     or line.starts_with(":boom:")
     or ["[breaking", "(breaking"].any(mark => lower.contains(mark))
     or after_phrase(line, ["breaking:", "breaking change:", "breaking-change:"]) is not none
@@ -173,7 +178,7 @@ fn read_change(line: Str) -> Subject {
     title: if title.is_blank() { "(no subject)" } else { capitalized(title) },
     label: if prefixed.scope.is_empty() { word } else { "{word}({prefixed.scope.lower_ascii()})" },
     kind: if is_merge { :merges } else { kinds.classify(declared, scope.lower_ascii(), words) },
-    issues: issues.find(line),
+    issues: issues.find(line.trim_prefix("💥")),
     is_breaking: says_breaking(bare),
     depth: 0,
     words,
