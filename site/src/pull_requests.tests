@@ -168,3 +168,19 @@ test "any host's request can be reverted by its title, with or without --first-p
   expect sentences(tab).is_empty() and questions(tab).is_empty()
   expect bump(tab) == "No bump since nothing changes for users"
 }
+
+test "a fix between a request's merge and its revert follows up reverted work" {
+  (fix, revert) = ("fix: dark contrast (#10)", `Revert "Dark mode"`)
+  merged = request("3333333 0000000 2222222", 10, "Dark mode")
+    + undated("2222222 1111111", "feat: add dark colors")
+    + undated("1111111 0000000", "feat: add a theme picker")
+  tab = open_with(undated("5555555 4444444", fix) + undated("4444444 3333333", revert) + merged)
+  expect under(tab, "fixes") == ["Dark contrast #10"] and sentences(tab).size == 1
+
+  tab.type(
+    "Change messages",
+    undated("5555555 4444444", revert) + undated("4444444 3333333", fix) + merged,
+  )
+  expect sentences(tab).is_empty() and bump(tab) == "No bump since nothing changes for users"
+  expect reasons(tab)[1] == "Follows up 3333333, which was reverted"
+}
