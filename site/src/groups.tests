@@ -1,4 +1,4 @@
-import ./helpers { commit }
+import ./helpers { Host, commit, request, undated }
 import ./messages
 
 fn grouped(log: Str) -> Groups { Groups(History(messages.read(log))) }
@@ -137,4 +137,82 @@ test "what mends a feature is stranded just if the feature is reverted afterward
     is_stranded = not root.is_on and root.at < at < root.last
     expect stranded.get(at) == if is_stranded { some(root.at) } else { none }
   }
+}
+
+table Prefix | text: Str {
+  bare       | ""
+  feature    | "feat: "
+  breaking   | "fix!: "
+  fix        | "fix: "
+  chore      | "chore: "
+}
+
+type Act =
+  | merge(prefix: Prefix, cites_issue: Bool, commit_cites: Bool)
+  | follow_up(choice: u8, prefix: Prefix, cites_issue: Bool)
+  | toggle(choice: u8, is_merged: Bool)
+
+type Acts = List<Act> where it.size <= 12
+
+// The act at each position has two hashes, for the commit on the trunk and one on its branch.
+fn trunk_hash(at: Int) -> Text { "{1_000_002 + 2 * at}" }
+
+// With no host, each request is squashed. `sign` goes before its number either way.
+fn log_of(acts: [Act], host: Host?, sign: Str) -> Text {
+  var log = "", requests = List<(Int, Int, Text)>()
+  for at, act in acts {
+    (ids, number) = ("{trunk_hash(at)} {trunk_hash(at - 1)}", at + 10)
+    var title = "", own = "", body = ""
+    match act {
+      :merge(prefix, cites_issue, commit_cites) => {
+        title = "{prefix.text}topic {at}{if cites_issue { " (#1)" } else { "" }}"
+        own = "fix: part {at}{if commit_cites { " ({sign}{number})" } else { "" }}"
+        requests.push((number, at, title))
+      }
+      _ if requests.is_empty() => title = "chore: start {at}"
+      :follow_up(choice, prefix, cites_issue) => {
+        cited = if cites_issue { "#1" } else { "{sign}{requests[Int(choice) % requests.size].0}" }
+        title = "{prefix.text}sequel {at} ({cited})"
+      }
+      :toggle(choice, is_merged) => {
+        edit last = requests[Int(choice) % requests.size]
+        (title, body) = ("Revert \"{last.2}\"", "\n\nThis reverts commit {trunk_hash(last.1)}.")
+        if is_merged { own = title + body }
+        last = (last.0, at, title)
+      }
+    }
+
+    branch = "{1_000_001 + 2 * at}"
+    added = match host {
+      _ if own == "" => undated(ids, title + body)
+      none => undated(ids, "{title} ({sign}{number}){body}")
+      some(used) => request("{ids} {branch}", number, title, host: used)
+        + undated("{branch} {trunk_hash(at - 1)}", own)
+    }
+
+    log = added + log
+  }
+
+  log
+}
+
+// The hash of each follow-up that's left out.
+fn stranded_in(log: Str) -> List<Text> {
+  groups = grouped(log)
+  groups.stranded.keys()
+    .map(at => groups.history.messages[at])
+    .filter(message => message.text.contains("sequel"))
+    .map(message => message.hash)
+}
+
+test "a merged request strands the follow-ups that it would if it were squashed" (
+  acts: Acts,
+  host: Host,
+) {
+  expect stranded_in(log_of(acts, host, host.sign)) == stranded_in(log_of(acts, none, host.sign))
+}
+
+test "so does one whose title isn't in the log" {
+  merge: Text = each(Host.github, Host.bitbucket).merge_message(10, "").trim()
+  expect summary([merge, "fix: b (#10)", "Revert \"{merge}\""]) == ["B: stranded"]
 }
