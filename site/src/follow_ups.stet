@@ -51,14 +51,13 @@ fn last_revert(history: History, change: Int) -> Int {
 
 // The reverted change that an issue was mainly about, unless a new try at it has survived. A
 // reverted fix doesn't count, since the next fix for that issue is news.
-fn reverted_main_change(history: History, members: [Int]) -> Int? {
+fn reverted_main_change(history: History, messages: [Message], members: [Int]) -> Int? {
   claim if result is some(main) {
     members.has(main)
       and 0 <= main < history.messages.size
       and history.reverted_by[main] is not none
   }
 
-  messages = history.messages
   main = try members.min_by(at => precedence(messages, at))
   kind = messages[main].kind()
   if history.reverted_by[main] is none or kind == :fix or kind.is_chore() { return none }
@@ -69,24 +68,33 @@ fn reverted_main_change(history: History, members: [Int]) -> Int? {
   if has_new_try { none } else { main }
 }
 
+// A request that's reverted as a whole stands for its commits.
+fn without_reverted_branches(history: History, members: [Int]) -> List<Int> {
+  claim every at in result { members.has(at) }
+
+  requests = members.filter(at => history.messages[at].request_title is not none and history.reverted_by[at] is not none)
+  commits = Set.of(requests.flat_map(merge => history.graph.brought_in(merge)))
+  members.filter(at => not commits.has(at))
+}
+
 fn changes_by_issue(history: History) -> Map<Text, List<Int>> {
   claim every issue, members in result {
     every at in members {
-      0 <= at < history.messages.size and history.messages[at].issues.has(issue)
+      0 <= at < history.messages.size and history.messages[at].as_squashed().issues.has(issue)
     }
   }
 
   var found = Map<Text, List<Int>>()
   for at, message in history.messages {
     if history.copy_of[at] is not none or history.is_reversal(at) { continue }
-    for issue in message.issues { found.get_or_insert(issue, []).push(at) }
+    for issue in message.as_squashed().issues { found.get_or_insert(issue, []).push(at) }
   }
 
   found
 }
 
 // The change is reverted. The message names it or an earlier follow-up to it, or comes later with
-// one of its issues and isn't news.
+// one of its issues and isn't news. A request's issues take in those of its title.
 pub spec fn is_left_behind(
   history: History,
   stranded: Map<Int, Int>,
@@ -103,7 +111,7 @@ pub spec fn is_left_behind(
       })
       or (change < at
         and not messages[at].kind().is_news()
-        and any issue in messages[at].issues { messages[change].issues.has(issue) }))
+        and any issue in messages[at].issues { messages[change].as_squashed().issues.has(issue) }))
 }
 
 // What's written once a change is gone can't be mending it. A fix that's dated earlier has only
@@ -115,13 +123,18 @@ fn is_new_work(history: History, at: Int, change: Int) -> Bool {
     and (message.kind().is_news() or not history.messages[end].is_later_than(message))
 }
 
-// The messages that came between a reverted change and its last revert, and share its issue.
+// The messages that came between a reverted change and its last revert, and share its issue. The
+// change is looked for among the commits, and then among the merged requests.
 fn stranded_by_issue(history: History) -> Map<Int, Int> {
   claim every at, change in result { is_left_behind(history, Map(), at, change) }
 
+  squashed = history.messages.map(message => message.as_squashed())
   var found = Map<Int, Int>()
-  for _, members in changes_by_issue(history) {
-    main = reverted_main_change(history, members) else continue
+  for issue, changes in changes_by_issue(history) {
+    members = changes.filter(at => history.messages[at].issues.has(issue))
+    main = reverted_main_change(history, history.messages, members)
+      else reverted_main_change(history, squashed, without_reverted_branches(history, changes))
+      else continue
     end = last_revert(history, main)
     for at in members {
       if main < at < end and not history.messages[at].kind().is_news() { found[at] = main }

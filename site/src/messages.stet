@@ -102,6 +102,24 @@ pub fn Message.cited_issues(self) -> List<Text> {
   @shown().issues + @issues.filter(issue => not @shown().issues.has(issue))
 }
 
+// A request's merge, as it would read if the request had been squashed. With no title, its kind
+// isn't known. Any other message stays as it is, and so does the merge that brings in a revert.
+pub fn Message.as_squashed(self) -> Message {
+  title = @request_title else {
+    if hosts.number_in_subject(@text) is none { return self }
+    return Message { ..self, subject: Subject { ..@subject, kind: :other } }
+  }
+
+  if title.depth > 0 { return self }
+  Message {
+    ..self,
+    subject: title,
+    signature: signature_of(title),
+    issues: title.issues + @issues.filter(issue => not title.issues.has(issue)),
+    is_breaking: @is_marked(),
+  }
+}
+
 // This is false unless the log dates them both.
 pub fn Message.is_later_than(self, other: Message) -> Bool {
   @date is some(own) and other.date is some(theirs) and own > theirs
