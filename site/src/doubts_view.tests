@@ -1,7 +1,7 @@
 import test_tabs { css }
 
 import ./helpers { commit }
-import ./page_helpers { open_with, sentences }
+import ./page_helpers { bump, open_with, questions, sentences, under }
 
 with test_tabs
 
@@ -129,4 +129,42 @@ test "her answer about one revert isn't taken for another with its subject" {
   tab.type("Search the changes", "themes")
   tab.press("enter")
   expect sentences(tab).is_empty()
+}
+
+fn reverted_by_number() -> Text {
+  commit("3333333 2222222", "Revert #12", day: 3)
+    + commit("2222222 1111111", "feat!: drop the v1 API (#12)", day: 2)
+    + commit("1111111 0000000", "feat: add sync (#12)", day: 1)
+}
+
+fn with_a_fix() -> Text {
+  commit("4444444 3333333", "fix: crash on save") + reverted_by_number()
+}
+
+test "the page asks about a revert by number, and she can choose one change that it canceled" {
+  tab = open_with(reverted_by_number())
+  expect sentences(tab).is_empty() and questions(tab) == ["Revert #12"]
+  expect tab.texts(css(".quotes li"))
+    == ["feat: add sync (#12) · 1111111", "feat!: drop the v1 API (#12) · 2222222"]
+  expect tab.has_text(
+    css(".doubts"),
+    "Anything that it took from an earlier release isn't in the notes.",
+  )
+
+  tab.click("Choose what it reverts")
+  tab.type("Search the changes", "sync")
+  tab.press("enter")
+  for (pasted, fixes) in [(reverted_by_number(), 0), (with_a_fix(), 1)] {
+    tab.type("Change messages", pasted)
+    expect questions(tab).is_empty() and bump(tab) == "Major for 1 breaking change"
+    expect under(tab, "breaking") == ["Drop the v1 API #12"] and sentences(tab).size == 1 + fixes
+  }
+}
+
+test "or she can say that it's fine, which outlasts a longer log too" {
+  tab = open_with(reverted_by_number())
+  tab.click("It's fine")
+  tab.type("Change messages", with_a_fix())
+  tab.reload()
+  expect sentences(tab) == ["Crash on save"] and questions(tab).is_empty()
 }
