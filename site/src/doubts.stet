@@ -65,7 +65,24 @@ fn problem_with(history: History, doubled: Set<List<Text>>, at: Int) -> Problem?
   if is_doubled { :lookalike } else { none }
 }
 
+// This revert stands and cancels something, and she hasn't said that it's fine.
+spec fn is_unchecked(history: History, choices: Choices, at: Int) -> Bool {
+  0 <= at < history.messages.size
+    and history.copy_of[at] is none
+    and history.reverted_by[at] is none
+    and not history.reverts[at].is_empty()
+    and not choices.edit_for(history.messages[at]).is_checked
+}
+
 pub fn find(history: History, choices: Choices) -> List<Doubt> {
+  // Nothing is canceled in silence on the strength of a topic or a number.
+  claim every at in 0..history.messages.size {
+    if is_unchecked(history, choices, at)
+        and naming.named_by(history.messages, history.graph, at)?.clue is some(:topic | :number) {
+      result.any(doubt => doubt.at == at)
+    }
+  }
+
   doubled = doubled_words(history.messages)
   var found = List<Doubt>()
   for at, message in history.messages {
