@@ -8,9 +8,11 @@ import ./naming
 // `unmatched` names nothing in the log. `partial_merge` reverts a merge whose commits aren't known.
 // `lookalike` reverts a change with two lines that the log can't tell apart.
 // `beyond_log` reverts a commit that's in the log, and one that isn't.
-pub type Problem = unmatched | partial_merge | lookalike | beyond_log
+// `loose` is matched only by a topic or a number.
+pub type Problem = unmatched | partial_merge | lookalike | beyond_log | loose
 
-pub data Doubt { key at: Int, problem: Problem }
+// One answer puts a revert to rest, so its question has all that she's to check.
+pub data Doubt { key at: Int, problems: List<Problem> }
 
 // A squashed feature's body may list reverts from its own branch, which don't make it one.
 fn says_it_reverts(message: Message) -> Bool {
@@ -49,7 +51,8 @@ fn may_be_too_early(history: History, at: Int) -> Bool {
   )
 }
 
-fn problem_with(history: History, doubled: Set<List<Text>>, at: Int) -> Problem? {
+// What the log lacks to settle this revert.
+fn gap_in_log(history: History, doubled: Set<List<Text>>, at: Int) -> Problem? {
   if history.copy_of[at] is not none { return none }
   if not history.reverts[at].is_empty() and may_be_too_early(history, at) { return :lookalike }
   if history.reverted_by[at] is not none { return none }
@@ -63,6 +66,23 @@ fn problem_with(history: History, doubled: Set<List<Text>>, at: Int) -> Problem?
   if messages[at].reverts_beyond_log and history.is_reversal(at) { return :beyond_log }
   is_doubled = targets.any(target => doubled.has(messages[target].subject.words))
   if is_doubled { :lookalike } else { none }
+}
+
+fn problems_with(history: History, doubled: Set<List<Text>>, at: Int) -> List<Problem> {
+  var found = [gap_in_log(history, doubled, at)].filter_map(gap => gap)
+  if history.reverts[at].is_empty() or history.reverted_by[at] is not none { return found }
+  if naming.named_by(history.messages, history.graph, at)?.is_loose() == true { found.push(:loose) }
+  found
+}
+
+// What a standing revert has canceled, oldest first.
+pub fn canceled_by(history: History, revert: Int) -> List<Int> {
+  var found = List<Int>()
+  for at in history.reverts[revert].sorted() {
+    if history.copy_of[at] is none and found.last() != at { found.push(at) }
+  }
+
+  found
 }
 
 // This revert stands and cancels something, and she hasn't said that it's fine.
@@ -86,8 +106,9 @@ pub fn find(history: History, choices: Choices) -> List<Doubt> {
   doubled = doubled_words(history.messages)
   var found = List<Doubt>()
   for at, message in history.messages {
-    problem = problem_with(history, doubled, at) else continue
-    if not choices.edit_for(message).is_checked { found.push(Doubt { at, problem }) }
+    problems = problems_with(history, doubled, at)
+    if problems.is_empty() { continue }
+    if not choices.edit_for(message).is_checked { found.push(Doubt { at, problems }) }
   }
 
   found
@@ -103,12 +124,13 @@ pub fn pair(edit choices: Choices, revert: Message, change: Anchor?) {
 
 // What to remember of the change that she picks. If it was tried twice, a log with no dates may not
 // show which try was reverted already. Then she means the one that's left, whichever its hash is.
-pub fn anchor_for(history: History, change: Int) -> Anchor {
+pub fn anchor_for(history: History, revert: Int, change: Int) -> Anchor {
   message = history.messages[change]
   by_subject = Anchor { ..Anchor.of(message), hash: "" }
   if message.date is not none { return Anchor.of(message) }
   for at, other in history.messages {
-    if history.reverted_by[at] is not none and by_subject.fits(other) { return by_subject }
+    is_taken = history.reverted_by[at] is some(taker) and taker != revert
+    if is_taken and by_subject.fits(other) { return by_subject }
   }
 
   Anchor.of(message)
@@ -144,15 +166,17 @@ pub fn with_pairs(pasted: [Message], pairs: Map<Int, List<Int>>) -> List<Message
   pasted.map(message => Message { ..message, paired_lines: pairs.get(message.line) else [] })
 }
 
-// The surviving changes that a revert could be paired with, and that have each of the words.
+// The changes that a revert could be paired with, and that have each of the words. Those that it
+// has canceled come first, and then the survivors.
 pub fn candidates(history: History, revert: Int, search: Str) -> List<Int> {
   wanted = search.lower_ascii()
+  canceled = Set.of(canceled_by(history, revert))
   var found = List<Int>()
   for at, message in reverse history.messages {
     text = "{message.hash} {message.text}".lower_ascii()
     is_match = wanted.words().list().all(word => text.contains(word))
-    if at != revert and history.survives(at) and is_match { found.push(at) }
+    if at != revert and (history.survives(at) or canceled.has(at)) and is_match { found.push(at) }
   }
 
-  found
+  found.sorted_by(at => not canceled.has(at))
 }

@@ -32,7 +32,7 @@ test "a revert by topic or number takes the work before it, and none after" (
 
   if is_newest_first { parts.reverse() }
   history = History(messages.read(parts.join("")))
-  is_asked = find(history, Choices {}).any(doubt => doubt.problem == :lookalike)
+  is_asked = find(history, Choices {}).any(doubt => doubt.problems.has(:lookalike))
   left = List
     .filled_by(parts.size, at => at)
     .filter(at => history.survives(at) and history.messages[at].subject.depth == 0)
@@ -100,7 +100,7 @@ test "whichever change she chooses for a revert by topic or number, just the oth
   expect candidates(history, revert, "").sorted() == List.filled_by(revert, at => at)
 
   var choices = Choices {}
-  pair(edit choices, history.messages[revert], anchor_for(history, chosen))
+  pair(edit choices, history.messages[revert], anchor_for(history, revert, chosen))
   answered = History(with_pairs(pasted, paired_lines(pasted, choices)))
   expect find(answered, choices).is_empty()
   for at in 0..revert { expect answered.survives(at) == (at != chosen) }

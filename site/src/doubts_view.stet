@@ -1,5 +1,5 @@
 // Asks about the reverts that couldn't be settled, since each may leave a reverted change
-// announced.
+// announced, or cancel one that ships.
 import icons { Icon }
 import widgets/combobox
 import widgets/dialog
@@ -16,6 +16,19 @@ table explanation(problem: Problem) -> Str {
   :partial_merge => "This reverts a merge, and the log doesn't list all that the merge brought in. Paste git log --parents to cancel the rest."
   :lookalike     => "Two lines about this change read alike, and the log doesn't show whether one is a new try. Replace the log with the output of git log to be sure."
   :beyond_log    => "This also reverts a commit that isn't in your log. If users have that change, add a line to the log to say that it's gone."
+  :loose         => "This revert names only a topic or a number. Anything that it took from an earlier release isn't in the notes. It canceled:"
+}
+
+fn change_label(at: Int) -> Text {
+  "{draft.timeline[at].text} · {outcomes.citation(draft.groups, at)}"
+}
+
+// The lines of the log that go below a problem's explanation.
+fn quotes(revert: Int, problem: Problem) -> List<Text> {
+  match problem {
+    :loose => doubts.canceled_by(draft.groups.history, revert).map(at => change_label(at))
+    else => []
+  }
 }
 
 view Picker(revert: Message, at: Int, on.close) {
@@ -24,7 +37,7 @@ view Picker(revert: Message, at: Int, on.close) {
 
   fn pick(change: Int) {
     draft.revise(
-      it => doubts.pair(edit it, revert, doubts.anchor_for(draft.groups.history, change))
+      it => doubts.pair(edit it, revert, doubts.anchor_for(draft.groups.history, at, change))
     )
     on.close()
   }
@@ -38,15 +51,13 @@ view Picker(revert: Message, at: Int, on.close) {
       class="search"
       autofocus
       mode={:always_open}
-      no_options="No surviving change matches."
+      no_options="No change matches."
       text={@search}
       options={@found[..min(@found.size, most_candidates)]}
       on.input={@search = value}
       on.pick={pick(value)}
     >
-      view row(change) {
-        "{draft.timeline[change].text} · {outcomes.citation(draft.groups, change)}"
-      }
+      view row(change) { {change_label(change)} }
     </combobox.Combobox>
     <footer><button on.click={on.close()}>"Cancel"</button></footer>
   </dialog.Dialog>
@@ -60,9 +71,17 @@ view Question(doubt: Doubt) {
     <Icon name={icons.triangle_alert}/>
     <div>
       <p class="doubted">{revert.text}</p>
-      <p>{explanation(doubt.problem)}</p>
+      for problem in doubt.problems key problem {
+        lines = quotes(doubt.at, problem)
+        <p>{explanation(problem)}</p>
+        if not lines.is_empty() {
+          <ul class="quotes">
+            for index, line in lines key index { <li>{line}</li> }
+          </ul>
+        }
+      }
       <div class="row">
-        if doubt.problem == :unmatched {
+        if doubt.problems.any(problem => problem is :unmatched | :loose) {
           <button class="small" on.click={@is_picking = true}>"Choose what it reverts"</button>
         }
         <button

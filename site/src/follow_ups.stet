@@ -72,7 +72,9 @@ fn reverted_main_change(history: History, messages: [Message], members: [Int]) -
 fn without_reverted_branches(history: History, members: [Int]) -> List<Int> {
   claim every at in result { members.has(at) }
 
-  requests = members.filter(at => history.messages[at].request_title is not none and history.reverted_by[at] is not none)
+  requests = members.filter(
+    at => history.messages[at].request_title is not none and history.reverted_by[at] is not none
+  )
   commits = Set.of(requests.flat_map(merge => history.graph.brought_in(merge)))
   members.filter(at => not commits.has(at))
 }

@@ -94,10 +94,14 @@ fn Project.add_change(edit self, change: Change, paste: Paste) {
 // She answers the page's question, as she would in its dialog.
 fn Project.pair(edit self, number: Int, paste: Paste) {
   history = @groups(@log(paste)).history
-  [doubt] = doubts.find(history, @choices).filter(it => it.problem == :unmatched)
+  [doubt] = doubts.find(history, @choices).filter(it => it.problems == [:unmatched])
     else panic("just this revert names nothing")
   [change] = doubts.candidates(history, doubt.at, name(number)) else panic("it offers the change")
-  doubts.pair(edit @choices, history.messages[doubt.at], doubts.anchor_for(history, change))
+  doubts.pair(
+    edit @choices,
+    history.messages[doubt.at],
+    doubts.anchor_for(history, doubt.at, change),
+  )
 }
 
 fn Project.toggle(edit self, number: Int, style: Style, paste: Paste) {
@@ -173,7 +177,7 @@ fn expect_what_ships(project: Project, log: Str, paste: Paste, mutes_all: Bool, 
   // The page only has to ask about a log that has no hashes, and two lines that read alike.
   is_unclear = paste.format is :plain_list | :shortlog
     and Set.of(groups.history.messages.map(it => it.signature)).size < project.commits.size
-  expect doubts.find(groups.history, choices).all(it => is_unclear and it.problem == :lookalike)
+  expect doubts.find(groups.history, choices).all(it => is_unclear and it.problems == [:lookalike])
   for number, change in project.changes {
     words = if change.work == :reword { "my {name(number)}" } else { name(number) }
     is_filtered = mutes_all or change.work == :hide or change.prefix == :docs

@@ -261,5 +261,5 @@ test "without --parents, no work is lost, and reverted work comes with a warning
   })
 
   expect found.all(id => news.has(id) or marked.has(id))
-    or doubts.find(groups.history, Choices {}).any(doubt => doubt.problem == :partial_merge)
+    or doubts.find(groups.history, Choices {}).any(doubt => doubt.problems == [:partial_merge])
 }
