@@ -168,3 +168,15 @@ test "or she can say that it's fine, which outlasts a longer log too" {
   tab.reload()
   expect sentences(tab) == ["Crash on save"] and questions(tab).is_empty()
 }
+
+test "the page asks about a revert that cancels what may be a breaking change of its own" {
+  line = "BREAKING CHANGE: drop Node 18"
+  list = "feat: add tags\n{line}\nRevert \"feat: add tags\""
+  tab = open_with(list)
+  expect sentences(tab).is_empty() and questions(tab) == [`Revert "feat: add tags"`]
+  expect tab.texts(css(".quotes li")) == [line]
+  expect tab.has_text(css(".doubts"), "Bullets or hashes would make it a change of its own.")
+
+  tab.type("Change messages", list.replace(line, "  {line}"))
+  expect sentences(tab).is_empty() and questions(tab).is_empty()
+}
