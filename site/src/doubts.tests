@@ -105,3 +105,34 @@ test "whichever change she chooses for a revert by topic or number, just the oth
   expect find(answered, choices).is_empty()
   for at in 0..revert { expect answered.survives(at) == (at != chosen) }
 }
+
+table Setting | before: Str | is_indented: Bool {
+  bare        | ""          | false
+  after_blank | "\n"        | false
+  bullet      | "- "        | false
+  hash        | "1234abc "  | false
+  spaces      | "  "        | true
+  tab         | "\t"        | true
+}
+
+type Place = Int where 0 <= it <= 5
+
+test "a breaking line anywhere in a list is announced or quoted, unless it's an indented footer" (
+  reverts: Count,
+  place: Place,
+  setting: Setting,
+  is_by_topic: Bool,
+  is_newest_first: Bool,
+) {
+  var lines: List<Text> = ["fix: crash", "feat: add tags"]
+  for _ in 0..reverts { lines.push("Revert \"{lines[lines.size - 1]}\"") }
+  if is_by_topic and reverts == 1 { lines[2] = "Revert tags" }
+  if is_newest_first { lines.reverse() }
+  line = "BREAKING CHANGE{each(":", " -")} drop Node 18"
+  lines.insert(place % (lines.size + 1), "{setting.before}{line}")
+
+  history = History(messages.read(lines.join("\n")))
+  holder = history.messages.find_where(message => message.is_breaking) else panic("it's read")
+  is_lost = not history.survives(holder) and not setting.is_indented
+  expect find(history, Choices {}).size == if is_lost or lines.has("Revert tags") { 1 } else { 0 }
+}
