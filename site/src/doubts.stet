@@ -9,7 +9,8 @@ import ./naming
 // `lookalike` reverts a change with two lines that the log can't tell apart.
 // `beyond_log` reverts a commit that's in the log, and one that isn't.
 // `loose` is matched only by a topic or a number.
-pub type Problem = unmatched | partial_merge | lookalike | beyond_log | loose
+// `footer` cancels a line that was read as a footer, and may be a breaking change of its own.
+pub type Problem = unmatched | partial_merge | lookalike | beyond_log | loose | footer
 
 // One answer puts a revert to rest, so its question has all that she's to check.
 pub data Doubt { key at: Int, problems: List<Problem> }
@@ -72,6 +73,7 @@ fn problems_with(history: History, doubled: Set<List<Text>>, at: Int) -> List<Pr
   var found = [gap_in_log(history, doubled, at)].filter_map(gap => gap)
   if history.reverts[at].is_empty() or history.reverted_by[at] is not none { return found }
   if naming.named_by(history.messages, history.graph, at)?.is_loose() == true { found.push(:loose) }
+  if not lost_footers(history, at).is_empty() { found.push(:footer) }
   found
 }
 
@@ -83,6 +85,14 @@ pub fn canceled_by(history: History, revert: Int) -> List<Int> {
   }
 
   found
+}
+
+// The footers that go with a standing revert. In a list that's newest first, the line before a
+// revert is read as the revert's own footer.
+pub fn lost_footers(history: History, revert: Int) -> List<Text> {
+  var gone = canceled_by(history, revert)
+  if history.is_reversal(revert) { gone.push(revert) }
+  gone.flat_map(at => history.messages[at].doubtful_footers)
 }
 
 // This revert stands and cancels something, and she hasn't said that it's fine.
@@ -100,6 +110,18 @@ pub fn find(history: History, choices: Choices) -> List<Doubt> {
     if is_unchecked(history, choices, at)
         and naming.named_by(history.messages, history.graph, at)?.clue is some(:topic | :number) {
       result.any(doubt => doubt.at == at)
+    }
+  }
+
+  // Nor is a line that may be a breaking change of its own, whichever message it was read with.
+  claim every at in 0..history.messages.size {
+    every gone, message in history.messages {
+      if is_unchecked(history, choices, at)
+          and (history.reverts[at].has(gone) or (gone == at and history.is_reversal(at)))
+          and history.copy_of[gone] is none
+          and not message.doubtful_footers.is_empty() {
+        result.any(doubt => doubt.at == at)
+      }
     }
   }
 

@@ -17,6 +17,7 @@ table explanation(problem: Problem) -> Str {
   :lookalike     => "Two lines about this change read alike, and the log doesn't show whether one is a new try. Replace the log with the output of git log to be sure."
   :beyond_log    => "This also reverts a commit that isn't in your log. If users have that change, add a line to the log to say that it's gone."
   :loose         => "This revert names only a topic or a number. Anything that it took from an earlier release isn't in the notes. It canceled:"
+  :footer        => "This revert cancels a line that was read as a footer of the one above it. Bullets or hashes would make it a change of its own."
 }
 
 fn change_label(at: Int) -> Text {
@@ -27,6 +28,7 @@ fn change_label(at: Int) -> Text {
 fn quotes(revert: Int, problem: Problem) -> List<Text> {
   match problem {
     :loose => doubts.canceled_by(draft.groups.history, revert).map(at => change_label(at))
+    :footer => doubts.lost_footers(draft.groups.history, revert)
     else => []
   }
 }

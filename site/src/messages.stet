@@ -41,6 +41,8 @@ pub data Message {
   has_own_mark: Bool,
   // What its breaking footers and sections tell users.
   advice: Text,
+  // Those of its footers that may really be commits of their own.
+  doubtful_footers: List<Text>,
   // The commits that it says it reverts, and those that it says it mends.
   reverted_hashes: List<Text>,
   mended_hashes: List<Text>,
@@ -278,6 +280,7 @@ fn from_record(record: Record) -> Message {
     is_breaking: subject.is_breaking or not notes.is_empty(),
     has_own_mark: mark_of(subject, record.subject) == :own or not notes.is_empty(),
     advice: notes.join(" "),
+    doubtful_footers: record.doubtful_footers,
     reverted_hashes: reverted_hashes(record.body) + named_hashes,
     mended_hashes: mended_hashes(record.body),
     subject,

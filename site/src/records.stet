@@ -13,6 +13,8 @@ pub data Record {
   date: Text = "",
   subject: Text = "",
   body: List<Text> = [],
+  // In a list, a breaking footer that isn't indented may be a commit of its own.
+  doubtful_footers: List<Text> = [],
 }
 
 // The part of the text that the reader is in. A `flat_message` has lost git's indentation.
@@ -140,6 +142,12 @@ fn Reader.add_list_item(edit self, text: Str, number: Int) {
   })
 }
 
+fn opens_with_breaking_footer(line: Str) -> Bool {
+  rest =
+    line.strip_prefix("BREAKING CHANGE") else line.strip_prefix("BREAKING-CHANGE") else return false
+  rest.starts_with(":") or rest.starts_with(" - ")
+}
+
 // In a list, only a footer belongs to the line above it. Any other line is a message, since
 // guessing that it's part of a body could lose a change.
 fn Reader.is_footer(self, line: Str) -> Bool {
@@ -152,7 +160,7 @@ fn Reader.is_footer(self, line: Str) -> Bool {
     return above.body.last()?.ends_with("reversing") == true
   }
 
-  if text.starts_with("BREAKING CHANGE:") or text.starts_with("BREAKING-CHANGE:") {
+  if opens_with_breaking_footer(text) {
     return @follows_blank or line.starts_with(" ") or above.subject.contains(": ")
   }
 
@@ -165,6 +173,7 @@ fn Reader.read_list_line(edit self, line: Str, number: Int) {
     @author = name
   } else if @is_footer(line) {
     @add_to_message(line)
+    if opens_with_breaking_footer(line) { @records[@records.size - 1].doubtful_footers.push(line) }
   } else if not is_stat(line) and not without_bullet(line).trim_chars(rule_marks).is_blank() {
     @add_list_item(without_bullet(line), number)
   }

@@ -87,6 +87,7 @@ test "in a list, a footer belongs to the message above it" {
     "feat: add tags\nBREAKING CHANGE: labels are gone\nBack out\nThis reverts commit 1111111."
   ) == ["feat: add tags", "Back out"]
   expect subjects("Add tags\nBREAKING CHANGE: drop Node 18").size == 2
+  expect subjects("Add tags\n  BREAKING CHANGE - labels are gone") == ["Add tags"]
 }
 
 test "any text can be read" (text: Text) { expect read(text).size <= text.lines().size }
