@@ -140,3 +140,28 @@ test "a graph of any width reads as the log does without it" (
   drawn = [node + lines[0]] + lines[1..].map(line => "| ".repeat(node.size / 2) + line)
   expect read(drawn.join("\n")) == read(lines.join("\n"))
 }
+
+test "--oneline can have both --graph and --patch" {
+  text = """
+    * 94605da fix: crash on save
+    | diff --git a/tags.txt b/tags.txt
+    | index 587be6b..b77b4eb 100644
+    | --- a/tags.txt
+    | +++ b/tags.txt
+    | @@ -1 +1,2 @@
+    |  x
+    | +y
+    * 81b1e7e feat: add tags
+      diff --git a/tags.txt b/tags.txt
+      new file mode 100644
+      index 0000000..587be6b
+      --- /dev/null
+      +++ b/tags.txt
+      @@ -0,0 +1 @@
+      +x
+    """
+  expect read(text) == [
+    Record { line: 1, hash: "94605da", subject: "fix: crash on save" },
+    Record { line: 9, hash: "81b1e7e", subject: "feat: add tags" },
+  ]
+}
