@@ -165,3 +165,50 @@ test "--oneline can have both --graph and --patch" {
     Record { line: 9, hash: "81b1e7e", subject: "feat: add tags" },
   ]
 }
+
+// A file may have any text in it, even a log.
+table FileLine | text: Str {
+  blank        | ""
+  prose        | "Add themes"
+  one_line     | "1234abc Add themes"
+  node         | "* 1234abc Add themes"
+  branch_node  | "| * 1234abc Add themes"
+  header       | "commit 1234abc"
+  footer       | "BREAKING CHANGE: drop v1"
+}
+
+table Sign | text: Str {
+  kept     | " "
+  added    | "+"
+  removed  | "-"
+}
+
+// What --graph draws beside a commit's first line, and beside its others.
+table Drawing | first: Str | rest: Str {
+  trunk       | "* "       | "| "
+  root        | "* "       | "  "
+  left        | "* | "     | "| | "
+  right       | "| * "     | "| | "
+  joining     | "| * | "   | "| |   "
+}
+
+test "a log has the same messages with its diffs as without, whatever they hold" (
+  commits: List<(Drawing, List<(Sign, FileLine)>)>,
+  has_graph: Bool,
+  is_one_line: Bool,
+  has_stat: Bool,
+) {
+  var log = ""
+  for at, (drawing, changes) in commits {
+    (first, rest) = if has_graph { (drawing.first, drawing.rest) } else { ("", "") }
+    hash = "a{1_000_000 + at}"
+    text = (if is_one_line { "{hash} Part {at}\n" } else { "commit {hash}\n\n    Part {at}\n\n" })
+      + (if has_stat { " a.ts | 1 +\n 1 file changed, 1 insertion(+)\n\n" } else { "" })
+      + "diff --git a/a.ts b/a.ts\nindex 587be6b..b77b4eb 100644\n@@ -1 +1,2 @@"
+      + changes.map(((sign, line)) => "\n{sign.text}{line.text}").join("")
+    log.add("{first}{text.replace("\n", "\n{rest}")}\n")
+  }
+
+  expect subjects(log) == List.filled_by(commits.size, at => "Part {at}")
+  expect read(log).all(record => record.hash != "" and record.body.all(line => line == ""))
+}
