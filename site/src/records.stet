@@ -34,6 +34,7 @@ type Reader {
 }
 
 const graph_marks = ascii_set("*|/\\_ \t")
+const edge_marks = ascii_set("| ")
 const rule_marks = ascii_set("-=")
 const bullets: List<Text> = ["- ", "+ ", "• ", "– "]
 
@@ -51,7 +52,7 @@ fn commit_header(line: Str, number: Int) -> Record? {
 
 // A line of --stat, such as " src/tags.ts | 4 ++--" or " 1 file changed, 2 insertions(+)".
 fn is_stat(line: Str) -> Bool {
-  match line.words().list() {
+  match line.trim_start_chars(edge_marks).words().list() {
     [_, "|", "0" | "Bin"] | [_, "|", "Bin", _, "->", _, "bytes"] => true
     [_, "|", size, bars] => size.to_int() is not none and bars.trim_chars(stat_bars).is_empty()
     [_, "file" | "files", "changed,", count, what, ..] =>
@@ -206,7 +207,10 @@ fn Reader.read_line(edit self, line: Str, number: Int) {
   is_indented = line.starts_with("  ") or line.starts_with("\t")
   if line.starts_with("diff --git ") { @place = :patch }
   match @place {
-    :patch => if hashes.looks_like_one(line.cut(' ').0) { @read_list_line(line, number) }
+    :patch => if hashes.looks_like_one(line.trim_start_chars(graph_marks).cut(' ').0) {
+      @graph_width = 0
+      @read_list_line(line, number)
+    }
     :list => @read_list_line(line, number)
     :headers if is_header(line) => @read_header(line)
     :headers => {
@@ -227,11 +231,26 @@ fn with_plain_node(line: Str) -> Text {
   if is_node { "{before}{" ".repeat(dashes.size + 1)}{after}" } else { line }
 }
 
+// With --oneline, a commit's own line doesn't show how far the graph will set its diff in.
+fn Reader.starts_drawn_diff(self, line: Str) -> Bool {
+  @place == :list
+    and line.trim_start_chars(edge_marks).starts_with("diff --git ")
+    and @records.last()?.hash.is_empty() == false
+}
+
+// A diff sets its unchanged lines in by a space, and they may read like anything, even a graph.
+// The next commit's star is never that far in.
+fn Reader.is_unchanged_line(self, margin: Str) -> Bool {
+  @place == :patch and (margin.find('*') else margin.size) > @graph_width
+}
+
 pub fn read(text: Str) -> List<Record> {
   var reader = Reader {}
   for index, pasted in text.trim_prefix("\u{feff}").replace("\u{a0}", " ").lines() {
     raw_line = with_plain_node(pasted)
     margin = raw_line.bytes.skip(0, graph_marks)
+    if reader.is_unchanged_line(raw_line[..margin]) { continue }
+    if reader.starts_drawn_diff(raw_line) { reader.graph_width = margin }
     if commit_header(raw_line, index + 1) is some(record) {
       reader.records.push(record)
       (reader.place, reader.graph_width) = (:headers, margin)
