@@ -13,8 +13,11 @@ import ./sample
 import ./thanks
 import ./version
 
-// Undo covers the edits to entries. The log's field has the browser's own.
-pub var steps = undo.History<List<AnchoredEdit>>.new()
+// A step puts back either the edits to entries or a log that was replaced, so undoing an edit
+// leaves what she has typed since. For typing, the log's field has the browser's own undo.
+pub type Step = edits(List<AnchoredEdit>) | log(Text)
+
+pub var steps = undo.History<Step>.new()
 
 live saved_log = storage.slot("log", "")
 live saved_choices = storage.slot("choices", Choices {}, on.outside_change: @steps.clear())
@@ -46,6 +49,13 @@ pub live title: Text = if @next_version is some(next) { "Version {next}" } else 
 
 pub fn set_log(text: Str) { @saved_log.set(text) }
 
+// Replaces the log, as one step that can be undone.
+pub fn replace_log(text: Str) {
+  if text == @log { return }
+  @steps.record(:log(@log))
+  set_log(text)
+}
+
 pub fn set_version(text: Str) { @saved_choices.change(it => it.version = text) }
 
 pub fn set_muted(text: Str) { @saved_choices.change(it => it.muted = text) }
@@ -61,19 +71,25 @@ pub fn revise(make_change: fn(edit Choices)) {
   var revised = copy @choices
   make_change(edit revised)
   if revised.edits == @choices.edits { return }
-  @steps.record(@choices.edits)
+  @steps.record(:edits(@choices.edits))
   save_edits(revised.edits)
 }
 
-pub fn step_back() {
-  var edits = copy @choices.edits
-  if @steps.undo(edit edits) { save_edits(edits) }
+// The history swaps a step for what it replaces. So a copy moves first, to show which kind that is.
+fn take_step(move: fn(edit undo.History<Step>, edit Step) -> Bool) {
+  var trial = copy @steps, step = Step.log("")
+  if not move(edit trial, edit step) { return }
+  var replaced = if step is :log(_) { Step.log(@log) } else { Step.edits(@choices.edits) }
+  _ = move(edit @steps, edit replaced)
+  match step {
+    :edits(edits) => save_edits(edits)
+    :log(text) => set_log(text)
+  }
 }
 
-pub fn step_forward() {
-  var edits = copy @choices.edits
-  if @steps.redo(edit edits) { save_edits(edits) }
-}
+pub fn step_back() { take_step((history, step) => history.undo(edit step)) }
+
+pub fn step_forward() { take_step((history, step) => history.redo(edit step)) }
 
 pub fn start_over() {
   @saved_log.set("")

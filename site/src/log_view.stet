@@ -8,11 +8,21 @@ import ./sample
 
 const hint = "Paste git log here, or one message on each line:\n\nRevert \"feat: add themes\"\nfix: tags lost their color (#12)\nfeat: add themes\nfeat: add tags (#12)"
 
+// The notice's Undo puts back this log, whatever steps she has taken since.
+action replace_log(text: Text, notice: Text) {
+  restart if running
+
+  replaced = copy draft.log
+  draft.replace_log(text)
+  if replaced == "" or replaced == text { return }
+  if await toasts.show_with_button(notice, "Undo") { draft.replace_log(replaced) }
+}
+
 action open_file(file: File) {
   queue if running
 
   if await Files.read_text(file) is some(text) {
-    draft.set_log(text)
+    replace_log(text, "The file replaced your log.")
   } else {
     toasts.show("That file isn't UTF-8 text, so the log is as it was.", kind: :error)
   }
@@ -23,7 +33,7 @@ fn open_first(files: [File]) {
 }
 
 fn clear() {
-  draft.set_log("")
+  replace_log("", "Your log was cleared.")
   Window.focus("log")
 }
 

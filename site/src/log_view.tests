@@ -1,4 +1,4 @@
-import test_tabs { BrowserTab, css }
+import test_tabs { BrowserTab, css, open_tab, wait }
 
 import ./page_helpers { open_with, questions, rewrite, sentences }
 
@@ -27,7 +27,36 @@ test "Clear and Open each offer an Undo" {
   expect sentences(tab).is_empty() and questions(tab).size == 1
 }
 
-type Act = clear | open | drop | reword
+test "a dropped file can be undone from its notice, or from the top once that has gone" {
+  tab = open_with("feat: tags\n\n  Added by hand  ")
+  tab.add_file("log.txt", "text/plain", "fix: crash".bytes)
+  tab.drop_files("Change messages", ["log.txt"])
+  expect sentences(tab) == ["Crash"]
+  if each(true, false) {
+    undo_from_notice(tab)
+  } else {
+    wait(1m)
+    tab.click("Undo")
+  }
+
+  expect tab.value("Change messages") == "feat: tags\n\n  Added by hand  "
+}
+
+test "what's typed after a step isn't lost to Undo, even if it's typed in another tab" {
+  tab = open_with("feat: tags")
+  tab.click("Clear")
+  tab.type("Change messages", "feat: sync")
+  rewrite(tab, "Sync", "It syncs")
+  open_tab("/").type("Change messages", "fix: crash\nfeat: sync")
+  tab.click(css("[aria-label=Undo]"))
+  expect sentences(tab) == ["Sync", "Crash"]
+  tab.click(css("[aria-label=Undo]"))
+  expect sentences(tab) == ["Tags"]
+  tab.click("Redo")
+  expect sentences(tab) == ["Sync", "Crash"]
+}
+
+type Act = clear | open | reword
 type Acts = List<Act> where it.size <= 4
 
 // The saved log shows line ends, which the field doesn't.
@@ -41,13 +70,8 @@ test "Undo goes back exactly through all that she replaced or reworded, and Redo
   var states: List<(Text?, List<Text>)> = [work(tab)]
   expect states[0].0 is some(saved) and saved.contains("Added by hand")
   for at, act in acts {
-    (name, text) = ("{at}.txt", "fix: part {at} \r\n\r\n")
     match act {
-      :open => open_file_with(tab, name, text)
-      :drop => {
-        tab.add_file(name, "text/plain", text.bytes)
-        tab.drop_files("Change messages", [name])
-      }
+      :open => open_file_with(tab, "{at}.txt", "fix: part {at} \r\n\r\n")
       _ if sentences(tab).is_empty() => continue
       :clear => tab.click("Clear")
       :reword => rewrite(tab, sentences(tab)[0], "Wording {at}")
