@@ -11,12 +11,15 @@ const bullet_marks = ascii_set("-*+ ")
 // or if it's in a sentence and isn't closed in that paragraph.
 pub fn without_comments(lines: [Text]) -> List<Text> {
   text = lines.join("\n")
-  var shown = "", rest: Str = text
+  var shown = "", rest: Str = text, backticks = 0, is_mid_line = false
   while rest.cut_text("<!--") is (before, some(opened)) {
     (comment, some(after)) = opened.cut_text("-->") else break
     shown.add(before)
-    line = shown.cut_last('\n').1 else shown
-    if line.count("`") % 2 == 1 or (not line.is_blank() and comment.contains("\n\n")) {
+    if before.has('\n') { (backticks, is_mid_line) = (0, false) }
+    lead = before.cut_last('\n').1 else before
+    backticks += lead.count("`")
+    is_mid_line = is_mid_line or not lead.is_blank()
+    if backticks % 2 == 1 or (is_mid_line and comment.contains("\n\n")) {
       shown.add("<!--")
       rest = opened
     } else {
@@ -43,9 +46,6 @@ pub fn heading_at(lines: [Text], at: Int) -> Heading? {
 // A line's words without any ticked box. It's none if its box isn't ticked.
 pub fn without_box(line: Str) -> Str? {
   item = line.trim_start_chars(bullet_marks)
-  match item.first_bytes(3) {
-    "[ ]" => none
-    "[x]" | "[X]" => item[3..].trim()
-    else => line
-  }
+  if item.starts_with("[ ]") { return none }
+  (item.strip_prefix("[x]") else item.strip_prefix("[X]") else line).trim()
 }
