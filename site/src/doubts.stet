@@ -79,6 +79,8 @@ fn problems_with(history: History, doubled: Set<List<Text>>, at: Int) -> List<Pr
 
 // What a standing revert has canceled, oldest first.
 pub fn canceled_by(history: History, revert: Int) -> List<Int> {
+  claim every at in history.reverts[revert] { history.copy_of[at] is not none or result.has(at) }
+
   var found = List<Int>()
   for at in history.reverts[revert].sorted() {
     if history.copy_of[at] is none and found.last() != at { found.push(at) }
@@ -90,9 +92,20 @@ pub fn canceled_by(history: History, revert: Int) -> List<Int> {
 // The footers that go with a standing revert. In a list that's newest first, the line before a
 // revert is read as the revert's own footer.
 pub fn lost_footers(history: History, revert: Int) -> List<Text> {
+  claim if takes_a_footer(history, revert) { not result.is_empty() }
+
   var gone = canceled_by(history, revert)
   if history.is_reversal(revert) { gone.push(revert) }
   gone.flat_map(at => history.messages[at].doubtful_footers)
+}
+
+// A footer that may be a commit goes with this revert, whichever message it was read with.
+pub spec fn takes_a_footer(history: History, at: Int) -> Bool {
+  0 <= at < history.messages.size and any gone, message in history.messages {
+    (history.reverts[at].has(gone) or (gone == at and history.is_reversal(at)))
+      and history.copy_of[gone] is none
+      and not message.doubtful_footers.is_empty()
+  }
 }
 
 // This revert stands and cancels something, and she hasn't said that it's fine.
@@ -109,19 +122,14 @@ pub fn find(history: History, choices: Choices) -> List<Doubt> {
   claim every at in 0..history.messages.size {
     if is_unchecked(history, choices, at)
         and naming.named_by(history.messages, history.graph, at)?.clue is some(:topic | :number) {
-      result.any(doubt => doubt.at == at)
+      result.any(doubt => doubt.at == at and doubt.problems.has(:loose))
     }
   }
 
-  // Nor is a line that may be a breaking change of its own, whichever message it was read with.
+  // Nor is a line that may be a breaking change of its own.
   claim every at in 0..history.messages.size {
-    every gone, message in history.messages {
-      if is_unchecked(history, choices, at)
-          and (history.reverts[at].has(gone) or (gone == at and history.is_reversal(at)))
-          and history.copy_of[gone] is none
-          and not message.doubtful_footers.is_empty() {
-        result.any(doubt => doubt.at == at)
-      }
+    if is_unchecked(history, choices, at) and takes_a_footer(history, at) {
+      result.any(doubt => doubt.at == at and doubt.problems.has(:footer))
     }
   }
 

@@ -1,8 +1,8 @@
 // Tells the merge of a pull request by what GitHub, GitLab or Bitbucket writes in it.
 import ./issues
 
-// `number` is as its host writes it, and `title_at` is the title's place in the merge's body.
-pub data Request { number: Text, title_at: Int }
+// `title` ends with the number, as a squash's subject does. `title_at` is its place in the body.
+pub data Request { number: Text, title: Text, title_at: Int }
 
 // GitHub and Bitbucket give the request's number in the subject of its merge.
 pub fn number_in_subject(line: Str) -> Text? {
@@ -17,13 +17,16 @@ pub fn number_in_footer(line: Str) -> Text? {
   issues.read("!{try number}")
 }
 
+fn number_of(subject: Str, below_title: [Text]) -> Text? {
+  if not subject.starts_with("Merge branch '") { return number_in_subject(subject) }
+
+  // The request's description may send readers to another, and GitLab's own line comes after that.
+  try below_title.filter_map(line => number_in_footer(line)).last()
+}
+
 // A request's title is the first line of its merge's body. With no title, this is none.
 pub fn request_of(subject: Str, body: [Text]) -> Request? {
   title_at = try body.find_where(line => not line.is_empty())
-  if number_in_subject(subject) is some(number) { return Request { number, title_at } }
-  if not subject.starts_with("Merge branch '") { return none }
-
-  // The request's description may send readers to another, and GitLab's own line comes after that.
-  numbers = body[title_at + 1..].filter_map(line => number_in_footer(line))
-  Request { number: try numbers.last(), title_at }
+  number = try number_of(subject, body[title_at + 1..])
+  Request { title: "{body[title_at]} ({number})", number, title_at }
 }

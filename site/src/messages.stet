@@ -260,12 +260,32 @@ fn mended_hashes(body: [Text]) -> List<Text> {
   body.filter(line => issues.is_linking_word(line.cut(' ').0)).flat_map(line => hashes.find(line))
 }
 
+fn issues_of(subject: Subject, body: [Text]) -> List<Text> {
+  issues.find((subject.issues + body.flat_map(line => issues.find_in_body_line(line))).join(" "))
+}
+
+// The signature and issues that a message with these words is recognized by.
+spec fn identity(line: Str, body: [Text]) -> (Text, List<Text>) {
+  opaque
+  (signature_of(subject.read(line)), issues_of(subject.read(line), body))
+}
+
+// With no parents, a request's merge goes by its title.
+pub spec fn lone_identity(line: Str, body: [Text]) -> (Text, List<Text>) {
+  opaque
+  match hosts.request_of(line, body) {
+    some(request) => identity(request.title, body)
+    none => identity(line, body)
+  }
+}
+
 fn from_record(record: Record) -> Message {
+  claim (result.signature, result.issues) == identity(record.subject, record.body)
+
   subject = subject.read(record.subject)
   notes = breaking_notes(record.body)
   co_authors =
     record.body.filter_map(line => read_person(try footer_value(line, ["co-authored-by"])))
-  body_issues = record.body.flat_map(line => issues.find_in_body_line(line))
   named_hashes = subject.words.filter(word => subject.depth == 1 and hashes.looks_like_one(word))
 
   Message {
@@ -276,7 +296,7 @@ fn from_record(record: Record) -> Message {
     text: record.subject,
     signature: signature_of(subject),
     people: [record.author].filter_map(author => read_person(author)) + co_authors,
-    issues: issues.find((subject.issues + body_issues).join(" ")),
+    issues: issues_of(subject, record.body),
     is_breaking: subject.is_breaking or not notes.is_empty(),
     has_own_mark: mark_of(subject, record.subject) == :own or not notes.is_empty(),
     advice: notes.join(" "),
@@ -298,11 +318,13 @@ fn mark_of(title: Subject, text: Str) -> TitleMark {
 // the title is its subject.
 fn read_message(record: Record, all: [Record]) -> Message {
   claim result.line == record.line and result.hash == record.hash
+  claim if record.parents.is_empty() {
+    (result.signature, result.issues) == lone_identity(record.subject, record.body)
+  }
 
   merge = from_record(record)
-  hosts.Request { number, title_at } =
+  hosts.Request { number, title: text, title_at } =
     hosts.request_of(record.subject, record.body) else return merge
-  text = "{record.body[title_at]} ({number})"
   branch_tip = record.parents.get(1) else ""
   if not all.any(other => hashes.are_same(other.hash, branch_tip)) {
     return Message {
@@ -371,8 +393,7 @@ pub fn read(log: Str) -> List<Message> {
   // A line of a plain list reads the same, wherever it is and whatever else is in the log.
   claim every at, record in found {
     if record.hash == "" and record.parents.is_empty() {
-      alone = read_message(Record { line: 0, subject: record.subject, body: record.body }, [])
-      result[at].signature == alone.signature and result[at].issues == alone.issues
+      (result[at].signature, result[at].issues) == lone_identity(record.subject, record.body)
     }
   }
 
