@@ -92,7 +92,7 @@ fn lines_of(messages: [Message], edits: [Edit], lead: Int, members: [Int]) -> Li
   lines
 }
 
-pub fn heading_of(messages: [Message], edits: [Edit], lead: Int, members: [Int]) -> Heading {
+fn heading_of(messages: [Message], edits: [Edit], lead: Int, members: [Int]) -> Heading {
   if members.any(at => is_breaking(messages[at], edits[at])) { return :breaking }
   edits[lead].heading else messages[lead].kind().heading
 }

@@ -1,8 +1,9 @@
 // Suggests the size of the version bump, and works out the next version.
-import ./choices { Choices }
+import ./choices { Choices, Edit }
 import ./entries
 import ./groups { Groups }
 import ./kinds { Heading }
+import ./messages { Message }
 
 pub table Bump | label: Str {
   nothing      | "No bump"
@@ -19,6 +20,25 @@ table bump_for(heading: Heading) -> Bump {
   :features or :removed => :minor
   :maintenance          => :nothing
   else                  => :patch
+}
+
+// What a message calls for by itself.
+fn own_bump(message: Message, change: Edit) -> Bump {
+  if entries.is_breaking(message, change) { return :major }
+  bump_for(change.heading else message.kind().heading)
+}
+
+// A group counts as the largest of its messages, unless she has moved it.
+fn group_bump(groups: Groups, edits: [Edit], lead: Int, members: [Int]) -> Bump {
+  var largest = Bump.nothing
+  for at in members {
+    bump = own_bump(groups.history.messages[at], edits[at])
+    is_moved_along = at != lead and edits[lead].heading is not none
+    if bump != :major and (is_moved_along or groups.stranded.has(at)) { continue }
+    if Int(bump) > Int(largest) { largest = bump }
+  }
+
+  largest
 }
 
 // A filter changes the notes and not the software, so the changes that it hides still count.
@@ -51,7 +71,7 @@ pub fn suggest(groups: Groups, choices: Choices) -> Suggestion {
     }
 
     if members.is_empty() or not history.survives(lead) { continue }
-    bump = bump_for(entries.heading_of(history.messages, edits, lead, members))
+    bump = group_bump(groups, edits, lead, members)
     if groups.stranded.has(lead) and bump != :major { continue }
     if Int(bump) > Int(found.bump) { found = Suggestion { bump, count: 0 } }
     breaking = members.count(at => entries.is_breaking(history.messages[at], edits[at]))

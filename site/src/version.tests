@@ -1,4 +1,3 @@
-import ./choices { Edit }
 import ./helpers { groups_of, with_edit }
 
 fn suggested(lines: [Str], choices: Choices = Choices {}) -> (Bump, Int) {
@@ -21,6 +20,13 @@ test "a filter doesn't change the bump, but a new heading does" {
     == (:patch, 1)
   expect suggested(["fix: b"], with_edit(Choices {}, "fix: b", Edit { heading: :breaking }))
     == (:major, 1)
+}
+
+test "a group counts as the largest of its messages, unless she moves it" {
+  lines: List<Str> = ["fix: a (#1)", "fix: b (#1)"]
+  raised = with_edit(Choices {}, lines[1], Edit { heading: :features })
+  expect suggested(lines, raised) == (:minor, 1)
+  expect suggested(lines, with_edit(raised, lines[0], Edit { heading: :other })) == (:patch, 1)
 }
 
 test "the next version" {
