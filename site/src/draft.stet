@@ -28,7 +28,7 @@ pub live choices: Choices = @saved_choices.value
 live pasted = messages.read(@log)
 pub live pairs = doubts.paired_lines(@pasted, @choices)
 pub live groups = Groups(History(doubts.with_pairs(@pasted, @pairs)))
-pub live timeline: List<Message> = @groups.history.messages
+pub live timeline: List<Message> = @groups.messages
 pub live distilled = release.distill(@groups, @choices)
 pub live is_empty = @pasted.is_empty()
 

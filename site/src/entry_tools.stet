@@ -66,7 +66,7 @@ view Source(entry: Entry, at: Int) {
 
   <li>
     <code>{outcomes.citation(draft.groups, at)}</code>
-    <span class="source">{message.text}</span>
+    <span class="source">{draft.groups.history.messages[at].text}</span>
     <small>{message.author()}</small>
     if is_optional and not is_twin {
       <button

@@ -2,17 +2,22 @@
 // change that gives it its title.
 import ./follow_ups
 import ./history { History }
+import ./messages { Message }
+import ./request_folds { Requests }
 
 pub type Groups {
   pub readonly history: History,
+  pub readonly requests: Requests,
+  // The history's messages, but that a folded request's merge reads as its title.
+  pub readonly messages: List<Message>,
   // Each message's lead. One that's alone, or that doesn't survive, is its own.
   pub readonly lead_of: List<Int>,
   // Each follow-up to reverted work, with the change that it followed. It joins no group.
   pub readonly stranded: Map<Int, Int>,
 }
   claim are_leads(@history, @lead_of)
-  claim have_chores_last(@history, @lead_of)
-  claim are_tied(@history, @lead_of)
+  claim have_chores_last(@messages, @lead_of)
+  claim are_tied(@messages, @requests, @lead_of)
   claim every at, change in @stranded {
     follow_ups.is_left_behind(@history, @stranded, at, change) and is_alone(@lead_of, at)
   }
@@ -27,10 +32,9 @@ pub spec fn are_leads(history: History, lead_of: [Int]) -> Bool {
 }
 
 // A routine chore leads nothing but other such chores, so hiding it hides no news.
-spec fn have_chores_last(history: History, lead_of: [Int]) -> Bool {
-  lead_of.size == history.messages.size and every at, lead in lead_of {
-    0 <= lead < lead_of.size
-      and (if history.messages[lead].is_routine() { history.messages[at].is_routine() })
+spec fn have_chores_last(messages: [Message], lead_of: [Int]) -> Bool {
+  lead_of.size == messages.size and every at, lead in lead_of {
+    0 <= lead < lead_of.size and (if messages[lead].is_routine() { messages[at].is_routine() })
   }
 }
 
@@ -38,39 +42,41 @@ spec fn is_alone(lead_of: [Int], at: Int) -> Bool {
   every other, lead in lead_of { (lead == at) == (other == at) }
 }
 
-spec fn is_about(history: History, at: Int, topic: Str) -> Bool {
-  0 <= at < history.messages.size
-    and (history.messages[at].issues.has(topic) or history.messages[at].signature == topic)
+spec fn is_about(message: Message, topic: Str) -> Bool {
+  message.cited_issues().has(topic) or message.issues.has(topic) or message.signature == topic
 }
 
-// One mends the other, or they share an issue or their very wording.
-spec fn are_related(history: History, one: Int, other: Int) -> Bool {
-  messages = history.messages
+// One brought the other in or mends it, or they share an issue or their very wording.
+spec fn are_related(messages: [Message], requests: Requests, one: Int, other: Int) -> Bool {
   0 <= one < messages.size
     and 0 <= other < messages.size
-    and (follow_ups.mends(messages[one], messages[other])
+    and (requests.folded.get(one)?.has(other) == true
+      or requests.folded.get(other)?.has(one) == true
+      or follow_ups.mends(messages[one], messages[other])
       or follow_ups.mends(messages[other], messages[one])
-      or is_about(history, other, messages[one].signature)
-      or any issue in messages[one].issues { is_about(history, other, issue) })
+      or any topic: Text {
+        is_about(messages[one], topic) and is_about(messages[other], topic)
+      })
 }
 
 // A message that shares a group is related to another message in it.
-spec fn are_tied(history: History, lead_of: [Int]) -> Bool {
-  lead_of.size == history.messages.size and every at in 0..lead_of.size {
+spec fn are_tied(messages: [Message], requests: Requests, lead_of: [Int]) -> Bool {
+  lead_of.size == messages.size and every at in 0..lead_of.size {
     is_alone(lead_of, at) or any other in 0..lead_of.size {
-      other != at and lead_of[other] == lead_of[at] and are_related(history, at, other)
+      other != at and lead_of[other] == lead_of[at] and are_related(messages, requests, at, other)
     }
   }
 }
 
-// What a message may share with others in its group. With no issue, that's its very wording.
-fn topics(history: History, at: Int) -> List<Text> {
-  claim every topic in result { is_about(history, at, topic) }
+// What a message may share with others in its group. With no issue, that's its very wording,
+// unless it's in a folded request.
+fn topics(history: History, message: Message, at: Int, is_in_request: Bool) -> List<Text> {
+  claim every topic in result { is_about(message, topic) }
 
-  message = history.messages[at]
-  if message.issues.is_empty() { return [message.signature] }
+  if message.is_folded() { return message.cited_issues() }
+  if message.issues.is_empty() and not is_in_request { return [message.signature] }
 
-  // A breaking request's commits keep their own entries, even if they give its number.
+  // An unfolded breaking request's commits keep their own entries, even if they give its number.
   if message.is_breaking and history.branches.get(at) is some(branch) {
     return message.issues.filter(
       issue => not branch.any(own => history.messages[own].issues.has(issue))
@@ -82,45 +88,44 @@ fn topics(history: History, at: Int) -> List<Text> {
 
 // The pairs of messages that belong together. A chore is tied to just one other message, or else
 // "Update the docs for #1 and #2" would fold one feature into another.
-fn ties(history: History, members: [Int]) -> List<(Int, Int)> {
-  claim every tie in result { members.has(tie.0) and are_related(history, tie.0, tie.1) }
-
+fn ties(
+  history: History,
+  messages: [Message],
+  owners: Map<Int, Int>,
+  members: [Int],
+) -> List<(Int, Int)> {
   var found = List<(Int, Int)>(), first_with = Map<Text, Int>()
-  for at in members.sorted_by(at => history.messages[at].is_routine()) {
-    invariant every tie in found { members.has(tie.0) and are_related(history, tie.0, tie.1) }
-    invariant every topic, first in first_with { is_about(history, first, topic) }
-
+  for at in members.sorted_by(at => messages[at].is_routine()) {
+    // The one tie of a chore in a request is to that request.
+    if messages[at].is_routine() and owners.has(at) { continue }
     var others = [follow_ups.named_parent(history, at)].filter_map(parent => parent)
-    for topic in topics(history, at) {
-      invariant every other in others { are_related(history, at, other) }
-      invariant every known, first in first_with { is_about(history, first, known) }
-
+    for topic in topics(history, messages[at], at, owners.has(at)) {
       if first_with.get(topic) is some(first) { others.push(first) } else { first_with[topic] = at }
     }
 
-    if history.messages[at].is_routine() { others.truncate(1) }
+    if messages[at].is_routine() { others.truncate(1) }
     for other in others { found.push((at, other)) }
   }
 
   found
 }
 
-fn join(history: History, edit lead_of: List<Int>, one: Int, other: Int) {
-  proved require are_leads(history, lead_of)
-    and have_chores_last(history, lead_of)
-    and are_tied(history, lead_of)
-  proved require are_related(history, one, other)
-  claim are_leads(history, lead_of)
-    and have_chores_last(history, lead_of)
-    and are_tied(history, lead_of)
-  claim every at in 0..lead_of.size {
-    if at != one and at != other and is_alone(old lead_of, at) { is_alone(lead_of, at) }
-  }
+// Of two leads, the one for which this is less leads both groups. A title leads its own commits.
+fn standing(messages: [Message], owners: Map<Int, Int>, at: Int) -> (Bool, Bool, (Int, Int)) {
+  (messages[at].is_routine(), owners.has(at), follow_ups.precedence(messages, at))
+}
 
+fn join(
+  history: History,
+  messages: [Message],
+  owners: Map<Int, Int>,
+  edit lead_of: List<Int>,
+  one: Int,
+  other: Int,
+) {
   if not history.survives(one) or not history.survives(other) { return }
   (a, b) = (lead_of[one], lead_of[other])
-  is_a_first =
-    follow_ups.precedence(history.messages, a) < follow_ups.precedence(history.messages, b)
+  is_a_first = standing(messages, owners, a) < standing(messages, owners, b)
   (kept, dropped) = if is_a_first { (a, b) } else { (b, a) }
   lead_of = lead_of.map(lead => if lead == dropped { kept } else { lead })
 }
@@ -129,13 +134,26 @@ pub fn Groups.new(take history: History) -> Groups {
   claim identical(result.history, history)
 
   stranded = follow_ups.stranded(history)
-  var lead_of = List.filled_by(history.messages.size, at => at)
-  members = lead_of.filter(at => history.survives(at) and not stranded.has(at))
-  for (one, other) in ties(history, members) {
-    if not stranded.has(other) { join(history, edit lead_of, one, other) }
+  requests = Requests(history, request_folds.candidates(history), stranded)
+  (messages, owners) = (requests.read(history.messages), requests.owners())
+
+  var lead_of = List.filled_by(messages.size, at => at)
+  is_free =
+    lead_of.map(at => history.survives(at) and not stranded.has(at) and not requests.spent.has(at))
+  for (one, other) in ties(history, messages, owners, lead_of.filter(at => is_free[at])) {
+    if is_free[other] { join(history, messages, owners, edit lead_of, one, other) }
   }
 
-  Groups { history, lead_of, stranded }
+  for merge, commits in requests.folded {
+    for commit in commits { join(history, messages, owners, edit lead_of, commit, merge) }
+  }
+
+  Groups { history, requests, messages, lead_of, stranded }
+}
+
+// Whether the message is a change that the release will have, which a spent request isn't.
+pub fn Groups.survives(self, at: Int) -> Bool {
+  @history.survives(at) and not @requests.spent.has(at)
 }
 
 // For each position, the messages that it leads, oldest first.

@@ -2,6 +2,8 @@ import ./choices { Choices, Edit }
 import ./groups { Groups }
 import ./history { History }
 import ./messages
+import ./notes
+import ./release
 
 // One commit, as `git log` prints it.
 pub fn commit(
@@ -53,4 +55,45 @@ pub fn request(ids: Str, number: Int, body: Str, host: Host = :github) -> Text {
 // The same log as plain `git log` prints it, where only a merge has its parents.
 pub fn without_parents(log: Str) -> Text {
   log.lines().map(line => if line.starts_with("commit ") { line[..14] } else { line }).join("\n")
+}
+
+// The headings and rows of the notes.
+pub fn rows(log: Str, choices: Choices = Choices {}) -> List<Text> {
+  distilled = release.distill(Groups(History(messages.read(log))), choices)
+  notes.write(distilled, "", "", :markdown)
+    .lines()[1..]
+    .filter(line => not line.is_empty())
+    .map(line => Text(line.trim_prefix("## ")))
+}
+
+// Builds a log as `git log --parents` prints it, from its oldest commit on. The first commit's
+// hash is 1000001, and each merge comes after its own commits.
+pub data Trunk { log: Text = "", head: Int = 1_000_000, last: Int = 1_000_000 }
+
+pub fn Trunk.push(self, message: Str) -> Trunk {
+  id = @last + 1
+  Trunk { log: undated("{id} {@head}", message) + @log, head: id, last: id }
+}
+
+// Merges a branch that was started from this trunk.
+pub fn Trunk.merge_branch(self, branch: Trunk, number: Int, body: Str, host: Host = :github) -> Trunk {
+  id = branch.last + 1
+  log = request("{id} {@head} {branch.head}", number, body, host: host) + branch.log
+  Trunk { log, head: id, last: id }
+}
+
+pub fn Trunk.merge(self, number: Int, body: Str, commits: [Str], host: Host = :github) -> Trunk {
+  var branch = copy self
+  for message in commits { branch = branch.push(message) }
+  @merge_branch(branch, number, body, host: host)
+}
+
+// The first commit's place is 1.
+pub fn revert_at(place: Int) -> Text {
+  "Revert it\n\nThis reverts commit {1_000_000 + place}."
+}
+
+pub fn dark_mode_log(host: Host = :github) -> Trunk {
+  commits: List<Str> = ["Add a theme picker", "Fix picker colors", "Address review"]
+  Trunk {}.merge(10, "Dark mode\n\nCloses #7", commits, host: host).push("fix: dark contrast (#7)")
 }

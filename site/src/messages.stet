@@ -50,6 +50,7 @@ pub data Message {
   reverts_beyond_log: Bool = false,
   // For the merge of a pull request whose commits are in the log, the request's title.
   request_title: Subject? = none,
+  title_text: Text = "",
   title_mark: TitleMark = :unmarked,
   // For a merge that has taken its request's title as its subject, the subject that it had.
   merge_subject: Subject? = none,
@@ -121,6 +122,21 @@ pub fn Message.as_squashed(self) -> Message {
     is_breaking: @is_marked(),
   }
 }
+
+// A request's merge, as the lead of its commits. A title that shows no kind takes theirs. What the
+// merge is recognized by stays the same, so her edits find it whether or not it's folded.
+pub fn Message.as_folded(self, commits_kind: Kind) -> Message {
+  title = @request_title else return self
+  Message {
+    ..self,
+    text: @title_text,
+    subject: Subject { ..title, kind: if title.kind == :other { commits_kind } else { title.kind } },
+    merge_subject: @subject,
+    is_breaking: @is_marked(),
+  }
+}
+
+pub fn Message.is_folded(self) -> Bool { @request_title is not none and @merge_subject is not none }
 
 // This is false unless the log dates them both.
 pub fn Message.is_later_than(self, other: Message) -> Bool {
@@ -342,6 +358,7 @@ fn read_message(record: Record, all: [Record]) -> Message {
     is_breaking: merge.subject.is_breaking or not breaking_notes(footers).is_empty(),
     title_mark: mark_of(title, text),
     request_title: title,
+    title_text: text,
   }
 }
 

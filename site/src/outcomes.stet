@@ -14,7 +14,7 @@ pub table Outcome | label: Str  | explanation: Str {
 pub fn of(fate: Fate, at: Int) -> Outcome {
   match fate {
     :announced(lead) => if lead == at { :announced } else { :folded }
-    :omitted(:repeats(_) | :reverted(_) | :emptied | :reversal | :stranded(_)) => :canceled
+    :omitted(:repeats(_) | :reverted(_) | :emptied | :spent | :reversal | :stranded(_)) => :canceled
     :omitted(:chore(_) | :muted(_) | :hidden) => :hidden
   }
 }
@@ -41,6 +41,7 @@ fn omission_text(groups: Groups, at: Int, reason: Omission) -> Text {
     :repeats(first) => "Repeats line {history.messages[first].line}"
     :reverted(revert) => "Reverted by {citation(groups, revert)}"
     :emptied => "All that it brought in was reverted"
+    :spent => "It has no work left to announce"
     :reversal if history.reverts[at].all(other => history.is_reversal(other)) =>
       "Undoes the revert in {undone}"
     :reversal => "Reverts {undone}"
@@ -75,8 +76,8 @@ pub fn can_bring_back(fate: Fate) -> Bool {
 pub fn count_chores(groups: Groups, kind: Kind) -> Int {
   var found = 0
   for at, lead in groups.lead_of {
-    message = groups.history.messages[lead]
-    is_left = groups.history.survives(at) and not groups.stranded.has(at)
+    message = groups.messages[lead]
+    is_left = groups.survives(at) and not groups.stranded.has(at)
     if is_left and message.is_routine() and message.kind() == kind { found += 1 }
   }
 

@@ -53,8 +53,8 @@ test "reverting the revert brings the request back, with her wording" {
   again = `Revert "Revert "Dark mode""`
   top = request("8888888 6666666 7777777", 12, again) + undated("7777777 6666666", again)
   tab.type("Change messages", top + dark_mode_reverted())
-  expect under(tab, "features") == ["Add a theme picker", "Easier on the eyes"]
-  expect under(tab, "fixes") == ["Crash on save"] and sentences(tab).size == 3
+  expect under(tab, "features") == ["Dark mode #10", "Add a theme picker", "Easier on the eyes"]
+  expect under(tab, "fixes") == ["Crash on save"] and sentences(tab).size == 4
   expect bump(tab).starts_with("Minor") and questions(tab).is_empty()
 }
 
@@ -84,8 +84,8 @@ fn request_reverted(title: Str) -> Text {
     + undated("3333333 2222222", "Revert \"{title}\"")
 }
 
-test "a breaking title gets an entry, whatever the filters" {
-  tab = open_with(settings())
+test "an unfolded breaking title gets an entry, whatever the filters" {
+  tab = open_with(without_parents(settings()))
   for muted in ["", "settings, merge"] {
     tab.type("Messages that mention", muted)
     expect under(tab, "breaking") == ["Read settings from app.toml #20"]
@@ -97,8 +97,8 @@ test "a breaking title gets an entry, whatever the filters" {
     == ["Breaking changes › Read settings from app.toml", "Other changes › Rename the config file"]
 }
 
-test "a breaking commit speaks for its request" {
-  tab = open_with(settings(subject: "feat!: rename the config file"))
+test "a breaking commit speaks for its unfolded request" {
+  tab = open_with(without_parents(settings(subject: "feat!: rename the config file")))
   expect sentences(tab) == ["Rename the config file"] and under(tab, "breaking").size == 1
   expect bump(tab) == "Major for 1 breaking change"
   expect reasons(tab)[0] == "Routine: Merges"
@@ -108,8 +108,7 @@ test "a merge with a breaking footer reads as its title" {
   tab = open_with(settings(with_footer))
   expect under(tab, "breaking") == ["New settings file #20"]
   expect tab.texts(css(".advice")) == ["To upgrade: Rename app.ini to app.toml."]
-  expect under(tab, "other") == ["Rename the config file"]
-  expect bump(tab) == "Major for 1 breaking change"
+  expect sentences(tab).size == 1 and bump(tab) == "Major for 1 breaking change"
 }
 
 test "a breaking request isn't announced once it or all its commits are reverted" {
@@ -138,20 +137,19 @@ test "GitLab's request has a title, and its number isn't an issue's" {
   tab = open_with(log)
   expect under(tab, "breaking") == ["Read settings from app.toml !20"]
   expect under(tab, "fixes") == ["Crash on save #20"]
-  expect under(tab, "other") == ["Rename the config file"]
-  expect bump(tab) == "Major for 1 breaking change"
+  expect sentences(tab).size == 2 and bump(tab) == "Major for 1 breaking change"
 
   tab.type("Change messages", log.replace("See merge request acme/app!20", ""))
   expect sentences(tab) == ["Crash on save #20", "Rename the config file"]
   expect bump(tab).starts_with("Patch") and reasons(tab)[1] == "Routine: Merges"
 }
 
-test "Bitbucket's request has a title, and its merge isn't announced" {
+test "Bitbucket's request has a title, and its merge's subject isn't announced" {
   tab = open_with(
     request("2222222 0000000 1111111", 20, settings_title, host: :bitbucket)
       + undated("1111111 0000000", "Rename the config file")
   )
-  expect sentences(tab) == ["Read settings from app.toml #20", "Rename the config file"]
+  expect sentences(tab) == ["Read settings from app.toml #20"]
   expect bump(tab) == "Major for 1 breaking change"
 }
 

@@ -15,6 +15,7 @@ pub type Omission =
   | repeats(Int)
   | reverted(by: Int)
   | emptied
+  | spent
   | reversal
   | stranded(after: Int)
   | chore(Kind)
@@ -38,7 +39,7 @@ pub fn Release.under(self, heading: Heading) -> List<Entry> {
 
 // What each reason means. The last three are filters, which go by the lead of the message's group.
 pub spec fn is_true_reason(groups: Groups, choices: Choices, at: Int, reason: Omission) -> Bool {
-  (history, messages) = (groups.history, groups.history.messages)
+  (history, messages) = (groups.history, groups.messages)
   (message, lead) = (messages[at], messages[groups.lead_of[at]])
   match reason {
     :repeats(first) => 0 <= first < at and links.are_copies(messages[first], message)
@@ -46,6 +47,7 @@ pub spec fn is_true_reason(groups: Groups, choices: Choices, at: Int, reason: Om
       and history.reverts[revert].has(at)
       and history.reverted_by[revert] is none
     :emptied => history.branches.has(at) and history.has_no_work_left(at)
+    :spent => groups.requests.spent.has(at)
     :reversal => not is_news_anyway(message)
       and not history.reverts[at].is_empty()
       and history.reverts[at].all(target => history.reverted_by[target] is not none)
@@ -71,21 +73,22 @@ fn omission(
   lead: Int,
   members: [Int],
 ) -> Omission? {
-  claim if result is none { groups.history.survives(lead) }
-  claim if groups.history.survives(lead) and result is not none {
+  claim if result is none { groups.survives(lead) }
+  claim if groups.survives(lead) and result is not none {
     every at in members {
-      0 <= at < groups.history.messages.size
+      0 <= at < groups.messages.size
         and at < edits.size
-        and not entries.is_breaking(groups.history.messages[at], edits[at])
+        and not entries.is_breaking(groups.messages[at], edits[at])
         and not edits[at].keeps_wording()
     }
   }
 
-  (history, messages) = (groups.history, groups.history.messages)
+  (history, messages) = (groups.history, groups.messages)
   if history.copy_of[lead] is some(first) { return :repeats(first) }
   if history.reverted_by[lead] is some(revert) { return :reverted(revert) }
   if history.emptied.has(lead) { return :emptied }
   if history.is_reversal(lead) { return :reversal }
+  if groups.requests.spent.has(lead) { return :spent }
 
   // Every filter is below this line.
   if members.any(at => entries.is_breaking(messages[at], edits[at])) { return none }
@@ -132,12 +135,12 @@ fn announced_leads(lead_of: [Int], omissions: [Omission?]) -> List<Int> {
 
 pub fn distill(groups: Groups, choices: Choices) -> Release {
   spec history = groups.history
-  spec messages = groups.history.messages
+  spec messages = groups.messages
 
   // A reverted change is never announced: no entry stands for it, and no line speaks for it.
   claim every entry in result.entries {
     every at in entry.members {
-      history.reverted_by[at] is none and not history.emptied.has(at) and history.survives(at)
+      history.reverted_by[at] is none and not history.emptied.has(at) and groups.survives(at)
     }
   }
 
@@ -148,7 +151,7 @@ pub fn distill(groups: Groups, choices: Choices) -> Release {
   // A surviving breaking change has a line under "Breaking changes", whatever the filters are.
   // That goes for one that she has marked herself, too.
   claim every at in 0..messages.size {
-    if history.survives(at) and choices.counts_as_breaking(messages[at]) {
+    if groups.survives(at) and choices.counts_as_breaking(messages[at]) {
       any entry in result.entries {
         entry.heading == :breaking and entry.lines.any(line => line.at == at and line.is_breaking)
       }
@@ -188,7 +191,7 @@ pub fn distill(groups: Groups, choices: Choices) -> Release {
   // Unless she hides or mutes something, only chores and what's been canceled are left out.
   claim if choices.muted == "" and choices.edits.all(saved => saved.change.visibility != :hidden) {
     every at, message in messages {
-      if history.survives(at) and not message.is_routine() and not groups.stranded.has(at) {
+      if groups.survives(at) and not message.is_routine() and not groups.stranded.has(at) {
         result.fates[at] is :announced(_)
       }
     }
@@ -205,7 +208,7 @@ pub fn distill(groups: Groups, choices: Choices) -> Release {
   // hid it herself. Members that read just the same share a line.
   claim every at in 0..messages.size {
     change = choices.edit_for(messages[at])
-    if history.survives(at) and change.wording != "" and change.visibility != :hidden {
+    if groups.survives(at) and change.wording != "" and change.visibility != :hidden {
       any entry in result.entries {
         entry.members.has(at) and entry.lines.any(line => line.text == change.wording)
       }
@@ -224,15 +227,15 @@ pub fn distill(groups: Groups, choices: Choices) -> Release {
     }
   }
 
-  edits = groups.history.messages.map(message => choices.edit_for(message))
+  edits = groups.messages.map(message => choices.edit_for(message))
   members = groups.members()
   omissions =
     List.filled_by(members.size, lead => omission(groups, choices, edits, lead, members[lead]))
 
   leads = announced_leads(groups.lead_of, omissions)
   line_edits =
-    List.filled_by(edits.size, at => with_muting(choices, groups.history.messages[at], edits[at]))
-  found = leads.map(lead => Entry(groups.history.messages, line_edits, lead, members[lead]))
+    List.filled_by(edits.size, at => with_muting(choices, groups.messages[at], edits[at]))
+  found = leads.map(lead => Entry(groups.messages, line_edits, lead, members[lead]))
   fates = groups.lead_of.map(lead => match omissions[lead] {
     some(reason) => Fate.omitted(reason)
     none => Fate.announced(lead)
@@ -262,7 +265,7 @@ pub fn distill(groups: Groups, choices: Choices) -> Release {
   }
 
   prove every at in 0..messages.size {
-    if history.survives(at)
+    if groups.survives(at)
         and (choices.counts_as_breaking(messages[at]) or edits[at].keeps_wording()) {
       omissions[groups.lead_of[at]] is none
     }

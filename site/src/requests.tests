@@ -1,18 +1,8 @@
 import ./choices { Choices }
 import ./groups { Groups }
-import ./helpers { Host, request, undated, without_parents }
-import ./notes
+import ./helpers { Host, request, rows, undated, without_parents }
 import ./outcomes
 import ./release
-
-// The headings and rows of the notes.
-fn rows(log: Str) -> List<Text> {
-  distilled = release.distill(Groups(History(messages.read(log))), Choices {})
-  notes.write(distilled, "", "", :markdown)
-    .lines()[1..]
-    .filter(line => not line.is_empty())
-    .map(line => Text(line.trim_prefix("## ")))
-}
 
 fn breaking_rows(log: Str) -> List<Text> {
   ["Breaking changes", ..] = rows(log) else return []
@@ -59,13 +49,15 @@ test "a title in quotes is breaking if the mark is its own, or it brings a break
 }
 
 test "a title that looks like a footer is still only a title" {
-  expect breaking_rows(one_commit("BREAKING CHANGE: drop v1", subject: "feat!: use v2"))
-    == ["- Use v2"]
+  log = one_commit("BREAKING CHANGE: drop v1", subject: "feat!: use v2")
+  expect breaking_rows(without_parents(log)) == ["- Use v2"]
 }
 
 test "a footer keeps its line beside a breaking commit" {
-  expect breaking_rows(one_commit("Drop v1\n\nBREAKING CHANGE: Move.", subject: "feat!: use v2"))
-    == ["- Use v2", "- Drop v1 (#20)", "  - **To upgrade:** Move."]
+  log = one_commit("Drop v1\n\nBREAKING CHANGE: Move.", subject: "feat!: use v2")
+  title: List<Text> = ["- Drop v1 (#20)", "  - **To upgrade:** Move."]
+  expect breaking_rows(log) == title + ["  - **Breaking:** Use v2"]
+  expect breaking_rows(without_parents(log)) == ["- Use v2"] + title
 }
 
 test "a commit that's reverted can't speak for its request" {
@@ -79,10 +71,11 @@ test "a request inside another speaks for both" {
   expect breaking_rows(log) == ["- Drop v1 (#20)"]
 }
 
-test "a request's commits keep their entries, and a later fix folds into the request's" {
-  expect rows(one_commit("feat!: drop v1", subject: "feat: add v2 (#20)"))
+test "an unfolded request's commits keep their entries, and a later fix folds into its own" {
+  expect rows(without_parents(one_commit("feat!: drop v1", subject: "feat: add v2 (#20)")))
     == ["Breaking changes", "- Drop v1 (#20)", "New features", "- Add v2 (#20)"]
-  expect rows(undated("3333333 2222222", "fix: a slip (#20)") + one_commit("feat!: drop v1"))
+  mended = undated("3333333 2222222", "fix: a slip (#20)") + one_commit("feat!: drop v1")
+  expect rows(without_parents(mended))
     == ["Breaking changes", "- Drop v1 (#20)", "Other changes", "- Rename it"]
 }
 
@@ -151,7 +144,7 @@ test "a breaking request that comes back is announced once" {
     + request("4444444 2222222 3333333", 21, off)
     + undated("3333333 2222222", off)
     + one_commit("feat!: drop v1")
-  expect rows(log) == ["Breaking changes", "- Drop v1 (#20)", "Other changes", "- Rename it"]
+  expect rows(log) == ["Breaking changes", "- Drop v1 (#20)"]
 }
 
 test "a commit that brings a breaking change back speaks for its request" {

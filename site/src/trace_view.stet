@@ -21,7 +21,7 @@ data Row {
 Row is fields.Fields
 
 fn row_for(at: Int) -> Row {
-  message = draft.timeline[at]
+  message = draft.groups.history.messages[at]
   Row {
     at,
     line: message.line,

@@ -3,7 +3,6 @@ import ./choices { Choices, Edit }
 import ./entries
 import ./groups { Groups }
 import ./kinds { Heading }
-import ./messages { Message }
 
 pub table Bump | label: Str {
   nothing      | "No bump"
@@ -22,17 +21,17 @@ table bump_for(heading: Heading) -> Bump {
   else                  => :patch
 }
 
-// What a message calls for by itself.
-fn own_bump(message: Message, change: Edit) -> Bump {
-  if entries.is_breaking(message, change) { return :major }
-  bump_for(change.heading else message.kind().heading)
+// What a message calls for by itself. A title's mark is left to the change that speaks for it.
+fn own_bump(groups: Groups, change: Edit, at: Int) -> Bump {
+  if entries.is_breaking(groups.history.messages[at], change) { return :major }
+  bump_for(change.heading else groups.messages[at].kind().heading)
 }
 
 // A group counts as the largest of its messages, unless she has moved it.
 fn group_bump(groups: Groups, edits: [Edit], lead: Int, members: [Int]) -> Bump {
   var largest = Bump.nothing
   for at in members {
-    bump = own_bump(groups.history.messages[at], edits[at])
+    bump = own_bump(groups, edits[at], at)
     is_moved_along = at != lead and edits[lead].heading is not none
     if bump != :major and (is_moved_along or groups.stranded.has(at)) { continue }
     if Int(bump) > Int(largest) { largest = bump }
@@ -70,7 +69,7 @@ pub fn suggest(groups: Groups, choices: Choices) -> Suggestion {
       }
     }
 
-    if members.is_empty() or not history.survives(lead) { continue }
+    if members.is_empty() or not groups.survives(lead) { continue }
     bump = group_bump(groups, edits, lead, members)
     if groups.stranded.has(lead) and bump != :major { continue }
     if Int(bump) > Int(found.bump) { found = Suggestion { bump, count: 0 } }

@@ -42,6 +42,8 @@ data Commit {
   message: Text,
   // This is false for merges and reverts.
   is_work: Bool = false,
+  // It's the merge of a request that isn't a revert's.
+  has_title: Bool = false,
   mark: Mark = :unmarked,
   // Its title quotes another's mark, and the revert that it brings in isn't its last commit.
   buries_quote: Bool = false,
@@ -70,6 +72,7 @@ fn Repository.merge(edit self, title: Str, branch: [Int], mark: Mark = :unmarked
   @head = @add(Commit {
     parents: [@head, branch[branch.size - 1]],
     message: @host.merge_message(@commits.size, "{title}{footer}"),
+    has_title: not title.starts_with("Revert"),
     mark,
     brought_in: branch,
   })
@@ -180,6 +183,25 @@ fn Repository.news(self) -> List<Text> {
   @hashes(at => (@commits[at].is_work and @is_in_effect(at)) or @breaks(at))
 }
 
+// With --parents, a request is one entry while all that it brought in is in effect.
+fn Repository.is_folded(self, at: Int) -> Bool {
+  @commits[at].has_title
+    and @is_in_effect(at)
+    and @commits[at].brought_in.all(own => @is_in_effect(own))
+}
+
+// The folded request that this is the merge of, or that brought it in.
+fn Repository.request_of(self, at: Int) -> Int? {
+  List
+    .filled_by(@commits.size, merge => merge)
+    .find_where(merge => @is_folded(merge) and (merge == at or @commits[merge].brought_in.has(at)))
+}
+
+// A folded request's title shows its mark, even if one of its commits is counted for it.
+fn Repository.has_breaking_line(self, at: Int) -> Bool {
+  if @is_folded(at) { @commits[at].mark != :unmarked } else { @breaks(at) }
+}
+
 // She may paste a log, and then more below it.
 type Paste =
   | newest_first
@@ -219,7 +241,19 @@ fn announced(groups: Groups, choices: Choices) -> List<Text> {
 test "the notes have just the work that ships" (steps: Steps, paste: Paste, host: Host) {
   repository = played(steps, host)
   groups = Groups(History(messages.read(repository.log(paste))))
-  expect announced(groups, Choices {}) == repository.news()
+  news = repository.news()
+  expect announced(groups, Choices {})
+    == repository.hashes(at => news.has(hash(at)) or repository.request_of(at) is not none)
+
+  // Titles and subjects are often used twice, and that joins no request to anything else.
+  entries = release.distill(groups, Choices {}).entries
+  for merge in 0..repository.commits.size {
+    if not repository.is_folded(merge) { continue }
+    entry = entries.first_where(it => groups.messages[it.lead].hash == hash(merge))
+    expect entry?.members.map(at => groups.messages[at].hash).sorted()
+      == repository.hashes(at => repository.request_of(at) == merge)
+  }
+
   expect doubts.find(groups.history, Choices {}).is_empty()
 }
 
@@ -238,11 +272,12 @@ test "each breaking change that ships is said once, whatever the filters" (
     .flat_map(entry => entry.lines)
     .filter(line => line.is_breaking)
   expect lines.map(line => groups.history.messages[line.at].hash).sorted()
-    == repository.hashes(at => repository.breaks(at))
+    == repository.hashes(at => repository.has_breaking_line(at))
   expect lines.all(line => line.text.starts_with("Add ") or line.text.starts_with("Part "))
 
   suggestion = version.suggest(groups, choices)
-  expect (if suggestion.bump == :major { suggestion.count } else { 0 }) == lines.size
+  expect (if suggestion.bump == :major { suggestion.count } else { 0 })
+    == repository.hashes(at => repository.breaks(at)).size
 }
 
 test "without --parents, no work is lost, and reverted work comes with a warning" (

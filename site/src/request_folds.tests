@@ -1,0 +1,108 @@
+import ./choices { Choices }
+import ./groups { Groups }
+import ./helpers { Host, Trunk, dark_mode_log, request, revert_at, rows, without_parents }
+import ./messages
+import ./version { Bump }
+
+const nothing: List<Text> = ["There are no changes to announce."]
+
+fn bump(trunk: Trunk) -> Bump {
+  version.suggest(Groups(History(messages.read(trunk.log))), Choices {}).bump
+}
+
+test "any host's request is one entry, with its title and its numbers" (host: Host) {
+  trunk = dark_mode_log(host: host)
+  expect rows(trunk.log)
+    == ["New features", "- Dark mode ({host.sign}10, #7)", "  - Add a theme picker"]
+  expect bump(trunk) == :minor
+  expect rows(without_parents(trunk.log)) == [
+    "New features", "- Add a theme picker", "Fixes", "- Fix picker colors", "- Dark contrast (#7)",
+    "Other changes", "- Address review",
+  ]
+}
+
+test "identical subjects don't join requests, and one that brings in others isn't folded" {
+  both = Trunk {}
+    .merge(11, "fix: crash on save", ["fix: crash on save", "Address review"])
+    .merge(12, "Speed up search", ["Index the table", "Address review"])
+  trunk = each(both, Trunk {}.merge_branch(both, 13, "Develop"))
+  expected: List<Text> = [
+    "Improvements",
+    "- Speed up search (#12)",
+    "Fixes",
+    "- Crash on save (#11)",
+  ]
+  expect rows(trunk.log) == expected and bump(trunk) == :patch
+  expect rows(trunk.push("Address review").log) == expected + ["Other changes", "- Address review"]
+}
+
+test "a chore's title leaves a request unfolded, unless it's breaking" {
+  commits: List<Str> = ["docs: fix links", "fix: crash on help"]
+  expect rows(Trunk {}.merge(14, "docs: rewrite the guide", commits).log)
+    == ["Fixes", "- Crash on help"]
+  expect rows(Trunk {}.merge(14, "build!: drop Node 18", commits).log)
+    == ["Breaking changes", "- Drop Node 18 (#14)"]
+}
+
+test "a feature under a fix's title has a line, and counts toward the bump" {
+  trunk = Trunk {}.merge(15, "fix: retry saves", ["feat: add a retry setting"])
+  expect rows(trunk.log) == ["Fixes", "- Retry saves (#15)", "  - Add a retry setting"]
+  expect bump(trunk) == :minor
+  expect bump(Trunk {}.merge(15, "feat: retry saves", ["fix: a slip"])) == :minor
+}
+
+test "a title that shows no kind takes that of the commit that would lead" {
+  expect rows(Trunk {}.merge(9, "Saving", ["wip", "fix: a", "perf: b"]).log)
+    == ["Fixes", "- Saving (#9)"]
+  chores = Trunk {}.merge(9, "Saving", ["docs: a", "ci: b"])
+  expect rows(chores.log) == nothing and bump(chores) == :nothing
+  expect rows(chores.log, choices: Choices { shown_chores: [:docs] })
+    == ["Maintenance", "- Saving (#9)"]
+}
+
+test "a request is grouped by its title's and its commits' numbers, but not by its chores'" {
+  trunk = Trunk {}.push("feat: tags (#1)")
+    .merge(10, "fix: tag colors (#1)", ["Tune them"])
+    .merge(11, "feat: sync", ["fix: stall (#2)", "docs: tags and sync (#1)"])
+    .push("fix: another stall (#2)")
+  expect rows(trunk.log) == ["New features", "- Tags (#1, #10)", "- Sync (#11, #2)"]
+}
+
+test "muting goes by the title, and not by the merge's own subject" {
+  log = dark_mode_log().log
+  expect rows(log, choices: Choices { muted: "merge, ada" }) == rows(log)
+  expect rows(log, choices: Choices { muted: "dark mode" }) == nothing
+}
+
+test "a revert from outside unfolds a request, and one on its own branch doesn't" {
+  commits: List<Str> = ["feat: add dark colors", "fix: menu flicker"]
+  partly = Trunk {}.merge(10, "feat: dark mode", commits).push(revert_at(1))
+  expect rows(partly.log) == ["Fixes", "- Menu flicker"] and bump(partly) == :patch
+  expect rows(partly.push(revert_at(4)).log)
+    == ["New features", "- Dark mode (#10)", "  - Add dark colors"]
+  expect rows(Trunk {}.merge(10, "Menus", commits + [revert_at(1)]).log)
+    == ["Fixes", "- Menus (#10)"]
+}
+
+test "a request with no work left has no entry and no bump" {
+  start = Trunk {}.push("feat: sync (#1)")
+  trunk = each(
+    start.merge(10, "feat: offline", ["Tune it"]).push(revert_at(1)).push(revert_at(2)),
+    start.merge(10, "feat: go back to files", [revert_at(1)]),
+    start.merge(10, "feat: offline", ["fix: stall (#1)"]).push(revert_at(1)),
+  )
+  expect rows(trunk.log) == nothing and bump(trunk) == :nothing
+}
+
+test "but a breaking title isn't lost for having only follow-ups" {
+  trunk = Trunk {}.push("feat: sync (#1)")
+    .merge(10, "fix!: drop v1", ["fix: stall (#1)"])
+    .push(revert_at(1))
+  expect rows(trunk.log) == ["Breaking changes", "- Drop v1 (#10)"] and bump(trunk) == :major
+}
+
+test "two requests that merge the same commits share an entry" {
+  log = request("1000003 9999999 1000001", 12, "fix: crash")
+    + Trunk {}.merge(11, "fix: crash", ["Check for none"]).log
+  expect rows(log) == ["Fixes", "- Crash (#11, #12)"]
+}
