@@ -36,6 +36,6 @@ pub fn move(edit choices: Choices, messages: [Message], entry: Entry, heading: H
 pub fn restore_wording(edit choices: Choices, messages: [Message], entry: Entry) {
   for line in entry.lines {
     choices.reword(messages[line.at], "")
-    choices.advise(messages[line.at], "")
+    choices.advise(messages[line.advice_at], "")
   }
 }

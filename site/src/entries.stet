@@ -10,6 +10,8 @@ pub data Line {
   // The area of the project. The text starts with this and a colon, unless she has taken it out.
   scope: Text,
   advice: Text,
+  // The message that the advice is from, which may be another that shares this line.
+  advice_at: Int,
   is_breaking: Bool,
   is_reworded: Bool,
 }
@@ -38,6 +40,7 @@ fn line_for(at: Int, message: Message, change: Edit) -> Line {
     text: if change.wording == "" { message.sentence() } else { change.wording },
     scope: message.shown().scope,
     advice: if change.advice == "" { message.advice } else { change.advice },
+    advice_at: at,
     is_breaking: is_breaking(message, change),
     is_reworded: change.wording != "" or change.advice != "",
   }
@@ -57,36 +60,91 @@ pub spec fn words_for(message: Message, change: Edit) -> Text {
   if change.wording != "" { change.wording } else { message.sentence() }
 }
 
-// A breaking message has a line. So has one that she has reworded or that's news, unless she hid it
-// or another line already reads just the same.
-pub spec fn speak_for(lines: [Line], at: Int, message: Message, change: Edit) -> Bool {
+// The line reads just as this message would. Or it's a request's title that did so before she
+// reworded it, since to give the commit a line then would bring back the words that she replaced.
+pub fn says(messages: [Message], line: Line, message: Message, change: Edit) -> Bool {
+  if change.wording != "" { return line.text == change.wording }
+  line.text == message.sentence()
+    or (messages.get(line.at) is some(title)
+      and title.is_folded()
+      and title.sentence() == message.sentence())
+}
+
+// A breaking message has a line of its own, or in a request's entry, one that says the same.
+pub spec fn warns_of(line: Line, messages: [Message], members: [Int], at: Int, change: Edit) -> Bool {
+  line.is_breaking
+    and says(messages, line, messages[at], change)
+    and (line.at == at or members.any(member => messages[member].is_folded()))
+}
+
+// A line warns of a breaking message. One says what she has reworded or what's news, unless she
+// hid it.
+pub spec fn speak_for(
+  lines: [Line],
+  messages: [Message],
+  members: [Int],
+  at: Int,
+  change: Edit,
+) -> Bool {
+  message = messages[at]
   needs_saying = change.visibility != :hidden and (change.wording != "" or message.kind().is_news())
-  (if is_breaking(message, change) { lines.any(line => line.at == at and line.is_breaking) })
-    and (if needs_saying { lines.any(line => line.text == words_for(message, change)) })
+  (if is_breaking(message, change) {
+    lines.any(line => warns_of(line, messages, members, at, change))
+  }) and (if needs_saying { lines.any(line => says(messages, line, message, change)) })
 }
 
 // Each line is a member's, in that member's words, and no member lacks a line that it needs.
 pub spec fn say_enough(lines: [Line], messages: [Message], edits: [Edit], members: [Int]) -> Bool {
   (every at in members {
-    0 <= at < messages.size and at < edits.size and speak_for(lines, at, messages[at], edits[at])
+    0 <= at < messages.size and at < edits.size and speak_for(lines, messages, members, at, edits[at])
   })
     and every line in lines {
       members.has(line.at) and line.text == words_for(messages[line.at], edits[line.at])
     }
 }
 
+// One line can only give one piece of advice.
+fn has_room_for_advice(messages: [Message], edits: [Edit], line: Line, other: Line) -> Bool {
+  is_same_footer =
+    edits[other.at].advice == "" and messages[other.at].advice == messages[line.advice_at].advice
+  other.advice == "" or line.advice == "" or other.advice == line.advice or is_same_footer
+}
+
+// The line takes on the mark of a breaking one that says the same, and its advice if it has none.
+fn Line.warning_of(self, other: Line) -> Line {
+  if @advice != "" or other.advice == "" { return Line { ..self, is_breaking: true } }
+  Line {
+    ..self,
+    is_breaking: true,
+    advice: other.advice,
+    advice_at: other.at,
+    is_reworded: @is_reworded or other.is_reworded,
+  }
+}
+
 fn lines_of(messages: [Message], edits: [Edit], lead: Int, members: [Int]) -> List<Line> {
   proved require members.has(lead)
   claim say_enough(result, messages, edits, members)
 
+  has_request = members.any(at => messages[at].is_folded())
+  titles_first = members.sorted_by(at => not messages[at].is_folded())
   var lines: List<Line> = [line_for(lead, messages[lead], edits[lead])]
-  for done, at in members {
-    invariant say_enough(lines, messages, edits, [lead] + members[..done])
-
+  for at in titles_first {
     if at == lead { continue }
-    line = line_for(at, messages[at], edits[at])
-    is_new = not lines.any(other => other.text == line.text)
-    if line.is_breaking or (is_new and wants_line(messages[at], edits[at])) { lines.push(line) }
+    (message, change) = (messages[at], edits[at])
+    line = line_for(at, message, change)
+    if not line.is_breaking {
+      is_new = not lines.any(other => says(messages, other, message, change))
+      if is_new and wants_line(message, change) { lines.push(line) }
+      continue
+    }
+
+    shared = lines.find_where(
+      other => has_request
+        and says(messages, other, message, change)
+        and has_room_for_advice(messages, edits, other, line)
+    )
+    if shared is some(place) { lines[place] = lines[place].warning_of(line) } else { lines.push(line) }
   }
 
   lines

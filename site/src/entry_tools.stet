@@ -3,7 +3,7 @@ import icons { Icon }
 import widgets/menus
 import widgets/toasts
 
-import ./choices { Visibility }
+import ./choices { Edit, Visibility }
 import ./curation
 import ./draft
 import ./entries { Entry }
@@ -59,7 +59,7 @@ pub view EntryMenu(entry: Entry) {
 view Source(entry: Entry, at: Int) {
   message = draft.timeline.get(at) else return
   line = entry.lines.first_where(line => line.at == at)
-  is_said = entry.lines.any(other => other.text == message.sentence())
+  is_said = entry.lines.any(other => entries.says(draft.timeline, other, message, Edit {}))
   is_twin = message.signature == draft.timeline[entry.lead].signature
   visibility = if line is none { Visibility.shown } else { Visibility.hidden }
   is_optional = if line is some(own) { not own.is_breaking } else { not is_said }

@@ -30,6 +30,7 @@ view Sentence(entry: Entry, line: Line) {
 
 view LineRow(entry: Entry, line: Line) {
   message = draft.timeline.get(line.at) else return
+  adviser = draft.timeline.get(line.advice_at) else return
 
   <div key={message.signature} class="line" class.further={line.at != entry.lead}>
     <Rewritable
@@ -44,7 +45,7 @@ view LineRow(entry: Entry, line: Line) {
         <Rewritable
           text={line.advice}
           label="How to upgrade"
-          on.save={draft.revise(it => it.advise(message, value))}
+          on.save={draft.revise(it => it.advise(adviser, value))}
         >
           if line.advice.is_empty() {
             <i>"Say how to upgrade…"</i>

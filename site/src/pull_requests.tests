@@ -1,7 +1,7 @@
 // What the page shows for pull requests that were merged with merge commits.
 import test_tabs { BrowserTab, css }
 
-import ./helpers { Host, request, undated, without_parents }
+import ./helpers { Host, Trunk, request, undated, without_parents }
 import ./page_helpers { bump, open_with, questions, rewrite, sentences, under }
 
 with test_tabs
@@ -102,6 +102,43 @@ test "a breaking commit speaks for its unfolded request" {
   expect sentences(tab) == ["Rename the config file"] and under(tab, "breaking").size == 1
   expect bump(tab) == "Major for 1 breaking change"
   expect reasons(tab)[0] == "Routine: Merges"
+}
+
+test "a folded request is breaking by its title or by a commit, and is counted once" {
+  tab = open_with(
+    Trunk {}.merge(20, settings_title, ["Rename the config file", settings_title]).log
+  )
+  expect under(tab, "breaking") == ["Read settings from app.toml #20"] and sentences(tab).size == 1
+  expect bump(tab) == "Major for 1 breaking change"
+
+  commits: List<Str> = ["Rename the config file", "feat!: drop app.ini"]
+  tab.type("Change messages", Trunk {}.merge(20, "feat: new settings", commits).log)
+  tab.type("Messages that mention", "settings")
+  expect under(tab, "breaking") == ["New settings #20", "Breaking: Drop app.ini"]
+  expect sentences(tab).size == 2 and bump(tab) == "Major for 1 breaking change"
+}
+
+test "a title's line has the advice of the commit that shares it, in her words or its own" {
+  tab = open_with(settings("New settings file", subject: with_footer))
+  expect tab.texts(css(".advice")) == ["To upgrade: Rename app.ini to app.toml."]
+  rewrite(tab, "New settings file #20", "Settings have moved")
+  tab.click(css(".advice"))
+  tab.type("How to upgrade", "Run migrate.")
+  tab.press("enter")
+  expect tab.texts(css(".sentence, .advice"))
+    == ["Settings have moved #20", "To upgrade: Run migrate."]
+
+  tab.click("Options for Settings have moved")
+  tab.click("Restore the original wording")
+  expect tab.texts(css(".sentence, .advice"))
+    == ["New settings file #20", "To upgrade: Rename app.ini to app.toml."]
+}
+
+test "rewording a title doesn't bring out the commit that repeats it" {
+  tab = open_with(settings("feat: dark mode", subject: "feat: dark mode"))
+  rewrite(tab, "Dark mode #20", "A calmer look")
+  tab.click("2 messages behind A calmer look")
+  expect sentences(tab) == ["A calmer look #20"] and not tab.is_visible("Give it a line")
 }
 
 test "a merge with a breaking footer reads as its title" {

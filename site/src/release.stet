@@ -153,7 +153,17 @@ pub fn distill(groups: Groups, choices: Choices) -> Release {
   claim every at in 0..messages.size {
     if groups.survives(at) and choices.counts_as_breaking(messages[at]) {
       any entry in result.entries {
-        entry.heading == :breaking and entry.lines.any(line => line.at == at and line.is_breaking)
+        entry.heading == :breaking
+          and entry.members.has(at)
+          and entry.lines.any(
+            line => entries.warns_of(
+              line,
+              messages,
+              entry.members,
+              at,
+              choices.edit_for(messages[at]),
+            )
+          )
       }
     }
   }
@@ -222,7 +232,7 @@ pub fn distill(groups: Groups, choices: Choices) -> Release {
       if message.kind().is_news()
           and change.visibility != :hidden
           and choices.muted_in(message) is none {
-        entry.lines.any(line => line.text == entries.words_for(message, change))
+        entry.lines.any(line => entries.says(messages, line, message, change))
       }
     }
   }
@@ -258,7 +268,7 @@ pub fn distill(groups: Groups, choices: Choices) -> Release {
     if omissions[groups.lead_of[at]] is none {
       any entry in found {
         entry.members.has(at)
-          and entries.speak_for(entry.lines, at, messages[at], line_edits[at])
+          and entries.speak_for(entry.lines, messages, entry.members, at, line_edits[at])
           and (if choices.counts_as_breaking(messages[at]) { entry.heading == :breaking })
       }
     }

@@ -106,3 +106,16 @@ test "two requests that merge the same commits share an entry" {
     + Trunk {}.merge(11, "fix: crash", ["Check for none"]).log
   expect rows(log) == ["Fixes", "- Crash (#11, #12)"]
 }
+
+test "a breaking commit that repeats the title only keeps a line for advice that differs" {
+  (title, advice) = ("Drop v1\n\nBREAKING CHANGE: Move.", "  - **To upgrade:** Move.")
+  expect rows(Trunk {}.merge(20, title, [title, "feat!: drop v1"]).log)
+    == ["Breaking changes", "- Drop v1 (#20)", advice]
+  expect rows(Trunk {}.merge(20, title, ["Drop v1\n\nBREAKING CHANGE: Export."]).log) == [
+    "Breaking changes",
+    "- Drop v1 (#20)",
+    advice,
+    "  - **Breaking:** Drop v1",
+    "    - **To upgrade:** Export.",
+  ]
+}

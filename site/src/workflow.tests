@@ -197,9 +197,11 @@ fn Repository.request_of(self, at: Int) -> Int? {
     .find_where(merge => @is_folded(merge) and (merge == at or @commits[merge].brought_in.has(at)))
 }
 
-// A folded request's title shows its mark, even if one of its commits is counted for it.
+// A folded request's title shows its mark, even if one of its commits is counted for it. A commit
+// that repeats the title shares its line.
 fn Repository.has_breaking_line(self, at: Int) -> Bool {
-  if @is_folded(at) { @commits[at].mark != :unmarked } else { @breaks(at) }
+  if @is_folded(at) { return @commits[at].mark != :unmarked }
+  @breaks(at) and (@request_of(at) is none or @commits[at].message.contains("part"))
 }
 
 // She may paste a log, and then more below it.
