@@ -55,9 +55,27 @@ pub data Edit {
   // These are her answers about a revert that the log alone couldn't settle.
   reverts: Anchor? = none,
   is_checked: Bool = false,
+  // For a request's merge, the hashes of the reverted commits that she says her title can do without.
+  accepted_losses: List<Text> = [],
+  // She moved it or brought it back as a folded request, and not as a bare merge.
+  is_for_title: Bool = false,
 }
 
 pub fn Edit.keeps_wording(self) -> Bool { @wording != "" and @visibility != :hidden }
+
+// While a request is unfolded, its merge isn't announced for what she did to the request's entry,
+// unless she reworded that or marked it as breaking.
+pub fn Edit.in_force(self, message: Message) -> Edit {
+  claim result.wording == @wording and (result.visibility == :hidden) == (@visibility == :hidden)
+  claim (result.heading == :breaking) == (@heading == :breaking)
+
+  if not @is_for_title or message.is_folded() or @wording != "" { return self }
+  Edit {
+    ..self,
+    heading: if @heading == :breaking { @heading } else { none },
+    visibility: if @visibility == :shown { :automatic } else { @visibility },
+  }
+}
 
 pub data AnchoredEdit { anchor: Anchor, change: Edit }
 

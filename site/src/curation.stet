@@ -4,8 +4,14 @@ import ./entries { Entry }
 import ./kinds { Heading }
 import ./messages { Message }
 
+fn current(choices: Choices, message: Message) -> Edit { choices.edit_for(message).in_force(message) }
+
+fn revise(edit choices: Choices, message: Message, change: Edit) {
+  choices.set_edit(message, Edit { ..change, is_for_title: message.is_folded() })
+}
+
 pub fn set_visibility(edit choices: Choices, message: Message, visibility: Visibility) {
-  choices.set_edit(message, Edit { ..choices.edit_for(message), visibility })
+  revise(edit choices, message, Edit { ..current(choices, message), visibility })
 }
 
 // Every member is hidden, since any one that she has worked on would keep the entry in the notes.
@@ -30,7 +36,7 @@ pub fn move(edit choices: Choices, messages: [Message], entry: Entry, heading: H
   }
 
   lead = messages[entry.lead]
-  choices.set_edit(lead, Edit { ..choices.edit_for(lead), heading })
+  revise(edit choices, lead, Edit { ..current(choices, lead), heading })
 }
 
 pub fn restore_wording(edit choices: Choices, messages: [Message], entry: Entry) {

@@ -1,5 +1,6 @@
 // The reverts that the log alone can't settle, and the maintainer's answers about them.
 import ./choices { Anchor, Choices, Edit }
+import ./groups { Groups }
 import ./hashes
 import ./history { History }
 import ./messages { Message }
@@ -10,7 +11,8 @@ import ./naming
 // `beyond_log` reverts a commit that's in the log, and one that isn't.
 // `loose` is matched only by a topic or a number.
 // `footer` cancels a line that was read as a footer, and may be a breaking change of its own.
-pub type Problem = unmatched | partial_merge | lookalike | beyond_log | loose | footer
+// `lost_work` isn't a revert's, but a request's, which keeps her title though some of it is reverted.
+pub type Problem = unmatched | partial_merge | lookalike | beyond_log | loose | footer | lost_work
 
 // One answer puts a revert to rest, so its question has all that she's to check.
 pub data Doubt { key at: Int, problems: List<Problem> }
@@ -146,6 +148,25 @@ pub fn find(history: History, choices: Choices) -> List<Doubt> {
 
 pub fn mark_checked(edit choices: Choices, revert: Message) {
   choices.set_edit(revert, Edit { ..choices.edit_for(revert), is_checked: true })
+}
+
+// The requests that are in her words, and have lost a commit that she hasn't been asked about.
+pub fn about_titles(groups: Groups, choices: Choices) -> List<Doubt> {
+  var found = List<Doubt>()
+  for at, lost in groups.requests.losses {
+    accepted = choices.edit_for(groups.messages[at]).accepted_losses
+    if not lost.all(gone => accepted.any(hash => hashes.are_same(hash, groups.messages[gone].hash))) {
+      found.push(Doubt { at, problems: [:lost_work] })
+    }
+  }
+
+  found
+}
+
+pub fn accept_losses(edit choices: Choices, groups: Groups, at: Int) {
+  merge = groups.messages[at]
+  accepted_losses = groups.requests.losses[at].map(gone => groups.messages[gone].hash)
+  choices.set_edit(merge, Edit { ..choices.edit_for(merge), accepted_losses })
 }
 
 pub fn pair(edit choices: Choices, revert: Message, change: Anchor?) {

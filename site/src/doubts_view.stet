@@ -18,6 +18,7 @@ table explanation(problem: Problem) -> Str {
   :beyond_log    => "This also reverts a commit that isn't in your log. If users have that change, add a line to the log to say that it's gone."
   :loose         => "This revert names only a topic or a number. Anything that it took from an earlier release isn't in the notes. It canceled:"
   :footer        => "This revert cancels a line that was read as a footer of the one above it. Bullets or hashes would make it a change of its own."
+  :lost_work     => "Some of this request was reverted, so check that your wording doesn't name what's gone. These were canceled:"
 }
 
 fn change_label(at: Int) -> Text {
@@ -25,10 +26,11 @@ fn change_label(at: Int) -> Text {
 }
 
 // The lines of the log that go below a problem's explanation.
-fn quotes(revert: Int, problem: Problem) -> List<Text> {
+fn quotes(doubted: Int, problem: Problem) -> List<Text> {
   match problem {
-    :loose => doubts.canceled_by(draft.groups.history, revert).map(at => change_label(at))
-    :footer => doubts.lost_footers(draft.groups.history, revert)
+    :loose => doubts.canceled_by(draft.groups.history, doubted).map(at => change_label(at))
+    :footer => doubts.lost_footers(draft.groups.history, doubted)
+    :lost_work => (draft.groups.requests.losses.get(doubted) else []).map(at => change_label(at))
     else => []
   }
 }
@@ -65,14 +67,22 @@ view Picker(revert: Message, at: Int, on.close) {
   </dialog.Dialog>
 }
 
+fn put_to_rest(doubt: Doubt, message: Message) {
+  if doubt.problems.has(:lost_work) {
+    draft.revise(it => doubts.accept_losses(edit it, draft.groups, doubt.at))
+  } else {
+    draft.revise(it => doubts.mark_checked(edit it, message))
+  }
+}
+
 view Question(doubt: Doubt) {
   var is_picking = false
-  revert = draft.timeline.get(doubt.at) else return
+  doubted = draft.timeline.get(doubt.at) else return
 
   <li>
     <Icon name={icons.triangle_alert}/>
     <div>
-      <p class="doubted">{revert.text}</p>
+      <p class="doubted">{doubted.text}</p>
       for problem in doubt.problems key problem {
         lines = quotes(doubt.at, problem)
         <p>{explanation(problem)}</p>
@@ -86,26 +96,23 @@ view Question(doubt: Doubt) {
         if doubt.problems.any(problem => problem is :unmatched | :loose) {
           <button class="small" on.click={@is_picking = true}>"Choose what it reverts"</button>
         }
-        <button
-          class="small ghost"
-          on.click={draft.revise(it => doubts.mark_checked(edit it, revert))}
-        >
-          "It's fine"
-        </button>
+        <button class="small ghost" on.click={put_to_rest(doubt, doubted)}>"It's fine"</button>
       </div>
     </div>
     if @is_picking {
-      <Picker revert={revert} at={doubt.at} on.close={@is_picking = false}/>
+      <Picker revert={doubted} at={doubt.at} on.close={@is_picking = false}/>
     }
   </li>
 }
 
 pub view Doubts() {
   live open = doubts.find(draft.groups.history, draft.choices)
+  live titles = doubts.about_titles(draft.groups, draft.choices)
 
-  if not @open.is_empty() {
+  if not @open.is_empty() or not @titles.is_empty() {
     <ul class="doubts" aria-label="Reverts to check">
       for doubt in @open { <Question doubt={doubt}/> }
+      for doubt in @titles { <Question doubt={doubt}/> }
     </ul>
   }
 }

@@ -2,6 +2,7 @@
 import storage
 import extra/undo
 
+import ./by_hand { ByHand }
 import ./choices { AnchoredEdit, Choices }
 import ./doubts
 import ./groups { Groups }
@@ -27,7 +28,9 @@ pub live choices: Choices = @saved_choices.value
 
 live pasted = messages.read(@log)
 pub live pairs = doubts.paired_lines(@pasted, @choices)
-pub live groups = Groups(History(doubts.with_pairs(@pasted, @pairs)))
+live settled = History(doubts.with_pairs(@pasted, @pairs))
+live handiwork = ByHand(@settled, @choices)
+pub live groups = Groups(@settled, by_hand: @handiwork)
 pub live timeline: List<Message> = @groups.messages
 pub live distilled = release.distill(@groups, @choices)
 pub live is_empty = @pasted.is_empty()

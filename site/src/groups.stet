@@ -1,5 +1,6 @@
 // The second stage, which folds related changes into groups. A group is known by its lead, the
 // change that gives it its title.
+import ./by_hand { ByHand }
 import ./follow_ups
 import ./history { History }
 import ./messages { Message }
@@ -130,11 +131,11 @@ fn join(
   lead_of = lead_of.map(lead => if lead == dropped { kept } else { lead })
 }
 
-pub fn Groups.new(take history: History) -> Groups {
+pub fn Groups.new(take history: History, take by_hand: ByHand = ByHand {}) -> Groups {
   claim identical(result.history, history)
 
   stranded = follow_ups.stranded(history)
-  requests = Requests(history, request_folds.candidates(history), stranded)
+  requests = Requests(history, request_folds.candidates(history), stranded, by_hand.reworded)
   (messages, owners) = (requests.read(history.messages), requests.owners())
 
   var lead_of = List.filled_by(messages.size, at => at)

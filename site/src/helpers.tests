@@ -1,3 +1,4 @@
+import ./by_hand { ByHand }
 import ./choices { Choices, Edit }
 import ./groups { Groups }
 import ./history { History }
@@ -57,9 +58,14 @@ pub fn without_parents(log: Str) -> Text {
   log.lines().map(line => if line.starts_with("commit ") { line[..14] } else { line }).join("\n")
 }
 
+pub fn groups_with(log: Str, choices: Choices) -> Groups {
+  history = History(messages.read(log))
+  Groups(history, by_hand: ByHand(history, choices))
+}
+
 // The headings and rows of the notes.
 pub fn rows(log: Str, choices: Choices = Choices {}) -> List<Text> {
-  distilled = release.distill(Groups(History(messages.read(log))), choices)
+  distilled = release.distill(groups_with(log, choices), choices)
   notes.write(distilled, "", "", :markdown)
     .lines()[1..]
     .filter(line => not line.is_empty())

@@ -1,7 +1,7 @@
 // What the page shows for pull requests that were merged with merge commits.
-import test_tabs { BrowserTab, css }
+import test_tabs { BrowserTab, css, role }
 
-import ./helpers { Host, Trunk, request, undated, without_parents }
+import ./helpers { Host, Trunk, request, revert_at, undated, without_parents }
 import ./page_helpers { bump, open_with, questions, rewrite, sentences, under }
 
 with test_tabs
@@ -218,4 +218,53 @@ test "a fix between a request's merge and its revert follows up reverted work" {
   )
   expect sentences(tab).is_empty() and bump(tab) == "No bump since nothing changes for users"
   expect reasons(tab)[1] == "Follows up 3333333, which was reverted"
+}
+
+fn calm_look(more: [Str] = []) -> Trunk {
+  commits: List<Str> = ["feat: add dark colors", "fix: menu flicker"]
+  Trunk {}.merge(10, "feat: dark mode", commits + more)
+}
+
+test "a request that's partly reverted stays folded in her words, and the page asks" {
+  tab = open_with(calm_look().log)
+  rewrite(tab, "Dark mode #10", "A calmer look")
+  expect questions(tab).is_empty()
+
+  partly = calm_look().push(revert_at(1))
+  tab.type("Change messages", partly.log)
+  expect sentences(tab) == ["A calmer look #10"] and questions(tab) == ["feat: dark mode (#10)"]
+  expect tab.texts(css(".quotes li")) == ["feat: add dark colors · 1000001"]
+
+  tab.type("Change messages", partly.push(revert_at(2)).log)
+  expect sentences(tab).is_empty() and questions(tab).is_empty()
+  expect bump(tab) == "No bump since nothing changes for users"
+  expect reasons(tab)[2] == "It has no work left to announce"
+}
+
+test "her answer about it lasts until more of it is reverted" {
+  trunk = calm_look(more: ["fix: icons"])
+  tab = open_with(trunk.log)
+  rewrite(tab, "Dark mode #10", "A calmer look")
+  partly = trunk.push(revert_at(1))
+  tab.type("Change messages", partly.log)
+  tab.click("It's fine")
+  tab.type("Change messages", partly.push("fix: crash").log)
+  tab.reload()
+  expect sentences(tab) == ["A calmer look #10", "Crash"] and questions(tab).is_empty()
+
+  tab.type("Change messages", partly.push(revert_at(3)).log)
+  expect questions(tab).size == 1 and tab.count(css(".quotes li")) == 2
+}
+
+test "her move of a request waits while it's unfolded, and doesn't announce the bare merge" {
+  tab = open_with(calm_look().log)
+  tab.click("Options for Dark mode")
+  tab.click("Move to")
+  tab.click(role(:menuitemradio, "Removed"))
+
+  partly = calm_look().push(revert_at(1))
+  tab.type("Change messages", partly.log)
+  expect sentences(tab) == ["Menu flicker"] and bump(tab).starts_with("Patch")
+  tab.type("Change messages", partly.push(revert_at(4)).log)
+  expect under(tab, "removed") == ["Dark mode #10", "Add dark colors"]
 }

@@ -237,7 +237,7 @@ pub fn distill(groups: Groups, choices: Choices) -> Release {
     }
   }
 
-  edits = groups.messages.map(message => choices.edit_for(message))
+  edits = groups.messages.map(message => choices.edit_for(message).in_force(message))
   members = groups.members()
   omissions =
     List.filled_by(members.size, lead => omission(groups, choices, edits, lead, members[lead]))

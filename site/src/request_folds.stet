@@ -11,6 +11,8 @@ pub data Requests {
   folded: Map<Int, List<Int>> = Map(),
   // Those that would be, but have no work left.
   spent: Set<Int> = Set(),
+  // For those that only her wording keeps folded, the commits that they've lost.
+  losses: Map<Int, List<Int>> = Map(),
 }
 
 fn is_request(message: Message) -> Bool {
@@ -48,15 +50,19 @@ pub fn Requests.new(
   history: History,
   candidates: Map<Int, List<Int>>,
   stranded: Map<Int, Int>,
+  reworded: Set<Int>,
 ) -> Requests {
   var found = Requests {}
   for merge, branch in candidates {
     left = branch.filter(commit => history.survives(commit) and not stranded.has(commit))
+    lost = losses(history, branch)
     if left.all(commit => history.messages[commit].is_merge()) {
       // A mark that's announced stays so, since folding mustn't hide a breaking change.
       if not history.messages[merge].is_breaking { found.spent.add(merge) }
-    } else if losses(history, branch).is_empty() {
+    } else if lost.is_empty() or reworded.has(merge) {
+      // A title may name what's gone, but hers is kept, and she's asked about it.
       found.folded[merge] = left
+      if not lost.is_empty() { found.losses[merge] = lost }
     }
   }
 

@@ -58,7 +58,7 @@ pub fn suggest(groups: Groups, choices: Choices) -> Suggestion {
   }
 
   history = groups.history
-  edits = history.messages.map(message => choices.edit_for(message))
+  edits = groups.messages.map(message => choices.edit_for(message).in_force(message))
   var found = Suggestion { bump: :nothing, count: 0 }
   for lead, members in groups.members() {
     invariant every at, message in history.messages {
