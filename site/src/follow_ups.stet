@@ -4,6 +4,14 @@ import ./history { History }
 import ./messages { Message }
 import ./naming
 
+// What folding changes about which messages are follow-ups.
+pub data Exceptions {
+  // These merges stand for their requests, and so have the issues of their titles too.
+  titled: Set<Int> = Set(),
+  // These are never follow-ups.
+  spared: Set<Int> = Set(),
+}
+
 // Of several related messages, the one for which this is least is the main one.
 pub fn precedence(messages: [Message], at: Int) -> (Int, Int) {
   rank = messages[at].kind().rank
@@ -113,7 +121,7 @@ pub spec fn is_left_behind(
       })
       or (change < at
         and not messages[at].kind().is_news()
-        and any issue in messages[at].issues { messages[change].as_squashed().issues.has(issue) }))
+        and any issue in messages[at].as_squashed().issues { messages[change].as_squashed().issues.has(issue) }))
 }
 
 // What's written once a change is gone can't be mending it. A fix that's dated earlier has only
@@ -127,7 +135,7 @@ fn is_new_work(history: History, at: Int, change: Int) -> Bool {
 
 // The messages that came between a reverted change and its last revert, and share its issue. The
 // change is looked for among the commits, and then among the merged requests.
-fn stranded_by_issue(history: History) -> Map<Int, Int> {
+fn stranded_by_issue(history: History, exceptions: Exceptions) -> Map<Int, Int> {
   claim every at, change in result { is_left_behind(history, Map(), at, change) }
 
   squashed = history.messages.map(message => message.as_squashed())
@@ -138,7 +146,7 @@ fn stranded_by_issue(history: History) -> Map<Int, Int> {
       else reverted_main_change(history, squashed, without_reverted_branches(history, changes))
       else continue
     end = last_revert(history, main)
-    for at in members {
+    for at in members + changes.filter(at => exceptions.titled.has(at)) {
       if main < at < end and not history.messages[at].kind().is_news() { found[at] = main }
     }
   }
@@ -148,17 +156,17 @@ fn stranded_by_issue(history: History) -> Map<Int, Int> {
 
 // For each follow-up to reverted work, the change that it followed. To announce "Fix a crash in
 // dark mode" would be to announce dark mode.
-pub fn stranded(history: History) -> Map<Int, Int> {
+pub fn stranded(history: History, exceptions: Exceptions) -> Map<Int, Int> {
   claim every at, change in result { is_left_behind(history, result, at, change) }
 
-  by_issue = stranded_by_issue(history)
+  by_issue = stranded_by_issue(history, exceptions)
   var found = Map<Int, Int>()
   for at, message in history.messages {
     invariant every done, change in found {
       done < at and is_left_behind(history, found, done, change)
     }
 
-    if not history.survives(at) or message.is_breaking { continue }
+    if not history.survives(at) or message.is_breaking or exceptions.spared.has(at) { continue }
     if by_issue.get(at) is some(change) { found[at] = change }
     parent = named_parent(history, at) else continue
     change = if history.reverted_by[parent] is none {

@@ -13,14 +13,16 @@ pub type Groups {
   pub readonly messages: List<Message>,
   // Each message's lead. One that's alone, or that doesn't survive, is its own.
   pub readonly lead_of: List<Int>,
-  // Each follow-up to reverted work, with the change that it followed. It joins no group.
+  // Each follow-up to reverted work, with the change that it followed. It joins no group, though a
+  // request keeps its commits.
   pub readonly stranded: Map<Int, Int>,
 }
   claim are_leads(@history, @lead_of)
   claim have_chores_last(@messages, @lead_of)
   claim are_tied(@messages, @requests, @lead_of)
   claim every at, change in @stranded {
-    follow_ups.is_left_behind(@history, @stranded, at, change) and is_alone(@lead_of, at)
+    follow_ups.is_left_behind(@history, @stranded, at, change)
+      and (is_alone(@lead_of, at) or @requests.folded.has(at))
   }
 
 // Each lead leads itself, and only survivors share a group.
@@ -134,13 +136,18 @@ fn join(
 pub fn Groups.new(take history: History, take by_hand: ByHand = ByHand {}) -> Groups {
   claim identical(result.history, history)
 
-  stranded = follow_ups.stranded(history)
-  requests = Requests(history, request_folds.candidates(history), stranded, by_hand.reworded)
-  (messages, owners) = (requests.read(history.messages), requests.owners())
+  candidates = request_folds.candidates(history)
+  exceptions = request_folds.exceptions(history, candidates, by_hand.reworded)
+  stranded = follow_ups.stranded(history, exceptions)
+  requests = Requests(history, candidates, stranded, by_hand.reworded)
+  (messages, owners) = (requests.read(history.messages), requests.owners)
 
   var lead_of = List.filled_by(messages.size, at => at)
-  is_free =
-    lead_of.map(at => history.survives(at) and not stranded.has(at) and not requests.spent.has(at))
+  is_free = lead_of.map(
+    at => history.survives(at)
+      and requests.left_behind(stranded, at) is none
+      and not requests.spent.has(at)
+  )
   for (one, other) in ties(history, messages, owners, lead_of.filter(at => is_free[at])) {
     if is_free[other] { join(history, messages, owners, edit lead_of, one, other) }
   }
@@ -151,6 +158,8 @@ pub fn Groups.new(take history: History, take by_hand: ByHand = ByHand {}) -> Gr
 
   Groups { history, requests, messages, lead_of, stranded }
 }
+
+pub fn Groups.left_behind(self, at: Int) -> Int? { @requests.left_behind(@stranded, at) }
 
 // Whether the message is a change that the release will have, which a spent request isn't.
 pub fn Groups.survives(self, at: Int) -> Bool {

@@ -77,7 +77,7 @@ pub fn count_chores(groups: Groups, kind: Kind) -> Int {
   var found = 0
   for at, lead in groups.lead_of {
     message = groups.messages[lead]
-    is_left = groups.survives(at) and not groups.stranded.has(at)
+    is_left = groups.survives(at) and groups.left_behind(at) is none
     if is_left and message.is_routine() and message.kind() == kind { found += 1 }
   }
 

@@ -268,3 +268,13 @@ test "her move of a request waits while it's unfolded, and doesn't announce the 
   tab.type("Change messages", partly.push(revert_at(4)).log)
   expect under(tab, "removed") == ["Dark mode #10", "Add dark colors"]
 }
+
+test "a request that follows up reverted work can be brought back whole" {
+  trunk = Trunk {}.push("feat: sync (#1)").merge(10, "fix: stall (#1)", ["Raise the timeout"])
+  tab = open_with(trunk.push(revert_at(1)).log)
+  why = "Follows up 1000001, which was reverted"
+  expect reasons(tab)[1..3] == [why, "{why}, along with 1000003"]
+  tab.click("Bring back line 16")
+  tab.click("Notes")
+  expect sentences(tab) == ["Stall #1, #10"]
+}

@@ -52,6 +52,8 @@ pub spec fn is_true_reason(groups: Groups, choices: Choices, at: Int, reason: Om
       and not history.reverts[at].is_empty()
       and history.reverts[at].all(target => history.reverted_by[target] is not none)
     :stranded(change) => follow_ups.is_left_behind(history, groups.stranded, at, change)
+      or (groups.requests.owners.get(at) is some(merge)
+        and follow_ups.is_left_behind(history, groups.stranded, merge, change))
     :chore(kind) =>
       message.is_routine() and lead.kind() == kind and not choices.shown_chores.has(kind)
     :muted(phrase) => choices.muted_in(lead) == phrase
@@ -94,7 +96,10 @@ fn omission(
   if members.any(at => entries.is_breaking(messages[at], edits[at])) { return none }
   if members.any(at => is_wanted(edits[at])) { return none }
   if edits[lead].visibility == :hidden { return :hidden }
-  if groups.stranded.get(lead) is some(change) { return :stranded(change) }
+  if groups.left_behind(lead) is some(change)
+      and members.all(at => groups.left_behind(at) == change) {
+    return :stranded(change)
+  }
 
   kind = messages[lead].kind()
   if kind.is_chore() and not choices.shown_chores.has(kind) { return :chore(kind) }
@@ -201,7 +206,7 @@ pub fn distill(groups: Groups, choices: Choices) -> Release {
   // Unless she hides or mutes something, only chores and what's been canceled are left out.
   claim if choices.muted == "" and choices.edits.all(saved => saved.change.visibility != :hidden) {
     every at, message in messages {
-      if groups.survives(at) and not message.is_routine() and not groups.stranded.has(at) {
+      if groups.survives(at) and not message.is_routine() and groups.left_behind(at) is none {
         result.fates[at] is :announced(_)
       }
     }

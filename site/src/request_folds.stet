@@ -1,5 +1,5 @@
 // Decides which pull requests become one entry, and how their merges then read.
-import ./follow_ups
+import ./follow_ups { Exceptions }
 import ./history { History }
 import ./hosts
 import ./kinds { Kind }
@@ -9,7 +9,9 @@ import ./messages { Message }
 pub data Requests {
   // Each request that's folded, with the commits that it stands for.
   folded: Map<Int, List<Int>> = Map(),
-  // Those that would be, but have no work left.
+  // For each of those commits, its request, or the first of several.
+  owners: Map<Int, Int> = Map(),
+  // The requests that would be folded, but have no work left.
   spent: Set<Int> = Set(),
   // For those that only her wording keeps folded, the commits that they've lost.
   losses: Map<Int, List<Int>> = Map(),
@@ -46,6 +48,32 @@ fn losses(history: History, branch: [Int]) -> List<Int> {
   branch.filter(commit => history.reverted_by[commit] is some(revert) and not branch.has(revert))
 }
 
+fn is_more_than_follow_up(message: Message) -> Bool {
+  message.is_breaking or message.kind().is_news()
+}
+
+// A request that's to be folded follows up reverted work as if it were squashed, but not if that
+// would leave out any news, and not for having lost commits of its own.
+pub fn exceptions(
+  history: History,
+  candidates: Map<Int, List<Int>>,
+  reworded: Set<Int>,
+) -> Exceptions {
+  var found = Exceptions {}
+  for merge, branch in candidates {
+    if not losses(history, branch).is_empty() {
+      if reworded.has(merge) { found.spared.add(merge) }
+    } else if is_more_than_follow_up(history.messages[merge].as_squashed())
+        or branch.any(at => history.survives(at) and is_more_than_follow_up(history.messages[at])) {
+      found.spared.add(merge)
+    } else {
+      found.titled.add(merge)
+    }
+  }
+
+  found
+}
+
 pub fn Requests.new(
   history: History,
   candidates: Map<Int, List<Int>>,
@@ -62,6 +90,7 @@ pub fn Requests.new(
     } else if lost.is_empty() or reworded.has(merge) {
       // A title may name what's gone, but hers is kept, and she's asked about it.
       found.folded[merge] = left
+      for commit in left { _ = found.owners.get_or_insert(commit, merge) }
       if not lost.is_empty() { found.losses[merge] = lost }
     }
   }
@@ -69,14 +98,9 @@ pub fn Requests.new(
   found
 }
 
-// For each commit of a folded request, that request, or the first of several.
-pub fn Requests.owners(self) -> Map<Int, Int> {
-  var found = Map<Int, Int>()
-  for merge, commits in @folded {
-    for commit in commits { _ = found.get_or_insert(commit, merge) }
-  }
-
-  found
+// The reverted change that a message follows up, by itself or along with its request.
+pub fn Requests.left_behind(self, stranded: Map<Int, Int>, at: Int) -> Int? {
+  stranded.get(at) else try stranded.get(try @owners.get(at))
 }
 
 // A breaking chore isn't routine, so it doesn't make a title a chore's.

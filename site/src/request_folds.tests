@@ -119,3 +119,23 @@ test "a breaking commit that repeats the title only keeps a line for advice that
     "    - **To upgrade:** Export.",
   ]
 }
+
+fn follow_up(body: Str, commit: Str) -> Trunk {
+  Trunk {}.push("feat: sync (#1)").merge(10, body, [commit]).push(revert_at(1))
+}
+
+test "a request that follows up reverted work is left out whole, as a squash would be" {
+  body = each("fix: sync stall (#1)", "Sync stall\n\nCloses #1", "Sync stall\n\nFixes: 1000001")
+  trunk = follow_up(body, "Raise the timeout")
+  expect rows(trunk.log) == nothing and bump(trunk) == :nothing
+  expect rows(trunk.push(revert_at(4)).log) == ["New features", "- Sync (#1, #10)"]
+}
+
+test "but not if its title or one of its commits is news or breaking" {
+  expect rows(follow_up("feat: export\n\nCloses #1", "Write it").log)
+    == ["New features", "- Export (#10, #1)"]
+  expect rows(follow_up("fix: stall (#1)", "feat: retries").log)
+    == ["Fixes", "- Stall (#1, #10)", "  - Retries"]
+  expect rows(follow_up("fix: stall (#1)", "chore!: drop v1").log)
+    == ["Breaking changes", "- Stall (#1, #10)", "  - **Breaking:** Drop v1"]
+}

@@ -33,7 +33,7 @@ fn group_bump(groups: Groups, edits: [Edit], lead: Int, members: [Int]) -> Bump 
   for at in members {
     bump = own_bump(groups, edits[at], at)
     is_moved_along = at != lead and edits[lead].heading is not none
-    if bump != :major and (is_moved_along or groups.stranded.has(at)) { continue }
+    if bump != :major and (is_moved_along or groups.left_behind(at) is not none) { continue }
     if Int(bump) > Int(largest) { largest = bump }
   }
 
