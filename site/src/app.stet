@@ -11,6 +11,7 @@ import ./filters_view { Filters }
 import ./log_view { LogCard }
 import ./notes_view { Notes }
 import ./pipeline_view { Pipeline }
+import ./request_folds
 import ./screens { Screen }
 import ./trace_view { Trace }
 import ./welcome { Welcome }
@@ -61,7 +62,14 @@ view TopBar() {
 }
 
 view Results() {
+  live lacks_parents = request_folds.would_fold_with_parents(draft.groups.history)
+
   <Pipeline/>
+  if @lacks_parents {
+    <p class="alert">
+      "Paste " <code>"git log --parents"</code> " to fold each pull request into one entry."
+    </p>
+  }
   <Doubts/>
   <div class="toolbar">
     <tabs.Tabs

@@ -51,6 +51,7 @@ pub data Message {
   // For the merge of a pull request whose commits are in the log, the request's title.
   request_title: Subject? = none,
   title_text: Text = "",
+  request_number: Text = "",
   title_mark: TitleMark = :unmarked,
   // For a merge that has taken its request's title as its subject, the subject that it had.
   merge_subject: Subject? = none,
@@ -359,6 +360,7 @@ fn read_message(record: Record, all: [Record]) -> Message {
     title_mark: mark_of(title, text),
     request_title: title,
     title_text: text,
+    request_number: number,
   }
 }
 

@@ -52,12 +52,19 @@ fn omission_text(groups: Groups, at: Int, reason: Omission) -> Text {
   }
 }
 
+// What folded a message into its entry, unless that's just what the two have in common.
+fn folded_by(groups: Groups, at: Int) -> Text {
+  merge = groups.requests.owners.get(at) else return ""
+  ", folded by request {groups.messages[merge].request_number}"
+}
+
 // The entry that a message is in, or else the reason that it's left out.
 pub fn explain(groups: Groups, release: Release, at: Int) -> Text {
   match release.fates[at] {
     :announced(lead) => {
       place = release.entries.partition_point(entry => entry.lead < lead)
-      "{release.entries[place].heading.title} › {release.entries[place].lines[0].text}"
+      entry = release.entries[place]
+      "{entry.heading.title} › {entry.lines[0].text}{folded_by(groups, at)}"
     }
     :omitted(reason) => {
       lead = groups.lead_of[at]

@@ -1,7 +1,7 @@
 // What the page shows for pull requests that were merged with merge commits.
 import test_tabs { BrowserTab, css, role }
 
-import ./helpers { Host, Trunk, request, revert_at, undated, without_parents }
+import ./helpers { Host, Trunk, dark_mode_log, request, revert_at, undated, without_parents }
 import ./page_helpers { bump, open_with, questions, rewrite, sentences, under }
 
 with test_tabs
@@ -277,4 +277,30 @@ test "a request that follows up reverted work can be brought back whole" {
   tab.click("Bring back line 16")
   tab.click("Notes")
   expect sentences(tab) == ["Stall #1, #10"]
+}
+
+test "the stages and the trace show what a request has folded" {
+  host = each(Host.github, Host.gitlab)
+  tab = open_with(dark_mode_log(host: host).log)
+  expect tab.texts(css(".stage strong")) == ["5", "0", "4", "0", "1"]
+  expect bump(tab) == "Minor for 1 feature added or removed" and tab.count(css(".alert")) == 0
+
+  entry = "New features › Dark mode"
+  by_request = "{entry}, folded by request {host.sign}10"
+  expect reasons(tab) == [entry, entry, by_request, by_request, by_request]
+  expect tab.texts(css(".outcome")) == ["Folded", "Announced", "Folded", "Folded", "Folded"]
+  expect tab.texts(css(".message"))[1].starts_with("Merge ")
+}
+
+test "the page says once that --parents would fold the requests, if it would" {
+  tab = open_with(without_parents(dark_mode_log().merge(11, "Sync", ["Add a queue"]).log))
+  notice: List<Text> = ["Paste git log --parents to fold each pull request into one entry."]
+  expect tab.texts(css(".alert")) == notice
+  tab.type("Change messages", "2222222 Merge pull request #10 from ada/dark\n1111111 Add colors")
+  expect tab.texts(css(".alert")) == notice
+
+  chore = Trunk {}.merge(14, "docs: rewrite the guide", ["fix: crash on help"]).log
+  first_parent = request("2222222 0000000 1111111", 10, "Dark mode")
+  tab.type("Change messages", without_parents(each(chore, first_parent)))
+  expect tab.count(css(".alert")) == 0
 }

@@ -43,6 +43,22 @@ pub fn candidates(history: History) -> Map<Int, List<Int>> {
   found
 }
 
+// Whether `git log --parents` would fold a request that this log can't. A log with no bodies doesn't
+// show a request's title, so any of its requests may be one.
+pub fn would_fold_with_parents(history: History) -> Bool {
+  for at, merge in history.messages {
+    if not history.survives(at) { continue }
+    if has_title_to_fold(merge) and history.graph.may_have_brought_more(history.messages, at) {
+      return true
+    }
+
+    is_untitled = merge.request_title is none and hosts.number_in_subject(merge.text) is not none
+    if is_untitled and not history.graph.lists_parents { return true }
+  }
+
+  false
+}
+
 // The commits that a revert from outside the branch has canceled.
 fn losses(history: History, branch: [Int]) -> List<Int> {
   branch.filter(commit => history.reverted_by[commit] is some(revert) and not branch.has(revert))
