@@ -1,11 +1,45 @@
 // Finds, in one log, those of the maintainer's choices that decide how it's grouped. Most edits
 // change none of them, and then the groups aren't worked out again.
-import ./choices { Choices }
+import ./choices { Anchor, Choices }
 import ./history { History }
 
 pub data ByHand {
   // The merges of the requests whose titles she has reworded.
   reworded: Set<Int> = Set(),
+  // The messages that she has split off.
+  apart: Set<Int> = Set(),
+}
+
+// The messages that an anchor means. Others with its subject only stand in once its own commit is
+// gone, as after a rebase, or in a new try after a revert. With no survivor, it means what's left.
+fn meant_by(history: History, anchor: Anchor) -> List<Int> {
+  var alike = List<Int>()
+  for at, message in history.messages {
+    if history.copy_of[at] is none and anchor.fits(message) { alike.push(at) }
+  }
+
+  own = alike.filter(at => anchor.is_of(history.messages[at]))
+  later = alike.filter(at => own.all(gone => gone < at))
+  for found in [own, later] {
+    if found.any(at => history.survives(at)) { return found.filter(at => history.survives(at)) }
+  }
+
+  if own.is_empty() { alike } else { own }
+}
+
+// For each message, the place in her list of the latest placing that means it. One that was made
+// for another commit doesn't override the message's own.
+fn deciding(history: History, choices: Choices) -> Map<Int, Int> {
+  var found = Map<Int, Int>()
+  for index, placing in choices.placings {
+    for at in meant_by(history, placing.anchor) {
+      message = history.messages[at]
+      has_own = found.get(at) is some(earlier) and choices.placings[earlier].anchor.is_of(message)
+      if placing.anchor.is_of(message) or not has_own { found[at] = index }
+    }
+  }
+
+  found
 }
 
 pub fn ByHand.new(history: History, choices: Choices) -> ByHand {
@@ -14,6 +48,10 @@ pub fn ByHand.new(history: History, choices: Choices) -> ByHand {
     if message.request_title is not none and choices.edit_for(message).wording != "" {
       found.reworded.add(at)
     }
+  }
+
+  for at, index in deciding(history, choices) {
+    if choices.placings[index].is_apart { found.apart.add(at) }
   }
 
   found

@@ -79,9 +79,18 @@ pub fn Edit.in_force(self, message: Message) -> Edit {
 
 pub data AnchoredEdit { anchor: Anchor, change: Edit }
 
+// Where she has put a message by hand. It isn't part of an edit, since a commit would then be split
+// off along with any other that has its subject.
+pub data Placing {
+  anchor: Anchor,
+  // She has split it off, so nothing that it shares ties it to others.
+  is_apart: Bool = false,
+}
+
 pub data Choices {
-  // The newest is last.
+  // In both lists, the newest is last.
   edits: List<AnchoredEdit> = [],
+  placings: List<Placing> = [],
   shown_chores: List<Kind> = [],
   // Words and phrases, with commas between them.
   muted: Text = "",
@@ -173,6 +182,11 @@ pub fn Choices.reword(edit self, message: Message, typed: Str) {
 
 pub fn Choices.advise(edit self, message: Message, typed: Str) {
   @set_edit(message, Edit { ..@edit_for(message), advice: typed_over(message.advice, typed) })
+}
+
+pub fn Choices.place(edit self, placing: Placing) {
+  @placings.retain(other => other.anchor != placing.anchor)
+  @placings.push(placing)
 }
 
 pub fn Choices.show_chores(edit self, kind: Kind, is_shown: Bool) {

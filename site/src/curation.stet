@@ -1,6 +1,7 @@
 // What the maintainer can do to a whole entry. Each is kept as edits to the entry's messages.
-import ./choices { Choices, Edit, Visibility }
+import ./choices { Anchor, Choices, Edit, Placing, Visibility }
 import ./entries { Entry }
+import ./groups { Groups }
 import ./kinds { Heading }
 import ./messages { Message }
 
@@ -37,6 +38,18 @@ pub fn move(edit choices: Choices, messages: [Message], entry: Entry, heading: H
 
   lead = messages[entry.lead]
   revise(edit choices, lead, Edit { ..current(choices, lead), heading })
+}
+
+pub fn split(edit choices: Choices, groups: Groups, at: Int) {
+  message = groups.messages[at]
+  choices.place(Placing { anchor: Anchor.of(message), is_apart: true })
+
+  // A bare merge has to be asked for, and a line that she folded away mustn't hide the new entry.
+  if message.is_bare_merge() {
+    set_visibility(edit choices, message, :shown)
+  } else if choices.edit_for(message).visibility == :hidden {
+    set_visibility(edit choices, message, :automatic)
+  }
 }
 
 pub fn restore_wording(edit choices: Choices, messages: [Message], entry: Entry) {

@@ -3,7 +3,7 @@ import storage
 import extra/undo
 
 import ./by_hand { ByHand }
-import ./choices { AnchoredEdit, Choices }
+import ./choices { AnchoredEdit, Choices, Placing }
 import ./doubts
 import ./groups { Groups }
 import ./history { History }
@@ -16,7 +16,7 @@ import ./version
 
 // A step puts back either the edits to entries or a log that was replaced, so undoing an edit
 // leaves what she has typed since. For typing, the log's field has the browser's own undo.
-pub type Step = edits(List<AnchoredEdit>) | log(Text)
+pub type Step = edits(List<AnchoredEdit>, List<Placing>) | log(Text)
 
 pub var steps = undo.History<Step>.new()
 
@@ -67,25 +67,29 @@ pub fn show_chores(kind: Kind, is_shown: Bool) {
   @saved_choices.change(it => it.show_chores(kind, is_shown))
 }
 
-fn save_edits(edits: List<AnchoredEdit>) { @saved_choices.change(it => it.edits = copy edits) }
+fn save_edits(edits: List<AnchoredEdit>, placings: List<Placing>) {
+  @saved_choices.change(it => it = Choices { ..it, edits, placings })
+}
+
+fn edits_so_far() -> Step { :edits(@choices.edits, @choices.placings) }
 
 // Makes a change to the edits, as one step that can be undone.
 pub fn revise(make_change: fn(edit Choices)) {
   var revised = copy @choices
   make_change(edit revised)
-  if revised.edits == @choices.edits { return }
-  @steps.record(:edits(@choices.edits))
-  save_edits(revised.edits)
+  if revised == @choices { return }
+  @steps.record(edits_so_far())
+  save_edits(revised.edits, revised.placings)
 }
 
 // The history swaps a step for what it replaces. So a copy moves first, to show which kind that is.
 fn take_step(move: fn(edit undo.History<Step>, edit Step) -> Bool) {
   var trial = copy @steps, step = Step.log("")
   if not move(edit trial, edit step) { return }
-  var replaced = if step is :log(_) { Step.log(@log) } else { Step.edits(@choices.edits) }
+  var replaced = if step is :log(_) { Step.log(@log) } else { edits_so_far() }
   _ = move(edit @steps, edit replaced)
   match step {
-    :edits(edits) => save_edits(edits)
+    :edits(edits, placings) => save_edits(edits, placings)
     :log(text) => set_log(text)
   }
 }

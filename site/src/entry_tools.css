@@ -15,4 +15,5 @@ li { display: flex; flex-wrap: wrap; gap: 0 0.6rem; align-items: baseline; margi
 code { padding: 0; background: none; color: var(--muted-foreground); }
 .source { overflow-wrap: anywhere; }
 small { color: var(--muted-foreground); }
-button { margin-left: auto; font-size: inherit; }
+.tools { display: flex; flex-wrap: wrap; gap: 0 0.9rem; margin-left: auto; }
+.tools button { font-size: inherit; }

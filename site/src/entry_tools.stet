@@ -21,6 +21,11 @@ fn move(entry: Entry, heading: Heading) {
   Window.focus("menu-{entry.lead}")
 }
 
+fn split(at: Int) {
+  draft.revise(it => curation.split(edit it, draft.groups, at))
+  Window.focus("entry-{at}")
+}
+
 pub view EntryMenu(entry: Entry) {
   is_locked = entry.members.any(at => draft.timeline.get(at)?.is_breaking == true)
 
@@ -68,13 +73,20 @@ view Source(entry: Entry, at: Int) {
     <code>{outcomes.citation(draft.groups, at)}</code>
     <span class="source">{draft.groups.history.messages[at].text}</span>
     <small>{message.author()}</small>
-    if is_optional and not is_twin {
-      <button
-        class="link"
-        on.click={draft.revise(it => curation.set_visibility(edit it, message, visibility))}
-      >
-        if line is none { "Give it a line" } else { "Fold it away" }
-      </button>
+    if at != entry.lead {
+      <span class="tools">
+        if is_optional and not is_twin {
+          <button
+            class="link"
+            on.click={draft.revise(it => curation.set_visibility(edit it, message, visibility))}
+          >
+            if line is none { "Give it a line" } else { "Fold it away" }
+          </button>
+        }
+        <button class="link own-entry" aria-description={message.text} on.click={split(at)}>
+          "Make it its own entry"
+        </button>
+      </span>
     }
   </li>
 }

@@ -1,6 +1,7 @@
 import test_tabs { css, role }
 
-import ./page_helpers { open_with, rewrite, sentences }
+import ./helpers { dark_mode_log }
+import ./page_helpers { open_with, rewrite, sentences, split_off, under }
 
 with test_tabs
 
@@ -43,9 +44,36 @@ test "a breaking change can't be hidden, moved or folded away" {
   tab = open_with("chore!: no labels (#1)\nfeat: tags (#1)")
   expect sentences(tab) == ["Tags #1", "Breaking: No labels"]
   tab.click("2 messages behind Tags")
-  expect tab.count(css(".sources li")) == 2 and tab.count(css(".sources button")) == 0
+  expect tab.count(css(".sources li")) == 2
+  expect tab.texts(css(".sources button")) == ["Make it its own entry"]
   tab.click("Options for Tags")
   expect tab.texts(role(:menuitem))
     == ["Restore the original wording", "A breaking change can't be hidden"]
   expect tab.is_disabled("A breaking change can't be hidden")
+}
+
+test "a message can be made its own entry, which outlasts a longer log and a reload" {
+  tab = open_with(dark_mode_log().log)
+  tab.click("5 messages behind Dark mode")
+  expect tab.count(css(".own-entry")) == 4
+  split_off(tab, 2)
+  split_off(tab, 4)
+  dark: List<Text> = ["Dark mode #10, #7", "Add a theme picker"]
+  fixes: List<Text> = ["Fix picker colors", "Dark contrast #7"]
+  expect under(tab, "features") == dark and under(tab, "fixes") == fixes
+
+  tab.click("Undo")
+  expect under(tab, "fixes") == ["Fix picker colors"]
+  tab.click("Redo")
+  tab.type("Change messages", dark_mode_log().push("feat: add tags").log)
+  tab.reload()
+  expect under(tab, "features") == dark + ["Add tags"] and under(tab, "fixes") == fixes
+}
+
+test "a line that she has folded away can still be made an entry" {
+  tab = open_with("feat: icons (#1)\nfeat: tags (#1)")
+  tab.click("2 messages behind Tags")
+  tab.click("Fold it away")
+  split_off(tab, 2)
+  expect sentences(tab) == ["Tags #1", "Icons #1"] and tab.count(css(".entry")) == 2
 }

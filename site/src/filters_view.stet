@@ -40,7 +40,7 @@ pub view Filters() {
     </label>
     <p class="hint">
       <Icon name={icons.lock}/>
-      " Filters never hide a breaking change, or an entry that you've reworded or moved."
+      " Filters never hide a breaking change, or an entry that you've reworded, moved or split off."
     </p>
   </section>
 }

@@ -10,6 +10,8 @@ pub data Exceptions {
   titled: Set<Int> = Set(),
   // These are never follow-ups.
   spared: Set<Int> = Set(),
+  // These aren't follow-ups for sharing an issue.
+  split: Set<Int> = Set(),
 }
 
 // Of several related messages, the one for which this is least is the main one.
@@ -147,7 +149,8 @@ fn stranded_by_issue(history: History, exceptions: Exceptions) -> Map<Int, Int> 
       else continue
     end = last_revert(history, main)
     for at in members + changes.filter(at => exceptions.titled.has(at)) {
-      if main < at < end and not history.messages[at].kind().is_news() { found[at] = main }
+      if exceptions.split.has(at) or history.messages[at].kind().is_news() { continue }
+      if main < at < end { found[at] = main }
     }
   }
 

@@ -8,6 +8,7 @@ import ./request_folds { Requests }
 
 pub type Groups {
   pub readonly history: History,
+  pub readonly by_hand: ByHand,
   pub readonly requests: Requests,
   // The history's messages, but that a folded request's merge reads as its title.
   pub readonly messages: List<Message>,
@@ -137,9 +138,9 @@ pub fn Groups.new(take history: History, take by_hand: ByHand = ByHand {}) -> Gr
   claim identical(result.history, history)
 
   candidates = request_folds.candidates(history)
-  exceptions = request_folds.exceptions(history, candidates, by_hand.reworded)
+  exceptions = request_folds.exceptions(history, candidates, by_hand)
   stranded = follow_ups.stranded(history, exceptions)
-  requests = Requests(history, candidates, stranded, by_hand.reworded)
+  requests = Requests(history, candidates, stranded, by_hand)
   (messages, owners) = (requests.read(history.messages), requests.owners)
 
   var lead_of = List.filled_by(messages.size, at => at)
@@ -147,16 +148,29 @@ pub fn Groups.new(take history: History, take by_hand: ByHand = ByHand {}) -> Gr
     at => history.survives(at)
       and requests.left_behind(stranded, at) is none
       and not requests.spent.has(at)
+      and not by_hand.apart.has(owners.get(at) else at)
   )
   for (one, other) in ties(history, messages, owners, lead_of.filter(at => is_free[at])) {
     if is_free[other] { join(history, messages, owners, edit lead_of, one, other) }
   }
 
   for merge, commits in requests.folded {
-    for commit in commits { join(history, messages, owners, edit lead_of, commit, merge) }
+    for commit in commits {
+      // Two requests that merge the same commit share a group, unless she has parted them.
+      owner = owners.get(commit) else continue
+      if owner == merge or not (by_hand.apart.has(owner) or by_hand.apart.has(merge)) {
+        join(history, messages, owners, edit lead_of, commit, merge)
+      }
+    }
   }
 
-  Groups { history, requests, messages, lead_of, stranded }
+  Groups { history, by_hand, requests, messages, lead_of, stranded }
+}
+
+// She has made this message an entry of its own. If that was a request that's now unfolded, there's
+// no such entry, and its merge is routine again.
+pub fn Groups.is_split(self, at: Int) -> Bool {
+  @by_hand.apart.has(at) and not @messages[at].is_bare_merge()
 }
 
 pub fn Groups.left_behind(self, at: Int) -> Int? { @requests.left_behind(@stranded, at) }

@@ -1,5 +1,6 @@
 import ./by_hand { ByHand }
 import ./choices { Choices, Edit }
+import ./curation
 import ./groups { Groups }
 import ./history { History }
 import ./messages
@@ -70,6 +71,17 @@ pub fn rows(log: Str, choices: Choices = Choices {}) -> List<Text> {
     .lines()[1..]
     .filter(line => not line.is_empty())
     .map(line => Text(line.trim_prefix("## ")))
+}
+
+// The position of the last message with this subject, or of the folded request with this title.
+pub fn position(groups: Groups, text: Str) -> Int {
+  groups.messages.find_last_where(message => message.text == text) else panic("it's in the log")
+}
+
+pub fn with_split(take choices: Choices, log: Str, text: Str) -> Choices {
+  groups = groups_with(log, choices)
+  curation.split(edit choices, groups, position(groups, text))
+  choices
 }
 
 // Builds a log as `git log --parents` prints it, from its oldest commit on. The first commit's

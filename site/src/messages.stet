@@ -139,6 +139,11 @@ pub fn Message.as_folded(self, commits_kind: Kind) -> Message {
 
 pub fn Message.is_folded(self) -> Bool { @request_title is not none and @merge_subject is not none }
 
+// The merge of a request that's neither folded nor announced as breaking.
+pub fn Message.is_bare_merge(self) -> Bool {
+  @request_title is not none and not @is_folded() and not @is_breaking
+}
+
 // This is false unless the log dates them both.
 pub fn Message.is_later_than(self, other: Message) -> Bool {
   @date is some(own) and other.date is some(theirs) and own > theirs

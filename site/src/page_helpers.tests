@@ -12,6 +12,9 @@ pub fn rewrite(tab: BrowserTab, sentence: Str, wording: Str) {
   tab.press("enter")
 }
 
+// `place` counts from 1, in the one list of messages that's open.
+pub fn split_off(tab: BrowserTab, place: Int) { tab.click(css(".sources li:nth-child({place}) .own-entry")) }
+
 pub fn sentences(tab: BrowserTab) -> List<Text> { tab.texts(css(".sentence")) }
 
 pub fn under(tab: BrowserTab, heading: Str) -> List<Text> {

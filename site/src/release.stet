@@ -101,6 +101,7 @@ fn omission(
     return :stranded(change)
   }
 
+  if groups.is_split(lead) { return none }
   kind = messages[lead].kind()
   if kind.is_chore() and not choices.shown_chores.has(kind) { return :chore(kind) }
   :muted(try choices.muted_in(messages[lead]))

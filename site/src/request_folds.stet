@@ -1,4 +1,5 @@
 // Decides which pull requests become one entry, and how their merges then read.
+import ./by_hand { ByHand }
 import ./follow_ups { Exceptions }
 import ./history { History }
 import ./hosts
@@ -9,7 +10,7 @@ import ./messages { Message }
 pub data Requests {
   // Each request that's folded, with the commits that it stands for.
   folded: Map<Int, List<Int>> = Map(),
-  // For each of those commits, its request, or the first of several.
+  // For each of those commits that she hasn't split off, its request, or the first of several.
   owners: Map<Int, Int> = Map(),
   // The requests that would be folded, but have no work left.
   spent: Set<Int> = Set(),
@@ -73,12 +74,12 @@ fn is_more_than_follow_up(message: Message) -> Bool {
 pub fn exceptions(
   history: History,
   candidates: Map<Int, List<Int>>,
-  reworded: Set<Int>,
+  by_hand: ByHand,
 ) -> Exceptions {
-  var found = Exceptions {}
+  var found = Exceptions { split: by_hand.apart }
   for merge, branch in candidates {
     if not losses(history, branch).is_empty() {
-      if reworded.has(merge) { found.spared.add(merge) }
+      if by_hand.reworded.has(merge) { found.spared.add(merge) }
     } else if is_more_than_follow_up(history.messages[merge].as_squashed())
         or branch.any(at => history.survives(at) and is_more_than_follow_up(history.messages[at])) {
       found.spared.add(merge)
@@ -94,7 +95,7 @@ pub fn Requests.new(
   history: History,
   candidates: Map<Int, List<Int>>,
   stranded: Map<Int, Int>,
-  reworded: Set<Int>,
+  by_hand: ByHand,
 ) -> Requests {
   var found = Requests {}
   for merge, branch in candidates {
@@ -103,10 +104,13 @@ pub fn Requests.new(
     if left.all(commit => history.messages[commit].is_merge()) {
       // A mark that's announced stays so, since folding mustn't hide a breaking change.
       if not history.messages[merge].is_breaking { found.spent.add(merge) }
-    } else if lost.is_empty() or reworded.has(merge) {
+    } else if lost.is_empty() or by_hand.reworded.has(merge) {
       // A title may name what's gone, but hers is kept, and she's asked about it.
       found.folded[merge] = left
-      for commit in left { _ = found.owners.get_or_insert(commit, merge) }
+      for commit in left {
+        if not by_hand.apart.has(commit) { _ = found.owners.get_or_insert(commit, merge) }
+      }
+
       if not lost.is_empty() { found.losses[merge] = lost }
     }
   }
