@@ -1,13 +1,23 @@
 // Finds, in one log, those of the maintainer's choices that decide how it's grouped. Most edits
 // change none of them, and then the groups aren't worked out again.
-import ./choices { Anchor, Choices }
+import ./choices { Anchor, Choices, Placing }
 import ./history { History }
+
+// `index` is the place in her list of the placing that this comes from.
+pub data Fold { into: Int, index: Int, is_brought_back: Bool, is_moved: Bool }
 
 pub data ByHand {
   // The merges of the requests whose titles she has reworded.
   reworded: Set<Int> = Set(),
   // The messages that she has split off.
   apart: Set<Int> = Set(),
+  // Those that she has folded into another message of this log, with the latest last.
+  folds: Map<Int, Fold> = Map(),
+}
+
+// She has taken this commit out of its request, by splitting it off or by folding it alone.
+pub fn ByHand.has_taken_out(self, commit: Int, merge: Int) -> Bool {
+  @apart.has(commit) or (@folds.has(commit) and not @folds.has(merge))
 }
 
 // The messages that an anchor means. Others with its subject only stand in once its own commit is
@@ -50,8 +60,15 @@ pub fn ByHand.new(history: History, choices: Choices) -> ByHand {
     }
   }
 
-  for at, index in deciding(history, choices) {
-    if choices.placings[index].is_apart { found.apart.add(at) }
+  decided = deciding(history, choices)
+  for at in decided.keys().sorted_by(at => decided[at]) {
+    index = decided[at]
+    Placing { is_apart, into: target, is_brought_back, is_moved, .. } = choices.placings[index]
+    if is_apart { found.apart.add(at) }
+    into = meant_by(history, target else continue).last() else continue
+    if into != at {
+      found.folds[at] = Fold { into, index, is_brought_back, is_moved }
+    }
   }
 
   found

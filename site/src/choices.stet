@@ -85,6 +85,12 @@ pub data Placing {
   anchor: Anchor,
   // She has split it off, so nothing that it shares ties it to others.
   is_apart: Bool = false,
+  // The lead of the entry that she has folded it into.
+  into: Anchor? = none,
+  // One of the two entries was a follow-up to reverted work or a bare merge, which she'd asked for.
+  is_brought_back: Bool = false,
+  // She has moved the entry since, and so has said what this counts as.
+  is_moved: Bool = false,
 }
 
 pub data Choices {

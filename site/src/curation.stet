@@ -1,9 +1,12 @@
 // What the maintainer can do to a whole entry. Each is kept as edits to the entry's messages.
+import unicode
+
 import ./choices { Anchor, Choices, Edit, Placing, Visibility }
 import ./entries { Entry }
 import ./groups { Groups }
 import ./kinds { Heading }
 import ./messages { Message }
+import ./release { Release }
 
 fn current(choices: Choices, message: Message) -> Edit { choices.edit_for(message).in_force(message) }
 
@@ -31,8 +34,10 @@ pub fn bring_back(edit choices: Choices, messages: [Message], lead: Int, members
 }
 
 // Only the lead keeps a heading. One that's left on another member could hold the entry in place.
-pub fn move(edit choices: Choices, messages: [Message], entry: Entry, heading: Heading) {
+pub fn move(edit choices: Choices, groups: Groups, entry: Entry, heading: Heading) {
+  messages = groups.messages
   for at in entry.members {
+    if groups.by_hand.folds.get(at) is some(fold) { choices.placings[fold.index].is_moved = true }
     choices.set_edit(messages[at], Edit { ..choices.edit_for(messages[at]), heading: none })
   }
 
@@ -40,9 +45,54 @@ pub fn move(edit choices: Choices, messages: [Message], entry: Entry, heading: H
   revise(edit choices, lead, Edit { ..current(choices, lead), heading })
 }
 
+// Every member is placed, so that the rest stay folded whatever becomes of one of them.
+pub fn fold(edit choices: Choices, groups: Groups, entry: Entry, into: Int) {
+  target = groups.messages[into]
+  is_brought_back = target.is_bare_merge()
+    or (entry.members + [into]).any(at => groups.left_behind(at) is not none)
+  for at in entry.members {
+    choices.place(Placing {
+      anchor: Anchor.of(groups.messages[at]),
+      is_apart: groups.by_hand.apart.has(at),
+      into: Anchor.of(target),
+      is_brought_back,
+    })
+  }
+
+  // To have brought an entry back isn't to have asked for a line under another.
+  lead = groups.messages[entry.lead]
+  if choices.edit_for(lead).visibility == :shown and not lead.kind().is_news() {
+    set_visibility(edit choices, lead, :automatic)
+  }
+}
+
+pub fn label(entry: Entry) -> Text {
+  [entry.lines[0].text, entry.issues.join(", "), entry.heading.title]
+    .filter(part => part != "")
+    .join(" · ")
+}
+
+// The leads of the other entries whose labels have each of the words, in the order of the notes.
+pub fn fold_targets(release: Release, entry: Entry, search: Str) -> List<Int> {
+  wanted = unicode.lower(search)
+  var found = List<(Int, Int)>()
+  for other in release.entries {
+    text = unicode.lower(label(other))
+    is_match = wanted.words().list().all(word => text.contains(word))
+    if other.lead != entry.lead and is_match { found.push((Int(other.heading), other.lead)) }
+  }
+
+  found.sorted().map(((_, lead)) => lead)
+}
+
 pub fn split(edit choices: Choices, groups: Groups, at: Int) {
   message = groups.messages[at]
   choices.place(Placing { anchor: Anchor.of(message), is_apart: true })
+  for commit, merge in groups.requests.owners {
+    if merge == at and groups.by_hand.folds.has(commit) {
+      choices.place(Placing { anchor: Anchor.of(groups.messages[commit]) })
+    }
+  }
 
   // A bare merge has to be asked for, and a line that she folded away mustn't hide the new entry.
   if message.is_bare_merge() {

@@ -155,11 +155,11 @@ fn heading_of(messages: [Message], edits: [Edit], lead: Int, members: [Int]) -> 
   edits[lead].heading else messages[lead].kind().heading
 }
 
-fn issues_of(messages: [Message], lead: Int, members: [Int]) -> List<Text> {
+fn issues_of(messages: [Message], own_lead_of: [Int], lead: Int, members: [Int]) -> List<Text> {
   var found: List<Text> = messages[lead].cited_issues()
   for at in members {
-    // A chore may mention other features' issues too.
-    if messages[at].is_routine() { continue }
+    // A chore may mention other features' issues too, so it only gives those of an entry that it led.
+    if messages[at].is_routine() and own_lead_of[at] != at { continue }
     for issue in messages[at].cited_issues() {
       if not found.has(issue) { found.push(issue) }
     }
@@ -168,8 +168,9 @@ fn issues_of(messages: [Message], lead: Int, members: [Int]) -> List<Text> {
   found
 }
 
-// `edits` has the maintainer's edit for each of the messages.
-pub fn Entry.new(messages: [Message], edits: [Edit], lead: Int, members: [Int]) -> Entry {
+// `edits` has the maintainer's edit for each of the messages, and `own_lead_of` its lead before her
+// folds.
+pub fn Entry.new(messages: [Message], edits: [Edit], own_lead_of: [Int], lead: Int, members: [Int]) -> Entry {
   proved require members.has(lead)
   claim result.lead == lead and result.members == members
   claim say_enough(result.lines, messages, edits, members)
@@ -180,6 +181,6 @@ pub fn Entry.new(messages: [Message], edits: [Edit], lead: Int, members: [Int]) 
     members,
     heading: heading_of(messages, edits, lead, members),
     lines: lines_of(messages, edits, lead, members),
-    issues: issues_of(messages, lead, members),
+    issues: issues_of(messages, own_lead_of, lead, members),
   }
 }

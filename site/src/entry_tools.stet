@@ -7,6 +7,7 @@ import ./choices { Edit, Visibility }
 import ./curation
 import ./draft
 import ./entries { Entry }
+import ./fold_view { FoldPicker }
 import ./kinds { Heading }
 import ./outcomes
 
@@ -17,7 +18,7 @@ fn hide(entry: Entry) {
 
 fn move(entry: Entry, heading: Heading) {
   if heading == entry.heading { return }
-  draft.revise(it => curation.move(edit it, draft.timeline, entry, heading))
+  draft.revise(it => curation.move(edit it, draft.groups, entry, heading))
   Window.focus("menu-{entry.lead}")
 }
 
@@ -27,6 +28,7 @@ fn split(at: Int) {
 }
 
 pub view EntryMenu(entry: Entry) {
+  var is_folding = false
   is_locked = entry.members.any(at => draft.timeline.get(at)?.is_breaking == true)
 
   <menus.Menu
@@ -45,6 +47,9 @@ pub view EntryMenu(entry: Entry) {
         }
       </menus.Submenu>
     }
+    <menus.MenuItem disabled={draft.distilled.entries.size < 2} on.click={@is_folding = true}>
+      "Fold into…"
+    </menus.MenuItem>
     <menus.MenuItem
       disabled={not entry.lines.any(line => line.is_reworded)}
       on.click={draft.revise(it => curation.restore_wording(edit it, draft.timeline, entry))}
@@ -59,6 +64,9 @@ pub view EntryMenu(entry: Entry) {
       <menus.MenuItem on.click={hide(entry)}>"Hide from the notes"</menus.MenuItem>
     }
   </menus.Menu>
+  if @is_folding {
+    <FoldPicker entry={entry} on.close={@is_folding = false}/>
+  }
 }
 
 view Source(entry: Entry, at: Int) {

@@ -48,7 +48,7 @@ test "a breaking change can't be hidden, moved or folded away" {
   expect tab.texts(css(".sources button")) == ["Make it its own entry"]
   tab.click("Options for Tags")
   expect tab.texts(role(:menuitem))
-    == ["Restore the original wording", "A breaking change can't be hidden"]
+    == ["Fold into…", "Restore the original wording", "A breaking change can't be hidden"]
   expect tab.is_disabled("A breaking change can't be hidden")
 }
 

@@ -1,6 +1,6 @@
 // The second stage, which folds related changes into groups. A group is known by its lead, the
 // change that gives it its title.
-import ./by_hand { ByHand }
+import ./by_hand { ByHand, Fold }
 import ./follow_ups
 import ./history { History }
 import ./messages { Message }
@@ -12,18 +12,21 @@ pub type Groups {
   pub readonly requests: Requests,
   // The history's messages, but that a folded request's merge reads as its title.
   pub readonly messages: List<Message>,
-  // Each message's lead. One that's alone, or that doesn't survive, is its own.
+  // Each message's lead, before her folds. One that's alone, or that doesn't survive, is its own.
+  pub readonly own_lead_of: List<Int>,
+  // Those of her folds that aren't waiting, and each message's lead after them.
+  pub readonly folds: Map<Int, Int>,
   pub readonly lead_of: List<Int>,
   // Each follow-up to reverted work, with the change that it followed. It joins no group, though a
   // request keeps its commits.
   pub readonly stranded: Map<Int, Int>,
 }
   claim are_leads(@history, @lead_of)
-  claim have_chores_last(@messages, @lead_of)
-  claim are_tied(@messages, @requests, @lead_of)
+  claim have_chores_last(@messages, @own_lead_of)
+  claim are_tied(@messages, @requests, @own_lead_of)
   claim every at, change in @stranded {
     follow_ups.is_left_behind(@history, @stranded, at, change)
-      and (is_alone(@lead_of, at) or @requests.folded.has(at))
+      and (is_alone(@own_lead_of, at) or @requests.folded.has(at))
   }
 
 // Each lead leads itself, and only survivors share a group.
@@ -134,6 +137,31 @@ fn join(
   lead_of = lead_of.map(lead => if lead == dropped { kept } else { lead })
 }
 
+// Whether there's an entry for this message to be folded with.
+fn Groups.can_take_part(self, at: Int, fold: Fold) -> Bool {
+  @survives(at) and (fold.is_brought_back or @left_behind(at) is none)
+}
+
+// A chore goes where its group does, so it can't take along other work that it has come to join.
+fn Groups.is_in_effect(self, at: Int, fold: Fold) -> Bool {
+  @can_take_part(at, fold)
+    and @can_take_part(fold.into, fold)
+    and (fold.is_brought_back or not @messages[fold.into].is_bare_merge())
+    and (not @messages[at].is_routine() or @messages[@own_lead_of[at]].is_routine())
+}
+
+// Each fold puts a whole group under the other's lead. If a longer log has joined the two anyway,
+// it's still the message that she chose which leads.
+fn Groups.make_folds(edit self) {
+  for at, fold in copy @by_hand.folds {
+    if not @is_in_effect(at, fold) { continue }
+    dropped = @lead_of[at]
+    kept = if @lead_of[fold.into] == at { fold.into } else { @lead_of[fold.into] }
+    @lead_of = @lead_of.map(lead => if lead == dropped { kept } else { lead })
+    @folds[at] = fold.into
+  }
+}
+
 pub fn Groups.new(take history: History, take by_hand: ByHand = ByHand {}) -> Groups {
   claim identical(result.history, history)
 
@@ -164,13 +192,31 @@ pub fn Groups.new(take history: History, take by_hand: ByHand = ByHand {}) -> Gr
     }
   }
 
-  Groups { history, by_hand, requests, messages, lead_of, stranded }
+  var groups = Groups {
+    history,
+    by_hand,
+    requests,
+    messages,
+    own_lead_of: lead_of,
+    folds: Map(),
+    lead_of,
+    stranded,
+  }
+
+  groups.make_folds()
+  groups
 }
 
 // She has made this message an entry of its own. If that was a request that's now unfolded, there's
 // no such entry, and its merge is routine again.
 pub fn Groups.is_split(self, at: Int) -> Bool {
   @by_hand.apart.has(at) and not @messages[at].is_bare_merge()
+}
+
+// It's in its group by a fold of hers, either of itself or of the group that it was in.
+pub fn Groups.is_folded_by_hand(self, at: Int) -> Bool {
+  lead = @lead_of[at]
+  at != lead and (@folds.has(at) or @own_lead_of[at] != @own_lead_of[lead])
 }
 
 pub fn Groups.left_behind(self, at: Int) -> Int? { @requests.left_behind(@stranded, at) }

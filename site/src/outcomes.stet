@@ -54,6 +54,7 @@ fn omission_text(groups: Groups, at: Int, reason: Omission) -> Text {
 
 // What folded a message into its entry, unless that's just what the two have in common.
 fn folded_by(groups: Groups, at: Int) -> Text {
+  if groups.is_folded_by_hand(at) { return ", folded by you" }
   merge = groups.requests.owners.get(at) else return ""
   ", folded by request {groups.messages[merge].request_number}"
 }
@@ -62,8 +63,7 @@ fn folded_by(groups: Groups, at: Int) -> Text {
 pub fn explain(groups: Groups, release: Release, at: Int) -> Text {
   match release.fates[at] {
     :announced(lead) => {
-      place = release.entries.partition_point(entry => entry.lead < lead)
-      entry = release.entries[place]
+      entry = release.led_by(lead) else panic("an announced message has an entry")
       "{entry.heading.title} › {entry.lines[0].text}{folded_by(groups, at)}"
     }
     :omitted(reason) => {
@@ -85,7 +85,8 @@ pub fn count_chores(groups: Groups, kind: Kind) -> Int {
   for at, lead in groups.lead_of {
     message = groups.messages[lead]
     is_left = groups.survives(at) and groups.left_behind(at) is none
-    if is_left and message.is_routine() and message.kind() == kind { found += 1 }
+    is_routine = message.is_routine() and groups.messages[at].is_routine()
+    if is_left and is_routine and message.kind() == kind { found += 1 }
   }
 
   found

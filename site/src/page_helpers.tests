@@ -12,6 +12,13 @@ pub fn rewrite(tab: BrowserTab, sentence: Str, wording: Str) {
   tab.press("enter")
 }
 
+pub fn fold_into(tab: BrowserTab, entry: Str, search: Str) {
+  tab.click("Options for {entry}")
+  tab.click("Fold into…")
+  tab.type("Search the entries", search)
+  tab.press("enter")
+}
+
 // `place` counts from 1, in the one list of messages that's open.
 pub fn split_off(tab: BrowserTab, place: Int) { tab.click(css(".sources li:nth-child({place}) .own-entry")) }
 

@@ -37,6 +37,11 @@ pub fn Release.under(self, heading: Heading) -> List<Entry> {
   @entries.filter(entry => entry.heading == heading)
 }
 
+pub fn Release.led_by(self, lead: Int) -> read Entry? {
+  entry = try @entries.get(@entries.partition_point(entry => entry.lead < lead))
+  if entry.lead == lead { entry } else { none }
+}
+
 // What each reason means. The last three are filters, which go by the lead of the message's group.
 pub spec fn is_true_reason(groups: Groups, choices: Choices, at: Int, reason: Omission) -> Bool {
   (history, messages) = (groups.history, groups.messages)
@@ -103,7 +108,8 @@ fn omission(
 
   if groups.is_split(lead) { return none }
   kind = messages[lead].kind()
-  if kind.is_chore() and not choices.shown_chores.has(kind) { return :chore(kind) }
+  is_all_routine = messages[lead].is_routine() and members.all(at => messages[at].is_routine())
+  if is_all_routine and not choices.shown_chores.has(kind) { return :chore(kind) }
   :muted(try choices.muted_in(messages[lead]))
 }
 
@@ -251,7 +257,7 @@ pub fn distill(groups: Groups, choices: Choices) -> Release {
   leads = announced_leads(groups.lead_of, omissions)
   line_edits =
     List.filled_by(edits.size, at => with_muting(choices, groups.messages[at], edits[at]))
-  found = leads.map(lead => Entry(groups.messages, line_edits, lead, members[lead]))
+  found = leads.map(lead => Entry(groups.messages, line_edits, groups.own_lead_of, lead, members[lead]))
   fates = groups.lead_of.map(lead => match omissions[lead] {
     some(reason) => Fate.omitted(reason)
     none => Fate.announced(lead)

@@ -10,7 +10,7 @@ import ./messages { Message }
 pub data Requests {
   // Each request that's folded, with the commits that it stands for.
   folded: Map<Int, List<Int>> = Map(),
-  // For each of those commits that she hasn't split off, its request, or the first of several.
+  // For each of those commits that she hasn't taken out, its request, or the first of several.
   owners: Map<Int, Int> = Map(),
   // The requests that would be folded, but have no work left.
   spent: Set<Int> = Set(),
@@ -108,7 +108,7 @@ pub fn Requests.new(
       // A title may name what's gone, but hers is kept, and she's asked about it.
       found.folded[merge] = left
       for commit in left {
-        if not by_hand.apart.has(commit) { _ = found.owners.get_or_insert(commit, merge) }
+        if not by_hand.has_taken_out(commit, merge) { _ = found.owners.get_or_insert(commit, merge) }
       }
 
       if not lost.is_empty() { found.losses[merge] = lost }

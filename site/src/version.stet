@@ -27,13 +27,20 @@ fn own_bump(groups: Groups, change: Edit, at: Int) -> Bump {
   bump_for(change.heading else groups.messages[at].kind().heading)
 }
 
-// A group counts as the largest of its messages, unless she has moved it.
+// She has moved the entry that this message is in, and didn't fold the message in afterward.
+pub fn is_moved_along(groups: Groups, lead_edit: Edit, at: Int) -> Bool {
+  at != groups.lead_of[at]
+    and lead_edit.heading is not none
+    and groups.by_hand.folds.get(at)?.is_moved != false
+}
+
+// A group counts as the largest of its messages, but for those that she has moved along with it.
 fn group_bump(groups: Groups, edits: [Edit], lead: Int, members: [Int]) -> Bump {
   var largest = Bump.nothing
   for at in members {
     bump = own_bump(groups, edits[at], at)
-    is_moved_along = at != lead and edits[lead].heading is not none
-    if bump != :major and (is_moved_along or groups.left_behind(at) is not none) { continue }
+    is_let_off = is_moved_along(groups, edits[lead], at) or groups.left_behind(at) is not none
+    if is_let_off and bump != :major { continue }
     if Int(bump) > Int(largest) { largest = bump }
   }
 
