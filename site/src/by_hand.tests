@@ -1,4 +1,5 @@
-import ./helpers { Trunk, revert_at, rows, with_split }
+import ./choices { Edit }
+import ./helpers { Trunk, revert_at, rows, with_edit, with_fold, with_split }
 
 test "a chore that's split off is announced, even if it's muted, with only its own numbers" {
   log = Trunk {}.merge(10, "feat: tags\n\nCloses #7", ["docs: tags (#8)", "Tune them"]).log
@@ -41,4 +42,69 @@ test "what's split off is no follow-up for its issue, but a fixup of reverted wo
     "fixup! feat: sync (#1)",
   )
   expect rows(trunk.push(revert_at(1)).log, choices: choices) == ["Fixes", "- Crash (#1)"]
+}
+
+const nothing: List<Text> = ["There are no changes to announce."]
+
+test "a fold waits for the chosen entry, and takes along what a longer log groups with it" {
+  (fix, feature) = ("fix: crash (#1)", "feat: autosave (#2)")
+  choices = with_fold(Choices {}, "{feature}\n{fix}", feature, fix)
+  expect rows(feature, choices: choices) == ["New features", "- Autosave (#2)"]
+  expect rows("feat: interval (#2)\n{feature}\n{fix}", choices: choices)
+    == ["Fixes", "- Crash (#1, #2)", "  - Autosave", "  - Interval"]
+  expect rows("fix: both (#1, #2)\n{feature}\n{fix}", choices: choices)
+    == ["Fixes", "- Crash (#1, #2)", "  - Autosave"]
+}
+
+test "a fold into a reverted change goes just as a shared issue would" {
+  prefixes: List<Str> = ["feat: ", "feat!: ", "fix: ", "perf: ", "Remove "]
+  (chosen, folded) = ("{prefixes[each(0..5)]}a", "{prefixes[each(0..5)]}b")
+  order: List<Text> = each([chosen, folded], [folded, chosen])
+  revert = revert_at(if order[0] == chosen { 1 } else { 2 })
+
+  trunk = Trunk {}.push(order[0]).push(order[1])
+  choices = with_fold(Choices {}, trunk.log, folded, chosen)
+  shared = Trunk {}.push("{order[0]} (#1)").push("{order[1]} (#1)").push(revert)
+  expect rows(trunk.push(revert).log, choices: choices)
+    == rows(shared.log).map(row => Text(row.trim_suffix(" (#1)")))
+}
+
+test "it joins a new try at that change" {
+  trunk = Trunk {}.push("feat: sync (#1)").push("fix: tags (#2)")
+  choices = with_fold(Choices {}, trunk.log, "fix: tags (#2)", "feat: sync (#1)")
+  title = each("Sync", "Sync again")
+  expect rows(trunk.push(revert_at(1)).push("feat: {title} (#1)").log, choices: choices)
+    == ["New features", "- {title} (#1, #2)"]
+}
+
+test "a fold into a request waits while it's unfolded, and follows it out if it's all reverted" {
+  trunk = Trunk {}.merge(10, "Dark mode", ["feat: colors", "fix: menu"]).push("fix: contrast")
+  choices = with_fold(Choices {}, trunk.log, "fix: contrast", "Dark mode (#10)")
+  partly = trunk.push(revert_at(1))
+  expect rows(partly.log, choices: choices) == ["Fixes", "- Menu", "- Contrast"]
+  gone = each(partly.push(revert_at(2)), trunk.push(revert_at(3)))
+  expect rows(gone.log, choices: choices) == nothing
+}
+
+test "a request that's folded into a reverted change is a follow-up as a whole, or not at all" {
+  for (prefix, expected) in [("fix", nothing), ("feat", ["New features", "- Tags (#10)"])] {
+    trunk = Trunk {}.push("feat: sync").merge(10, "{prefix}: tags", ["Tune them"])
+    choices = with_fold(Choices {}, trunk.log, "{prefix}: tags (#10)", "feat: sync")
+    expect rows(trunk.push(revert_at(1)).log, choices: choices) == expected
+  }
+}
+
+test "a chore that she has brought back gives its number and no line, or leads without hiding" {
+  (chore, fix) = ("docs: guide (#1)", "fix: crash (#2)")
+  log = "{fix}\n{chore}"
+  shown = with_edit(Choices {}, chore, Edit { visibility: :shown })
+  expect rows(log, choices: with_fold(shown, log, chore, fix)) == ["Fixes", "- Crash (#2, #1)"]
+  expect rows(log, choices: with_fold(Choices {}, log, fix, chore))
+    == ["Maintenance", "- Guide (#1, #2)"]
+}
+
+test "a request that she has folded in can be split off again with its commits" {
+  log = Trunk {}.push("fix: crash").merge(10, "Tags", ["feat: colors"]).log
+  choices = with_split(with_fold(Choices {}, log, "Tags (#10)", "fix: crash"), log, "Tags (#10)")
+  expect rows(log, choices: choices) == rows(log)
 }

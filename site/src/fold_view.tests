@@ -1,6 +1,6 @@
 import test_tabs { css, role }
 
-import ./helpers { Trunk, dark_mode_log }
+import ./helpers { Trunk, dark_mode_log, revert_at }
 import ./page_helpers { bump, fold_into, open_with, sentences, split_off, under }
 
 with test_tabs
@@ -83,4 +83,18 @@ test "a move sets the bump, but doesn't lower it for what's folded in afterward"
     if heading == "Fixes" { fold_into(tab, "Add autosave", "tune") }
     expect bump(tab).starts_with(size)
   }
+}
+
+test "what she folded in follows the chosen change out of the notes, and back" {
+  tab = open_with(sync_log().log)
+  fold_into(tab, "Sync loses tags", "add sync")
+  reverted = sync_log().push(revert_at(1))
+  tab.type("Change messages", reverted.log)
+  expect sentences(tab) == ["Add export #3"]
+  tab.click("Trace")
+  expect tab.texts(css(".why"))[2] == "Follows up 1000001, which was reverted"
+
+  tab.click("Notes")
+  tab.type("Change messages", reverted.push(revert_at(4)).log)
+  expect sentences(tab) == ["Add sync #1, #2", "Add export #3"]
 }

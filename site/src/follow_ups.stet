@@ -12,6 +12,8 @@ pub data Exceptions {
   spared: Set<Int> = Set(),
   // These aren't follow-ups for sharing an issue.
   split: Set<Int> = Set(),
+  // A reverted change and what she had folded into it count as having this issue.
+  borrowed: Map<Int, Text> = Map(),
 }
 
 // Of several related messages, the one for which this is least is the main one.
@@ -89,17 +91,21 @@ fn without_reverted_branches(history: History, members: [Int]) -> List<Int> {
   members.filter(at => not commits.has(at))
 }
 
-fn changes_by_issue(history: History) -> Map<Text, List<Int>> {
+pub spec fn has_issue(history: History, borrowed: Map<Int, Text>, at: Int, issue: Text) -> Bool {
+  0 <= at < history.messages.size
+    and (history.messages[at].as_squashed().issues.has(issue) or borrowed.get(at) == issue)
+}
+
+fn changes_by_issue(history: History, borrowed: Map<Int, Text>) -> Map<Text, List<Int>> {
   claim every issue, members in result {
-    every at in members {
-      0 <= at < history.messages.size and history.messages[at].as_squashed().issues.has(issue)
-    }
+    every at in members { has_issue(history, borrowed, at, issue) }
   }
 
   var found = Map<Text, List<Int>>()
   for at, message in history.messages {
     if history.copy_of[at] is not none or history.is_reversal(at) { continue }
     for issue in message.as_squashed().issues { found.get_or_insert(issue, []).push(at) }
+    if borrowed.get(at) is some(issue) { found.get_or_insert(issue, []).push(at) }
   }
 
   found
@@ -109,6 +115,7 @@ fn changes_by_issue(history: History) -> Map<Text, List<Int>> {
 // one of its issues and isn't news. A request's issues take in those of its title.
 pub spec fn is_left_behind(
   history: History,
+  borrowed: Map<Int, Text>,
   stranded: Map<Int, Int>,
   at: Int,
   change: Int,
@@ -123,7 +130,9 @@ pub spec fn is_left_behind(
       })
       or (change < at
         and not messages[at].kind().is_news()
-        and any issue in messages[at].as_squashed().issues { messages[change].as_squashed().issues.has(issue) }))
+        and any issue: Text {
+          has_issue(history, borrowed, at, issue) and has_issue(history, borrowed, change, issue)
+        }))
 }
 
 // What's written once a change is gone can't be mending it. A fix that's dated earlier has only
@@ -138,12 +147,12 @@ fn is_new_work(history: History, at: Int, change: Int) -> Bool {
 // The messages that came between a reverted change and its last revert, and share its issue. The
 // change is looked for among the commits, and then among the merged requests.
 fn stranded_by_issue(history: History, exceptions: Exceptions) -> Map<Int, Int> {
-  claim every at, change in result { is_left_behind(history, Map(), at, change) }
+  claim every at, change in result { is_left_behind(history, exceptions.borrowed, Map(), at, change) }
 
   squashed = history.messages.map(message => message.as_squashed())
   var found = Map<Int, Int>()
-  for issue, changes in changes_by_issue(history) {
-    members = changes.filter(at => history.messages[at].issues.has(issue))
+  for issue, changes in changes_by_issue(history, exceptions.borrowed) {
+    members = changes.filter(at => history.messages[at].issues.has(issue) or exceptions.borrowed.get(at) == issue)
     main = reverted_main_change(history, history.messages, members)
       else reverted_main_change(history, squashed, without_reverted_branches(history, changes))
       else continue
@@ -160,13 +169,13 @@ fn stranded_by_issue(history: History, exceptions: Exceptions) -> Map<Int, Int> 
 // For each follow-up to reverted work, the change that it followed. To announce "Fix a crash in
 // dark mode" would be to announce dark mode.
 pub fn stranded(history: History, exceptions: Exceptions) -> Map<Int, Int> {
-  claim every at, change in result { is_left_behind(history, result, at, change) }
+  claim every at, change in result { is_left_behind(history, exceptions.borrowed, result, at, change) }
 
   by_issue = stranded_by_issue(history, exceptions)
   var found = Map<Int, Int>()
   for at, message in history.messages {
     invariant every done, change in found {
-      done < at and is_left_behind(history, found, done, change)
+      done < at and is_left_behind(history, exceptions.borrowed, found, done, change)
     }
 
     if not history.survives(at) or message.is_breaking or exceptions.spared.has(at) { continue }

@@ -1,7 +1,7 @@
 // The second stage, which folds related changes into groups. A group is known by its lead, the
 // change that gives it its title.
 import ./by_hand { ByHand, Fold }
-import ./follow_ups
+import ./follow_ups { Exceptions }
 import ./history { History }
 import ./messages { Message }
 import ./request_folds { Requests }
@@ -9,6 +9,7 @@ import ./request_folds { Requests }
 pub type Groups {
   pub readonly history: History,
   pub readonly by_hand: ByHand,
+  pub readonly exceptions: Exceptions,
   pub readonly requests: Requests,
   // The history's messages, but that a folded request's merge reads as its title.
   pub readonly messages: List<Message>,
@@ -25,7 +26,7 @@ pub type Groups {
   claim have_chores_last(@messages, @own_lead_of)
   claim are_tied(@messages, @requests, @own_lead_of)
   claim every at, change in @stranded {
-    follow_ups.is_left_behind(@history, @stranded, at, change)
+    follow_ups.is_left_behind(@history, @exceptions.borrowed, @stranded, at, change)
       and (is_alone(@own_lead_of, at) or @requests.folded.has(at))
   }
 
@@ -99,6 +100,7 @@ fn ties(
   history: History,
   messages: [Message],
   owners: Map<Int, Int>,
+  borrowed: Map<Int, Text>,
   members: [Int],
 ) -> List<(Int, Int)> {
   var found = List<(Int, Int)>(), first_with = Map<Text, Int>()
@@ -106,7 +108,9 @@ fn ties(
     // The one tie of a chore in a request is to that request.
     if messages[at].is_routine() and owners.has(at) { continue }
     var others = [follow_ups.named_parent(history, at)].filter_map(parent => parent)
-    for topic in topics(history, messages[at], at, owners.has(at)) {
+    var shared = topics(history, messages[at], at, owners.has(at))
+    if borrowed.get(at) is some(issue) and not shared.has(issue) { shared.push(issue) }
+    for topic in shared {
       if first_with.get(topic) is some(first) { others.push(first) } else { first_with[topic] = at }
     }
 
@@ -176,9 +180,10 @@ pub fn Groups.new(take history: History, take by_hand: ByHand = ByHand {}) -> Gr
     at => history.survives(at)
       and requests.left_behind(stranded, at) is none
       and not requests.spent.has(at)
-      and not by_hand.apart.has(owners.get(at) else at)
+      and not exceptions.split.has(owners.get(at) else at)
   )
-  for (one, other) in ties(history, messages, owners, lead_of.filter(at => is_free[at])) {
+  members = lead_of.filter(at => is_free[at])
+  for (one, other) in ties(history, messages, owners, exceptions.borrowed, members) {
     if is_free[other] { join(history, messages, owners, edit lead_of, one, other) }
   }
 
@@ -195,6 +200,7 @@ pub fn Groups.new(take history: History, take by_hand: ByHand = ByHand {}) -> Gr
   var groups = Groups {
     history,
     by_hand,
+    exceptions,
     requests,
     messages,
     own_lead_of: lead_of,
@@ -210,7 +216,7 @@ pub fn Groups.new(take history: History, take by_hand: ByHand = ByHand {}) -> Gr
 // She has made this message an entry of its own. If that was a request that's now unfolded, there's
 // no such entry, and its merge is routine again.
 pub fn Groups.is_split(self, at: Int) -> Bool {
-  @by_hand.apart.has(at) and not @messages[at].is_bare_merge()
+  @exceptions.split.has(at) and not @messages[at].is_bare_merge()
 }
 
 // It's in its group by a fold of hers, either of itself or of the group that it was in.

@@ -84,6 +84,15 @@ pub fn with_split(take choices: Choices, log: Str, text: Str) -> Choices {
   choices
 }
 
+// `from` and `into` are the subjects of two entries' leads.
+pub fn with_fold(take choices: Choices, log: Str, from: Str, into: Str) -> Choices {
+  groups = groups_with(log, choices)
+  distilled = release.distill(groups, choices)
+  entry = distilled.led_by(position(groups, from)) else panic("it leads an entry")
+  curation.fold(edit choices, groups, entry, position(groups, into))
+  choices
+}
+
 // Builds a log as `git log --parents` prints it, from its oldest commit on. The first commit's
 // hash is 1000001, and each merge comes after its own commits.
 pub data Trunk { log: Text = "", head: Int = 1_000_000, last: Int = 1_000_000 }

@@ -44,8 +44,8 @@ pub fn candidates(history: History) -> Map<Int, List<Int>> {
   found
 }
 
-// Whether `git log --parents` would fold a request that this log can't. A log with no bodies doesn't
-// show a request's title, so any of its requests may be one.
+// Whether `git log --parents` would fold a request that this log can't. A log with no bodies
+// doesn't show a request's title, so any of its requests may be one.
 pub fn would_fold_with_parents(history: History) -> Bool {
   for at, merge in history.messages {
     if not history.survives(at) { continue }
@@ -69,6 +69,36 @@ fn is_more_than_follow_up(message: Message) -> Bool {
   message.is_breaking or message.kind().is_news()
 }
 
+// The change that an entry led by this message stood for, if that's reverted. For a request that
+// has lost all its commits, it's the one that would have led them.
+fn reverted_change(history: History, lead: Int) -> Int? {
+  messages = history.messages
+  if history.reverted_by[lead] is not none { return lead }
+  if messages[lead].request_title is none { return none }
+  if history.graph.may_have_brought_more(messages, lead) { return none }
+  work = history.graph.brought_in(lead).filter(at => not messages[at].is_merge())
+  if work.any(at => history.survives(at)) { return none }
+  try work
+    .filter(at => history.reverted_by[at] is not none and not history.is_reversal(at))
+    .min_by(at => follow_ups.precedence(messages, at))
+}
+
+// What she has folded into a reverted change shares that change's first issue. If it has none, its
+// wording serves for one. A request's commits leave that to their merge.
+fn borrowed_issues(history: History, by_hand: ByHand, in_requests: Set<Int>) -> Map<Int, Text> {
+  var found = Map<Int, Text>()
+  for at, fold in by_hand.folds {
+    if not history.survives(at) or in_requests.has(at) { continue }
+    change = reverted_change(history, fold.into) else continue
+    reverted = history.messages[change].as_squashed()
+    issue = reverted.issues.first() else reverted.signature
+    found[change] = issue
+    found[at] = issue
+  }
+
+  found
+}
+
 // A request that's to be folded follows up reverted work as if it were squashed, but not if that
 // would leave out any news, and not for having lost commits of its own.
 pub fn exceptions(
@@ -76,11 +106,16 @@ pub fn exceptions(
   candidates: Map<Int, List<Int>>,
   by_hand: ByHand,
 ) -> Exceptions {
-  var found = Exceptions { split: by_hand.apart }
+  var found = Exceptions {}, in_requests = Set<Int>()
   for merge, branch in candidates {
-    if not losses(history, branch).is_empty() {
-      if by_hand.reworded.has(merge) { found.spared.add(merge) }
-    } else if is_more_than_follow_up(history.messages[merge].as_squashed())
+    has_losses = not losses(history, branch).is_empty()
+    if has_losses and not by_hand.reworded.has(merge) { continue }
+    for commit in branch {
+      if not by_hand.has_taken_out(commit, merge) { in_requests.add(commit) }
+    }
+
+    if has_losses
+        or is_more_than_follow_up(history.messages[merge].as_squashed())
         or branch.any(at => history.survives(at) and is_more_than_follow_up(history.messages[at])) {
       found.spared.add(merge)
     } else {
@@ -88,6 +123,8 @@ pub fn exceptions(
     }
   }
 
+  found.borrowed = borrowed_issues(history, by_hand, in_requests)
+  found.split = Set.of(by_hand.apart.keys().filter(at => not found.borrowed.has(at)))
   found
 }
 
@@ -108,7 +145,9 @@ pub fn Requests.new(
       // A title may name what's gone, but hers is kept, and she's asked about it.
       found.folded[merge] = left
       for commit in left {
-        if not by_hand.has_taken_out(commit, merge) { _ = found.owners.get_or_insert(commit, merge) }
+        if not by_hand.has_taken_out(commit, merge) {
+          _ = found.owners.get_or_insert(commit, merge)
+        }
       }
 
       if not lost.is_empty() { found.losses[merge] = lost }
