@@ -15,9 +15,9 @@ pub data ByHand {
   folds: Map<Int, Fold> = Map(),
 }
 
-// She has taken this commit out of its request, by splitting it off or by folding it alone.
+// She has taken this commit out of its request, by splitting it off or by folding it elsewhere.
 pub fn ByHand.has_taken_out(self, commit: Int, merge: Int) -> Bool {
-  @apart.has(commit) or (@folds.has(commit) and not @folds.has(merge))
+  @apart.has(commit) or (@folds.get(commit) is some(own) and @folds.get(merge)?.into != own.into)
 }
 
 // The messages that an anchor means. Others with its subject only stand in once its own commit is

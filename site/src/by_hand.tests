@@ -1,5 +1,8 @@
 import ./choices { Edit }
-import ./helpers { Trunk, revert_at, rows, with_edit, with_fold, with_split }
+import ./helpers {
+  Trunk, groups_with, revert_at, rows, with_edit, with_fold, with_split, without_parents,
+}
+import ./version
 
 test "a chore that's split off is announced, even if it's muted, with only its own numbers" {
   log = Trunk {}.merge(10, "feat: tags\n\nCloses #7", ["docs: tags (#8)", "Tune them"]).log
@@ -107,4 +110,38 @@ test "a request that she has folded in can be split off again with its commits" 
   log = Trunk {}.push("fix: crash").merge(10, "Tags", ["feat: colors"]).log
   choices = with_split(with_fold(Choices {}, log, "Tags (#10)", "fix: crash"), log, "Tags (#10)")
   expect rows(log, choices: choices) == rows(log)
+}
+
+test "a commit that she folded while its request was unfolded stays where she put it" {
+  trunk = Trunk {}.push("fix: a").push("fix: b").merge(10, "fix: c", ["fix: d (#4)", "fix: e"])
+  moved = with_fold(Choices {}, without_parents(trunk.log), "fix: d (#4)", "fix: a")
+  expect rows(trunk.log, choices: moved) == ["Fixes", "- A (#4)", "- B", "- C (#10)"]
+  expect rows(trunk.log, choices: with_fold(moved, trunk.log, "fix: c (#10)", "fix: b"))
+    == ["Fixes", "- A (#4)", "- B (#10)"]
+}
+
+test "a fix still counts toward the bump under a follow-up that she has brought back" {
+  follow_up = "fix: stall (#1)"
+  log = Trunk {}.push("feat: sync (#1)").push(follow_up).push(revert_at(1)).push("fix: crash").log
+  shown = with_edit(Choices {}, follow_up, Edit { visibility: :shown })
+  choices = with_fold(shown, log, "fix: crash", follow_up)
+  expect rows(log, choices: choices) == ["Fixes", "- Stall (#1)"]
+  expect version.suggest(groups_with(log, choices), choices).bump == :patch
+}
+
+test "a bare merge that she has brought back takes a fold, whatever became of its commits" {
+  log = Trunk {}.merge(10, "docs: guide", ["feat: tags"]).push("fix: a").push(revert_at(1)).log
+  merge = "Merge pull request #10 from ada/branch"
+  choices = with_fold(Choices { shown_chores: [:merges] }, log, "fix: a", merge)
+  expect rows(log, choices: choices)[..2] == ["Maintenance", "- {merge}"]
+  expect version.suggest(groups_with(log, choices), choices).bump == :patch
+}
+
+test "an entry that's left of a fold into reverted work can be folded again, whole" {
+  trunk = Trunk {}.push("feat: sync (#1)").push("fix: stall (#1)").push("feat: tags").push("fix: a")
+  first = with_fold(Choices {}, trunk.log, "feat: tags", "feat: sync (#1)")
+  log = trunk.push(revert_at(1)).log
+  expect rows(log, choices: first) == ["New features", "- Tags (#1)", "Fixes", "- A"]
+  expect rows(log, choices: with_fold(first, log, "feat: tags", "fix: a"))
+    == ["Fixes", "- A (#1)", "  - Tags"]
 }

@@ -55,7 +55,8 @@ pub data Edit {
   // These are her answers about a revert that the log alone couldn't settle.
   reverts: Anchor? = none,
   is_checked: Bool = false,
-  // For a request's merge, the hashes of the reverted commits that she says her title can do without.
+  // For a request's merge, the hashes of the reverted commits that she says her title can do
+  // without.
   accepted_losses: List<Text> = [],
   // She moved it or brought it back as a folded request, and not as a bare merge.
   is_for_title: Bool = false,

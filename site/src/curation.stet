@@ -8,7 +8,9 @@ import ./kinds { Heading }
 import ./messages { Message }
 import ./release { Release }
 
-fn current(choices: Choices, message: Message) -> Edit { choices.edit_for(message).in_force(message) }
+fn current(choices: Choices, message: Message) -> Edit {
+  choices.edit_for(message).in_force(message)
+}
 
 fn revise(edit choices: Choices, message: Message, change: Edit) {
   choices.set_edit(message, Edit { ..change, is_for_title: message.is_folded() })
@@ -48,7 +50,10 @@ pub fn move(edit choices: Choices, groups: Groups, entry: Entry, heading: Headin
 // Every member is placed, so that the rest stay folded whatever becomes of one of them.
 pub fn fold(edit choices: Choices, groups: Groups, entry: Entry, into: Int) {
   target = groups.messages[into]
+
+  // An earlier fold into reverted work may be all that has kept a follow-up in this entry.
   is_brought_back = target.is_bare_merge()
+    or entry.members.any(at => groups.exceptions.borrowed.has(at))
     or (entry.members + [into]).any(at => groups.left_behind(at) is not none)
   for at in entry.members {
     choices.place(Placing {

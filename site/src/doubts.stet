@@ -11,7 +11,8 @@ import ./naming
 // `beyond_log` reverts a commit that's in the log, and one that isn't.
 // `loose` is matched only by a topic or a number.
 // `footer` cancels a line that was read as a footer, and may be a breaking change of its own.
-// `lost_work` isn't a revert's, but a request's, which keeps her title though some of it is reverted.
+// `lost_work` isn't a revert's, but a request's, which keeps her title though some of it is
+// reverted.
 pub type Problem = unmatched | partial_merge | lookalike | beyond_log | loose | footer | lost_work
 
 // One answer puts a revert to rest, so its question has all that she's to check.
@@ -155,7 +156,9 @@ pub fn about_titles(groups: Groups, choices: Choices) -> List<Doubt> {
   var found = List<Doubt>()
   for at, lost in groups.requests.losses {
     accepted = choices.edit_for(groups.messages[at]).accepted_losses
-    if not lost.all(gone => accepted.any(hash => hashes.are_same(hash, groups.messages[gone].hash))) {
+    if not lost.all(
+      gone => accepted.any(hash => hashes.are_same(hash, groups.messages[gone].hash))
+    ) {
       found.push(Doubt { at, problems: [:lost_work] })
     }
   }

@@ -71,7 +71,13 @@ pub fn says(messages: [Message], line: Line, message: Message, change: Edit) -> 
 }
 
 // A breaking message has a line of its own, or in a request's entry, one that says the same.
-pub spec fn warns_of(line: Line, messages: [Message], members: [Int], at: Int, change: Edit) -> Bool {
+pub spec fn warns_of(
+  line: Line,
+  messages: [Message],
+  members: [Int],
+  at: Int,
+  change: Edit,
+) -> Bool {
   line.is_breaking
     and says(messages, line, messages[at], change)
     and (line.at == at or members.any(member => messages[member].is_folded()))
@@ -96,7 +102,9 @@ pub spec fn speak_for(
 // Each line is a member's, in that member's words, and no member lacks a line that it needs.
 pub spec fn say_enough(lines: [Line], messages: [Message], edits: [Edit], members: [Int]) -> Bool {
   (every at in members {
-    0 <= at < messages.size and at < edits.size and speak_for(lines, messages, members, at, edits[at])
+    0 <= at < messages.size
+      and at < edits.size
+      and speak_for(lines, messages, members, at, edits[at])
   })
     and every line in lines {
       members.has(line.at) and line.text == words_for(messages[line.at], edits[line.at])
@@ -144,7 +152,11 @@ fn lines_of(messages: [Message], edits: [Edit], lead: Int, members: [Int]) -> Li
         and says(messages, other, message, change)
         and has_room_for_advice(messages, edits, other, line)
     )
-    if shared is some(place) { lines[place] = lines[place].warning_of(line) } else { lines.push(line) }
+    if shared is some(place) {
+      lines[place] = lines[place].warning_of(line)
+    } else {
+      lines.push(line)
+    }
   }
 
   lines
@@ -158,7 +170,8 @@ fn heading_of(messages: [Message], edits: [Edit], lead: Int, members: [Int]) -> 
 fn issues_of(messages: [Message], own_lead_of: [Int], lead: Int, members: [Int]) -> List<Text> {
   var found: List<Text> = messages[lead].cited_issues()
   for at in members {
-    // A chore may mention other features' issues too, so it only gives those of an entry that it led.
+    // A chore may mention other features' issues too, so it only gives those of an entry that it
+    // led.
     if messages[at].is_routine() and own_lead_of[at] != at { continue }
     for issue in messages[at].cited_issues() {
       if not found.has(issue) { found.push(issue) }
@@ -170,7 +183,13 @@ fn issues_of(messages: [Message], own_lead_of: [Int], lead: Int, members: [Int])
 
 // `edits` has the maintainer's edit for each of the messages, and `own_lead_of` its lead before her
 // folds.
-pub fn Entry.new(messages: [Message], edits: [Edit], own_lead_of: [Int], lead: Int, members: [Int]) -> Entry {
+pub fn Entry.new(
+  messages: [Message],
+  edits: [Edit],
+  own_lead_of: [Int],
+  lead: Int,
+  members: [Int],
+) -> Entry {
   proved require members.has(lead)
   claim result.lead == lead and result.members == members
   claim say_enough(result.lines, messages, edits, members)

@@ -128,11 +128,9 @@ pub spec fn is_left_behind(
       or (any parent in 0..at {
         stranded.get(parent) == change and mends(messages[at], messages[parent])
       })
-      or (change < at
-        and not messages[at].kind().is_news()
-        and any issue: Text {
-          has_issue(history, borrowed, at, issue) and has_issue(history, borrowed, change, issue)
-        }))
+      or (change < at and not messages[at].kind().is_news() and any issue: Text {
+        has_issue(history, borrowed, at, issue) and has_issue(history, borrowed, change, issue)
+      }))
 }
 
 // What's written once a change is gone can't be mending it. A fix that's dated earlier has only
@@ -147,12 +145,16 @@ fn is_new_work(history: History, at: Int, change: Int) -> Bool {
 // The messages that came between a reverted change and its last revert, and share its issue. The
 // change is looked for among the commits, and then among the merged requests.
 fn stranded_by_issue(history: History, exceptions: Exceptions) -> Map<Int, Int> {
-  claim every at, change in result { is_left_behind(history, exceptions.borrowed, Map(), at, change) }
+  claim every at, change in result {
+    is_left_behind(history, exceptions.borrowed, Map(), at, change)
+  }
 
   squashed = history.messages.map(message => message.as_squashed())
   var found = Map<Int, Int>()
   for issue, changes in changes_by_issue(history, exceptions.borrowed) {
-    members = changes.filter(at => history.messages[at].issues.has(issue) or exceptions.borrowed.get(at) == issue)
+    members = changes.filter(
+      at => history.messages[at].issues.has(issue) or exceptions.borrowed.get(at) == issue
+    )
     main = reverted_main_change(history, history.messages, members)
       else reverted_main_change(history, squashed, without_reverted_branches(history, changes))
       else continue
@@ -169,7 +171,9 @@ fn stranded_by_issue(history: History, exceptions: Exceptions) -> Map<Int, Int> 
 // For each follow-up to reverted work, the change that it followed. To announce "Fix a crash in
 // dark mode" would be to announce dark mode.
 pub fn stranded(history: History, exceptions: Exceptions) -> Map<Int, Int> {
-  claim every at, change in result { is_left_behind(history, exceptions.borrowed, result, at, change) }
+  claim every at, change in result {
+    is_left_behind(history, exceptions.borrowed, result, at, change)
+  }
 
   by_issue = stranded_by_issue(history, exceptions)
   var found = Map<Int, Int>()

@@ -103,7 +103,13 @@ pub fn Trunk.push(self, message: Str) -> Trunk {
 }
 
 // Merges a branch that was started from this trunk.
-pub fn Trunk.merge_branch(self, branch: Trunk, number: Int, body: Str, host: Host = :github) -> Trunk {
+pub fn Trunk.merge_branch(
+  self,
+  branch: Trunk,
+  number: Int,
+  body: Str,
+  host: Host = :github,
+) -> Trunk {
   id = branch.last + 1
   log = request("{id} {@head} {branch.head}", number, body, host: host) + branch.log
   Trunk { log, head: id, last: id }
@@ -116,9 +122,7 @@ pub fn Trunk.merge(self, number: Int, body: Str, commits: [Str], host: Host = :g
 }
 
 // The first commit's place is 1.
-pub fn revert_at(place: Int) -> Text {
-  "Revert it\n\nThis reverts commit {1_000_000 + place}."
-}
+pub fn revert_at(place: Int) -> Text { "Revert it\n\nThis reverts commit {1_000_000 + place}." }
 
 pub fn dark_mode_log(host: Host = :github) -> Trunk {
   commits: List<Str> = ["Add a theme picker", "Fix picker colors", "Address review"]

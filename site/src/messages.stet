@@ -131,7 +131,10 @@ pub fn Message.as_folded(self, commits_kind: Kind) -> Message {
   Message {
     ..self,
     text: @title_text,
-    subject: Subject { ..title, kind: if title.kind == :other { commits_kind } else { title.kind } },
+    subject: Subject {
+      ..title,
+      kind: if title.kind == :other { commits_kind } else { title.kind },
+    },
     merge_subject: @subject,
     is_breaking: @is_marked(),
   }

@@ -20,7 +20,9 @@ pub fn fold_into(tab: BrowserTab, entry: Str, search: Str) {
 }
 
 // `place` counts from 1, in the one list of messages that's open.
-pub fn split_off(tab: BrowserTab, place: Int) { tab.click(css(".sources li:nth-child({place}) .own-entry")) }
+pub fn split_off(tab: BrowserTab, place: Int) {
+  tab.click(css(".sources li:nth-child({place}) .own-entry"))
+}
 
 pub fn sentences(tab: BrowserTab) -> List<Text> { tab.texts(css(".sentence")) }
 

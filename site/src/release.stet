@@ -56,9 +56,13 @@ pub spec fn is_true_reason(groups: Groups, choices: Choices, at: Int, reason: Om
     :reversal => not is_news_anyway(message)
       and not history.reverts[at].is_empty()
       and history.reverts[at].all(target => history.reverted_by[target] is not none)
-    :stranded(change) => follow_ups.is_left_behind(history, groups.exceptions.borrowed, groups.stranded, at, change)
+    :stranded(change) => follow_ups.is_left_behind(
+      history, groups.exceptions.borrowed, groups.stranded, at, change,
+    )
       or (groups.requests.owners.get(at) is some(merge)
-        and follow_ups.is_left_behind(history, groups.exceptions.borrowed, groups.stranded, merge, change))
+        and follow_ups.is_left_behind(
+          history, groups.exceptions.borrowed, groups.stranded, merge, change,
+        ))
     :chore(kind) =>
       message.is_routine() and lead.kind() == kind and not choices.shown_chores.has(kind)
     :muted(phrase) => choices.muted_in(lead) == phrase
@@ -257,7 +261,8 @@ pub fn distill(groups: Groups, choices: Choices) -> Release {
   leads = announced_leads(groups.lead_of, omissions)
   line_edits =
     List.filled_by(edits.size, at => with_muting(choices, groups.messages[at], edits[at]))
-  found = leads.map(lead => Entry(groups.messages, line_edits, groups.own_lead_of, lead, members[lead]))
+  found =
+    leads.map(lead => Entry(groups.messages, line_edits, groups.own_lead_of, lead, members[lead]))
   fates = groups.lead_of.map(lead => match omissions[lead] {
     some(reason) => Fate.omitted(reason)
     none => Fate.announced(lead)

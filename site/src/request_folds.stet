@@ -71,11 +71,11 @@ fn is_more_than_follow_up(message: Message) -> Bool {
 
 // The change that an entry led by this message stood for, if that's reverted. For a request that
 // has lost all its commits, it's the one that would have led them.
-fn reverted_change(history: History, lead: Int) -> Int? {
+fn reverted_change(history: History, candidates: Map<Int, List<Int>>, lead: Int) -> Int? {
   messages = history.messages
   if history.reverted_by[lead] is not none { return lead }
-  if messages[lead].request_title is none { return none }
-  if history.graph.may_have_brought_more(messages, lead) { return none }
+  is_dropped_if_empty = candidates.has(lead) and not messages[lead].is_breaking
+  if not is_dropped_if_empty and not history.emptied.has(lead) { return none }
   work = history.graph.brought_in(lead).filter(at => not messages[at].is_merge())
   if work.any(at => history.survives(at)) { return none }
   try work
@@ -85,11 +85,11 @@ fn reverted_change(history: History, lead: Int) -> Int? {
 
 // What she has folded into a reverted change shares that change's first issue. If it has none, its
 // wording serves for one. A request's commits leave that to their merge.
-fn borrowed_issues(history: History, by_hand: ByHand, in_requests: Set<Int>) -> Map<Int, Text> {
+fn borrowed_issues(history: History, candidates: Map<Int, List<Int>>, by_hand: ByHand, in_requests: Set<Int>) -> Map<Int, Text> {
   var found = Map<Int, Text>()
   for at, fold in by_hand.folds {
     if not history.survives(at) or in_requests.has(at) { continue }
-    change = reverted_change(history, fold.into) else continue
+    change = reverted_change(history, candidates, fold.into) else continue
     reverted = history.messages[change].as_squashed()
     issue = reverted.issues.first() else reverted.signature
     found[change] = issue
@@ -123,7 +123,7 @@ pub fn exceptions(
     }
   }
 
-  found.borrowed = borrowed_issues(history, by_hand, in_requests)
+  found.borrowed = borrowed_issues(history, candidates, by_hand, in_requests)
   found.split = Set.of(by_hand.apart.keys().filter(at => not found.borrowed.has(at)))
   found
 }

@@ -78,7 +78,7 @@ pub fn suggest(groups: Groups, choices: Choices) -> Suggestion {
 
     if members.is_empty() or not groups.survives(lead) { continue }
     bump = group_bump(groups, edits, lead, members)
-    if groups.stranded.has(lead) and bump != :major { continue }
+    if groups.stranded.has(lead) and bump == :nothing { continue }
     if Int(bump) > Int(found.bump) { found = Suggestion { bump, count: 0 } }
     breaking = members.count(at => entries.is_breaking(history.messages[at], edits[at]))
     if bump == found.bump { found.count += max(breaking, 1) }
