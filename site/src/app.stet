@@ -67,7 +67,9 @@ view Results() {
   <Pipeline/>
   if @lacks_parents {
     <p class="alert">
-      "Paste " <code>"git log --parents"</code> " to fold each pull request into one entry."
+      <span>
+        "Paste " <code>"git log --parents"</code> " to fold each pull request into one entry."
+      </span>
     </p>
   }
   <Doubts/>

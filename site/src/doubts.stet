@@ -227,7 +227,7 @@ pub fn candidates(history: History, revert: Int, search: Str) -> List<Int> {
   canceled = Set.of(canceled_by(history, revert))
   var found = List<Int>()
   for at, message in reverse history.messages {
-    text = "{message.hash} {message.text}".lower_ascii()
+    text = "{message.hash} {message.text} {message.title_text}".lower_ascii()
     is_match = wanted.words().list().all(word => text.contains(word))
     if at != revert and (history.survives(at) or canceled.has(at)) and is_match { found.push(at) }
   }

@@ -21,7 +21,7 @@ pub view FoldPicker(entry: Entry, on.close) {
     Window.focus("entry-{lead}")
   }
 
-  <dialog.Dialog aria-label="Fold it into which entry?" on.close={on.close()}>
+  <dialog.Dialog class="picker" aria-label="Fold it into which entry?" on.close={on.close()}>
     <h2>"Fold it into which entry?"</h2>
     <p>{entry.lines[0].text}</p>
     <combobox.Combobox

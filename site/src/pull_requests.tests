@@ -304,3 +304,12 @@ test "the page says once that --parents would fold the requests, if it would" {
   tab.type("Change messages", without_parents(each(chore, first_parent)))
   expect tab.count(css(".alert")) == 0
 }
+
+test "a request can be found by its title, to pair a revert with it" {
+  tab = open_with(calm_look().push("Revert that color thing").log)
+  tab.click("Choose what it reverts")
+  tab.type("Search the changes", "dark mode")
+  expect tab.texts(role(:option)) == ["feat: dark mode (#10) · 1000003"]
+  tab.press("enter")
+  expect sentences(tab).is_empty()
+}

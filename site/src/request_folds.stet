@@ -85,7 +85,12 @@ fn reverted_change(history: History, candidates: Map<Int, List<Int>>, lead: Int)
 
 // What she has folded into a reverted change shares that change's first issue. If it has none, its
 // wording serves for one. A request's commits leave that to their merge.
-fn borrowed_issues(history: History, candidates: Map<Int, List<Int>>, by_hand: ByHand, in_requests: Set<Int>) -> Map<Int, Text> {
+fn borrowed_issues(
+  history: History,
+  candidates: Map<Int, List<Int>>,
+  by_hand: ByHand,
+  in_requests: Set<Int>,
+) -> Map<Int, Text> {
   var found = Map<Int, Text>()
   for at, fold in by_hand.folds {
     if not history.survives(at) or in_requests.has(at) { continue }
