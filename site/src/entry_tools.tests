@@ -1,7 +1,7 @@
 import test_tabs { css, role }
 
 import ./helpers { dark_mode_log }
-import ./page_helpers { open_with, rewrite, sentences, split_off, under }
+import ./page_helpers { open_with, replace_log, rewrite, sentences, split_off, under }
 
 with test_tabs
 
@@ -65,7 +65,7 @@ test "a message can be made its own entry, which outlasts a longer log and a rel
   tab.click("Undo")
   expect under(tab, "fixes") == ["Fix picker colors"]
   tab.click("Redo")
-  tab.type("Change messages", dark_mode_log().push("feat: add tags").log)
+  replace_log(tab, dark_mode_log().push("feat: add tags").log)
   tab.reload()
   expect under(tab, "features") == dark + ["Add tags"] and under(tab, "fixes") == fixes
 }

@@ -1,7 +1,7 @@
 import test_tabs { css, role }
 
 import ./helpers { Trunk, dark_mode_log, revert_at }
-import ./page_helpers { bump, fold_into, open_with, sentences, split_off, under }
+import ./page_helpers { bump, fold_into, open_with, replace_log, sentences, split_off, under }
 
 with test_tabs
 
@@ -52,7 +52,7 @@ test "a feature or a breaking change that's folded into a fix keeps its line and
   expect under(tab, "fixes") == fix and tab.count(css(".entry")) == 1
   expect bump(tab).starts_with("Minor")
 
-  tab.type("Change messages", "feat!: drop v1\n{list}")
+  replace_log(tab, "feat!: drop v1\n{list}")
   fold_into(tab, "Drop v1", "crash")
   expect under(tab, "breaking") == fix + ["Breaking: Drop v1"] and tab.count(css(".entry")) == 1
   tab.click("Options for Crash on save")
@@ -89,12 +89,12 @@ test "what she folded in follows the chosen change out of the notes, and back" {
   tab = open_with(sync_log().log)
   fold_into(tab, "Sync loses tags", "add sync")
   reverted = sync_log().push(revert_at(1))
-  tab.type("Change messages", reverted.log)
+  replace_log(tab, reverted.log)
   expect sentences(tab) == ["Add export #3"]
   tab.click("Trace")
   expect tab.texts(css(".why"))[2] == "Follows up 1000001, which was reverted"
 
   tab.click("Notes")
-  tab.type("Change messages", reverted.push(revert_at(4)).log)
+  replace_log(tab, reverted.push(revert_at(4)).log)
   expect sentences(tab) == ["Add sync #1, #2", "Add export #3"]
 }

@@ -6,6 +6,12 @@ pub fn open_with(log: Str) -> BrowserTab {
   tab
 }
 
+// Typing a long log would distill it again at each key.
+pub fn replace_log(tab: BrowserTab, log: Str) {
+  tab.type("Change messages", "")
+  tab.paste("Change messages", log)
+}
+
 pub fn rewrite(tab: BrowserTab, sentence: Str, wording: Str) {
   tab.click(css(".sentence", text: sentence))
   tab.type("Wording", wording)

@@ -2,7 +2,7 @@
 import test_tabs { BrowserTab, css, role }
 
 import ./helpers { Host, Trunk, dark_mode_log, request, revert_at, undated, without_parents }
-import ./page_helpers { bump, open_with, questions, rewrite, sentences, under }
+import ./page_helpers { bump, open_with, questions, replace_log, rewrite, sentences, under }
 
 with test_tabs
 
@@ -47,12 +47,12 @@ test "a hash still reverts one of a request's commits alone" {
 test "reverting the revert brings the request back, with her wording" {
   tab = open_with(dark_mode())
   rewrite(tab, "Add dark colors", "Easier on the eyes")
-  tab.type("Change messages", dark_mode_reverted())
+  replace_log(tab, dark_mode_reverted())
   expect sentences(tab) == ["Crash on save"]
 
   again = `Revert "Revert "Dark mode""`
   top = request("8888888 6666666 7777777", 12, again) + undated("7777777 6666666", again)
-  tab.type("Change messages", top + dark_mode_reverted())
+  replace_log(tab, top + dark_mode_reverted())
   expect under(tab, "features") == ["Dark mode #10", "Add a theme picker", "Easier on the eyes"]
   expect under(tab, "fixes") == ["Crash on save"] and sentences(tab).size == 4
   expect bump(tab).starts_with("Minor") and questions(tab).is_empty()
@@ -63,7 +63,7 @@ test "without --parents, it cancels what it can of a request, and warns" {
   expect sentences(tab) == ["Add a theme picker", "Crash on save"]
   expect tab.has_text(css(".doubts"), "Paste git log --parents to cancel the rest.")
 
-  tab.type("Change messages", without_parents(dark_mode_reverted("feat: add a theme picker")))
+  replace_log(tab, without_parents(dark_mode_reverted("feat: add a theme picker")))
   expect sentences(tab) == ["Crash on save"]
   expect tab.has_text(css(".doubts"), "Paste git log --parents to cancel the rest.")
 }
@@ -112,7 +112,7 @@ test "a folded request is breaking by its title or by a commit, and is counted o
   expect bump(tab) == "Major for 1 breaking change"
 
   commits: List<Str> = ["Rename the config file", "feat!: drop app.ini"]
-  tab.type("Change messages", Trunk {}.merge(20, "feat: new settings", commits).log)
+  replace_log(tab, Trunk {}.merge(20, "feat: new settings", commits).log)
   tab.type("Messages that mention", "settings")
   expect under(tab, "breaking") == ["New settings #20", "Breaking: Drop app.ini"]
   expect sentences(tab).size == 2 and bump(tab) == "Major for 1 breaking change"
@@ -159,11 +159,11 @@ test "a breaking request isn't announced once it or all its commits are reverted
 test "her wording of a title waits while the request's work is reverted" {
   tab = open_with(settings())
   rewrite(tab, "Read settings from app.toml #20", "Settings have moved")
-  tab.type("Change messages", commit_reverted() + settings())
+  replace_log(tab, commit_reverted() + settings())
   expect sentences(tab).is_empty()
 
   restored = undated("4444444 3333333", "Revert 3333333")
-  tab.type("Change messages", restored + commit_reverted() + settings())
+  replace_log(tab, restored + commit_reverted() + settings())
   expect under(tab, "breaking") == ["Settings have moved #20"]
 }
 
@@ -176,7 +176,7 @@ test "GitLab's request has a title, and its number isn't an issue's" {
   expect under(tab, "fixes") == ["Crash on save #20"]
   expect sentences(tab).size == 2 and bump(tab) == "Major for 1 breaking change"
 
-  tab.type("Change messages", log.replace("See merge request acme/app!20", ""))
+  replace_log(tab, log.replace("See merge request acme/app!20", ""))
   expect sentences(tab) == ["Crash on save #20", "Rename the config file"]
   expect bump(tab).starts_with("Patch") and reasons(tab)[1] == "Routine: Merges"
 }
@@ -199,7 +199,7 @@ test "any host's request can be reverted by its title, with or without --first-p
   branch = undated("2222222 1111111", "feat: add dark colors")
     + undated("1111111 0000000", "feat: add a theme picker")
   revert = undated("4444444 3333333", `Revert "feat: dark mode"`)
-  tab.type("Change messages", revert + merge + each("", branch))
+  replace_log(tab, revert + merge + each("", branch))
   expect sentences(tab).is_empty() and questions(tab).is_empty()
   expect bump(tab) == "No bump since nothing changes for users"
 }
@@ -212,10 +212,7 @@ test "a fix between a request's merge and its revert follows up reverted work" {
   tab = open_with(undated("5555555 4444444", fix) + undated("4444444 3333333", revert) + merged)
   expect under(tab, "fixes") == ["Dark contrast #10"] and sentences(tab).size == 1
 
-  tab.type(
-    "Change messages",
-    undated("5555555 4444444", revert) + undated("4444444 3333333", fix) + merged,
-  )
+  replace_log(tab, undated("5555555 4444444", revert) + undated("4444444 3333333", fix) + merged)
   expect sentences(tab).is_empty() and bump(tab) == "No bump since nothing changes for users"
   expect reasons(tab)[1] == "Follows up 3333333, which was reverted"
 }
@@ -231,11 +228,11 @@ test "a request that's partly reverted stays folded in her words, and the page a
   expect questions(tab).is_empty()
 
   partly = calm_look().push(revert_at(1))
-  tab.type("Change messages", partly.log)
+  replace_log(tab, partly.log)
   expect sentences(tab) == ["A calmer look #10"] and questions(tab) == ["feat: dark mode (#10)"]
   expect tab.texts(css(".quotes li")) == ["feat: add dark colors · 1000001"]
 
-  tab.type("Change messages", partly.push(revert_at(2)).log)
+  replace_log(tab, partly.push(revert_at(2)).log)
   expect sentences(tab).is_empty() and questions(tab).is_empty()
   expect bump(tab) == "No bump since nothing changes for users"
   expect reasons(tab)[2] == "It has no work left to announce"
@@ -246,13 +243,13 @@ test "her answer about it lasts until more of it is reverted" {
   tab = open_with(trunk.log)
   rewrite(tab, "Dark mode #10", "A calmer look")
   partly = trunk.push(revert_at(1))
-  tab.type("Change messages", partly.log)
+  replace_log(tab, partly.log)
   tab.click("It's fine")
-  tab.type("Change messages", partly.push("fix: crash").log)
+  replace_log(tab, partly.push("fix: crash").log)
   tab.reload()
   expect sentences(tab) == ["A calmer look #10", "Crash"] and questions(tab).is_empty()
 
-  tab.type("Change messages", partly.push(revert_at(3)).log)
+  replace_log(tab, partly.push(revert_at(3)).log)
   expect questions(tab).size == 1 and tab.count(css(".quotes li")) == 2
 }
 
@@ -263,9 +260,9 @@ test "her move of a request waits while it's unfolded, and doesn't announce the 
   tab.click(role(:menuitemradio, "Removed"))
 
   partly = calm_look().push(revert_at(1))
-  tab.type("Change messages", partly.log)
+  replace_log(tab, partly.log)
   expect sentences(tab) == ["Menu flicker"] and bump(tab).starts_with("Patch")
-  tab.type("Change messages", partly.push(revert_at(4)).log)
+  replace_log(tab, partly.push(revert_at(4)).log)
   expect under(tab, "removed") == ["Dark mode #10", "Add dark colors"]
 }
 
@@ -296,12 +293,12 @@ test "the page says once that --parents would fold the requests, if it would" {
   tab = open_with(without_parents(dark_mode_log().merge(11, "Sync", ["Add a queue"]).log))
   notice: List<Text> = ["Paste git log --parents to fold each pull request into one entry."]
   expect tab.texts(css(".alert")) == notice
-  tab.type("Change messages", "2222222 Merge pull request #10 from ada/dark\n1111111 Add colors")
+  replace_log(tab, "2222222 Merge pull request #10 from ada/dark\n1111111 Add colors")
   expect tab.texts(css(".alert")) == notice
 
   chore = Trunk {}.merge(14, "docs: rewrite the guide", ["fix: crash on help"]).log
   first_parent = request("2222222 0000000 1111111", 10, "Dark mode")
-  tab.type("Change messages", without_parents(each(chore, first_parent)))
+  replace_log(tab, without_parents(each(chore, first_parent)))
   expect tab.count(css(".alert")) == 0
 }
 
