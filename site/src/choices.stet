@@ -69,6 +69,7 @@ pub fn Edit.keeps_wording(self) -> Bool { @wording != "" and @visibility != :hid
 pub fn Edit.in_force(self, message: Message) -> Edit {
   claim result.wording == @wording and (result.visibility == :hidden) == (@visibility == :hidden)
   claim (result.heading == :breaking) == (@heading == :breaking)
+  claim result.heading is none or result.heading == @heading
 
   if not @is_for_title or message.is_folded() or @wording != "" { return self }
   Edit {

@@ -153,6 +153,18 @@ pub fn mark_checked(edit choices: Choices, revert: Message) {
 
 // The requests that are in her words, and have lost a commit that she hasn't been asked about.
 pub fn about_titles(groups: Groups, choices: Choices) -> List<Doubt> {
+  // No loss goes unmentioned, until she has said that her title can do without that very commit.
+  claim every at, lost in groups.requests.losses {
+    every gone in lost {
+      result.any(doubt => doubt.at == at)
+        or (0 <= at < groups.messages.size
+          and 0 <= gone < groups.messages.size
+          and any hash in choices.edit_for(groups.messages[at]).accepted_losses {
+            hashes.are_same(hash, groups.messages[gone].hash)
+          })
+    }
+  }
+
   var found = List<Doubt>()
   for at, lost in groups.requests.losses {
     accepted = choices.edit_for(groups.messages[at]).accepted_losses

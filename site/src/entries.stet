@@ -63,11 +63,22 @@ pub spec fn words_for(message: Message, change: Edit) -> Text {
 // The line reads just as this message would. Or it's a request's title that did so before she
 // reworded it, since to give the commit a line then would bring back the words that she replaced.
 pub fn says(messages: [Message], line: Line, message: Message, change: Edit) -> Bool {
+  // The claims let such a line speak for the message, so this mustn't take in any other.
+  claim if result and line.text != words_for(message, change) {
+    change.wording == ""
+      and messages[line.at].request_title is not none
+      and messages[line.at].sentence() == message.sentence()
+  }
+
   if change.wording != "" { return line.text == change.wording }
   line.text == message.sentence()
     or (messages.get(line.at) is some(title)
       and title.is_folded()
       and title.sentence() == message.sentence())
+}
+
+fn has_request(messages: [Message], members: [Int]) -> Bool {
+  members.any(at => messages.get(at)?.is_folded() == true)
 }
 
 // A breaking message has a line of its own, or in a request's entry, one that says the same.
@@ -80,7 +91,7 @@ pub spec fn warns_of(
 ) -> Bool {
   line.is_breaking
     and says(messages, line, messages[at], change)
-    and (line.at == at or members.any(member => messages[member].is_folded()))
+    and (line.at == at or has_request(messages, members))
 }
 
 // A line warns of a breaking message. One says what she has reworded or what's news, unless she
@@ -99,16 +110,20 @@ pub spec fn speak_for(
   }) and (if needs_saying { lines.any(line => says(messages, line, message, change)) })
 }
 
-// Each line is a member's, in that member's words, and no member lacks a line that it needs.
+// Each line is a member's, in that member's words.
+spec fn are_own_words(lines: [Line], messages: [Message], edits: [Edit], members: [Int]) -> Bool {
+  every line in lines {
+    members.has(line.at)
+      and 0 <= line.at < min(messages.size, edits.size)
+      and line.text == words_for(messages[line.at], edits[line.at])
+  }
+}
+
+// So they are, and no member lacks a line that it needs.
 pub spec fn say_enough(lines: [Line], messages: [Message], edits: [Edit], members: [Int]) -> Bool {
-  (every at in members {
-    0 <= at < messages.size
-      and at < edits.size
-      and speak_for(lines, messages, members, at, edits[at])
-  })
-    and every line in lines {
-      members.has(line.at) and line.text == words_for(messages[line.at], edits[line.at])
-    }
+  are_own_words(lines, messages, edits, members) and every at in members {
+    0 <= at < min(messages.size, edits.size) and speak_for(lines, messages, members, at, edits[at])
+  }
 }
 
 // One line can only give one piece of advice.
@@ -130,33 +145,55 @@ fn Line.warning_of(self, other: Line) -> Line {
   }
 }
 
+// Gives a member the line that it needs, unless one of those so far will do.
+fn add_line(edit lines: List<Line>, messages: [Message], edits: [Edit], members: [Int], at: Int) {
+  proved require members.has(at) and are_own_words(lines, messages, edits, members)
+  claim are_own_words(lines, messages, edits, members)
+  claim 0 <= at < min(messages.size, edits.size)
+    and speak_for(lines, messages, members, at, edits[at])
+
+  // No line loses its words or its mark.
+  claim every earlier in old lines {
+    any line in lines {
+      line.at == earlier.at
+        and line.text == earlier.text
+        and (line.is_breaking or not earlier.is_breaking)
+    }
+  }
+
+  (message, change) = (messages[at], edits[at])
+  line = line_for(at, message, change)
+  if not line.is_breaking {
+    is_new = not lines.any(other => says(messages, other, message, change))
+    if is_new and wants_line(message, change) { lines.push(line) }
+    return
+  }
+
+  shared = lines.find_where(
+    other => says(messages, other, message, change)
+      and has_room_for_advice(messages, edits, other, line)
+  )
+  if shared is some(place) and has_request(messages, members) {
+    lines[place] = lines[place].warning_of(line)
+  } else {
+    lines.push(line)
+  }
+}
+
 fn lines_of(messages: [Message], edits: [Edit], lead: Int, members: [Int]) -> List<Line> {
   proved require members.has(lead)
   claim say_enough(result, messages, edits, members)
 
-  has_request = members.any(at => messages[at].is_folded())
   titles_first = members.sorted_by(at => not messages[at].is_folded())
   var lines: List<Line> = [line_for(lead, messages[lead], edits[lead])]
-  for at in titles_first {
-    if at == lead { continue }
-    (message, change) = (messages[at], edits[at])
-    line = line_for(at, message, change)
-    if not line.is_breaking {
-      is_new = not lines.any(other => says(messages, other, message, change))
-      if is_new and wants_line(message, change) { lines.push(line) }
-      continue
+  for done, at in titles_first {
+    invariant are_own_words(lines, messages, edits, members)
+    invariant every past in [lead] + titles_first[..done] {
+      0 <= past < min(messages.size, edits.size)
+        and speak_for(lines, messages, members, past, edits[past])
     }
 
-    shared = lines.find_where(
-      other => has_request
-        and says(messages, other, message, change)
-        and has_room_for_advice(messages, edits, other, line)
-    )
-    if shared is some(place) {
-      lines[place] = lines[place].warning_of(line)
-    } else {
-      lines.push(line)
-    }
+    if at != lead { add_line(edit lines, messages, edits, members, at) }
   }
 
   lines
@@ -192,7 +229,7 @@ pub fn Entry.new(
 ) -> Entry {
   proved require members.has(lead)
   claim result.lead == lead and result.members == members
-  claim say_enough(result.lines, messages, edits, members)
+  claim say_enough(result.lines, messages, edits, result.members)
   claim (result.heading == :breaking) == members.any(at => is_breaking(messages[at], edits[at]))
 
   Entry {

@@ -175,6 +175,8 @@ pub fn stranded(history: History, exceptions: Exceptions) -> Map<Int, Int> {
     is_left_behind(history, exceptions.borrowed, result, at, change)
   }
 
+  claim every at, _ in result { not exceptions.spared.has(at) }
+
   by_issue = stranded_by_issue(history, exceptions)
   var found = Map<Int, Int>()
   for at, message in history.messages {

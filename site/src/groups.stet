@@ -22,21 +22,56 @@ pub type Groups {
   // request keeps its commits.
   pub readonly stranded: Map<Int, Int>,
 }
-  claim are_leads(@history, @lead_of)
-  claim have_chores_last(@messages, @own_lead_of)
-  claim are_tied(@messages, @requests, @own_lead_of)
+  claim @messages.size == @history.messages.size and @lead_of.size == @messages.size
+  claim @requests.fit(@history, @stranded) and @requests.are_read_as(@history.messages, @messages)
+  claim are_sound(@history, @requests, @exceptions.borrowed, @messages, @own_lead_of)
   claim every at, change in @stranded {
     follow_ups.is_left_behind(@history, @exceptions.borrowed, @stranded, at, change)
       and (is_alone(@own_lead_of, at) or @requests.folded.has(at))
   }
+  // A request's commits are in its group, and no news is left out along with it.
+  claim every commit, merge in @requests.owners {
+    @own_lead_of[commit] == @own_lead_of[merge]
+      and not (@stranded.has(merge)
+        and request_folds.is_more_than_follow_up(@history.messages[commit]))
+  }
+  claim are_leads(@history, @requests, @lead_of) and follow_folds(@own_lead_of, @folds, @lead_of)
 
 // Each lead leads itself, and only survivors share a group.
-pub spec fn are_leads(history: History, lead_of: [Int]) -> Bool {
+pub spec fn are_leads(history: History, requests: Requests, lead_of: [Int]) -> Bool {
   lead_of.size == history.messages.size and every at in 0..lead_of.size {
     0 <= lead_of[at] < lead_of.size
       and lead_of[lead_of[at]] == lead_of[at]
-      and (lead_of[at] == at or (history.survives(at) and history.survives(lead_of[at])))
+      and (lead_of[at] == at
+        or (is_left(history, requests, at) and is_left(history, requests, lead_of[at])))
   }
+}
+
+// Her folds join whole groups. Each joins the two that she chose, and no other group changes.
+spec fn follow_folds(own_lead_of: [Int], folds: Map<Int, Int>, lead_of: [Int]) -> Bool {
+  opaque
+  size = lead_of.size
+  own_lead_of.size == size
+    and (every at, into in folds {
+      0 <= at < size and 0 <= into < size and lead_of[at] == lead_of[into]
+    })
+    and every at, own in own_lead_of {
+      0 <= own < size
+        and lead_of[own] == lead_of[at]
+        and (lead_of[at] == own or any folded, _ in folds { lead_of[folded] == lead_of[at] })
+    }
+}
+
+spec fn are_sound(
+  history: History,
+  requests: Requests,
+  borrowed: Map<Int, Text>,
+  messages: [Message],
+  lead_of: [Int],
+) -> Bool {
+  are_leads(history, requests, lead_of)
+    and have_chores_last(messages, lead_of)
+    and are_tied(history, requests, borrowed, messages, lead_of)
 }
 
 // A routine chore leads nothing but other such chores, so hiding it hides no news.
@@ -54,26 +89,50 @@ spec fn is_about(message: Message, topic: Str) -> Bool {
   message.cited_issues().has(topic) or message.issues.has(topic) or message.signature == topic
 }
 
+spec fn has_topic(messages: [Message], borrowed: Map<Int, Text>, at: Int, topic: Text) -> Bool {
+  0 <= at < messages.size and (is_about(messages[at], topic) or borrowed.get(at) == topic)
+}
+
 // One brought the other in or mends it, or they share an issue or their very wording.
-spec fn are_related(messages: [Message], requests: Requests, one: Int, other: Int) -> Bool {
-  0 <= one < messages.size
-    and 0 <= other < messages.size
+spec fn are_related(
+  history: History,
+  requests: Requests,
+  borrowed: Map<Int, Text>,
+  messages: [Message],
+  one: Int,
+  other: Int,
+) -> Bool {
+  0 <= one < history.messages.size
+    and 0 <= other < history.messages.size
     and (requests.folded.get(one)?.has(other) == true
       or requests.folded.get(other)?.has(one) == true
-      or follow_ups.mends(messages[one], messages[other])
-      or follow_ups.mends(messages[other], messages[one])
+      or follow_ups.mends(history.messages[one], history.messages[other])
+      or follow_ups.mends(history.messages[other], history.messages[one])
       or any topic: Text {
-        is_about(messages[one], topic) and is_about(messages[other], topic)
+        has_topic(messages, borrowed, one, topic) and has_topic(messages, borrowed, other, topic)
       })
 }
 
 // A message that shares a group is related to another message in it.
-spec fn are_tied(messages: [Message], requests: Requests, lead_of: [Int]) -> Bool {
+spec fn are_tied(
+  history: History,
+  requests: Requests,
+  borrowed: Map<Int, Text>,
+  messages: [Message],
+  lead_of: [Int],
+) -> Bool {
+  opaque
   lead_of.size == messages.size and every at in 0..lead_of.size {
     is_alone(lead_of, at) or any other in 0..lead_of.size {
-      other != at and lead_of[other] == lead_of[at] and are_related(messages, requests, at, other)
+      other != at
+        and lead_of[other] == lead_of[at]
+        and are_related(history, requests, borrowed, messages, at, other)
     }
   }
+}
+
+fn is_left(history: History, requests: Requests, at: Int) -> Bool {
+  history.survives(at) and not requests.spent.has(at)
 }
 
 // What a message may share with others in its group. With no issue, that's its very wording,
@@ -98,19 +157,37 @@ fn topics(history: History, message: Message, at: Int, is_in_request: Bool) -> L
 // "Update the docs for #1 and #2" would fold one feature into another.
 fn ties(
   history: History,
-  messages: [Message],
-  owners: Map<Int, Int>,
+  requests: Requests,
   borrowed: Map<Int, Text>,
+  messages: [Message],
   members: [Int],
 ) -> List<(Int, Int)> {
+  proved require messages.size == history.messages.size
+  claim every (one, other) in result {
+    members.has(one) and are_related(history, requests, borrowed, messages, one, other)
+  }
+
+  owners = requests.owners
   var found = List<(Int, Int)>(), first_with = Map<Text, Int>()
   for at in members.sorted_by(at => messages[at].is_routine()) {
+    invariant every (one, other) in found {
+      members.has(one) and are_related(history, requests, borrowed, messages, one, other)
+    }
+
+    invariant every topic, first in first_with { has_topic(messages, borrowed, first, topic) }
+
     // The one tie of a chore in a request is to that request.
     if messages[at].is_routine() and owners.has(at) { continue }
     var others = [follow_ups.named_parent(history, at)].filter_map(parent => parent)
     var shared = topics(history, messages[at], at, owners.has(at))
     if borrowed.get(at) is some(issue) and not shared.has(issue) { shared.push(issue) }
     for topic in shared {
+      invariant every other in others {
+        are_related(history, requests, borrowed, messages, at, other)
+      }
+
+      invariant every known, first in first_with { has_topic(messages, borrowed, first, known) }
+
       if first_with.get(topic) is some(first) { others.push(first) } else { first_with[topic] = at }
     }
 
@@ -128,15 +205,30 @@ fn standing(messages: [Message], owners: Map<Int, Int>, at: Int) -> (Bool, Bool,
 
 fn join(
   history: History,
+  requests: Requests,
+  borrowed: Map<Int, Text>,
   messages: [Message],
-  owners: Map<Int, Int>,
   edit lead_of: List<Int>,
   one: Int,
   other: Int,
 ) {
-  if not history.survives(one) or not history.survives(other) { return }
+  proved require are_sound(history, requests, borrowed, messages, lead_of)
+  proved require are_related(history, requests, borrowed, messages, one, other)
+  proved require is_left(history, requests, one) and is_left(history, requests, other)
+  claim are_sound(history, requests, borrowed, messages, lead_of)
+  claim lead_of[one] == lead_of[other]
+  claim every a in 0..lead_of.size {
+    every b in 0..lead_of.size {
+      if old lead_of[a] == old lead_of[b] { lead_of[a] == lead_of[b] }
+    }
+  }
+
+  claim every at in 0..lead_of.size {
+    if at != one and at != other and is_alone(old lead_of, at) { is_alone(lead_of, at) }
+  }
+
   (a, b) = (lead_of[one], lead_of[other])
-  is_a_first = standing(messages, owners, a) < standing(messages, owners, b)
+  is_a_first = standing(messages, requests.owners, a) < standing(messages, requests.owners, b)
   (kept, dropped) = if is_a_first { (a, b) } else { (b, a) }
   lead_of = lead_of.map(lead => if lead == dropped { kept } else { lead })
 }
@@ -157,6 +249,8 @@ fn Groups.is_in_effect(self, at: Int, fold: Fold) -> Bool {
 // Each fold puts a whole group under the other's lead. If a longer log has joined the two anyway,
 // it's still the message that she chose which leads.
 fn Groups.make_folds(edit self) {
+  claim identical(@history, old @history)
+
   for at, fold in copy @by_hand.folds {
     if not @is_in_effect(at, fold) { continue }
     dropped = @lead_of[at]
@@ -173,28 +267,44 @@ pub fn Groups.new(take history: History, take by_hand: ByHand = ByHand {}) -> Gr
   exceptions = request_folds.exceptions(history, candidates, by_hand)
   stranded = follow_ups.stranded(history, exceptions)
   requests = Requests(history, candidates, stranded, by_hand)
-  (messages, owners) = (requests.read(history.messages), requests.owners)
+  (messages, owners, borrowed) =
+    (requests.read(history.messages), requests.owners, exceptions.borrowed)
 
   var lead_of = List.filled_by(messages.size, at => at)
-  is_free = lead_of.map(
-    at => history.survives(at)
+  is_free = List.filled_by(
+    messages.size,
+    at => is_left(history, requests, at)
       and requests.left_behind(stranded, at) is none
-      and not requests.spent.has(at)
-      and not exceptions.split.has(owners.get(at) else at)
+      and not exceptions.split.has(owners.get(at) else at),
   )
   members = lead_of.filter(at => is_free[at])
-  for (one, other) in ties(history, messages, owners, exceptions.borrowed, members) {
-    if is_free[other] { join(history, messages, owners, edit lead_of, one, other) }
+  prove every at, _ in stranded { 0 <= at < is_free.size and not is_free[at] }
+  for (one, other) in ties(history, requests, borrowed, messages, members) {
+    invariant are_sound(history, requests, borrowed, messages, lead_of)
+    invariant every at, _ in stranded { is_alone(lead_of, at) or requests.folded.has(at) }
+
+    prove is_free[one] and not stranded.has(one)
+    if is_free[other] {
+      join(history, requests, borrowed, messages, edit lead_of, one, other)
+    }
   }
 
-  for merge, commits in requests.folded {
-    for commit in commits {
-      // Two requests that merge the same commit share a group, unless she has parted them.
-      owner = owners.get(commit) else continue
-      if owner == merge or not (by_hand.apart.has(owner) or by_hand.apart.has(merge)) {
-        join(history, messages, owners, edit lead_of, commit, merge)
-      }
-    }
+  pairs = requests.ties(by_hand)
+  for done, (commit, merge) in pairs {
+    invariant are_sound(history, requests, borrowed, messages, lead_of)
+    invariant every at, _ in stranded { is_alone(lead_of, at) or requests.folded.has(at) }
+    invariant every (one, other) in pairs[..done] { lead_of[one] == lead_of[other] }
+
+    join(history, requests, borrowed, messages, edit lead_of, commit, merge)
+  }
+
+  prove every commit, merge in owners { pairs.has((commit, merge)) }
+  prove every commit, merge in owners { lead_of[commit] == lead_of[merge] }
+  prove every commit, merge in owners {
+    candidates.has(merge)
+      and candidates[merge].has(commit)
+      and history.survives(commit)
+      and (by_hand.reworded.has(merge) or not request_folds.has_lost(history, candidates[merge]))
   }
 
   var groups = Groups {
@@ -228,9 +338,7 @@ pub fn Groups.is_folded_by_hand(self, at: Int) -> Bool {
 pub fn Groups.left_behind(self, at: Int) -> Int? { @requests.left_behind(@stranded, at) }
 
 // Whether the message is a change that the release will have, which a spent request isn't.
-pub fn Groups.survives(self, at: Int) -> Bool {
-  @history.survives(at) and not @requests.spent.has(at)
-}
+pub fn Groups.survives(self, at: Int) -> Bool { is_left(@history, @requests, at) }
 
 // For each position, the messages that it leads, oldest first.
 pub fn Groups.members(self) -> List<List<Int>> {

@@ -42,12 +42,25 @@ pub fn Release.led_by(self, lead: Int) -> read Entry? {
   if entry.lead == lead { entry } else { none }
 }
 
+// The message is in an entry under "Breaking changes", where a line warns of it.
+pub spec fn Release.warns_of(self, groups: Groups, choices: Choices, at: Int) -> Bool {
+  0 <= at < groups.messages.size and any entry in @entries {
+    change = choices.edit_for(groups.messages[at])
+    entry.heading == :breaking
+      and entry.members.has(at)
+      and entry.lines.any(
+        line => entries.warns_of(line, groups.messages, entry.members, at, change)
+      )
+  }
+}
+
 // What each reason means. The last three are filters, which go by the lead of the message's group.
 pub spec fn is_true_reason(groups: Groups, choices: Choices, at: Int, reason: Omission) -> Bool {
   (history, messages) = (groups.history, groups.messages)
   (message, lead) = (messages[at], messages[groups.lead_of[at]])
   match reason {
-    :repeats(first) => 0 <= first < at and links.are_copies(messages[first], message)
+    :repeats(first) =>
+      0 <= first < at and links.are_copies(history.messages[first], history.messages[at])
     :reverted(revert) => at < revert < messages.size
       and history.reverts[revert].has(at)
       and history.reverted_by[revert] is none
@@ -84,6 +97,15 @@ fn omission(
   lead: Int,
   members: [Int],
 ) -> Omission? {
+  proved require every at in members {
+    0 <= at < groups.messages.size and groups.lead_of[at] == lead
+  }
+
+  claim every at in members {
+    if result is some(reason) and reason != :hidden { is_true_reason(groups, choices, at, reason) }
+  }
+
+  claim if result == :hidden { edits[lead].visibility == :hidden }
   claim if result is none { groups.survives(lead) }
   claim if groups.survives(lead) and result is not none {
     every at in members {
@@ -168,19 +190,7 @@ pub fn distill(groups: Groups, choices: Choices) -> Release {
   // That goes for one that she has marked herself, too.
   claim every at in 0..messages.size {
     if groups.survives(at) and choices.counts_as_breaking(messages[at]) {
-      any entry in result.entries {
-        entry.heading == :breaking
-          and entry.members.has(at)
-          and entry.lines.any(
-            line => entries.warns_of(
-              line,
-              messages,
-              entry.members,
-              at,
-              choices.edit_for(messages[at]),
-            )
-          )
-      }
+      result.warns_of(groups, choices, at)
     }
   }
 
@@ -268,6 +278,32 @@ pub fn distill(groups: Groups, choices: Choices) -> Release {
     none => Fate.announced(lead)
   })
 
+  // Each entry is a group that isn't omitted.
+  prove messages.size == history.messages.size and fates.size == messages.size
+  prove every entry in found {
+    0 <= entry.lead < messages.size
+      and omissions[entry.lead] is none
+      and every at in entry.members { 0 <= at < messages.size and groups.lead_of[at] == entry.lead }
+  }
+
+  prove every entry in found {
+    every line in entry.lines { entry.members.has(line.at) and 0 <= line.at < messages.size }
+  }
+
+  // Neither waiting nor muting changes a message's words or its mark.
+  prove every at, message in messages {
+    line_edits[at].wording == choices.edit_for(message).wording
+      and entries.is_breaking(message, edits[at]) == choices.counts_as_breaking(message)
+      and entries.is_breaking(message, line_edits[at]) == choices.counts_as_breaking(message)
+  }
+
+  prove every entry in found {
+    every at in entry.members {
+      entries.speak_for(entry.lines, messages, entry.members, at, line_edits[at])
+        and (if choices.counts_as_breaking(messages[at]) { entry.heading == :breaking })
+    }
+  }
+
   // Each message is a member of its lead's group, and that has an entry unless it's omitted.
   prove every at in 0..messages.size { members[groups.lead_of[at]].has(at) }
   prove every lead in groups.lead_of {
@@ -298,6 +334,10 @@ pub fn distill(groups: Groups, choices: Choices) -> Release {
     }
   }
 
+  prove every at in 0..messages.size {
+    if omissions[groups.lead_of[at]] is some(reason) { is_true_reason(groups, choices, at, reason) }
+  }
+
   Release { fates, entries: found }
 }
 
@@ -317,11 +357,24 @@ pub proof fn announces_marked_request(
   require not history.has_no_news_of_its_own(at)
 
   claim version.suggest(groups, choices).bump == :major
-  claim any entry in distill(groups, choices).entries {
-    entry.heading == :breaking
-      and entry.lines.any(line => line.at == at or history.brings(at, line.at))
+  claim if distill(groups, choices) returns distilled {
+    any change in 0..history.messages.size {
+      history.messages[change].is_breaking
+        and history.survives(change)
+        and (change == at or history.brings(at, change))
+        and distilled.warns_of(groups, choices, change)
+    }
   }
 
   // The merge or a change that it brings is a surviving breaking change, which no filter can hide.
   prove history.says_breaking_for(at)
+  prove if distill(groups, choices) returns distilled {
+    every change, message in history.messages {
+      if message.is_breaking and history.survives(change) {
+        groups.survives(change)
+          and choices.counts_as_breaking(groups.messages[change])
+          and distilled.warns_of(groups, choices, change)
+      }
+    }
+  }
 }

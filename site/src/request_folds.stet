@@ -18,6 +18,50 @@ pub data Requests {
   losses: Map<Int, List<Int>> = Map(),
 }
 
+// Only survivors are folded, and a request is only spent if it isn't announced as breaking and has
+// nothing left but merges and follow-ups to reverted work.
+pub spec fn Requests.fit(self, history: History, stranded: Map<Int, Int>) -> Bool {
+  (every merge, commits in @folded {
+    is_survivor(history, merge)
+      and history.messages[merge].request_title is not none
+      and not @spent.has(merge)
+      and every commit in commits {
+        is_survivor(history, commit) and not stranded.has(commit) and not @spent.has(commit)
+      }
+  })
+    and (every commit, merge in @owners { @folded.has(merge) and @folded[merge].has(commit) })
+    and every merge in @spent {
+      is_survivor(history, merge) and not history.messages[merge].is_breaking
+    }
+}
+
+spec fn is_survivor(history: History, at: Int) -> Bool {
+  0 <= at < history.messages.size and history.survives(at)
+}
+
+// Each is a surviving request that brought in no other.
+pub spec fn are_candidates(history: History, candidates: Map<Int, List<Int>>) -> Bool {
+  every merge, branch in candidates {
+    is_survivor(history, merge)
+      and history.messages[merge].request_title is not none
+      and every commit in branch {
+        0 <= commit < history.messages.size and history.messages[commit].request_title is none
+      }
+  }
+}
+
+spec fn is_work(history: History, stranded: Map<Int, Int>, at: Int) -> Bool {
+  is_survivor(history, at) and not stranded.has(at) and not history.messages[at].is_merge()
+}
+
+spec fn is_lost(history: History, branch: [Int], at: Int) -> Bool {
+  history.reverted_by.get(at) is some(some(revert)) and not branch.has(revert)
+}
+
+pub spec fn has_lost(history: History, branch: [Int]) -> Bool {
+  branch.any(at => is_lost(history, branch, at))
+}
+
 fn is_request(message: Message) -> Bool {
   message.request_title is not none
     or message.merge_subject is not none
@@ -31,6 +75,8 @@ fn has_title_to_fold(merge: Message) -> Bool {
 
 // The requests that are folded unless a revert has got in the way, with all that each brought in.
 pub fn candidates(history: History) -> Map<Int, List<Int>> {
+  claim are_candidates(history, result)
+
   (messages, graph) = (history.messages, history.graph)
   var found = Map<Int, List<Int>>()
   for at, merge in messages {
@@ -65,7 +111,7 @@ fn losses(history: History, branch: [Int]) -> List<Int> {
   branch.filter(commit => history.reverted_by[commit] is some(revert) and not branch.has(revert))
 }
 
-fn is_more_than_follow_up(message: Message) -> Bool {
+pub fn is_more_than_follow_up(message: Message) -> Bool {
   message.is_breaking or message.kind().is_news()
 }
 
@@ -111,6 +157,15 @@ pub fn exceptions(
   candidates: Map<Int, List<Int>>,
   by_hand: ByHand,
 ) -> Exceptions {
+  proved require are_candidates(history, candidates)
+  claim every merge, branch in candidates {
+    if by_hand.reworded.has(merge) or not has_lost(history, branch) {
+      result.spared.has(merge) or every at in branch {
+        not (history.survives(at) and is_more_than_follow_up(history.messages[at]))
+      }
+    }
+  }
+
   var found = Exceptions {}, in_requests = Set<Int>()
   for merge, branch in candidates {
     has_losses = not losses(history, branch).is_empty()
@@ -133,29 +188,145 @@ pub fn exceptions(
   found
 }
 
+// What becomes of a candidate. It's folded with the commits that it has left, and has lost others.
+type Verdict = folded(left: List<Int>, lost: List<Int>) | spent | unfolded
+
+spec fn has_work(history: History, stranded: Map<Int, Int>, branch: [Int]) -> Bool {
+  branch.any(at => is_work(history, stranded, at))
+}
+
+fn judge(
+  history: History,
+  stranded: Map<Int, Int>,
+  merge: Message,
+  branch: [Int],
+  is_reworded: Bool,
+) -> Verdict {
+  claim (result is :spent) == (not has_work(history, stranded, branch) and not merge.is_breaking)
+  claim (result is :folded(_, _))
+    == (has_work(history, stranded, branch) and (is_reworded or not has_lost(history, branch)))
+  claim if result is :folded(left, lost) {
+    (every at in left {
+      branch.has(at) and is_survivor(history, at) and not stranded.has(at)
+    })
+      and every at in branch {
+        (if is_work(history, stranded, at) { left.has(at) })
+          and (if is_lost(history, branch, at) { lost.has(at) })
+      }
+  }
+
+  left = branch.filter(commit => history.survives(commit) and not stranded.has(commit))
+  if left.all(commit => history.messages[commit].is_merge()) {
+    // A mark that's announced stays so, since folding mustn't hide a breaking change.
+    return if merge.is_breaking { :unfolded } else { :spent }
+  }
+
+  // A title may name what's gone, but hers is kept, and she's asked about it.
+  lost = losses(history, branch)
+  if lost.is_empty() or is_reworded { :folded(left, lost) } else { :unfolded }
+}
+
+fn owners_of(folded: Map<Int, List<Int>>, by_hand: ByHand) -> Map<Int, Int> {
+  claim every commit, merge in result { folded.has(merge) and folded[merge].has(commit) }
+  claim every merge, commits in folded {
+    every commit in commits { result.has(commit) or by_hand.has_taken_out(commit, merge) }
+  }
+
+  var found = Map<Int, Int>()
+  for merge, commits in folded {
+    for commit in commits {
+      if not found.has(commit) and not by_hand.has_taken_out(commit, merge) {
+        found[commit] = merge
+      }
+    }
+  }
+
+  found
+}
+
+// A request is dropped just if it has no work left, unless it's announced as breaking. It's folded
+// just if it has some, and has lost no commit or has her wording. Then it has all of its work, and
+// all that it has lost is listed.
+spec fn Requests.has_judged(
+  self,
+  history: History,
+  stranded: Map<Int, Int>,
+  merge: Int,
+  branch: [Int],
+  is_reworded: Bool,
+) -> Bool {
+  is_left = has_work(history, stranded, branch)
+  @spent.has(merge) == (not is_left and history.messages.get(merge)?.is_breaking == false)
+    and @folded.has(merge) == (is_left and (is_reworded or not has_lost(history, branch)))
+    and if @folded.has(merge) {
+      (every at in @folded[merge] {
+        branch.has(at) and is_survivor(history, at) and not stranded.has(at)
+      })
+        and every at in branch {
+          (if is_work(history, stranded, at) { @folded[merge].has(at) })
+            and (if is_lost(history, branch, at) { @losses.has(merge) and @losses[merge].has(at) })
+        }
+    }
+}
+
 pub fn Requests.new(
   history: History,
   candidates: Map<Int, List<Int>>,
   stranded: Map<Int, Int>,
   by_hand: ByHand,
 ) -> Requests {
+  proved require are_candidates(history, candidates)
+  claim result.fit(history, stranded)
+  claim every merge, _ in result.folded { candidates.has(merge) }
+  claim every merge in result.spent { candidates.has(merge) }
+  claim every merge, branch in candidates {
+    result.has_judged(history, stranded, merge, branch, by_hand.reworded.has(merge))
+  }
+
+  claim every merge, commits in result.folded {
+    every commit in commits {
+      result.owners.has(commit) or by_hand.has_taken_out(commit, merge)
+    }
+  }
+
   var found = Requests {}
   for merge, branch in candidates {
-    left = branch.filter(commit => history.survives(commit) and not stranded.has(commit))
-    lost = losses(history, branch)
-    if left.all(commit => history.messages[commit].is_merge()) {
-      // A mark that's announced stays so, since folding mustn't hide a breaking change.
-      if not history.messages[merge].is_breaking { found.spent.add(merge) }
-    } else if lost.is_empty() or by_hand.reworded.has(merge) {
-      // A title may name what's gone, but hers is kept, and she's asked about it.
-      found.folded[merge] = left
-      for commit in left {
-        if not by_hand.has_taken_out(commit, merge) {
-          _ = found.owners.get_or_insert(commit, merge)
-        }
-      }
+    invariant every done, _ in found.folded { candidates.has(done) and not _rest.has(done) }
+    invariant every done in found.spent { candidates.has(done) and not _rest.has(done) }
+    invariant every done, commits in candidates {
+      _rest.has(done)
+        or found.has_judged(history, stranded, done, commits, by_hand.reworded.has(done))
+    }
 
-      if not lost.is_empty() { found.losses[merge] = lost }
+    match judge(history, stranded, history.messages[merge], branch, by_hand.reworded.has(merge)) {
+      :folded(left, lost) => {
+        found.folded[merge] = left
+        if not lost.is_empty() { found.losses[merge] = lost }
+      }
+      :spent => found.spent.add(merge)
+      :unfolded => {}
+    }
+  }
+
+  Requests { ..found, owners: owners_of(found.folded, by_hand) }
+}
+
+// Each commit with its request. Two requests that merge the same commit both have it, and so share
+// a group, unless she has parted them.
+pub fn Requests.ties(self, by_hand: ByHand) -> List<(Int, Int)> {
+  claim every (commit, merge) in result { @folded.has(merge) and @folded[merge].has(commit) }
+  claim every merge, commits in @folded {
+    every commit in commits {
+      if @owners.get(commit) == merge { result.has((commit, merge)) }
+    }
+  }
+
+  var found = List<(Int, Int)>()
+  for merge, commits in @folded {
+    for commit in commits {
+      owner = @owners.get(commit) else continue
+      is_parted = by_hand.apart.has(owner) or by_hand.apart.has(merge)
+      if owner == merge or not is_parted { found.push((commit, merge)) }
     }
   }
 
@@ -175,8 +346,24 @@ fn leading_kind(messages: [Message], commits: [Int]) -> Kind {
   if kind.is_chore() and messages[lead].is_breaking { :other } else { kind }
 }
 
+// Only a folded request's merge reads differently, and it's breaking just if it's marked.
+pub spec fn Requests.are_read_as(self, pasted: [Message], shown: [Message]) -> Bool {
+  shown.size == pasted.size and every at, message in pasted {
+    if @folded.has(at) {
+      shown[at].is_breaking == message.is_marked()
+        and shown[at].hash == message.hash
+        and shown[at].mended_hashes == message.mended_hashes
+    } else {
+      identical(shown[at], message)
+    }
+  }
+}
+
 // The messages as the notes read them, where a folded request's merge reads as its title.
 pub fn Requests.read(self, messages: [Message]) -> List<Message> {
+  proved require every merge, _ in @folded { messages.get(merge)?.request_title is not none }
+  claim @are_read_as(messages, result)
+
   List.filled_by(messages.size, at => match @folded.get(at) {
     some(commits) => messages[at].as_folded(leading_kind(messages, commits))
     none => messages[at]

@@ -27,20 +27,27 @@ fn own_bump(groups: Groups, change: Edit, at: Int) -> Bump {
   bump_for(change.heading else groups.messages[at].kind().heading)
 }
 
-// She has moved the entry that this message is in, and didn't fold the message in afterward.
-pub fn is_moved_along(groups: Groups, lead_edit: Edit, at: Int) -> Bool {
-  at != groups.lead_of[at]
-    and lead_edit.heading is not none
-    and groups.by_hand.folds.get(at)?.is_moved != false
+// A message counts for itself unless it follows up reverted work, or she has moved its entry. That
+// move doesn't cover what she has folded in since.
+fn counts(groups: Groups, lead_edit: Edit, at: Int) -> Bool {
+  groups.left_behind(at) is none
+    and (at == groups.lead_of[at]
+      or lead_edit.heading is none
+      or groups.by_hand.folds.get(at)?.is_moved == false)
 }
 
-// A group counts as the largest of its messages, but for those that she has moved along with it.
+// A group counts as the largest of its messages that count.
 fn group_bump(groups: Groups, edits: [Edit], lead: Int, members: [Int]) -> Bump {
+  claim result == :nothing or members.any(at => own_bump(groups, edits[at], at) == result)
+  claim every at in members {
+    bump = own_bump(groups, edits[at], at)
+    if bump == :major or counts(groups, edits[lead], at) { Int(result) >= Int(bump) }
+  }
+
   var largest = Bump.nothing
   for at in members {
     bump = own_bump(groups, edits[at], at)
-    is_let_off = is_moved_along(groups, edits[lead], at) or groups.left_behind(at) is not none
-    if is_let_off and bump != :major { continue }
+    if bump != :major and not counts(groups, edits[lead], at) { continue }
     if Int(bump) > Int(largest) { largest = bump }
   }
 
@@ -51,12 +58,12 @@ fn group_bump(groups: Groups, edits: [Edit], lead: Int, members: [Int]) -> Bump 
 pub fn suggest(groups: Groups, choices: Choices) -> Suggestion {
   // It's major if a breaking change survives, and for no other cause.
   claim every at, message in groups.history.messages {
-    if groups.history.survives(at) and choices.counts_as_breaking(message) { result.bump == :major }
+    if groups.survives(at) and choices.counts_as_breaking(message) { result.bump == :major }
   }
 
   claim if result.bump == :major {
     any at, message in groups.history.messages {
-      groups.history.survives(at) and choices.counts_as_breaking(message)
+      groups.survives(at) and choices.counts_as_breaking(message)
     }
   }
 
@@ -64,15 +71,30 @@ pub fn suggest(groups: Groups, choices: Choices) -> Suggestion {
     any at in 0..groups.history.messages.size { groups.history.survives(at) }
   }
 
+  // Folding never lowers it. Whatever a message is folded with, it's at least what the message's
+  // own kind calls for, unless she has moved that or its entry, or it follows up reverted work.
+  claim every at, message in groups.messages {
+    lead = groups.history.messages[groups.lead_of[at]]
+    if groups.survives(at)
+        and groups.left_behind(at) is none
+        and choices.edit_for(groups.history.messages[at]).heading is none
+        and (choices.edit_for(lead).heading is none
+          or groups.by_hand.folds.get(at)?.is_moved == false) {
+      Int(result.bump) >= Int(bump_for(message.kind().heading))
+    }
+  }
+
   history = groups.history
-  edits = groups.messages.map(message => choices.edit_for(message).in_force(message))
+  edits = List.filled_by(
+    groups.messages.size,
+    at => choices.edit_for(history.messages[at]).in_force(groups.messages[at]),
+  )
   var found = Suggestion { bump: :nothing, count: 0 }
   for lead, members in groups.members() {
-    invariant every at, message in history.messages {
-      if groups.lead_of[at] < lead
-          and history.survives(at)
-          and choices.counts_as_breaking(message) {
-        found.bump == :major
+    invariant every at, own in groups.lead_of {
+      bump = own_bump(groups, edits[at], at)
+      if own < lead and groups.survives(at) and (bump == :major or counts(groups, edits[own], at)) {
+        Int(found.bump) >= Int(bump)
       }
     }
 
