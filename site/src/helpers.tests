@@ -41,13 +41,17 @@ pub table Host | sign: Str {
   bitbucket    | "#"
 }
 
-// The message that a host writes when it merges a request.
-pub fn Host.merge_message(self, number: Int, body: Str) -> Text {
+// The message that a host writes when it merges a request. GitHub's `source` starts with its owner.
+pub fn Host.merge_from(self, source: Str, number: Int, body: Str) -> Text {
   match self {
-    :github => "Merge pull request #{number} from ada/branch\n\n{body}"
-    :gitlab => "Merge branch 'config' into 'main'\n\n{body}\n\nSee merge request acme/app!{number}"
-    :bitbucket => "Merged in config (pull request #{number})\n\n{body}"
+    :github => "Merge pull request #{number} from {source}\n\n{body}"
+    :gitlab => "Merge branch '{source}' into 'main'\n\n{body}\n\nSee merge request acme/app!{number}"
+    :bitbucket => "Merged in {source} (pull request #{number})\n\n{body}"
   }
+}
+
+pub fn Host.merge_message(self, number: Int, body: Str) -> Text {
+  @merge_from(if self == :github { "ada/branch" } else { "config" }, number, body)
 }
 
 pub fn request(ids: Str, number: Int, body: Str, host: Host = :github) -> Text {
@@ -103,6 +107,11 @@ pub fn Trunk.push(self, message: Str) -> Trunk {
 }
 
 // Merges a branch that was started from this trunk.
+pub fn Trunk.merge_as(self, branch: Trunk, message: Str) -> Trunk {
+  id = branch.last + 1
+  Trunk { log: undated("{id} {@head} {branch.head}", message) + branch.log, head: id, last: id }
+}
+
 pub fn Trunk.merge_branch(
   self,
   branch: Trunk,
@@ -110,9 +119,7 @@ pub fn Trunk.merge_branch(
   body: Str,
   host: Host = :github,
 ) -> Trunk {
-  id = branch.last + 1
-  log = request("{id} {@head} {branch.head}", number, body, host: host) + branch.log
-  Trunk { log, head: id, last: id }
+  @merge_as(branch, host.merge_message(number, body))
 }
 
 pub fn Trunk.merge(self, number: Int, body: Str, commits: [Str], host: Host = :github) -> Trunk {

@@ -1,0 +1,106 @@
+// What the page shows for a release that's merged from a shared branch, such as "develop".
+import test_tabs { BrowserTab, css }
+
+import ./helpers { Host, Trunk, revert_at, rows, without_parents }
+import ./page_helpers { bump, open_with, questions, replace_log, rewrite, sentences, under }
+
+with test_tabs
+
+fn first_two() -> Trunk {
+  Trunk {}.push("feat: add export (#21)").push("fix: crash on save (#22)")
+}
+
+fn the_three() -> Trunk { first_two().push("perf: speed up start (#23)") }
+
+fn released(branch: Trunk, body: Str = "Develop", source: Str = "acme/develop") -> Trunk {
+  Trunk {}.merge_as(branch, Host.github.merge_from(source, 30, body))
+}
+
+fn expect_the_three(tab: BrowserTab, fix: Str = "Crash on save") {
+  expect under(tab, "features") == ["Add export #21"]
+  expect under(tab, "improvements") == ["Speed up start #23"]
+  expect under(tab, "fixes") == ["{fix} #22"]
+}
+
+test "a release from a shared branch keeps its entries, with or without --parents" {
+  log = each(
+    released(the_three()),
+    released(the_three(), body: "Sprint 42"),
+    released(the_three(), source: "acme/Dev"),
+    released(the_three(), source: "acme/release/2.1"),
+  ).log
+  tab = open_with(each(log, without_parents(log)))
+  expect_the_three(tab)
+  expect sentences(tab).size == 3 and tab.texts(css(".stage strong")) == ["4", "0", "0", "1", "3"]
+  expect bump(tab).starts_with("Minor") and tab.count(css(".alert")) == 0
+}
+
+test "so does one on GitLab or Bitbucket" {
+  (host, source) = each((Host.gitlab, "staging"), (Host.bitbucket, "release-2.1"))
+  branch = Trunk {}.push("feat: add export").push("fix: crash on save").push("perf: speed up start")
+  expect rows(Trunk {}.merge_as(branch, host.merge_from(source, 30, "January update")).log) == [
+    "New features", "- Add export", "Improvements", "- Speed up start", "Fixes", "- Crash on save",
+  ]
+}
+
+test "a release's breaking title has an entry of its own, whatever the filters" {
+  tab = open_with(released(the_three(), body: "feat!: version 3").log)
+  tab.type("Messages that mention", each("", "version"))
+  expect under(tab, "breaking") == ["Version 3 #30"] and sentences(tab).size == 4
+  expect_the_three(tab)
+  expect bump(tab) == "Major for 1 breaking change"
+}
+
+test "her wording keeps its own entry once the branch is merged" {
+  tab = open_with(first_two().log)
+  rewrite(tab, "Crash on save #22", "Saving is safe")
+  replace_log(tab, released(the_three()).log)
+  expect_the_three(tab, fix: "Saving is safe")
+  expect sentences(tab).size == 3
+}
+
+test "a revert cancels the whole release by its title, or one commit by its hash" {
+  tab = open_with(released(the_three()).push(`Revert "Develop"`).log)
+  expect sentences(tab).is_empty() and questions(tab).is_empty()
+  expect bump(tab) == "No bump since nothing changes for users"
+
+  replace_log(tab, released(the_three()).push(revert_at(1)).log)
+  expect sentences(tab) == ["Speed up start #23", "Crash on save #22"]
+  expect bump(tab).starts_with("Patch")
+}
+
+fn crash_fix(source: Str) -> Text {
+  branch = Trunk {}.push("fix: crash on save").push("Address review")
+  Trunk {}.merge_as(branch, Host.github.merge_from(source, 32, "fix: crash on save")).log
+}
+
+test "only the whole name of the branch makes it shared, and not its owner's" {
+  source = each("bo/dev-tools", "bo/main", "bo/master", "bo/feature/develop", "dev/crash")
+  expect rows(crash_fix(source)) == ["Fixes", "- Crash on save (#32)"]
+  expect rows(crash_fix("bo/develop"))
+    == ["Fixes", "- Crash on save", "Other changes", "- Address review"]
+}
+
+test "a request inside a release is folded, and only that is a reason to ask for --parents" {
+  log = released(first_two().merge(24, "Dark mode", ["feat: colors", "Address review"])).log
+  tab = open_with(log)
+  expect sentences(tab) == ["Add export #21", "Dark mode #24", "Colors", "Crash on save #22"]
+  replace_log(tab, without_parents(log))
+  expect tab.count(css(".alert")) == 1
+
+  replace_log(tab, "2222222 Merge pull request #30 from acme/develop\n1111111 Add export")
+  expect sentences(tab) == ["Add export"] and tab.count(css(".alert")) == 0
+}
+
+test "with --first-parent, a release's title is all there is to announce" {
+  log = released(Trunk { head: 1_000_003, last: 1_000_003 }, body: "Sprint 42").log
+  expect rows(log) == ["Other changes", "- Sprint 42 (#30)"]
+}
+
+test "her wording of a release that used to be folded still has a line" {
+  tab = open_with(released(the_three(), source: "acme/january").log)
+  rewrite(tab, "Develop #30, #21, #22, #23", "The January update")
+  replace_log(tab, released(the_three()).log)
+  expect_the_three(tab)
+  expect under(tab, "maintenance") == ["The January update #30"] and sentences(tab).size == 4
+}
