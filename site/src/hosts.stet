@@ -1,6 +1,8 @@
 // Tells the merge of a pull request by what GitHub, GitLab or Bitbucket writes in it.
 import ./issues
 
+const shared_names: List<Text> = ["develop", "development", "dev", "staging", "next", "release"]
+
 // `title` ends with the number, as a squash's subject does. `title_at` is its place in the body.
 pub data Request { number: Text, title: Text, title_at: Int }
 
@@ -29,4 +31,21 @@ pub fn request_of(subject: Str, body: [Text]) -> Request? {
   title_at = try body.find_where(line => not line.is_empty())
   number = try number_of(subject, body[title_at + 1..])
   Request { title: "{body[title_at]} ({number})", number, title_at }
+}
+
+// The branch that a merge's subject names as its source. GitHub puts the owner's name before it.
+fn source_branch(subject: Str) -> Text? {
+  match subject.words().list() {
+    ["Merge", "pull", "request", _, "from", source, ..] => Text(try source.cut('/').1)
+    ["Merge", "branch", quoted, ..] => Text(try (try quoted.strip_prefix("'")).strip_suffix("'"))
+    ["Merged", "in", source, "(pull", "request", ..] => Text(source)
+    else => none
+  }
+}
+
+// A team gathers a whole release on such a branch. "main" isn't one, since forks send changes from
+// it.
+pub fn merges_shared_branch(subject: Str) -> Bool {
+  name = (source_branch(subject) else return false).lower_ascii()
+  shared_names.has(name) or name.starts_with("release/") or name.starts_with("release-")
 }

@@ -6,3 +6,22 @@ expect request_of(merge, ["", "Tags", "See merge request !7", "See merge request
 expect request_of("Add tags", ["Tags", "See merge request acme/app!20"]) is none
 expect request_of(merge, ["Tags", "See merge request for more!"]) is none
 expect number_in_subject("Merged in the old settings (#20)") is none
+
+expect merges_shared_branch("Merge pull request #30 from acme/Release/2.1")
+expect merges_shared_branch("Merge branch 'next' into 'main'")
+expect merges_shared_branch("Merged in DEVELOPMENT (pull request #30)")
+
+test "a branch isn't shared for its target, its owner or a part of its name" {
+  expect not merges_shared_branch(
+    each(
+      "Merge pull request #30 from release/notes",
+      "Merge pull request #30 from bo/releases",
+      "Merge pull request #30 from bo/pre-release-2",
+      "Merge branch 'tags' into 'develop'",
+      "Merge branch 'bo/develop' into 'main'",
+      "Merge branch 'dev's-tags' into 'main'",
+      "Merged in feature/dev (pull request #30)",
+      "Merged in develop and tidied up",
+    )
+  )
+}

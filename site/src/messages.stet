@@ -53,6 +53,8 @@ pub data Message {
   title_text: Text = "",
   request_number: Text = "",
   title_mark: TitleMark = :unmarked,
+  // It's the merge of a branch such as "develop", and so is taken for a whole release.
+  merges_shared_branch: Bool,
   // For a merge that has taken its request's title as its subject, the subject that it had.
   merge_subject: Subject? = none,
   // The lines of the change that the maintainer says it reverts.
@@ -328,6 +330,7 @@ fn from_record(record: Record) -> Message {
     doubtful_footers: record.doubtful_footers,
     reverted_hashes: reverted_hashes(record.body) + named_hashes,
     mended_hashes: mended_hashes(record.body),
+    merges_shared_branch: hosts.merges_shared_branch(record.subject),
     subject,
   }
 }
@@ -354,6 +357,7 @@ fn read_message(record: Record, all: [Record]) -> Message {
   if not all.any(other => hashes.are_same(other.hash, branch_tip)) {
     return Message {
       ..from_record(Record { ..record, subject: text }),
+      merges_shared_branch: merge.merges_shared_branch,
       merge_subject: merge.subject,
     }
   }

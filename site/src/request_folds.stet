@@ -18,12 +18,13 @@ pub data Requests {
   losses: Map<Int, List<Int>> = Map(),
 }
 
-// Only survivors are folded, and a request is only spent if it isn't announced as breaking and has
-// nothing left but merges and follow-ups to reverted work.
+// Only survivors are folded, and never a shared branch. A request is only spent if it isn't
+// announced as breaking and has nothing left but merges and follow-ups to reverted work.
 pub spec fn Requests.fit(self, history: History, stranded: Map<Int, Int>) -> Bool {
   (every merge, commits in @folded {
     is_survivor(history, merge)
       and history.messages[merge].request_title is not none
+      and not history.messages[merge].merges_shared_branch
       and not @spent.has(merge)
       and every commit in commits {
         is_survivor(history, commit) and not stranded.has(commit) and not @spent.has(commit)
@@ -39,11 +40,12 @@ spec fn is_survivor(history: History, at: Int) -> Bool {
   0 <= at < history.messages.size and history.survives(at)
 }
 
-// Each is a surviving request that brought in no other.
+// Each is a surviving request that brought in no other, and isn't from a shared branch.
 pub spec fn are_candidates(history: History, candidates: Map<Int, List<Int>>) -> Bool {
   every merge, branch in candidates {
     is_survivor(history, merge)
       and history.messages[merge].request_title is not none
+      and not history.messages[merge].merges_shared_branch
       and every commit in branch {
         0 <= commit < history.messages.size and history.messages[commit].request_title is none
       }
