@@ -82,6 +82,7 @@ pub fn candidates(history: History) -> Map<Int, List<Int>> {
   (messages, graph) = (history.messages, history.graph)
   var found = Map<Int, List<Int>>()
   for at, merge in messages {
+    if merge.merges_shared_branch { continue }
     if not has_title_to_fold(merge) or not history.survives(at) { continue }
     if graph.may_have_brought_more(messages, at) { continue }
     branch = graph.brought_in(at).filter(commit => history.copy_of[commit] is none).sorted()
@@ -96,7 +97,7 @@ pub fn candidates(history: History) -> Map<Int, List<Int>> {
 // doesn't show a request's title, so any of its requests may be one.
 pub fn would_fold_with_parents(history: History) -> Bool {
   for at, merge in history.messages {
-    if not history.survives(at) { continue }
+    if merge.merges_shared_branch or not history.survives(at) { continue }
     if has_title_to_fold(merge) and history.graph.may_have_brought_more(history.messages, at) {
       return true
     }
