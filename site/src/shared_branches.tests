@@ -104,3 +104,42 @@ test "her wording of a release that used to be folded still has a line" {
   expect_the_three(tab)
   expect under(tab, "maintenance") == ["The January update #30"] and sentences(tab).size == 4
 }
+
+test "a breaking release doesn't take the line of a change whose issue it closes" {
+  trunk = Trunk {}.push("fix: crash on save (#22)")
+  branch = trunk.merge(24, "perf: speed up start (#23)", ["Load less"])
+  body = "feat!: version 3\n\nCloses #22, #23"
+  log = trunk.merge_as(branch, Host.gitlab.merge_from("develop", 30, body)).log
+  expect rows(log) == [
+    "Breaking changes",
+    "- Version 3 (!30, #22, #23)",
+    "Improvements",
+    "- Speed up start (#23, #24)",
+    "Fixes",
+    "- Crash on save (#22)",
+  ]
+}
+
+test "nor of one that it names by hash, though a later fix of its own folds into it" {
+  trunk = released(the_three(), body: "feat!: version 3\n\nFixes: 1000002")
+  tab = open_with(trunk.push("fix: a slip (#30)").log)
+  expect under(tab, "breaking") == ["Version 3 #30"] and sentences(tab).size == 4
+  expect_the_three(tab)
+}
+
+test "nor does a release that's only known by its title" {
+  trunk = Trunk {}.push("fix: crash on save (#22)")
+  message = Host.github.merge_from("acme/develop", 30, "feat: sprint 42\n\nCloses #22")
+  expect rows(trunk.merge_as(Trunk { ..trunk, head: 1_000_002, last: 1_000_002 }, message).log)
+    == ["New features", "- Sprint 42 (#30, #22)", "Fixes", "- Crash on save (#22)"]
+}
+
+test "a release that closes a reverted change's issue isn't a new try at it" {
+  branch = Trunk {}.merge(10, "feat: sync (#1)", ["Add a queue"])
+    .push("fix: sync stalls (#1)")
+    .push(revert_at(2))
+    .push("fix: explain that there's no sync (#1)")
+  expected: List<Text> = ["Fixes", "- Explain that there's no sync (#1)"]
+  expect rows(branch.log) == expected
+  expect rows(released(branch, body: "feat: sprint 42\n\nCloses #1").log) == expected
+}
