@@ -25,7 +25,19 @@ type Steps = List<Step> where it.size <= 6
 type Stem = develop | development | dev | staging | next | release
 type Source = whole(Stem) | below_release(Topic) | after_release(u8)
 
-data Merge { host: Host, source: Source, is_in_capitals: Bool, prefix: Prefix }
+// Its body may close issues or mend a commit, and its own number may be one that the work cites.
+data Merge {
+  host: Host,
+  source: Source,
+  is_in_capitals: Bool,
+  prefix: Prefix,
+  number: Issue?,
+  closes: (Issue?, Issue?),
+  mends: u8?,
+}
+
+// With `title_only`, the log lacks the branch's commits.
+type Format = with_parents | plain | title_only
 
 fn Change.text(self) -> Text {
   "{@prefix.text}{@topic.name}{if @issue is some(issue) { " (#{issue})" } else { "" }}"
@@ -53,28 +65,34 @@ fn Merge.message(self) -> Text {
 
   owner = if @host == :github { "acme/" } else { "" }
   branch = if @is_in_capitals { name.upper_ascii() } else { name }
-  @host.merge_from("{owner}{branch}", 30, "{@prefix.text}Sprint 42")
+  var body = "{@prefix.text}Sprint 42\n"
+  for closed in [@closes.0, @closes.1] {
+    if closed is some(issue) { body.add("\nCloses #{issue}") }
+  }
+
+  if @mends is some(choice) { body.add("\nFixes: {1_000_001 + Int(choice) % 8}") }
+  @host.merge_from("{owner}{branch}", @number else 30, body)
 }
 
 // Each entry's heading, lines and numbers, with every chore shown but merges.
-fn entries_of(log: Str, has_parents: Bool) -> List<(Heading, List<Text>, List<Text>)> {
+fn entries_of(log: Str, format: Format) -> List<(Heading, List<Text>, List<Text>)> {
   choices = Choices { shown_chores: Kind.all.filter(kind => kind != :merges) }
-  groups = groups_with(if has_parents { Text(log) } else { without_parents(log) }, choices)
+  groups = groups_with(if format == :plain { without_parents(log) } else { Text(log) }, choices)
   release.distill(groups, choices).entries
     .map(entry => (entry.heading, entry.lines.map(line => line.text), entry.issues))
 }
 
-test "merging a shared branch changes no entry, and only adds one if it's breaking" (
+test "merging a shared branch changes no entry, and adds at most its title" (
   on_trunk: Steps,
   on_branch: Steps,
   merge: Merge,
-  has_parents: Bool,
+  format: Format,
 ) {
   trunk = played(Trunk {}.push("fix: crash"), on_trunk, merge.host)
-  branch = played(trunk.push("fix: stall"), on_branch, merge.host)
-  before = entries_of(branch.log, has_parents)
-  after = entries_of(trunk.merge_as(branch, merge.message()).log, has_parents)
-  expect after.get(before.size) is none or merge.prefix == :breaking
-  expect after.filter(((heading, lines, _)) => heading != :breaking or lines != ["Sprint 42"])
-    == before
+  var branch = played(trunk.push("fix: stall"), on_branch, merge.host)
+  if format == :title_only { branch.log = trunk.log }
+  before = entries_of(branch.log, format)
+  after = entries_of(trunk.merge_as(branch, merge.message()).log, format)
+  may_add_title = merge.prefix == :breaking or format == :title_only
+  expect after.filter(((_, lines, _)) => not may_add_title or lines != ["Sprint 42"]) == before
 }
