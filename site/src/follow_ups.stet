@@ -62,7 +62,8 @@ fn last_revert(history: History, change: Int) -> Int {
 }
 
 // The reverted change that an issue was mainly about, unless a new try at it has survived. A
-// reverted fix doesn't count, since the next fix for that issue is news.
+// reverted fix doesn't count, since the next fix for that issue is news. Nor does a surviving
+// release, which only closes the issue.
 fn reverted_main_change(history: History, messages: [Message], members: [Int]) -> Int? {
   claim if result is some(main) {
     members.has(main)
@@ -70,10 +71,11 @@ fn reverted_main_change(history: History, messages: [Message], members: [Int]) -
       and history.reverted_by[main] is not none
   }
 
-  main = try members.min_by(at => precedence(messages, at))
+  work = members.filter(at => not (messages[at].merges_shared_branch and history.survives(at)))
+  main = try work.min_by(at => precedence(messages, at))
   kind = messages[main].kind()
   if history.reverted_by[main] is none or kind == :fix or kind.is_chore() { return none }
-  has_new_try = members.any(
+  has_new_try = work.any(
     at => history.survives(at)
       and (messages[at].kind() == :feature or messages[at].signature == messages[main].signature)
   )

@@ -144,13 +144,17 @@ fn topics(history: History, message: Message, at: Int, is_in_request: Bool) -> L
   if message.issues.is_empty() and not is_in_request { return [message.signature] }
 
   // An unfolded breaking request's commits keep their own entries, even if they give its number.
+  var own_issues: List<Text> = message.issues
   if message.is_breaking and history.branches.get(at) is some(branch) {
-    return message.issues.filter(
-      issue => not branch.any(own => history.messages[own].issues.has(issue))
-    )
+    own_issues.retain(issue => not branch.any(own => history.messages[own].issues.has(issue)))
   }
 
-  message.issues
+  // So does all that came before a release, which may close the issues of any of it.
+  if message.is_announced_release() {
+    own_issues.retain(issue => not history.messages[..at].any(other => other.mentions(issue)))
+  }
+
+  own_issues
 }
 
 // The pairs of messages that belong together. A chore is tied to just one other message, or else
@@ -179,6 +183,9 @@ fn ties(
     // The one tie of a chore in a request is to that request.
     if messages[at].is_routine() and owners.has(at) { continue }
     var others = [follow_ups.named_parent(history, at)].filter_map(parent => parent)
+
+    // A release isn't a follow-up to a commit that it says it mends.
+    if messages[at].is_announced_release() { others.clear() }
     var shared = topics(history, messages[at], at, owners.has(at))
     if borrowed.get(at) is some(issue) and not shared.has(issue) { shared.push(issue) }
     for topic in shared {

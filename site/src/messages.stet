@@ -149,6 +149,14 @@ pub fn Message.is_bare_merge(self) -> Bool {
   @request_title is not none and not @is_folded() and not @is_breaking
 }
 
+// The merge of a shared branch that has an entry, for being breaking or all that the log shows.
+pub fn Message.is_announced_release(self) -> Bool { @merges_shared_branch and not @is_routine() }
+
+// It gives the issue itself, or in its request's title.
+pub fn Message.mentions(self, issue: Str) -> Bool {
+  @issues.has(issue) or @request_title?.issues.has(issue) == true
+}
+
 // This is false unless the log dates them both.
 pub fn Message.is_later_than(self, other: Message) -> Bool {
   @date is some(own) and other.date is some(theirs) and own > theirs
