@@ -45,7 +45,8 @@ pub table Host | sign: Str {
 pub fn Host.merge_from(self, source: Str, number: Int, body: Str) -> Text {
   match self {
     :github => "Merge pull request #{number} from {source}\n\n{body}"
-    :gitlab => "Merge branch '{source}' into 'main'\n\n{body}\n\nSee merge request acme/app!{number}"
+    :gitlab =>
+      "Merge branch '{source}' into 'main'\n\n{body}\n\nSee merge request acme/app!{number}"
     :bitbucket => "Merged in {source} (pull request #{number})\n\n{body}"
   }
 }
