@@ -143,3 +143,16 @@ test "a release that closes a reverted change's issue isn't a new try at it" {
   expect rows(branch.log) == expected
   expect rows(released(branch, body: "feat: sprint 42\n\nCloses #1").log) == expected
 }
+
+test "the page asks about a revert that may have named a release by accident" {
+  closing = released(the_three(), body: "Develop\n\nCloses #21")
+  tab = open_with(closing.push("Revert #21").log)
+  expect questions(tab) == ["Revert #21"]
+
+  revert = `Revert "Develop"`
+  log = released(Trunk {}.push(revert).push("fix: crash")).log
+  replace_log(tab, without_parents(log))
+  expect questions(tab) == [revert] and tab.has_text(css(".doubts"), "Paste git log --parents")
+  replace_log(tab, log)
+  expect sentences(tab) == ["Crash", "Reverted: Develop"]
+}
