@@ -35,7 +35,8 @@ pub live timeline: List<Message> = @groups.messages
 pub live distilled = release.distill(@groups, @choices)
 pub live is_empty = @pasted.is_empty()
 
-pub live contributors = thanks.contributors(@groups.history)
+live contributors = thanks.contributors(@groups.history)
+pub live credits = thanks.credits(@contributors, @groups, @distilled, @choices)
 pub live suggestion = version.suggest(@groups, @choices)
 
 // The sample has a version of its own, which isn't saved, so it can't end up in real notes.

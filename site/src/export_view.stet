@@ -6,11 +6,10 @@ import widgets/toasts
 
 import ./draft
 import ./notes { Format }
-import ./thanks
 
 var format = Format.markdown
 
-live text = notes.write(draft.distilled, draft.title, thanks.sentence(draft.contributors), @format)
+live text = notes.write(draft.distilled, draft.title, draft.credits, @format)
 
 action copy_notes() {
   skip if running

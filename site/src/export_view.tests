@@ -11,7 +11,7 @@ test "what's copied is what the page shows, with the wording that was still bein
   tab.type("Wording", "Tag your notes")
   tab.click("Copy notes")
   expect tab.copied()
-    == "# Version 1.1.0\n\n## New features\n\n- Tag your notes (#1)\n\n## Thanks\n\nThanks to @ada and @bo.\n"
+    == "# Version 1.1.0\n\n## New features\n\n- Tag your notes (#1)\n\n## Thanks\n\n- @ada, for \"Tag your notes\"\n- @bo, for \"Cache\"\n"
   expect tab.is_visible("Copied as Markdown.")
 }
 

@@ -4,8 +4,9 @@ import ./curation
 import ./groups { Groups }
 import ./history { History }
 import ./messages
-import ./notes
+import ./notes { Format }
 import ./release
+import ./thanks
 
 // One commit, as `git log` prints it.
 pub fn commit(
@@ -29,10 +30,10 @@ pub fn with_edit(take choices: Choices, line: Str, change: Edit) -> Choices {
 }
 
 // A commit as `git log --parents` prints it, less the date. `ids` is its hash and its parents'.
-pub fn undated(ids: Str, message: Str) -> Text {
+pub fn undated(ids: Str, message: Str, author: Str = "Ada") -> Text {
   merge = if ids.words().list() is [_, trunk, branch] { "Merge: {trunk} {branch}\n" } else { "" }
   indented = message.lines().map(line => "    {line}").join("\n")
-  "commit {ids}\n{merge}Author: Ada <ada@example.com>\n\n{indented}\n\n"
+  "commit {ids}\n{merge}Author: {author} <{author.lower_ascii()}@example.com>\n\n{indented}\n\n"
 }
 
 pub table Host | sign: Str {
@@ -72,10 +73,24 @@ pub fn groups_with(log: Str, choices: Choices) -> Groups {
 // The headings and rows of the notes.
 pub fn rows(log: Str, choices: Choices = Choices {}) -> List<Text> {
   distilled = release.distill(groups_with(log, choices), choices)
-  notes.write(distilled, "", "", :markdown)
+  notes.write(distilled, "", [], :markdown)
     .lines()[1..]
     .filter(line => not line.is_empty())
     .map(line => Text(line.trim_prefix("## ")))
+}
+
+// The lines under Thanks.
+pub fn thanks_rows(
+  log: Str,
+  choices: Choices = Choices {},
+  format: Format = :markdown,
+) -> List<Text> {
+  groups = groups_with(log, choices)
+  distilled = release.distill(groups, choices)
+  credits = thanks.credits(thanks.contributors(groups.history), groups, distilled, choices)
+  heading = if format == :markdown { "## Thanks\n\n" } else { "Thanks\n------\n\n" }
+  (notes.write(distilled, "", credits, format).cut_text(heading).1 else "").lines()
+    .map(line => Text(line))
 }
 
 // The position of the last message with this subject, or of the folded request with this title.
@@ -100,17 +115,35 @@ pub fn with_fold(take choices: Choices, log: Str, from: Str, into: Str) -> Choic
 
 // Builds a log as `git log --parents` prints it, from its oldest commit on. The first commit's
 // hash is 1000001, and each merge comes after its own commits.
-pub data Trunk { log: Text = "", head: Int = 1_000_000, last: Int = 1_000_000 }
+pub data Trunk {
+  log: Text = "",
+  head: Int = 1_000_000,
+  last: Int = 1_000_000,
+  author: Text = "Ada",
+}
+
+// The commits and merges from here on are this person's.
+pub fn Trunk.signed(self, author: Str) -> Trunk { Trunk { ..self, author } }
 
 pub fn Trunk.push(self, message: Str) -> Trunk {
   id = @last + 1
-  Trunk { log: undated("{id} {@head}", message) + @log, head: id, last: id }
+  Trunk {
+    ..self,
+    log: undated("{id} {@head}", message, author: @author) + @log,
+    head: id,
+    last: id,
+  }
 }
 
 // Merges a branch that was started from this trunk.
 pub fn Trunk.merge_as(self, branch: Trunk, message: Str) -> Trunk {
   id = branch.last + 1
-  Trunk { log: undated("{id} {@head} {branch.head}", message) + branch.log, head: id, last: id }
+  Trunk {
+    ..self,
+    log: undated("{id} {@head} {branch.head}", message, author: @author) + branch.log,
+    head: id,
+    last: id,
+  }
 }
 
 pub fn Trunk.merge_branch(
@@ -131,6 +164,22 @@ pub fn Trunk.merge(self, number: Int, body: Str, commits: [Str], host: Host = :g
 
 // The first commit's place is 1.
 pub fn revert_at(place: Int) -> Text { "Revert it\n\nThis reverts commit {1_000_000 + place}." }
+
+pub fn adas_three() -> Trunk {
+  Trunk {}
+    .push("fix: crash on save (#22)")
+    .push("feat: add export (#21)")
+    .push("feat: add import (#24)")
+}
+
+pub fn team_log() -> Trunk {
+  adas_three()
+    .signed("Bo")
+    .push("perf: speed up start (#23)")
+    .signed("Cy")
+    .push("docs: fix links")
+    .push("docs: rewrite the guide")
+}
 
 pub fn dark_mode_log(host: Host = :github) -> Trunk {
   commits: List<Str> = ["Add a theme picker", "Fix picker colors", "Address review"]

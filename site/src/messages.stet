@@ -84,6 +84,16 @@ pub fn Message.is_routine(self) -> Bool {
 // A merge has no work of its own. The subject alone can't show that, as in "Merge tag clouds".
 pub fn Message.is_merge(self) -> Bool { @parents.size > 1 and @kind() == :merges }
 
+// It's a merge even if it reads as the work that it brings in. The subject only decides where the
+// log gives no parents.
+pub fn Message.is_any_merge(self) -> Bool {
+  if @parents.is_empty() {
+    @kind() == :merges or @merge_subject is not none
+  } else {
+    @parents.size > 1
+  }
+}
+
 pub fn Message.is_marked(self) -> Bool { @is_breaking or @title_mark != :unmarked }
 
 // It reverts some of an earlier release along with some of this one, and says that that's breaking.

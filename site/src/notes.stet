@@ -4,6 +4,7 @@ import ./issues
 import ./kinds { Heading }
 import ./prose
 import ./release { Release }
+import ./thanks { Credit }
 
 pub table Format | label: Str   | file_name: Str {
   markdown       | "Markdown"   | "release-notes.md"
@@ -79,7 +80,13 @@ fn section_text(entries: [Entry], format: Format) -> Text {
   rows.join("\n")
 }
 
-pub fn write(release: Release, title: Str, thanks: Str, format: Format) -> Text {
+// The name is escaped by itself, so that a backtick in it can't pair with one in the words.
+fn credit_text(credit: Credit, format: Format) -> Text {
+  words = credit.words else return "- {format.words(credit.name)}"
+  "- {format.words(credit.name)}, for \"{format.words(words)}\""
+}
+
+pub fn write(release: Release, title: Str, credits: [Credit], format: Format) -> Text {
   // The text leaves out no line of any entry.
   claim every entry in release.entries {
     every line in entry.lines { result.contains(written_words(entry, line, format)) }
@@ -100,8 +107,9 @@ pub fn write(release: Release, title: Str, thanks: Str, format: Format) -> Text 
   }
 
   if release.entries.is_empty() { blocks.push("There are no changes to announce.") }
-  if not thanks.is_empty() {
-    blocks.extend([format.heading("Thanks", 2), format.words(thanks)])
+  if not credits.is_empty() {
+    blocks.push(format.heading("Thanks", 2))
+    blocks.push(credits.map(credit => credit_text(credit, format)).join("\n"))
   }
 
   blocks.join("\n\n") + "\n"

@@ -12,7 +12,11 @@ fn written(format: Format) -> Text {
     "feat: add themes",
     "ci: cache",
   ])
-  write(release.distill(groups, Choices {}), "Version 2.0.0", "Thanks to Ada.", format)
+  credits = [
+    Credit { name: "Ada", commits: 4, words: "Add themes" },
+    Credit { name: "Bo", commits: 1, words: none },
+  ]
+  write(release.distill(groups, Choices {}), "Version 2.0.0", credits, format)
 }
 
 test "the notes in Markdown" {
@@ -35,7 +39,8 @@ test "the notes in Markdown" {
 
     ## Thanks
 
-    Thanks to Ada.
+    - Ada, for "Add themes"
+    - Bo
 
     """
 }
@@ -50,7 +55,7 @@ test "plain text has no markup" {
 
 test "notes with no entries say so" {
   nothing = release.distill(groups_of(["ci: cache"]), Choices {})
-  expect write(nothing, "Notes", "", :markdown) == "# Notes\n\nThere are no changes to announce.\n"
+  expect write(nothing, "Notes", [], :markdown) == "# Notes\n\nThere are no changes to announce.\n"
 }
 
 type Small = Int where 0 <= it <= 3
@@ -101,7 +106,7 @@ test "the rules hold of the finished notes, for any history" (
 
   if not is_reversed { commits.reverse() }
   distilled = release.distill(Groups(History(messages.read(commits.join("")))), choices)
-  written = write(distilled, "Notes", "", :markdown).lower_ascii()
+  written = write(distilled, "Notes", [], :markdown).lower_ascii()
   expect distilled.fates.size == commits.size
   for at in 0..commits.size {
     :change(_, _, is_breaking, is_hidden) = steps[at] else continue

@@ -61,17 +61,17 @@ view Section(heading: Heading) {
 view Thanks() {
   <section>
     <h3>"Thanks"</h3>
-    if draft.contributors.is_empty() {
+    if draft.credits.is_empty() {
       <p class="hint">
         "This log names nobody to thank. The full output of git log has its authors."
       </p>
     }
     <ul class="people">
-      for person in draft.contributors {
+      for person in draft.credits {
         <li>
           <Avatar name={person.name.trim_prefix("@")}/>
           <span class="person">{person.name}</span>
-          <small>{person.messages.with_noun("commit", "commits")}</small>
+          <small>{person.commits.with_noun("commit", "commits")}</small>
         </li>
       }
     </ul>

@@ -168,7 +168,7 @@ fn expect_what_ships(project: Project, log: Str, paste: Paste, mutes_all: Bool, 
   choices = Choices { ..project.choices, muted: if mutes_all { "feat, fix, docs" } else { "" } }
   groups = project.groups(log)
   distilled = release.distill(groups, choices)
-  written = notes.write(distilled, "Notes", "", :markdown).lower_ascii()
+  written = notes.write(distilled, "Notes", [], :markdown).lower_ascii()
 
   expect distilled.fates.size == project.commits.size + repeats
   expect distilled.fates.count(fate => fate is :omitted(:repeats(_))) == repeats
@@ -252,7 +252,7 @@ fn expect_right_or_asked(project: Project, log: Str) {
   }
 
   written =
-    notes.write(release.distill(groups, project.choices), "Notes", "", :markdown).lower_ascii()
+    notes.write(release.distill(groups, project.choices), "Notes", [], :markdown).lower_ascii()
   for number, change in project.changes {
     if not change.is_on {
       expect not written.contains(name(number))

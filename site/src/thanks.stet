@@ -1,11 +1,19 @@
-// The people to thank. That's everyone in the log but the robots, since a chore or a change that
-// was reverted took work too.
+// The people to thank, and what for. That's everyone in the log but the robots, since a chore or a
+// change that was reverted took work too.
 import unicode
 
+import ./choices { Choices }
+import ./entries { Entry }
+import ./groups { Groups }
 import ./history { History }
 import ./messages { Person }
+import ./release { Release }
 
-pub data Contributor { key name: Text, messages: Int }
+// `messages` has the positions of their commits, oldest first.
+pub data Contributor { name: Text, messages: List<Int> }
+
+// `words` says what they're thanked for, if there's anything to name.
+pub data Credit { key name: Text, commits: Int, words: Text? }
 
 fn is_robot(person: Person) -> Bool {
   name = person.name.lower_ascii().trim_prefix("@")
@@ -29,21 +37,59 @@ pub fn contributors(history: History) -> List<Contributor> {
     for person in message.people.filter(person => not is_robot(person)) {
       names = aliases(person)
       place = names.filter_map(alias => known.get(alias).map(place => place)).min() else found.size
-      if place == found.size { found.push(Contributor { name: person.name, messages: 0 }) }
+      if place == found.size { found.push(Contributor { name: person.name, messages: [] }) }
       for alias in names { known[alias] = place }
       credited.add(place)
     }
 
-    for place in credited { found[place].messages += 1 }
+    for place in credited { found[place].messages.push(at) }
   }
 
   found.sorted_by(person => unicode.nfd(unicode.lower(person.name.trim_prefix("@"))))
 }
 
-// This is empty if there's nobody to thank.
-pub fn sentence(people: [Contributor]) -> Text {
-  names = people.map(person => person.name)
-  last = names.last() else return ""
-  others = names[..names.size - 1].join(", ")
-  if others.is_empty() { "Thanks to {last}." } else { "Thanks to {others} and {last}." }
+// The notes go by heading, and then oldest first.
+fn place_in_notes(entry: Entry) -> (Int, Int) { (Int(entry.heading), entry.lead) }
+
+// The first entry in the notes that has one of these commits.
+fn first_entry(release: Release, commits: [Int]) -> read Entry? {
+  var first: read Entry? = none
+  for at in commits {
+    :announced(lead) = release.fates[at] else continue
+    entry = release.led_by(lead) else panic("an announced message has an entry")
+    if first is some(other) and place_in_notes(other) <= place_in_notes(entry) { continue }
+    first = entry
+  }
+
+  first
+}
+
+// Nothing but the filter for chores keeps it out of the notes. That filter comes before muting, and
+// a fate is a whole group's, so the fate alone can't show this.
+fn is_mere_chore(groups: Groups, release: Release, choices: Choices, at: Int) -> Bool {
+  release.fates[at] is :omitted(:chore(_))
+    and groups.left_behind(at) is none
+    and choices.edit_for(groups.messages[at]).visibility != :hidden
+    and choices.muted_in(groups.messages[at]) is none
+    and choices.muted_in(groups.messages[groups.lead_of[at]]) is none
+}
+
+fn words_of(person: Contributor, groups: Groups, release: Release, choices: Choices) -> Text? {
+  work = person.messages.filter(at => not groups.history.messages[at].is_any_merge())
+  if first_entry(release, work) is some(entry) { return entry.lines[0].text }
+  chore = try work.last_where(at => is_mere_chore(groups, release, choices, at))
+  groups.messages[chore].sentence()
+}
+
+pub fn credits(
+  people: [Contributor],
+  groups: Groups,
+  release: Release,
+  choices: Choices,
+) -> List<Credit> {
+  people.map(person => Credit {
+    name: person.name,
+    commits: person.messages.size,
+    words: words_of(person, groups, release, choices),
+  })
 }
