@@ -26,6 +26,14 @@ test "the sample becomes notes, with a version and thanks" {
   expect tab.texts(css(".person")) == [
     "Jonas Lindqvist", "Mira Okafor", "Noor Haddad", "Priya Raman", "Tomás Ferreira", "Yuki Hara",
   ]
+  expect tab.texts(css(".work")) == [
+    `for "sync: Keep edits made offline and send them later"`,
+    `for "Drop Node 18"`,
+    `for "Fix the cursor jumping after a paste on Safari"`,
+    `for "editor: Add a slash menu for inserting blocks"`,
+    `for "api: Return tags as objects"`,
+    `for "editor: Add a slash menu for inserting blocks"`,
+  ]
   expect tab.texts(css(".people small"))
     == ["5 commits", "6 commits", "1 commit", "5 commits", "5 commits", "5 commits"]
 }

@@ -8,7 +8,7 @@ import ./notes
 import ./prose
 import ./rewritable { Rewritable }
 
-view Prose(text: Str) {
+pub view Prose(text: Str) {
   for index, span in prose.spans(text) key index {
     if span.is_code { <code>{span.text}</code> } else { {span.text} }
   }

@@ -46,18 +46,20 @@ h3 {
 ul { margin: 0; padding: 0; list-style: none; }
 .people {
   display: grid;
-  grid-template-columns: repeat(auto-fill, minmax(9.5rem, 1fr));
+  grid-template-columns: repeat(auto-fill, minmax(min(16rem, 100%), 1fr));
   gap: 0.75rem;
   padding-top: 0.5rem;
 }
 .people li {
   display: grid;
-  grid-template-columns: auto 1fr;
-  column-gap: 0.5rem;
-  align-items: center;
+  grid-template-columns: auto minmax(0, 1fr);
+  gap: 0.15rem 0.5rem;
+  align-content: start;
   margin: 0;
   line-height: 1.25;
 }
-.people li > :global(:first-child) { grid-row: span 2; }
+.people li > :global(:first-child) { grid-row: span 3; }
 .people small { color: var(--muted-foreground); }
-.person { overflow-wrap: anywhere; }
+.person, .work { overflow-wrap: anywhere; }
+.person { font-weight: 600; }
+.work { font-family: var(--serif); }

@@ -3,7 +3,7 @@ import avatar { Avatar }
 import icons { Icon }
 
 import ./draft
-import ./entry_view { EntryRow }
+import ./entry_view { EntryRow, Prose }
 import ./kinds { Heading }
 import ./version { Suggestion }
 
@@ -71,6 +71,9 @@ view Thanks() {
         <li>
           <Avatar name={person.name.trim_prefix("@")}/>
           <span class="person">{person.name}</span>
+          if person.words is some(words) {
+            <span class="work">"for \""<Prose text={words}/>"\""</span>
+          }
           <small>{person.commits.with_noun("commit", "commits")}</small>
         </li>
       }
