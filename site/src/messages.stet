@@ -27,6 +27,7 @@ pub data Message {
   hash: Text,
   parents: List<Text>,
   date: Moment?,
+  is_in_shortlog: Bool,
   // The subject line, as it was written.
   text: Text,
   subject: Subject,
@@ -338,6 +339,7 @@ fn from_record(record: Record) -> Message {
     hash: record.hash,
     parents: record.parents,
     date: dates.read(record.date),
+    is_in_shortlog: record.is_in_shortlog,
     text: record.subject,
     signature: signature_of(subject),
     people: [record.author].filter_map(author => read_person(author)) + co_authors,

@@ -15,6 +15,7 @@ pub data Record {
   body: List<Text> = [],
   // In a list, a breaking footer that isn't indented may be a commit of its own.
   doubtful_footers: List<Text> = [],
+  is_in_shortlog: Bool = false,
 }
 
 // The part of the text that the reader is in. A `flat_message` has lost git's indentation.
@@ -139,6 +140,7 @@ fn Reader.add_list_item(edit self, text: Str, number: Int) {
     hash,
     parents: ids[min(1, ids.size)..],
     author: credit else @author,
+    is_in_shortlog: not @author.is_empty(),
     subject,
   })
 }

@@ -6,7 +6,7 @@ import ./choices { Choices }
 import ./entries { Entry }
 import ./groups { Groups }
 import ./history { History }
-import ./messages { Person }
+import ./messages { Message, Person }
 import ./release { Release }
 
 // `messages` has the positions of their commits, oldest first.
@@ -28,6 +28,20 @@ fn aliases(person: Person) -> List<Text> {
   [unicode.name_key(person.name), person.email].filter(alias => not alias.is_empty())
 }
 
+// The history only reorders a log for its reverts. So its pieces may still be out of order, and a
+// shortlog backward, since git prints that oldest first.
+fn oldest_first(messages: [Message], commits: [Int]) -> List<Int> {
+  if commits.all(at => messages[at].date is not none) {
+    return commits.sorted_by(at => messages[at].date else panic("they all have dates"))
+  }
+
+  if commits.all(at => messages[at].is_in_shortlog) {
+    return commits.sorted_by(at => messages[at].line)
+  }
+
+  commits
+}
+
 // In alphabetical order, each by the first name that they used.
 pub fn contributors(history: History) -> List<Contributor> {
   var found = List<Contributor>(), known = Map<Text, Int>()
@@ -43,6 +57,10 @@ pub fn contributors(history: History) -> List<Contributor> {
     }
 
     for place in credited { found[place].messages.push(at) }
+  }
+
+  for edit person in found {
+    person.messages = oldest_first(history.messages, person.messages)
   }
 
   found.sorted_by(person => unicode.nfd(unicode.lower(person.name.trim_prefix("@"))))

@@ -140,3 +140,18 @@ test "a chore in a group has its own words, unless she hid or muted it or its le
     expect thanks_rows(log, choices: Choices { muted: word }) == [expected, "- Bo"]
   }
 }
+
+test "the latest chore goes by the dates, however the log was pasted" {
+  words: List<Text> = ["links", "faq", "index", "guide"]
+  commits = List.filled_by(4, at => commit("100000{at}", "docs: {words[at]}", day: at + 1))
+  order = each([3, 2, 1, 0], [0, 1, 2, 3], [1, 0, 3, 2], [2, 3, 0, 1])
+  expect thanks_rows(order.map(at => commits[at]).join("")) == [`- Ada, for "Guide"`]
+}
+
+test "with no dates, it's the last in a shortlog, and the first in a list" {
+  log = each(
+    "Cy (2):\n      docs: fix links\n      docs: rewrite the guide",
+    "docs: rewrite the guide (@Cy)\ndocs: fix links (@Cy)",
+  )
+  expect thanks_rows(log).map(row => row.replace("@", "")) == [`- Cy, for "Rewrite the guide"`]
+}
