@@ -88,6 +88,9 @@ pub fn Message.is_merge(self) -> Bool { @parents.size > 1 and @kind() == :merges
 // It's a merge even if it reads as the work that it brings in. The subject only decides where the
 // log gives no parents.
 pub fn Message.is_any_merge(self) -> Bool {
+  claim if @parents.size > 1 { result }
+  claim if @parents.size == 1 { not result }
+
   if @parents.is_empty() {
     @kind() == :merges or @merge_subject is not none
   } else {

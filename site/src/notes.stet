@@ -82,6 +82,9 @@ fn section_text(entries: [Entry], format: Format) -> Text {
 
 // The name is escaped by itself, so that a backtick in it can't pair with one in the words.
 fn credit_text(credit: Credit, format: Format) -> Text {
+  claim result.contains(format.words(credit.name))
+  claim if credit.words is some(words) { result.contains(format.words(words)) }
+
   words = credit.words else return "- {format.words(credit.name)}"
   "- {format.words(credit.name)}, for \"{format.words(words)}\""
 }
@@ -91,6 +94,9 @@ pub fn write(release: Release, title: Str, credits: [Credit], format: Format) ->
   claim every entry in release.entries {
     every line in entry.lines { result.contains(written_words(entry, line, format)) }
   }
+
+  // Nor does it leave out anyone's thanks.
+  claim every credit in credits { result.contains(credit_text(credit, format)) }
 
   var blocks: List<Text> = [format.heading(title, 1)]
   for done, heading in Heading.all {

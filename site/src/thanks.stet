@@ -69,8 +69,32 @@ pub fn contributors(history: History) -> List<Contributor> {
 // The notes go by heading, and then oldest first.
 fn place_in_notes(entry: Entry) -> (Int, Int) { (Int(entry.heading), entry.lead) }
 
+// As `distill` promises, each entry has its own lead, and just the messages whose fates name it.
+spec fn is_traceable(release: Release) -> Bool {
+  (every one in release.entries {
+    every other in release.entries { one.lead != other.lead or identical(one, other) }
+  })
+    and every entry in release.entries {
+      every at in 0..release.fates.size {
+        entry.members.has(at) == (release.fates[at] == :announced(entry.lead))
+      }
+    }
+}
+
 // The first entry in the notes that has one of these commits.
 fn first_entry(release: Release, commits: [Int]) -> read Entry? {
+  claim if is_traceable(release) and result is some(first) {
+    release.entries.has(first) and commits.any(at => first.members.has(at))
+  }
+
+  claim if is_traceable(release) {
+    every entry in release.entries {
+      if commits.any(at => entry.members.has(at)) {
+        result is some(first) and place_in_notes(first) <= place_in_notes(entry)
+      }
+    }
+  }
+
   var first: read Entry? = none
   for at in commits {
     :announced(lead) = release.fates[at] else continue
@@ -86,6 +110,7 @@ fn first_entry(release: Release, commits: [Int]) -> read Entry? {
 // a fate is a whole group's, so the fate alone can't show this.
 fn is_mere_chore(groups: Groups, release: Release, choices: Choices, at: Int) -> Bool {
   release.fates[at] is :omitted(:chore(_))
+    and groups.survives(at)
     and groups.left_behind(at) is none
     and choices.edit_for(groups.messages[at]).visibility != :hidden
     and choices.muted_in(groups.messages[at]) is none
@@ -93,6 +118,13 @@ fn is_mere_chore(groups: Groups, release: Release, choices: Choices, at: Int) ->
 }
 
 fn words_of(person: Contributor, groups: Groups, release: Release, choices: Choices) -> Text? {
+  // Nobody is left with just their name while they have a chore that will do.
+  claim if result is none {
+    every at in person.messages {
+      not (is_own_work(person, groups, at) and is_mere_chore(groups, release, choices, at))
+    }
+  }
+
   work = person.messages.filter(at => not groups.history.messages[at].is_any_merge())
   if first_entry(release, work) is some(entry) { return entry.lines[0].text }
   chore = try work.last_where(at => is_mere_chore(groups, release, choices, at))
@@ -105,9 +137,107 @@ pub fn credits(
   release: Release,
   choices: Choices,
 ) -> List<Credit> {
+  // Each person has one credit, in the same order, whether or not there's anything to name.
+  claim result.size == people.size
+  claim every at, person in people {
+    result[at].name == person.name
+      and result[at].commits == person.messages.size
+      and result[at].words == words_of(person, groups, release, choices)
+  }
+
   people.map(person => Credit {
     name: person.name,
     commits: person.messages.size,
     words: words_of(person, groups, release, choices),
   })
+}
+
+// It's one of their commits, and isn't a merge.
+spec fn is_own_work(person: Contributor, groups: Groups, at: Int) -> Bool {
+  person.messages.has(at)
+    and 0 <= at < groups.messages.size
+    and not groups.history.messages[at].is_any_merge()
+}
+
+spec fn has_work_in(person: Contributor, groups: Groups, entry: Entry) -> Bool {
+  any at in entry.members { is_own_work(person, groups, at) }
+}
+
+// Someone with work in the notes is thanked for the first entry there that has any of it.
+pub proof fn names_first_entry(
+  person: Contributor,
+  groups: Groups,
+  notes: Release,
+  choices: Choices,
+  words: Text?,
+) {
+  require identical(notes, release.distill(groups, choices))
+  require words_of(person, groups, notes, choices) == words
+  require any entry in notes.entries { has_work_in(person, groups, entry) }
+
+  claim any first in notes.entries {
+    has_work_in(person, groups, first)
+      and first.lines.size > 0
+      and words == first.lines[0].text
+      and every other in notes.entries {
+        if has_work_in(person, groups, other) {
+          (Int(first.heading), first.lead) <= (Int(other.heading), other.lead)
+        }
+      }
+  }
+
+  prove is_traceable(notes)
+}
+
+// Anyone else is only thanked for a surviving chore of their own, that she hasn't hidden or muted.
+pub proof fn names_nothing_withheld(
+  person: Contributor,
+  groups: Groups,
+  notes: Release,
+  choices: Choices,
+  words: Text,
+) {
+  require identical(notes, release.distill(groups, choices))
+  require words_of(person, groups, notes, choices) == words
+  require not any entry in notes.entries { has_work_in(person, groups, entry) }
+
+  claim any at in person.messages {
+    is_own_work(person, groups, at)
+      and words == groups.messages[at].sentence()
+      and groups.messages[at].is_routine()
+      and groups.survives(at)
+      and groups.left_behind(at) is none
+      and choices.edit_for(groups.messages[at]).visibility != :hidden
+      and choices.muted_in(groups.messages[at]) is none
+  }
+
+  prove is_traceable(notes)
+}
+
+// Nobody is thanked in the words of a reverted change or of a plain revert.
+pub proof fn names_no_reverted_work(
+  person: Contributor,
+  groups: Groups,
+  notes: Release,
+  choices: Choices,
+  words: Text,
+) {
+  require identical(notes, release.distill(groups, choices))
+  require words_of(person, groups, notes, choices) == words
+
+  claim any at, message in groups.messages {
+    groups.history.reverted_by[at] is none
+      and groups.survives(at)
+      and (words == message.sentence() or words == choices.edit_for(message).wording)
+  }
+
+  // The words are an entry's, whose lines are all survivors', or else they're a chore's.
+  if any entry in notes.entries { has_work_in(person, groups, entry) } {
+    names_first_entry(person, groups, notes, choices, words)
+    prove any entry in notes.entries {
+      any line in entry.lines { line.text == words and entry.members.has(line.at) }
+    }
+  } else {
+    names_nothing_withheld(person, groups, notes, choices, words)
+  }
 }
