@@ -80,3 +80,82 @@ These follow README.md, or aren't ruled out by it, but each could hurt a user.
 - **Two people with one address are one person.** Ada and Bo both sign as noreply@github.com, and only Ada is thanked.
 - **Conventional Commits' own form of revert isn't followed.** "revert: let us never speak of it", with the footer "Refs: A, B", leaves both announced. The page asks, but she can pair it with only one.
 - **A line that's typed below a `--patch` log vanishes,** even "feat!: drop v1", and isn't in the trace. This one was run outside the browser.
+
+## 2027-01-09, a second look, of commit 1315f75
+
+The code is as the first review found it, so all of that still stands, and isn't repeated here.
+
+**Tried.** Other forms of merge and of revert, wrapped prose in bodies, a log added to in pieces, more of git's formats, and text in other scripts. Edits to commits that share a subject, and upgrade advice across a longer log. These showed no fault: 88 random edits with Undo, Redo and a reload; 1,000 garbled logs, with no crash; files in CRLF, in UTF-16 or cut short; full storage, which the page reports; and a log that another tab changes while she types. 9,000 commits in 3,000 requests take 4 seconds. No claim was found false.
+
+Everything below was seen on the built page in Chromium. Commits are given oldest first, and pasted as `git log --parents` prints them unless another form is named. The page asked no question about any of them, except where that's said.
+
+### Bugs, worst first
+
+8. **A merge whose subject is its request's title announces reverted work.** GitHub can be set to write merges this way. The merge "feat!: drop v1 (#10)" brings in one commit, "feat!: drop v1". Then that commit is undone by `git revert`.
+   - Right: nothing to announce, and no bump. A reverted change is never announced (SPEC.md), and the parents show that the merge has no work left.
+   - Got: "Drop v1 (#10)" under Breaking changes, and a major bump. Before the revert, it's announced twice and counted as "2 breaking changes".
+
+9. **Gitea's merges replace unrelated fixes with one line of nonsense.** Three requests bring in "fix: crash on save", "fix: wrong totals" and "fix: slow start". Each merge has this form, with its own title and number:
+
+       Merge pull request 'fix: crash on save' (#10) from b10 into main
+
+       Reviewed-on: https://example.org/acme/app/pulls/10
+
+   - Right: three fixes, as the log without `--parents` gives. README.md doesn't promise to fold this host's requests, but it calls any other merge routine.
+   - Got: just one entry, `Reviewed-on: https://example.org/acme/app/pulls/10 ('fix:) ('fix:, #10, #11, #12)`, and Ada is thanked for that. Without `--parents`, the page advises her to add it.
+
+10. **Editing a commit also edits an older one with its subject, in another entry.** README.md lets a new commit borrow an older one's edits, but says "Editing it leaves the older one alone".
+    - Bo wrote "Fix crash". Then request #11, "feat: internal dashboard", brings in Ada's "Draw it" and "Fix crash". Hide "Internal dashboard".
+      - Right: Bo's "Fix crash" stays under Fixes.
+      - Got: it's gone too, and Bo has just his name. The trace says "You hid it".
+    - Request #10, "feat: dark mode", and then #11, "feat: export", each have a commit "Address review". Give #11's a line, and reword it to "Exports now quote commas".
+      - Right: that line is under "Export" alone.
+      - Got: it's under "Dark mode" too.
+
+11. **Her upgrade advice doesn't survive a longer log.** Request #10, "feat!: new config", brings in "feat!: new config" and "fix: paths". Click "Say how to upgrade…" and write "Run migrate". Then paste a longer log, in which "fix: paths" is reverted.
+    - Right: "New config" still has "To upgrade: Run migrate". Her wording survives a longer log (SPEC.md), and the breaking change still ships.
+    - Got: "New config" is under Breaking changes with no advice, on the page and in the export.
+
+12. **Next week's commits, added below the log, announce a fix to reverted work.** The first paste has "feat: add dark mode (#1)" and "fix: crash on save (#2)". Below it, paste the log since then: Bo's "fix: dark mode contrast (#1)", and git's revert of the feature.
+    - Right: just "Crash on save", as the whole log gives, or the pieces the other way round. README.md leaves out follow-ups to reverted work, and both the dates and the parents give the order.
+    - Got: "Dark mode contrast (#1)" is announced too, and Bo is thanked for it.
+
+13. **Where a body's prose happens to wrap, a fix is lost or advice is cut short.**
+    - "feat: add export (#10)", and then "fix: wrong invoice totals (#11)" with this body:
+
+          This has been wrong since 1.0, and has nothing to do with
+          #10, where it was noticed.
+
+      - Right: two entries. README.md says that in a body, only lines such as "Closes #12" count.
+      - Got: just "Add export (#10, #11)". If the feature is then reverted, the fix is canceled too, and there's "No bump".
+    - "feat: new hashing", with this body:
+
+          BREAKING CHANGE: old keys no longer work. To
+          fix that, run migrate before you start (see #40).
+
+      - Right: both sentences as the advice.
+      - Got: "To upgrade: old keys no longer work. To".
+
+14. **A fix to a Revert button is announced as a removal.** The log is just "fix: Revert button does nothing".
+    - Right: "Revert button does nothing" under Fixes, and a patch bump.
+    - Got: "Reverted: Button does nothing" under Removed, and a minor bump. The page asks about it, but has no answer for "it isn't a revert". She has to move and reword it.
+
+15. **A subject can lose words, or vanish.** Right, in each case: the whole subject, as the other form of the log has it.
+    - "Fix crash when an export is", wrapped onto a second line "larger than 2 GB (#12) [breaking]". Got: "Fix crash when an export is", and a patch bump, where `--oneline` gives a major one.
+    - "1000000 rows no longer crash export", in `--oneline`. Got: "Rows no longer crash export".
+    - "fix: handle retry (3):", in `--oneline`. Got: it's in neither the notes nor the trace, though every message is to be traceable (SPEC.md).
+
+### For the owner to decide
+
+These follow README.md, or aren't ruled out by it, but each could hurt a user.
+
+- **A partial revert cancels the whole change.** "feat!: new config format" (A) is followed by "This reverts commit A in part.", or by `Revert "feat!: new config format" for Windows only`. Nothing is announced, there's "No bump", and it can't be brought back.
+- **A revert in slightly other words is missed.** "Take export out for now" has the body "This reverts HASH." or "Reverts commit HASH.", or has the hash in backticks or in an address. "Add export" is announced.
+- **Features and fixes are hidden as chores for one word.** "Add typo tolerance to search" and "Add dependencies between tasks" give no entry and "No bump". "fix(style): buttons are invisible in dark mode" and "chore(security): patch CVE-2026-1234" are hidden too. "fix(security): close auth bypass" goes under Fixes, and not Security.
+- **A quoted breaking mark can announce reverted work, and can't be hidden.** A squash whose body lists "* feat!: drop v1" and then its revert is major, with "drop v1" in its advice. So is a beta's release commit that quotes its changelog, after "drop v1" is reverted. A dependency's quoted release notes make the bump major too, and so does a template's `BREAKING CHANGE:` in an HTML comment with no heading above it.
+- **The heading "### ⚠ BREAKING CHANGES" is no mark.** A "refactor:" that has it is hidden, with "No bump".
+- **Advice stops before its list.** "BREAKING CHANGE: rename these options:", a blank line and a list give just "To upgrade: rename these options:".
+- **Muting ignores punctuation.** "C++" mutes "C# client", and "#12" mutes "retry 12 times".
+- **Two people with one name are one person,** though their addresses differ.
+- **Formats that README.md doesn't list are misread with no warning.** `--format=reference` and `--format='%h %ad %s'` announce a reverted change and miss a breaking one. `--name-only` announces "Makefile" and "LICENSE".
+- **Markdown leaves some markup unescaped:** an entry's leading "# ", "+ " or "1. ", and entities such as `&copy;`.
