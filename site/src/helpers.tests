@@ -40,15 +40,19 @@ pub table Host | sign: Str {
   github       | "#"
   gitlab       | "!"
   bitbucket    | "#"
+  gitea        | "#"
 }
 
 // The message that a host writes when it merges a request. GitHub's `source` starts with its owner.
 pub fn Host.merge_from(self, source: Str, number: Int, body: Str) -> Text {
+  (title, description) = (body.cut('\n').0, body.cut('\n').1 else "")
   match self {
     :github => "Merge pull request #{number} from {source}\n\n{body}"
     :gitlab =>
       "Merge branch '{source}' into 'main'\n\n{body}\n\nSee merge request acme/app!{number}"
     :bitbucket => "Merged in {source} (pull request #{number})\n\n{body}"
+    :gitea => "Merge pull request '{title}' (#{number}) from {source} into main\n{description}"
+      + "\n\nReviewed-on: https://example.org/acme/app/pulls/{number}"
   }
 }
 
@@ -164,6 +168,11 @@ pub fn Trunk.merge(self, number: Int, body: Str, commits: [Str], host: Host = :g
 
 // The first commit's place is 1.
 pub fn revert_at(place: Int) -> Text { "Revert it\n\nThis reverts commit {1_000_000 + place}." }
+
+// The message that `git revert` writes for the commit at that place.
+pub fn git_revert(subject: Str, place: Int) -> Text {
+  "Revert \"{subject}\"\n\nThis reverts commit {1_000_000 + place}."
+}
 
 pub fn adas_three() -> Trunk {
   Trunk {}

@@ -1,10 +1,12 @@
 // What the page shows for a request whose title is in the subject of its merge.
-import test_tabs
+import test_tabs { css }
 
-import ./helpers { Trunk }
-import ./page_helpers { bump, open_with, sentences, under }
+import ./helpers { Host, Trunk, git_revert, rows, thanks_rows, without_parents }
+import ./page_helpers { bump, open_with, questions, replace_log, sentences, under }
 
 with test_tabs
+
+const no_bump = "No bump since nothing changes for users"
 
 fn with_merge(trunk: Trunk, commit: Str, message: Str) -> Trunk {
   trunk.merge_as(trunk.push(commit), message)
@@ -18,4 +20,54 @@ test "the address in Gitea's merge isn't its title" {
   tab = open_with(with_merge(fixed, "Rename the file", second).log)
   expect sentences(tab) == ["Don't read app.ini #13", "Crash on save #10"]
   expect under(tab, "fixes") == ["Crash on save #10"] and bump(tab) == "Major for 1 breaking change"
+}
+
+test "each request that's titled as its one commit is one entry" {
+  host = Host.gitea
+  trunk = Trunk {}
+    .merge(10, "fix: crash on save", ["fix: crash on save"], host: host)
+    .merge(11, "fix: wrong totals", ["fix: wrong totals"], host: host)
+    .merge(12, "fix: slow start", ["fix: slow start"], host: host)
+  tab = open_with(trunk.log)
+  expect under(tab, "fixes") == ["Crash on save #10", "Wrong totals #11", "Slow start #12"]
+  expect sentences(tab).size == 3 and bump(tab) == "Patch for 3 fixes or small changes"
+  expect thanks_rows(trunk.log) == [`- Ada, for "Crash on save"`]
+}
+
+test "a breaking request is announced once, and not once its commit is reverted" {
+  host = Host.gitea
+  trunk = Trunk {}.merge(10, "feat!: drop v1", ["feat!: drop v1"], host: host)
+  tab = open_with(trunk.log)
+  expect sentences(tab) == ["Drop v1 #10"] and bump(tab) == "Major for 1 breaking change"
+
+  replace_log(tab, trunk.push(git_revert("feat!: drop v1", 1)).log)
+  expect sentences(tab).is_empty() and bump(tab) == no_bump and questions(tab).is_empty()
+
+  expect rows(Trunk {}.merge(13, "feat!: don't read app.ini", ["Rename the file"], host: host).log)
+    == ["Breaking changes", "- Don't read app.ini (#13)"]
+}
+
+test "a request folds just with --parents, and a revert can quote its title" {
+  host = Host.gitea
+  branch = Trunk {}.push("Add a theme picker").signed("Bo").push("Address review")
+  trunk = Trunk {}.merge_branch(branch, 10, "Dark mode", host: host)
+  expect rows(trunk.log) == ["New features", "- Dark mode (#10)", "  - Add a theme picker"]
+  expect thanks_rows(trunk.log) == [`- Ada, for "Dark mode"`, `- Bo, for "Dark mode"`]
+
+  tab = open_with(without_parents(trunk.log))
+  expect sentences(tab) == ["Add a theme picker", "Address review"]
+  expect tab.texts(css(".alert"))
+    == ["Paste git log --parents to fold each pull request into one entry."]
+
+  revert = `Revert "Dark mode"`
+  replace_log(tab, trunk.merge(11, revert, [revert], host: host).log)
+  expect sentences(tab).is_empty() and bump(tab) == no_bump and questions(tab).is_empty()
+}
+
+test "a release from a shared branch keeps its entries, even from a fork" {
+  message = Host.gitea.merge_from(each("develop", "bo/app:develop"), 30, "Develop")
+  branch = Trunk {}.push("feat: add export (#21)").push("fix: crash on save (#22)")
+  tab = open_with(Trunk {}.merge_as(branch, message).log)
+  expect sentences(tab) == ["Add export #21", "Crash on save #22"]
+  expect bump(tab).starts_with("Minor")
 }
