@@ -1,13 +1,32 @@
-// Tells the merge of a pull request by what GitHub, GitLab or Bitbucket writes in it.
+// Tells the merge of a pull request by what GitHub, GitLab, Bitbucket or Gitea writes in it.
 import ./issues
 
 const shared_names: List<Text> = ["develop", "development", "dev", "staging", "next", "release"]
 
-// `title` ends with the number, as a squash's subject does. `title_at` is its place in the body.
-pub data Request { number: Text, title: Text, title_at: Int }
+const gitea_opening = "Merge pull request '"
 
-// GitHub and Bitbucket give the request's number in the subject of its merge.
+pub data Request {
+  number: Text,
+  // This ends with the number, as a squash's subject does.
+  title: Text,
+  // The title as it was written, and then the rest of what the merge says.
+  lines: List<Text>,
+  is_titled_in_subject: Bool = false,
+}
+
+data GiteaSubject { title: Str, number: Text, branch: Str }
+
+// Reads "Merge pull request 'Tags' (#20) from bo/app:tags into main". The title may have anything
+// in it, but a branch's name has no spaces, so it's the last quote before a space that closes it.
+fn read_gitea(line: Str) -> GiteaSubject? {
+  (title, rest) = (try line.strip_prefix(gitea_opening)).cut_last_text("' (")
+  [number, "from", source, ..] = (try rest).words().list() else return none
+  GiteaSubject { title, number: try issues.read(number), branch: source.cut(':').1 else source }
+}
+
+// All but GitLab give the request's number in the subject of its merge.
 pub fn number_in_subject(line: Str) -> Text? {
+  if line.starts_with(gitea_opening) { return (try read_gitea(line)).number }
   if line.strip_prefix("Merge pull request ") is some(rest) { return rest.cut(' ').0 }
   ["Merged", "in", _, "(pull", "request", number, ..] = line.words().list() else return none
   issues.read(number)
@@ -26,15 +45,34 @@ fn number_of(subject: Str, below_title: [Text]) -> Text? {
   try below_title.filter_map(line => number_in_footer(line)).last()
 }
 
-// A request's title is the first line of its merge's body. With no title, this is none.
-pub fn request_of(subject: Str, body: [Text]) -> Request? {
+fn titled_in_subject(title: Str, number: Str, description: [Text]) -> Request? {
+  if title.is_blank() { return none }
+  lines: List<Text> = [title, ""]
+  Request {
+    number,
+    title: "{title} ({number})",
+    lines: lines + description,
+    is_titled_in_subject: true,
+  }
+}
+
+// A request's title is in its merge's subject, or else is the first line of the body. With no
+// title, this is none. `parents` is how many the log gives.
+pub fn request_of(subject: Str, body: [Text], parents: Int) -> Request? {
+  if read_gitea(subject) is some(GiteaSubject { title, number, .. }) {
+    // A bare subject doesn't show whether its commits are in the log, to be announced already.
+    if parents == 0 and body.is_empty() { return none }
+    return titled_in_subject(title, number, body.filter(it => not it.starts_with("Reviewed-on: ")))
+  }
+
   title_at = try body.find_where(line => not line.is_empty())
   number = try number_of(subject, body[title_at + 1..])
-  Request { title: "{body[title_at]} ({number})", number, title_at }
+  Request { title: "{body[title_at]} ({number})", number, lines: body[title_at..] }
 }
 
 // The branch that a merge's subject names as its source. GitHub puts the owner's name before it.
 fn source_branch(subject: Str) -> Text? {
+  if subject.starts_with(gitea_opening) { return Text((try read_gitea(subject)).branch) }
   match subject.words().list() {
     ["Merge", "pull", "request", _, "from", source, ..] => Text(try source.cut('/').1)
     ["Merge", "branch", quoted, ..] => Text(try (try quoted.strip_prefix("'")).strip_suffix("'"))

@@ -1,10 +1,12 @@
 const merge = "Merge branch 'config' into 'main'"
 
-expect request_of(merge, ["", "Tags", "See merge request !7", "See merge request a/b/c!20"])
-  == Request { number: "!20", title: "Tags (!20)", title_at: 1 }
+const body: List<Text> = ["", "Tags", "See merge request !7", "See merge request a/b/c!20"]
 
-expect request_of("Add tags", ["Tags", "See merge request acme/app!20"]) is none
-expect request_of(merge, ["Tags", "See merge request for more!"]) is none
+expect request_of(merge, body, 2)
+  == Request { number: "!20", title: "Tags (!20)", lines: body[1..] }
+
+expect request_of("Add tags", ["Tags", "See merge request acme/app!20"], 2) is none
+expect request_of(merge, ["Tags", "See merge request for more!"], 2) is none
 expect number_in_subject("Merged in the old settings (#20)") is none
 
 expect merges_shared_branch("Merge pull request #30 from acme/Release/2.1")
@@ -22,6 +24,18 @@ test "a branch isn't shared for its target, its owner or a part of its name" {
       "Merge branch 'dev's-tags' into 'main'",
       "Merged in feature/dev (pull request #30)",
       "Merged in develop and tidied up",
+      "Merge pull request 'Develop' (#30) from bo/develop into develop",
+      "Merge pull request 'Tags' (#30) from dev/develop:tags into main",
+      "Merge pull request 'Pull' (#2) from develop into x' (#30) from tags into main",
     )
   )
 }
+
+test "Gitea's title may have anything in it" (start: Text, end: Text) {
+  title = "{start}x{each("", "'", "' (#2) from dev into main")}{end}"
+  line = "Merge pull request '{title}' (#30) from tags into main"
+  expect request_of(line, [], 2)?.title == "{title} (#30)"
+}
+
+// The subject has been cut short.
+expect request_of("Merge pull request 'Add tags", ["Reviewed-on: the address"], 2) is none

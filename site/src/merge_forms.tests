@@ -71,3 +71,9 @@ test "a release from a shared branch keeps its entries, even from a fork" {
   expect sentences(tab) == ["Add export #21", "Crash on save #22"]
   expect bump(tab).starts_with("Minor")
 }
+
+test "with --oneline, Gitea's merge is routine, as any host's is" {
+  merge = "2222222 Merge pull request 'fix: crash' (#10) from b10 into main"
+  tab = open_with("{merge}\n1111111 fix: crash")
+  expect sentences(tab) == ["Crash"] and tab.count(css(".alert")) == 1
+}

@@ -1,7 +1,7 @@
 // A change message, with all that its subject and body say about it.
 import ./dates
 import ./hashes
-import ./hosts
+import ./hosts { Request }
 import ./issues
 import ./kinds { Kind }
 import ./markdown
@@ -322,8 +322,8 @@ spec fn identity(line: Str, body: [Text]) -> (Text, List<Text>) {
 // With no parents, a request's merge goes by its title.
 pub spec fn lone_identity(line: Str, body: [Text]) -> (Text, List<Text>) {
   opaque
-  match hosts.request_of(line, body) {
-    some(request) => identity(request.title, body)
+  match hosts.request_of(line, body, 0) {
+    some(request) => identity(request.title, request.lines)
     none => identity(line, body)
   }
 }
@@ -365,6 +365,23 @@ fn mark_of(title: Subject, text: Str) -> TitleMark {
   if title.takes_away() { :unmarked } else { :quoted }
 }
 
+// A title in the subject is read as if it were in the body, so that a request's form makes no
+// difference to the later stages. The merge is still traced, quoted and recognized by its own
+// words.
+fn from_merge(record: Record, request: Request) -> Message {
+  written = from_record(record)
+  if not request.is_titled_in_subject { return written }
+  plain = "Merge pull request {request.number}"
+  usual = from_record(Record { ..record, subject: plain, body: request.lines })
+  Message {
+    ..usual,
+    text: written.text,
+    signature: written.signature,
+    subject: Subject { ..written.subject, title: plain, is_breaking: false },
+    merges_shared_branch: written.merges_shared_branch,
+  }
+}
+
 // In a log made with --first-parent, a pull request's merge is all there is of its work, so there
 // the title is its subject.
 fn read_message(record: Record, all: [Record]) -> Message {
@@ -373,13 +390,14 @@ fn read_message(record: Record, all: [Record]) -> Message {
     (result.signature, result.issues) == lone_identity(record.subject, record.body)
   }
 
-  merge = from_record(record)
-  hosts.Request { number, title: text, title_at } =
-    hosts.request_of(record.subject, record.body) else return merge
+  request = hosts.request_of(record.subject, record.body, record.parents.size)
+    else return from_record(record)
+  Request { number, title: text, lines, .. } = request
+  merge = from_merge(record, request)
   branch_tip = record.parents.get(1) else ""
   if not all.any(other => hashes.are_same(other.hash, branch_tip)) {
     return Message {
-      ..from_record(Record { ..record, subject: text }),
+      ..from_record(Record { ..record, subject: text, body: lines }),
       merges_shared_branch: merge.merges_shared_branch,
       merge_subject: merge.subject,
     }
@@ -387,7 +405,7 @@ fn read_message(record: Record, all: [Record]) -> Message {
 
   // A title such as "BREAKING CHANGE: drop v1" has a mark, and isn't a footer as well.
   title = subject.read(text)
-  footers = record.body[if title.is_breaking { title_at + 1 } else { title_at }..]
+  footers = lines[if title.is_breaking { 1 } else { 0 }..]
   Message {
     ..merge,
     issues: if merge.issues.has(number) { merge.issues } else { [number] + merge.issues },
