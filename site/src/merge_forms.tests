@@ -77,3 +77,9 @@ test "with --oneline, Gitea's merge is routine, as any host's is" {
   tab = open_with("{merge}\n1111111 fix: crash")
   expect sentences(tab) == ["Crash"] and tab.count(css(".alert")) == 1
 }
+
+test "a merge that's named after its request doesn't announce its reverted commit" {
+  trunk = with_merge(Trunk {}, "feat!: drop v1", "feat!: drop v1 (#10)")
+  tab = open_with(trunk.push(git_revert("feat!: drop v1", 1)).log)
+  expect sentences(tab).is_empty() and bump(tab) == no_bump
+}
