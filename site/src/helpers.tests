@@ -36,11 +36,13 @@ pub fn undated(ids: Str, message: Str, author: Str = "Ada") -> Text {
   "commit {ids}\n{merge}Author: {author} <{author.lower_ascii()}@example.com>\n\n{indented}\n\n"
 }
 
+// `titled` is GitHub, when it's set to name a merge after its request.
 pub table Host | sign: Str {
   github       | "#"
   gitlab       | "!"
   bitbucket    | "#"
   gitea        | "#"
+  titled       | "#"
 }
 
 // The message that a host writes when it merges a request. GitHub's `source` starts with its owner.
@@ -53,6 +55,7 @@ pub fn Host.merge_from(self, source: Str, number: Int, body: Str) -> Text {
     :bitbucket => "Merged in {source} (pull request #{number})\n\n{body}"
     :gitea => "Merge pull request '{title}' (#{number}) from {source} into main\n{description}"
       + "\n\nReviewed-on: https://example.org/acme/app/pulls/{number}"
+    :titled => "{title} (#{number})\n{description}"
   }
 }
 

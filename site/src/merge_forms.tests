@@ -23,7 +23,7 @@ test "the address in Gitea's merge isn't its title" {
 }
 
 test "each request that's titled as its one commit is one entry" {
-  host = Host.gitea
+  host = each(Host.gitea, Host.titled)
   trunk = Trunk {}
     .merge(10, "fix: crash on save", ["fix: crash on save"], host: host)
     .merge(11, "fix: wrong totals", ["fix: wrong totals"], host: host)
@@ -35,7 +35,7 @@ test "each request that's titled as its one commit is one entry" {
 }
 
 test "a breaking request is announced once, and not once its commit is reverted" {
-  host = Host.gitea
+  host = each(Host.gitea, Host.titled)
   trunk = Trunk {}.merge(10, "feat!: drop v1", ["feat!: drop v1"], host: host)
   tab = open_with(trunk.log)
   expect sentences(tab) == ["Drop v1 #10"] and bump(tab) == "Major for 1 breaking change"
@@ -48,7 +48,7 @@ test "a breaking request is announced once, and not once its commit is reverted"
 }
 
 test "a request folds just with --parents, and a revert can quote its title" {
-  host = Host.gitea
+  host = each(Host.gitea, Host.titled)
   branch = Trunk {}.push("Add a theme picker").signed("Bo").push("Address review")
   trunk = Trunk {}.merge_branch(branch, 10, "Dark mode", host: host)
   expect rows(trunk.log) == ["New features", "- Dark mode (#10)", "  - Add a theme picker"]
@@ -65,7 +65,9 @@ test "a request folds just with --parents, and a revert can quote its title" {
 }
 
 test "a release from a shared branch keeps its entries, even from a fork" {
-  message = Host.gitea.merge_from(each("develop", "bo/app:develop"), 30, "Develop")
+  (host, source) =
+    each((Host.gitea, "develop"), (Host.gitea, "bo/app:develop"), (Host.titled, "develop"))
+  message = host.merge_from(source, 30, "Develop")
   branch = Trunk {}.push("feat: add export (#21)").push("fix: crash on save (#22)")
   tab = open_with(Trunk {}.merge_as(branch, message).log)
   expect sentences(tab) == ["Add export #21", "Crash on save #22"]

@@ -3,6 +3,7 @@ import ./choices { Choices }
 import ./helpers { Host, Trunk, groups_with, revert_at, without_parents }
 import ./kinds { Heading, Kind }
 import ./release
+import ./subject
 
 table Prefix | text: Str {
   plain      | ""
@@ -56,22 +57,30 @@ fn played(take trunk: Trunk, steps: [Step], host: Host) -> Trunk {
   trunk
 }
 
-fn Merge.message(self) -> Text {
+fn Merge.branch(self) -> Text {
   name: Text = match @source {
     :whole(stem) => stem.name
     :below_release(topic) => "release/{topic.name}"
     :after_release(minor) => "release-2.{minor}"
   }
 
+  if @is_in_capitals { name.upper_ascii() } else { name }
+}
+
+// Where a merge names no branch, only its title can show that it's from a shared one.
+fn Merge.title(self) -> Text {
+  if @host == :titled { @branch() } else { "{@prefix.text}Sprint 42" }
+}
+
+fn Merge.message(self) -> Text {
   owner = if @host == :github { "acme/" } else { "" }
-  branch = if @is_in_capitals { name.upper_ascii() } else { name }
-  var body = "{@prefix.text}Sprint 42\n"
+  var body = "{@title()}\n"
   for closed in [@closes.0, @closes.1] {
     if closed is some(issue) { body.add("\nCloses #{issue}") }
   }
 
   if @mends is some(choice) { body.add("\nFixes: {1_000_001 + Int(choice) % 8}") }
-  @host.merge_from("{owner}{branch}", @number else 30, body)
+  @host.merge_from("{owner}{@branch()}", @number else 30, body)
 }
 
 // Each entry's heading, lines and numbers, with every chore shown but merges.
@@ -93,6 +102,7 @@ test "merging a shared branch changes no entry, and adds at most its title" (
   if format == :title_only { branch.log = trunk.log }
   before = entries_of(branch.log, format)
   after = entries_of(trunk.merge_as(branch, merge.message()).log, format)
-  may_add_title = merge.prefix == :breaking or format == :title_only
-  expect after.filter(((_, lines, _)) => not may_add_title or lines != ["Sprint 42"]) == before
+  may_add_title = merge.title().has('!') or format == :title_only
+  title: List<Text> = [subject.read(merge.title()).title]
+  expect after.filter(((_, lines, _)) => not may_add_title or lines != title) == before
 }
