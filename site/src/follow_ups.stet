@@ -75,8 +75,11 @@ fn reverted_main_change(history: History, messages: [Message], members: [Int]) -
   main = try work.min_by(at => precedence(messages, at))
   kind = messages[main].kind()
   if history.reverted_by[main] is none or kind == :fix or kind.is_chore() { return none }
+
+  // A merge may be named after the very commit that's reverted.
   has_new_try = work.any(
     at => history.survives(at)
+      and not messages[at].is_merge()
       and (messages[at].kind() == :feature or messages[at].signature == messages[main].signature)
   )
   if has_new_try { none } else { main }

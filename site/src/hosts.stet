@@ -45,8 +45,19 @@ fn number_of(subject: Str, below_title: [Text]) -> Text? {
   try below_title.filter_map(line => number_in_footer(line)).last()
 }
 
-fn titled_in_subject(title: Str, number: Str, description: [Text]) -> Request? {
-  if title.is_blank() { return none }
+// GitHub can name a merge after its request, as in "Add tags (#20)".
+fn title_and_number(subject: Str) -> (Str, Text)? {
+  if subject.cut(' ').0.trim_suffix(":") == "Merge" { return none }
+  (title, digits) = (try subject.strip_suffix(")")).cut_last_text("(#")
+  number = "#{try digits}"
+  if issues.read(number) == number { (title.trim(), number) } else { none }
+}
+
+// A routine subject that says nothing of a request but its number.
+pub fn bare_subject(number: Str) -> Text { "Merge pull request {number}" }
+
+fn titled_in_subject(written: Str, number: Str, description: [Text]) -> Request {
+  title = if written.is_blank() { bare_subject(number) } else { Text(written) }
   lines: List<Text> = [title, ""]
   Request {
     number,
@@ -63,6 +74,11 @@ pub fn request_of(subject: Str, body: [Text], parents: Int) -> Request? {
     // A bare subject doesn't show whether its commits are in the log, to be announced already.
     if parents == 0 and body.is_empty() { return none }
     return titled_in_subject(title, number, body.filter(it => not it.starts_with("Reviewed-on: ")))
+  }
+
+  // Only its parents tell such a merge from a squash.
+  if parents > 1 and title_and_number(subject) is some((title, number)) {
+    return titled_in_subject(title, number, body)
   }
 
   title_at = try body.find_where(line => not line.is_empty())
@@ -83,7 +99,11 @@ fn source_branch(subject: Str) -> Text? {
 
 // A team gathers a whole release on such a branch. "main" isn't one, since forks send changes from
 // it.
+pub fn is_shared_branch(written: Str) -> Bool {
+  name = written.lower_ascii()
+  shared_names.has(name) or (name.first_bytes(8) is "release/" | "release-" and not name.has(' '))
+}
+
 pub fn merges_shared_branch(subject: Str) -> Bool {
-  name = (source_branch(subject) else return false).lower_ascii()
-  shared_names.has(name) or name.starts_with("release/") or name.starts_with("release-")
+  is_shared_branch(source_branch(subject) else return false)
 }

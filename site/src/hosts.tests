@@ -39,3 +39,24 @@ test "Gitea's title may have anything in it" (start: Text, end: Text) {
 
 // The subject has been cut short.
 expect request_of("Merge pull request 'Add tags", ["Reviewed-on: the address"], 2) is none
+
+expect not is_shared_branch("Develop a plan") and not is_shared_branch("Release-notes get a filter")
+
+test "a subject is only a title if it's a merge's, ends with a number and doesn't begin Merge" {
+  for title in [
+    "Add tags",
+    "Merged cells keep their color",
+    "fix: a slip (#7)",
+    "Revert \"Tags\"",
+  ] {
+    expect request_of("{title} (#20)", ["Why it's needed."], 2)?.title == "{title} (#20)"
+    expect request_of("{title} (#20)", ["Why it's needed."], each(0, 1)) is none
+  }
+
+  for subject in [
+    "Merge tag clouds (#20)", "Merge: tags (#20)", "Add tags #20", "Add tags (#20) at last",
+    "Add tags (#20, #21)", "Use black (#000)", "Add tags (#20) (again)",
+  ] {
+    expect request_of(subject, ["Why it's needed."], 2) is none
+  }
+}

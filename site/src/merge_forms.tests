@@ -1,8 +1,9 @@
 // What the page shows for a request whose title is in the subject of its merge.
 import test_tabs { css }
 
+import ./choices { Choices }
 import ./helpers { Host, Trunk, git_revert, rows, thanks_rows, without_parents }
-import ./page_helpers { bump, open_with, questions, replace_log, sentences, under }
+import ./page_helpers { bump, open_with, questions, replace_log, rewrite, sentences, under }
 
 with test_tabs
 
@@ -84,4 +85,27 @@ test "a merge that's named after its request doesn't announce its reverted commi
   trunk = with_merge(Trunk {}, "feat!: drop v1", "feat!: drop v1 (#10)")
   tab = open_with(trunk.push(git_revert("feat!: drop v1", 1)).log)
   expect sentences(tab).is_empty() and bump(tab) == no_bump
+}
+
+test "her wording of such a merge carries over from a log that doesn't show it to be one" {
+  tab = open_with("{each("", "1000002 ")}feat: dark mode (#10)\nfeat: add colors")
+  expect sentences(tab) == ["Add colors", "Dark mode #10"]
+  rewrite(tab, "Dark mode #10", "A calmer look")
+  replace_log(tab, with_merge(Trunk {}, "feat: add colors", "feat: dark mode (#10)").log)
+  expect sentences(tab) == ["A calmer look #10", "Add colors"]
+}
+
+test "showing the merges doesn't announce a title whose work is reverted" {
+  host = each(Host.gitea, Host.titled)
+  trunk = Trunk {}.merge(10, "feat: dark mode", ["feat: dark mode", "fix: flicker"], host: host)
+  log = trunk.push(git_revert("feat: dark mode", 1)).log
+  expect rows(log, choices: Choices { shown_chores: [:merges] })
+    == ["Fixes", "- Flicker", "Maintenance", "- Merge pull request #10"]
+}
+
+test "a revert of one request by its number leaves another" {
+  trunk = Trunk {}
+    .merge(10, "fix: crash", ["Check for none"], host: :titled)
+    .merge(11, "fix: stall", ["Raise the timeout"], host: :titled)
+  expect rows(trunk.push("Revert pull request #10").log) == ["Fixes", "- Stall (#11)"]
 }

@@ -366,18 +366,26 @@ fn mark_of(title: Subject, text: Str) -> TitleMark {
 }
 
 // A title in the subject is read as if it were in the body, so that a request's form makes no
-// difference to the later stages. The merge is still traced, quoted and recognized by its own
-// words.
+// difference to the later stages. The merge is still traced and recognized by its own subject.
 fn from_merge(record: Record, request: Request) -> Message {
   written = from_record(record)
   if not request.is_titled_in_subject { return written }
-  plain = "Merge pull request {request.number}"
-  usual = from_record(Record { ..record, subject: plain, body: request.lines })
+  bare = hosts.bare_subject(request.number)
+  usual = from_record(Record { ..record, subject: bare, body: request.lines })
+  merge = Message { ..usual, text: written.text, signature: written.signature }
+
+  // A subject that's just the title names no branch, and has no other words for a revert to quote.
+  if hosts.number_in_subject(record.subject) is none {
+    return Message {
+      ..merge,
+      subject: Subject { ..usual.subject, words: [] },
+      merges_shared_branch: hosts.is_shared_branch(request.lines[0]),
+    }
+  }
+
   Message {
-    ..usual,
-    text: written.text,
-    signature: written.signature,
-    subject: Subject { ..written.subject, title: plain, is_breaking: false },
+    ..merge,
+    subject: Subject { ..written.subject, title: bare, is_breaking: false },
     merges_shared_branch: written.merges_shared_branch,
   }
 }

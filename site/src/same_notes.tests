@@ -145,3 +145,10 @@ test "the notes, thanks, bump and questions are the same whichever form the merg
     expect shown(steps, host, format) == expected
   }
 }
+
+test "a merge isn't a new try at the reverted commit that it's named after" (host: Host) {
+  change = "perf: cache pages\n\nCloses #1"
+  trunk = Trunk {}.merge(10, change, [change], host: host).push("fix: stale pages (#1)")
+  expect rows(trunk.push(git_revert("perf: cache pages", 1)).log)
+    == ["There are no changes to announce."]
+}
