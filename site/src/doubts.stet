@@ -24,6 +24,11 @@ fn says_it_reverts(message: Message) -> Bool {
     or (message.kind() == :other and not message.reverted_hashes.is_empty())
 }
 
+// A squash's own entry may be for something else altogether, and not tell users what it took away.
+fn is_quiet_squash(message: Message) -> Bool {
+  message.is_mixed_squash and not message.is_marked() and message.kind() != :feature
+}
+
 // With no hash, a line that reads like another may be a second copy or a new try. This gives the
 // words of such lines, which a change shares with all the reverts that quote it.
 fn doubled_words(messages: [Message]) -> Set<List<Text>> {
@@ -67,7 +72,8 @@ fn gap_in_log(history: History, doubled: Set<List<Text>>, at: Int) -> Problem? {
 
   is_partial = targets.any(target => history.graph.may_have_brought_more(messages, target))
   if is_partial { return :partial_merge }
-  if messages[at].reverts_beyond_log and history.is_reversal(at) { return :beyond_log }
+  is_quiet = history.is_reversal(at) or is_quiet_squash(messages[at])
+  if messages[at].reverts_beyond_log and is_quiet { return :beyond_log }
   is_doubled = targets.any(target => doubled.has(messages[target].subject.words))
   if is_doubled { :lookalike } else { none }
 }

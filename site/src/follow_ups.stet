@@ -139,10 +139,11 @@ pub spec fn is_left_behind(
 }
 
 // What's written once a change is gone can't be mending it. A fix that's dated earlier has only
-// been pasted out of order, but a new try may keep the date of the first.
+// been pasted out of order, but a new try may keep the date of the first. A squash that reverts the
+// change has work of its own beside that.
 fn is_new_work(history: History, at: Int, change: Int) -> Bool {
   (message, end) = (history.messages[at], last_revert(history, change))
-  at > end
+  (at > end or (at == end and message.is_mixed_squash))
     and not message.subject.is_fixup
     and (message.kind().is_news() or not history.messages[end].is_later_than(message))
 }

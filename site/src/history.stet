@@ -57,11 +57,12 @@ pub type History {
       and is_all_reverted(@messages, @reverts, @reverted_by, @reversals, @branches[at])
   }
 
-// A feature or a breaking change may revert something on its way, and isn't a plain revert for it.
-// Nor is a revert that breaks what an earlier release had.
+// A feature, a breaking change or a squash that lists other work may revert something on its way,
+// and isn't a plain revert for it. Nor is a revert that breaks what an earlier release had.
 pub spec fn is_news_anyway(message: Message) -> Bool {
   message.breaks_earlier_release()
-    or (message.subject.depth == 0 and (message.is_marked() or message.kind() == :feature))
+    or (message.subject.depth == 0
+      and (message.is_marked() or message.kind() == :feature or message.is_mixed_squash))
 }
 
 // Some of these commits are reverted, and the rest are merges or plain reverts of those.
@@ -129,12 +130,16 @@ pub fn settle(reverts: [List<Int>]) -> List<Int?> {
   reverted_by
 }
 
-// Whether a message that reverts something is also news. A feature or a breaking change is, and so
-// is a message that brings a change back and is the first to say that it's breaking.
+// Whether a message that reverts something is also news. A feature, a breaking change or a squash
+// that lists other work is. So is a message that brings a change back and is the first to say that
+// it's breaking.
 fn is_own_work(messages: [Message], reverts: [List<Int>], reverted_by: [Int?], at: Int) -> Bool {
   message = messages[at]
   if message.breaks_earlier_release() { return true }
-  if message.subject.depth == 0 { return message.is_marked() or message.kind() == :feature }
+  if message.subject.depth == 0 {
+    return message.is_marked() or message.kind() == :feature or message.is_mixed_squash
+  }
+
   restored = reverts[at].flat_map(revert => reverts[revert])
   message.is_marked()
     and not message.subject.takes_away()

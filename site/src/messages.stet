@@ -47,6 +47,8 @@ pub data Message {
   // The commits that it says it reverts, and those that it says it mends.
   reverted_hashes: List<Text>,
   mended_hashes: List<Text>,
+  // Its subject isn't a revert's, and its body lists both a revert and other work.
+  is_mixed_squash: Bool,
   // Some of the commits that it reverts are in the log, and others aren't.
   reverts_beyond_log: Bool = false,
   // For the merge of a pull request whose commits are in the log, the request's title.
@@ -305,6 +307,14 @@ fn reverted_hashes(body: [Text]) -> List<Text> {
   found
 }
 
+// A squash lists each of its commits on a line that begins "* ".
+fn lists_revert_and_more(body: [Text]) -> Bool {
+  are_reverts = body
+    .filter_map(line => Text(try line.strip_prefix("* ")))
+    .map(line => subject.read(line).depth > 0 or not reverted_hashes([line]).is_empty())
+  are_reverts.has(true) and are_reverts.has(false)
+}
+
 fn mended_hashes(body: [Text]) -> List<Text> {
   body.filter(line => issues.is_linking_word(line.cut(' ').0)).flat_map(line => hashes.find(line))
 }
@@ -353,6 +363,7 @@ fn from_record(record: Record) -> Message {
     doubtful_footers: record.doubtful_footers,
     reverted_hashes: reverted_hashes(record.body) + named_hashes,
     mended_hashes: mended_hashes(record.body),
+    is_mixed_squash: subject.depth == 0 and lists_revert_and_more(record.body),
     merges_shared_branch: hosts.merges_shared_branch(record.subject),
     subject,
   }
