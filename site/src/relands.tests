@@ -1,0 +1,24 @@
+// Gerrit quotes the whole message of the commit that it reverts.
+import test_tabs
+
+import ./helpers { Trunk, git_revert }
+import ./page_helpers { bump, open_with, questions, replace_log, sentences, under }
+
+const export = "feat!: add export"
+
+fn quoting(message: Str, original: Str) -> Text {
+  quote = original.lines().map(line => "> {line}").join("\n")
+  "{message}\n\nOriginal change's description:\n{quote}"
+}
+
+test "a reland that quotes the revert brings the change back" with test_tabs {
+  (revert, subject) = (git_revert(export, 1), "Reland \"{export}\"")
+  reland = quoting("{subject}\n\nThis reverts commit 1000002.", revert)
+  trunk = Trunk {}.push(export).push(revert).push(reland)
+  tab = open_with(trunk.log)
+  expect under(tab, "breaking") == ["Add export"] and sentences(tab).size == 1
+  expect bump(tab) == "Major for 1 breaking change" and questions(tab).is_empty()
+
+  replace_log(tab, trunk.push(quoting(git_revert(subject, 3), reland)).log)
+  expect sentences(tab).is_empty() and questions(tab).is_empty()
+}
