@@ -1,7 +1,7 @@
 // Gerrit quotes the whole message of the commit that it reverts.
 import test_tabs
 
-import ./helpers { Trunk, git_revert }
+import ./helpers { Trunk, git_revert, rows }
 import ./page_helpers { bump, open_with, questions, replace_log, sentences, under }
 
 const export = "feat!: add export"
@@ -21,4 +21,30 @@ test "a reland that quotes the revert brings the change back" with test_tabs {
 
   replace_log(tab, trunk.push(quoting(git_revert(subject, 3), reland)).log)
   expect sentences(tab).is_empty() and questions(tab).is_empty()
+}
+
+// A step makes a change, or reverts any earlier commit. It may also quote any earlier message.
+data Step { reverts: u8?, quotes: u8?, is_breaking: Bool }
+type Steps = List<Step> where it.size <= 7
+
+test "quoting other messages changes nothing in the notes" (steps: Steps) {
+  var plain = Trunk {}.push(export), quoted = Trunk {}.push(export)
+  var written: List<Text> = [export]
+  for at, step in steps {
+    var message = "{if step.is_breaking { "feat!" } else { "fix" }}: part {at}"
+    if step.reverts is some(choice) {
+      target = Int(choice) % written.size
+      message = git_revert(written[target].cut('\n').0, target + 1)
+    }
+
+    plain = plain.push(message)
+    if step.quotes is some(choice) {
+      message = quoting(message, written[Int(choice) % written.size])
+    }
+
+    quoted = quoted.push(message)
+    written.push(message)
+  }
+
+  expect rows(quoted.log) == rows(plain.log)
 }
