@@ -292,11 +292,17 @@ fn breaking_notes(body: [Text]) -> List<Text> {
   notes.filter_map(note => note)
 }
 
+// A body's own words, on one line and in lower case. What it quotes is another message's, so only
+// the quote's mark is left.
+fn own_words(body: [Text]) -> Text {
+  body.map(line => if line.starts_with(">") { ">" } else { line }).join(" ").lower_ascii()
+}
+
 // The hashes listed after "This reverts commit". The one after ", reversing changes made to" is
 // the branch that a merge went into, and stays.
 fn reverted_hashes(body: [Text]) -> List<Text> {
   var found = List<Text>()
-  for sentence in body.join(" ").lower_ascii().split_text("this reverts commit")[1..] {
+  for sentence in own_words(body).split_text("this reverts commit")[1..] {
     for word in sentence.trim_prefix("s").words() {
       hash = word.trim_chars(ascii_set(".,;:"))
       if hashes.is_hex(hash) { found.push(hash) } else if hash is not ("and" | "" | "-") { break }
