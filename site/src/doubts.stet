@@ -20,8 +20,7 @@ pub data Doubt { key at: Int, problems: List<Problem> }
 
 // A squashed feature's body may list reverts from its own branch, which don't make it one.
 fn says_it_reverts(message: Message) -> Bool {
-  message.subject.takes_away()
-    or (message.kind() == :other and not message.reverted_hashes.is_empty())
+  message.subject.takes_away() or (message.kind() == :other and message.cites_reverted())
 }
 
 // A squash's own entry may be for something else altogether, and not tell users what it took away.

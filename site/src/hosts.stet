@@ -38,11 +38,20 @@ pub fn number_in_footer(line: Str) -> Text? {
   issues.read("!{try number}")
 }
 
+// The request's description may send readers to another, and GitLab's own line comes after that.
+fn number_in_body(body: [Text]) -> Text? {
+  try body.filter_map(line => number_in_footer(line)).last()
+}
+
 fn number_of(subject: Str, below_title: [Text]) -> Text? {
   if not subject.starts_with("Merge branch '") { return number_in_subject(subject) }
+  number_in_body(below_title)
+}
 
-  // The request's description may send readers to another, and GitLab's own line comes after that.
-  try below_title.filter_map(line => number_in_footer(line)).last()
+// The GitLab request that any other commit may be, such as a squash that ends "(!20)".
+pub fn gitlab_number(subject: Str, body: [Text]) -> Text? {
+  number_in_body(body)
+    else issues.read("!{try (try subject.strip_suffix(")")).cut_last_text("(!").1}")
 }
 
 // GitHub can name a merge after its request, as in "Add tags (#20)".

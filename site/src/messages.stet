@@ -47,15 +47,18 @@ pub data Message {
   // The commits that it says it reverts, and those that it says it mends.
   reverted_hashes: List<Text>,
   mended_hashes: List<Text>,
+  // The numbers of the GitLab requests that it says it reverts.
+  reverted_requests: List<Text>,
   // Its subject isn't a revert's, and its body lists both a revert and other work.
   is_mixed_squash: Bool,
-  // Some of the commits that it reverts are in the log, and others aren't.
+  // Some of the commits or requests that it reverts are in the log, and others aren't.
   reverts_beyond_log: Bool = false,
   // For the merge of a pull request whose commits are in the log, the request's title.
   request_title: Subject? = none,
   title_text: Text = "",
-  request_number: Text = "",
   title_mark: TitleMark = :unmarked,
+  // The request that it's the merge of, or that it may be the squash of. Otherwise it's empty.
+  request_number: Text,
   // It's the merge of a branch such as "develop", and so is taken for a whole release.
   merges_shared_branch: Bool,
   // For a merge that has taken its request's title as its subject, the subject that it had.
@@ -101,6 +104,11 @@ pub fn Message.is_any_merge(self) -> Bool {
 }
 
 pub fn Message.is_marked(self) -> Bool { @is_breaking or @title_mark != :unmarked }
+
+// It gives a hash or a request's number as something that it reverts.
+pub fn Message.cites_reverted(self) -> Bool {
+  not @reverted_hashes.is_empty() or not @reverted_requests.is_empty()
+}
 
 // It reverts some of an earlier release along with some of this one, and says that that's breaking.
 pub fn Message.breaks_earlier_release(self) -> Bool { @reverts_beyond_log and @has_own_mark }
@@ -313,11 +321,18 @@ fn reverted_hashes(body: [Text]) -> List<Text> {
   found
 }
 
+// The number in each "This reverts merge request !20", which may have its project's name before it.
+fn reverted_requests(body: [Text]) -> List<Text> {
+  own_words(body)
+    .split_text("this reverts merge request")[1..]
+    .filter_map(rest => issues.read("!{try rest.trim().cut(' ').0.cut('!').1}"))
+}
+
 // A squash lists each of its commits on a line that begins "* ".
 fn lists_revert_and_more(body: [Text]) -> Bool {
   are_reverts = body
     .filter_map(line => Text(try line.strip_prefix("* ")))
-    .map(line => subject.read(line).depth > 0 or not reverted_hashes([line]).is_empty())
+    .map(line => subject.read(line).depth > 0 or line.lower_ascii().starts_with("this reverts "))
   are_reverts.has(true) and are_reverts.has(false)
 }
 
@@ -369,6 +384,8 @@ fn from_record(record: Record) -> Message {
     doubtful_footers: record.doubtful_footers,
     reverted_hashes: reverted_hashes(record.body) + named_hashes,
     mended_hashes: mended_hashes(record.body),
+    reverted_requests: reverted_requests(record.body),
+    request_number: hosts.gitlab_number(record.subject, record.body) else "",
     is_mixed_squash: subject.depth == 0 and lists_revert_and_more(record.body),
     merges_shared_branch: hosts.merges_shared_branch(record.subject),
     subject,
@@ -425,6 +442,7 @@ fn read_message(record: Record, all: [Record]) -> Message {
       ..from_record(Record { ..record, subject: text, body: lines }),
       merges_shared_branch: merge.merges_shared_branch,
       merge_subject: merge.subject,
+      request_number: number,
     }
   }
 
@@ -439,6 +457,8 @@ fn read_message(record: Record, all: [Record]) -> Message {
     request_title: title,
     title_text: text,
     request_number: number,
+    // Its description may repeat what its commit says, and then it's that commit which reverts.
+    reverted_requests: [],
   }
 }
 
@@ -477,6 +497,10 @@ fn is_partly_in(all: [Record], reverted: [Text]) -> Bool {
   missing.size < reverted.size and missing.any(hash => hashes.looks_like_one(hash))
 }
 
+fn has_only_some_requests(all: [Message], numbers: [Text]) -> Bool {
+  0 < numbers.count(number => all.any(message => message.request_number == number)) < numbers.size
+}
+
 // The messages of a pasted log, in the order that they were pasted.
 pub fn read(log: Str) -> List<Message> {
   spec found = records.read(log)
@@ -495,8 +519,10 @@ pub fn read(log: Str) -> List<Message> {
   }
 
   all = with_fullest_copies(records.read(log))
-  all.map(record => read_message(record, all)).map(message => Message {
+  pasted = all.map(record => read_message(record, all))
+  pasted.map(message => Message {
     ..message,
-    reverts_beyond_log: is_partly_in(all, message.reverted_hashes),
+    reverts_beyond_log: is_partly_in(all, message.reverted_hashes)
+      or has_only_some_requests(pasted, message.reverted_requests),
   })
 }

@@ -4,8 +4,9 @@ import ./merges { Graph }
 import ./messages { Message }
 import ./subject { Subject }
 
-// The ways that a revert can name a change, from the surest to the least sure.
-pub type Clue = paired | hash | subject | topic | number
+// The ways that a revert can name a change, from the surest to the least sure. `request` is the
+// number that GitLab gives in a revert's body, and `number` is any that's in its subject.
+pub type Clue = paired | hash | request | subject | topic | number
 
 // The positions of the messages that fit a revert's surest clue.
 pub data Named { clue: Clue, positions: List<Int> }
@@ -58,6 +59,12 @@ fn quotes_merge(revert: Message, merge: Message) -> Bool {
   merge.merge_subject is some(own) and reverses(revert.subject, own)
 }
 
+fn quotes(revert: Message, change: Message) -> Bool {
+  reverses(revert.subject, change.subject)
+    or quotes_title(revert, change)
+    or quotes_merge(revert, change)
+}
+
 // The subject that a revert is taken to quote, which is a request's title or else the commit's own.
 pub fn quoted_subject(revert: Message, change: Message) -> read Subject {
   if change.request_title is some(title) and quotes_title(revert, change) {
@@ -85,16 +92,18 @@ pub fn likeness(revert: Message, change: Message) -> (Bool, Bool, Bool) {
 fn fits(clue: Clue, revert: Message, change: Message) -> Bool {
   (said, other) = (revert.subject, change.subject)
   is_later = change.is_later_than(revert)
-  is_loose =
-    said.depth == 1 and other.depth == 0 and revert.reverted_hashes.is_empty() and not is_later
+  is_loose = said.depth == 1 and other.depth == 0 and not revert.cites_reverted() and not is_later
 
   // A later try only makes up for a revert if it leaves users as they were.
   is_new_break = is_later and change.is_marked() and not said.is_breaking
   match clue {
     :paired => revert.paired_lines.has(change.line)
     :hash => revert.reverted_hashes.any(hash => hashes.are_same(hash, change.hash))
-    :subject => not is_new_break
-      and (reverses(said, other) or quotes_title(revert, change) or quotes_merge(revert, change))
+    // Only the quote tells a squashed request from a commit that cites it.
+    :request => revert.reverted_requests.has(change.request_number)
+      and (change.is_any_merge() or quotes(revert, change))
+    // A rebase changes a hash, but never a request's number.
+    :subject => revert.reverted_requests.is_empty() and not is_new_break and quotes(revert, change)
     :topic => is_loose and is_topic_of(said, other, revert.text.has('"'))
     :number => is_loose
       and said.words.all(word => filler.has(word))
@@ -103,7 +112,7 @@ fn fits(clue: Clue, revert: Message, change: Message) -> Bool {
 }
 
 pub spec fn is_revert(message: Message) -> Bool {
-  message.subject.depth != 0 or not message.reverted_hashes.is_empty()
+  message.subject.depth != 0 or message.cites_reverted()
 }
 
 // She has paired the revert with this change, or with none, and then it gives the change's hash.
@@ -141,7 +150,7 @@ pub fn named_by(messages: [Message], graph: Graph, at: Int) -> Named? {
   }
 
   revert = messages[at]
-  if revert.subject.depth == 0 and revert.reverted_hashes.is_empty() { return none }
+  if revert.subject.depth == 0 and not revert.cites_reverted() { return none }
 
   // A request that was made after the revert is a new try, unless it's named for sure.
   is_about_request = messages.any(merge => quotes_title(revert, merge))
@@ -163,7 +172,7 @@ pub fn named_by(messages: [Message], graph: Graph, at: Int) -> Named? {
       invariant if clue == :paired and sure_clue == :hash { positions.is_empty() }
 
       if position == at or not fits(clue, revert, change) { continue }
-      if clue is :paired | :hash or not later.has(position) { positions.push(position) }
+      if clue is :paired | :hash | :request or not later.has(position) { positions.push(position) }
     }
 
     if not positions.is_empty() { return Named { clue, positions } }
