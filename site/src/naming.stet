@@ -128,6 +128,10 @@ pub spec fn names(revert: Message, change: Message) -> Bool {
   any clue: Clue { fits(clue, revert, change) }
 }
 
+spec fn gives_number_of(revert: Message, change: Message) -> Bool {
+  revert.reverted_requests.has(change.request_number)
+}
+
 // This is none if the message at that position isn't a revert, or names nothing in the log.
 pub fn named_by(messages: [Message], graph: Graph, at: Int) -> Named? {
   spec sure_clue = if messages.get(at)?.paired_lines.is_empty() == true {
@@ -149,6 +153,19 @@ pub fn named_by(messages: [Message], graph: Graph, at: Int) -> Named? {
     }
   }
 
+  // A request's number decides, after her pairing and a hash. The revert names the merge that has
+  // it, and nothing that lacks it, however alike their subjects are.
+  claim every position, change in messages {
+    if position != at and change.parents.size > 1 and gives_number_of(messages[at], change) {
+      result is some(named) and (named.clue is :paired | :hash or named.positions.has(position))
+    }
+  }
+
+  claim if result is some(named) and not messages[at].reverted_requests.is_empty() {
+    named.clue is :paired | :hash
+      or every position in named.positions { gives_number_of(messages[at], messages[position]) }
+  }
+
   revert = messages[at]
   if revert.subject.depth == 0 and not revert.cites_reverted() { return none }
 
@@ -161,10 +178,20 @@ pub fn named_by(messages: [Message], graph: Graph, at: Int) -> Named? {
       if position != at and surely_names(revert, change) { tried <= Int(sure_clue) }
     }
 
+    invariant every position, change in messages {
+      if position != at and fits(:request, revert, change) { tried <= Int(Clue.request) }
+    }
+
     var positions = List<Int>()
     for position, change in messages {
       invariant every other in 0..position {
         if clue == sure_clue and other != at and surely_names(revert, messages[other]) {
+          positions.has(other)
+        }
+      }
+
+      invariant every other in 0..position {
+        if clue == :request and other != at and fits(clue, revert, messages[other]) {
           positions.has(other)
         }
       }
