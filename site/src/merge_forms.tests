@@ -109,3 +109,20 @@ test "a revert of one request by its number leaves another" {
     .merge(11, "fix: stall", ["Raise the timeout"], host: :titled)
   expect rows(trunk.push("Revert pull request #10").log) == ["Fixes", "- Stall (#11)"]
 }
+
+// These are the edits as the page saved them before it read either form as a request.
+test "her saved wording and moves still find these merges" {
+  gitea = `{"anchor":{"hash":"1000002","issues":["'fix:","#10"],`
+    + `"signature":"0 : merge pull request fix crash from config into main"},`
+    + `"change":{"wording":"Saving is safe"}}`
+  titled = `{"anchor":{"hash":"1000004","issues":["#12"],"signature":"0 : dark mode"},`
+    + `"change":{"wording":"A calmer look","heading":"improvements"}}`
+  trunk = Trunk {}
+    .merge(10, "fix: crash", ["fix: crash"], host: :gitea)
+    .merge(12, "Dark mode", ["Tune the colors"], host: :titled)
+  tab = open_with(trunk.log)
+  tab.store(:local, "choices", "\{\"edits\":[{gitea},{titled}]\}")
+  tab.reload()
+  expect sentences(tab) == ["A calmer look #12", "Saving is safe #10"]
+  expect under(tab, "improvements") == ["A calmer look #12"]
+}
