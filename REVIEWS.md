@@ -1,5 +1,7 @@
 # Reviews
 
+Bugs 1, 3, 8 and 9 have since been fixed. So has the first review's first gap, for a squash that lists both a revert and other work. The rest still stand.
+
 ## 2027-01-09, of commit 66cc4ae
 
 **Tried.** Logs from real repositories, with and without `--parents`, `--graph`, `--patch`, `--stat` and `--oneline`, and as shortlogs. Messages that quote or resemble git's own lines. 1,500 random histories of branches, merges and reverts, checked against the files that git was left with: 12 were wrong, all as in bug 4. In Chromium: rewording, hiding, muting, moving, folding, a longer log, Clear and Undo, a reload, two tabs, New release and both exports, with no fault. 3,000 commits take about a second. A 6 MB log isn't saved, and the page says so. No claim was found false.

@@ -80,7 +80,7 @@ fn titled_in_subject(written: Str, number: Str, description: [Text]) -> Request 
 // title, this is none. `parents` is how many the log gives.
 pub fn request_of(subject: Str, body: [Text], parents: Int) -> Request? {
   if read_gitea(subject) is some(GiteaSubject { title, number, .. }) {
-    // A bare subject doesn't show whether its commits are in the log, to be announced already.
+    // With --oneline, there's no telling whether its commits are in the log to speak for it.
     if parents == 0 and body.is_empty() { return none }
     return titled_in_subject(title, number, body.filter(it => not it.starts_with("Reviewed-on: ")))
   }

@@ -87,6 +87,13 @@ test "a merge that's named after its request doesn't announce its reverted commi
   expect sentences(tab).is_empty() and bump(tab) == no_bump
 }
 
+test "with --oneline and --parents, a title in a subject is read" {
+  subject = each(Host.gitea, Host.titled).merge_message(10, "feat!: drop v1").lines()[0].trim()
+  log = "2222222 0000000 1111111 {subject}\n1111111 0000000 feat!: drop v1"
+  expect rows(log) == ["Breaking changes", "- Drop v1 (#10)"]
+  expect rows("3333333 2222222 Revert 1111111\n{log}") == ["There are no changes to announce."]
+}
+
 test "her wording of such a merge carries over from a log that doesn't show it to be one" {
   tab = open_with("{each("", "1000002 ")}feat: dark mode (#10)\nfeat: add colors")
   expect sentences(tab) == ["Add colors", "Dark mode #10"]
