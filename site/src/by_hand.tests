@@ -1,8 +1,6 @@
 import ./choices { Edit }
-import ./helpers {
-  Trunk, groups_with, revert_at, rows, with_edit, with_fold, with_split, without_parents,
-}
-import ./version
+import ./log_helpers { Trunk, revert_at, without_parents }
+import ./stage_helpers { Stages, no_entries, rows, with_edit, with_fold, with_split }
 
 test "a chore that's split off is announced, even if it's muted, with only its own numbers" {
   log = Trunk {}.merge(10, "feat: tags\n\nCloses #7", ["docs: tags (#8)", "Tune them"]).log
@@ -47,8 +45,6 @@ test "what's split off is no follow-up for its issue, but a fixup of reverted wo
   expect rows(trunk.push(revert_at(1)).log, choices: choices) == ["Fixes", "- Crash (#1)"]
 }
 
-const nothing: List<Text> = ["There are no changes to announce."]
-
 test "a fold waits for the chosen entry, and takes along what a longer log groups with it" {
   (fix, feature) = ("fix: crash (#1)", "feat: autosave (#2)")
   choices = with_fold(Choices {}, "{feature}\n{fix}", feature, fix)
@@ -86,11 +82,11 @@ test "a fold into a request waits while it's unfolded, and follows it out if it'
   partly = trunk.push(revert_at(1))
   expect rows(partly.log, choices: choices) == ["Fixes", "- Menu", "- Contrast"]
   gone = each(partly.push(revert_at(2)), trunk.push(revert_at(3)))
-  expect rows(gone.log, choices: choices) == nothing
+  expect rows(gone.log, choices: choices) == no_entries
 }
 
 test "a request that's folded into a reverted change is a follow-up as a whole, or not at all" {
-  for (prefix, expected) in [("fix", nothing), ("feat", ["New features", "- Tags (#10)"])] {
+  for (prefix, expected) in [("fix", no_entries), ("feat", ["New features", "- Tags (#10)"])] {
     trunk = Trunk {}.push("feat: sync").merge(10, "{prefix}: tags", ["Tune them"])
     choices = with_fold(Choices {}, trunk.log, "{prefix}: tags (#10)", "feat: sync")
     expect rows(trunk.push(revert_at(1)).log, choices: choices) == expected
@@ -126,7 +122,7 @@ test "a fix still counts toward the bump under a follow-up that she has brought 
   shown = with_edit(Choices {}, follow_up, Edit { visibility: :shown })
   choices = with_fold(shown, log, "fix: crash", follow_up)
   expect rows(log, choices: choices) == ["Fixes", "- Stall (#1)"]
-  expect version.suggest(groups_with(log, choices), choices).bump == :patch
+  expect Stages(log, choices).suggestion.bump == :patch
 }
 
 test "a bare merge that she has brought back takes a fold, whatever became of its commits" {
@@ -134,7 +130,7 @@ test "a bare merge that she has brought back takes a fold, whatever became of it
   merge = "Merge pull request #10 from ada/branch"
   choices = with_fold(Choices { shown_chores: [:merges] }, log, "fix: a", merge)
   expect rows(log, choices: choices)[..2] == ["Maintenance", "- {merge}"]
-  expect version.suggest(groups_with(log, choices), choices).bump == :patch
+  expect Stages(log, choices).suggestion.bump == :patch
 }
 
 test "an entry that's left of a fold into reverted work can be folded again, whole" {

@@ -1,4 +1,4 @@
-import ./helpers { commit }
+import ./log_helpers { commit }
 
 fn message(log: Str) -> Message { messages.read(log)[0] }
 

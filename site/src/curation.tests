@@ -2,8 +2,8 @@
 // against what the page showed just before it.
 import json
 
-import ./helpers { Trunk, groups_with, revert_at, rows, without_parents }
-import ./version { Bump }
+import ./log_helpers { Trunk, revert_at, without_parents }
+import ./stage_helpers { Stages, rows }
 
 table Prefix | text: Str {
   bare       | "Tune "
@@ -48,25 +48,23 @@ fn with_commit(trunk: Trunk, commit: Commit) -> Trunk {
   }
 }
 
-data Shown { groups: Groups, distilled: Release, bump: Bump }
-
-fn shown(trunk: Trunk, choices: Choices) -> Shown {
-  groups = groups_with(trunk.log, choices)
-  bump = version.suggest(groups, choices).bump
-  Shown { distilled: release.distill(groups, choices), groups, bump }
+fn entry_at(stages: Stages, choice: u8) -> Entry? {
+  try stages.distilled.entries.get(Int(choice) % max(stages.distilled.entries.size, 1))
 }
 
-fn Shown.entry(self, choice: u8) -> Entry? {
-  try @distilled.entries.get(Int(choice) % max(@distilled.entries.size, 1))
-}
-
-fn expect_folded(before: Shown, after: Shown, entry: Entry, chosen: Entry, was_brought_back: Bool) {
+fn expect_folded(
+  before: Stages,
+  after: Stages,
+  entry: Entry,
+  chosen: Entry,
+  was_brought_back: Bool,
+) {
   joined = after.distilled.led_by(chosen.lead) else panic("the chosen entry stays")
   expect joined.lines[0].text == chosen.lines[0].text
   expect joined.heading == if entry.heading == :breaking { :breaking } else { chosen.heading }
   expect joined.members == (entry.members + chosen.members).sorted()
   expect (entry.issues + chosen.issues).all(issue => joined.issues.has(issue))
-  expect Int(after.bump) >= Int(before.bump)
+  expect Int(after.suggestion.bump) >= Int(before.suggestion.bump)
 
   // Other commits with the lead's subject may have borrowed her bringing it back, which has ended.
   messages = before.groups.messages
@@ -79,7 +77,7 @@ fn expect_folded(before: Shown, after: Shown, entry: Entry, chosen: Entry, was_b
     )
 }
 
-fn expect_split(before: Shown, after: Shown, choices: Choices, at: Int) {
+fn expect_split(before: Stages, after: Stages, choices: Choices, at: Int) {
   own = after.distilled.led_by(at) else panic("it has an entry")
   message = after.groups.messages[at]
 
@@ -93,17 +91,17 @@ fn expect_split(before: Shown, after: Shown, choices: Choices, at: Int) {
       choices.edit_for(message).heading else message.kind().heading
     }
 
-  expect before.bump != :major or after.bump == :major
+  expect before.suggestion.bump != :major or after.suggestion.bump == :major
 }
 
-fn expect_rules_kept(now: Shown) {
+fn expect_rules_kept(now: Stages) {
   history = now.groups.history
   for at, fate in now.distilled.fates {
     holders = now.distilled.entries.filter(entry => entry.members.has(at))
     expect holders.size == if fate is :announced(_) { 1 } else { 0 }
     if history.reverted_by[at] is not none { expect holders.is_empty() }
     if history.survives(at) and history.messages[at].is_breaking {
-      expect holders.map(entry => entry.heading) == [:breaking] and now.bump == :major
+      expect holders.map(entry => entry.heading) == [:breaking] and now.suggestion.bump == :major
     }
   }
 }
@@ -112,35 +110,37 @@ test "each fold and split does just what it says" (commits: Commits, acts: Acts)
   var trunk = Trunk {}, choices = Choices {}
   for commit in commits { trunk = with_commit(trunk, commit) }
   for step, act in acts {
-    before = shown(trunk, choices)
+    before = Stages(trunk.log, choices)
     groups = before.groups
     match act {
       :add(commit) => trunk = with_commit(trunk, commit)
       :fold(from, into) => {
-        (some(entry), some(chosen)) = (before.entry(from), before.entry(into)) else continue
+        (some(entry), some(chosen)) = (entry_at(before, from), entry_at(before, into)) else continue
         if entry == chosen { continue }
         was_brought_back = choices.edit_for(groups.messages[entry.lead]).visibility == :shown
         fold(edit choices, groups, entry, chosen.lead)
-        expect_folded(before, shown(trunk, choices), entry, chosen, was_brought_back)
+        expect_folded(before, Stages(trunk.log, choices), entry, chosen, was_brought_back)
       }
       :split(choice, member) => {
-        entry = before.entry(choice) else continue
+        entry = entry_at(before, choice) else continue
         at = entry.members[Int(member) % entry.members.size]
         if at == entry.lead { continue }
         split(edit choices, groups, at)
-        expect_split(before, shown(trunk, choices), choices, at)
+        expect_split(before, Stages(trunk.log, choices), choices, at)
       }
       :move(choice, heading) =>
-        move(edit choices, groups, before.entry(choice) else continue, heading)
-      :reword(choice) =>
-        choices.reword(groups.messages[(before.entry(choice) else continue).lead], "Words {step}")
+        move(edit choices, groups, entry_at(before, choice) else continue, heading)
+      :reword(choice) => choices.reword(
+        groups.messages[(entry_at(before, choice) else continue).lead],
+        "Words {step}",
+      )
       :bring_back(choice) => {
         lead = groups.lead_of.get(Int(choice) % max(groups.lead_of.size, 1)) else continue
         bring_back(edit choices, groups.messages, lead, groups.members()[lead])
       }
     }
 
-    expect_rules_kept(shown(trunk, choices))
+    expect_rules_kept(Stages(trunk.log, choices))
   }
 }
 
@@ -150,8 +150,8 @@ test "with no reverts, folding requests never lowers the bump" (commits: Commits
     if commit is not :revert(_) { trunk = with_commit(trunk, commit) }
   }
 
-  unfolded = shown(Trunk { log: without_parents(trunk.log) }, Choices {})
-  expect Int(shown(trunk, Choices {}).bump) >= Int(unfolded.bump)
+  unfolded = Stages(without_parents(trunk.log))
+  expect Int(Stages(trunk.log).suggestion.bump) >= Int(unfolded.suggestion.bump)
 }
 
 test "choices that were saved before there were folds still open, with her wording" {

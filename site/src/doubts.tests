@@ -1,4 +1,5 @@
-import ./helpers { commit }
+import ./log_helpers { commit }
+import ./stage_helpers { history_of }
 
 type Topic = tags | themes | sync
 type Act = work(is_breaking: Bool) | revert(by_number: Bool)
@@ -31,7 +32,7 @@ test "a revert by topic or number takes the work before it, and none after" (
   }
 
   if is_newest_first { parts.reverse() }
-  history = History(messages.read(parts.join("")))
+  history = history_of(parts.join(""))
   is_asked = find(history, Choices {}).any(doubt => doubt.problems.has(:lookalike))
   left = List
     .filled_by(parts.size, at => at)
@@ -65,7 +66,7 @@ test "what a revert takes from an earlier release is never dropped in silence" (
   log = commit("2222222", "{wording.message}\n\nThis reverts commits {named.join(", ")}.")
     + in_log.map(hash => commit(hash, "feat!: part {hash}")).join("")
 
-  history = History(messages.read(log))
+  history = history_of(log)
   left = List.filled_by(in_log.size + 1, at => at).filter(at => history.survives(at))
   is_announced = released > 0 and wording.is_breaking
   expect left == if is_announced { [in_log.size] } else { [] }
@@ -94,14 +95,14 @@ test "whichever change she chooses for a revert by topic or number, just the oth
   })
 
   if is_newest_first { parts.reverse() }
-  pasted = messages.read(parts.join(""))
-  (history, revert, chosen) = (History(pasted), more + 1, choice % (more + 1))
+  log = parts.join("")
+  (history, revert, chosen) = (history_of(log), more + 1, choice % (more + 1))
   expect find(history, Choices {}).map(doubt => doubt.at) == [revert]
   expect candidates(history, revert, "").sorted() == List.filled_by(revert, at => at)
 
   var choices = Choices {}
   pair(edit choices, history.messages[revert], anchor_for(history, revert, chosen))
-  answered = History(with_pairs(pasted, paired_lines(pasted, choices)))
+  answered = history_of(log, choices)
   expect find(answered, choices).is_empty()
   for at in 0..revert { expect answered.survives(at) == (at != chosen) }
 }
@@ -131,7 +132,7 @@ test "a breaking line anywhere in a list is announced or quoted, unless it's an 
   line = "BREAKING CHANGE{each(":", " -")} drop Node 18"
   lines.insert(place % (lines.size + 1), "{setting.before}{line}")
 
-  history = History(messages.read(lines.join("\n")))
+  history = history_of(lines.join("\n"))
   holder = history.messages.find_where(message => message.is_breaking) else panic("it's read")
   is_lost = not history.survives(holder) and not setting.is_indented
   expect find(history, Choices {}).size == if is_lost or lines.has("Revert tags") { 1 } else { 0 }

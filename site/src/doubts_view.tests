@@ -1,6 +1,6 @@
 import test_tabs { css }
 
-import ./helpers { commit }
+import ./log_helpers { commit }
 import ./page_helpers { bump, open_with, questions, sentences, under }
 
 with test_tabs

@@ -1,6 +1,6 @@
 import test_tabs { css, role }
 
-import ./helpers { dark_mode_log }
+import ./log_helpers { dark_mode_log }
 import ./page_helpers { open_with, replace_log, rewrite, sentences, split_off, under }
 
 with test_tabs

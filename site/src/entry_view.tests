@@ -1,6 +1,6 @@
 import test_tabs { css, open_tab }
 
-import ./helpers { commit }
+import ./log_helpers { commit }
 import ./page_helpers { open_with, rewrite }
 
 with test_tabs

@@ -1,6 +1,6 @@
 import test_tabs { css, role }
 
-import ./helpers { Trunk, dark_mode_log, revert_at }
+import ./log_helpers { Trunk, dark_mode_log, revert_at }
 import ./page_helpers { bump, fold_into, open_with, replace_log, sentences, split_off, under }
 
 with test_tabs

@@ -1,11 +1,9 @@
-import ./helpers { Host, commit, request, undated }
-import ./messages
-
-fn grouped(log: Str) -> Groups { Groups(History(messages.read(log))) }
+import ./log_helpers { Host, commit, list_of, request, undated }
+import ./stage_helpers { groups_of }
 
 // Each group as its lead's title and its size. The lines are given oldest first.
 fn summary(lines: [Str]) -> List<Text> {
-  groups = grouped(lines.reversed().join("\n"))
+  groups = groups_of(list_of(lines))
   var found = List<Text>()
   for lead, members in groups.members() {
     if members.is_empty() or not groups.history.survives(lead) { continue }
@@ -28,7 +26,7 @@ expect summary(["1111111 Fix sync", "2222222 fix sync."]) == ["Fix sync: 2"]
 expect summary(["Fix sync (#1)", "Fix sync (#2)"]) == ["Fix sync: 1", "Fix sync: 1"]
 
 test "a fix can name its feature by hash" {
-  expect grouped(
+  expect groups_of(
     commit("2222222", "Fix it\n\nFixes: 1111111") + commit("1111111", "Add tags")
   ).lead_of == [0, 0]
 }
@@ -55,7 +53,7 @@ test "a new try isn't a follow-up for naming the change that was reverted" {
   log = commit("3333333", "feat: dark mode, take two\n\nFixes the crash that got 1111111 reverted.")
     + commit("2222222", "Revert 1111111")
     + commit("1111111", "feat: dark mode")
-  expect grouped(log).stranded.is_empty()
+  expect groups_of(log).stranded.is_empty()
 }
 
 test "a follow-up to a stranded follow-up is stranded too" {
@@ -63,7 +61,7 @@ test "a follow-up to a stranded follow-up is stranded too" {
     + commit("3333333", "fix: dark mode again\n\nFixes: 2222222")
     + commit("2222222", "fix: a crash in dark mode\n\nFixes: 1111111")
     + commit("1111111", "feat: dark mode")
-  expect grouped(log).stranded.get(2) == 0
+  expect groups_of(log).stranded.get(2) == 0
 }
 
 test "they fold in again if the feature comes back" {
@@ -81,7 +79,7 @@ test "two changes share a group just if a chain of issues joins them" (
 ) {
   var lines = List<Text>()
   for at, (a, b) in changes { lines.insert(0, "fix: change {at} (#{a}, #{b})") }
-  lead_of = grouped(lines.join("\n")).lead_of
+  lead_of = groups_of(lines.join("\n")).lead_of
 
   for at, (start, _) in changes {
     var reached = Set<Int>.of([start])
@@ -131,7 +129,7 @@ test "what mends a feature is stranded just if the feature is reverted afterward
   }
 
   if is_newest_first { commits.reverse() }
-  stranded = grouped(commits.join("")).stranded
+  stranded = groups_of(commits.join("")).stranded
   for Work { at, feature, .. } in work {
     root = work[feature]
     is_stranded = not root.is_on and root.at < at < root.last
@@ -198,7 +196,7 @@ fn log_of(acts: [Act], host: Host?, sign: Str) -> Text {
 
 // The hash of each follow-up that's left out.
 fn stranded_in(log: Str) -> List<Text> {
-  groups = grouped(log)
+  groups = groups_of(log)
   groups.stranded.keys()
     .map(at => groups.history.messages[at])
     .filter(message => message.text.contains("sequel"))

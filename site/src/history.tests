@@ -1,7 +1,8 @@
-import ./helpers { commit, request, undated, without_parents }
+import ./log_helpers { commit, list_of, request, undated, without_parents }
+import ./stage_helpers { history_of }
 
 fn survivors(log: Str) -> List<Text> {
-  history = History(messages.read(log))
+  history = history_of(log)
   var found = List<Text>()
   for at, message in history.messages {
     if history.survives(at) { found.push("{message.hash} {message.title()}".trim()) }
@@ -57,7 +58,7 @@ test "a subject names a change that has come back, and not an earlier reapply" {
     "1111111 Tags", `2222222 Revert "Tags"`, `3333333 Reapply "Tags"`, "4444444 Revert 1111111",
     "5555555 Tags", "6666666 Revert 5555555", "7777777 Revert 6666666", `8888888 Revert "Tags"`,
   ]
-  expect survivors(lines.reversed().join("\n")).is_empty()
+  expect survivors(list_of(lines)).is_empty()
 }
 
 test "a change that was reverted twice needs both reverts undone" {
@@ -279,7 +280,7 @@ test "of subjects that are much the same, just those that are quoted are reverte
   }
 
   if is_newest_first { lines.reverse() }
-  history = History(messages.read(lines.join("\n")))
+  history = history_of(lines.join("\n"))
   left = List.filled_by(lines.size, at => at).filter(at => history.survives(at))
   expect left.map(at => history.messages[at].text).sorted() == shipped.sorted()
 }

@@ -1,7 +1,7 @@
 // What the page makes of the ways to say that a change is breaking.
 import test_tabs { css }
 
-import ./helpers { commit }
+import ./log_helpers { commit }
 import ./page_helpers { bump, open_with, under }
 
 test "a space before a scope, or none after 💥, doesn't lose the mark" with test_tabs {

@@ -2,8 +2,9 @@
 import test_tabs { css }
 
 import ./choices { Choices }
-import ./helpers { Host, Trunk, git_revert, rows, thanks_rows, without_parents }
+import ./log_helpers { Host, Trunk, git_revert, without_parents }
 import ./page_helpers { bump, open_with, questions, replace_log, rewrite, sentences, under }
+import ./stage_helpers { no_entries, rows, thanks_rows }
 
 with test_tabs
 
@@ -91,7 +92,7 @@ test "with --oneline and --parents, a title in a subject is read" {
   subject = each(Host.gitea, Host.titled).merge_message(10, "feat!: drop v1").lines()[0].trim()
   log = "2222222 0000000 1111111 {subject}\n1111111 0000000 feat!: drop v1"
   expect rows(log) == ["Breaking changes", "- Drop v1 (#10)"]
-  expect rows("3333333 2222222 Revert 1111111\n{log}") == ["There are no changes to announce."]
+  expect rows("3333333 2222222 Revert 1111111\n{log}") == no_entries
 }
 
 test "her wording of such a merge carries over from a log that doesn't show it to be one" {

@@ -1,4 +1,4 @@
-import ./helpers { commit }
+import ./log_helpers { commit }
 
 fn only(message: Str) -> Message { read(commit("1111111", message))[0] }
 

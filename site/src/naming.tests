@@ -1,4 +1,4 @@
-import ./helpers { commit, request, undated }
+import ./log_helpers { commit, request, undated }
 
 // What the log's first message names.
 fn named(log: Str) -> (Clue, List<Int>)? {

@@ -1,11 +1,10 @@
 import ./choices { Choices, Edit, Visibility }
-import ./groups { Groups }
-import ./helpers { commit, groups_of }
-import ./history { History }
+import ./log_helpers { commit, list_of }
 import ./messages
+import ./stage_helpers { Stages }
 
 fn written(format: Format) -> Text {
-  groups = groups_of([
+  log = list_of([
     "Fix #3 for *.md",
     "feat(tags): add tags (#1)",
     "chore!: rename `labels` (#1, #2)\nBREAKING CHANGE: Use `tags`.",
@@ -16,7 +15,7 @@ fn written(format: Format) -> Text {
     Credit { name: "Ada", commits: 4, words: "Add themes" },
     Credit { name: "Bo", commits: 1, words: none },
   ]
-  write(release.distill(groups, Choices {}), "Version 2.0.0", credits, format)
+  write(Stages(log).distilled, "Version 2.0.0", credits, format)
 }
 
 test "the notes in Markdown" {
@@ -54,7 +53,7 @@ test "plain text has no markup" {
 }
 
 test "notes with no entries say so" {
-  nothing = release.distill(groups_of(["ci: cache"]), Choices {})
+  nothing = Stages("ci: cache").distilled
   expect write(nothing, "Notes", [], :markdown) == "# Notes\n\nThere are no changes to announce.\n"
 }
 
@@ -105,9 +104,9 @@ test "the rules hold of the finished notes, for any history" (
   }
 
   if not is_reversed { commits.reverse() }
-  distilled = release.distill(Groups(History(messages.read(commits.join("")))), choices)
-  written = write(distilled, "Notes", [], :markdown).lower_ascii()
-  expect distilled.fates.size == commits.size
+  stages = Stages(commits.join(""), choices)
+  written = stages.markdown().lower_ascii()
+  expect stages.distilled.fates.size == commits.size
   for at in 0..commits.size {
     :change(_, _, is_breaking, is_hidden) = steps[at] else continue
     if not is_in_effect(targets, at) {

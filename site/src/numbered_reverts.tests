@@ -3,8 +3,9 @@ import test_tabs
 
 import ./choices { Choices }
 import ./doubts
-import ./helpers { Host, Trunk, groups_with, rows }
+import ./log_helpers { Host, Trunk }
 import ./page_helpers { bump, open_with, questions, replace_log, sentences, under }
+import ./stage_helpers { history_of, rows }
 
 const revert = `Revert "Merge branch 'patch-1' into 'main'"`
 
@@ -117,7 +118,7 @@ test "however alike the requests are, just those that no standing revert numbers
   steps: Steps,
 ) {
   (log, landed) = played(steps)
-  history = groups_with(log, Choices {}).history
+  history = history_of(log)
   asked = doubts.find(history, Choices {}).map(doubt => doubt.at)
   for place, request in landed {
     at = history.messages.find_where(it => it.hash == request.news) else panic("it's in the log")

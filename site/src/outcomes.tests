@@ -1,15 +1,14 @@
 import ./choices { Choices }
-import ./helpers { groups_of }
-import ./history { History }
-import ./messages
+import ./log_helpers { list_of }
 import ./sample
+import ./stage_helpers { Stages }
 
 test "each message has its entry or its reason" {
-  groups = groups_of([
+  log = list_of([
     "feat: tags (#1)", "fix: colors (#1)", "1111111 feat: themes (#2)", "fix: theme (#2)",
     `Revert "feat: themes (#2)"`, "ci: cache", "ci: cache", "feat: beta (#3)", "fix: it (#3)",
   ])
-  distilled = release.distill(groups, Choices { muted: "beta" })
+  Stages { groups, distilled, .. } = Stages(log, Choices { muted: "beta" })
   expect List.filled_by(
     9,
     at => "{of(distilled.fates[at], at).label}. {explain(groups, distilled, at)}",
@@ -29,14 +28,13 @@ test "each message has its entry or its reason" {
 
 test "the sample's messages are all counted" {
   for (log, counts) in [(Text(sample.log), [5, 6, 8, 9]), (sample.longer_log, [7, 8, 9, 10])] {
-    distilled = release.distill(Groups(History(messages.read(log))), Choices {})
+    distilled = Stages(log).distilled
     expect Outcome.all.map(outcome => count(distilled, outcome)) == counts
   }
 }
 
 test "a revert that was undone says so" {
-  groups = groups_of(["Tags", `Revert "Tags"`, `Reapply "Tags"`])
-  distilled = release.distill(groups, Choices {})
+  Stages { groups, distilled, .. } = Stages(list_of(["Tags", `Revert "Tags"`, `Reapply "Tags"`]))
   expect [1, 2].map(at => explain(groups, distilled, at))
     == ["Reverted by line 1", "Undoes the revert in line 2"]
 }

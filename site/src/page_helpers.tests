@@ -1,3 +1,4 @@
+// Works the page, and reads back what it shows.
 import test_tabs { BrowserTab, css, open_tab }
 
 pub fn open_with(log: Str) -> BrowserTab {

@@ -3,13 +3,10 @@
 import ./choices { Choices, Edit }
 import ./curation
 import ./doubts
-import ./groups { Groups }
-import ./helpers { commit }
-import ./history { History }
-import ./messages
-import ./notes
-import ./release
-import ./version { Bump }
+import ./groups
+import ./history
+import ./log_helpers { commit }
+import ./stage_helpers { Stages, history_of }
 
 type Prefix = feat | fix | docs
 type Issue = Int where 0 <= it <= 2
@@ -64,12 +61,6 @@ fn Project.log(self, paste: Paste) -> Text {
   (if paste.format == :shortlog { "Ada ({parts.size}):\n" } else { "" }) + parts.join("")
 }
 
-// These are the stages as draft.stet chains them.
-fn Project.groups(self, log: Str) -> Groups {
-  pasted = messages.read(log)
-  Groups(History(doubts.with_pairs(pasted, doubts.paired_lines(pasted, @choices))))
-}
-
 fn name(number: Int) -> Text { "work-{number}-done" }
 
 fn Project.add_change(edit self, change: Change, paste: Paste) {
@@ -81,7 +72,7 @@ fn Project.add_change(edit self, change: Change, paste: Paste) {
   @commits.push(Commit { subject, body })
   @changes.push(change)
 
-  message = @groups(@log(paste)).history.messages.first_where(it => it.text == subject)
+  message = history_of(@log(paste), @choices).messages.first_where(it => it.text == subject)
     else panic("the log has the new commit")
   match change.work {
     :leave => {}
@@ -93,7 +84,7 @@ fn Project.add_change(edit self, change: Change, paste: Paste) {
 
 // She answers the page's question, as she would in its dialog.
 fn Project.pair(edit self, number: Int, paste: Paste) {
-  history = @groups(@log(paste)).history
+  history = history_of(@log(paste), @choices)
   [doubt] = doubts.find(history, @choices).filter(it => it.problems == [:unmatched])
     else panic("just this revert names nothing")
   [change] = doubts.candidates(history, doubt.at, name(number)) else panic("it offers the change")
@@ -166,9 +157,9 @@ fn section(markdown: Str, title: Str) -> Text {
 // `repeats` is the number of commits that the log has twice.
 fn expect_what_ships(project: Project, log: Str, paste: Paste, mutes_all: Bool, repeats: Int = 0) {
   choices = Choices { ..project.choices, muted: if mutes_all { "feat, fix, docs" } else { "" } }
-  groups = project.groups(log)
-  distilled = release.distill(groups, choices)
-  written = notes.write(distilled, "Notes", [], :markdown).lower_ascii()
+  stages = Stages(log, choices)
+  Stages { groups, distilled, suggestion } = stages
+  written = stages.markdown().lower_ascii()
 
   expect distilled.fates.size == project.commits.size + repeats
   expect distilled.fates.count(fate => fate is :omitted(:repeats(_))) == repeats
@@ -195,7 +186,7 @@ fn expect_what_ships(project: Project, log: Str, paste: Paste, mutes_all: Bool, 
   }
 
   shipped = project.changes.filter(change => change.is_on)
-  bump = version.suggest(groups, choices).bump
+  bump = suggestion.bump
   if shipped.any(change => change.is_breaking(paste)) {
     expect bump == :major
   } else if shipped.any(change => change.prefix == :feat) {
@@ -245,14 +236,13 @@ fn Project.shortlog(self, is_by_bo: [Bool]) -> Text {
 }
 
 fn expect_right_or_asked(project: Project, log: Str) {
-  groups = project.groups(log)
-  if not doubts.find(groups.history, project.choices).is_empty() {
+  stages = Stages(log, project.choices)
+  if not doubts.find(stages.groups.history, project.choices).is_empty() {
     expect project.commits.size > project.changes.size
     return
   }
 
-  written =
-    notes.write(release.distill(groups, project.choices), "Notes", [], :markdown).lower_ascii()
+  written = stages.markdown().lower_ascii()
   for number, change in project.changes {
     if not change.is_on {
       expect not written.contains(name(number))

@@ -1,7 +1,7 @@
 // What the page shows for pull requests that were merged with merge commits.
 import test_tabs { BrowserTab, css, role }
 
-import ./helpers { Host, Trunk, dark_mode_log, request, revert_at, undated, without_parents }
+import ./log_helpers { Host, Trunk, dark_mode_log, request, revert_at, undated, without_parents }
 import ./page_helpers { bump, open_with, questions, replace_log, rewrite, sentences, under }
 
 with test_tabs

@@ -1,8 +1,9 @@
 // Gerrit quotes the whole message of the commit that it reverts.
 import test_tabs
 
-import ./helpers { Trunk, git_revert, rows }
+import ./log_helpers { Trunk, git_revert }
 import ./page_helpers { bump, open_with, questions, replace_log, sentences, under }
+import ./stage_helpers { rows }
 
 const export = "feat!: add export"
 

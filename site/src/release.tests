@@ -1,7 +1,8 @@
-import ./helpers { commit, groups_of, with_edit }
+import ./log_helpers { commit, list_of }
+import ./stage_helpers { Stages, with_edit }
 
 fn notes(lines: [Str], choices: Choices = Choices {}) -> List<Text> {
-  distill(groups_of(lines), choices).entries
+  Stages(list_of(lines), choices).distilled.entries
     .map(entry => "{entry.heading.name}: {entry.lines.map(line => line.text).join(" / ")}")
 }
 
@@ -11,7 +12,7 @@ test "each message gets its own fate" {
     `Revert "feat: themes (#2)"`, "ci: cache", "ci: cache", "feat: beta sync", "fix: crash",
   ]
   choices = with_edit(Choices { muted: "beta" }, "fix: crash", Edit { visibility: :hidden })
-  expect distill(groups_of(lines), choices).fates == [
+  expect Stages(list_of(lines), choices).distilled.fates == [
     :announced(0), :announced(0), :omitted(:reverted(4)), :omitted(:stranded(2)),
     :omitted(:reversal), :omitted(:chore(:build)), :omitted(:repeats(5)),
     :omitted(:muted("beta")), :omitted(:hidden),
@@ -70,12 +71,11 @@ test "a breaking mark is seen behind a tag or an odd scope" {
     "[skip ci] chore!: drop Node 18",
     "BREAKING-CHANGE: drop Node 18",
   )
-  expect distill(groups_of([line]), Choices { muted: "node" }).under(:breaking).size == 1
+  expect Stages(line, Choices { muted: "node" }).distilled.under(:breaking).size == 1
 }
 
 test "so is a footer that's written in Markdown" {
   footer = each("**BREAKING CHANGE:** Use v2.", "### BREAKING CHANGE: Use v2.", "- feat!: Use v2.")
-  entries =
-    distill(groups_of([commit("1111111", "chore: tidy\n\n{footer}")]), Choices {}).under(:breaking)
+  entries = Stages(commit("1111111", "chore: tidy\n\n{footer}")).distilled.under(:breaking)
   expect entries.map(entry => entry.lines[0].advice) == ["Use v2."]
 }

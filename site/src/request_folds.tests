@@ -1,20 +1,12 @@
 import ./choices { Choices }
-import ./groups { Groups }
-import ./helpers { Host, Trunk, dark_mode_log, request, revert_at, rows, without_parents }
-import ./messages
-import ./version { Bump }
-
-const nothing: List<Text> = ["There are no changes to announce."]
-
-fn bump(trunk: Trunk) -> Bump {
-  version.suggest(Groups(History(messages.read(trunk.log))), Choices {}).bump
-}
+import ./log_helpers { Host, Trunk, dark_mode_log, request, revert_at, without_parents }
+import ./stage_helpers { Stages, no_entries, rows }
 
 test "any host's request is one entry, with its title and its numbers" (host: Host) {
   trunk = dark_mode_log(host: host)
   expect rows(trunk.log)
     == ["New features", "- Dark mode ({host.sign}10, #7)", "  - Add a theme picker"]
-  expect bump(trunk) == :minor
+  expect Stages(trunk.log).suggestion.bump == :minor
   expect rows(without_parents(trunk.log)) == [
     "New features", "- Add a theme picker", "Fixes", "- Fix picker colors", "- Dark contrast (#7)",
     "Other changes", "- Address review",
@@ -32,7 +24,7 @@ test "identical subjects don't join requests, and one that brings in others isn'
     "Fixes",
     "- Crash on save (#11)",
   ]
-  expect rows(trunk.log) == expected and bump(trunk) == :patch
+  expect rows(trunk.log) == expected and Stages(trunk.log).suggestion.bump == :patch
   expect rows(trunk.push("Address review").log) == expected + ["Other changes", "- Address review"]
 }
 
@@ -47,15 +39,16 @@ test "a chore's title leaves a request unfolded, unless it's breaking" {
 test "a feature under a fix's title has a line, and counts toward the bump" {
   trunk = Trunk {}.merge(15, "fix: retry saves", ["feat: add a retry setting"])
   expect rows(trunk.log) == ["Fixes", "- Retry saves (#15)", "  - Add a retry setting"]
-  expect bump(trunk) == :minor
-  expect bump(Trunk {}.merge(15, "feat: retry saves", ["fix: a slip"])) == :minor
+  expect Stages(trunk.log).suggestion.bump == :minor
+  expect Stages(Trunk {}.merge(15, "feat: retry saves", ["fix: a slip"]).log).suggestion.bump
+    == :minor
 }
 
 test "a title that shows no kind takes that of the commit that would lead" {
   expect rows(Trunk {}.merge(9, "Saving", ["wip", "fix: a", "perf: b"]).log)
     == ["Fixes", "- Saving (#9)"]
   chores = Trunk {}.merge(9, "Saving", ["docs: a", "ci: b"])
-  expect rows(chores.log) == nothing and bump(chores) == :nothing
+  expect rows(chores.log) == no_entries and Stages(chores.log).suggestion.bump == :nothing
   expect rows(chores.log, choices: Choices { shown_chores: [:docs] })
     == ["Maintenance", "- Saving (#9)"]
 }
@@ -71,13 +64,14 @@ test "a request is grouped by its title's and its commits' numbers, but not by i
 test "muting goes by the title, and not by the merge's own subject" {
   log = dark_mode_log().log
   expect rows(log, choices: Choices { muted: "merge, ada" }) == rows(log)
-  expect rows(log, choices: Choices { muted: "dark mode" }) == nothing
+  expect rows(log, choices: Choices { muted: "dark mode" }) == no_entries
 }
 
 test "a revert from outside unfolds a request, and one on its own branch doesn't" {
   commits: List<Str> = ["feat: add dark colors", "fix: menu flicker"]
   partly = Trunk {}.merge(10, "feat: dark mode", commits).push(revert_at(1))
-  expect rows(partly.log) == ["Fixes", "- Menu flicker"] and bump(partly) == :patch
+  expect rows(partly.log) == ["Fixes", "- Menu flicker"]
+    and Stages(partly.log).suggestion.bump == :patch
   expect rows(partly.push(revert_at(4)).log)
     == ["New features", "- Dark mode (#10)", "  - Add dark colors"]
   expect rows(Trunk {}.merge(10, "Menus", commits + [revert_at(1)]).log)
@@ -91,14 +85,15 @@ test "a request with no work left has no entry and no bump" {
     start.merge(10, "feat: go back to files", [revert_at(1)]),
     start.merge(10, "feat: offline", ["fix: stall (#1)"]).push(revert_at(1)),
   )
-  expect rows(trunk.log) == nothing and bump(trunk) == :nothing
+  expect rows(trunk.log) == no_entries and Stages(trunk.log).suggestion.bump == :nothing
 }
 
 test "but a breaking title isn't lost for having only follow-ups" {
   trunk = Trunk {}.push("feat: sync (#1)")
     .merge(10, "fix!: drop v1", ["fix: stall (#1)"])
     .push(revert_at(1))
-  expect rows(trunk.log) == ["Breaking changes", "- Drop v1 (#10)"] and bump(trunk) == :major
+  expect rows(trunk.log) == ["Breaking changes", "- Drop v1 (#10)"]
+    and Stages(trunk.log).suggestion.bump == :major
 }
 
 test "two requests that merge the same commits share an entry" {
@@ -127,7 +122,7 @@ fn follow_up(body: Str, commit: Str) -> Trunk {
 test "a request that follows up reverted work is left out whole, as a squash would be" {
   body = each("fix: sync stall (#1)", "Sync stall\n\nCloses #1", "Sync stall\n\nFixes: 1000001")
   trunk = follow_up(body, "Raise the timeout")
-  expect rows(trunk.log) == nothing and bump(trunk) == :nothing
+  expect rows(trunk.log) == no_entries and Stages(trunk.log).suggestion.bump == :nothing
   expect rows(trunk.push(revert_at(4)).log) == ["New features", "- Sync (#1, #10)"]
 }
 

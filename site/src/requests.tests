@@ -1,8 +1,6 @@
-import ./choices { Choices }
-import ./groups { Groups }
-import ./helpers { Host, request, rows, undated, without_parents }
+import ./log_helpers { Host, request, undated, without_parents }
 import ./outcomes
-import ./release
+import ./stage_helpers { Stages, no_entries, rows }
 
 fn breaking_rows(log: Str) -> List<Text> {
   ["Breaking changes", ..] = rows(log) else return []
@@ -81,10 +79,9 @@ test "an unfolded request's commits keep their entries, and a later fix folds in
 
 test "a request whose branch reverts its own work has nothing to announce" {
   log = two_commits("feat!: drop v1", "Use v2", `Revert "Use v2"`)
-  groups = Groups(History(messages.read(log)))
-  expect rows(log) == ["There are no changes to announce."]
-  expect outcomes.explain(groups, release.distill(groups, Choices {}), 2)
-    == "All that it brought in was reverted"
+  Stages { groups, distilled, .. } = Stages(log)
+  expect rows(log) == no_entries
+  expect outcomes.explain(groups, distilled, 2) == "All that it brought in was reverted"
 }
 
 test "a commit that only reads like a merge is work that's left" {
@@ -103,7 +100,7 @@ test "the merge of a revert is routine, whatever its title quotes" {
   log = request("4444444 2222222 3333333", 21, "revert!: add v1")
     + undated("3333333 2222222", `Revert "Add v1"`)
     + one_commit("Add v1")
-  expect rows(log) == ["There are no changes to announce."]
+  expect rows(log) == no_entries
 }
 
 // "Add v1" is on the trunk, and the request reverts it and does something else too.
@@ -181,11 +178,11 @@ test "a request is announced until it's reverted, however the revert names it" (
     :hash => "Back out\n\nThis reverts commit 2222222."
   }
 
-  expect rows(undated("3333333 2222222", revert) + log) == ["There are no changes to announce."]
+  expect rows(undated("3333333 2222222", revert) + log) == no_entries
 }
 
 test "any host's merge is routine if it has no title" (host: Host) {
   branch = each("config", "SHOP-12", "fix/xss")
   message = host.merge_message(20, "").replace("config", branch)
-  expect rows(undated("2222222 0000000 1111111", message)) == ["There are no changes to announce."]
+  expect rows(undated("2222222 0000000 1111111", message)) == no_entries
 }

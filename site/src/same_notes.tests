@@ -1,8 +1,9 @@
 // Draws any history of requests, and checks that the form of their merges makes no difference.
 import ./choices { Choices }
 import ./doubts { Doubt }
-import ./helpers { Host, Trunk, git_revert, groups_with, rows, thanks_rows, without_parents }
+import ./log_helpers { Host, Trunk, git_revert, without_parents }
 import ./request_folds
+import ./stage_helpers { Stages, no_entries, rows, thanks_rows }
 import ./version { Suggestion }
 
 table Prefix | text: Str {
@@ -125,11 +126,11 @@ fn shown(steps: [Step], host: Host, format: Format) -> Shown {
   var team = Team { host, format }
   for step in steps { team.play(step) }
   log = if format == :plain { without_parents(team.trunk.log) } else { team.trunk.log }
-  groups = groups_with(log, Choices {})
+  Stages { groups, suggestion, .. } = Stages(log)
   Shown {
     notes: rows(log),
     thanks: thanks_rows(log),
-    suggestion: version.suggest(groups, Choices {}),
+    suggestion,
     questions: doubts.find(groups.history, Choices {}),
     asks_for_parents: request_folds.would_fold_with_parents(groups.history),
   }
@@ -149,6 +150,5 @@ test "the notes, thanks, bump and questions are the same whichever form the merg
 test "a merge isn't a new try at the reverted commit that it's named after" (host: Host) {
   change = "perf: cache pages\n\nCloses #1"
   trunk = Trunk {}.merge(10, change, [change], host: host).push("fix: stale pages (#1)")
-  expect rows(trunk.push(git_revert("perf: cache pages", 1)).log)
-    == ["There are no changes to announce."]
+  expect rows(trunk.push(git_revert("perf: cache pages", 1)).log) == no_entries
 }

@@ -1,8 +1,9 @@
 // What the page shows for a release that's merged from a shared branch, such as "develop".
 import test_tabs { BrowserTab, css }
 
-import ./helpers { Host, Trunk, revert_at, rows, without_parents }
+import ./log_helpers { Host, Trunk, revert_at, without_parents }
 import ./page_helpers { bump, open_with, questions, replace_log, rewrite, sentences, under }
+import ./stage_helpers { rows }
 
 with test_tabs
 

@@ -1,8 +1,8 @@
 // Draws any work on a shared branch, and checks the notes against those from just before its merge.
 import ./choices { Choices }
-import ./helpers { Host, Trunk, groups_with, revert_at, without_parents }
 import ./kinds { Heading, Kind }
-import ./release
+import ./log_helpers { Host, Trunk, revert_at, without_parents }
+import ./stage_helpers { Stages }
 import ./subject
 
 table Prefix | text: Str {
@@ -86,8 +86,8 @@ fn Merge.message(self) -> Text {
 // Each entry's heading, lines and numbers, with every chore shown but merges.
 fn entries_of(log: Str, format: Format) -> List<(Heading, List<Text>, List<Text>)> {
   choices = Choices { shown_chores: Kind.all.filter(kind => kind != :merges) }
-  groups = groups_with(if format == :plain { without_parents(log) } else { Text(log) }, choices)
-  release.distill(groups, choices).entries
+  pasted = if format == :plain { without_parents(log) } else { Text(log) }
+  Stages(pasted, choices).distilled.entries
     .map(entry => (entry.heading, entry.lines.map(line => line.text), entry.issues))
 }
 

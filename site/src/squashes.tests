@@ -1,10 +1,9 @@
 // A squashed request lists its commits in its body, and one of them may be a revert.
 import test_tabs
 
-import ./choices { Choices }
-import ./helpers { Trunk, git_revert, groups_with, rows, thanks_rows }
+import ./log_helpers { Trunk, git_revert }
 import ./page_helpers { bump, open_with, questions, replace_log, sentences, under }
-import ./version
+import ./stage_helpers { Stages, rows, thanks_rows }
 
 const cache = "perf: cache sessions (#10)"
 const xss = "fix: close XSS in the login form (#11)"
@@ -79,8 +78,7 @@ test "squashing reverts into a change gives what they'd give as commits of their
 
   (log, expected) = (trunk.push(squashed(subject, commits)).log, apart.push(subject).log)
   expect rows(log) == rows(expected) and thanks_rows(log) == thanks_rows(expected)
-  expect version.suggest(groups_with(log, Choices {}), Choices {})
-    == version.suggest(groups_with(expected, Choices {}), Choices {})
+  expect Stages(log).suggestion == Stages(expected).suggestion
 }
 
 test "a squash that lists only reverts, or is titled as one, has no entry" (

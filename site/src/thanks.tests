@@ -1,9 +1,8 @@
 import ./choices { Edit }
-import ./helpers {
-  Host, Trunk, commit, revert_at, team_log, thanks_rows, with_edit, with_fold, without_parents,
-}
-import ./notes { Format }
 import ./kinds
+import ./log_helpers { Host, Trunk, commit, revert_at, team_log, without_parents }
+import ./notes { Format }
+import ./stage_helpers { history_of, thanks_rows, with_edit, with_fold }
 
 test "each person is thanked once, with co-authors and without robots" {
   fifth = commit(
@@ -17,7 +16,7 @@ test "each person is thanked once, with co-authors and without robots" {
     + commit("3333333", "Fix it", author: "ada okafor <work@example.com>")
     + commit("2222222", "docs: guide", author: "ada-o <ADA@example.com>")
     + commit("1111111", "Start", author: "Ada Okafor <ada@example.com>")
-  people = contributors(History(messages.read(log)))
+  people = contributors(history_of(log))
   expect people.map(person => (person.name, person.messages.size))
     == [("Ada Okafor", 3), ("Émile", 1), ("Zoe", 1)]
   expect thanks_rows(log)

@@ -1,10 +1,10 @@
 // Draws a team's work and her edits, and checks the exported thanks against a plain model.
 import ./choices { Choices }
 import ./curation
-import ./helpers { Trunk, groups_with, revert_at, thanks_rows, without_parents }
 import ./kinds { Heading, Kind }
+import ./log_helpers { Trunk, revert_at, without_parents }
 import ./notes { Format }
-import ./release
+import ./stage_helpers { Stages, thanks_rows }
 
 type Name = ada | bo | cy | di
 type Prefix = feat | fix | docs | ci | chore
@@ -72,8 +72,8 @@ fn Team.is_reverted(self, at: Int) -> Bool {
 fn choices_after(acts: [Act], log: Str) -> Choices {
   var choices = Choices { shown_chores: Kind.all }
   for act in acts {
-    groups = groups_with(log, choices)
-    (messages, entries) = (groups.messages, release.distill(groups, choices).entries)
+    Stages { groups, distilled, .. } = Stages(log, choices)
+    (messages, entries) = (groups.messages, distilled.entries)
     if entries.is_empty() { break }
     match act {
       :hide(one) => curation.hide(edit choices, messages, entries[Int(one) % entries.size])
@@ -97,8 +97,7 @@ fn choices_after(acts: [Act], log: Str) -> Choices {
 
 // The first words of each entry and the commits that it has, from the top of the notes down.
 fn entries_of(log: Str, choices: Choices) -> List<(Text, List<Int>)> {
-  groups = groups_with(log, choices)
-  distilled = release.distill(groups, choices)
+  Stages { groups, distilled, .. } = Stages(log, choices)
   Heading.all
     .flat_map(heading => distilled.under(heading))
     .map(

@@ -1,7 +1,7 @@
 // What the page says each person is thanked for, and that both exports agree.
 import test_tabs { BrowserTab, css, role }
 
-import ./helpers { Trunk, adas_three, team_log }
+import ./log_helpers { Trunk, adas_three, team_log }
 import ./page_helpers { fold_into, open_with, replace_log, rewrite }
 
 with test_tabs

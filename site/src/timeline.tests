@@ -1,4 +1,4 @@
-import ./helpers { commit }
+import ./log_helpers { commit }
 
 fn ordered(log: Str) -> List<Text> {
   oldest_first(messages.read(log)).map(message => message.text)

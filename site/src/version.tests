@@ -1,7 +1,8 @@
-import ./helpers { groups_of, with_edit }
+import ./log_helpers { list_of }
+import ./stage_helpers { Stages, with_edit }
 
 fn suggested(lines: [Str], choices: Choices = Choices {}) -> (Bump, Int) {
-  suggestion = suggest(groups_of(lines), choices)
+  suggestion = Stages(list_of(lines), choices).suggestion
   (suggestion.bump, suggestion.count)
 }
 

@@ -1,12 +1,9 @@
 // Plays out a team's work with pull requests, and checks the notes against what really happened.
 import ./choices { Choices, Edit }
 import ./doubts
-import ./groups { Groups }
-import ./helpers { Host, undated, without_parents }
-import ./history { History }
-import ./messages
-import ./release
-import ./version
+import ./groups
+import ./log_helpers { Host, undated, without_parents }
+import ./stage_helpers { Stages, history_of }
 
 // There are few topics, so that titles are often used twice.
 type Topic = tags | themes | sync
@@ -233,22 +230,22 @@ fn Repository.log(self, paste: Paste) -> Text {
 }
 
 // The hashes of the messages that the notes stand for.
-fn announced(groups: Groups, choices: Choices) -> List<Text> {
-  release.distill(groups, choices).entries
+fn announced(stages: Stages) -> List<Text> {
+  stages.distilled.entries
     .flat_map(entry => entry.members)
-    .map(at => groups.history.messages[at].hash)
+    .map(at => stages.groups.messages[at].hash)
     .sorted()
 }
 
 test "the notes have just the work that ships" (steps: Steps, paste: Paste, host: Host) {
   repository = played(steps, host)
-  groups = Groups(History(messages.read(repository.log(paste))))
+  stages = Stages(repository.log(paste))
+  (groups, entries) = (stages.groups, stages.distilled.entries)
   news = repository.news()
-  expect announced(groups, Choices {})
+  expect announced(stages)
     == repository.hashes(at => news.has(hash(at)) or repository.request_of(at) is not none)
 
   // Titles and subjects are often used twice, and that joins no request to anything else.
-  entries = release.distill(groups, Choices {}).entries
   for merge in 0..repository.commits.size {
     if not repository.is_folded(merge) { continue }
     entry = entries.first_where(it => groups.messages[it.lead].hash == hash(merge))
@@ -265,19 +262,18 @@ test "each breaking change that ships is said once, whatever the filters" (
   host: Host,
 ) {
   repository = played(steps, host)
-  groups = Groups(History(messages.read(repository.log(paste))))
+  log = repository.log(paste)
   var choices = Choices { muted: "feat, fix, merge, add" }
-  for message in groups.history.messages { choices.set_edit(message, Edit { visibility: :hidden }) }
+  for message in history_of(log).messages {
+    choices.set_edit(message, Edit { visibility: :hidden })
+  }
 
-  lines = release.distill(groups, choices)
-    .under(:breaking)
-    .flat_map(entry => entry.lines)
-    .filter(line => line.is_breaking)
+  Stages { groups, distilled, suggestion } = Stages(log, choices)
+  lines = distilled.under(:breaking).flat_map(entry => entry.lines).filter(line => line.is_breaking)
   expect lines.map(line => groups.history.messages[line.at].hash).sorted()
     == repository.hashes(at => repository.has_breaking_line(at))
   expect lines.all(line => line.text.starts_with("Add ") or line.text.starts_with("Part "))
 
-  suggestion = version.suggest(groups, choices)
   expect (if suggestion.bump == :major { suggestion.count } else { 0 })
     == repository.hashes(at => repository.breaks(at)).size
 }
@@ -287,8 +283,8 @@ test "without --parents, no work is lost, and reverted work comes with a warning
   host: Host,
 ) {
   repository = played(steps, host)
-  groups = Groups(History(messages.read(without_parents(repository.log(:newest_first)))))
-  (found, news) = (announced(groups, Choices {}), repository.news())
+  stages = Stages(without_parents(repository.log(:newest_first)))
+  (found, news) = (announced(stages), repository.news())
   expect news.all(id => found.has(id))
 
   // Such a log may not show that a commit speaks for its request, or that none is left.
@@ -298,5 +294,6 @@ test "without --parents, no work is lost, and reverted work comes with a warning
   })
 
   expect found.all(id => news.has(id) or marked.has(id))
-    or doubts.find(groups.history, Choices {}).any(doubt => doubt.problems == [:partial_merge])
+    or doubts.find(stages.groups.history, Choices {})
+      .any(doubt => doubt.problems == [:partial_merge])
 }

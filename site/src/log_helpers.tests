@@ -1,12 +1,4 @@
-import ./by_hand { ByHand }
-import ./choices { Choices, Edit }
-import ./curation
-import ./groups { Groups }
-import ./history { History }
-import ./messages
-import ./notes { Format }
-import ./release
-import ./thanks
+// Builds the logs that the tests paste.
 
 // One commit, as `git log` prints it.
 pub fn commit(
@@ -17,16 +9,6 @@ pub fn commit(
 ) -> Text {
   indented = message.lines().map(line => "    {line}").join("\n")
   "commit {hash}\nAuthor: {author}\nDate:   Thu Jan {day} 10:00:00 2027 +0000\n\n{indented}\n\n"
-}
-
-// The lines are given oldest first.
-pub fn groups_of(lines: [Str]) -> Groups {
-  Groups(History(messages.read(lines.reversed().join("\n"))))
-}
-
-pub fn with_edit(take choices: Choices, line: Str, change: Edit) -> Choices {
-  choices.set_edit(messages.read(line)[0], change)
-  choices
 }
 
 // A commit as `git log --parents` prints it, less the date. `ids` is its hash and its parents'.
@@ -70,54 +52,6 @@ pub fn request(ids: Str, number: Int, body: Str, host: Host = :github) -> Text {
 // The same log as plain `git log` prints it, where only a merge has its parents.
 pub fn without_parents(log: Str) -> Text {
   log.lines().map(line => if line.starts_with("commit ") { line[..14] } else { line }).join("\n")
-}
-
-pub fn groups_with(log: Str, choices: Choices) -> Groups {
-  history = History(messages.read(log))
-  Groups(history, by_hand: ByHand(history, choices))
-}
-
-// The headings and rows of the notes.
-pub fn rows(log: Str, choices: Choices = Choices {}) -> List<Text> {
-  distilled = release.distill(groups_with(log, choices), choices)
-  notes.write(distilled, "", [], :markdown)
-    .lines()[1..]
-    .filter(line => not line.is_empty())
-    .map(line => Text(line.trim_prefix("## ")))
-}
-
-// The lines under Thanks.
-pub fn thanks_rows(
-  log: Str,
-  choices: Choices = Choices {},
-  format: Format = :markdown,
-) -> List<Text> {
-  groups = groups_with(log, choices)
-  distilled = release.distill(groups, choices)
-  credits = thanks.credits(thanks.contributors(groups.history), groups, distilled, choices)
-  heading = if format == :markdown { "## Thanks\n\n" } else { "Thanks\n------\n\n" }
-  (notes.write(distilled, "", credits, format).cut_text(heading).1 else "").lines()
-    .map(line => Text(line))
-}
-
-// The position of the last message with this subject, or of the folded request with this title.
-pub fn position(groups: Groups, text: Str) -> Int {
-  groups.messages.find_last_where(message => message.text == text) else panic("it's in the log")
-}
-
-pub fn with_split(take choices: Choices, log: Str, text: Str) -> Choices {
-  groups = groups_with(log, choices)
-  curation.split(edit choices, groups, position(groups, text))
-  choices
-}
-
-// `from` and `into` are the subjects of two entries' leads.
-pub fn with_fold(take choices: Choices, log: Str, from: Str, into: Str) -> Choices {
-  groups = groups_with(log, choices)
-  distilled = release.distill(groups, choices)
-  entry = distilled.led_by(position(groups, from)) else panic("it leads an entry")
-  curation.fold(edit choices, groups, entry, position(groups, into))
-  choices
 }
 
 // Builds a log as `git log --parents` prints it, from its oldest commit on. The first commit's
@@ -197,3 +131,6 @@ pub fn dark_mode_log(host: Host = :github) -> Trunk {
   commits: List<Str> = ["Add a theme picker", "Fix picker colors", "Address review"]
   Trunk {}.merge(10, "Dark mode\n\nCloses #7", commits, host: host).push("fix: dark contrast (#7)")
 }
+
+// A plain list, newest first as git prints it. The lines are given oldest first.
+pub fn list_of(lines: [Str]) -> Text { lines.reversed().join("\n") }
