@@ -127,7 +127,7 @@ test "a fix still counts toward the bump under a follow-up that she has brought 
 
 test "a bare merge that she has brought back takes a fold, whatever became of its commits" {
   log = Trunk {}.merge(10, "docs: guide", ["feat: tags"]).push("fix: a").push(revert_at(1)).log
-  merge = "Merge pull request #10 from ada/branch"
+  merge = "Merge pull request #10 from acme/config"
   choices = with_fold(Choices { shown_chores: [:merges] }, log, "fix: a", merge)
   expect rows(log, choices: choices)[..2] == ["Maintenance", "- {merge}"]
   expect Stages(log, choices).suggestion.bump == :patch

@@ -36,7 +36,7 @@ fn Work.subject(self) -> Text {
 }
 
 fn with_commit(trunk: Trunk, commit: Commit) -> Trunk {
-  size = trunk.last - 1_000_000
+  size = trunk.size()
   match commit {
     :push(work) => trunk.push(work.subject())
     :merge(title, commits) => {

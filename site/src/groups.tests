@@ -1,4 +1,4 @@
-import ./log_helpers { Host, commit, list_of, request, undated }
+import ./log_helpers { Host, commit, list_of }
 import ./stage_helpers { groups_of }
 
 // Each group as its lead's title and its size. The lines are given oldest first.
@@ -182,10 +182,10 @@ fn log_of(acts: [Act], host: Host?, sign: Str) -> Text {
 
     branch = "{1_000_001 + 2 * at}"
     added = match host {
-      _ if own == "" => undated(ids, title + body)
-      none => undated(ids, "{title} ({sign}{number}){body}")
-      some(used) => request("{ids} {branch}", number, title, host: used)
-        + undated("{branch} {trunk_hash(at - 1)}", own)
+      _ if own == "" => commit(ids, title + body, day: none)
+      none => commit(ids, "{title} ({sign}{number}){body}", day: none)
+      some(used) => commit("{ids} {branch}", used.merge_message(number, title), day: none)
+        + commit("{branch} {trunk_hash(at - 1)}", own, day: none)
     }
 
     log = added + log

@@ -1,4 +1,4 @@
-import ./log_helpers { commit, list_of, request, undated, without_parents }
+import ./log_helpers { Host, Trunk, commit, list_of, without_parents }
 import ./stage_helpers { history_of }
 
 fn survivors(log: Str) -> List<Text> {
@@ -113,106 +113,69 @@ test "reverting a merge of several branches reverts them all" {
   expect survivors("{log}\n2222222 0000000 Add themes\n1111111 0000000 Add tags").is_empty()
 }
 
-// Each commit is given oldest first, as its hash and its parents', and its message or title.
-fn log_of(commits: [(Str, Str)]) -> Text {
-  commits.reversed()
-    .map(((ids, text)) => if ids.count(" ") == 2 {
-      request(ids, 9, text)
-    } else {
-      undated(ids, text)
-    })
-    .join("")
-}
-
 fn work(log: Str) -> List<Text> { survivors(log).filter(title => not title.contains("Merge")) }
 
 test "a title that several changes have means the latest that's still free" {
-  log = log_of([
-    ("1111111 0000000", "Tune it"),
-    ("2222222 1111111", "Add a cache"),
-    ("3333333 1111111 2222222", "Tune it"),
-    ("4444444 3333333", "Tune it"),
-    ("5555555 4444444", "Add an index"),
-    ("6666666 3333333 5555555", "Tune it"),
-    ("7777777 6666666", `Revert "Tune it"`),
-  ])
-  expect work(log) == ["1111111 Tune it", "2222222 Add a cache"]
-  expect work(undated("8888888 7777777", `Revert "Tune it"`) + log) == ["1111111 Tune it"]
+  trunk = Trunk {}.push("Tune it")
+    .merge(9, "Tune it", ["Add a cache"])
+    .merge(9, "Tune it", ["Tune it", "Add an index"])
+    .push(`Revert "Tune it"`)
+  expect work(trunk.log) == ["1000001 Tune it", "1000002 Add a cache"]
+  expect work(trunk.push(`Revert "Tune it"`).log) == ["1000001 Tune it"]
 }
 
 test "a revert on a request's own branch, or from before it, leaves the request alone" {
-  expect work(log_of([
-    ("1111111 0000000", "Tags"),
-    ("2222222 1111111", `Revert "Tags"`),
-    ("3333333 2222222", "Add labels"),
-    ("4444444 0000000 3333333", "Tags"),
-  ])) == ["3333333 Add labels"]
-  expect work(log_of([
-    ("1111111 0000000", `Revert "Tags"`),
-    ("2222222 1111111", "Tags"),
-    ("3333333 1111111 2222222", "Tags"),
-  ])) == ["1111111 Reverted: Tags", "2222222 Tags"]
+  expect work(Trunk {}.merge(9, "Tags", ["Tags", `Revert "Tags"`, "Add labels"]).log)
+    == ["1000003 Add labels"]
+  expect work(Trunk {}.push(`Revert "Tags"`).merge(9, "Tags", ["Tags"]).log)
+    == ["1000001 Reverted: Tags", "1000002 Tags"]
 }
 
 test "a quote with a prefix that the title lacks is of the commit" {
-  expect work(log_of([
-    ("1111111 0000000", "feat: add tags"),
-    ("2222222 1111111", "Add labels"),
-    ("3333333 0000000 2222222", "Add tags"),
-    ("4444444 3333333", `Revert "feat: add tags"`),
-  ])) == ["2222222 Add labels"]
+  trunk = Trunk {}.merge(9, "Add tags", ["feat: add tags", "Add labels"])
+  expect work(trunk.push(`Revert "feat: add tags"`).log) == ["1000002 Add labels"]
 }
 
 test "a reverted merge takes a commit that's in another piece of the log" {
-  older = log_of([("1111111 0000000", "Add tags"), ("2222222 1111111", "Color tags")])
-  body = each("", "This reverts commit 3333333.")
+  older = Trunk {}.push("Add tags").push("Color tags")
+  body = each("", "This reverts commit 1000003.")
   newer =
-    log_of([("3333333 0000000 2222222", "Tags"), ("4444444 3333333", "Revert \"Tags\"\n\n{body}")])
-  expect work(older + newer).is_empty()
+    Trunk {}.merge_branch(Trunk { ..older, log: "" }, 9, "Tags").push("Revert \"Tags\"\n\n{body}")
+  expect work(older.log + newer.log).is_empty()
 }
 
 test "a merged revert can be reverted in a log that's in pieces and has no parents" {
-  older = log_of([("1111111 0000000", "Tags")])
-  newer = log_of([
-    ("2222222 1111111", `Revert "Tags"`),
-    ("3333333 1111111 2222222", `Revert "Tags"`),
-    ("4444444 3333333", `Revert "Revert "Tags""`),
-  ])
-  expect work(without_parents(older + newer)) == ["1111111 Tags"]
+  older = Trunk {}.push("Tags")
+  newer = Trunk { ..older, log: "" }.merge(9, `Revert "Tags"`, [`Revert "Tags"`])
+    .push(`Revert "Revert "Tags""`)
+  expect work(without_parents(older.log + newer.log)) == ["1000001 Tags"]
 }
 
 test "without parents, a reverted request doesn't take an earlier reapply with it" {
-  log = log_of([
-    ("1111111 0000000", "Tags"),
-    ("2222222 1111111", `Revert "Tags"`),
-    ("3333333 2222222", `Reapply "Tags"`),
-    ("4444444 3333333", "Fix it"),
-    ("5555555 4444444", "Add labels"),
-    ("6666666 4444444 5555555", "Tags"),
-    ("7777777 6666666", `Revert "Tags"`),
-  ])
-  expect work(without_parents(log)) == ["1111111 Tags", "4444444 Fix it"]
+  trunk = Trunk {}
+    .push("Tags")
+    .push(`Revert "Tags"`)
+    .push(`Reapply "Tags"`)
+    .push("Fix it")
+    .merge(9, "Tags", ["Add labels"])
+    .push(`Revert "Tags"`)
+  expect work(without_parents(trunk.log)) == ["1000001 Tags", "1000004 Fix it"]
 }
 
 test "a reverted request doesn't take the trunk's work that it had caught up with" {
-  log = undated("7777777 6666666", `Revert "Tags"`)
-    + request("6666666 5555555 4444444", 9, "Tags")
-    + undated("5555555 2222222", "Fix it")
-    + undated("4444444 3333333 2222222", "Merge branch 'main' into tags")
-    + undated("3333333 1111111", "Add tags")
-    + undated("2222222 1111111", "feat!: drop v1")
-    + undated("1111111 0000000", "Add notes")
+  log = commit("7777777 6666666", `Revert "Tags"`, day: none)
+    + commit("6666666 5555555 4444444", Host.github.merge_message(9, "Tags"), day: none)
+    + commit("5555555 2222222", "Fix it", day: none)
+    + commit("4444444 3333333 2222222", "Merge branch 'main' into tags", day: none)
+    + commit("3333333 1111111", "Add tags", day: none)
+    + commit("2222222 1111111", "feat!: drop v1", day: none)
+    + commit("1111111 0000000", "Add notes", day: none)
   expect work(each(log, without_parents(log)))
     == ["1111111 Add notes", "2222222 Drop v1", "5555555 Fix it"]
 }
 
 test "parents count, even if the log was first pasted without them" {
-  log = log_of([
-    ("1111111 0000000", "Add tags"),
-    ("2222222 1111111", "Color tags"),
-    ("3333333 0000000 2222222", "Tags"),
-    ("4444444 3333333", `Revert "Tags"`),
-  ])
+  log = Trunk {}.merge(9, "Tags", ["Add tags", "Color tags"]).push(`Revert "Tags"`).log
   expect work("{without_parents(log)}\n{log}").is_empty()
   expect work(log + without_parents(log)).is_empty()
 }

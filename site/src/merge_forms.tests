@@ -2,24 +2,20 @@
 import test_tabs { css }
 
 import ./choices { Choices }
-import ./log_helpers { Host, Trunk, git_revert, without_parents }
-import ./page_helpers { bump, open_with, questions, replace_log, rewrite, sentences, under }
+import ./log_helpers { Host, Trunk, revert_at, without_parents }
+import ./page_helpers {
+  bump, no_bump, open_with, questions, replace_log, rewrite, sentences, under,
+}
 import ./stage_helpers { no_entries, rows, thanks_rows }
 
 with test_tabs
-
-const no_bump = "No bump since nothing changes for users"
-
-fn with_merge(trunk: Trunk, commit: Str, message: Str) -> Trunk {
-  trunk.merge_as(trunk.push(commit), message)
-}
 
 test "the address in Gitea's merge isn't its title" {
   address = "Reviewed-on: https://example.org/acme/app/pulls"
   first = "Merge pull request 'fix: crash on save' (#10) from b10 into main\n\n{address}/10"
   second = "Merge pull request 'feat!: don't read app.ini' (#13) from b13 into main\n\n{address}/13"
-  fixed = with_merge(Trunk {}, "fix: crash on save", first)
-  tab = open_with(with_merge(fixed, "Rename the file", second).log)
+  fixed = Trunk {}.merge_as(Trunk {}.push("fix: crash on save"), first)
+  tab = open_with(fixed.merge_as(fixed.push("Rename the file"), second).log)
   expect sentences(tab) == ["Don't read app.ini #13", "Crash on save #10"]
   expect under(tab, "fixes") == ["Crash on save #10"] and bump(tab) == "Major for 1 breaking change"
 }
@@ -42,7 +38,7 @@ test "a breaking request is announced once, and not once its commit is reverted"
   tab = open_with(trunk.log)
   expect sentences(tab) == ["Drop v1 #10"] and bump(tab) == "Major for 1 breaking change"
 
-  replace_log(tab, trunk.push(git_revert("feat!: drop v1", 1)).log)
+  replace_log(tab, trunk.push(revert_at(1, subject: "feat!: drop v1")).log)
   expect sentences(tab).is_empty() and bump(tab) == no_bump and questions(tab).is_empty()
 
   expect rows(Trunk {}.merge(13, "feat!: don't read app.ini", ["Rename the file"], host: host).log)
@@ -69,9 +65,8 @@ test "a request folds just with --parents, and a revert can quote its title" {
 test "a release from a shared branch keeps its entries, even from a fork" {
   (host, source) =
     each((Host.gitea, "develop"), (Host.gitea, "bo/app:develop"), (Host.titled, "develop"))
-  message = host.merge_from(source, 30, "Develop")
   branch = Trunk {}.push("feat: add export (#21)").push("fix: crash on save (#22)")
-  tab = open_with(Trunk {}.merge_as(branch, message).log)
+  tab = open_with(Trunk {}.merge_branch(branch, 30, "Develop", host: host, source: source).log)
   expect sentences(tab) == ["Add export #21", "Crash on save #22"]
   expect bump(tab).starts_with("Minor")
 }
@@ -83,8 +78,8 @@ test "with --oneline, Gitea's merge is routine, as any host's is" {
 }
 
 test "a merge that's named after its request doesn't announce its reverted commit" {
-  trunk = with_merge(Trunk {}, "feat!: drop v1", "feat!: drop v1 (#10)")
-  tab = open_with(trunk.push(git_revert("feat!: drop v1", 1)).log)
+  trunk = Trunk {}.merge(10, "feat!: drop v1", ["feat!: drop v1"], host: :titled)
+  tab = open_with(trunk.push(revert_at(1, subject: "feat!: drop v1")).log)
   expect sentences(tab).is_empty() and bump(tab) == no_bump
 }
 
@@ -99,14 +94,14 @@ test "her wording of such a merge carries over from a log that doesn't show it t
   tab = open_with("{each("", "1000002 ")}feat: dark mode (#10)\nfeat: add colors")
   expect sentences(tab) == ["Add colors", "Dark mode #10"]
   rewrite(tab, "Dark mode #10", "A calmer look")
-  replace_log(tab, with_merge(Trunk {}, "feat: add colors", "feat: dark mode (#10)").log)
+  replace_log(tab, Trunk {}.merge(10, "feat: dark mode", ["feat: add colors"], host: :titled).log)
   expect sentences(tab) == ["A calmer look #10", "Add colors"]
 }
 
 test "showing the merges doesn't announce a title whose work is reverted" {
   host = each(Host.gitea, Host.titled)
   trunk = Trunk {}.merge(10, "feat: dark mode", ["feat: dark mode", "fix: flicker"], host: host)
-  log = trunk.push(git_revert("feat: dark mode", 1)).log
+  log = trunk.push(revert_at(1, subject: "feat: dark mode")).log
   expect rows(log, choices: Choices { shown_chores: [:merges] })
     == ["Fixes", "- Flicker", "Maintenance", "- Merge pull request #10"]
 }

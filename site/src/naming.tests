@@ -1,4 +1,4 @@
-import ./log_helpers { commit, request, undated }
+import ./log_helpers { Host, commit }
 
 // What the log's first message names.
 fn named(log: Str) -> (Clue, List<Int>)? {
@@ -40,9 +40,9 @@ expect named("Add tags\nAdd tags") is none
 expect named("Revert dark mode (#13)\nDark mode (#12)") == some((:topic, [1]))
 
 test "a later request is only named if she has paired it with the revert" {
-  log = undated("1111111 0000000", `Revert "Tags"`)
-    + undated("2222222 1111111", "Add labels")
-    + request("3333333 1111111 2222222", 9, "Tags")
+  log = commit("1111111 0000000", `Revert "Tags"`, day: none)
+    + commit("2222222 1111111", "Add labels", day: none)
+    + commit("3333333 1111111 2222222", Host.github.merge_message(9, "Tags"), day: none)
   expect named(log) is none
 
   var all = messages.read(log)

@@ -9,12 +9,10 @@ import ./stage_helpers { history_of, rows }
 
 const revert = `Revert "Merge branch 'patch-1' into 'main'"`
 
-fn from_patch(trunk: Trunk, number: Int, title: Str) -> Trunk {
-  trunk.merge_as(trunk.push(title), Host.gitlab.merge_from("patch-1", number, title))
-}
-
 fn reverted_with(body: Str) -> Trunk {
-  from_patch(from_patch(Trunk {}, 20, "feat: add export"), 21, "feat!: drop v1")
+  Trunk {}
+    .merge(20, "feat: add export", ["feat: add export"], host: :gitlab, source: "patch-1")
+    .merge(21, "feat!: drop v1", ["feat!: drop v1"], host: :gitlab, source: "patch-1")
     .merge(22, revert, ["{revert}\n\n{body}"], host: :gitlab)
 }
 
@@ -85,8 +83,8 @@ fn played(steps: [Step]) -> (Text, List<Landed>) {
     number = at + 20
     branch = trunk.push("{title}{body}")
     is_described = step.has_description or step.landing != :merged
-    merge =
-      Host.gitlab.merge_from("patch-1", number, if is_described { title + body } else { title })
+    description = if is_described { title + body } else { title }
+    merge = Host.gitlab.merge_message(number, description, source: "patch-1")
     message = match step.landing {
       :merged | :merged_without_commits => merge
       :squashed => "{title} (!{number}){body}"

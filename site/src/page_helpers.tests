@@ -39,4 +39,6 @@ pub fn under(tab: BrowserTab, heading: Str) -> List<Text> {
 
 pub fn bump(tab: BrowserTab) -> Text { tab.texts(css(".bump")).join("") }
 
+pub const no_bump = "No bump since nothing changes for users"
+
 pub fn questions(tab: BrowserTab) -> List<Text> { tab.texts(css(".doubted")) }

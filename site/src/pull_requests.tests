@@ -1,8 +1,10 @@
 // What the page shows for pull requests that were merged with merge commits.
 import test_tabs { BrowserTab, css, role }
 
-import ./log_helpers { Host, Trunk, dark_mode_log, request, revert_at, undated, without_parents }
-import ./page_helpers { bump, open_with, questions, replace_log, rewrite, sentences, under }
+import ./log_helpers { Host, Trunk, dark_mode_log, revert_at, without_parents }
+import ./page_helpers {
+  bump, no_bump, open_with, questions, replace_log, rewrite, sentences, under,
+}
 
 with test_tabs
 
@@ -11,81 +13,66 @@ fn reasons(tab: BrowserTab) -> List<Text> {
   tab.texts(css(".why"))
 }
 
-fn dark_mode(title: Str = "Dark mode") -> Text {
-  request("4444444 1111111 3333333", 10, title)
-    + undated("3333333 2222222", "feat: add dark colors")
-    + undated("2222222 1111111", "feat: add a theme picker")
-    + undated("1111111 0000000", "fix: crash on save")
+fn dark_mode(title: Str = "Dark mode") -> Trunk {
+  Trunk {}.push("fix: crash on save")
+    .merge(10, title, ["feat: add a theme picker", "feat: add dark colors"])
 }
 
-fn dark_mode_reverted(title: Str = "Dark mode", body: Str = "") -> Text {
-  request("6666666 4444444 5555555", 11, "Revert \"{title}\"")
-    + undated("5555555 4444444", "Revert \"{title}\"\n\n{body}")
-    + dark_mode(title)
+fn dark_mode_reverted(title: Str = "Dark mode", body: Str = "") -> Trunk {
+  dark_mode(title).merge(11, "Revert \"{title}\"", ["Revert \"{title}\"\n\n{body}"])
 }
 
 test "a revert that quotes a request's title cancels the whole request" {
-  tab = open_with(dark_mode_reverted(each("Dark mode", "feat: add a theme picker")))
+  tab = open_with(dark_mode_reverted(each("Dark mode", "feat: add a theme picker")).log)
   expect sentences(tab) == ["Crash on save"] and under(tab, "fixes") == ["Crash on save"]
   expect bump(tab) == "Patch for 1 fix or small change" and questions(tab).is_empty()
   expect reasons(tab) == [
     "Routine: Merges",
-    "Reverts 4444444, 3333333, 2222222",
-    "Reverted by 5555555",
-    "Reverted by 5555555",
-    "Reverted by 5555555",
+    "Reverts 1000004, 1000003, 1000002",
+    "Reverted by 1000005",
+    "Reverted by 1000005",
+    "Reverted by 1000005",
     "Fixes › Crash on save",
   ]
 }
 
 test "a hash still reverts one of a request's commits alone" {
-  tab = open_with(dark_mode_reverted("feat: add a theme picker", "This reverts commit 2222222."))
+  tab = open_with(
+    dark_mode_reverted("feat: add a theme picker", "This reverts commit 1000002.").log
+  )
   expect sentences(tab) == ["Add dark colors", "Crash on save"]
   expect under(tab, "features") == ["Add dark colors"] and bump(tab).starts_with("Minor")
 }
 
 test "reverting the revert brings the request back, with her wording" {
-  tab = open_with(dark_mode())
+  tab = open_with(dark_mode().log)
   rewrite(tab, "Add dark colors", "Easier on the eyes")
-  replace_log(tab, dark_mode_reverted())
+  replace_log(tab, dark_mode_reverted().log)
   expect sentences(tab) == ["Crash on save"]
 
   again = `Revert "Revert "Dark mode""`
-  top = request("8888888 6666666 7777777", 12, again) + undated("7777777 6666666", again)
-  replace_log(tab, top + dark_mode_reverted())
+  replace_log(tab, dark_mode_reverted().merge(12, again, [again]).log)
   expect under(tab, "features") == ["Dark mode #10", "Add a theme picker", "Easier on the eyes"]
   expect under(tab, "fixes") == ["Crash on save"] and sentences(tab).size == 4
   expect bump(tab).starts_with("Minor") and questions(tab).is_empty()
 }
 
 test "without --parents, it cancels what it can of a request, and warns" {
-  tab = open_with(without_parents(dark_mode_reverted()))
+  tab = open_with(without_parents(dark_mode_reverted().log))
   expect sentences(tab) == ["Add a theme picker", "Crash on save"]
   expect tab.has_text(css(".doubts"), "Paste git log --parents to cancel the rest.")
 
-  replace_log(tab, without_parents(dark_mode_reverted("feat: add a theme picker")))
+  replace_log(tab, without_parents(dark_mode_reverted("feat: add a theme picker").log))
   expect sentences(tab) == ["Crash on save"]
   expect tab.has_text(css(".doubts"), "Paste git log --parents to cancel the rest.")
 }
 
 const settings_title = "feat!: read settings from app.toml"
 const with_footer = "New settings file\n\nBREAKING CHANGE: Rename app.ini to app.toml."
-
-fn settings(body: Str = settings_title, subject: Str = "Rename the config file") -> Text {
-  request("2222222 0000000 1111111", 20, body) + undated("1111111 0000000", subject)
-}
-
-fn commit_reverted() -> Text {
-  undated("3333333 2222222", "Revert \"Rename the config file\"\n\nThis reverts commit 1111111.")
-}
-
-fn request_reverted(title: Str) -> Text {
-  request("4444444 2222222 3333333", 21, "Revert \"{title}\"")
-    + undated("3333333 2222222", "Revert \"{title}\"")
-}
+const renaming = "Rename the config file"
 
 test "an unfolded breaking title gets an entry, whatever the filters" {
-  tab = open_with(without_parents(settings()))
+  tab = open_with(without_parents(Trunk {}.merge(20, settings_title, [renaming]).log))
   for muted in ["", "settings, merge"] {
     tab.type("Messages that mention", muted)
     expect under(tab, "breaking") == ["Read settings from app.toml #20"]
@@ -98,20 +85,20 @@ test "an unfolded breaking title gets an entry, whatever the filters" {
 }
 
 test "a breaking commit speaks for its unfolded request" {
-  tab = open_with(without_parents(settings(subject: "feat!: rename the config file")))
+  tab = open_with(
+    without_parents(Trunk {}.merge(20, settings_title, ["feat!: rename the config file"]).log)
+  )
   expect sentences(tab) == ["Rename the config file"] and under(tab, "breaking").size == 1
   expect bump(tab) == "Major for 1 breaking change"
   expect reasons(tab)[0] == "Routine: Merges"
 }
 
 test "a folded request is breaking by its title or by a commit, and is counted once" {
-  tab = open_with(
-    Trunk {}.merge(20, settings_title, ["Rename the config file", settings_title]).log
-  )
+  tab = open_with(Trunk {}.merge(20, settings_title, [renaming, settings_title]).log)
   expect under(tab, "breaking") == ["Read settings from app.toml #20"] and sentences(tab).size == 1
   expect bump(tab) == "Major for 1 breaking change"
 
-  commits: List<Str> = ["Rename the config file", "feat!: drop app.ini"]
+  commits: List<Str> = [renaming, "feat!: drop app.ini"]
   replace_log(tab, Trunk {}.merge(20, "feat: new settings", commits).log)
   tab.type("Messages that mention", "settings")
   expect under(tab, "breaking") == ["New settings #20", "Breaking: Drop app.ini"]
@@ -119,7 +106,7 @@ test "a folded request is breaking by its title or by a commit, and is counted o
 }
 
 test "a title's line has the advice of the commit that shares it, in her words or its own" {
-  tab = open_with(settings("New settings file", subject: with_footer))
+  tab = open_with(Trunk {}.merge(20, "New settings file", [with_footer]).log)
   expect tab.texts(css(".advice")) == ["To upgrade: Rename app.ini to app.toml."]
   rewrite(tab, "New settings file #20", "Settings have moved")
   tab.click(css(".advice"))
@@ -135,14 +122,14 @@ test "a title's line has the advice of the commit that shares it, in her words o
 }
 
 test "rewording a title doesn't bring out the commit that repeats it" {
-  tab = open_with(settings("feat: dark mode", subject: "feat: dark mode"))
+  tab = open_with(Trunk {}.merge(20, "feat: dark mode", ["feat: dark mode"]).log)
   rewrite(tab, "Dark mode #20", "A calmer look")
   tab.click("2 messages behind A calmer look")
   expect sentences(tab) == ["A calmer look #20"] and not tab.is_visible("Give it a line")
 }
 
 test "a merge with a breaking footer reads as its title" {
-  tab = open_with(settings(with_footer))
+  tab = open_with(Trunk {}.merge(20, with_footer, [renaming]).log)
   expect under(tab, "breaking") == ["New settings file #20"]
   expect tab.texts(css(".advice")) == ["To upgrade: Rename app.ini to app.toml."]
   expect sentences(tab).size == 1 and bump(tab) == "Major for 1 breaking change"
@@ -150,27 +137,28 @@ test "a merge with a breaking footer reads as its title" {
 
 test "a breaking request isn't announced once it or all its commits are reverted" {
   body = each(settings_title, with_footer)
-  top = each(request_reverted(body.lines()[0]), commit_reverted())
-  tab = open_with(top + settings(body))
+  (trunk, revert) = (Trunk {}.merge(20, body, [renaming]), "Revert \"{body.lines()[0]}\"")
+  reverted = each(trunk.merge(21, revert, [revert]), trunk.push(revert_at(1, subject: renaming)))
+  tab = open_with(reverted.log)
   expect sentences(tab).is_empty() and questions(tab).is_empty()
-  expect bump(tab) == "No bump since nothing changes for users"
+  expect bump(tab) == no_bump
 }
 
 test "her wording of a title waits while the request's work is reverted" {
-  tab = open_with(settings())
+  trunk = Trunk {}.merge(20, settings_title, [renaming])
+  tab = open_with(trunk.log)
   rewrite(tab, "Read settings from app.toml #20", "Settings have moved")
-  replace_log(tab, commit_reverted() + settings())
+  reverted = trunk.push(revert_at(1, subject: renaming))
+  replace_log(tab, reverted.log)
   expect sentences(tab).is_empty()
 
-  restored = undated("4444444 3333333", "Revert 3333333")
-  replace_log(tab, restored + commit_reverted() + settings())
+  replace_log(tab, reverted.push("Revert 1000003").log)
   expect under(tab, "breaking") == ["Settings have moved #20"]
 }
 
 test "GitLab's request has a title, and its number isn't an issue's" {
-  log = undated("3333333 2222222", "fix: crash on save (#20)")
-    + request("2222222 0000000 1111111", 20, settings_title, host: :gitlab)
-    + undated("1111111 0000000", "Rename the config file")
+  log = Trunk {}.merge(20, settings_title, [renaming], host: :gitlab)
+    .push("fix: crash on save (#20)").log
   tab = open_with(log)
   expect under(tab, "breaking") == ["Read settings from app.toml !20"]
   expect under(tab, "fixes") == ["Crash on save #20"]
@@ -182,39 +170,33 @@ test "GitLab's request has a title, and its number isn't an issue's" {
 }
 
 test "Bitbucket's request has a title, and its merge's subject isn't announced" {
-  tab = open_with(
-    request("2222222 0000000 1111111", 20, settings_title, host: :bitbucket)
-      + undated("1111111 0000000", "Rename the config file")
-  )
+  tab = open_with(Trunk {}.merge(20, settings_title, [renaming], host: :bitbucket).log)
   expect sentences(tab) == ["Read settings from app.toml #20"]
   expect bump(tab) == "Major for 1 breaking change"
 }
 
 test "any host's request can be reverted by its title, with or without --first-parent" {
   host = each(Host.gitlab, Host.bitbucket)
-  merge = request("3333333 0000000 2222222", 10, "feat: dark mode", host: host)
-  tab = open_with(merge)
+  alone = Trunk {}.merge(10, "feat: dark mode", [], host: host)
+  tab = open_with(alone.log)
   expect under(tab, "features") == ["Dark mode {host.sign}10"] and bump(tab).starts_with("Minor")
 
-  branch = undated("2222222 1111111", "feat: add dark colors")
-    + undated("1111111 0000000", "feat: add a theme picker")
-  revert = undated("4444444 3333333", `Revert "feat: dark mode"`)
-  replace_log(tab, revert + merge + each("", branch))
+  commits: List<Str> = ["feat: add a theme picker", "feat: add dark colors"]
+  trunk = each(alone, Trunk {}.merge(10, "feat: dark mode", commits, host: host))
+  replace_log(tab, trunk.push(`Revert "feat: dark mode"`).log)
   expect sentences(tab).is_empty() and questions(tab).is_empty()
-  expect bump(tab) == "No bump since nothing changes for users"
+  expect bump(tab) == no_bump
 }
 
 test "a fix between a request's merge and its revert follows up reverted work" {
   (fix, revert) = ("fix: dark contrast (#10)", `Revert "Dark mode"`)
-  merged = request("3333333 0000000 2222222", 10, "Dark mode")
-    + undated("2222222 1111111", "feat: add dark colors")
-    + undated("1111111 0000000", "feat: add a theme picker")
-  tab = open_with(undated("5555555 4444444", fix) + undated("4444444 3333333", revert) + merged)
+  merged = Trunk {}.merge(10, "Dark mode", ["feat: add a theme picker", "feat: add dark colors"])
+  tab = open_with(merged.push(revert).push(fix).log)
   expect under(tab, "fixes") == ["Dark contrast #10"] and sentences(tab).size == 1
 
-  replace_log(tab, undated("5555555 4444444", revert) + undated("4444444 3333333", fix) + merged)
-  expect sentences(tab).is_empty() and bump(tab) == "No bump since nothing changes for users"
-  expect reasons(tab)[1] == "Follows up 3333333, which was reverted"
+  replace_log(tab, merged.push(fix).push(revert).log)
+  expect sentences(tab).is_empty() and bump(tab) == no_bump
+  expect reasons(tab)[1] == "Follows up 1000003, which was reverted"
 }
 
 fn calm_look(more: [Str] = []) -> Trunk {
@@ -234,7 +216,7 @@ test "a request that's partly reverted stays folded in her words, and the page a
 
   replace_log(tab, partly.push(revert_at(2)).log)
   expect sentences(tab).is_empty() and questions(tab).is_empty()
-  expect bump(tab) == "No bump since nothing changes for users"
+  expect bump(tab) == no_bump
   expect reasons(tab)[2] == "It has no work left to announce"
 }
 
@@ -297,7 +279,7 @@ test "the page says once that --parents would fold the requests, if it would" {
   expect tab.texts(css(".alert")) == notice
 
   chore = Trunk {}.merge(14, "docs: rewrite the guide", ["fix: crash on help"]).log
-  first_parent = request("2222222 0000000 1111111", 10, "Dark mode")
+  first_parent = Trunk {}.merge(10, "Dark mode", []).log
   replace_log(tab, without_parents(each(chore, first_parent)))
   expect tab.count(css(".alert")) == 0
 }

@@ -1,7 +1,7 @@
 // Gerrit quotes the whole message of the commit that it reverts.
 import test_tabs
 
-import ./log_helpers { Trunk, git_revert }
+import ./log_helpers { Trunk, revert_at }
 import ./page_helpers { bump, open_with, questions, replace_log, sentences, under }
 import ./stage_helpers { rows }
 
@@ -13,14 +13,14 @@ fn quoting(message: Str, original: Str) -> Text {
 }
 
 test "a reland that quotes the revert brings the change back" with test_tabs {
-  (revert, subject) = (git_revert(export, 1), "Reland \"{export}\"")
+  (revert, subject) = (revert_at(1, subject: export), "Reland \"{export}\"")
   reland = quoting("{subject}\n\nThis reverts commit 1000002.", revert)
   trunk = Trunk {}.push(export).push(revert).push(reland)
   tab = open_with(trunk.log)
   expect under(tab, "breaking") == ["Add export"] and sentences(tab).size == 1
   expect bump(tab) == "Major for 1 breaking change" and questions(tab).is_empty()
 
-  replace_log(tab, trunk.push(quoting(git_revert(subject, 3), reland)).log)
+  replace_log(tab, trunk.push(quoting(revert_at(3, subject: subject), reland)).log)
   expect sentences(tab).is_empty() and questions(tab).is_empty()
 }
 
@@ -35,7 +35,7 @@ test "quoting other messages changes nothing in the notes" (steps: Steps) {
     var message = "{if step.is_breaking { "feat!" } else { "fix" }}: part {at}"
     if step.reverts is some(choice) {
       target = Int(choice) % written.size
-      message = git_revert(written[target].cut('\n').0, target + 1)
+      message = revert_at(target + 1, subject: written[target].cut('\n').0)
     }
 
     plain = plain.push(message)

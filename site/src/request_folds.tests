@@ -1,5 +1,5 @@
 import ./choices { Choices }
-import ./log_helpers { Host, Trunk, dark_mode_log, request, revert_at, without_parents }
+import ./log_helpers { Host, Trunk, commit, dark_mode_log, revert_at, without_parents }
 import ./stage_helpers { Stages, no_entries, rows }
 
 test "any host's request is one entry, with its title and its numbers" (host: Host) {
@@ -97,7 +97,7 @@ test "but a breaking title isn't lost for having only follow-ups" {
 }
 
 test "two requests that merge the same commits share an entry" {
-  log = request("1000003 9999999 1000001", 12, "fix: crash")
+  log = commit("1000003 9999999 1000001", Host.github.merge_message(12, "fix: crash"), day: none)
     + Trunk {}.merge(11, "fix: crash", ["Check for none"]).log
   expect rows(log) == ["Fixes", "- Crash (#11, #12)"]
 }

@@ -1,7 +1,7 @@
 // Draws any history of requests, and checks that the form of their merges makes no difference.
 import ./choices { Choices }
 import ./doubts { Doubt }
-import ./log_helpers { Host, Trunk, git_revert, without_parents }
+import ./log_helpers { Host, Trunk, revert_at, without_parents }
 import ./request_folds
 import ./stage_helpers { Stages, no_entries, rows, thanks_rows }
 import ./version { Suggestion }
@@ -68,12 +68,11 @@ fn Team.merge(edit self, source: Str, body: Str, commits: [Text]) -> Text {
   var branch = @trunk.signed("Bo")
   for message in commits {
     branch = branch.push(message)
-    @commits.push((Text(message.cut('\n').0), branch.last - 1_000_000))
+    @commits.push((Text(message.cut('\n').0), branch.size()))
   }
 
   if @format == :first_parent { branch.log = @trunk.log }
-  owner = if @host == :github { "acme/" } else { "" }
-  message = @host.merge_from("{owner}{source}", number_at(branch.last + 1 - 1_000_000), body)
+  message = @host.merge_message(number_at(branch.size() + 1), body, source: source)
   @trunk = @trunk.merge_as(branch, message)
   message.cut('\n').0
 }
@@ -86,20 +85,20 @@ fn Team.play(edit self, step: Step) {
       var commits: List<Text> = ["{(commit else change).text()}{description.text}"]
       if has_more { commits.push("Address review") }
       subject = @merge("patch-1", "{title}{description.text}", commits)
-      @requests.push(Merged { place: @trunk.last - 1_000_000, subject, title, topic: change.topic })
+      @requests.push(Merged { place: @trunk.size(), subject, title, topic: change.topic })
     }
     :release(change) => _ = @merge("develop", "Develop", [change.text(), "fix: crash"])
     :revert_commit(choice) => {
       if @commits.is_empty() { return }
       (subject, place) = @commits[Int(choice) % @commits.size]
-      @trunk = @trunk.push(git_revert(subject, place))
+      @trunk = @trunk.push(revert_at(place, subject: subject))
     }
     :revert_request(choice, reference, is_merged) => {
       if @requests.is_empty() { return }
       target = @requests[Int(choice) % @requests.size]
       by_title = "Revert \"{target.title}\""
       message = match reference {
-        :hash => git_revert(target.subject, target.place)
+        :hash => revert_at(target.place, subject: target.subject)
         :title => by_title
         :number => "Revert #{if choice < 128 { 1 } else { number_at(target.place) }}"
         :topic => "Revert {target.topic.text.cut(' ').1 else ""}"
@@ -150,5 +149,5 @@ test "the notes, thanks, bump and questions are the same whichever form the merg
 test "a merge isn't a new try at the reverted commit that it's named after" (host: Host) {
   change = "perf: cache pages\n\nCloses #1"
   trunk = Trunk {}.merge(10, change, [change], host: host).push("fix: stale pages (#1)")
-  expect rows(trunk.push(git_revert("perf: cache pages", 1)).log) == no_entries
+  expect rows(trunk.push(revert_at(1, subject: "perf: cache pages")).log) == no_entries
 }

@@ -2,7 +2,9 @@
 import test_tabs { BrowserTab, css }
 
 import ./log_helpers { Host, Trunk, revert_at, without_parents }
-import ./page_helpers { bump, open_with, questions, replace_log, rewrite, sentences, under }
+import ./page_helpers {
+  bump, no_bump, open_with, questions, replace_log, rewrite, sentences, under,
+}
 import ./stage_helpers { rows }
 
 with test_tabs
@@ -13,8 +15,8 @@ fn first_two() -> Trunk {
 
 fn the_three() -> Trunk { first_two().push("perf: speed up start (#23)") }
 
-fn released(branch: Trunk, body: Str = "Develop", source: Str = "acme/develop") -> Trunk {
-  Trunk {}.merge_as(branch, Host.github.merge_from(source, 30, body))
+fn released(branch: Trunk, body: Str = "Develop", source: Str = "develop") -> Trunk {
+  Trunk {}.merge_branch(branch, 30, body, source: source)
 }
 
 fn expect_the_three(tab: BrowserTab, fix: Str = "Crash on save") {
@@ -27,8 +29,8 @@ test "a release from a shared branch keeps its entries, with or without --parent
   log = each(
     released(the_three()),
     released(the_three(), body: "Sprint 42"),
-    released(the_three(), source: "acme/Dev"),
-    released(the_three(), source: "acme/release/2.1"),
+    released(the_three(), source: "Dev"),
+    released(the_three(), source: "release/2.1"),
   ).log
   tab = open_with(each(log, without_parents(log)))
   expect_the_three(tab)
@@ -39,9 +41,11 @@ test "a release from a shared branch keeps its entries, with or without --parent
 test "so does one on GitLab or Bitbucket" {
   (host, source) = each((Host.gitlab, "staging"), (Host.bitbucket, "release-2.1"))
   branch = Trunk {}.push("feat: add export").push("fix: crash on save").push("perf: speed up start")
-  expect rows(Trunk {}.merge_as(branch, host.merge_from(source, 30, "January update")).log) == [
-    "New features", "- Add export", "Improvements", "- Speed up start", "Fixes", "- Crash on save",
-  ]
+  expect rows(Trunk {}.merge_branch(branch, 30, "January update", host: host, source: source).log)
+    == [
+      "New features", "- Add export", "Improvements", "- Speed up start", "Fixes",
+      "- Crash on save",
+    ]
 }
 
 test "a release's breaking title has an entry of its own, whatever the filters" {
@@ -63,22 +67,31 @@ test "her wording keeps its own entry once the branch is merged" {
 test "a revert cancels the whole release by its title, or one commit by its hash" {
   tab = open_with(released(the_three()).push(`Revert "Develop"`).log)
   expect sentences(tab).is_empty() and questions(tab).is_empty()
-  expect bump(tab) == "No bump since nothing changes for users"
+  expect bump(tab) == no_bump
 
   replace_log(tab, released(the_three()).push(revert_at(1)).log)
   expect sentences(tab) == ["Speed up start #23", "Crash on save #22"]
   expect bump(tab).starts_with("Patch")
 }
 
-fn crash_fix(source: Str) -> Text {
+fn crash_fix(owner: Str, source: Str) -> Text {
   branch = Trunk {}.push("fix: crash on save").push("Address review")
-  Trunk {}.merge_as(branch, Host.github.merge_from(source, 32, "fix: crash on save")).log
+  Trunk {}.merge_as(
+    branch,
+    Host.github.merge_message(32, "fix: crash on save", source: source, owner: owner),
+  ).log
 }
 
 test "only the whole name of the branch makes it shared, and not its owner's" {
-  source = each("bo/dev-tools", "bo/main", "bo/master", "bo/feature/develop", "dev/crash")
-  expect rows(crash_fix(source)) == ["Fixes", "- Crash on save (#32)"]
-  expect rows(crash_fix("bo/develop"))
+  (owner, source) = each(
+    ("bo", "dev-tools"),
+    ("bo", "main"),
+    ("bo", "master"),
+    ("bo", "feature/develop"),
+    ("dev", "crash"),
+  )
+  expect rows(crash_fix(owner, source)) == ["Fixes", "- Crash on save (#32)"]
+  expect rows(crash_fix("bo", "develop"))
     == ["Fixes", "- Crash on save", "Other changes", "- Address review"]
 }
 
@@ -94,12 +107,12 @@ test "a request inside a release is folded, and only that is a reason to ask for
 }
 
 test "with --first-parent, a release's title is all there is to announce" {
-  log = released(Trunk { head: 1_000_003, last: 1_000_003 }, body: "Sprint 42").log
+  log = Trunk {}.merge(30, "Sprint 42", [], source: "develop").log
   expect rows(log) == ["Other changes", "- Sprint 42 (#30)"]
 }
 
 test "her wording of a release that used to be folded still has a line" {
-  tab = open_with(released(the_three(), source: "acme/january").log)
+  tab = open_with(released(the_three(), source: "january").log)
   rewrite(tab, "Develop #30, #21, #22, #23", "The January update")
   replace_log(tab, released(the_three()).log)
   expect_the_three(tab)
@@ -110,7 +123,7 @@ test "a breaking release doesn't take the line of a change whose issue it closes
   trunk = Trunk {}.push("fix: crash on save (#22)")
   branch = trunk.merge(24, "perf: speed up start (#23)", ["Load less"])
   body = "feat!: version 3\n\nCloses #22, #23"
-  log = trunk.merge_as(branch, Host.gitlab.merge_from("develop", 30, body)).log
+  log = trunk.merge_branch(branch, 30, body, host: :gitlab, source: "develop").log
   expect rows(log) == [
     "Breaking changes",
     "- Version 3 (!30, #22, #23)",
@@ -130,8 +143,7 @@ test "nor of one that it names by hash, though a later fix of its own folds into
 
 test "nor does a release that's only known by its title" {
   trunk = Trunk {}.push("fix: crash on save (#22)")
-  message = Host.github.merge_from("acme/develop", 30, "feat: sprint 42\n\nCloses #22")
-  expect rows(trunk.merge_as(Trunk { ..trunk, head: 1_000_002, last: 1_000_002 }, message).log)
+  expect rows(trunk.merge(30, "feat: sprint 42\n\nCloses #22", [], source: "develop").log)
     == ["New features", "- Sprint 42 (#30, #22)", "Fixes", "- Crash on save (#22)"]
 }
 

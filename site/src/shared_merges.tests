@@ -46,7 +46,7 @@ fn Change.text(self) -> Text {
 
 fn played(take trunk: Trunk, steps: [Step], host: Host) -> Trunk {
   for step in steps {
-    size = trunk.last - 1_000_000
+    size = trunk.size()
     trunk = match step {
       :push(change) => trunk.push(change.text())
       :request(title, commit) => trunk.merge(100 + size, title.text(), [commit.text()], host: host)
@@ -73,14 +73,13 @@ fn Merge.title(self) -> Text {
 }
 
 fn Merge.message(self) -> Text {
-  owner = if @host == :github { "acme/" } else { "" }
   var body = "{@title()}\n"
   for closed in [@closes.0, @closes.1] {
     if closed is some(issue) { body.add("\nCloses #{issue}") }
   }
 
   if @mends is some(choice) { body.add("\nFixes: {1_000_001 + Int(choice) % 8}") }
-  @host.merge_from("{owner}{@branch()}", @number else 30, body)
+  @host.merge_message(@number else 30, body, source: @branch())
 }
 
 // Each entry's heading, lines and numbers, with every chore shown but merges.

@@ -1,7 +1,7 @@
 // A squashed request lists its commits in its body, and one of them may be a revert.
 import test_tabs
 
-import ./log_helpers { Trunk, git_revert }
+import ./log_helpers { Trunk, revert_at }
 import ./page_helpers { bump, open_with, questions, replace_log, sentences, under }
 import ./stage_helpers { Stages, rows, thanks_rows }
 
@@ -10,12 +10,12 @@ const xss = "fix: close XSS in the login form (#11)"
 
 test "a squashed fix that also reverts something is announced" with test_tabs {
   start = Trunk {}.push(cache)
-  trunk = start.push("{xss}\n\n* escape the name\n\n* {git_revert(cache, 1)}")
+  trunk = start.push("{xss}\n\n* escape the name\n\n* {revert_at(1, subject: cache)}")
   tab = open_with(trunk.log)
   expect under(tab, "security") == ["Close XSS in the login form #11"] and sentences(tab).size == 1
   expect bump(tab).starts_with("Patch") and questions(tab).is_empty()
 
-  replace_log(tab, trunk.push(git_revert(xss, 2)).log)
+  replace_log(tab, trunk.push(revert_at(2, subject: xss)).log)
   expect sentences(tab) == ["Cache sessions #10"]
 
   replace_log(tab, start.push("fix: stop caching sessions\n\nThis reverts commit 1000001.").log)
@@ -51,7 +51,7 @@ fn history_of(earlier: [(Prefix, Bool)]) -> (Trunk, List<Text>) {
   for at, (prefix, is_reverted) in earlier {
     subject = "{prefix.text}part {at} (#{at + 1})"
     trunk = trunk.push(subject)
-    if is_reverted or at == 0 { reverts.push(git_revert(subject, at + 1)) }
+    if is_reverted or at == 0 { reverts.push(revert_at(at + 1, subject: subject)) }
   }
 
   (trunk.signed("Bo"), reverts)
@@ -97,6 +97,10 @@ test "a squash that lists only reverts, or is titled as one, has no entry" (
 }
 
 test "the page still asks about a squashed fix that reverts more than the log has" with test_tabs {
-  commits: List<Text> = ["escape the name", git_revert(cache, 1), git_revert("Add a timeout", 900)]
+  commits: List<Text> = [
+    "escape the name",
+    revert_at(1, subject: cache),
+    revert_at(900, subject: "Add a timeout"),
+  ]
   expect questions(open_with(Trunk {}.push(cache).push(squashed(xss, commits)).log)) == [xss]
 }

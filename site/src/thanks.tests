@@ -62,7 +62,7 @@ test "nor does any other merge, even if it has an entry" {
   message = each(
     "Merge branch 'main' into export",
     "feat: the export branch",
-    Host.github.merge_from("acme/develop", 30, "feat!: version 3"),
+    Host.github.merge_message(30, "feat!: version 3", source: "develop"),
     Host.gitlab.merge_message(10, "docs: export\n\nCo-authored-by: Di <di@example.com>"),
   )
   log = Trunk {}.signed("Di").merge_as(Trunk {}.push("feat: add export"), message).log
@@ -72,7 +72,7 @@ test "nor does any other merge, even if it has an entry" {
 }
 
 test "a merge is known by its parents, or else by its subject" {
-  title_only = Trunk {}.merge_branch(Trunk { head: 1_000_003, last: 1_000_003 }, 10, "Dark mode")
+  title_only = Trunk {}.merge(10, "Dark mode", [])
   expect thanks_rows(title_only.log) == ["- Ada"]
   expect thanks_rows("Ada (1):\n      Merge pull request #10 from ada/dark") == ["- Ada"]
   expect thanks_rows(commit("1111111", Host.github.merge_message(10, "Dark mode"))) == ["- Ada"]

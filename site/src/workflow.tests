@@ -2,7 +2,7 @@
 import ./choices { Choices, Edit }
 import ./doubts
 import ./groups
-import ./log_helpers { Host, undated, without_parents }
+import ./log_helpers { Host, commit, without_parents }
 import ./stage_helpers { Stages, history_of }
 
 // There are few topics, so that titles are often used twice.
@@ -212,7 +212,7 @@ type Paste =
 fn Repository.log(self, paste: Paste) -> Text {
   all = List.filled_by(@commits.size, at => {
     ids = ([at] + @commits[at].parents).map(id => hash(id))
-    undated(ids.join(" "), @commits[at].message)
+    commit(ids.join(" "), @commits[at].message, day: none)
   })
 
   pieces = match paste {
