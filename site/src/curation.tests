@@ -2,21 +2,14 @@
 // against what the page showed just before it.
 import json
 
-import ./log_helpers { Trunk, revert_at, without_parents }
+import ./log_helpers { Prefix, Trunk, revert_at, without_parents }
 import ./stage_helpers { Stages, rows }
 
-table Prefix | text: Str {
-  bare       | "Tune "
-  feature    | "feat: "
-  fix        | "fix: "
-  removal    | "Remove "
-  chore      | "docs: "
-  breaking   | "chore!: "
-}
+type Drawn = Prefix where it is :plain | :feature | :fix | :removal | :docs | :breaking_chore
 
 // There are few of each, so that changes often share one. The issue 0 is none.
 type Few = Int where 0 <= it <= 3
-data Work { prefix: Prefix, topic: Few, issue: Few }
+data Work { prefix: Drawn, topic: Few, issue: Few }
 type Branch = List<Work> where 1 <= it.size <= 3
 type Commit = push(Work) | merge(Work, Branch) | revert(choice: u8)
 type Commits = List<Commit> where it.size <= 8

@@ -1,4 +1,4 @@
-import ./log_helpers { Host, commit, list_of }
+import ./log_helpers { Host, Prefix, commit, list_of }
 import ./stage_helpers { groups_of }
 
 // Each group as its lead's title and its size. The lines are given oldest first.
@@ -137,17 +137,11 @@ test "what mends a feature is stranded just if the feature is reverted afterward
   }
 }
 
-table Prefix | text: Str {
-  bare       | ""
-  feature    | "feat: "
-  breaking   | "fix!: "
-  fix        | "fix: "
-  chore      | "chore: "
-}
+type Drawn = Prefix where it is :plain | :feature | :breaking_fix | :fix | :chore
 
 type Act =
-  | merge(prefix: Prefix, cites_issue: Bool, commit_cites: Bool)
-  | follow_up(choice: u8, prefix: Prefix, cites_issue: Bool)
+  | merge(prefix: Drawn, cites_issue: Bool, commit_cites: Bool)
+  | follow_up(choice: u8, prefix: Drawn, cites_issue: Bool)
   | toggle(choice: u8, is_merged: Bool)
 
 type Acts = List<Act> where it.size <= 12

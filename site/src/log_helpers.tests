@@ -20,6 +20,25 @@ pub fn without_parents(log: Str) -> Text {
   log.lines().map(line => if line.starts_with("commit ") { line[..14] } else { line }).join("\n")
 }
 
+// How a drawn subject opens. Each generated test narrows this to those that its rule turns on, so
+// that they meet often.
+pub table Prefix | text: Str {
+  plain          | ""
+  feature        | "feat: "
+  fix            | "fix: "
+  perf           | "perf: "
+  security       | "security: "
+  removal        | "remove: "
+  docs           | "docs: "
+  ci             | "ci: "
+  chore          | "chore: "
+  breaking_feat  | "feat!: "
+  breaking_fix   | "fix!: "
+  breaking_chore | "chore!: "
+  tagged         | "[breaking] "
+  footer         | "BREAKING CHANGE: "
+}
+
 // `titled` is GitHub, when it's set to name a merge after its request.
 pub table Host | sign: Str {
   github       | "#"

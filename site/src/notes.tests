@@ -1,5 +1,5 @@
 import ./choices { Choices, Edit, Visibility }
-import ./log_helpers { commit, list_of }
+import ./log_helpers { Prefix, commit, list_of }
 import ./messages
 import ./stage_helpers { Stages }
 
@@ -58,8 +58,8 @@ test "notes with no entries say so" {
 }
 
 type Small = Int where 0 <= it <= 3
-type Prefix = feat | fix | docs | chore
-type Step = change(prefix: Prefix, issue: Small, is_breaking: Bool, is_hidden: Bool) | revert(u8)
+type Drawn = Prefix where it is :feature | :fix | :docs | :chore
+type Step = change(prefix: Drawn, issue: Small, is_breaking: Bool, is_hidden: Bool) | revert(u8)
 
 // A slow and plain account of the first rule. `targets` has what each commit reverts.
 fn is_in_effect(targets: [Int?], at: Int) -> Bool {
@@ -81,7 +81,7 @@ test "the rules hold of the finished notes, for any history" (
     var subject = "Start", body = "", target: Int? = none
     match step {
       :change(prefix, issue, is_breaking, _) => {
-        subject = "{prefix.name}: work-{at}-done{if issue > 0 { " (#{issue})" } else { "" }}"
+        subject = "{prefix.text}work-{at}-done{if issue > 0 { " (#{issue})" } else { "" }}"
         if is_breaking { body = "BREAKING CHANGE: advice-{at}-given" }
       }
       :revert(choice) => if at > 0 {

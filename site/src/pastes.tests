@@ -5,10 +5,10 @@ import ./curation
 import ./doubts
 import ./groups
 import ./history
-import ./log_helpers { commit }
+import ./log_helpers { Prefix, commit }
 import ./stage_helpers { Stages, history_of }
 
-type Prefix = feat | fix | docs
+type Drawn = Prefix where it is :feature | :fix | :docs
 type Issue = Int where 0 <= it <= 2
 type Mark = unmarked | bang | footer
 type Work = leave | reword | hide | mark_breaking
@@ -18,7 +18,7 @@ type Work = leave | reword | hide | mark_breaking
 type Style = nested | quotes_change | vague | afresh
 
 type Step =
-  | change(prefix: Prefix, issue: Issue, mark: Mark, work: Work)
+  | change(prefix: Drawn, issue: Issue, mark: Mark, work: Work)
   | toggle(choice: u8, style: Style)
 
 type Steps = List<Step> where it.size <= 14
@@ -28,7 +28,7 @@ data Paste { format: Format, is_oldest_first: Bool }
 data Commit { subject: Text, body: Text = "" }
 
 data Change {
-  prefix: Prefix,
+  prefix: Drawn,
   issue: Issue,
   mark: Mark,
   work: Work,
@@ -65,9 +65,9 @@ fn name(number: Int) -> Text { "work-{number}-done" }
 
 fn Project.add_change(edit self, change: Change, paste: Paste) {
   number = @changes.size
-  bang = if change.mark == :bang { "!" } else { "" }
+  prefix = change.prefix.text.replace(":", if change.mark == :bang { "!:" } else { ":" })
   issue = if change.issue > 0 { " (#{change.issue})" } else { "" }
-  subject = "{change.prefix.name}{bang}: {name(number)}{issue}"
+  subject = "{prefix}{name(number)}{issue}"
   body = if change.mark == :footer { "BREAKING CHANGE: advice-{number}-given" } else { "" }
   @commits.push(Commit { subject, body })
   @changes.push(change)
@@ -189,7 +189,7 @@ fn expect_what_ships(project: Project, log: Str, paste: Paste, mutes_all: Bool, 
   bump = suggestion.bump
   if shipped.any(change => change.is_breaking(paste)) {
     expect bump == :major
-  } else if shipped.any(change => change.prefix == :feat) {
+  } else if shipped.any(change => change.prefix == :feature) {
     expect bump == :minor
   } else if shipped.any(change => change.prefix == :fix and change.issue == 0) {
     expect bump == :patch

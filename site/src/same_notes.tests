@@ -1,21 +1,13 @@
 // Draws any history of requests, and checks that the form of their merges makes no difference.
 import ./choices { Choices }
 import ./doubts { Doubt }
-import ./log_helpers { Host, Trunk, revert_at, without_parents }
+import ./log_helpers { Host, Prefix, Trunk, revert_at, without_parents }
 import ./request_folds
 import ./stage_helpers { Stages, no_entries, rows, thanks_rows }
 import ./version { Suggestion }
 
-table Prefix | text: Str {
-  plain      | ""
-  feature    | "feat: "
-  fix        | "fix: "
-  perf       | "perf: "
-  docs       | "docs: "
-  breaking   | "feat!: "
-  tagged     | "[breaking] "
-  footer     | "BREAKING CHANGE: "
-}
+type Drawn = Prefix
+  where it is :plain | :feature | :fix | :perf | :docs | :breaking_feat | :tagged | :footer
 
 // There are few topics, so that they're often shared. Some read like the rest of a merge's subject.
 table Topic | text: Str {
@@ -24,7 +16,7 @@ table Topic | text: Str {
   merged    | "merged 'cells' (#2) from develop into rows"
 }
 
-data Change { prefix: Prefix, topic: Topic, cites_issue: Bool }
+data Change { prefix: Drawn, topic: Topic, cites_issue: Bool }
 
 table Description | text: Str {
   absent          | ""

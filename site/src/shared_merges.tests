@@ -1,24 +1,17 @@
 // Draws any work on a shared branch, and checks the notes against those from just before its merge.
 import ./choices { Choices }
 import ./kinds { Heading, Kind }
-import ./log_helpers { Host, Trunk, revert_at, without_parents }
+import ./log_helpers { Host, Prefix, Trunk, revert_at, without_parents }
 import ./stage_helpers { Stages }
 import ./subject
 
-table Prefix | text: Str {
-  plain      | ""
-  feature    | "feat: "
-  fix        | "fix: "
-  perf       | "perf: "
-  docs       | "docs: "
-  breaking   | "feat!: "
-}
+type Drawn = Prefix where it is :plain | :feature | :fix | :perf | :docs | :breaking_feat
 
 // There are few topics and issues, so that they're often shared.
 type Topic = tags | themes | sync
 type Issue = Int where 1 <= it <= 2
 
-data Change { prefix: Prefix, topic: Topic, issue: Issue? }
+data Change { prefix: Drawn, topic: Topic, issue: Issue? }
 
 type Step = push(Change) | request(title: Change, commit: Change) | revert(choice: u8)
 type Steps = List<Step> where it.size <= 6
@@ -31,7 +24,7 @@ data Merge {
   host: Host,
   source: Source,
   is_in_capitals: Bool,
-  prefix: Prefix,
+  prefix: Drawn,
   number: Issue?,
   closes: (Issue?, Issue?),
   mends: u8?,

@@ -1,7 +1,7 @@
 // A squashed request lists its commits in its body, and one of them may be a revert.
 import test_tabs
 
-import ./log_helpers { Trunk, revert_at }
+import ./log_helpers { Prefix, Trunk, revert_at }
 import ./page_helpers { bump, open_with, questions, replace_log, sentences, under }
 import ./stage_helpers { Stages, rows, thanks_rows }
 
@@ -22,16 +22,8 @@ test "a squashed fix that also reverts something is announced" with test_tabs {
   expect sentences(tab).is_empty() and bump(tab).starts_with("No bump")
 }
 
-table Prefix | text: Str {
-  plain      | ""
-  feature    | "feat: "
-  fix        | "fix: "
-  security   | "security: "
-  perf       | "perf: "
-  removal    | "remove: "
-  docs       | "docs: "
-  breaking   | "fix!: "
-}
+type Drawn = Prefix
+  where it is :plain | :feature | :fix | :security | :perf | :removal | :docs | :breaking_fix
 
 // The commits of a branch that do something new.
 table Work      | text: Str {
@@ -42,11 +34,11 @@ table Work      | text: Str {
   mending       | "escape the name\n\nFixes: 1000001"
 }
 
-type Earlier = List<(Prefix, Bool)> where 1 <= it.size <= 3
+type Earlier = List<(Drawn, Bool)> where 1 <= it.size <= 3
 type Commits = List<Work> where it.size <= 2
 
 // The earlier changes, and a revert of the first and of each other that's drawn to be reverted.
-fn history_of(earlier: [(Prefix, Bool)]) -> (Trunk, List<Text>) {
+fn history_of(earlier: [(Drawn, Bool)]) -> (Trunk, List<Text>) {
   var trunk = Trunk {}, reverts = List<Text>()
   for at, (prefix, is_reverted) in earlier {
     subject = "{prefix.text}part {at} (#{at + 1})"
@@ -63,7 +55,7 @@ fn squashed(subject: Str, commits: [Text]) -> Text {
 
 test "squashing reverts into a change gives what they'd give as commits of their own" (
   earlier: Earlier,
-  prefix: Prefix,
+  prefix: Drawn,
   first: Work,
   more: Commits,
   place: u8,

@@ -2,19 +2,19 @@
 import ./choices { Choices }
 import ./curation
 import ./kinds { Heading, Kind }
-import ./log_helpers { Trunk, revert_at, without_parents }
+import ./log_helpers { Prefix, Trunk, revert_at, without_parents }
 import ./notes { Format }
 import ./stage_helpers { Stages, thanks_rows }
 
 type Name = ada | bo | cy | di
-type Prefix = feat | fix | docs | ci | chore
+type Drawn = Prefix where it is :feature | :fix | :docs | :ci | :chore
 type Issue = Int where 1 <= it <= 2
 
-data Work { author: Name, helper: Name?, prefix: Prefix, issue: Issue? }
+data Work { author: Name, helper: Name?, prefix: Drawn, issue: Issue? }
 
 type Step =
   | push(Work)
-  | request(merger: Name, prefix: Prefix?, first: Work, second: Work)
+  | request(merger: Name, prefix: Drawn?, first: Work, second: Work)
   | revert(author: Name, choice: u8)
 
 type Steps = List<Step> where it.size <= 8
@@ -29,7 +29,7 @@ data Commit { people: List<Name>, role: Role }
 data Team { trunk: Trunk = Trunk {}, commits: List<Commit> = [] }
 
 fn Team.push(edit self, work: Work) {
-  var message = "{work.prefix.name}: work {@commits.size} done", people: List<Name> = [work.author]
+  var message = "{work.prefix.text}work {@commits.size} done", people: List<Name> = [work.author]
   if work.issue is some(issue) { message.add(" (#{issue})") }
   if work.helper is some(helper) {
     message.add("\n\nCo-authored-by: {helper.name} <{helper.name}@example.com>")
@@ -47,7 +47,7 @@ fn Team.play(edit self, step: Step) {
       start = @trunk.signed(merger.name)
       @push(first)
       @push(second)
-      label = if prefix is some(given) { "{given.name}: " } else { "" }
+      label = prefix?.text else ""
       @trunk = start.merge_branch(@trunk, 100 + @commits.size, "{label}work {@commits.size} done")
       @commits.push(Commit { people: [merger], role: :merge })
     }
