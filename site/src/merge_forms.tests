@@ -1,16 +1,57 @@
-// What the page shows for a request whose title is in the subject of its merge.
+// How each host's merge is read as a request, and that its form makes no difference.
 import test_tabs { css }
 
 import ./choices { Choices }
-import ./log_helpers { Host, Trunk, revert_at, without_parents }
+import ./doubts { Doubt }
+import ./log_helpers { Host, Prefix, Trunk, revert_at, without_parents }
 import ./page_helpers {
-  bump, no_bump, open_with, questions, replace_log, rewrite, sentences, under,
+  bump, no_bump, open_with, questions, reasons, replace_log, rewrite, sentences, under,
 }
-import ./stage_helpers { no_entries, rows, thanks_rows }
+import ./request_folds
+import ./stage_helpers { Stages, no_entries, rows, thanks_rows }
+import ./version { Suggestion }
 
-with test_tabs
+test "GitLab's request has a title, and its number isn't an issue's" with test_tabs {
+  log = Trunk {}.merge(
+    20,
+    "feat!: read settings from app.toml",
+    ["Rename the config file"],
+    host: :gitlab,
+  ).push("fix: crash on save (#20)").log
+  tab = open_with(log)
+  expect under(tab, "breaking") == ["Read settings from app.toml !20"]
+  expect under(tab, "fixes") == ["Crash on save #20"]
+  expect sentences(tab).size == 2 and bump(tab) == "Major for 1 breaking change"
 
-test "the address in Gitea's merge isn't its title" {
+  replace_log(tab, log.replace("See merge request acme/app!20", ""))
+  expect sentences(tab) == ["Crash on save #20", "Rename the config file"]
+  expect bump(tab).starts_with("Patch") and reasons(tab)[1] == "Routine: Merges"
+}
+
+test "Bitbucket's request has a title, and its merge's subject isn't announced" with test_tabs {
+  tab = open_with(
+    Trunk {}.merge(
+      20,
+      "feat!: read settings from app.toml",
+      ["Rename the config file"],
+      host: :bitbucket,
+    ).log
+  )
+  expect sentences(tab) == ["Read settings from app.toml #20"]
+  expect bump(tab) == "Major for 1 breaking change"
+}
+
+test "a log with no bodies has no titles" {
+  log = "2222222 0000000 1111111 Merge pull request #20 from ada/v2\n1111111 0000000 Rename it"
+  expect rows(log) == ["Other changes", "- Rename it"]
+}
+
+test "any host's merge is routine if it has no title" (host: Host) {
+  branch = each("config", "SHOP-12", "fix/xss")
+  expect rows(Trunk {}.merge(20, "", [], host: host, source: branch).log) == no_entries
+}
+
+test "the address in Gitea's merge isn't its title" with test_tabs {
   address = "Reviewed-on: https://example.org/acme/app/pulls"
   first = "Merge pull request 'fix: crash on save' (#10) from b10 into main\n\n{address}/10"
   second = "Merge pull request 'feat!: don't read app.ini' (#13) from b13 into main\n\n{address}/13"
@@ -20,7 +61,7 @@ test "the address in Gitea's merge isn't its title" {
   expect under(tab, "fixes") == ["Crash on save #10"] and bump(tab) == "Major for 1 breaking change"
 }
 
-test "each request that's titled as its one commit is one entry" {
+test "each request that's titled as its one commit is one entry" with test_tabs {
   host = each(Host.gitea, Host.titled)
   trunk = Trunk {}
     .merge(10, "fix: crash on save", ["fix: crash on save"], host: host)
@@ -32,7 +73,7 @@ test "each request that's titled as its one commit is one entry" {
   expect thanks_rows(trunk.log) == [`- Ada, for "Crash on save"`]
 }
 
-test "a breaking request is announced once, and not once its commit is reverted" {
+test "a breaking request is announced once, and not once its commit is reverted" with test_tabs {
   host = each(Host.gitea, Host.titled)
   trunk = Trunk {}.merge(10, "feat!: drop v1", ["feat!: drop v1"], host: host)
   tab = open_with(trunk.log)
@@ -45,7 +86,7 @@ test "a breaking request is announced once, and not once its commit is reverted"
     == ["Breaking changes", "- Don't read app.ini (#13)"]
 }
 
-test "a request folds just with --parents, and a revert can quote its title" {
+test "a request folds just with --parents, and a revert can quote its title" with test_tabs {
   host = each(Host.gitea, Host.titled)
   branch = Trunk {}.push("Add a theme picker").signed("Bo").push("Address review")
   trunk = Trunk {}.merge_branch(branch, 10, "Dark mode", host: host)
@@ -62,7 +103,7 @@ test "a request folds just with --parents, and a revert can quote its title" {
   expect sentences(tab).is_empty() and bump(tab) == no_bump and questions(tab).is_empty()
 }
 
-test "a release from a shared branch keeps its entries, even from a fork" {
+test "a release from a shared branch keeps its entries, even from a fork" with test_tabs {
   (host, source) =
     each((Host.gitea, "develop"), (Host.gitea, "bo/app:develop"), (Host.titled, "develop"))
   branch = Trunk {}.push("feat: add export (#21)").push("fix: crash on save (#22)")
@@ -71,13 +112,13 @@ test "a release from a shared branch keeps its entries, even from a fork" {
   expect bump(tab).starts_with("Minor")
 }
 
-test "with --oneline, Gitea's merge is routine, as any host's is" {
+test "with --oneline, Gitea's merge is routine, as any host's is" with test_tabs {
   merge = "2222222 Merge pull request 'fix: crash' (#10) from b10 into main"
   tab = open_with("{merge}\n1111111 fix: crash")
   expect sentences(tab) == ["Crash"] and tab.count(css(".alert")) == 1
 }
 
-test "a merge that's named after its request doesn't announce its reverted commit" {
+test "a merge that's named after its request doesn't announce its reverted commit" with test_tabs {
   trunk = Trunk {}.merge(10, "feat!: drop v1", ["feat!: drop v1"], host: :titled)
   tab = open_with(trunk.push(revert_at(1, subject: "feat!: drop v1")).log)
   expect sentences(tab).is_empty() and bump(tab) == no_bump
@@ -90,7 +131,8 @@ test "with --oneline and --parents, a title in a subject is read" {
   expect rows("3333333 2222222 Revert 1111111\n{log}") == no_entries
 }
 
-test "her wording of such a merge carries over from a log that doesn't show it to be one" {
+test "her wording of such a merge carries over from a log that doesn't show it to be one"
+    with test_tabs {
   tab = open_with("{each("", "1000002 ")}feat: dark mode (#10)\nfeat: add colors")
   expect sentences(tab) == ["Add colors", "Dark mode #10"]
   rewrite(tab, "Dark mode #10", "A calmer look")
@@ -106,15 +148,8 @@ test "showing the merges doesn't announce a title whose work is reverted" {
     == ["Fixes", "- Flicker", "Maintenance", "- Merge pull request #10"]
 }
 
-test "a revert of one request by its number leaves another" {
-  trunk = Trunk {}
-    .merge(10, "fix: crash", ["Check for none"], host: :titled)
-    .merge(11, "fix: stall", ["Raise the timeout"], host: :titled)
-  expect rows(trunk.push("Revert pull request #10").log) == ["Fixes", "- Stall (#11)"]
-}
-
 // These are the edits as the page saved them before it read either form as a request.
-test "her saved wording and moves still find these merges" {
+test "her saved wording and moves still find these merges" with test_tabs {
   gitea = `{"anchor":{"hash":"1000002","issues":["'fix:","#10"],`
     + `"signature":"0 : merge pull request fix crash from config into main"},`
     + `"change":{"wording":"Saving is safe"}}`
@@ -128,4 +163,139 @@ test "her saved wording and moves still find these merges" {
   tab.reload()
   expect sentences(tab) == ["A calmer look #12", "Saving is safe #10"]
   expect under(tab, "improvements") == ["A calmer look #12"]
+}
+
+// The rest draws any history of requests, and checks that the form of their merges makes no
+// difference.
+
+type Drawn = Prefix
+  where it is :plain | :feature | :fix | :perf | :docs | :breaking_feat | :tagged | :footer
+
+// There are few topics, so that they're often shared. Some read like the rest of a merge's subject.
+table Topic | text: Str {
+  tags      | "add tags"
+  quotes    | "don't trim 'names'"
+  merged    | "merged 'cells' (#2) from develop into rows"
+}
+
+data Change { prefix: Drawn, topic: Topic, cites_issue: Bool }
+
+table Description | text: Str {
+  absent          | ""
+  prose           | "\n\nIt was asked for."
+  closing         | "\n\nCloses #1"
+  footer          | "\n\nBREAKING CHANGE: Move."
+  empty_section   | "\n\n## Breaking changes\n\nNone"
+}
+
+type Reference = hash | title | number | topic
+
+type Step =
+  | push(Change)
+  | request(title: Change, description: Description, commit: Change?, has_more: Bool)
+  | release(Change)
+  | revert_commit(choice: u8)
+  | revert_request(choice: u8, reference: Reference, is_merged: Bool)
+
+type Steps = List<Step> where it.size <= 8
+
+type Format = with_parents | plain | first_parent
+
+data Merged { place: Int, subject: Text, title: Text, topic: Topic }
+
+type Team {
+  host: Host,
+  format: Format,
+  trunk: Trunk = Trunk {},
+  commits: List<(Text, Int)> = [],
+  requests: List<Merged> = [],
+}
+
+fn Change.text(self) -> Text {
+  "{@prefix.text}{@topic.text}{if @cites_issue { " (#1)" } else { "" }}"
+}
+
+fn number_at(place: Int) -> Int { 100 + place }
+
+// Gives the subject of the merge.
+fn Team.merge(edit self, source: Str, body: Str, commits: [Text]) -> Text {
+  var branch = @trunk.signed("Bo")
+  for message in commits {
+    branch = branch.push(message)
+    @commits.push((Text(message.cut('\n').0), branch.size()))
+  }
+
+  if @format == :first_parent { branch.log = @trunk.log }
+  message = @host.merge_message(number_at(branch.size() + 1), body, source: source)
+  @trunk = @trunk.merge_as(branch, message)
+  message.cut('\n').0
+}
+
+fn Team.play(edit self, step: Step) {
+  match step {
+    :push(change) => @trunk = @trunk.push(change.text())
+    :request(change, description, commit, has_more) => {
+      title = change.text()
+      var commits: List<Text> = ["{(commit else change).text()}{description.text}"]
+      if has_more { commits.push("Address review") }
+      subject = @merge("patch-1", "{title}{description.text}", commits)
+      @requests.push(Merged { place: @trunk.size(), subject, title, topic: change.topic })
+    }
+    :release(change) => _ = @merge("develop", "Develop", [change.text(), "fix: crash"])
+    :revert_commit(choice) => {
+      if @commits.is_empty() { return }
+      (subject, place) = @commits[Int(choice) % @commits.size]
+      @trunk = @trunk.push(revert_at(place, subject: subject))
+    }
+    :revert_request(choice, reference, is_merged) => {
+      if @requests.is_empty() { return }
+      target = @requests[Int(choice) % @requests.size]
+      by_title = "Revert \"{target.title}\""
+      message = match reference {
+        :hash => revert_at(target.place, subject: target.subject)
+        :title => by_title
+        :number => "Revert #{if choice < 128 { 1 } else { number_at(target.place) }}"
+        :topic => "Revert {target.topic.text.cut(' ').1 else ""}"
+      }
+
+      if is_merged and reference != :hash {
+        _ = @merge("revert-1", message, [message])
+      } else {
+        @trunk = @trunk.push(message)
+      }
+    }
+  }
+}
+
+data Shown {
+  notes: List<Text>,
+  thanks: List<Text>,
+  suggestion: Suggestion,
+  questions: List<Doubt>,
+  asks_for_parents: Bool,
+}
+
+fn shown(steps: [Step], host: Host, format: Format) -> Shown {
+  var team = Team { host, format }
+  for step in steps { team.play(step) }
+  log = if format == :plain { without_parents(team.trunk.log) } else { team.trunk.log }
+  Stages { groups, suggestion, .. } = Stages(log)
+  Shown {
+    notes: rows(log),
+    thanks: thanks_rows(log),
+    suggestion,
+    questions: doubts.find(groups.history, Choices {}),
+    asks_for_parents: request_folds.would_fold_with_parents(groups.history),
+  }
+}
+
+// GitLab is left to other tests, since its numbers are written differently.
+test "the notes, thanks, bump and questions are the same whichever form the merges have" (
+  steps: Steps,
+  format: Format,
+) {
+  expected = shown(steps, :github, format)
+  for host in Host.all.filter(host => host is not (:github | :gitlab)) {
+    expect shown(steps, host, format) == expected
+  }
 }

@@ -42,3 +42,9 @@ pub fn bump(tab: BrowserTab) -> Text { tab.texts(css(".bump")).join("") }
 pub const no_bump = "No bump since nothing changes for users"
 
 pub fn questions(tab: BrowserTab) -> List<Text> { tab.texts(css(".doubted")) }
+
+// Opens the trace, and gives its word on each message.
+pub fn reasons(tab: BrowserTab) -> List<Text> {
+  tab.click("Trace")
+  tab.texts(css(".why"))
+}

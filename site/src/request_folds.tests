@@ -1,5 +1,11 @@
+// When a request becomes one entry, and what that entry says.
+import test_tabs { css, role }
+
 import ./choices { Choices }
 import ./log_helpers { Host, Trunk, commit, dark_mode_log, revert_at, without_parents }
+import ./page_helpers {
+  bump, no_bump, open_with, questions, reasons, replace_log, rewrite, sentences, under,
+}
 import ./stage_helpers { Stages, no_entries, rows }
 
 test "any host's request is one entry, with its title and its numbers" (host: Host) {
@@ -133,4 +139,98 @@ test "but not if its title or one of its commits is news or breaking" {
     == ["Fixes", "- Stall (#1, #10)", "  - Retries"]
   expect rows(follow_up("fix: stall (#1)", "chore!: drop v1").log)
     == ["Breaking changes", "- Stall (#1, #10)", "  - **Breaking:** Drop v1"]
+}
+
+test "rewording a title doesn't bring out the commit that repeats it" with test_tabs {
+  tab = open_with(Trunk {}.merge(20, "feat: dark mode", ["feat: dark mode"]).log)
+  rewrite(tab, "Dark mode #20", "A calmer look")
+  tab.click("2 messages behind A calmer look")
+  expect sentences(tab) == ["A calmer look #20"] and not tab.is_visible("Give it a line")
+}
+
+fn calm_look(more: [Str] = []) -> Trunk {
+  commits: List<Str> = ["feat: add dark colors", "fix: menu flicker"]
+  Trunk {}.merge(10, "feat: dark mode", commits + more)
+}
+
+test "a request that's partly reverted stays folded in her words, and the page asks"
+    with test_tabs {
+  tab = open_with(calm_look().log)
+  rewrite(tab, "Dark mode #10", "A calmer look")
+  expect questions(tab).is_empty()
+
+  partly = calm_look().push(revert_at(1))
+  replace_log(tab, partly.log)
+  expect sentences(tab) == ["A calmer look #10"] and questions(tab) == ["feat: dark mode (#10)"]
+  expect tab.texts(css(".quotes li")) == ["feat: add dark colors · 1000001"]
+
+  replace_log(tab, partly.push(revert_at(2)).log)
+  expect sentences(tab).is_empty() and questions(tab).is_empty()
+  expect bump(tab) == no_bump
+  expect reasons(tab)[2] == "It has no work left to announce"
+}
+
+test "her answer about it lasts until more of it is reverted" with test_tabs {
+  trunk = calm_look(more: ["fix: icons"])
+  tab = open_with(trunk.log)
+  rewrite(tab, "Dark mode #10", "A calmer look")
+  partly = trunk.push(revert_at(1))
+  replace_log(tab, partly.log)
+  tab.click("It's fine")
+  replace_log(tab, partly.push("fix: crash").log)
+  tab.reload()
+  expect sentences(tab) == ["A calmer look #10", "Crash"] and questions(tab).is_empty()
+
+  replace_log(tab, partly.push(revert_at(3)).log)
+  expect questions(tab).size == 1 and tab.count(css(".quotes li")) == 2
+}
+
+test "her move of a request waits while it's unfolded, and doesn't announce the bare merge"
+    with test_tabs {
+  tab = open_with(calm_look().log)
+  tab.click("Options for Dark mode")
+  tab.click("Move to")
+  tab.click(role(:menuitemradio, "Removed"))
+
+  partly = calm_look().push(revert_at(1))
+  replace_log(tab, partly.log)
+  expect sentences(tab) == ["Menu flicker"] and bump(tab).starts_with("Patch")
+  replace_log(tab, partly.push(revert_at(4)).log)
+  expect under(tab, "removed") == ["Dark mode #10", "Add dark colors"]
+}
+
+test "a request that follows up reverted work can be brought back whole" with test_tabs {
+  trunk = Trunk {}.push("feat: sync (#1)").merge(10, "fix: stall (#1)", ["Raise the timeout"])
+  tab = open_with(trunk.push(revert_at(1)).log)
+  why = "Follows up 1000001, which was reverted"
+  expect reasons(tab)[1..3] == [why, "{why}, along with 1000003"]
+  tab.click("Bring back line 16")
+  tab.click("Notes")
+  expect sentences(tab) == ["Stall #1, #10"]
+}
+
+test "the stages and the trace show what a request has folded" with test_tabs {
+  host = each(Host.github, Host.gitlab)
+  tab = open_with(dark_mode_log(host: host).log)
+  expect tab.texts(css(".stage strong")) == ["5", "0", "4", "0", "1"]
+  expect bump(tab) == "Minor for 1 feature added or removed" and tab.count(css(".alert")) == 0
+
+  entry = "New features › Dark mode"
+  by_request = "{entry}, folded by request {host.sign}10"
+  expect reasons(tab) == [entry, entry, by_request, by_request, by_request]
+  expect tab.texts(css(".outcome")) == ["Folded", "Announced", "Folded", "Folded", "Folded"]
+  expect tab.texts(css(".message"))[1].starts_with("Merge ")
+}
+
+test "the page says once that --parents would fold the requests, if it would" with test_tabs {
+  tab = open_with(without_parents(dark_mode_log().merge(11, "Sync", ["Add a queue"]).log))
+  notice: List<Text> = ["Paste git log --parents to fold each pull request into one entry."]
+  expect tab.texts(css(".alert")) == notice
+  replace_log(tab, "2222222 Merge pull request #10 from ada/dark\n1111111 Add colors")
+  expect tab.texts(css(".alert")) == notice
+
+  chore = Trunk {}.merge(14, "docs: rewrite the guide", ["fix: crash on help"]).log
+  first_parent = Trunk {}.merge(10, "Dark mode", []).log
+  replace_log(tab, without_parents(each(chore, first_parent)))
+  expect tab.count(css(".alert")) == 0
 }

@@ -1,13 +1,14 @@
-// What the page shows for a release that's merged from a shared branch, such as "develop".
+// A release that's merged from a shared branch, such as "develop", keeps its entries.
 import test_tabs { BrowserTab, css }
 
-import ./log_helpers { Host, Trunk, revert_at, without_parents }
+import ./choices { Choices }
+import ./kinds { Heading, Kind }
+import ./log_helpers { Host, Prefix, Trunk, revert_at, without_parents }
 import ./page_helpers {
   bump, no_bump, open_with, questions, replace_log, rewrite, sentences, under,
 }
-import ./stage_helpers { rows }
-
-with test_tabs
+import ./stage_helpers { Stages, rows }
+import ./subject
 
 fn first_two() -> Trunk {
   Trunk {}.push("feat: add export (#21)").push("fix: crash on save (#22)")
@@ -25,7 +26,7 @@ fn expect_the_three(tab: BrowserTab, fix: Str = "Crash on save") {
   expect under(tab, "fixes") == ["{fix} #22"]
 }
 
-test "a release from a shared branch keeps its entries, with or without --parents" {
+test "a release from a shared branch keeps its entries, with or without --parents" with test_tabs {
   log = each(
     released(the_three()),
     released(the_three(), body: "Sprint 42"),
@@ -48,7 +49,7 @@ test "so does one on GitLab or Bitbucket" {
     ]
 }
 
-test "a release's breaking title has an entry of its own, whatever the filters" {
+test "a release's breaking title has an entry of its own, whatever the filters" with test_tabs {
   tab = open_with(released(the_three(), body: "feat!: version 3").log)
   tab.type("Messages that mention", each("", "version"))
   expect under(tab, "breaking") == ["Version 3 #30"] and sentences(tab).size == 4
@@ -56,7 +57,7 @@ test "a release's breaking title has an entry of its own, whatever the filters" 
   expect bump(tab) == "Major for 1 breaking change"
 }
 
-test "her wording keeps its own entry once the branch is merged" {
+test "her wording keeps its own entry once the branch is merged" with test_tabs {
   tab = open_with(first_two().log)
   rewrite(tab, "Crash on save #22", "Saving is safe")
   replace_log(tab, released(the_three()).log)
@@ -64,7 +65,7 @@ test "her wording keeps its own entry once the branch is merged" {
   expect sentences(tab).size == 3
 }
 
-test "a revert cancels the whole release by its title, or one commit by its hash" {
+test "a revert cancels the whole release by its title, or one commit by its hash" with test_tabs {
   tab = open_with(released(the_three()).push(`Revert "Develop"`).log)
   expect sentences(tab).is_empty() and questions(tab).is_empty()
   expect bump(tab) == no_bump
@@ -95,7 +96,8 @@ test "only the whole name of the branch makes it shared, and not its owner's" {
     == ["Fixes", "- Crash on save", "Other changes", "- Address review"]
 }
 
-test "a request inside a release is folded, and only that is a reason to ask for --parents" {
+test "a request inside a release is folded, and only that is a reason to ask for --parents"
+    with test_tabs {
   log = released(first_two().merge(24, "Dark mode", ["feat: colors", "Address review"])).log
   tab = open_with(log)
   expect sentences(tab) == ["Add export #21", "Dark mode #24", "Colors", "Crash on save #22"]
@@ -111,7 +113,7 @@ test "with --first-parent, a release's title is all there is to announce" {
   expect rows(log) == ["Other changes", "- Sprint 42 (#30)"]
 }
 
-test "her wording of a release that used to be folded still has a line" {
+test "her wording of a release that used to be folded still has a line" with test_tabs {
   tab = open_with(released(the_three(), source: "january").log)
   rewrite(tab, "Develop #30, #21, #22, #23", "The January update")
   replace_log(tab, released(the_three()).log)
@@ -134,7 +136,8 @@ test "a breaking release doesn't take the line of a change whose issue it closes
   ]
 }
 
-test "nor of one that it names by hash, though a later fix of its own folds into it" {
+test "nor of one that it names by hash, though a later fix of its own folds into it"
+    with test_tabs {
   trunk = released(the_three(), body: "feat!: version 3\n\nFixes: 1000002")
   tab = open_with(trunk.push("fix: a slip (#30)").log)
   expect under(tab, "breaking") == ["Version 3 #30"] and sentences(tab).size == 4
@@ -157,7 +160,7 @@ test "a release that closes a reverted change's issue isn't a new try at it" {
   expect rows(released(branch, body: "feat: sprint 42\n\nCloses #1").log) == expected
 }
 
-test "the page asks about a revert that may have named a release by accident" {
+test "the page asks about a revert that may have named a release by accident" with test_tabs {
   closing = released(the_three(), body: "Develop\n\nCloses #21")
   tab = open_with(closing.push("Revert #21").log)
   expect questions(tab) == ["Revert #21"]
@@ -168,4 +171,101 @@ test "the page asks about a revert that may have named a release by accident" {
   expect questions(tab) == [revert] and tab.has_text(css(".doubts"), "Paste git log --parents")
   replace_log(tab, log)
   expect sentences(tab) == ["Crash", "Reverted: Develop"]
+}
+
+// The rest draws any work on a shared branch, and checks the notes against those from just before
+// its merge.
+
+type Drawn = Prefix where it is :plain | :feature | :fix | :perf | :docs | :breaking_feat
+
+// There are few topics and issues, so that they're often shared.
+type Topic = tags | themes | sync
+type Issue = Int where 1 <= it <= 2
+
+data Change { prefix: Drawn, topic: Topic, issue: Issue? }
+
+type Step = push(Change) | request(title: Change, commit: Change) | revert(choice: u8)
+type Steps = List<Step> where it.size <= 6
+
+type Stem = develop | development | dev | staging | next | release
+type Source = whole(Stem) | below_release(Topic) | after_release(u8)
+
+// Its body may close issues or mend a commit, and its own number may be one that the work cites.
+data Merge {
+  host: Host,
+  source: Source,
+  is_in_capitals: Bool,
+  prefix: Drawn,
+  number: Issue?,
+  closes: (Issue?, Issue?),
+  mends: u8?,
+}
+
+// With `title_only`, the log lacks the branch's commits.
+type Format = with_parents | plain | title_only
+
+fn Change.text(self) -> Text {
+  "{@prefix.text}{@topic.name}{if @issue is some(issue) { " (#{issue})" } else { "" }}"
+}
+
+fn played(take trunk: Trunk, steps: [Step], host: Host) -> Trunk {
+  for step in steps {
+    size = trunk.size()
+    trunk = match step {
+      :push(change) => trunk.push(change.text())
+      :request(title, commit) => trunk.merge(100 + size, title.text(), [commit.text()], host: host)
+      :revert(choice) => trunk.push(revert_at(1 + Int(choice) % size))
+    }
+  }
+
+  trunk
+}
+
+fn Merge.branch(self) -> Text {
+  name: Text = match @source {
+    :whole(stem) => stem.name
+    :below_release(topic) => "release/{topic.name}"
+    :after_release(minor) => "release-2.{minor}"
+  }
+
+  if @is_in_capitals { name.upper_ascii() } else { name }
+}
+
+// Where a merge names no branch, only its title can show that it's from a shared one.
+fn Merge.title(self) -> Text {
+  if @host == :titled { @branch() } else { "{@prefix.text}Sprint 42" }
+}
+
+fn Merge.message(self) -> Text {
+  var body = "{@title()}\n"
+  for closed in [@closes.0, @closes.1] {
+    if closed is some(issue) { body.add("\nCloses #{issue}") }
+  }
+
+  if @mends is some(choice) { body.add("\nFixes: {1_000_001 + Int(choice) % 8}") }
+  @host.merge_message(@number else 30, body, source: @branch())
+}
+
+// Each entry's heading, lines and numbers, with every chore shown but merges.
+fn entries_of(log: Str, format: Format) -> List<(Heading, List<Text>, List<Text>)> {
+  choices = Choices { shown_chores: Kind.all.filter(kind => kind != :merges) }
+  pasted = if format == :plain { without_parents(log) } else { Text(log) }
+  Stages(pasted, choices).distilled.entries
+    .map(entry => (entry.heading, entry.lines.map(line => line.text), entry.issues))
+}
+
+test "merging a shared branch changes no entry, and adds at most its title" (
+  on_trunk: Steps,
+  on_branch: Steps,
+  merge: Merge,
+  format: Format,
+) {
+  trunk = played(Trunk {}.push("fix: crash"), on_trunk, merge.host)
+  var branch = played(trunk.push("fix: stall"), on_branch, merge.host)
+  if format == :title_only { branch.log = trunk.log }
+  before = entries_of(branch.log, format)
+  after = entries_of(trunk.merge_as(branch, merge.message()).log, format)
+  may_add_title = merge.title().has('!') or format == :title_only
+  title: List<Text> = [subject.read(merge.title()).title]
+  expect after.filter(((_, lines, _)) => not may_add_title or lines != title) == before
 }

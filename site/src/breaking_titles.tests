@@ -1,5 +1,11 @@
-import ./log_helpers { Host, Trunk, revert_at, without_parents }
+// When a request that's marked as breaking is announced, and by which line.
+import test_tabs { css }
+
+import ./log_helpers { Trunk, revert_at, without_parents }
 import ./outcomes
+import ./page_helpers {
+  bump, no_bump, open_with, questions, reasons, replace_log, rewrite, sentences, under,
+}
 import ./stage_helpers { Stages, no_entries, rows }
 
 fn breaking_rows(log: Str) -> List<Text> {
@@ -133,37 +139,86 @@ test "a commit that brings a breaking change back speaks for its request" {
   expect breaking_rows(log) == ["- Drop v1 (#20)"]
 }
 
-test "a log with no bodies has no titles" {
-  log = "2222222 0000000 1111111 Merge pull request #20 from ada/v2\n1111111 0000000 Rename it"
-  expect rows(log) == ["Other changes", "- Rename it"]
-}
+const settings_title = "feat!: read settings from app.toml"
+const with_footer = "New settings file\n\nBREAKING CHANGE: Rename app.ini to app.toml."
+const renaming = "Rename the config file"
 
-type Reference = title | numbered_title | merge_subject | number | hash
-
-test "a request is announced until it's reverted, however the revert names it" (
-  host: Host,
-  reference: Reference,
-  is_first_parent: Bool,
-) {
-  (title, number) = ("feat!: drop v1", "{host.sign}20")
-  commits: List<Str> = if is_first_parent { [] } else { ["Rename it"] }
-  trunk = Trunk {}.merge(20, title, commits, host: host)
-  mended = trunk.push(each("fix: a slip ({number})", "fix({number}): a slip"))
-  expect breaking_rows(trunk.log) == ["- Drop v1 ({number})"]
-  expect rows(mended.log) == rows(trunk.log)
-
-  revert = match reference {
-    :title => "Revert \"{title}\""
-    :numbered_title => "Revert \"{title} ({number})\""
-    :merge_subject => "Revert \"{host.merge_message(20, title).lines()[0]}\""
-    :number => "Revert {if host == :gitlab { "MR" } else { "PR" }} {number}"
-    :hash => "Back out\n\nThis reverts commit 1000002."
+test "an unfolded breaking title gets an entry, whatever the filters" with test_tabs {
+  tab = open_with(without_parents(Trunk {}.merge(20, settings_title, [renaming]).log))
+  for muted in ["", "settings, merge"] {
+    tab.type("Messages that mention", muted)
+    expect under(tab, "breaking") == ["Read settings from app.toml #20"]
+    expect under(tab, "other") == ["Rename the config file"] and sentences(tab).size == 2
+    expect bump(tab) == "Major for 1 breaking change"
   }
 
-  expect rows(trunk.push(revert).log) == no_entries
+  expect reasons(tab)
+    == ["Breaking changes › Read settings from app.toml", "Other changes › Rename the config file"]
 }
 
-test "any host's merge is routine if it has no title" (host: Host) {
-  branch = each("config", "SHOP-12", "fix/xss")
-  expect rows(Trunk {}.merge(20, "", [], host: host, source: branch).log) == no_entries
+test "a breaking commit speaks for its unfolded request" with test_tabs {
+  tab = open_with(
+    without_parents(Trunk {}.merge(20, settings_title, ["feat!: rename the config file"]).log)
+  )
+  expect sentences(tab) == ["Rename the config file"] and under(tab, "breaking").size == 1
+  expect bump(tab) == "Major for 1 breaking change"
+  expect reasons(tab)[0] == "Routine: Merges"
+}
+
+test "a folded request is breaking by its title or by a commit, and is counted once"
+    with test_tabs {
+  tab = open_with(Trunk {}.merge(20, settings_title, [renaming, settings_title]).log)
+  expect under(tab, "breaking") == ["Read settings from app.toml #20"] and sentences(tab).size == 1
+  expect bump(tab) == "Major for 1 breaking change"
+
+  commits: List<Str> = [renaming, "feat!: drop app.ini"]
+  replace_log(tab, Trunk {}.merge(20, "feat: new settings", commits).log)
+  tab.type("Messages that mention", "settings")
+  expect under(tab, "breaking") == ["New settings #20", "Breaking: Drop app.ini"]
+  expect sentences(tab).size == 2 and bump(tab) == "Major for 1 breaking change"
+}
+
+test "a title's line has the advice of the commit that shares it, in her words or its own"
+    with test_tabs {
+  tab = open_with(Trunk {}.merge(20, "New settings file", [with_footer]).log)
+  expect tab.texts(css(".advice")) == ["To upgrade: Rename app.ini to app.toml."]
+  rewrite(tab, "New settings file #20", "Settings have moved")
+  tab.click(css(".advice"))
+  tab.type("How to upgrade", "Run migrate.")
+  tab.press("enter")
+  expect tab.texts(css(".sentence, .advice"))
+    == ["Settings have moved #20", "To upgrade: Run migrate."]
+
+  tab.click("Options for Settings have moved")
+  tab.click("Restore the original wording")
+  expect tab.texts(css(".sentence, .advice"))
+    == ["New settings file #20", "To upgrade: Rename app.ini to app.toml."]
+}
+
+test "a merge with a breaking footer reads as its title" with test_tabs {
+  tab = open_with(Trunk {}.merge(20, with_footer, [renaming]).log)
+  expect under(tab, "breaking") == ["New settings file #20"]
+  expect tab.texts(css(".advice")) == ["To upgrade: Rename app.ini to app.toml."]
+  expect sentences(tab).size == 1 and bump(tab) == "Major for 1 breaking change"
+}
+
+test "a breaking request isn't announced once it or all its commits are reverted" with test_tabs {
+  body = each(settings_title, with_footer)
+  (trunk, revert) = (Trunk {}.merge(20, body, [renaming]), "Revert \"{body.lines()[0]}\"")
+  reverted = each(trunk.merge(21, revert, [revert]), trunk.push(revert_at(1, subject: renaming)))
+  tab = open_with(reverted.log)
+  expect sentences(tab).is_empty() and questions(tab).is_empty()
+  expect bump(tab) == no_bump
+}
+
+test "her wording of a title waits while the request's work is reverted" with test_tabs {
+  trunk = Trunk {}.merge(20, settings_title, [renaming])
+  tab = open_with(trunk.log)
+  rewrite(tab, "Read settings from app.toml #20", "Settings have moved")
+  reverted = trunk.push(revert_at(1, subject: renaming))
+  replace_log(tab, reverted.log)
+  expect sentences(tab).is_empty()
+
+  replace_log(tab, reverted.push("Revert 1000003").log)
+  expect under(tab, "breaking") == ["Settings have moved #20"]
 }
