@@ -1,4 +1,4 @@
-import test_tabs { css }
+import test_tabs { css, role }
 
 import ./log_helpers { commit }
 import ./page_helpers { bump, open_with, questions, sentences, under }
@@ -57,6 +57,17 @@ test "of two changes with one subject, her pairing takes the one that she picks"
   tab.click("Trace")
   expect tab.texts(css(".why"))
     == ["Reverts 1111111", "Other changes › Tune it", "Reverted by 3333333"]
+}
+
+test "the dialog offers the latest fifty changes, and a search finds the rest" {
+  tab = open_with("Revert that\n" + List.filled_by(60, at => "fix: part {at}").join("\n"))
+  tab.click("Choose what it reverts")
+  expect tab.texts(css("dialog h2, dialog code")) == ["Which change does it revert?", "Revert that"]
+  expect tab.texts(role(:option)) == List.filled_by(50, at => "fix: part {at} · line {at + 2}")
+  tab.type("Search the changes", "part 59")
+  expect tab.texts(role(:option)) == ["fix: part 59 · line 61"]
+  tab.type("Search the changes", "themes")
+  expect tab.is_visible("No change matches.")
 }
 
 test "the question can be left open, or put to rest" {

@@ -1,7 +1,9 @@
 import test_tabs { css, role }
 
 import ./log_helpers { Trunk, dark_mode_log, revert_at }
-import ./page_helpers { bump, fold_into, open_with, replace_log, sentences, split_off, under }
+import ./page_helpers {
+  bump, fold_into, open_with, questions, reasons, replace_log, sentences, split_off, under,
+}
 
 with test_tabs
 
@@ -97,4 +99,30 @@ test "what she folded in follows the chosen change out of the notes, and back" {
   tab.click("Notes")
   replace_log(tab, reverted.push(revert_at(4)).log)
   expect sentences(tab) == ["Add sync #1, #2", "Add export #3"]
+}
+
+test "it follows a change that she pairs with a revert out of the notes too" {
+  trunk = Trunk {}.push("feat: add themes").push("fix: contrast").push("feat: add export")
+  tab = open_with(trunk.log)
+  fold_into(tab, "Contrast", "add themes")
+  replace_log(tab, trunk.push("Revert that color thing").log)
+  expect questions(tab) == ["Revert that color thing"]
+  tab.click("Choose what it reverts")
+  tab.type("Search the changes", "feat: add themes")
+  tab.press("enter")
+
+  tab.reload()
+  expect sentences(tab) == ["Add export"] and questions(tab).is_empty()
+  expect bump(tab) == "Minor for 1 feature added or removed"
+  expect reasons(tab)[2] == "Follows up 1000001, which was reverted"
+}
+
+test "the dialog offers every other entry, however many there are" {
+  tab = open_with(List.filled_by(60, at => "fix: part {at}").join("\n"))
+  tab.click("Options for Part 0")
+  tab.click("Fold into…")
+  expect tab.texts(css("dialog h2, dialog h2 + p")) == ["Fold it into which entry?", "Part 0"]
+  expect tab.count(role(:option)) == 59
+  tab.type("Search the entries", "themes")
+  expect tab.is_visible("No other entry matches.")
 }

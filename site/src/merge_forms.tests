@@ -5,10 +5,10 @@ import ./choices { Choices }
 import ./doubts { Doubt }
 import ./log_helpers { Host, Prefix, Trunk, revert_at, without_parents }
 import ./page_helpers {
-  bump, no_bump, open_with, questions, reasons, replace_log, rewrite, sentences, under,
+  bump, no_bump, open_with, questions, reasons, replace_log, rewrite, sentences, traced, under,
 }
 import ./request_folds
-import ./stage_helpers { Stages, no_entries, rows, thanks_rows }
+import ./stage_helpers { Stages, history_of, no_entries, rows, thanks_rows }
 import ./version { Suggestion }
 
 test "GitLab's request has a title, and its number isn't an issue's" with test_tabs {
@@ -146,6 +146,38 @@ test "showing the merges doesn't announce a title whose work is reverted" {
   log = trunk.push(revert_at(1, subject: "feat: dark mode")).log
   expect rows(log, choices: Choices { shown_chores: [:merges] })
     == ["Fixes", "- Flicker", "Maintenance", "- Merge pull request #10"]
+}
+
+test "a request whose commits aren't in the log reads as its title" with test_tabs {
+  trunk =
+    Trunk {}.merge(10, "feat: dark mode", [], host: each(Host.github, Host.gitea, Host.titled))
+  expect rows(trunk.log) == ["New features", "- Dark mode (#10)"]
+  expect thanks_rows(trunk.log) == ["- Ada"]
+  tab = open_with(trunk.log)
+  expect bump(tab).starts_with("Minor") and traced(tab) == ["feat: dark mode (#10)"]
+
+  tab.click("Notes")
+  replace_log(tab, trunk.push(`Revert "feat: dark mode"`).log)
+  expect sentences(tab).is_empty() and bump(tab) == no_bump and questions(tab).is_empty()
+}
+
+test "a title that's only a merge's subject counts as none" {
+  log = Trunk {}.merge(10, each("", "Merge pull request #9 from bo/tags"), [], host: :gitea).log
+  expect rows(log) == no_entries and request_folds.would_fold_with_parents(history_of(log))
+}
+
+test "a mere merge's line has no title, and the trace has its subject as pasted" with test_tabs {
+  (host, line) = each(
+    (Host.github, "Merge pull request #14 from acme/b"),
+    (Host.gitea, "Merge pull request #14"),
+    (Host.titled, "Merge pull request #14"),
+  )
+  message = host.merge_message(14, "docs: rewrite the guide", source: "b")
+  tab = open_with(Trunk {}.merge_as(Trunk {}.push("fix: crash on help"), message).log)
+  tab.click("Hide Merges")
+  expect under(tab, "fixes") == ["Crash on help"] and under(tab, "maintenance") == [line]
+  expect bump(tab).starts_with("Patch")
+  expect traced(tab) == [Text(message.lines()[0]), "fix: crash on help"]
 }
 
 // These are the edits as the page saved them before it read either form as a request.

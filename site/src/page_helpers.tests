@@ -48,3 +48,9 @@ pub fn reasons(tab: BrowserTab) -> List<Text> {
   tab.click("Trace")
   tab.texts(css(".why"))
 }
+
+// Opens the trace, and gives each message's subject.
+pub fn traced(tab: BrowserTab) -> List<Text> {
+  tab.click("Trace")
+  tab.texts(css(".message"))
+}

@@ -24,6 +24,14 @@ test "a reland that quotes the revert brings the change back" with test_tabs {
   expect sentences(tab).is_empty() and questions(tab).is_empty()
 }
 
+test "a quoted footer or revert counts for nothing" with test_tabs {
+  quote = "> BREAKING CHANGE: Rename app.ini.\n> This reverts merge request !20\n"
+    + "> This reverts commit 1000001."
+  tab = open_with(Trunk {}.push("feat: add export").push("fix: crash on save\n\n{quote}").log)
+  expect under(tab, "features") == ["Add export"] and under(tab, "fixes") == ["Crash on save"]
+  expect bump(tab).starts_with("Minor") and questions(tab).is_empty()
+}
+
 // A step makes a change, or reverts any earlier commit. It may also quote any earlier message.
 data Step { reverts: u8?, quotes: u8?, is_breaking: Bool }
 type Steps = List<Step> where it.size <= 7

@@ -99,6 +99,17 @@ test "a request can be found by its title, to pair a revert with it" with test_t
   expect sentences(tab).is_empty()
 }
 
+test "the trace says why a request whose commit is reverted is left out" with test_tabs {
+  (title, reason) = each(
+    ("feat!: drop v1", "All that it brought in was reverted"),
+    ("feat: drop v1", "It has no work left to announce"),
+  )
+  host = each(Host.github, Host.gitea, Host.titled)
+  trunk = Trunk {}.merge(10, title, ["Rename the file"], host: host)
+  tab = open_with(trunk.push(revert_at(1, subject: "Rename the file")).log)
+  expect sentences(tab).is_empty() and bump(tab) == no_bump and reasons(tab)[1] == reason
+}
+
 test "a revert of one request by its number leaves another" {
   trunk = Trunk {}
     .merge(10, "fix: crash", ["Check for none"], host: :titled)

@@ -7,7 +7,7 @@ import ./log_helpers { Host, Prefix, Trunk, revert_at, without_parents }
 import ./page_helpers {
   bump, no_bump, open_with, questions, replace_log, rewrite, sentences, under,
 }
-import ./stage_helpers { Stages, rows }
+import ./stage_helpers { Stages, rows, thanks_rows }
 import ./subject
 
 fn first_two() -> Trunk {
@@ -94,6 +94,12 @@ test "only the whole name of the branch makes it shared, and not its owner's" {
   expect rows(crash_fix(owner, source)) == ["Fixes", "- Crash on save (#32)"]
   expect rows(crash_fix("bo", "develop"))
     == ["Fixes", "- Crash on save", "Other changes", "- Address review"]
+}
+
+test "a merge that names no branch folds, unless its title is a shared branch's name" {
+  log = Trunk {}.merge_as(first_two(), "Sprint 42 (#30)").log
+  expect rows(log) == ["New features", "- Sprint 42 (#30, #21, #22)", "  - Add export"]
+  expect Stages(log).suggestion.bump == :minor and thanks_rows(log) == [`- Ada, for "Sprint 42"`]
 }
 
 test "a request inside a release is folded, and only that is a reason to ask for --parents"

@@ -2,7 +2,9 @@
 import test_tabs
 
 import ./log_helpers { Prefix, Trunk, revert_at }
-import ./page_helpers { bump, open_with, questions, replace_log, sentences, under }
+import ./page_helpers {
+  bump, no_bump, open_with, questions, reasons, replace_log, sentences, under,
+}
 import ./stage_helpers { Stages, rows, thanks_rows }
 
 const cache = "perf: cache sessions (#10)"
@@ -20,6 +22,15 @@ test "a squashed fix that also reverts something is announced" with test_tabs {
 
   replace_log(tab, start.push("fix: stop caching sessions\n\nThis reverts commit 1000001.").log)
   expect sentences(tab).is_empty() and bump(tab).starts_with("No bump")
+}
+
+test "a squashed chore that also reverts something is routine, and earns thanks" with test_tabs {
+  squash = "chore: tidy the cache (#11)\n\n* rename a field\n\n* {revert_at(1, subject: cache)}"
+  log = Trunk {}.push(cache).signed("Bo").push(squash).log
+  tab = open_with(log)
+  expect sentences(tab).is_empty() and bump(tab) == no_bump
+  expect reasons(tab)[0] == "Routine: Housekeeping"
+  expect thanks_rows(log) == ["- Ada", `- Bo, for "Tidy the cache"`]
 }
 
 type Drawn = Prefix
