@@ -31,7 +31,9 @@ fn meant_by(history: History, anchor: Anchor) -> List<Int> {
   own = alike.filter(at => anchor.is_of(history.messages[at]))
   later = alike.filter(at => own.all(gone => gone < at))
   for found in [own, later] {
-    if found.any(at => history.survives(at)) { return found.filter(at => history.survives(at)) }
+    if found.any(at => history.survives_reverts(at)) {
+      return found.filter(at => history.survives_reverts(at))
+    }
   }
 
   if own.is_empty() { alike } else { own }

@@ -93,7 +93,7 @@ pub fn fold_targets(release: Release, entry: Entry, search: Str) -> List<Int> {
 pub fn split(edit choices: Choices, groups: Groups, at: Int) {
   message = groups.messages[at]
   choices.place(Placing { anchor: Anchor.of(message), is_apart: true })
-  for commit, merge in groups.requests.owners {
+  for commit, merge in groups.request_folds.owners {
     if merge == at and groups.by_hand.folds.has(commit) {
       choices.place(Placing { anchor: Anchor.of(groups.messages[commit]) })
     }

@@ -93,7 +93,7 @@ fn expect_rules_kept(now: Stages) {
     holders = now.distilled.entries.filter(entry => entry.members.has(at))
     expect holders.size == if fate is :announced(_) { 1 } else { 0 }
     if history.reverted_by[at] is not none { expect holders.is_empty() }
-    if history.survives(at) and history.messages[at].is_breaking {
+    if history.survives_reverts(at) and history.messages[at].is_breaking {
       expect holders.map(entry => entry.heading) == [:breaking] and now.suggestion.bump == :major
     }
   }

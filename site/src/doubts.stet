@@ -53,7 +53,7 @@ fn may_be_too_early(history: History, at: Int) -> Bool {
     not history.graph.lists_parents and history.copy_of.any(first => first is not none)
   if not may_run_either_way and not named.is_loose() { return false }
   named.positions.any(
-    change => history.survives(change)
+    change => history.survives_reverts(change)
       and not history.reverts[at].has(change)
       and not history.messages[change].is_later_than(history.messages[at])
   )
@@ -159,7 +159,7 @@ pub fn mark_checked(edit choices: Choices, revert: Message) {
 // The requests that are in her words, and have lost a commit that she hasn't been asked about.
 pub fn about_titles(groups: Groups, choices: Choices) -> List<Doubt> {
   // No loss goes unmentioned, until she has said that her title can do without that very commit.
-  claim every at, lost in groups.requests.losses {
+  claim every at, lost in groups.request_folds.losses {
     every gone in lost {
       result.any(doubt => doubt.at == at)
         or (0 <= at < groups.messages.size
@@ -171,7 +171,7 @@ pub fn about_titles(groups: Groups, choices: Choices) -> List<Doubt> {
   }
 
   var found = List<Doubt>()
-  for at, lost in groups.requests.losses {
+  for at, lost in groups.request_folds.losses {
     accepted = choices.edit_for(groups.messages[at]).accepted_losses
     if not lost.all(
       gone => accepted.any(hash => hashes.are_same(hash, groups.messages[gone].hash))
@@ -185,7 +185,7 @@ pub fn about_titles(groups: Groups, choices: Choices) -> List<Doubt> {
 
 pub fn accept_losses(edit choices: Choices, groups: Groups, at: Int) {
   merge = groups.messages[at]
-  accepted_losses = groups.requests.losses[at].map(gone => groups.messages[gone].hash)
+  accepted_losses = groups.request_folds.losses[at].map(gone => groups.messages[gone].hash)
   choices.set_edit(merge, Edit { ..choices.edit_for(merge), accepted_losses })
 }
 
@@ -246,7 +246,9 @@ pub fn candidates(history: History, revert: Int, search: Str) -> List<Int> {
   for at, message in reverse history.messages {
     text = "{message.hash} {message.text} {message.title_text}".lower_ascii()
     is_match = wanted.words().list().all(word => text.contains(word))
-    if at != revert and (history.survives(at) or canceled.has(at)) and is_match { found.push(at) }
+    if at != revert and (history.survives_reverts(at) or canceled.has(at)) and is_match {
+      found.push(at)
+    }
   }
 
   found.sorted_by(at => not canceled.has(at))

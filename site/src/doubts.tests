@@ -36,7 +36,7 @@ test "a revert by topic or number takes the work before it, and none after" (
   is_asked = find(history, Choices {}).any(doubt => doubt.problems.has(:lookalike))
   left = List
     .filled_by(parts.size, at => at)
-    .filter(at => history.survives(at) and history.messages[at].subject.depth == 0)
+    .filter(at => history.survives_reverts(at) and history.messages[at].subject.depth == 0)
     .map(at => history.messages[at].hash)
   expect not (has_dates and is_asked)
 
@@ -67,7 +67,7 @@ test "what a revert takes from an earlier release is never dropped in silence" (
     + in_log.map(hash => commit(hash, "feat!: part {hash}")).join("")
 
   history = history_of(log)
-  left = List.filled_by(in_log.size + 1, at => at).filter(at => history.survives(at))
+  left = List.filled_by(in_log.size + 1, at => at).filter(at => history.survives_reverts(at))
   is_announced = released > 0 and wording.is_breaking
   expect left == if is_announced { [in_log.size] } else { [] }
   expect left.all(at => history.messages[at].is_breaking)
@@ -104,7 +104,7 @@ test "whichever change she chooses for a revert by topic or number, just the oth
   pair(edit choices, history.messages[revert], anchor_for(history, revert, chosen))
   answered = history_of(log, choices)
   expect find(answered, choices).is_empty()
-  for at in 0..revert { expect answered.survives(at) == (at != chosen) }
+  for at in 0..revert { expect answered.survives_reverts(at) == (at != chosen) }
 }
 
 table Setting | before: Str | is_indented: Bool {
@@ -134,6 +134,6 @@ test "a breaking line anywhere in a list is announced or quoted, unless it's an 
 
   history = history_of(lines.join("\n"))
   holder = history.messages.find_where(message => message.is_breaking) else panic("it's read")
-  is_lost = not history.survives(holder) and not setting.is_indented
+  is_lost = not history.survives_reverts(holder) and not setting.is_indented
   expect find(history, Choices {}).size == if is_lost or lines.has("Revert tags") { 1 } else { 0 }
 }

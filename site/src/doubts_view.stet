@@ -22,7 +22,7 @@ table explanation(problem: Problem) -> Str {
 }
 
 fn change_label(at: Int) -> Text {
-  "{draft.timeline[at].text} · {outcomes.citation(draft.groups, at)}"
+  "{draft.messages[at].text} · {outcomes.citation(draft.groups, at)}"
 }
 
 // The lines of the log that go below a problem's explanation.
@@ -30,7 +30,8 @@ fn quotes(doubted: Int, problem: Problem) -> List<Text> {
   match problem {
     :loose => doubts.canceled_by(draft.groups.history, doubted).map(at => change_label(at))
     :footer => doubts.lost_footers(draft.groups.history, doubted)
-    :lost_work => (draft.groups.requests.losses.get(doubted) else []).map(at => change_label(at))
+    :lost_work =>
+      (draft.groups.request_folds.losses.get(doubted) else []).map(at => change_label(at))
     else => []
   }
 }
@@ -77,7 +78,7 @@ fn put_to_rest(doubt: Doubt, message: Message) {
 
 view Question(doubt: Doubt) {
   var is_picking = false
-  doubted = draft.timeline.get(doubt.at) else return
+  doubted = draft.messages.get(doubt.at) else return
 
   <li>
     <Icon name={icons.triangle_alert}/>

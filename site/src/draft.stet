@@ -31,7 +31,7 @@ pub live pairs = doubts.paired_lines(@pasted, @choices)
 live settled = History(doubts.with_pairs(@pasted, @pairs))
 live handiwork = ByHand(@settled, @choices)
 pub live groups = Groups(@settled, by_hand: @handiwork)
-pub live timeline: List<Message> = @groups.messages
+pub live messages: List<Message> = @groups.messages
 pub live distilled = release.distill(@groups, @choices)
 pub live is_empty = @pasted.is_empty()
 

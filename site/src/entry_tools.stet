@@ -12,7 +12,7 @@ import ./kinds { Heading }
 import ./outcomes
 
 fn hide(entry: Entry) {
-  draft.revise(it => curation.hide(edit it, draft.timeline, entry))
+  draft.revise(it => curation.hide(edit it, draft.messages, entry))
   toasts.show("Hidden. You can bring it back from the trace.")
 }
 
@@ -29,7 +29,7 @@ fn split(at: Int) {
 
 pub view EntryMenu(entry: Entry) {
   var is_folding = false
-  is_locked = entry.members.any(at => draft.timeline.get(at)?.is_breaking == true)
+  is_locked = entry.members.any(at => draft.messages.get(at)?.is_breaking == true)
 
   <menus.Menu
     id="menu-{entry.lead}"
@@ -52,7 +52,7 @@ pub view EntryMenu(entry: Entry) {
     </menus.MenuItem>
     <menus.MenuItem
       disabled={not entry.lines.any(line => line.is_reworded)}
-      on.click={draft.revise(it => curation.restore_wording(edit it, draft.timeline, entry))}
+      on.click={draft.revise(it => curation.restore_wording(edit it, draft.messages, entry))}
     >
       "Restore the original wording"
     </menus.MenuItem>
@@ -70,10 +70,10 @@ pub view EntryMenu(entry: Entry) {
 }
 
 view Source(entry: Entry, at: Int) {
-  message = draft.timeline.get(at) else return
+  message = draft.messages.get(at) else return
   line = entry.lines.first_where(line => line.at == at)
-  is_said = entry.lines.any(other => entries.says(draft.timeline, other, message, Edit {}))
-  is_twin = message.signature == draft.timeline[entry.lead].signature
+  is_said = entry.lines.any(other => entries.says(draft.messages, other, message, Edit {}))
+  is_twin = message.signature == draft.messages[entry.lead].signature
   visibility = if line is none { Visibility.shown } else { Visibility.hidden }
   is_optional = if line is some(own) { not own.is_breaking } else { not is_said }
 

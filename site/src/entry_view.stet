@@ -29,8 +29,8 @@ view Sentence(entry: Entry, line: Line) {
 }
 
 view LineRow(entry: Entry, line: Line) {
-  message = draft.timeline.get(line.at) else return
-  adviser = draft.timeline.get(line.advice_at) else return
+  message = draft.messages.get(line.at) else return
+  adviser = draft.messages.get(line.advice_at) else return
 
   <div key={message.signature} class="line" class.further={line.at != entry.lead}>
     <Rewritable

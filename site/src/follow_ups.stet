@@ -48,7 +48,7 @@ pub fn named_parent(history: History, at: Int) -> Int? {
     }
   }
 
-  found.last_where(other => history.survives(other)) else try found.last()
+  found.last_where(other => history.survives_reverts(other)) else try found.last()
 }
 
 // The position of the last word on a change: its latest revert, or the revert of that, and so on.
@@ -71,14 +71,15 @@ fn reverted_main_change(history: History, messages: [Message], members: [Int]) -
       and history.reverted_by[main] is not none
   }
 
-  work = members.filter(at => not (messages[at].merges_shared_branch and history.survives(at)))
+  work =
+    members.filter(at => not (messages[at].merges_shared_branch and history.survives_reverts(at)))
   main = try work.min_by(at => precedence(messages, at))
   kind = messages[main].kind()
   if history.reverted_by[main] is none or kind == :fix or kind.is_chore() { return none }
 
   // A merge may be named after the very commit that's reverted.
   has_new_try = work.any(
-    at => history.survives(at)
+    at => history.survives_reverts(at)
       and not messages[at].is_merge()
       and (messages[at].kind() == :feature or messages[at].signature == messages[main].signature)
   )
@@ -190,7 +191,10 @@ pub fn stranded(history: History, exceptions: Exceptions) -> Map<Int, Int> {
       done < at and is_left_behind(history, exceptions.borrowed, found, done, change)
     }
 
-    if not history.survives(at) or message.is_breaking or exceptions.spared.has(at) { continue }
+    if not history.survives_reverts(at) or message.is_breaking or exceptions.spared.has(at) {
+      continue
+    }
+
     if by_issue.get(at) is some(change) { found[at] = change }
     parent = named_parent(history, at) else continue
     change = if history.reverted_by[parent] is none {

@@ -4,13 +4,13 @@ import ./by_hand { ByHand, Fold }
 import ./follow_ups { Exceptions }
 import ./history { History }
 import ./messages { Message }
-import ./request_folds { Requests }
+import ./request_folds { RequestFolds }
 
 pub type Groups {
   pub readonly history: History,
   pub readonly by_hand: ByHand,
   pub readonly exceptions: Exceptions,
-  pub readonly requests: Requests,
+  pub readonly request_folds: RequestFolds,
   // The history's messages, but that a folded request's merge reads as its title.
   pub readonly messages: List<Message>,
   // Each message's lead, before her folds. One that's alone, or that doesn't survive, is its own.
@@ -23,22 +23,24 @@ pub type Groups {
   pub readonly stranded: Map<Int, Int>,
 }
   claim @messages.size == @history.messages.size and @lead_of.size == @messages.size
-  claim @requests.fit(@history, @stranded) and @requests.are_read_as(@history.messages, @messages)
-  claim are_sound(@history, @requests, @exceptions.borrowed, @messages, @own_lead_of)
+  claim @request_folds.fit(@history, @stranded)
+    and @request_folds.are_read_as(@history.messages, @messages)
+  claim are_sound(@history, @request_folds, @exceptions.borrowed, @messages, @own_lead_of)
   claim every at, change in @stranded {
     follow_ups.is_left_behind(@history, @exceptions.borrowed, @stranded, at, change)
-      and (is_alone(@own_lead_of, at) or @requests.folded.has(at))
+      and (is_alone(@own_lead_of, at) or @request_folds.folded.has(at))
   }
   // A request's commits are in its group, and no news is left out along with it.
-  claim every commit, merge in @requests.owners {
+  claim every commit, merge in @request_folds.owners {
     @own_lead_of[commit] == @own_lead_of[merge]
       and not (@stranded.has(merge)
         and request_folds.is_more_than_follow_up(@history.messages[commit]))
   }
-  claim are_leads(@history, @requests, @lead_of) and follow_folds(@own_lead_of, @folds, @lead_of)
+  claim are_leads(@history, @request_folds, @lead_of)
+    and follow_folds(@own_lead_of, @folds, @lead_of)
 
 // Each lead leads itself, and only survivors share a group.
-pub spec fn are_leads(history: History, requests: Requests, lead_of: [Int]) -> Bool {
+pub spec fn are_leads(history: History, requests: RequestFolds, lead_of: [Int]) -> Bool {
   lead_of.size == history.messages.size and every at in 0..lead_of.size {
     0 <= lead_of[at] < lead_of.size
       and lead_of[lead_of[at]] == lead_of[at]
@@ -64,7 +66,7 @@ spec fn follow_folds(own_lead_of: [Int], folds: Map<Int, Int>, lead_of: [Int]) -
 
 spec fn are_sound(
   history: History,
-  requests: Requests,
+  requests: RequestFolds,
   borrowed: Map<Int, Text>,
   messages: [Message],
   lead_of: [Int],
@@ -96,7 +98,7 @@ spec fn has_topic(messages: [Message], borrowed: Map<Int, Text>, at: Int, topic:
 // One brought the other in or mends it, or they share an issue or their very wording.
 spec fn are_related(
   history: History,
-  requests: Requests,
+  requests: RequestFolds,
   borrowed: Map<Int, Text>,
   messages: [Message],
   one: Int,
@@ -116,7 +118,7 @@ spec fn are_related(
 // A message that shares a group is related to another message in it.
 spec fn are_tied(
   history: History,
-  requests: Requests,
+  requests: RequestFolds,
   borrowed: Map<Int, Text>,
   messages: [Message],
   lead_of: [Int],
@@ -131,8 +133,8 @@ spec fn are_tied(
   }
 }
 
-fn is_left(history: History, requests: Requests, at: Int) -> Bool {
-  history.survives(at) and not requests.spent.has(at)
+fn is_left(history: History, requests: RequestFolds, at: Int) -> Bool {
+  history.survives_reverts(at) and not requests.nothing_to_fold.has(at)
 }
 
 // What a message may share with others in its group. With no issue, that's its very wording,
@@ -145,7 +147,7 @@ fn topics(history: History, message: Message, at: Int, is_in_request: Bool) -> L
 
   // An unfolded breaking request's commits keep their own entries, even if they give its number.
   var own_issues: List<Text> = message.issues
-  if message.is_breaking and history.branches.get(at) is some(branch) {
+  if message.is_breaking and history.marked_branches.get(at) is some(branch) {
     own_issues.retain(issue => not branch.any(own => history.messages[own].issues.has(issue)))
   }
 
@@ -161,7 +163,7 @@ fn topics(history: History, message: Message, at: Int, is_in_request: Bool) -> L
 // "Update the docs for #1 and #2" would fold one feature into another.
 fn ties(
   history: History,
-  requests: Requests,
+  requests: RequestFolds,
   borrowed: Map<Int, Text>,
   messages: [Message],
   members: [Int],
@@ -212,7 +214,7 @@ fn standing(messages: [Message], owners: Map<Int, Int>, at: Int) -> (Bool, Bool,
 
 fn join(
   history: History,
-  requests: Requests,
+  requests: RequestFolds,
   borrowed: Map<Int, Text>,
   messages: [Message],
   edit lead_of: List<Int>,
@@ -273,7 +275,7 @@ pub fn Groups.new(take history: History, take by_hand: ByHand = ByHand {}) -> Gr
   candidates = request_folds.candidates(history)
   exceptions = request_folds.exceptions(history, candidates, by_hand)
   stranded = follow_ups.stranded(history, exceptions)
-  requests = Requests(history, candidates, stranded, by_hand)
+  requests = RequestFolds(history, candidates, stranded, by_hand)
   (messages, owners, borrowed) =
     (requests.read(history.messages), requests.owners, exceptions.borrowed)
 
@@ -310,7 +312,7 @@ pub fn Groups.new(take history: History, take by_hand: ByHand = ByHand {}) -> Gr
   prove every commit, merge in owners {
     candidates.has(merge)
       and candidates[merge].has(commit)
-      and history.survives(commit)
+      and history.survives_reverts(commit)
       and (by_hand.reworded.has(merge) or not request_folds.has_lost(history, candidates[merge]))
   }
 
@@ -318,7 +320,7 @@ pub fn Groups.new(take history: History, take by_hand: ByHand = ByHand {}) -> Gr
     history,
     by_hand,
     exceptions,
-    requests,
+    request_folds: requests,
     messages,
     own_lead_of: lead_of,
     folds: Map(),
@@ -342,10 +344,11 @@ pub fn Groups.is_folded_by_hand(self, at: Int) -> Bool {
   at != lead and (@folds.has(at) or @own_lead_of[at] != @own_lead_of[lead])
 }
 
-pub fn Groups.left_behind(self, at: Int) -> Int? { @requests.left_behind(@stranded, at) }
+pub fn Groups.left_behind(self, at: Int) -> Int? { @request_folds.left_behind(@stranded, at) }
 
-// Whether the message is a change that the release will have, which a spent request isn't.
-pub fn Groups.survives(self, at: Int) -> Bool { is_left(@history, @requests, at) }
+// Whether the message is a change that the release will have, which it isn't if the reverts took
+// it, or if it's a request with nothing to fold.
+pub fn Groups.survives(self, at: Int) -> Bool { is_left(@history, @request_folds, at) }
 
 // For each position, the messages that it leads, oldest first.
 pub fn Groups.members(self) -> List<List<Int>> {

@@ -6,7 +6,7 @@ fn summary(lines: [Str]) -> List<Text> {
   groups = groups_of(list_of(lines))
   var found = List<Text>()
   for lead, members in groups.members() {
-    if members.is_empty() or not groups.history.survives(lead) { continue }
+    if members.is_empty() or not groups.history.survives_reverts(lead) { continue }
     note = if groups.stranded.has(lead) { "stranded" } else { "{members.size}" }
     found.push("{groups.history.messages[lead].title()}: {note}")
   }

@@ -1,8 +1,8 @@
 // The first stage, which cancels changes against their reversals.
+import ./breaking_titles
 import ./links
 import ./merges { Graph }
 import ./messages { Message }
-import ./requests
 import ./timeline
 
 // A message is known by its position in these lists, where the oldest is first.
@@ -18,9 +18,9 @@ pub type History {
   // A plain revert of something in the log isn't news, since users never had that change.
   reversals: Set<Int>,
   // For the merge of each pull request that's marked as breaking, the commits that it brought in.
-  pub readonly branches: Map<Int, List<Int>>,
-  // Those of these merges whose work has all been reverted.
-  pub readonly emptied: Set<Int> = Set(),
+  pub readonly marked_branches: Map<Int, List<Int>>,
+  // Those of these merges whose every commit has been reverted, so that their marks are void.
+  pub readonly all_reverted: Set<Int> = Set(),
 }
   claim @copy_of.size == @messages.size and @reverts.size == @messages.size
   // A change is reverted if, and only if, it has a revert that isn't reverted. Reverts only point
@@ -46,15 +46,15 @@ pub type History {
     }
   }
   claim every at, message in @messages {
-    @branches.has(at) == (message.request_title is not none and message.is_marked())
+    @marked_branches.has(at) == (message.request_title is not none and message.is_marked())
   }
-  claim every at, branch in @branches {
+  claim every at, branch in @marked_branches {
     0 <= at < @messages.size and every commit in branch { 0 <= commit < @messages.size }
   }
-  // A request is only dropped as empty if all that it brought in has been reverted.
-  claim every at in @emptied {
-    @branches.has(at)
-      and is_all_reverted(@messages, @reverts, @reverted_by, @reversals, @branches[at])
+  // A marked request is only dropped here if all that it brought in has been reverted.
+  claim every at in @all_reverted {
+    @marked_branches.has(at)
+      and are_all_reverted(@messages, @reverts, @reverted_by, @reversals, @marked_branches[at])
   }
 
 // A feature, a breaking change or a squash that lists other work may revert something on its way,
@@ -66,7 +66,7 @@ pub spec fn is_news_anyway(message: Message) -> Bool {
 }
 
 // Some of these commits are reverted, and the rest are merges or plain reverts of those.
-spec fn is_all_reverted(
+spec fn are_all_reverted(
   messages: [Message],
   reverts: [List<Int>],
   reverted_by: [Int?],
@@ -133,7 +133,7 @@ pub fn settle(reverts: [List<Int>]) -> List<Int?> {
 // Whether a message that reverts something is also news. A feature, a breaking change or a squash
 // that lists other work is. So is a message that brings a change back and is the first to say that
 // it's breaking.
-fn is_own_work(messages: [Message], reverts: [List<Int>], reverted_by: [Int?], at: Int) -> Bool {
+fn is_also_news(messages: [Message], reverts: [List<Int>], reverted_by: [Int?], at: Int) -> Bool {
   message = messages[at]
   if message.breaks_earlier_release() { return true }
   if message.subject.depth == 0 {
@@ -158,13 +158,13 @@ fn with_reverts_settled(pasted: [Message]) -> History {
   reverted_by = settle(reverts)
   var reversals = Set<Int>()
   for at, targets in reverts {
-    if not targets.is_empty() and not is_own_work(messages, reverts, reverted_by, at) {
+    if not targets.is_empty() and not is_also_news(messages, reverts, reverted_by, at) {
       reversals.add(at)
     }
   }
 
-  branches = requests.marked_branches(messages, graph, copy_of)
-  History { messages, graph, copy_of, reverts, reverted_by, reversals, branches }
+  marked_branches = breaking_titles.marked_branches(messages, graph, copy_of)
+  History { messages, graph, copy_of, reverts, reverted_by, reversals, marked_branches }
 }
 
 // Nothing changes in a message, but that a marked title may make its merge breaking.
@@ -176,12 +176,13 @@ pub spec fn is_kept_as(pasted: Message, kept: Message) -> Bool {
 // Whether a request's title has to be announced depends on what's left of its commits.
 fn History.with_breaking_titles(self) -> History {
   claim result.messages.size == @messages.size
-  claim identical(result.branches, @branches) and identical(result.emptied, @emptied)
+  claim identical(result.marked_branches, @marked_branches)
+    and identical(result.all_reverted, @all_reverted)
   claim every at, message in @messages { is_kept_as(message, result.messages[at]) }
-  claim every at, _ in @branches { result.has_no_work_left(at) == @has_no_work_left(at) }
-  claim every at, _ in result.branches { result.says_breaking_for(at) }
+  claim every at, _ in @marked_branches { result.is_all_reverted(at) == @is_all_reverted(at) }
+  claim every at, _ in result.marked_branches { result.says_breaking_for(at) }
 
-  is_breaking = requests.breaking(self)
+  is_breaking = breaking_titles.breaking(self)
   messages =
     List.filled_by(@messages.size, at => Message { ..@messages[at], is_breaking: is_breaking[at] })
   History { ..self, messages }
@@ -208,24 +209,24 @@ pub fn History.new(pasted: [Message]) -> History {
 
   // If the log has --parents, a marked request is dropped whenever all its work is reverted.
   claim if has_parents(ordered) {
-    every at, _ in result.branches {
-      if result.has_no_work_left(at) { result.emptied.has(at) }
+    every at, _ in result.marked_branches {
+      if result.is_all_reverted(at) { result.all_reverted.has(at) }
     }
   }
 
-  claim every at, _ in result.branches { result.says_breaking_for(at) }
+  claim every at, _ in result.marked_branches { result.says_breaking_for(at) }
 
   settled = with_reverts_settled(pasted)
-  emptied = requests.emptied(settled)
+  all_reverted = breaking_titles.all_reverted(settled)
 
   // This is settled before the titles are, and they don't change it.
   prove if has_parents(ordered) {
-    every at, _ in settled.branches {
-      if settled.has_no_work_left(at) { emptied.has(at) }
+    every at, _ in settled.marked_branches {
+      if settled.is_all_reverted(at) { all_reverted.has(at) }
     }
   }
 
-  history = History { ..settled, emptied }.with_breaking_titles()
+  history = History { ..settled, all_reverted }.with_breaking_titles()
 
   prove history.messages.map(it => it.line) == ordered.map(it => it.line)
   proof permutation_map(ordered, pasted, it => it.line)
@@ -238,41 +239,47 @@ spec fn has_parents(messages: [Message]) -> Bool {
   messages.all(it => it.parents.size > 0) and messages.any(it => it.parents.size == 1)
 }
 
-pub spec fn History.has_no_work_left(self, at: Int) -> Bool {
-  is_all_reverted(@messages, @reverts, @reverted_by, @reversals, @branches[at])
+pub spec fn History.is_all_reverted(self, at: Int) -> Bool {
+  are_all_reverted(@messages, @reverts, @reverted_by, @reversals, @marked_branches[at])
 }
 
 // This marked request brings in a plain revert of something in the log. Either that's all that it
 // does, or its title has no mark but one in quotes, and the revert has a mark too.
 pub spec fn History.has_no_news_of_its_own(self, at: Int) -> Bool {
-  ((any commit in @branches[at] { @is_reversal(commit) })
-      and every commit in @branches[at] { not @survives(commit) or @messages[commit].is_merge() })
-    or (@messages[at].title_mark == :quoted
-      and any commit in @branches[at] { @is_reversal(commit) and @messages[commit].is_marked() })
+  ((any commit in @marked_branches[at] { @is_reversal(commit) })
+      and every commit in @marked_branches[at] {
+        not @survives_reverts(commit) or @messages[commit].is_merge()
+      })
+    or (@messages[at].title_mark == :quoted and any commit in @marked_branches[at] {
+      @is_reversal(commit) and @messages[commit].is_marked()
+    })
 }
 
 // The change is one of this marked request's commits, or one of those undoes a revert of it.
 pub spec fn History.brings(self, at: Int, change: Int) -> Bool {
-  any commit in @branches[at] {
+  any commit in @marked_branches[at] {
     commit == change or any revert in @reverts[commit] { @reverts[revert].has(change) }
   }
 }
 
 // If this marked request survives, then it's breaking, or it brings a surviving change that is.
 pub spec fn History.says_breaking_for(self, at: Int) -> Bool {
-  if @survives(at) and not @has_no_news_of_its_own(at) {
+  if @survives_reverts(at) and not @has_no_news_of_its_own(at) {
     any change in 0..@messages.size {
-      @messages[change].is_breaking and @survives(change) and (change == at or @brings(at, change))
+      @messages[change].is_breaking
+        and @survives_reverts(change)
+        and (change == at or @brings(at, change))
     }
   }
 }
 
 pub fn History.is_reversal(self, at: Int) -> Bool { @reversals.has(at) }
 
-// Whether the message is a change that the release will have in it.
-pub fn History.survives(self, at: Int) -> Bool {
+// It's not a repeat, a reverted change, a plain revert or a marked request that's all reverted.
+// Folding may yet drop a request, so the later stages ask `Groups.survives`.
+pub fn History.survives_reverts(self, at: Int) -> Bool {
   // The claims about survivors would mean little if this could turn one away.
-  spec stands = @copy_of[at] is none and @reverted_by[at] is none and not @emptied.has(at)
+  spec stands = @copy_of[at] is none and @reverted_by[at] is none and not @all_reverted.has(at)
   claim if stands and @reverts[at].is_empty() { result }
   claim if stands and is_news_anyway(@messages[at]) { result }
 
@@ -286,6 +293,6 @@ pub fn History.survives(self, at: Int) -> Bool {
 
   @copy_of[at] is none
     and @reverted_by[at] is none
-    and not @emptied.has(at)
+    and not @all_reverted.has(at)
     and not @is_reversal(at)
 }

@@ -5,7 +5,7 @@ fn survivors(log: Str) -> List<Text> {
   history = history_of(log)
   var found = List<Text>()
   for at, message in history.messages {
-    if history.survives(at) { found.push("{message.hash} {message.title()}".trim()) }
+    if history.survives_reverts(at) { found.push("{message.hash} {message.title()}".trim()) }
   }
 
   found
@@ -244,6 +244,6 @@ test "of subjects that are much the same, just those that are quoted are reverte
 
   if is_newest_first { lines.reverse() }
   history = history_of(lines.join("\n"))
-  left = List.filled_by(lines.size, at => at).filter(at => history.survives(at))
+  left = List.filled_by(lines.size, at => at).filter(at => history.survives_reverts(at))
   expect left.map(at => history.messages[at].text).sorted() == shipped.sorted()
 }

@@ -211,7 +211,7 @@ fn breaking_footer(line: Str) -> Str? {
   if line.trim_chars(markup) is "BREAKING CHANGE" | "BREAKING CHANGES" { return "" }
   if line.first_bytes(2) is "* " | "- " and line.cut_text("!: ") is (_, some(rest)) {
     part = line[2..]
-    if subject.has_bang(part) and not subject.has_no_mark_outside_quotes(part) { return rest }
+    if subject.has_bang(part) and subject.has_mark_outside_quotes(part) { return rest }
   }
 
   footer_value(line, breaking_names)
@@ -395,7 +395,7 @@ fn from_record(record: Record) -> Message {
 // A revert isn't breaking for quoting a breaking title.
 fn mark_of(title: Subject, text: Str) -> TitleMark {
   if not title.is_breaking { return :unmarked }
-  if title.depth == 0 or not subject.has_no_mark_outside_quotes(text) { return :own }
+  if title.depth == 0 or subject.has_mark_outside_quotes(text) { return :own }
   if title.takes_away() { :unmarked } else { :quoted }
 }
 

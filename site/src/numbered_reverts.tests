@@ -121,7 +121,7 @@ test "however alike the requests are, just those that no standing revert numbers
   for place, request in landed {
     at = history.messages.find_where(it => it.hash == request.news) else panic("it's in the log")
     is_news = is_in_effect(landed, place) and request.reverts is none | some(-1)
-    expect history.survives(at) == is_news
+    expect history.survives_reverts(at) == is_news
     expect asked.has(at) == (is_news and request.reverts == -1)
   }
 }

@@ -14,7 +14,9 @@ pub table Outcome | label: Str  | explanation: Str {
 pub fn of(fate: Fate, at: Int) -> Outcome {
   match fate {
     :announced(lead) => if lead == at { :announced } else { :folded }
-    :omitted(:repeats(_) | :reverted(_) | :emptied | :spent | :reversal | :stranded(_)) => :canceled
+    :omitted(
+      :repeats(_) | :reverted(_) | :all_reverted | :nothing_to_fold | :reversal | :stranded(_)
+    ) => :canceled
     :omitted(:chore(_) | :muted(_) | :hidden) => :hidden
   }
 }
@@ -40,8 +42,8 @@ fn omission_text(groups: Groups, at: Int, reason: Omission) -> Text {
   match reason {
     :repeats(first) => "Repeats line {history.messages[first].line}"
     :reverted(revert) => "Reverted by {citation(groups, revert)}"
-    :emptied => "All that it brought in was reverted"
-    :spent => "It has no work left to announce"
+    :all_reverted => "All that it brought in was reverted"
+    :nothing_to_fold => "It has no work left to announce"
     :reversal if history.reverts[at].all(other => history.is_reversal(other)) =>
       "Undoes the revert in {undone}"
     :reversal => "Reverts {undone}"
@@ -55,7 +57,7 @@ fn omission_text(groups: Groups, at: Int, reason: Omission) -> Text {
 // What folded a message into its entry, unless that's just what the two have in common.
 fn folded_by(groups: Groups, at: Int) -> Text {
   if groups.is_folded_by_hand(at) { return ", folded by you" }
-  merge = groups.requests.owners.get(at) else return ""
+  merge = groups.request_folds.owners.get(at) else return ""
   ", folded by request {groups.messages[merge].request_number}"
 }
 
@@ -84,9 +86,9 @@ pub fn count_chores(groups: Groups, kind: Kind) -> Int {
   var found = 0
   for at, lead in groups.lead_of {
     message = groups.messages[lead]
-    is_left = groups.survives(at) and groups.left_behind(at) is none
+    is_in_play = groups.survives(at) and groups.left_behind(at) is none
     is_routine = message.is_routine() and groups.messages[at].is_routine()
-    if is_left and is_routine and message.kind() == kind { found += 1 }
+    if is_in_play and is_routine and message.kind() == kind { found += 1 }
   }
 
   found

@@ -16,10 +16,10 @@ pub view Pipeline() {
     <div class="stages">
       <button
         class="plain stage"
-        aria-label="Trace all {draft.timeline.size} pasted"
+        aria-label="Trace all {draft.messages.size} pasted"
         on.click={screens.show_trace(none)}
       >
-        <strong>{draft.timeline.size.with_commas()}</strong>
+        <strong>{draft.messages.size.with_commas()}</strong>
         <span>"Pasted"</span>
         <small class="wide-only">"change messages"</small>
       </button>

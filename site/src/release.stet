@@ -1,5 +1,6 @@
-// The last stages, which hide what's routine and decide every message's fate. The page's three
-// rules are claimed here, of `distill`.
+// The last stages, which hide what's routine and decide every message's fate. `distill` claims
+// what the notes have and lack: no reverted change, a line for each breaking one, one true fate for
+// each message, and her wording.
 import ./choices { Choices, Edit }
 import ./entries { Entry }
 import ./follow_ups
@@ -14,8 +15,8 @@ import ./version
 pub type Omission =
   | repeats(Int)
   | reverted(by: Int)
-  | emptied
-  | spent
+  | all_reverted
+  | nothing_to_fold
   | reversal
   | stranded(after: Int)
   | chore(Kind)
@@ -64,15 +65,15 @@ pub spec fn is_true_reason(groups: Groups, choices: Choices, at: Int, reason: Om
     :reverted(revert) => at < revert < messages.size
       and history.reverts[revert].has(at)
       and history.reverted_by[revert] is none
-    :emptied => history.branches.has(at) and history.has_no_work_left(at)
-    :spent => groups.requests.spent.has(at)
+    :all_reverted => history.marked_branches.has(at) and history.is_all_reverted(at)
+    :nothing_to_fold => groups.request_folds.nothing_to_fold.has(at)
     :reversal => not is_news_anyway(message)
       and not history.reverts[at].is_empty()
       and history.reverts[at].all(target => history.reverted_by[target] is not none)
     :stranded(change) => follow_ups.is_left_behind(
       history, groups.exceptions.borrowed, groups.stranded, at, change,
     )
-      or (groups.requests.owners.get(at) is some(merge)
+      or (groups.request_folds.owners.get(at) is some(merge)
         and follow_ups.is_left_behind(
           history, groups.exceptions.borrowed, groups.stranded, merge, change,
         ))
@@ -119,9 +120,9 @@ fn omission(
   (history, messages) = (groups.history, groups.messages)
   if history.copy_of[lead] is some(first) { return :repeats(first) }
   if history.reverted_by[lead] is some(revert) { return :reverted(revert) }
-  if history.emptied.has(lead) { return :emptied }
+  if history.all_reverted.has(lead) { return :all_reverted }
   if history.is_reversal(lead) { return :reversal }
-  if groups.requests.spent.has(lead) { return :spent }
+  if groups.request_folds.nothing_to_fold.has(lead) { return :nothing_to_fold }
 
   // Every filter is below this line.
   if members.any(at => entries.is_breaking(messages[at], edits[at])) { return none }
@@ -178,7 +179,7 @@ pub fn distill(groups: Groups, choices: Choices) -> Release {
   // A reverted change is never announced: no entry stands for it, and no line speaks for it.
   claim every entry in result.entries {
     every at in entry.members {
-      history.reverted_by[at] is none and not history.emptied.has(at) and groups.survives(at)
+      history.reverted_by[at] is none and not history.all_reverted.has(at) and groups.survives(at)
     }
   }
 
@@ -352,7 +353,7 @@ pub proof fn announces_marked_request(
   spec history = groups.history
 
   require identical(history, History(pasted))
-  require 0 <= at < history.messages.size and history.survives(at)
+  require 0 <= at < history.messages.size and history.survives_reverts(at)
   require history.messages[at].request_title is not none and history.messages[at].is_marked()
   require not history.has_no_news_of_its_own(at)
 
@@ -360,7 +361,7 @@ pub proof fn announces_marked_request(
   claim if distill(groups, choices) returns distilled {
     any change in 0..history.messages.size {
       history.messages[change].is_breaking
-        and history.survives(change)
+        and history.survives_reverts(change)
         and (change == at or history.brings(at, change))
         and distilled.warns_of(groups, choices, change)
     }
@@ -370,7 +371,7 @@ pub proof fn announces_marked_request(
   prove history.says_breaking_for(at)
   prove if distill(groups, choices) returns distilled {
     every change, message in history.messages {
-      if message.is_breaking and history.survives(change) {
+      if message.is_breaking and history.survives_reverts(change) {
         groups.survives(change)
           and choices.counts_as_breaking(groups.messages[change])
           and distilled.warns_of(groups, choices, change)

@@ -7,43 +7,46 @@ import ./kinds { Kind }
 import ./messages { Message }
 
 // A request is known by the position of its merge.
-pub data Requests {
+pub data RequestFolds {
   // Each request that's folded, with the commits that it stands for.
   folded: Map<Int, List<Int>> = Map(),
   // For each of those commits that she hasn't taken out, its request, or the first of several.
   owners: Map<Int, Int> = Map(),
-  // The requests that would be folded, but have no work left.
-  spent: Set<Int> = Set(),
+  // The requests that would be folded, but have only reverted work, plain reverts and follow-ups to
+  // reverted work. Those that are marked and all reverted never get this far.
+  nothing_to_fold: Set<Int> = Set(),
   // For those that only her wording keeps folded, the commits that they've lost.
   losses: Map<Int, List<Int>> = Map(),
 }
 
-// Only survivors are folded, and never a shared branch. A request is only spent if it isn't
-// announced as breaking and has nothing left but merges and follow-ups to reverted work.
-pub spec fn Requests.fit(self, history: History, stranded: Map<Int, Int>) -> Bool {
+// Only survivors are folded, and never a shared branch. A request is never dropped for having
+// nothing to fold if it's announced as breaking.
+pub spec fn RequestFolds.fit(self, history: History, stranded: Map<Int, Int>) -> Bool {
   (every merge, commits in @folded {
-    is_survivor(history, merge)
+    survives_reverts(history, merge)
       and history.messages[merge].request_title is not none
       and not history.messages[merge].merges_shared_branch
-      and not @spent.has(merge)
+      and not @nothing_to_fold.has(merge)
       and every commit in commits {
-        is_survivor(history, commit) and not stranded.has(commit) and not @spent.has(commit)
+        survives_reverts(history, commit)
+          and not stranded.has(commit)
+          and not @nothing_to_fold.has(commit)
       }
   })
     and (every commit, merge in @owners { @folded.has(merge) and @folded[merge].has(commit) })
-    and every merge in @spent {
-      is_survivor(history, merge) and not history.messages[merge].is_breaking
+    and every merge in @nothing_to_fold {
+      survives_reverts(history, merge) and not history.messages[merge].is_breaking
     }
 }
 
-spec fn is_survivor(history: History, at: Int) -> Bool {
-  0 <= at < history.messages.size and history.survives(at)
+spec fn survives_reverts(history: History, at: Int) -> Bool {
+  0 <= at < history.messages.size and history.survives_reverts(at)
 }
 
 // Each is a surviving request that brought in no other, and isn't from a shared branch.
 pub spec fn are_candidates(history: History, candidates: Map<Int, List<Int>>) -> Bool {
   every merge, branch in candidates {
-    is_survivor(history, merge)
+    survives_reverts(history, merge)
       and history.messages[merge].request_title is not none
       and not history.messages[merge].merges_shared_branch
       and every commit in branch {
@@ -53,7 +56,7 @@ pub spec fn are_candidates(history: History, candidates: Map<Int, List<Int>>) ->
 }
 
 spec fn is_work(history: History, stranded: Map<Int, Int>, at: Int) -> Bool {
-  is_survivor(history, at) and not stranded.has(at) and not history.messages[at].is_merge()
+  survives_reverts(history, at) and not stranded.has(at) and not history.messages[at].is_merge()
 }
 
 spec fn is_lost(history: History, branch: [Int], at: Int) -> Bool {
@@ -83,7 +86,7 @@ pub fn candidates(history: History) -> Map<Int, List<Int>> {
   var found = Map<Int, List<Int>>()
   for at, merge in messages {
     if merge.merges_shared_branch { continue }
-    if not has_title_to_fold(merge) or not history.survives(at) { continue }
+    if not has_title_to_fold(merge) or not history.survives_reverts(at) { continue }
     if graph.may_have_brought_more(messages, at) { continue }
     branch = graph.brought_in(at).filter(commit => history.copy_of[commit] is none).sorted()
     has_work = branch.any(commit => not messages[commit].is_merge())
@@ -97,7 +100,7 @@ pub fn candidates(history: History) -> Map<Int, List<Int>> {
 // doesn't show a request's title, so any of its requests may be one.
 pub fn would_fold_with_parents(history: History) -> Bool {
   for at, merge in history.messages {
-    if merge.merges_shared_branch or not history.survives(at) { continue }
+    if merge.merges_shared_branch or not history.survives_reverts(at) { continue }
     if has_title_to_fold(merge) and history.graph.may_have_brought_more(history.messages, at) {
       return true
     }
@@ -124,9 +127,9 @@ fn reverted_change(history: History, candidates: Map<Int, List<Int>>, lead: Int)
   messages = history.messages
   if history.reverted_by[lead] is not none { return lead }
   is_dropped_if_empty = candidates.has(lead) and not messages[lead].is_breaking
-  if not is_dropped_if_empty and not history.emptied.has(lead) { return none }
+  if not is_dropped_if_empty and not history.all_reverted.has(lead) { return none }
   work = history.graph.brought_in(lead).filter(at => not messages[at].is_merge())
-  if work.any(at => history.survives(at)) { return none }
+  if work.any(at => history.survives_reverts(at)) { return none }
   try work
     .filter(at => history.reverted_by[at] is not none and not history.is_reversal(at))
     .min_by(at => follow_ups.precedence(messages, at))
@@ -142,7 +145,7 @@ fn borrowed_issues(
 ) -> Map<Int, Text> {
   var found = Map<Int, Text>()
   for at, fold in by_hand.folds {
-    if not history.survives(at) or in_requests.has(at) { continue }
+    if not history.survives_reverts(at) or in_requests.has(at) { continue }
     change = reverted_change(history, candidates, fold.into) else continue
     reverted = history.messages[change].as_squashed()
     issue = reverted.issues.first() else reverted.signature
@@ -164,7 +167,7 @@ pub fn exceptions(
   claim every merge, branch in candidates {
     if by_hand.reworded.has(merge) or not has_lost(history, branch) {
       result.spared.has(merge) or every at in branch {
-        not (history.survives(at) and is_more_than_follow_up(history.messages[at]))
+        not (history.survives_reverts(at) and is_more_than_follow_up(history.messages[at]))
       }
     }
   }
@@ -179,7 +182,9 @@ pub fn exceptions(
 
     if has_losses
         or is_more_than_follow_up(history.messages[merge].as_squashed())
-        or branch.any(at => history.survives(at) and is_more_than_follow_up(history.messages[at])) {
+        or branch.any(
+          at => history.survives_reverts(at) and is_more_than_follow_up(history.messages[at])
+        ) {
       found.spared.add(merge)
     } else {
       found.titled.add(merge)
@@ -192,7 +197,7 @@ pub fn exceptions(
 }
 
 // What becomes of a candidate. It's folded with the commits that it has left, and has lost others.
-type Verdict = folded(left: List<Int>, lost: List<Int>) | spent | unfolded
+type Verdict = folded(left: List<Int>, lost: List<Int>) | nothing_to_fold | unfolded
 
 spec fn has_work(history: History, stranded: Map<Int, Int>, branch: [Int]) -> Bool {
   branch.any(at => is_work(history, stranded, at))
@@ -205,12 +210,13 @@ fn judge(
   branch: [Int],
   is_reworded: Bool,
 ) -> Verdict {
-  claim (result is :spent) == (not has_work(history, stranded, branch) and not merge.is_breaking)
+  claim (result is :nothing_to_fold)
+    == (not has_work(history, stranded, branch) and not merge.is_breaking)
   claim (result is :folded(_, _))
     == (has_work(history, stranded, branch) and (is_reworded or not has_lost(history, branch)))
   claim if result is :folded(left, lost) {
     (every at in left {
-      branch.has(at) and is_survivor(history, at) and not stranded.has(at)
+      branch.has(at) and survives_reverts(history, at) and not stranded.has(at)
     })
       and every at in branch {
         (if is_work(history, stranded, at) { left.has(at) })
@@ -218,10 +224,10 @@ fn judge(
       }
   }
 
-  left = branch.filter(commit => history.survives(commit) and not stranded.has(commit))
+  left = branch.filter(commit => history.survives_reverts(commit) and not stranded.has(commit))
   if left.all(commit => history.messages[commit].is_merge()) {
     // A mark that's announced stays so, since folding mustn't hide a breaking change.
-    return if merge.is_breaking { :unfolded } else { :spent }
+    return if merge.is_breaking { :unfolded } else { :nothing_to_fold }
   }
 
   // A title may name what's gone, but hers is kept, and she's asked about it.
@@ -250,7 +256,7 @@ fn owners_of(folded: Map<Int, List<Int>>, by_hand: ByHand) -> Map<Int, Int> {
 // A request is dropped just if it has no work left, unless it's announced as breaking. It's folded
 // just if it has some, and has lost no commit or has her wording. Then it has all of its work, and
 // all that it has lost is listed.
-spec fn Requests.has_judged(
+spec fn RequestFolds.has_judged(
   self,
   history: History,
   stranded: Map<Int, Int>,
@@ -258,12 +264,13 @@ spec fn Requests.has_judged(
   branch: [Int],
   is_reworded: Bool,
 ) -> Bool {
-  is_left = has_work(history, stranded, branch)
-  @spent.has(merge) == (not is_left and history.messages.get(merge)?.is_breaking == false)
-    and @folded.has(merge) == (is_left and (is_reworded or not has_lost(history, branch)))
+  has_work_left = has_work(history, stranded, branch)
+  @nothing_to_fold.has(merge)
+      == (not has_work_left and history.messages.get(merge)?.is_breaking == false)
+    and @folded.has(merge) == (has_work_left and (is_reworded or not has_lost(history, branch)))
     and if @folded.has(merge) {
       (every at in @folded[merge] {
-        branch.has(at) and is_survivor(history, at) and not stranded.has(at)
+        branch.has(at) and survives_reverts(history, at) and not stranded.has(at)
       })
         and every at in branch {
           (if is_work(history, stranded, at) { @folded[merge].has(at) })
@@ -272,16 +279,16 @@ spec fn Requests.has_judged(
     }
 }
 
-pub fn Requests.new(
+pub fn RequestFolds.new(
   history: History,
   candidates: Map<Int, List<Int>>,
   stranded: Map<Int, Int>,
   by_hand: ByHand,
-) -> Requests {
+) -> RequestFolds {
   proved require are_candidates(history, candidates)
   claim result.fit(history, stranded)
   claim every merge, _ in result.folded { candidates.has(merge) }
-  claim every merge in result.spent { candidates.has(merge) }
+  claim every merge in result.nothing_to_fold { candidates.has(merge) }
   claim every merge, branch in candidates {
     result.has_judged(history, stranded, merge, branch, by_hand.reworded.has(merge))
   }
@@ -292,10 +299,10 @@ pub fn Requests.new(
     }
   }
 
-  var found = Requests {}
+  var found = RequestFolds {}
   for merge, branch in candidates {
     invariant every done, _ in found.folded { candidates.has(done) and not _rest.has(done) }
-    invariant every done in found.spent { candidates.has(done) and not _rest.has(done) }
+    invariant every done in found.nothing_to_fold { candidates.has(done) and not _rest.has(done) }
     invariant every done, commits in candidates {
       _rest.has(done)
         or found.has_judged(history, stranded, done, commits, by_hand.reworded.has(done))
@@ -306,17 +313,17 @@ pub fn Requests.new(
         found.folded[merge] = left
         if not lost.is_empty() { found.losses[merge] = lost }
       }
-      :spent => found.spent.add(merge)
+      :nothing_to_fold => found.nothing_to_fold.add(merge)
       :unfolded => {}
     }
   }
 
-  Requests { ..found, owners: owners_of(found.folded, by_hand) }
+  RequestFolds { ..found, owners: owners_of(found.folded, by_hand) }
 }
 
 // Each commit with its request. Two requests that merge the same commit both have it, and so share
 // a group, unless she has parted them.
-pub fn Requests.ties(self, by_hand: ByHand) -> List<(Int, Int)> {
+pub fn RequestFolds.ties(self, by_hand: ByHand) -> List<(Int, Int)> {
   claim every (commit, merge) in result { @folded.has(merge) and @folded[merge].has(commit) }
   claim every merge, commits in @folded {
     every commit in commits {
@@ -337,7 +344,7 @@ pub fn Requests.ties(self, by_hand: ByHand) -> List<(Int, Int)> {
 }
 
 // The reverted change that a message follows up, by itself or along with its request.
-pub fn Requests.left_behind(self, stranded: Map<Int, Int>, at: Int) -> Int? {
+pub fn RequestFolds.left_behind(self, stranded: Map<Int, Int>, at: Int) -> Int? {
   stranded.get(at) else try stranded.get(try @owners.get(at))
 }
 
@@ -350,7 +357,7 @@ fn leading_kind(messages: [Message], commits: [Int]) -> Kind {
 }
 
 // Only a folded request's merge reads differently, and it's breaking just if it's marked.
-pub spec fn Requests.are_read_as(self, pasted: [Message], shown: [Message]) -> Bool {
+pub spec fn RequestFolds.are_read_as(self, pasted: [Message], shown: [Message]) -> Bool {
   shown.size == pasted.size and every at, message in pasted {
     if @folded.has(at) {
       shown[at].is_breaking == message.is_marked()
@@ -363,7 +370,7 @@ pub spec fn Requests.are_read_as(self, pasted: [Message], shown: [Message]) -> B
 }
 
 // The messages as the notes read them, where a folded request's merge reads as its title.
-pub fn Requests.read(self, messages: [Message]) -> List<Message> {
+pub fn RequestFolds.read(self, messages: [Message]) -> List<Message> {
   proved require every merge, _ in @folded { messages.get(merge)?.request_title is not none }
   claim @are_read_as(messages, result)
 

@@ -187,17 +187,17 @@ fn read_change(line: Str) -> Subject {
   }
 }
 
-// Whether a line has no breaking mark outside its quotes, as in `Revert "feat!: drop v1"`.
-pub fn has_no_mark_outside_quotes(line: Str) -> Bool {
+// Whether a marked line's mark is its own, unlike that in `Revert "feat!: drop v1"`.
+pub fn has_mark_outside_quotes(line: Str) -> Bool {
   for (opener, closer) in quotes {
     (before, some(opened)) = line.cut_text(opener) else continue
     (_, some(after)) = opened.cut_last_text(closer) else continue
-    return not says_breaking("{before}{opener}…{closer}{after}")
+    return says_breaking("{before}{opener}…{closer}{after}")
   }
 
   // With no quotes, only a prefix is sure to be the other change's, as in "revert: feat!: drop v1".
-  (named, _) = unwrap_revert(line) else return false
-  has_bang(named) and not says_breaking(line.replace(named, "…"))
+  (named, _) = unwrap_revert(line) else return true
+  not has_bang(named) or says_breaking(line.replace(named, "…"))
 }
 
 pub fn read(line: Str) -> Subject {

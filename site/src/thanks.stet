@@ -121,7 +121,7 @@ fn words_of(person: Contributor, groups: Groups, release: Release, choices: Choi
   // Nobody is left with just their name while they have a chore that will do.
   claim if result is none {
     every at in person.messages {
-      not (is_own_work(person, groups, at) and is_mere_chore(groups, release, choices, at))
+      not (is_their_work(person, groups, at) and is_mere_chore(groups, release, choices, at))
     }
   }
 
@@ -153,14 +153,14 @@ pub fn credits(
 }
 
 // It's one of their commits, and isn't a merge.
-spec fn is_own_work(person: Contributor, groups: Groups, at: Int) -> Bool {
+spec fn is_their_work(person: Contributor, groups: Groups, at: Int) -> Bool {
   person.messages.has(at)
     and 0 <= at < groups.messages.size
     and not groups.history.messages[at].is_any_merge()
 }
 
 spec fn has_work_in(person: Contributor, groups: Groups, entry: Entry) -> Bool {
-  any at in entry.members { is_own_work(person, groups, at) }
+  any at in entry.members { is_their_work(person, groups, at) }
 }
 
 // Someone with work in the notes is thanked for the first entry there that has any of it.
@@ -202,7 +202,7 @@ pub proof fn names_nothing_withheld(
   require not any entry in notes.entries { has_work_in(person, groups, entry) }
 
   claim any at in person.messages {
-    is_own_work(person, groups, at)
+    is_their_work(person, groups, at)
       and words == groups.messages[at].sentence()
       and groups.messages[at].is_routine()
       and groups.survives(at)

@@ -36,13 +36,13 @@ fn row_for(at: Int) -> Row {
 fn bring_back(at: Int) {
   lead = draft.groups.lead_of[at]
   draft.revise(
-    it => curation.bring_back(edit it, draft.timeline, lead, draft.groups.members()[lead])
+    it => curation.bring_back(edit it, draft.messages, lead, draft.groups.members()[lead])
   )
 }
 
 view Why(row: Row) {
   fate = draft.distilled.fates.get(row.at) else return
-  message = draft.timeline.get(row.at) else return
+  message = draft.messages.get(row.at) else return
 
   if fate is :announced(lead) {
     <button class="link why" on.click={screens.show_entry(lead)}>{row.why}</button>
@@ -66,7 +66,7 @@ view Why(row: Row) {
 }
 
 pub view Trace() {
-  live rows = List.filled_by(draft.timeline.size, at => row_for(at)).sorted_by(row => row.line)
+  live rows = List.filled_by(draft.messages.size, at => row_for(at)).sorted_by(row => row.line)
   live options =
     Outcome.all.map(outcome => FilterOption { value: outcome.name, label: outcome.label })
   live columns = [

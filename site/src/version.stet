@@ -68,7 +68,7 @@ pub fn suggest(groups: Groups, choices: Choices) -> Suggestion {
   }
 
   claim if result.bump != :nothing {
-    any at in 0..groups.history.messages.size { groups.history.survives(at) }
+    any at in 0..groups.history.messages.size { groups.history.survives_reverts(at) }
   }
 
   // Folding never lowers it. Whatever a message is folded with, it's at least what the message's

@@ -1,5 +1,5 @@
-// Decides which pull requests are announced by their titles. That's those that are marked as
-// breaking, have some work left, and have no commit to say so.
+// Decides which of the pull requests that are marked as breaking are announced by their titles.
+// That's those that have some work left, and no commit to say so.
 import ./history { History }
 import ./merges { Graph }
 import ./messages { Message }
@@ -37,16 +37,19 @@ fn adds_nothing(history: History, branch: [Int], at: Int) -> Bool {
 }
 
 // The marked requests of which the log shows all the work to have been reverted.
-pub fn emptied(history: History) -> Set<Int> {
-  claim every at in result { history.branches.has(at) and history.has_no_work_left(at) }
+pub fn all_reverted(history: History) -> Set<Int> {
+  claim every at in result {
+    history.marked_branches.has(at) and history.is_all_reverted(at)
+  }
+
   claim if history.graph.lists_parents and history.messages.all(it => it.parents.size > 0) {
-    every at, _ in history.branches {
-      if history.has_no_work_left(at) { result.has(at) }
+    every at, _ in history.marked_branches {
+      if history.is_all_reverted(at) { result.has(at) }
     }
   }
 
   var found = Set<Int>()
-  for at, branch in history.branches {
+  for at, branch in history.marked_branches {
     if branch.any(commit => history.reverted_by[commit] is not none)
         and branch.all(commit => adds_nothing(history, branch, commit))
         and not history.graph.may_have_brought_more(history.messages, at) {
@@ -60,10 +63,10 @@ pub fn emptied(history: History) -> Set<Int> {
 // The merge that brings a revert in is routine, if that's all that it does, or if its title only
 // quotes the revert's mark.
 fn is_routine_revert(history: History, at: Int) -> Bool {
-  proved require history.branches.has(at)
+  proved require history.marked_branches.has(at)
   claim if result { history.has_no_news_of_its_own(at) }
 
-  (messages, merge, branch) = (history.messages, history.messages[at], history.branches[at])
+  (messages, merge, branch) = (history.messages, history.messages[at], history.marked_branches[at])
   reverts = branch.filter(commit => history.is_reversal(commit))
   if merge.title_mark == :quoted and reverts.any(commit => messages[commit].is_marked()) {
     return true
@@ -72,19 +75,19 @@ fn is_routine_revert(history: History, at: Int) -> Bool {
   says_it_reverts = merge.title_mark == :quoted or merge.request_title?.takes_away() == true
   says_it_reverts
     and not reverts.is_empty()
-    and branch.all(commit => not history.survives(commit) or messages[commit].is_merge())
+    and branch.all(commit => not history.survives_reverts(commit) or messages[commit].is_merge())
 }
 
 // What can say for a request that it's breaking. That's its commits, and the changes that are
 // brought back by a marked commit or under a title that quotes a mark.
 fn speakers(history: History, at: Int) -> List<Int> {
-  require history.branches.has(at)
+  require history.marked_branches.has(at)
   claim every change in result {
     0 <= change < history.messages.size and history.brings(at, change)
   }
 
-  var found: List<Int> = history.branches[at]
-  for commit in history.branches[at] {
+  var found: List<Int> = history.marked_branches[at]
+  for commit in history.marked_branches[at] {
     has_mark = history.messages[commit].is_marked() or history.messages[at].title_mark == :quoted
     if not has_mark or not history.is_reversal(commit) { continue }
     if history.reverted_by[commit] is not none { continue }
@@ -96,10 +99,10 @@ fn speakers(history: History, at: Int) -> List<Int> {
 
 // What `History.says_breaking_for` will say, once the messages have these marks.
 spec fn is_said(history: History, is_breaking: [Bool], at: Int) -> Bool {
-  if history.survives(at) and not history.has_no_news_of_its_own(at) {
+  if history.survives_reverts(at) and not history.has_no_news_of_its_own(at) {
     any change in 0..is_breaking.size {
       is_breaking[change]
-        and history.survives(change)
+        and history.survives_reverts(change)
         and (change == at or history.brings(at, change))
     }
   }
@@ -113,21 +116,24 @@ pub fn breaking(history: History) -> List<Bool> {
   }
 
   claim every at, message in history.messages {
-    if result[at] and not message.is_breaking { history.branches.has(at) and history.survives(at) }
+    if result[at] and not message.is_breaking {
+      history.marked_branches.has(at) and history.survives_reverts(at)
+    }
   }
 
-  claim every at, _ in history.branches { is_said(history, result, at) }
+  claim every at, _ in history.marked_branches { is_said(history, result, at) }
 
   var found = history.messages.map(message => message.is_breaking)
 
   // A request that another one brings in or brings back is settled first, to speak for both.
-  sizes = Map.of(history.branches.keys(), at => (at, speakers(history, at).size))
-  inner_first = history.branches.keys().sorted_by(at => sizes[at])
+  sizes = Map.of(history.marked_branches.keys(), at => (at, speakers(history, at).size))
+  inner_first = history.marked_branches.keys().sorted_by(at => sizes[at])
   for done, at in inner_first {
     invariant every merge in inner_first[..done] { is_said(history, found, merge) }
 
-    if not history.survives(at) or is_routine_revert(history, at) { continue }
-    is_spoken_for = speakers(history, at).any(change => history.survives(change) and found[change])
+    if not history.survives_reverts(at) or is_routine_revert(history, at) { continue }
+    is_spoken_for =
+      speakers(history, at).any(change => history.survives_reverts(change) and found[change])
     if not is_spoken_for { found[at] = true }
   }
 
