@@ -6,6 +6,7 @@ import unicode
 import ./hashes
 import ./kinds { Heading, Kind }
 import ./messages { Message }
+import ./reading
 import ./records { Record }
 
 // What a message is recognized by in a later paste. `advice` is what its own footers said.
@@ -243,7 +244,7 @@ pub proof fn is_recognized(log: Str, at: Int, longer: Str, again: Int) {
   require 0 <= at < records.read(log).size and 0 <= again < records.read(longer).size
   require are_one_change(records.read(log)[at], records.read(longer)[again])
 
-  claim if messages.read(log) returns first {
-    if messages.read(longer) returns second { Anchor.of(first[at]).is_of(second[again]) }
+  claim if reading.read(log) returns first {
+    if reading.read(longer) returns second { Anchor.of(first[at]).is_of(second[again]) }
   }
 }

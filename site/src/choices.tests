@@ -1,6 +1,7 @@
 import ./log_helpers { commit }
+import ./reading
 
-fn message(log: Str) -> Message { messages.read(log)[0] }
+fn message(log: Str) -> Message { reading.read(log)[0] }
 
 test "an edit finds its message after a change of format or a rebase, and finds no other" {
   var choices = Choices {}

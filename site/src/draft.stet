@@ -9,6 +9,7 @@ import ./groups { Groups }
 import ./history { History }
 import ./kinds { Kind }
 import ./messages { Message }
+import ./reading
 import ./release
 import ./sample
 import ./thanks
@@ -26,7 +27,7 @@ live saved_choices = storage.slot("choices", Choices {}, on.outside_change: @ste
 pub live log: Text = @saved_log.value
 pub live choices: Choices = @saved_choices.value
 
-live pasted = messages.read(@log)
+live pasted = reading.read(@log)
 pub live pairs = doubts.paired_lines(@pasted, @choices)
 live settled = History(doubts.with_pairs(@pasted, @pairs))
 live handiwork = ByHand(@settled, @choices)

@@ -1,4 +1,5 @@
 import ./log_helpers { Host, Trunk, commit, list_of, without_parents }
+import ./reading
 import ./stage_helpers { history_of }
 
 fn survivors(log: Str) -> List<Text> {
@@ -104,7 +105,7 @@ test "reverting a merge reverts its whole branch, and nothing else" {
     + commit("2222222 1111111", "Add tags")
     + commit("1111111 0000000", "Add notes")
   expect survivors(log) == ["1111111 Add notes", "4444444 Fix the trunk"]
-  all = messages.read(log)
+  all = reading.read(log)
   expect not Graph(all).may_have_brought_more(all, 1)
 }
 

@@ -1,3 +1,5 @@
+import ./reading
+
 type Parents = List<u8> where 1 <= it.size <= 4
 type Commits = List<Parents> where it.size <= 10
 
@@ -14,7 +16,7 @@ test "a commit brings in what it has and its first parent lacks" (commits: Commi
     log.add("{([at] + parents[at]).map(id => "{1_000_000 + id}").join(" ")} Work\n")
   }
 
-  graph = Graph(messages.read(log))
+  graph = Graph(reading.read(log))
   all = List.filled_by(commits.size, at => at + 1)
   for merge in all {
     expect graph.brought_in(merge - 1).map(at => at + 1).sorted() == all.filter(

@@ -1,8 +1,9 @@
 import ./log_helpers { Host, commit }
+import ./reading
 
 // What the log's first message names.
 fn named(log: Str) -> (Clue, List<Int>)? {
-  all = messages.read(log)
+  all = reading.read(log)
   found = try named_by(all, Graph(all), 0)
   (found.clue, found.positions)
 }
@@ -45,7 +46,7 @@ test "a later request is only named if she has paired it with the revert" {
     + commit("3333333 1111111 2222222", Host.github.merge_message(9, "Tags"), day: none)
   expect named(log) is none
 
-  var all = messages.read(log)
+  var all = reading.read(log)
   all[0].paired_lines = [all[2].line]
   expect named_by(all, Graph(all), 0) == Named { clue: :paired, positions: [2] }
 }

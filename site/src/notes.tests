@@ -1,6 +1,6 @@
 import ./choices { Choices, Edit, Visibility }
 import ./log_helpers { Prefix, commit, list_of }
-import ./messages
+import ./reading
 import ./stage_helpers { Stages }
 
 fn written(format: Format) -> Text {
@@ -95,7 +95,7 @@ test "the rules hold of the finished notes, for any history" (
     if step is :change(_, _, _, is_hidden) {
       visibility = if is_hidden { Visibility.hidden } else { Visibility.automatic }
       wording = if at % 2 == 0 { "My work-{at}-done" } else { "" }
-      choices.set_edit(messages.read(text)[0], Edit { wording, visibility })
+      choices.set_edit(reading.read(text)[0], Edit { wording, visibility })
     }
 
     commits.push(text)

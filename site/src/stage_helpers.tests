@@ -6,14 +6,14 @@ import ./curation
 import ./doubts
 import ./groups { Groups }
 import ./history { History }
-import ./messages
 import ./notes { Format }
+import ./reading
 import ./release { Release }
 import ./thanks
 import ./version { Suggestion }
 
 pub fn history_of(log: Str, choices: Choices = Choices {}) -> History {
-  pasted = messages.read(log)
+  pasted = reading.read(log)
   History(doubts.with_pairs(pasted, doubts.paired_lines(pasted, choices)))
 }
 
@@ -66,7 +66,7 @@ fn position(groups: Groups, text: Str) -> Int {
 }
 
 pub fn with_edit(take choices: Choices, line: Str, change: Edit) -> Choices {
-  choices.set_edit(messages.read(line)[0], change)
+  choices.set_edit(reading.read(line)[0], change)
   choices
 }
 

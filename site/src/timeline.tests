@@ -1,8 +1,7 @@
 import ./log_helpers { commit }
+import ./reading
 
-fn ordered(log: Str) -> List<Text> {
-  oldest_first(messages.read(log)).map(message => message.text)
-}
+fn ordered(log: Str) -> List<Text> { oldest_first(reading.read(log)).map(message => message.text) }
 
 expect ordered("").is_empty()
 expect ordered("Third\nSecond\nFirst") == ["First", "Second", "Third"]
