@@ -1,4 +1,5 @@
-// The reverts that the log alone can't settle, and the maintainer's answers about them.
+// The questions that the log alone can't settle, and the maintainer's word that one is fine. Her
+// other answer, which is to choose what a revert names, is in pairing.stet.
 import ./choices { Anchor, Choices, Edit }
 import ./groups { Groups }
 import ./hashes
@@ -17,11 +18,6 @@ pub type Problem = unmatched | partial_merge | lookalike | beyond_log | loose | 
 
 // One answer puts a revert to rest, so its question has all that she's to check.
 pub data Doubt { key at: Int, problems: List<Problem> }
-
-// A squashed feature's body may list reverts from its own branch, which don't make it one.
-fn says_it_reverts(message: Message) -> Bool {
-  message.subject.takes_away() or (message.kind() == :other and message.cites_reverted())
-}
 
 // A squash's own entry may be for something else altogether, and not tell users what it took away.
 fn is_quiet_squash(message: Message) -> Bool {
@@ -66,7 +62,7 @@ fn gap_in_log(history: History, doubled: Set<List<Text>>, at: Int) -> Problem? {
   if history.reverted_by[at] is not none { return none }
   (messages, targets) = (history.messages, history.reverts[at])
   if targets.is_empty() {
-    return if says_it_reverts(messages[at]) { :unmatched } else { none }
+    return if messages[at].says_it_reverts() { :unmatched } else { none }
   }
 
   is_partial = targets.any(target => history.graph.may_have_brought_more(messages, target))
@@ -85,24 +81,12 @@ fn problems_with(history: History, doubled: Set<List<Text>>, at: Int) -> List<Pr
   found
 }
 
-// What a standing revert has canceled, oldest first.
-pub fn canceled_by(history: History, revert: Int) -> List<Int> {
-  claim every at in history.reverts[revert] { history.copy_of[at] is not none or result.has(at) }
-
-  var found = List<Int>()
-  for at in history.reverts[revert].sorted() {
-    if history.copy_of[at] is none and found.last() != at { found.push(at) }
-  }
-
-  found
-}
-
 // The footers that go with a standing revert. In a list that's newest first, the line before a
 // revert is read as the revert's own footer.
 pub fn lost_footers(history: History, revert: Int) -> List<Text> {
   claim if takes_a_footer(history, revert) { not result.is_empty() }
 
-  var gone = canceled_by(history, revert)
+  var gone = history.canceled_by(revert)
   if history.is_reversal(revert) { gone.push(revert) }
   gone.flat_map(at => history.messages[at].doubtful_footers)
 }
@@ -187,69 +171,4 @@ pub fn accept_losses(edit choices: Choices, groups: Groups, at: Int) {
   merge = groups.messages[at]
   accepted_losses = groups.request_folds.losses[at].map(gone => groups.messages[gone].hash)
   choices.set_edit(merge, Edit { ..choices.edit_for(merge), accepted_losses })
-}
-
-pub fn pair(edit choices: Choices, revert: Message, change: Anchor?) {
-  choices.set_edit(revert, Edit { ..choices.edit_for(revert), reverts: change })
-}
-
-// What to remember of the change that she picks. If it was tried twice, a log with no dates may not
-// show which try was reverted already. Then she means the one that's left, whichever its hash is.
-pub fn anchor_for(history: History, revert: Int, change: Int) -> Anchor {
-  message = history.messages[change]
-  by_subject = Anchor { ..Anchor.of(message), hash: "" }
-  if message.date is not none { return Anchor.of(message) }
-  for at, other in history.messages {
-    is_taken = history.reverted_by[at] is some(taker) and taker != revert
-    if is_taken and by_subject.fits(other) { return by_subject }
-  }
-
-  Anchor.of(message)
-}
-
-// For the line of each revert that she has paired, the lines of the change that she chose.
-pub fn paired_lines(pasted: [Message], choices: Choices) -> Map<Int, List<Int>> {
-  var found = Map<Int, List<Int>>()
-  for revert in pasted {
-    if not says_it_reverts(revert) { continue }
-    anchor = choices.edit_for(revert).reverts else continue
-    by_hash = pasted.filter(change => hashes.are_same(change.hash, anchor.hash))
-    changes = if by_hash.is_empty() {
-      pasted.filter(change => anchor.fits(change))
-    } else {
-      by_hash
-    }
-
-    found[revert.line] = changes.map(change => change.line)
-  }
-
-  found
-}
-
-pub fn with_pairs(pasted: [Message], pairs: Map<Int, List<Int>>) -> List<Message> {
-  // Pairing loses no message, and changes nothing else in one.
-  claim result.size == pasted.size
-  claim every at, message in pasted {
-    identical(result[at], Message { ..message, paired_lines: result[at].paired_lines })
-      and result[at].paired_lines == (pairs.get(message.line) else [])
-  }
-
-  pasted.map(message => Message { ..message, paired_lines: pairs.get(message.line) else [] })
-}
-
-// The changes that a revert could be paired with, and that have each of the words. Those that it
-// has canceled come first, and then the survivors.
-pub fn candidates(history: History, revert: Int, search: Str) -> List<Int> {
-  wanted = search.lower_ascii()
-  canceled = Set.of(canceled_by(history, revert))
-  var found = List<Int>()
-  for at, message in reverse history.messages {
-    text = "{message.hash} {message.text} {message.title_text}".lower_ascii()
-    is_match = wanted.words().list().all(word => text.contains(word))
-    if at != revert and (history.survives_reverts(at) or canceled.has(at)) and is_match {
-      found.push(at)
-    }
-  }
-
-  found.sorted_by(at => not canceled.has(at))
 }

@@ -74,39 +74,6 @@ test "what a revert takes from an earlier release is never dropped in silence" (
   expect find(history, Choices {}).size == if released > 0 and not is_announced { 1 } else { 0 }
 }
 
-// With hashes, even changes that have one subject can be told apart.
-test "whichever change she chooses for a revert by topic or number, just the others survive" (
-  more: Count,
-  choice: Count,
-  has_dates: Bool,
-  has_hashes: Bool,
-  are_alike: Bool,
-  is_newest_first: Bool,
-) {
-  verbs: List<Str> = ["feat: add", "feat!: drop", "fix: mend", "Tune"]
-  subjects = List.filled_by(
-    more + 1,
-    at => "{verbs[if are_alike and has_hashes { 0 } else { at }]} sync (#12)",
-  ) + [Text(each("Revert #12", "Revert sync"))]
-  var parts = List.filled_by(subjects.size, at => match (has_hashes, has_dates) {
-    (true, true) => commit("{1_000_000 + at}", subjects[at], day: at + 1)
-    (true, false) => "{1_000_000 + at} {subjects[at]}\n"
-    else => "{subjects[at]}\n"
-  })
-
-  if is_newest_first { parts.reverse() }
-  log = parts.join("")
-  (history, revert, chosen) = (history_of(log), more + 1, choice % (more + 1))
-  expect find(history, Choices {}).map(doubt => doubt.at) == [revert]
-  expect candidates(history, revert, "").sorted() == List.filled_by(revert, at => at)
-
-  var choices = Choices {}
-  pair(edit choices, history.messages[revert], anchor_for(history, revert, chosen))
-  answered = history_of(log, choices)
-  expect find(answered, choices).is_empty()
-  for at in 0..revert { expect answered.survives_reverts(at) == (at != chosen) }
-}
-
 table Setting | before: Str | is_indented: Bool {
   bare        | ""          | false
   after_blank | "\n"        | false

@@ -8,6 +8,7 @@ import ./doubts { Doubt, Problem }
 import ./draft
 import ./messages { Message }
 import ./outcomes
+import ./pairing
 
 const most_candidates = 50
 
@@ -28,7 +29,7 @@ fn change_label(at: Int) -> Text {
 // The lines of the log that go below a problem's explanation.
 fn quotes(doubted: Int, problem: Problem) -> List<Text> {
   match problem {
-    :loose => doubts.canceled_by(draft.groups.history, doubted).map(at => change_label(at))
+    :loose => draft.groups.history.canceled_by(doubted).map(at => change_label(at))
     :footer => doubts.lost_footers(draft.groups.history, doubted)
     :lost_work =>
       (draft.groups.request_folds.losses.get(doubted) else []).map(at => change_label(at))
@@ -38,11 +39,11 @@ fn quotes(doubted: Int, problem: Problem) -> List<Text> {
 
 view Picker(revert: Message, at: Int, on.close) {
   var search = ""
-  live found = doubts.candidates(draft.groups.history, at, @search)
+  live found = pairing.candidates(draft.groups.history, at, @search)
 
   fn pick(change: Int) {
     draft.revise(
-      it => doubts.pair(edit it, revert, doubts.anchor_for(draft.groups.history, at, change))
+      it => pairing.pair(edit it, revert, pairing.anchor_for(draft.groups.history, at, change))
     )
     on.close()
   }

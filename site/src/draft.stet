@@ -4,11 +4,11 @@ import extra/undo
 
 import ./by_hand { ByHand }
 import ./choices { AnchoredEdit, Choices, Placing }
-import ./doubts
 import ./groups { Groups }
 import ./history { History }
 import ./kinds { Kind }
 import ./messages { Message }
+import ./pairing
 import ./reading
 import ./release
 import ./sample
@@ -28,8 +28,8 @@ pub live log: Text = @saved_log.value
 pub live choices: Choices = @saved_choices.value
 
 live pasted = reading.read(@log)
-pub live pairs = doubts.paired_lines(@pasted, @choices)
-live settled = History(doubts.with_pairs(@pasted, @pairs))
+pub live pairs = pairing.paired_lines(@pasted, @choices)
+live settled = History(pairing.with_pairs(@pasted, @pairs))
 live handiwork = ByHand(@settled, @choices)
 pub live groups = Groups(@settled, by_hand: @handiwork)
 pub live messages: List<Message> = @groups.messages

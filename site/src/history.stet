@@ -296,3 +296,15 @@ pub fn History.survives_reverts(self, at: Int) -> Bool {
     and not @all_reverted.has(at)
     and not @is_reversal(at)
 }
+
+// What a standing revert has canceled, oldest first.
+pub fn History.canceled_by(self, revert: Int) -> List<Int> {
+  claim every at in @reverts[revert] { @copy_of[at] is not none or result.has(at) }
+
+  var found = List<Int>()
+  for at in @reverts[revert].sorted() {
+    if @copy_of[at] is none and found.last() != at { found.push(at) }
+  }
+
+  found
+}

@@ -99,6 +99,11 @@ pub fn Message.cites_reverted(self) -> Bool {
   not @reverted_hashes.is_empty() or not @reverted_requests.is_empty()
 }
 
+// A squashed feature's body may list reverts from its own branch, which don't make it one.
+pub fn Message.says_it_reverts(self) -> Bool {
+  @subject.takes_away() or (@kind() == :other and @cites_reverted())
+}
+
 // It reverts some of an earlier release along with some of this one, and says that that's breaking.
 pub fn Message.breaks_earlier_release(self) -> Bool { @reverts_beyond_log and @has_own_mark }
 

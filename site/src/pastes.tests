@@ -6,6 +6,7 @@ import ./doubts
 import ./groups
 import ./history
 import ./log_helpers { Prefix, commit }
+import ./pairing
 import ./stage_helpers { Stages, history_of }
 
 type Drawn = Prefix where it is :feature | :fix | :docs
@@ -87,11 +88,11 @@ fn Project.pair(edit self, number: Int, paste: Paste) {
   history = history_of(@log(paste), @choices)
   [doubt] = doubts.find(history, @choices).filter(it => it.problems == [:unmatched])
     else panic("just this revert names nothing")
-  [change] = doubts.candidates(history, doubt.at, name(number)) else panic("it offers the change")
-  doubts.pair(
+  [change] = pairing.candidates(history, doubt.at, name(number)) else panic("it offers the change")
+  pairing.pair(
     edit @choices,
     history.messages[doubt.at],
-    doubts.anchor_for(history, doubt.at, change),
+    pairing.anchor_for(history, doubt.at, change),
   )
 }
 

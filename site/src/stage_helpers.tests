@@ -3,10 +3,10 @@
 import ./by_hand { ByHand }
 import ./choices { Choices, Edit }
 import ./curation
-import ./doubts
 import ./groups { Groups }
 import ./history { History }
 import ./notes { Format }
+import ./pairing
 import ./reading
 import ./release { Release }
 import ./thanks
@@ -14,7 +14,7 @@ import ./version { Suggestion }
 
 pub fn history_of(log: Str, choices: Choices = Choices {}) -> History {
   pasted = reading.read(log)
-  History(doubts.with_pairs(pasted, doubts.paired_lines(pasted, choices)))
+  History(pairing.with_pairs(pasted, pairing.paired_lines(pasted, choices)))
 }
 
 pub fn groups_of(log: Str, choices: Choices = Choices {}) -> Groups {

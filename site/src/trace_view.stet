@@ -3,9 +3,9 @@ import fields
 import extra/data_table { DataTable, FilterOption }
 
 import ./curation
-import ./doubts
 import ./draft
 import ./outcomes { Outcome }
+import ./pairing
 import ./screens
 
 data Row {
@@ -49,7 +49,7 @@ view Why(row: Row) {
   } else {
     <span class="why">{row.why}</span>
     if not message.paired_lines.is_empty() {
-      <button class="link" on.click={draft.revise(it => doubts.pair(edit it, message, none))}>
+      <button class="link" on.click={draft.revise(it => pairing.pair(edit it, message, none))}>
         "Unpair"
       </button>
     }
