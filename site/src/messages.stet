@@ -130,7 +130,7 @@ pub fn Message.cited_issues(self) -> List<Text> {
 // isn't known. Any other message stays as it is, and so does the merge that brings in a revert.
 pub fn Message.as_squashed(self) -> Message {
   title = @request_title else {
-    if hosts.number_in_subject(@text) is none { return self }
+    if hosts.read_subject(@text).number is none { return self }
     return Message { ..self, subject: Subject { ..@subject, kind: :other } }
   }
 

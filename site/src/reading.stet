@@ -3,7 +3,7 @@ import ./bodies
 import ./dates
 import ./footers
 import ./hashes
-import ./hosts { Request }
+import ./hosts { TitledMerge }
 import ./issues
 import ./messages { Message, Person, TitleMark, signature_of }
 import ./records { Record }
@@ -30,7 +30,7 @@ spec fn identity(line: Str, body: [Text]) -> (Text, List<Text>) {
 // With no parents, a request's merge goes by its title.
 pub spec fn lone_identity(line: Str, body: [Text]) -> (Text, List<Text>) {
   opaque
-  match hosts.request_of(line, body, 0) {
+  match hosts.read_merge(line, body, 0) {
     some(request) => identity(request.title, request.lines)
     none => identity(line, body)
   }
@@ -63,7 +63,7 @@ fn from_record(record: Record) -> Message {
     reverted_requests: bodies.reverted_requests(record.body),
     request_number: hosts.gitlab_number(record.subject, record.body) else "",
     is_mixed_squash: subject.depth == 0 and bodies.lists_revert_and_more(record.body),
-    merges_shared_branch: hosts.merges_shared_branch(record.subject),
+    merges_shared_branch: hosts.read_subject(record.subject).is_from_shared_branch(),
     subject,
   }
 }
@@ -77,27 +77,19 @@ fn mark_of(title: Subject, text: Str) -> TitleMark {
 
 // A title in the subject is read as if it were in the body, so that a request's form makes no
 // difference to the later stages. The merge is still traced and recognized by its own subject.
-fn from_merge(record: Record, request: Request) -> Message {
+fn from_merge(record: Record, request: TitledMerge) -> Message {
   written = from_record(record)
-  if not request.is_titled_in_subject { return written }
-  bare = hosts.bare_subject(request.number)
+  if request.title_place == :body { return written }
+  bare = hosts.bare_words(request.number)
   usual = from_record(Record { ..record, subject: bare, body: request.lines })
   merge = Message { ..usual, text: written.text, signature: written.signature }
 
   // A subject that's just the title names no branch, and has no other words for a revert to quote.
-  if hosts.number_in_subject(record.subject) is none {
-    return Message {
-      ..merge,
-      subject: Subject { ..usual.subject, words: [] },
-      merges_shared_branch: hosts.is_shared_branch(request.lines[0]),
-    }
+  if request.title_place == :whole_subject {
+    return Message { ..merge, subject: Subject { ..usual.subject, words: [] } }
   }
 
-  Message {
-    ..merge,
-    subject: Subject { ..written.subject, title: bare, is_breaking: false },
-    merges_shared_branch: written.merges_shared_branch,
-  }
+  Message { ..merge, subject: Subject { ..written.subject, title: bare, is_breaking: false } }
 }
 
 // In a log made with --first-parent, a pull request's merge is all there is of its work, so there
@@ -108,15 +100,15 @@ fn read_message(record: Record, all: [Record]) -> Message {
     (result.signature, result.issues) == lone_identity(record.subject, record.body)
   }
 
-  request = hosts.request_of(record.subject, record.body, record.parents.size)
+  request = hosts.read_merge(record.subject, record.body, record.parents.size)
     else return from_record(record)
-  Request { number, title: text, lines, .. } = request
+  TitledMerge { number, title: text, lines, .. } = request
   merge = from_merge(record, request)
   branch_tip = record.parents.get(1) else ""
   if not all.any(other => hashes.are_same(other.hash, branch_tip)) {
     return Message {
       ..from_record(Record { ..record, subject: text, body: lines }),
-      merges_shared_branch: merge.merges_shared_branch,
+      merges_shared_branch: request.is_from_shared_branch,
       merge_subject: merge.subject,
       request_number: number,
     }
@@ -132,6 +124,7 @@ fn read_message(record: Record, all: [Record]) -> Message {
     title_mark: mark_of(title, text),
     request_title: title,
     title_text: text,
+    merges_shared_branch: request.is_from_shared_branch,
     request_number: number,
     // Its description may repeat what its commit says, and then it's that commit which reverts.
     reverted_requests: [],

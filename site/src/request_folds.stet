@@ -70,7 +70,7 @@ pub spec fn has_lost(history: History, branch: [Int]) -> Bool {
 fn is_request(message: Message) -> Bool {
   message.request_title is not none
     or message.merge_subject is not none
-    or hosts.number_in_subject(message.text) is not none
+    or hosts.read_subject(message.text).number is not none
 }
 
 // A revert's title or a routine chore's can't speak for the commits.
@@ -105,7 +105,7 @@ pub fn would_fold_with_parents(history: History) -> Bool {
       return true
     }
 
-    is_untitled = merge.request_title is none and hosts.number_in_subject(merge.text) is not none
+    is_untitled = merge.request_title is none and hosts.read_subject(merge.text).number is not none
     if is_untitled and not history.graph.lists_parents { return true }
   }
 

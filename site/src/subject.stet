@@ -172,7 +172,7 @@ fn read_change(line: Str) -> Subject {
   scope = if issues.read(area) is none { area } else { "" }
   title = issues.strip(prefixed.rest).trim_suffix(".")
   words = words_of(title)
-  is_merge = hosts.number_in_subject(rest) is not none
+  is_merge = hosts.read_subject(rest).number is not none
 
   Subject {
     title: if title.is_blank() { "(no subject)" } else { capitalized(title) },
