@@ -8,7 +8,7 @@ import ./messages { Message }
 pub fn marked_branches(messages: [Message], graph: Graph, copy_of: [Int?]) -> Map<Int, List<Int>> {
   proved require copy_of.size == messages.size
   claim every at, message in messages {
-    result.has(at) == (message.request_title is not none and message.is_marked())
+    result.has(at) == (message.request.title() is not none and message.is_marked())
   }
 
   claim every at, branch in result {
@@ -17,7 +17,7 @@ pub fn marked_branches(messages: [Message], graph: Graph, copy_of: [Int?]) -> Ma
 
   var found = Map<Int, List<Int>>()
   for at, message in messages {
-    if message.request_title is none or not message.is_marked() { continue }
+    if message.request.title() is none or not message.is_marked() { continue }
     var branch = List<Int>()
     for commit in graph.brought_in(at) {
       if copy_of[commit] is none { branch.push(commit) }
@@ -68,11 +68,12 @@ fn is_routine_revert(history: History, at: Int) -> Bool {
 
   (messages, merge, branch) = (history.messages, history.messages[at], history.marked_branches[at])
   reverts = branch.filter(commit => history.is_reversal(commit))
-  if merge.title_mark == :quoted and reverts.any(commit => messages[commit].is_marked()) {
+  if merge.request.mark() == :quoted and reverts.any(commit => messages[commit].is_marked()) {
     return true
   }
 
-  says_it_reverts = merge.title_mark == :quoted or merge.request_title?.takes_away() == true
+  says_it_reverts =
+    merge.request.mark() == :quoted or merge.request.title()?.subject.takes_away() == true
   says_it_reverts
     and not reverts.is_empty()
     and branch.all(commit => not history.survives_reverts(commit) or messages[commit].is_merge())
@@ -88,7 +89,8 @@ fn speakers(history: History, at: Int) -> List<Int> {
 
   var found: List<Int> = history.marked_branches[at]
   for commit in history.marked_branches[at] {
-    has_mark = history.messages[commit].is_marked() or history.messages[at].title_mark == :quoted
+    has_mark =
+      history.messages[commit].is_marked() or history.messages[at].request.mark() == :quoted
     if not has_mark or not history.is_reversal(commit) { continue }
     if history.reverted_by[commit] is not none { continue }
     for revert in history.reverts[commit] { found.extend(history.reverts[revert]) }

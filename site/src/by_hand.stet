@@ -57,7 +57,7 @@ fn deciding(history: History, choices: Choices) -> Map<Int, Int> {
 pub fn ByHand.new(history: History, choices: Choices) -> ByHand {
   var found = ByHand {}
   for at, message in history.messages {
-    if message.request_title is not none and choices.edit_for(message).wording != "" {
+    if message.request.title() is not none and choices.edit_for(message).wording != "" {
       found.reworded.add(at)
     }
   }

@@ -66,7 +66,7 @@ pub fn says(messages: [Message], line: Line, message: Message, change: Edit) -> 
   // The claims let such a line speak for the message, so this mustn't take in any other.
   claim if result and line.text != words_for(message, change) {
     change.wording == ""
-      and messages[line.at].request_title is not none
+      and messages[line.at].request.title() is not none
       and messages[line.at].sentence() == message.sentence()
   }
 

@@ -71,8 +71,9 @@ fn reverted_main_change(history: History, messages: [Message], members: [Int]) -
       and history.reverted_by[main] is not none
   }
 
-  work =
-    members.filter(at => not (messages[at].merges_shared_branch and history.survives_reverts(at)))
+  work = members.filter(
+    at => not (messages[at].request.is_from_shared_branch and history.survives_reverts(at))
+  )
   main = try work.min_by(at => precedence(messages, at))
   kind = messages[main].kind()
   if history.reverted_by[main] is none or kind == :fix or kind.is_chore() { return none }
@@ -91,7 +92,7 @@ fn without_reverted_branches(history: History, members: [Int]) -> List<Int> {
   claim every at in result { members.has(at) }
 
   requests = members.filter(
-    at => history.messages[at].request_title is not none and history.reverted_by[at] is not none
+    at => history.messages[at].request.title() is not none and history.reverted_by[at] is not none
   )
   commits = Set.of(requests.flat_map(merge => history.graph.brought_in(merge)))
   members.filter(at => not commits.has(at))

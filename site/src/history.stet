@@ -46,7 +46,7 @@ pub type History {
     }
   }
   claim every at, message in @messages {
-    @marked_branches.has(at) == (message.request_title is not none and message.is_marked())
+    @marked_branches.has(at) == (message.request.title() is not none and message.is_marked())
   }
   claim every at, branch in @marked_branches {
     0 <= at < @messages.size and every commit in branch { 0 <= commit < @messages.size }
@@ -170,7 +170,8 @@ fn with_reverts_settled(pasted: [Message]) -> History {
 // Nothing changes in a message, but that a marked title may make its merge breaking.
 pub spec fn is_kept_as(pasted: Message, kept: Message) -> Bool {
   identical(kept, pasted)
-    or (pasted.title_mark != :unmarked and identical(kept, Message { ..pasted, is_breaking: true }))
+    or (pasted.request.mark() != :unmarked
+      and identical(kept, Message { ..pasted, is_breaking: true }))
 }
 
 // Whether a request's title has to be announced depends on what's left of its commits.
@@ -250,7 +251,7 @@ pub spec fn History.has_no_news_of_its_own(self, at: Int) -> Bool {
       and every commit in @marked_branches[at] {
         not @survives_reverts(commit) or @messages[commit].is_merge()
       })
-    or (@messages[at].title_mark == :quoted and any commit in @marked_branches[at] {
+    or (@messages[at].request.mark() == :quoted and any commit in @marked_branches[at] {
       @is_reversal(commit) and @messages[commit].is_marked()
     })
 }

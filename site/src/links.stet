@@ -22,7 +22,7 @@ fn last_about(seen: Map<Text, List<Int>>, keys: [Text]) -> Int? {
 }
 
 fn have_same_marks(a: Message, b: Message) -> Bool {
-  a.is_breaking == b.is_breaking and a.title_mark == b.title_mark
+  a.is_breaking == b.is_breaking and a.request.mark() == b.request.mark()
 }
 
 // Two copies have one hash. If they have none, they read the same, and so do their footers, and
@@ -82,7 +82,7 @@ pub fn copies(messages: [Message]) -> List<Int?> {
 fn namesake(messages: [Message], graph: Graph, merge: Int, alike: [Int]) -> Int? {
   claim if result is some(commit) { alike.has(commit) }
 
-  title = try messages[merge].request_title
+  title = (try messages[merge].request.title()).subject
   if not graph.may_have_brought_more(messages, merge) { return none }
   commit = try alike.last_where(other => other < merge)
   subject = messages[commit].subject

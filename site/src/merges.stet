@@ -38,7 +38,7 @@ pub fn Graph.new(messages: [Message]) -> Graph {
   // A merge on a branch often brings in the trunk, and only --parents tells which commits that has.
   lists_parents = messages.any(message => message.parents.size == 1)
   branch_parents = List.filled_by(messages.size, at => match found[at] {
-    [first, _] if not lists_parents and messages[at].request_title is none => first
+    [first, _] if not lists_parents and messages[at].request.title() is none => first
     else => all_parents[at]
   })
 

@@ -1,13 +1,9 @@
 // A change message, with all that its subject and body say about it. reading.stet finds that out.
-import ./hosts
 import ./kinds { Kind }
+import ./requests { Request }
 import ./subject { Subject }
 
 pub data Person { name: Text, email: Text = "" }
-
-// The breaking mark in a pull request's title. It's `quoted` if the title puts back a change that
-// had it, as in `Reapply "feat!: drop v1"`.
-pub type TitleMark = unmarked | own | quoted
 
 pub data Message {
   // Where it starts in the pasted text, counting from 1.
@@ -42,16 +38,7 @@ pub data Message {
   is_mixed_squash: Bool,
   // Some of the commits or requests that it reverts are in the log, and others aren't.
   reverts_beyond_log: Bool = false,
-  // For the merge of a pull request whose commits are in the log, the request's title.
-  request_title: Subject? = none,
-  title_text: Text = "",
-  title_mark: TitleMark = :unmarked,
-  // The request that it's the merge of, or that it may be the squash of. Otherwise it's empty.
-  request_number: Text,
-  // It's the merge of a branch such as "develop", and so is taken for a whole release.
-  merges_shared_branch: Bool,
-  // For a merge that has taken its request's title as its subject, the subject that it had.
-  merge_subject: Subject? = none,
+  request: Request,
   // The lines of the change that the maintainer says it reverts.
   paired_lines: List<Int> = [],
 }
@@ -86,13 +73,13 @@ pub fn Message.is_any_merge(self) -> Bool {
   claim if @parents.size == 1 { not result }
 
   if @parents.is_empty() {
-    @kind() == :merges or @merge_subject is not none
+    @kind() == :merges or @request.form is :without_commits(_, _)
   } else {
     @parents.size > 1
   }
 }
 
-pub fn Message.is_marked(self) -> Bool { @is_breaking or @title_mark != :unmarked }
+pub fn Message.is_marked(self) -> Bool { @is_breaking or @request.mark() != :unmarked }
 
 // It gives a hash or a request's number as something that it reverts.
 pub fn Message.cites_reverted(self) -> Bool {
@@ -109,7 +96,7 @@ pub fn Message.breaks_earlier_release(self) -> Bool { @reverts_beyond_log and @h
 
 // The subject that readers are given. A breaking merge reads as its request's title.
 pub fn Message.shown(self) -> read Subject {
-  if @is_breaking and @request_title is some(title) { title } else { @subject }
+  if @is_breaking and @request.title() is some(title) { title.subject } else { @subject }
 }
 
 pub fn Message.title(self) -> Text {
@@ -129,8 +116,8 @@ pub fn Message.cited_issues(self) -> List<Text> {
 // A request's merge, as it would read if the request had been squashed. With no title, its kind
 // isn't known. Any other message stays as it is, and so does the merge that brings in a revert.
 pub fn Message.as_squashed(self) -> Message {
-  title = @request_title else {
-    if hosts.read_subject(@text).number is none { return self }
+  title = @request.title()?.subject else {
+    if not @request.is_untitled() { return self }
     return Message { ..self, subject: Subject { ..@subject, kind: :other } }
   }
 
@@ -147,32 +134,32 @@ pub fn Message.as_squashed(self) -> Message {
 // A request's merge, as the lead of its commits. A title that shows no kind takes theirs. What the
 // merge is recognized by stays the same, so her edits find it whether or not it's folded.
 pub fn Message.as_folded(self, commits_kind: Kind) -> Message {
-  title = @request_title else return self
+  title = @request.title() else return self
+  kind = if title.subject.kind == :other { commits_kind } else { title.subject.kind }
   Message {
     ..self,
-    text: @title_text,
-    subject: Subject {
-      ..title,
-      kind: if title.kind == :other { commits_kind } else { title.kind },
-    },
-    merge_subject: @subject,
+    text: title.text,
+    subject: Subject { ..title.subject, kind },
+    request: Request { ..@request, form: :folded(title) },
     is_breaking: @is_marked(),
   }
 }
 
-pub fn Message.is_folded(self) -> Bool { @request_title is not none and @merge_subject is not none }
+pub fn Message.is_folded(self) -> Bool { @request.form is :folded(_) }
 
 // The merge of a request that's neither folded nor announced as breaking.
 pub fn Message.is_bare_merge(self) -> Bool {
-  @request_title is not none and not @is_folded() and not @is_breaking
+  @request.form is :with_commits(_) and not @is_breaking
 }
 
 // The merge of a shared branch that has an entry, for being breaking or all that the log shows.
-pub fn Message.is_announced_release(self) -> Bool { @merges_shared_branch and not @is_routine() }
+pub fn Message.is_announced_release(self) -> Bool {
+  @request.is_from_shared_branch and not @is_routine()
+}
 
 // It gives the issue itself, or in its request's title.
 pub fn Message.mentions(self, issue: Str) -> Bool {
-  @issues.has(issue) or @request_title?.issues.has(issue) == true
+  @issues.has(issue) or @request.title()?.subject.issues.has(issue) == true
 }
 
 // This is false unless the log dates them both.

@@ -49,14 +49,14 @@ fn reverses(said: Subject, other: Subject) -> Bool {
 
 // A quote with a prefix that the title lacks is of some commit, and not of the request.
 pub fn quotes_title(revert: Message, merge: Message) -> Bool {
-  merge.request_title is some(title)
-    and reverses(revert.subject, title)
-    and (revert.subject.label.is_empty() or revert.subject.label == title.label)
+  merge.request.title() is some(title)
+    and reverses(revert.subject, title.subject)
+    and (revert.subject.label.is_empty() or revert.subject.label == title.subject.label)
 }
 
 // Git quotes a merge's own subject, even where the notes go by its request's title.
 fn quotes_merge(revert: Message, merge: Message) -> Bool {
-  merge.merge_subject is some(own) and reverses(revert.subject, own)
+  merge.request.form is :without_commits(own, _) and reverses(revert.subject, own)
 }
 
 fn quotes(revert: Message, change: Message) -> Bool {
@@ -67,9 +67,9 @@ fn quotes(revert: Message, change: Message) -> Bool {
 
 // The subject that a revert is taken to quote, which is a request's title or else the commit's own.
 pub fn quoted_subject(revert: Message, change: Message) -> read Subject {
-  if change.request_title is some(title) and quotes_title(revert, change) {
-    title
-  } else if change.merge_subject is some(own) and quotes_merge(revert, change) {
+  if change.request.title() is some(title) and quotes_title(revert, change) {
+    title.subject
+  } else if change.request.form is :without_commits(own, _) and quotes_merge(revert, change) {
     own
   } else {
     change.subject
@@ -100,7 +100,7 @@ fn fits(clue: Clue, revert: Message, change: Message) -> Bool {
     :paired => revert.paired_lines.has(change.line)
     :hash => revert.reverted_hashes.any(hash => hashes.are_same(hash, change.hash))
     // Only the quote tells a squashed request from a commit that cites it.
-    :request => revert.reverted_requests.has(change.request_number)
+    :request => revert.reverted_requests.has(change.request.number)
       and (change.is_any_merge() or quotes(revert, change))
     // A rebase changes a hash, but never a request's number.
     :subject => revert.reverted_requests.is_empty() and not is_new_break and quotes(revert, change)
@@ -129,7 +129,7 @@ pub spec fn names(revert: Message, change: Message) -> Bool {
 }
 
 spec fn gives_number_of(revert: Message, change: Message) -> Bool {
-  revert.reverted_requests.has(change.request_number)
+  revert.reverted_requests.has(change.request.number)
 }
 
 // This is none if the message at that position isn't a revert, or names nothing in the log.

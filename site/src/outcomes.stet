@@ -58,7 +58,7 @@ fn omission_text(groups: Groups, at: Int, reason: Omission) -> Text {
 fn folded_by(groups: Groups, at: Int) -> Text {
   if groups.is_folded_by_hand(at) { return ", folded by you" }
   merge = groups.request_folds.owners.get(at) else return ""
-  ", folded by request {groups.messages[merge].request_number}"
+  ", folded by request {groups.messages[merge].request.number}"
 }
 
 // The entry that a message is in, or else the reason that it's left out.

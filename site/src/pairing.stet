@@ -42,7 +42,8 @@ pub fn candidates(history: History, revert: Int, search: Str) -> List<Int> {
   canceled = Set.of(history.canceled_by(revert))
   var found = List<Int>()
   for at, message in reverse history.messages {
-    text = "{message.hash} {message.text} {message.title_text}".lower_ascii()
+    title = message.request.title()?.text else ""
+    text = "{message.hash} {message.text} {title}".lower_ascii()
     is_match = wanted.words().list().all(word => text.contains(word))
     if at != revert and (history.survives_reverts(at) or canceled.has(at)) and is_match {
       found.push(at)

@@ -5,9 +5,10 @@ import ./footers
 import ./hashes
 import ./hosts { TitledMerge }
 import ./issues
-import ./messages { Message, Person, TitleMark, signature_of }
+import ./messages { Message, Person, signature_of }
 import ./records { Record }
 import ./repeats
+import ./requests { Form, Request, Title, TitleMark }
 import ./subject { Subject }
 
 fn read_person(text: Str) -> Person? {
@@ -17,54 +18,23 @@ fn read_person(text: Str) -> Person? {
   if shown.is_empty() { none } else { Person { name: shown, email: email.lower_ascii() } }
 }
 
-fn issues_of(subject: Subject, body: [Text]) -> List<Text> {
-  issues.find((subject.issues + body.flat_map(line => issues.find_in_body_line(line))).join(" "))
+// `given` are the issues in the subject.
+fn issues_of(given: [Text], body: [Text]) -> List<Text> {
+  issues.find((given + body.flat_map(line => issues.find_in_body_line(line))).join(" "))
 }
 
 // The signature and issues that a message with these words is recognized by.
 spec fn identity(line: Str, body: [Text]) -> (Text, List<Text>) {
   opaque
-  (signature_of(subject.read(line)), issues_of(subject.read(line), body))
+  (signature_of(subject.read(line)), issues_of(subject.read(line).issues, body))
 }
 
 // With no parents, a request's merge goes by its title.
 pub spec fn lone_identity(line: Str, body: [Text]) -> (Text, List<Text>) {
   opaque
   match hosts.read_merge(line, body, 0) {
-    some(request) => identity(request.title, request.lines)
+    some(merge) => identity(merge.title, merge.lines)
     none => identity(line, body)
-  }
-}
-
-fn from_record(record: Record) -> Message {
-  claim (result.signature, result.issues) == identity(record.subject, record.body)
-
-  subject = subject.read(record.subject)
-  notes = footers.breaking_notes(record.body)
-  people = [record.author] + footers.co_authors(record.body)
-  named_hashes = subject.words.filter(word => subject.depth == 1 and hashes.looks_like_one(word))
-
-  Message {
-    line: record.line,
-    hash: record.hash,
-    parents: record.parents,
-    date: dates.read(record.date),
-    is_in_shortlog: record.is_in_shortlog,
-    text: record.subject,
-    signature: signature_of(subject),
-    people: people.filter_map(person => read_person(person)),
-    issues: issues_of(subject, record.body),
-    is_breaking: subject.is_breaking or not notes.is_empty(),
-    has_own_mark: mark_of(subject, record.subject) == :own or not notes.is_empty(),
-    advice: notes.join(" "),
-    doubtful_footers: record.doubtful_footers,
-    reverted_hashes: bodies.reverted_hashes(record.body) + named_hashes,
-    mended_hashes: bodies.mended_hashes(record.body),
-    reverted_requests: bodies.reverted_requests(record.body),
-    request_number: hosts.gitlab_number(record.subject, record.body) else "",
-    is_mixed_squash: subject.depth == 0 and bodies.lists_revert_and_more(record.body),
-    merges_shared_branch: hosts.read_subject(record.subject).is_from_shared_branch(),
-    subject,
   }
 }
 
@@ -75,59 +45,129 @@ fn mark_of(title: Subject, text: Str) -> TitleMark {
   if title.takes_away() { :unmarked } else { :quoted }
 }
 
-// A title in the subject is read as if it were in the body, so that a request's form makes no
-// difference to the later stages. The merge is still traced and recognized by its own subject.
-fn from_merge(record: Record, request: TitledMerge) -> Message {
-  written = from_record(record)
-  if request.title_place == :body { return written }
-  bare = hosts.bare_words(request.number)
-  usual = from_record(Record { ..record, subject: bare, body: request.lines })
-  merge = Message { ..usual, text: written.text, signature: written.signature }
+// The message that has a record's headers and these words, which for a merge may not be its own.
+fn from_words(
+  record: Record,
+  text: Str,
+  take subject: Subject,
+  body: [Text],
+  take request: Request,
+) -> Message {
+  notes = footers.breaking_notes(body)
+  people = [record.author] + footers.co_authors(body)
+  named_hashes = subject.words.filter(word => subject.depth == 1 and hashes.looks_like_one(word))
 
-  // A subject that's just the title names no branch, and has no other words for a revert to quote.
-  if request.title_place == :whole_subject {
-    return Message { ..merge, subject: Subject { ..usual.subject, words: [] } }
+  Message {
+    line: record.line,
+    hash: record.hash,
+    parents: record.parents,
+    date: dates.read(record.date),
+    is_in_shortlog: record.is_in_shortlog,
+    text,
+    signature: signature_of(subject),
+    people: people.filter_map(person => read_person(person)),
+    issues: issues_of(subject.issues, body),
+    is_breaking: subject.is_breaking or not notes.is_empty(),
+    has_own_mark: mark_of(subject, text) == :own or not notes.is_empty(),
+    advice: notes.join(" "),
+    doubtful_footers: record.doubtful_footers,
+    reverted_hashes: bodies.reverted_hashes(body) + named_hashes,
+    mended_hashes: bodies.mended_hashes(body),
+    reverted_requests: bodies.reverted_requests(body),
+    is_mixed_squash: subject.depth == 0 and bodies.lists_revert_and_more(body),
+    subject,
+    request,
   }
-
-  Message { ..merge, subject: Subject { ..written.subject, title: bare, is_breaking: false } }
 }
 
-// In a log made with --first-parent, a pull request's merge is all there is of its work, so there
-// the title is its subject.
+// A message that gives no request's title is read just as it's written.
+fn as_written(record: Record) -> Message {
+  claim (result.signature, result.issues) == identity(record.subject, record.body)
+
+  said = hosts.read_subject(record.subject)
+  request = Request {
+    form: if said.number is none { :other } else { :untitled },
+    number: hosts.gitlab_number(record.subject, record.body) else "",
+    is_from_shared_branch: said.is_from_shared_branch(),
+  }
+
+  from_words(record, record.subject, subject.read(record.subject), record.body, request)
+}
+
+// A merge's subject less any title in it, so that the title's words and mark count just as they
+// would in the body. What's left is what a revert can quote.
+fn without_title(written: Subject, merge: TitledMerge) -> Subject {
+  match merge.title_place {
+    :body => written
+    :part_of_subject => Subject {
+      ..written,
+      title: hosts.bare_words(merge.number),
+      is_breaking: false,
+    }
+    :whole_subject => Subject {
+      title: hosts.bare_words(merge.number),
+      words: [],
+      label: "",
+      scope: "",
+      kind: :merges,
+      issues: [merge.number],
+      is_breaking: false,
+      is_fixup: false,
+      depth: 0,
+    }
+  }
+}
+
+fn request_of(merge: TitledMerge, take form: Form) -> Request {
+  Request { form, number: merge.number, is_from_shared_branch: merge.is_from_shared_branch }
+}
+
+// In a log made with --first-parent, a request's merge is all there is of its work, so there the
+// title is its subject.
+fn merge_without_commits(record: Record, merge: TitledMerge) -> Message {
+  claim (result.signature, result.issues) == identity(merge.title, merge.lines)
+
+  own = without_title(subject.read(record.subject), merge)
+  is_untitled = hosts.read_subject(merge.title).number is not none
+  request = request_of(merge, :without_commits(own, is_untitled))
+  from_words(record, merge.title, subject.read(merge.title), merge.lines, request)
+}
+
+// The merge is routine, wherever its title is. It's still traced and recognized by its subject as
+// that was written.
+fn merge_with_commits(record: Record, merge: TitledMerge) -> Message {
+  (written, said) = (subject.read(record.subject), subject.read(merge.title))
+  own = without_title(written, merge)
+  title = Title { text: merge.title, mark: mark_of(said, merge.title), subject: said }
+  given: List<Text> = if merge.title_place == :body { copy written.issues } else { [merge.number] }
+  cited = issues_of(given, merge.lines)
+
+  // A title such as "BREAKING CHANGE: drop v1" has a mark, and isn't a footer as well.
+  below = merge.lines[if title.subject.is_breaking { 1 } else { 0 }..]
+  is_breaking = own.is_breaking or not footers.breaking_notes(below).is_empty()
+  Message {
+    ..from_words(record, record.subject, own, merge.lines, request_of(merge, :with_commits(title))),
+    signature: signature_of(written),
+    issues: if cited.has(merge.number) { cited } else { [merge.number] + cited },
+    is_breaking,
+    // Its description may repeat what its commit says, and then it's that commit which reverts.
+    reverted_requests: [],
+  }
+}
+
 fn read_message(record: Record, all: [Record]) -> Message {
   claim result.line == record.line and result.hash == record.hash
   claim if record.parents.is_empty() {
     (result.signature, result.issues) == lone_identity(record.subject, record.body)
   }
 
-  request = hosts.read_merge(record.subject, record.body, record.parents.size)
-    else return from_record(record)
-  TitledMerge { number, title: text, lines, .. } = request
-  merge = from_merge(record, request)
+  merge = hosts.read_merge(record.subject, record.body, record.parents.size)
+    else return as_written(record)
   branch_tip = record.parents.get(1) else ""
-  if not all.any(other => hashes.are_same(other.hash, branch_tip)) {
-    return Message {
-      ..from_record(Record { ..record, subject: text, body: lines }),
-      merges_shared_branch: request.is_from_shared_branch,
-      merge_subject: merge.subject,
-      request_number: number,
-    }
-  }
-
-  // A title such as "BREAKING CHANGE: drop v1" has a mark, and isn't a footer as well.
-  title = subject.read(text)
-  below = lines[if title.is_breaking { 1 } else { 0 }..]
-  Message {
-    ..merge,
-    issues: if merge.issues.has(number) { merge.issues } else { [number] + merge.issues },
-    is_breaking: merge.subject.is_breaking or not footers.breaking_notes(below).is_empty(),
-    title_mark: mark_of(title, text),
-    request_title: title,
-    title_text: text,
-    merges_shared_branch: request.is_from_shared_branch,
-    request_number: number,
-    // Its description may repeat what its commit says, and then it's that commit which reverts.
-    reverted_requests: [],
+  if all.any(other => hashes.are_same(other.hash, branch_tip)) {
+    merge_with_commits(record, merge)
+  } else {
+    merge_without_commits(record, merge)
   }
 }
 
@@ -138,7 +178,7 @@ fn is_partly_in(all: [Record], reverted: [Text]) -> Bool {
 }
 
 fn has_only_some_requests(all: [Message], numbers: [Text]) -> Bool {
-  0 < numbers.count(number => all.any(message => message.request_number == number)) < numbers.size
+  0 < numbers.count(number => all.any(message => message.request.number == number)) < numbers.size
 }
 
 // The messages of a pasted log, in the order that they were pasted.

@@ -177,7 +177,7 @@ table Part       | text: Str                                     | words: Str   
   sentence       | "No breaking changes"                         | "No breaking changes"      | false
 }
 
-table Title  | text: Str {
+table Header | text: Str {
   loud       | "### BREAKING CHANGES"
   single     | "# Breaking change"
   colon      | "## breaking changes:"
@@ -195,19 +195,20 @@ table Ending | text: Str {
 type Parts = List<Part> where it.size <= 4
 
 test "a section is a mark just if it has news, and its first paragraph is the advice" (
-  title: Title,
+  header: Header,
   parts: Parts,
   ending: Ending,
 ) {
   opening = each("", "Escape <!-- in titles.", "<!--\n### BREAKING CHANGES\nList them.\n-->")
   section = parts.map(part => "{part.text}\n\n").join("")
-  message = only("chore: tidy\n\n{opening}\n\n{title.text}\n{each("", "\n")}{section}{ending.text}")
+  message =
+    only("chore: tidy\n\n{opening}\n\n{header.text}\n{each("", "\n")}{section}{ending.text}")
   expect message.is_breaking == parts.any(part => part.is_news)
   first = parts.first_where(part => message.is_breaking and part.words != "")
   expect message.advice == (first?.words else "")
 }
 
-test "a footer below a section gives its advice once" (title: Title, parts: Parts) {
+test "a footer below a section gives its advice once" (header: Header, parts: Parts) {
   section = parts.filter(part => not part.is_news).map(part => "{part.text}\n\n").join("")
-  expect only("chore: tidy\n\n{title.text}\n\n{section}BREAKING CHANGE: Move.").advice == "Move."
+  expect only("chore: tidy\n\n{header.text}\n\n{section}BREAKING CHANGE: Move.").advice == "Move."
 }

@@ -354,7 +354,7 @@ pub proof fn announces_marked_request(
 
   require identical(history, History(pasted))
   require 0 <= at < history.messages.size and history.survives_reverts(at)
-  require history.messages[at].request_title is not none and history.messages[at].is_marked()
+  require history.messages[at].request.title() is not none and history.messages[at].is_marked()
   require not history.has_no_news_of_its_own(at)
 
   claim version.suggest(groups, choices).bump == :major

@@ -2,7 +2,6 @@
 import ./by_hand { ByHand }
 import ./follow_ups { Exceptions }
 import ./history { History }
-import ./hosts
 import ./kinds { Kind }
 import ./messages { Message }
 
@@ -24,8 +23,8 @@ pub data RequestFolds {
 pub spec fn RequestFolds.fit(self, history: History, stranded: Map<Int, Int>) -> Bool {
   (every merge, commits in @folded {
     survives_reverts(history, merge)
-      and history.messages[merge].request_title is not none
-      and not history.messages[merge].merges_shared_branch
+      and history.messages[merge].request.title() is not none
+      and not history.messages[merge].request.is_from_shared_branch
       and not @nothing_to_fold.has(merge)
       and every commit in commits {
         survives_reverts(history, commit)
@@ -47,10 +46,10 @@ spec fn survives_reverts(history: History, at: Int) -> Bool {
 pub spec fn are_candidates(history: History, candidates: Map<Int, List<Int>>) -> Bool {
   every merge, branch in candidates {
     survives_reverts(history, merge)
-      and history.messages[merge].request_title is not none
-      and not history.messages[merge].merges_shared_branch
+      and history.messages[merge].request.title() is not none
+      and not history.messages[merge].request.is_from_shared_branch
       and every commit in branch {
-        0 <= commit < history.messages.size and history.messages[commit].request_title is none
+        0 <= commit < history.messages.size and history.messages[commit].request.title() is none
       }
   }
 }
@@ -67,15 +66,9 @@ pub spec fn has_lost(history: History, branch: [Int]) -> Bool {
   branch.any(at => is_lost(history, branch, at))
 }
 
-fn is_request(message: Message) -> Bool {
-  message.request_title is not none
-    or message.merge_subject is not none
-    or hosts.read_subject(message.text).number is not none
-}
-
 // A revert's title or a routine chore's can't speak for the commits.
 fn has_title_to_fold(merge: Message) -> Bool {
-  merge.request_title?.depth == 0 and not merge.as_squashed().is_routine()
+  merge.request.title()?.subject.depth == 0 and not merge.as_squashed().is_routine()
 }
 
 // The requests that are folded unless a revert has got in the way, with all that each brought in.
@@ -85,12 +78,14 @@ pub fn candidates(history: History) -> Map<Int, List<Int>> {
   (messages, graph) = (history.messages, history.graph)
   var found = Map<Int, List<Int>>()
   for at, merge in messages {
-    if merge.merges_shared_branch { continue }
+    if merge.request.is_from_shared_branch { continue }
     if not has_title_to_fold(merge) or not history.survives_reverts(at) { continue }
     if graph.may_have_brought_more(messages, at) { continue }
     branch = graph.brought_in(at).filter(commit => history.copy_of[commit] is none).sorted()
     has_work = branch.any(commit => not messages[commit].is_merge())
-    if has_work and not branch.any(commit => is_request(messages[commit])) { found[at] = branch }
+    if has_work and branch.all(commit => messages[commit].request.form is :other) {
+      found[at] = branch
+    }
   }
 
   found
@@ -100,13 +95,12 @@ pub fn candidates(history: History) -> Map<Int, List<Int>> {
 // doesn't show a request's title, so any of its requests may be one.
 pub fn would_fold_with_parents(history: History) -> Bool {
   for at, merge in history.messages {
-    if merge.merges_shared_branch or not history.survives_reverts(at) { continue }
+    if merge.request.is_from_shared_branch or not history.survives_reverts(at) { continue }
     if has_title_to_fold(merge) and history.graph.may_have_brought_more(history.messages, at) {
       return true
     }
 
-    is_untitled = merge.request_title is none and hosts.read_subject(merge.text).number is not none
-    if is_untitled and not history.graph.lists_parents { return true }
+    if merge.request.is_untitled() and not history.graph.lists_parents { return true }
   }
 
   false
@@ -371,7 +365,7 @@ pub spec fn RequestFolds.are_read_as(self, pasted: [Message], shown: [Message]) 
 
 // The messages as the notes read them, where a folded request's merge reads as its title.
 pub fn RequestFolds.read(self, messages: [Message]) -> List<Message> {
-  proved require every merge, _ in @folded { messages.get(merge)?.request_title is not none }
+  proved require every merge, _ in @folded { messages.get(merge)?.request.title() is not none }
   claim @are_read_as(messages, result)
 
   List.filled_by(messages.size, at => match @folded.get(at) {
