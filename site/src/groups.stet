@@ -4,6 +4,7 @@ import ./by_hand { ByHand, Fold }
 import ./follow_ups { Exceptions }
 import ./history { History }
 import ./messages { Message }
+import ./relations { Relations }
 import ./request_folds { RequestFolds }
 
 pub type Groups {
@@ -25,7 +26,15 @@ pub type Groups {
   claim @messages.size == @history.messages.size and @lead_of.size == @messages.size
   claim @request_folds.fit(@history, @stranded)
     and @request_folds.are_read_as(@history.messages, @messages)
-  claim are_sound(@history, @request_folds, @exceptions.borrowed, @messages, @own_lead_of)
+  claim are_sound(
+    Relations {
+      history: @history,
+      request_folds: @request_folds,
+      messages: @messages,
+      borrowed: @exceptions.borrowed,
+    },
+    @own_lead_of,
+  )
   claim every at, change in @stranded {
     follow_ups.is_left_behind(@history, @exceptions.borrowed, @stranded, at, change)
       and (is_alone(@own_lead_of, at) or @request_folds.folded.has(at))
@@ -45,7 +54,7 @@ pub spec fn are_leads(history: History, requests: RequestFolds, lead_of: [Int]) 
     0 <= lead_of[at] < lead_of.size
       and lead_of[lead_of[at]] == lead_of[at]
       and (lead_of[at] == at
-        or (is_left(history, requests, at) and is_left(history, requests, lead_of[at])))
+        or (requests.survives(history, at) and requests.survives(history, lead_of[at])))
   }
 }
 
@@ -64,16 +73,10 @@ spec fn follow_folds(own_lead_of: [Int], folds: Map<Int, Int>, lead_of: [Int]) -
     }
 }
 
-spec fn are_sound(
-  history: History,
-  requests: RequestFolds,
-  borrowed: Map<Int, Text>,
-  messages: [Message],
-  lead_of: [Int],
-) -> Bool {
-  are_leads(history, requests, lead_of)
-    and have_chores_last(messages, lead_of)
-    and are_tied(history, requests, borrowed, messages, lead_of)
+spec fn are_sound(relations: Relations, lead_of: [Int]) -> Bool {
+  are_leads(relations.history, relations.request_folds, lead_of)
+    and have_chores_last(relations.messages, lead_of)
+    and are_tied(relations, lead_of)
 }
 
 // A routine chore leads nothing but other such chores, so hiding it hides no news.
@@ -87,144 +90,28 @@ spec fn is_alone(lead_of: [Int], at: Int) -> Bool {
   every other, lead in lead_of { (lead == at) == (other == at) }
 }
 
-spec fn is_about(message: Message, topic: Str) -> Bool {
-  message.cited_issues().has(topic) or message.issues.has(topic) or message.signature == topic
-}
-
-spec fn has_topic(messages: [Message], borrowed: Map<Int, Text>, at: Int, topic: Text) -> Bool {
-  0 <= at < messages.size and (is_about(messages[at], topic) or borrowed.get(at) == topic)
-}
-
-// One brought the other in or mends it, or they share an issue or their very wording.
-spec fn are_related(
-  history: History,
-  requests: RequestFolds,
-  borrowed: Map<Int, Text>,
-  messages: [Message],
-  one: Int,
-  other: Int,
-) -> Bool {
-  0 <= one < history.messages.size
-    and 0 <= other < history.messages.size
-    and (requests.folded.get(one)?.has(other) == true
-      or requests.folded.get(other)?.has(one) == true
-      or follow_ups.mends(history.messages[one], history.messages[other])
-      or follow_ups.mends(history.messages[other], history.messages[one])
-      or any topic: Text {
-        has_topic(messages, borrowed, one, topic) and has_topic(messages, borrowed, other, topic)
-      })
-}
-
 // A message that shares a group is related to another message in it.
-spec fn are_tied(
-  history: History,
-  requests: RequestFolds,
-  borrowed: Map<Int, Text>,
-  messages: [Message],
-  lead_of: [Int],
-) -> Bool {
+spec fn are_tied(relations: Relations, lead_of: [Int]) -> Bool {
   opaque
-  lead_of.size == messages.size and every at in 0..lead_of.size {
+  lead_of.size == relations.messages.size and every at in 0..lead_of.size {
     is_alone(lead_of, at) or any other in 0..lead_of.size {
-      other != at
-        and lead_of[other] == lead_of[at]
-        and are_related(history, requests, borrowed, messages, at, other)
+      other != at and lead_of[other] == lead_of[at] and relations.are_related(at, other)
     }
   }
-}
-
-fn is_left(history: History, requests: RequestFolds, at: Int) -> Bool {
-  history.survives_reverts(at) and not requests.nothing_to_fold.has(at)
-}
-
-// What a message may share with others in its group. With no issue, that's its very wording,
-// unless it's in a folded request.
-fn topics(history: History, message: Message, at: Int, is_in_request: Bool) -> List<Text> {
-  claim every topic in result { is_about(message, topic) }
-
-  if message.is_folded() { return message.cited_issues() }
-  if message.issues.is_empty() and not is_in_request { return [message.signature] }
-
-  // An unfolded breaking request's commits keep their own entries, even if they give its number.
-  var own_issues: List<Text> = message.issues
-  if message.is_breaking and history.marked_branches.get(at) is some(branch) {
-    own_issues.retain(issue => not branch.any(own => history.messages[own].issues.has(issue)))
-  }
-
-  // So does all that came before a release, which may close the issues of any of it.
-  if message.is_announced_release() {
-    own_issues.retain(issue => not history.messages[..at].any(other => other.mentions(issue)))
-  }
-
-  own_issues
-}
-
-// The pairs of messages that belong together. A chore is tied to just one other message, or else
-// "Update the docs for #1 and #2" would fold one feature into another.
-fn ties(
-  history: History,
-  requests: RequestFolds,
-  borrowed: Map<Int, Text>,
-  messages: [Message],
-  members: [Int],
-) -> List<(Int, Int)> {
-  proved require messages.size == history.messages.size
-  claim every (one, other) in result {
-    members.has(one) and are_related(history, requests, borrowed, messages, one, other)
-  }
-
-  owners = requests.owners
-  var found = List<(Int, Int)>(), first_with = Map<Text, Int>()
-  for at in members.sorted_by(at => messages[at].is_routine()) {
-    invariant every (one, other) in found {
-      members.has(one) and are_related(history, requests, borrowed, messages, one, other)
-    }
-
-    invariant every topic, first in first_with { has_topic(messages, borrowed, first, topic) }
-
-    // The one tie of a chore in a request is to that request.
-    if messages[at].is_routine() and owners.has(at) { continue }
-    var others = [follow_ups.named_parent(history, at)].filter_map(parent => parent)
-
-    // A release isn't a follow-up to a commit that it says it mends.
-    if messages[at].is_announced_release() { others.clear() }
-    var shared = topics(history, messages[at], at, owners.has(at))
-    if borrowed.get(at) is some(issue) and not shared.has(issue) { shared.push(issue) }
-    for topic in shared {
-      invariant every other in others {
-        are_related(history, requests, borrowed, messages, at, other)
-      }
-
-      invariant every known, first in first_with { has_topic(messages, borrowed, first, known) }
-
-      if first_with.get(topic) is some(first) { others.push(first) } else { first_with[topic] = at }
-    }
-
-    if messages[at].is_routine() { others.truncate(1) }
-    for other in others { found.push((at, other)) }
-  }
-
-  found
 }
 
 // Of two leads, the one for which this is less leads both groups. A title leads its own commits.
-fn standing(messages: [Message], owners: Map<Int, Int>, at: Int) -> (Bool, Bool, (Int, Int)) {
-  (messages[at].is_routine(), owners.has(at), follow_ups.precedence(messages, at))
+fn standing(relations: Relations, at: Int) -> (Bool, Bool, (Int, Int)) {
+  Relations { messages, request_folds: requests, .. } = relations
+  (messages[at].is_routine(), requests.owners.has(at), follow_ups.precedence(messages, at))
 }
 
-fn join(
-  history: History,
-  requests: RequestFolds,
-  borrowed: Map<Int, Text>,
-  messages: [Message],
-  edit lead_of: List<Int>,
-  one: Int,
-  other: Int,
-) {
-  proved require are_sound(history, requests, borrowed, messages, lead_of)
-  proved require are_related(history, requests, borrowed, messages, one, other)
-  proved require is_left(history, requests, one) and is_left(history, requests, other)
-  claim are_sound(history, requests, borrowed, messages, lead_of)
+fn join(relations: Relations, edit lead_of: List<Int>, one: Int, other: Int) {
+  proved require are_sound(relations, lead_of)
+  proved require relations.are_related(one, other)
+  proved require relations.request_folds.survives(relations.history, one)
+  proved require relations.request_folds.survives(relations.history, other)
+  claim are_sound(relations, lead_of)
   claim lead_of[one] == lead_of[other]
   claim every a in 0..lead_of.size {
     every b in 0..lead_of.size {
@@ -237,7 +124,7 @@ fn join(
   }
 
   (a, b) = (lead_of[one], lead_of[other])
-  is_a_first = standing(messages, requests.owners, a) < standing(messages, requests.owners, b)
+  is_a_first = standing(relations, a) < standing(relations, b)
   (kept, dropped) = if is_a_first { (a, b) } else { (b, a) }
   lead_of = lead_of.map(lead => if lead == dropped { kept } else { lead })
 }
@@ -276,35 +163,38 @@ pub fn Groups.new(take history: History, take by_hand: ByHand = ByHand {}) -> Gr
   exceptions = request_folds.exceptions(history, candidates, by_hand)
   stranded = follow_ups.stranded(history, exceptions)
   requests = RequestFolds(history, candidates, stranded, by_hand)
-  (messages, owners, borrowed) =
-    (requests.read(history.messages), requests.owners, exceptions.borrowed)
+  (messages, owners) = (requests.read(history.messages), requests.owners)
+  relations = Relations {
+    history,
+    request_folds: requests,
+    messages,
+    borrowed: exceptions.borrowed,
+  }
 
   var lead_of = List.filled_by(messages.size, at => at)
   is_free = List.filled_by(
     messages.size,
-    at => is_left(history, requests, at)
+    at => requests.survives(history, at)
       and requests.left_behind(stranded, at) is none
       and not exceptions.split.has(owners.get(at) else at),
   )
   members = lead_of.filter(at => is_free[at])
   prove every at, _ in stranded { 0 <= at < is_free.size and not is_free[at] }
-  for (one, other) in ties(history, requests, borrowed, messages, members) {
-    invariant are_sound(history, requests, borrowed, messages, lead_of)
+  for (one, other) in relations.ties(members) {
+    invariant are_sound(relations, lead_of)
     invariant every at, _ in stranded { is_alone(lead_of, at) or requests.folded.has(at) }
 
     prove is_free[one] and not stranded.has(one)
-    if is_free[other] {
-      join(history, requests, borrowed, messages, edit lead_of, one, other)
-    }
+    if is_free[other] { join(relations, edit lead_of, one, other) }
   }
 
   pairs = requests.ties(by_hand)
   for done, (commit, merge) in pairs {
-    invariant are_sound(history, requests, borrowed, messages, lead_of)
+    invariant are_sound(relations, lead_of)
     invariant every at, _ in stranded { is_alone(lead_of, at) or requests.folded.has(at) }
     invariant every (one, other) in pairs[..done] { lead_of[one] == lead_of[other] }
 
-    join(history, requests, borrowed, messages, edit lead_of, commit, merge)
+    join(relations, edit lead_of, commit, merge)
   }
 
   prove every commit, merge in owners { pairs.has((commit, merge)) }
@@ -346,9 +236,8 @@ pub fn Groups.is_folded_by_hand(self, at: Int) -> Bool {
 
 pub fn Groups.left_behind(self, at: Int) -> Int? { @request_folds.left_behind(@stranded, at) }
 
-// Whether the message is a change that the release will have, which it isn't if the reverts took
-// it, or if it's a request with nothing to fold.
-pub fn Groups.survives(self, at: Int) -> Bool { is_left(@history, @request_folds, at) }
+// Whether the message is a change that the release will have, after both the reverts and folding.
+pub fn Groups.survives(self, at: Int) -> Bool { @request_folds.survives(@history, at) }
 
 // For each position, the messages that it leads, oldest first.
 pub fn Groups.members(self) -> List<List<Int>> {

@@ -337,6 +337,12 @@ pub fn RequestFolds.ties(self, by_hand: ByHand) -> List<(Int, Int)> {
   found
 }
 
+// The message is a change that the release will have. The reverts have left it, and it isn't a
+// request with nothing to fold.
+pub fn RequestFolds.survives(self, history: History, at: Int) -> Bool {
+  history.survives_reverts(at) and not @nothing_to_fold.has(at)
+}
+
 // The reverted change that a message follows up, by itself or along with its request.
 pub fn RequestFolds.left_behind(self, stranded: Map<Int, Int>, at: Int) -> Int? {
   stranded.get(at) else try stranded.get(try @owners.get(at))
