@@ -79,7 +79,7 @@ view Source(entry: Entry, at: Int) {
 
   <li>
     <code>{outcomes.citation(draft.groups, at)}</code>
-    <span class="source">{draft.groups.history.messages[at].text}</span>
+    <span class="source">{outcomes.traced_subject(draft.groups, at)}</span>
     <small>{message.author()}</small>
     if at != entry.lead {
       <span class="tools">

@@ -12,7 +12,8 @@ pub type Groups {
   pub readonly by_hand: ByHand,
   pub readonly exceptions: Exceptions,
   pub readonly request_folds: RequestFolds,
-  // The history's messages, but that a folded request's merge reads as its title.
+  // The messages as the notes read them, where a folded request's merge reads as its title. Every
+  // later stage uses these, unless it has a reason to ask for one `before_folding`.
   pub readonly messages: List<Message>,
   // Each message's lead, before her folds. One that's alone, or that doesn't survive, is its own.
   pub readonly own_lead_of: List<Int>,
@@ -221,6 +222,10 @@ pub fn Groups.new(take history: History, take by_hand: ByHand = ByHand {}) -> Gr
   groups.make_folds()
   groups
 }
+
+// The message as the history has it. That only differs for a folded request's merge, which there
+// has its own subject, and isn't breaking for its title's mark if a commit speaks for that.
+pub fn Groups.before_folding(self, at: Int) -> read Message { @history.messages[at] }
 
 // She has made this message an entry of its own. If that was a request that's now unfolded, there's
 // no such entry, and its merge is routine again.

@@ -32,15 +32,18 @@ pub fn count(release: Release, outcome: Outcome) -> Int {
 
 // A message is cited by its hash, or else by its line in the pasted text.
 pub fn citation(groups: Groups, at: Int) -> Text {
-  message = groups.history.messages[at]
+  message = groups.messages[at]
   if message.hash.is_empty() { "line {message.line}" } else { message.hash.first_bytes(7) }
 }
+
+// It's shown by its subject in the log, even if it's a merge that now reads as its request's title.
+pub fn traced_subject(groups: Groups, at: Int) -> Text { groups.before_folding(at).text }
 
 fn omission_text(groups: Groups, at: Int, reason: Omission) -> Text {
   history = groups.history
   undone = history.reverts[at].map(other => citation(groups, other)).join(", ")
   match reason {
-    :repeats(first) => "Repeats line {history.messages[first].line}"
+    :repeats(first) => "Repeats line {groups.messages[first].line}"
     :reverted(revert) => "Reverted by {citation(groups, revert)}"
     :all_reverted => "All that it brought in was reverted"
     :nothing_to_fold => "It has no work left to announce"

@@ -1,5 +1,6 @@
 // Decides which pull requests become one entry, and how their merges then read.
 import ./by_hand { ByHand }
+import ./choices { Anchor }
 import ./follow_ups { Exceptions }
 import ./history { History }
 import ./kinds { Kind }
@@ -356,12 +357,13 @@ fn leading_kind(messages: [Message], commits: [Int]) -> Kind {
   if kind.is_chore() and messages[lead].is_breaking { :other } else { kind }
 }
 
-// Only a folded request's merge reads differently, and it's breaking just if it's marked.
+// Only a folded request's merge reads differently, and it's breaking just if it's marked. Her
+// edits find it as before.
 pub spec fn RequestFolds.are_read_as(self, pasted: [Message], shown: [Message]) -> Bool {
   shown.size == pasted.size and every at, message in pasted {
     if @folded.has(at) {
       shown[at].is_breaking == message.is_marked()
-        and shown[at].hash == message.hash
+        and Anchor.of(shown[at]) == Anchor.of(message)
         and shown[at].mended_hashes == message.mended_hashes
     } else {
       identical(shown[at], message)

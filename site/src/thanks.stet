@@ -125,7 +125,8 @@ fn words_of(person: Contributor, groups: Groups, release: Release, choices: Choi
     }
   }
 
-  work = person.messages.filter(at => not groups.history.messages[at].is_any_merge())
+  // Folding takes away a merge's own subject, which can be what shows it to be one.
+  work = person.messages.filter(at => not groups.before_folding(at).is_any_merge())
   if first_entry(release, work) is some(entry) { return entry.lines[0].text }
   chore = try work.last_where(at => is_mere_chore(groups, release, choices, at))
   groups.messages[chore].sentence()
@@ -156,7 +157,7 @@ pub fn credits(
 spec fn is_their_work(person: Contributor, groups: Groups, at: Int) -> Bool {
   person.messages.has(at)
     and 0 <= at < groups.messages.size
-    and not groups.history.messages[at].is_any_merge()
+    and not groups.before_folding(at).is_any_merge()
 }
 
 spec fn has_work_in(person: Contributor, groups: Groups, entry: Entry) -> Bool {

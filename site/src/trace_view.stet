@@ -21,12 +21,12 @@ data Row {
 Row is fields.Fields
 
 fn row_for(at: Int) -> Row {
-  message = draft.groups.history.messages[at]
+  message = draft.messages[at]
   Row {
     at,
     line: message.line,
     hash: message.hash.first_bytes(7),
-    message: message.text,
+    message: outcomes.traced_subject(draft.groups, at),
     author: message.author(),
     outcome: outcomes.of(draft.distilled.fates[at], at),
     why: outcomes.explain(draft.groups, draft.distilled, at),

@@ -21,9 +21,14 @@ table bump_for(heading: Heading) -> Bump {
   else                  => :patch
 }
 
-// What a message calls for by itself. A title's mark is left to the change that speaks for it.
+// A folded title shows its mark even if a commit speaks for it, and that mustn't count twice.
+fn adds_a_break(groups: Groups, change: Edit, at: Int) -> Bool {
+  entries.is_breaking(groups.before_folding(at), change)
+}
+
+// What a message calls for by itself.
 fn own_bump(groups: Groups, change: Edit, at: Int) -> Bump {
-  if entries.is_breaking(groups.history.messages[at], change) { return :major }
+  if adds_a_break(groups, change, at) { return :major }
   bump_for(change.heading else groups.messages[at].kind().heading)
 }
 
@@ -56,39 +61,38 @@ fn group_bump(groups: Groups, edits: [Edit], lead: Int, members: [Int]) -> Bump 
 
 // A filter changes the notes and not the software, so the changes that it hides still count.
 pub fn suggest(groups: Groups, choices: Choices) -> Suggestion {
-  // It's major if a breaking change survives, and for no other cause.
-  claim every at, message in groups.history.messages {
-    if groups.survives(at) and choices.counts_as_breaking(message) { result.bump == :major }
+  // It's major if a breaking change survives, and for no other cause. A folded title's mark is left
+  // to the change that speaks for it.
+  claim every at in 0..groups.messages.size {
+    if groups.survives(at) and choices.counts_as_breaking(groups.before_folding(at)) {
+      result.bump == :major
+    }
   }
 
   claim if result.bump == :major {
-    any at, message in groups.history.messages {
-      groups.survives(at) and choices.counts_as_breaking(message)
+    any at in 0..groups.messages.size {
+      groups.survives(at) and choices.counts_as_breaking(groups.before_folding(at))
     }
   }
 
   claim if result.bump != :nothing {
-    any at in 0..groups.history.messages.size { groups.history.survives_reverts(at) }
+    any at in 0..groups.messages.size { groups.history.survives_reverts(at) }
   }
 
   // Folding never lowers it. Whatever a message is folded with, it's at least what the message's
   // own kind calls for, unless she has moved that or its entry, or it follows up reverted work.
   claim every at, message in groups.messages {
-    lead = groups.history.messages[groups.lead_of[at]]
+    lead = groups.messages[groups.lead_of[at]]
     if groups.survives(at)
         and groups.left_behind(at) is none
-        and choices.edit_for(groups.history.messages[at]).heading is none
+        and choices.edit_for(message).heading is none
         and (choices.edit_for(lead).heading is none
           or groups.by_hand.folds.get(at)?.is_moved == false) {
       Int(result.bump) >= Int(bump_for(message.kind().heading))
     }
   }
 
-  history = groups.history
-  edits = List.filled_by(
-    groups.messages.size,
-    at => choices.edit_for(history.messages[at]).in_force(groups.messages[at]),
-  )
+  edits = groups.messages.map(message => choices.edit_for(message).in_force(message))
   var found = Suggestion { bump: :nothing, count: 0 }
   for lead, members in groups.members() {
     invariant every at, own in groups.lead_of {
@@ -102,7 +106,7 @@ pub fn suggest(groups: Groups, choices: Choices) -> Suggestion {
     bump = group_bump(groups, edits, lead, members)
     if groups.stranded.has(lead) and bump == :nothing { continue }
     if Int(bump) > Int(found.bump) { found = Suggestion { bump, count: 0 } }
-    breaking = members.count(at => entries.is_breaking(history.messages[at], edits[at]))
+    breaking = members.count(at => adds_a_break(groups, edits[at], at))
     if bump == found.bump { found.count += max(breaking, 1) }
   }
 
