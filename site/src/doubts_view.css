@@ -17,5 +17,3 @@
 .quotes { margin: 0.25rem 0; padding-inline-start: 1.25rem; list-style: disc; }
 .quotes li { margin: 0; font: 0.8125rem/1.6 var(--mono); overflow-wrap: anywhere; }
 .row { margin-top: 0.5rem; }
-h2 + p { margin: 0.5rem 0 0.75rem; }
-.search { width: 100%; }

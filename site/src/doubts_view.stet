@@ -1,14 +1,13 @@
 // Asks about the reverts that couldn't be settled, since each may leave a reverted change
 // announced, or cancel one that ships.
 import icons { Icon }
-import widgets/combobox
-import widgets/dialog
 
 import ./doubts { Doubt, Problem }
 import ./draft
 import ./messages { Message }
 import ./outcomes
 import ./pairing
+import ./picker { Picker }
 
 const most_candidates = 50
 
@@ -37,7 +36,7 @@ fn quotes(doubted: Int, problem: Problem) -> List<Text> {
   }
 }
 
-view Picker(revert: Message, at: Int, on.close) {
+view PairPicker(revert: Message, at: Int, on.close) {
   var search = ""
   live found = pairing.candidates(draft.groups.history, at, @search)
 
@@ -48,25 +47,18 @@ view Picker(revert: Message, at: Int, on.close) {
     on.close()
   }
 
-  <dialog.Dialog aria-label="Which change does it revert?" on.close={on.close()}>
-    <h2>"Which change does it revert?"</h2>
-    <p><code>{revert.text}</code></p>
-    <combobox.Combobox
-      aria-label="Search the changes"
-      placeholder="Search the changes"
-      class="search"
-      autofocus
-      mode={:always_open}
-      no_options="No change matches."
-      text={@search}
-      options={@found[..min(@found.size, most_candidates)]}
-      on.input={@search = value}
-      on.pick={pick(value)}
-    >
-      view row(change) { {change_label(change)} }
-    </combobox.Combobox>
-    <footer><button on.click={on.close()}>"Cancel"</button></footer>
-  </dialog.Dialog>
+  <Picker
+    question="Which change does it revert?"
+    search_label="Search the changes"
+    no_options="No change matches."
+    search={edit @search}
+    options={@found[..min(@found.size, most_candidates)]}
+    on.pick={pick(value)}
+    on.close={on.close()}
+  >
+    view row(change) { {change_label(change)} }
+    <code>{revert.text}</code>
+  </Picker>
 }
 
 fn put_to_rest(doubt: Doubt, message: Message) {
@@ -102,7 +94,7 @@ view Question(doubt: Doubt) {
       </div>
     </div>
     if @is_picking {
-      <Picker revert={doubted} at={doubt.at} on.close={@is_picking = false}/>
+      <PairPicker revert={doubted} at={doubt.at} on.close={@is_picking = false}/>
     }
   </li>
 }

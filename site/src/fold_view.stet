@@ -1,10 +1,8 @@
 // Asks which entry another is to be folded into.
-import widgets/combobox
-import widgets/dialog
-
 import ./curation
 import ./draft
 import ./entries { Entry }
+import ./picker { Picker }
 
 fn label(lead: Int) -> Text {
   entry = draft.distilled.led_by(lead) else return ""
@@ -21,23 +19,17 @@ pub view FoldPicker(entry: Entry, on.close) {
     Window.focus("entry-{lead}")
   }
 
-  <dialog.Dialog class="picker" aria-label="Fold it into which entry?" on.close={on.close()}>
-    <h2>"Fold it into which entry?"</h2>
-    <p>{entry.lines[0].text}</p>
-    <combobox.Combobox
-      aria-label="Search the entries"
-      placeholder="Search the entries"
-      class="search"
-      autofocus
-      mode={:always_open}
-      no_options="No other entry matches."
-      text={@search}
-      options={@found}
-      on.input={@search = value}
-      on.pick={pick(value)}
-    >
-      view row(lead) { {label(lead)} }
-    </combobox.Combobox>
-    <footer><button on.click={on.close()}>"Cancel"</button></footer>
-  </dialog.Dialog>
+  <Picker
+    class="picker"
+    question="Fold it into which entry?"
+    search_label="Search the entries"
+    no_options="No other entry matches."
+    search={edit @search}
+    options={@found}
+    on.pick={pick(value)}
+    on.close={on.close()}
+  >
+    view row(lead) { {label(lead)} }
+    {entry.lines[0].text}
+  </Picker>
 }
