@@ -38,6 +38,39 @@ test "the sample becomes notes, with a version and thanks" {
     == ["5 commits", "6 commits", "1 commit", "5 commits", "5 commits", "5 commits"]
 }
 
+test "the example in README.md gives the notes that it shows" {
+  log = """
+    Revert "feat: add themes" (@ada)
+    docs: fix links (@cy)
+    fix: crash on save (#15) (@bo)
+    fix: tags lose their color (#12) (@ada)
+    feat: add themes (@ada)
+    feat: add tags (#12) (@ada)
+    """
+  tab = open_tab("/")
+  tab.paste("Change messages", log)
+  tab.type(css(".masthead input"), "1.4.2")
+  tab.click("Copy notes")
+  expect tab.copied() == """
+    # Version 1.5.0
+
+    ## New features
+
+    - Add tags (#12)
+
+    ## Fixes
+
+    - Crash on save (#15)
+
+    ## Thanks
+
+    - @ada, for "Add tags"
+    - @bo, for "Crash on save"
+    - @cy, for "Fix links"
+
+    """
+}
+
 test "the last release gives the next, and both outlast a reload" {
   tab = open_tab("/")
   tab.type("Change messages", "fix: colors\nfeat: tags")
