@@ -238,6 +238,8 @@ data Merged { place: Int, subject: Text, title: Text, topic: Topic }
 type Team {
   host: Host,
   format: Format,
+  // A revert of a merge by hash quotes that merge's own subject, as git's does.
+  quotes_merges: Bool,
   trunk: Trunk = Trunk {},
   commits: List<(Text, Int)> = [],
   requests: List<Merged> = [],
@@ -284,7 +286,8 @@ fn Team.play(edit self, step: Step) {
       target = @requests[Int(choice) % @requests.size]
       by_title = "Revert \"{target.title}\""
       message = match reference {
-        :hash => revert_at(target.place, subject: target.subject)
+        :hash if @quotes_merges => revert_at(target.place, subject: target.subject)
+        :hash => revert_at(target.place)
         :title => by_title
         :number => "Revert #{if choice < 128 { 1 } else { number_at(target.place) }}"
         :topic => "Revert {target.topic.text.cut(' ').1 else ""}"
@@ -307,8 +310,31 @@ data Shown {
   asks_for_parents: Bool,
 }
 
+// With --first-parent, the log lacks a revert that a request brought in, so a revert of that goes
+// by its subject. It could then fit a revert that quotes a merge, whose words differ with the host.
+fn may_revert_missing_revert(steps: [Step], format: Format) -> Bool {
+  merged = steps.find_where(step => step is :revert_request(_, :title | :number | :topic, true))
+    else return false
+  format == :first_parent and steps[merged..].any(step => step is :revert_commit(_))
+}
+
+// This is among README.md's limits. The right answer is that there's nothing to announce.
+test "a revert whose hash is missing can take another revert that reads the same" {
+  revert = `Revert "perf: add tags"`
+  misread: List<Text> = ["Improvements", "- Add tags (#10)"]
+  for (host, expected) in [(Host.github, no_entries), (Host.titled, misread)] {
+    merge = host.merge_message(10, "perf: add tags")
+    trunk = Trunk {}.merge(10, "perf: add tags", [], host: host)
+      .push(revert_at(2, subject: merge.cut('\n').0))
+      .merge(11, revert, [], host: host)
+      .push(revert_at(4, subject: revert))
+      .push(revert_at(4, subject: revert))
+    expect rows(trunk.log) == expected
+  }
+}
+
 fn shown(steps: [Step], host: Host, format: Format) -> Shown {
-  var team = Team { host, format }
+  var team = Team { host, format, quotes_merges: not may_revert_missing_revert(steps, format) }
   for step in steps { team.play(step) }
   log = if format == :plain { without_parents(team.trunk.log) } else { team.trunk.log }
   Stages { groups, suggestion, .. } = Stages(log)
